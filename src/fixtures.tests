@@ -1,0 +1,25 @@
+// Values that several modules' tests share.
+import ./calendar { Calendar, Exception }
+import ./days { Day }
+import ./hours { Hours, Span }
+
+// A day of January 2027, in which the 4th is a Monday. Larger numbers run on into February.
+pub fn jan(day: Int) -> Day { 20_818 + day }
+
+pub const nine_to_five: Hours = :open(Span { opens: 9 * 60, closes: 17 * 60 })
+pub const mornings: Hours = :open(Span { opens: 9 * 60, closes: 12 * 60 })
+
+pub fn closure(first: Int, last: Int) -> Exception {
+  Exception { first: jan(first), last: jan(last), hours: :closed }
+}
+
+pub fn opening(first: Int, last: Int) -> Exception {
+  Exception { first: jan(first), last: jan(last), hours: mornings }
+}
+
+// A branch that usually opens from Monday to Saturday.
+pub fn six_days(exceptions: [Exception] = []) -> Calendar {
+  var weekly = [nine_to_five; 7]
+  weekly[6] = :closed
+  Calendar { weekly, exceptions }
+}
