@@ -1,4 +1,5 @@
 // Values that several modules' tests share.
+import system { FakeDisk }
 import ./calendar { Calendar, Exception }
 import ./days { Day }
 import ./hours { Hours, Span }
@@ -22,4 +23,18 @@ pub fn six_days(exceptions: [Exception] = []) -> Calendar {
   var weekly = [nine_to_five; 7]
   weekly[6] = :closed
   Calendar { weekly, exceptions }
+}
+
+pub const hours_csv = """
+  branch,mon,tue,wed,thu,fri,sat,sun
+  Eastside,9-17,9-17,9-17,9-17,9-17,9-17,closed
+  Mill Road,closed,10-18,10-18,10-18,10-18,9:30-13,closed
+
+  """
+
+// A disk whose folder county/ has two branches.
+pub fn county_disk() -> FakeDisk {
+  var disk = FakeDisk.new()
+  disk.write_file("county/hours.csv", hours_csv)
+  disk
 }

@@ -1,0 +1,34 @@
+import ./fixtures { hours_csv, jan }
+
+with Fs, Disk, FileInfo, FileControl = fixtures.county_disk()
+
+// Returns what's said about the folder once this file is in it.
+fn complaint(name: Str, contents: Str) -> Text {
+  run_as_written()
+  Fs.write_file("county/{name}", contents)
+  _ = load("county") catch e { return e.message }
+  "none"
+}
+
+test "branches keep the file's order" {
+  run_as_written()
+  branches = load("county")
+  expect branches.map(branch => branch.name) == ["Eastside", "Mill Road"]
+  expect "{branches[1].calendar.hours_on(jan(9))}" == "09:30-13:00"
+}
+
+test "a spreadsheet's capitals, spaces and extra columns are accepted" {
+  text = "\u{feff}Branch, Mon,Tue,Wed,Thu,Fri,Sat,Sun,Phone\r\n A {", 9-17".repeat(7)},555\r\n"
+  expect complaint("hours.csv", text) == "none"
+}
+
+test "a mistake in the hours is refused with its line" {
+  expect complaint("hours.csv", hours_csv + "Eastside{",9-17".repeat(7)}")
+    == "hours.csv: line 4: Eastside is listed twice"
+  expect complaint("hours.csv", hours_csv + "Depot{",closed".repeat(7)}")
+    == "hours.csv: line 4: Depot never opens"
+  expect complaint("hours.csv", hours_csv + "Hill{",9-5".repeat(7)}")
+    == "hours.csv: mon: must be closed, or 24-hour times such as 9:30-17, on line 4"
+  expect complaint("hours.csv", "branch,mon,tue,wed,thu,fri,sat,sun")
+    == "hours.csv lists no branches"
+}

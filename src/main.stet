@@ -1,0 +1,57 @@
+// closures FOLDER
+//
+// Shows the county's opening hours on the terminal until the supervisor quits.
+import cli
+import io
+import screen_io { ScreenIo }
+import system
+import terminal
+import time
+import zone
+import extra/term_ui as ui
+import ./app { App }
+import ./folder
+import ./view
+
+// Previews how library closures move due dates and pickup deadlines.
+data Options {
+  folder: cli.File,
+  date: time.Date?,  // start at this date, in place of today
+}
+
+Options is cli.Cli { folder as "FOLDER", date as "--date YYYY-MM-DD" }
+
+// How long the program has to finish after a signal such as SIGTERM.
+const time_to_stop = 5s
+
+// Takes over the terminal, runs the view until it ends, and then puts the terminal back.
+fn run_on_screen(edit app: App) -> ui.Ending {
+  (ending, received) = terminal.full_screen(time_to_stop, screen => with ScreenIo = screen.io() {
+    ui.run(edit app, (edit draft, edit provider) => with ui.View = edit provider {
+      view.show(edit draft)
+    })
+  })
+
+  // If a signal stopped the program, it exits by that signal once main has returned.
+  if received is some(signal) { Signals.exit_with_signal(signal) }
+  ending
+}
+
+fn today() -> time.Date { zone.local(system.time_zone()).to_local(Clock.now()).date }
+
+fn report(code: u8, message: Str) -> u8 {
+  io.report(code, "closures: {system.unquoted_line(message)}")
+}
+
+fn main() -> u8 {
+  options = cli.read<Options>("closures") catch e { return cli.report(e) }
+  start = (options.date else today()) catch e { return report(2, "{e}, so give a --date") }
+  branches = folder.load(options.folder.path()) catch e { return report(1, e.message) }
+  var app = App.new(branches, start.day_number())
+  ending = run_on_screen(edit app) catch e { return report(1, "can't use the terminal: {e}") }
+
+  match ending {
+    :quit => 0
+    :interrupted => 130  // as a shell reports Ctrl-C
+  }
+}

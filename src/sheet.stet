@@ -1,0 +1,32 @@
+// Reads the rows of a CSV file, and says where a mistake is.
+import csv
+import io
+
+// Something wrong with a file, in words for the supervisor.
+pub data Problem { message: Text }
+
+// Something wrong with the row that's being read.
+pub data BadRow { reason: Text }
+
+// Passes `handle` each row of the file that's called `name`.
+pub fn each_row<T: csv.Csv + Owned>(folder: Path, name: Str, handle: fn(T) fails BadRow) {
+  text = io.read_text("{folder}/{name}") catch e { fail Problem { message: "{e.unquoted()}" } }
+  parse(text, handle) catch e { fail Problem { message: "{name}: {e.message}" } }
+}
+
+fn parse<T: csv.Csv + Owned>(text: Str, handle: fn(T) fails BadRow) {
+  {
+    var reader = csv.named_reader(text, ',')
+    reader.rename_columns(column => column.trim().lower_ascii())
+    while reader.next() {
+      row = reader.decode<T>(csv.RecordOptions { trim_cells: true })
+      handle(row) catch e { fail Problem { message: "line {reader.line}: {e.reason}" } }
+    }
+  } catch e {
+    fail match e {
+      Problem(problem) => problem
+      csv.ParseError(error) => Problem { message: "{error}" }
+      csv.RecordError(error) => Problem { message: "{error}" }
+    }
+  }
+}
