@@ -1,15 +1,35 @@
 // The state of the interface, and what the supervisor can do to it. There are no ports here.
 import ./branch { Branch, Branches }
+import ./calendar { Exception }
 import ./days { Day }
+import ./hours { Hours }
 
 // A place in the grid. `row` is a position in the list of branches.
 pub data Cell { row: Size, day: Day }
+
+// A block of cells, including those on its edges.
+pub data Selection { top: Size, bottom: Size, first: Day, last: Day }
+
+pub fn Selection.has(self, cell: Cell) -> Bool {
+  @top <= cell.row <= @bottom and @first <= cell.day <= @last
+}
+
+// A message that stays until the next key.
+pub type Notice = done(Text) | warning(Text)
+
+pub type Screen = grid | asking_hours(typed: Text)
 
 pub type App {
   pub readonly branches: Branches,
   pub readonly cursor: Cell,
   // The cell in the top left corner of the screen.
   pub readonly corner: Cell,
+  // Where the selection began. Without one, it's just the cursor.
+  pub readonly anchor: Cell? = none,
+  pub screen: Screen = :grid,
+  pub notice: Notice? = none,
+  // The branches as they were before each edit, for undo.
+  history: List<Frozen<Branches>> = [],
 }
 
 pub fn App.new(take branches: Branches, day: Day) -> App {
@@ -35,4 +55,62 @@ pub fn App.scroll_to_cursor(edit self, rows: Int, columns: Int) {
     row: @corner.row.clamp(@cursor.row - rows + 1, @cursor.row),
     day: @corner.day.clamp(@cursor.day - columns + 1, @cursor.day),
   }
+}
+
+pub fn App.selection(self) -> Selection {
+  start = @anchor else @cursor
+  Selection {
+    top: min(start.row, @cursor.row),
+    bottom: max(start.row, @cursor.row),
+    first: min(start.day, @cursor.day),
+    last: max(start.day, @cursor.day),
+  }
+}
+
+pub fn App.toggle_selection(edit self) {
+  @anchor = if @anchor is none { @cursor } else { none }
+}
+
+pub fn App.clear_selection(edit self) { @anchor = none }
+
+// Stretches the selected days over every branch, as for a holiday.
+pub fn App.select_all_branches(edit self) {
+  @anchor = Cell { row: @branches.size - 1, day: (@anchor else @cursor).day }
+  @cursor.row = 0
+}
+
+// Gives each selected branch an exception for the selected days.
+pub fn App.set_hours(edit self, new_hours: Hours) {
+  Selection { top, bottom, first, last } = @selection()
+  added = Exception { first, last, hours: new_hours }
+  @revise(top, bottom, branch => branch.with_exception(added))
+}
+
+// Takes one layer off each selected branch.
+pub fn App.remove_exception(edit self) {
+  Selection { top, bottom, first, last } = @selection()
+  if @branches[top..=bottom].all(branch => branch.calendar.top_exception(first, last) is none) {
+    @notice = :warning("There's no exception here to remove.")
+    return
+  }
+
+  @revise(top, bottom, branch => {
+    at = branch.calendar.top_exception(first, last) else return branch
+    branch.without_exception(at)
+  })
+}
+
+pub fn App.undo(edit self) {
+  match @history.pop() {
+    some(earlier) => @branches = earlier.value
+    none => @notice = :warning("There's nothing to undo.")
+  }
+}
+
+// Changes the branches from `top` to `bottom` as one step that can be undone.
+fn App.revise(edit self, top: Size, bottom: Size, change: fn(Branch) -> Branch) {
+  var revised = @branches
+  for row in top..=bottom { revised[row] = Frozen.of(change(@branches[row].value)) }
+  @history.push(Frozen.of(replace(edit @branches, revised)))
+  @anchor = none
 }

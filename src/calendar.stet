@@ -26,7 +26,7 @@ pub fn Calendar.hours_on(self, day: Day) -> Hours {
     }
   }
 
-  top = @exceptions.find_last_where(layer => layer.covers(day)) else return @usual_hours(day)
+  top = @top_exception(day, day) else return @usual_hours(day)
   @exceptions[top].hours
 }
 
@@ -46,4 +46,9 @@ pub fn Calendar.next_open(self, from: Day) -> Day? {
   }
 
   none
+}
+
+// Returns the position of the top exception among those that touch these days.
+pub fn Calendar.top_exception(self, first: Day, last: Day) -> Size? {
+  @exceptions.find_last_where(layer => layer.first <= last and first <= layer.last)
 }

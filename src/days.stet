@@ -25,6 +25,11 @@ pub fn short(day: Day) -> Text { format("%a %-d %b", day) }
 // As in "Mon 4 Jan 2027".
 pub fn long(day: Day) -> Text { format("%a %-d %b %Y", day) }
 
+// As in "Mon 4 Jan to Sat 9 Jan".
+pub fn range(first: Day, last: Day) -> Text {
+  if first == last { short(first) } else { "{short(first)} to {short(last)}" }
+}
+
 test "weekdays agree with the standard library's" (day: Day) {
   expect weekday(day) + 1 == date(day).weekday()
 }

@@ -9,7 +9,9 @@ const heading_rows = 2
 const cell_width = 6
 const max_name_width = 16
 
-pub fn show(edit state: App, height: Size) {
+// Takes up to `room` rows, but always enough for one branch.
+pub fn show(edit state: App, room: Size) {
+  height = heading_rows + (room - heading_rows).clamp(1, state.branches.size)
   widest = state.branches.map(branch => tui.display_width(branch.name)).max()
     else panic("there's always a branch")
   left = widest.clamp("Sep 2027".size, max_name_width) + 1
@@ -19,9 +21,6 @@ pub fn show(edit state: App, height: Size) {
     ui.canvas((edit frame) => draw(edit frame, state, left, day_count))
   })
 }
-
-// The rows that it takes to show every branch.
-pub fn full_height(state: App) -> Size { heading_rows + state.branches.size }
 
 fn draw(edit frame: Frame, state: App, left: Int, day_count: Int) {
   first = state.corner.day
@@ -55,12 +54,15 @@ fn draw_heading(edit frame: Frame, column: Int, day: Day, is_current: Bool) {
 
 fn draw_cell(edit frame: Frame, column: Int, line: Int, state: App, cell: Cell) {
   calendar = state.branches[cell.row].calendar
-  text = match calendar.hours_on(cell.day) {
-    :closed => "·"
-    :open(span) => brief_hours(span)
+  is_exception = calendar.top_exception(cell.day, cell.day) is not none
+  (text, look) = match calendar.hours_on(cell.day) {
+    :closed if is_exception => ("shut", Style { color: :red, bold: true })
+    :closed => ("·", Style {})
+    :open(span) if is_exception => (brief_hours(span), Style { color: :yellow, underline: true })
+    :open(span) => (brief_hours(span), Style {})
   }
 
-  frame.put(column, line, centered(text), Style { reverse: cell == state.cursor })
+  frame.put(column, line, centered(text), Style { ..look, reverse: state.selection().has(cell) })
 }
 
 // A cell only has room for whole hours, so a star says that there are minutes too.

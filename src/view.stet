@@ -4,19 +4,28 @@ import extra/tui { Style }
 import ./app { App }
 import ./days
 import ./grid
+import ./hours
 
 // This runs again after every key, so the plan only changes inside a handler.
 pub fn show(edit state: App) {
+  ui.intercept_keys(_ => {
+    state.notice = none
+    false
+  })
+
   ui.label("Library closures and due dates", style: Style { bold: true })
   ui.with_size((_, rows) => {
-    grid.show(edit state, min(grid.full_height(state), rows / 2))
+    grid.show(edit state, rows / 2)
     ui.separator()
     day_details(state)
   })
 
   handle_movement(edit state)
+  handle_edits(edit state)
   if ui.is_pressed(:char('q'), help: "quit") { ui.quit() }
+  status_line(state)
   ui.key_help()
+  if state.screen is :asking_hours(_) { hours_dialog(edit state) }
 }
 
 fn handle_movement(edit state: App) {
@@ -28,7 +37,62 @@ fn handle_movement(edit state: App) {
   if ui.is_pressed(:page_down) or ui.is_pressed(:char(']')) { state.move(columns: 7) }
 }
 
+fn handle_edits(edit state: App) {
+  if ui.is_pressed(:char(' '), help: "select") { state.toggle_selection() }
+  if ui.is_pressed(:char('a')) { state.select_all_branches() }
+  if ui.is_pressed(:escape) { state.clear_selection() }
+  if ui.is_pressed(:char('c'), help: "close") { state.set_hours(:closed) }
+  if ui.is_pressed(:char('h'), help: "hours") { state.screen = :asking_hours("") }
+  if ui.is_pressed(:char('x'), help: "remove") { state.remove_exception() }
+  if ui.is_pressed(:char('u')) { state.undo() }
+}
+
 fn day_details(state: App) {
   (branch, day) = (state.current(), state.cursor.day)
-  ui.label("{branch.name}, {days.long(day)}: {branch.calendar.hours_on(day)}")
+  (actual, usual) = (branch.calendar.hours_on(day), branch.calendar.usual_hours(day))
+  aside = if actual == usual { "" } else { " (usually {usual})" }
+  ui.label("{branch.name}, {days.long(day)}: {actual}{aside}")
+
+  // The top layer comes first.
+  layers = branch.calendar.exceptions.filter(layer => layer.covers(day)).reversed()
+  if not layers.is_empty() {
+    described = layers.map(layer => "{layer.hours} {days.range(layer.first, layer.last)}")
+    ui.text("Exception: {described.join(", over ")}", style: Style { dim: true })
+  }
+}
+
+fn status_line(state: App) {
+  match state.notice {
+    some(:done(text)) => ui.text(text, style: Style { color: :green })
+    some(:warning(text)) => ui.text(text, style: Style { color: :red, bold: true })
+    none if state.anchor is none => ui.label("")
+    none => ui.label("Selected {selection_text(state)}", style: Style { color: :cyan })
+  }
+}
+
+fn selection_text(state: App) -> Text {
+  selection = state.selection()
+  count = selection.bottom - selection.top + 1
+  who = if count == 1 { state.current().name } else { "{count} branches" }
+  "{who}, {days.range(selection.first, selection.last)}"
+}
+
+fn hours_dialog(edit state: App) {
+  ui.dialog("hours", "Opening hours", width: :fixed(60), () => {
+    ui.text(selection_text(state))
+    :asking_hours(typed) = edit state.screen else return
+    is_entered = ui.text_input("hours", edit typed, placeholder: "such as 10-14 or 9:30-17")
+    if is_entered { enter_hours(edit state, hours.parse(typed)) }
+    if ui.is_pressed(:escape, help: "cancel") { state.screen = :grid }
+    ui.key_help()
+  })
+}
+
+fn enter_hours(edit state: App, entered: hours.Hours?) {
+  if entered is some(new_hours) {
+    state.screen = :grid
+    state.set_hours(new_hours)
+  } else {
+    state.notice = :warning("Type 24-hour times such as 9:30-17, or closed.")
+  }
 }

@@ -9,6 +9,10 @@ const up = "\x1b[A"
 const down = "\x1b[B"
 const right = "\x1b[C"
 const left = "\x1b[D"
+const escape = "\x1b"
+
+// Selects Monday to Saturday, and closes the branch on those days.
+const close_week = " ]\x1b[D\x1b[Dc"
 
 // The interface at Eastside on Monday 11 January.
 type Desk { state: App, session: ui.Session }
@@ -48,6 +52,34 @@ test "the grid scrolls to keep the cursor in sight" {
   var desk = Desk.new((40, 9))
   expect ui.highlighted_text(desk.press("]]]" + down + right)).trim() == "10-18"
   expect desk.press("").text().contains("1 Feb") and desk.press("").text().contains("2 of 2")
+}
+
+test "a selected range is closed, and x opens it again" {
+  expect screen_after(close_week, (60, 24))[3]
+    == "Eastside  shut  shut  shut  shut  shut  shut    ·   9-17"
+  expect screen_after(close_week + "x")[3] == screen_after("")[3]
+  expect screen_after("x").has("There's no exception here to remove.")
+}
+
+test "hours are layered over a closure, and come off first" {
+  layered = close_week + "h10-14\r"
+  expect screen_after(layered).has("Eastside, Sat 16 Jan 2027: 10:00-14:00 (usually 09:00-17:00)")
+  expect screen_after(layered)
+    .has("Exception: 10:00-14:00 Sat 16 Jan, over closed Mon 11 Jan to Sat 16 Jan")
+  expect screen_after(layered + "x") == screen_after(close_week)
+}
+
+test "hours that make no sense can be corrected or abandoned" {
+  expect screen_after("h9-5\r").has("Type 24-hour times such as 9:30-17, or closed.")
+  expect screen_after("h9-5\r\x7f15\r").has("Exception: 09:00-15:00 Mon 11 Jan")
+  expect screen_after("h9-5" + escape) == screen_after("")
+}
+
+test "a holiday closes every branch, and is undone in one step" {
+  expect screen_after(right + "a").has("Selected 2 branches, Tue 12 Jan")
+  expect screen_after(right + "ac").count(line => line.contains("shut")) == 2
+  expect screen_after(right + "ac" + each("u", "ax")) == screen_after(right)
+  expect screen_after("u").has("There's nothing to undo.")
 }
 
 test "a screen of any size can be drawn" (columns: u8, rows: u8) {
