@@ -3,6 +3,7 @@ import ./branch { Branch, Branches }
 import ./calendar { Exception }
 import ./days { Day }
 import ./hours { Hours }
+import ./moves { OutOfDates }
 
 // A place in the grid. `row` is a position in the list of branches.
 pub data Cell { row: Size, day: Day }
@@ -107,10 +108,16 @@ pub fn App.undo(edit self) {
   }
 }
 
-// Changes the branches from `top` to `bottom` as one step that can be undone.
-fn App.revise(edit self, top: Size, bottom: Size, change: fn(Branch) -> Branch) {
+// Changes the branches from `top` to `bottom` as one step that can be undone, or changes none.
+fn App.revise(edit self, top: Size, bottom: Size, change: fn(Branch) -> Branch fails OutOfDates) {
   var revised = @branches
-  for row in top..=bottom { revised[row] = Frozen.of(change(@branches[row].value)) }
+  for row in top..=bottom {
+    revised[row] = Frozen.of(change(@branches[row].value)) catch e {
+      @notice = :warning("Nothing was changed, because {e.message()}.")
+      return
+    }
+  }
+
   @history.push(Frozen.of(replace(edit @branches, revised)))
   @anchor = none
 }

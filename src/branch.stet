@@ -1,9 +1,22 @@
-// One branch of the county library.
+// One branch of the county library: its calendar, its lists, and the dates that follow from them.
 import ./calendar { Calendar, Exception }
+import ./moves { Dates }
+import ./records { Records }
 
-pub type Branch { pub readonly name: Text, pub readonly calendar: Calendar }
+pub type Branch {
+  pub readonly name: Text,
+  pub readonly calendar: Calendar,
+  pub readonly lists: Frozen<Records>,
+  pub readonly dates: Dates,
+}
+  // The dates depend on the calendar as it is now, and not on the edits that led to it.
+  claim @dates == moves.preview(@calendar, @lists.value)
+  claim moves.are_fair_dues(@calendar, @lists.checkouts, @dates.dues)
 
-pub fn Branch.new(name: Str, take calendar: Calendar) -> Branch { Branch { name, calendar } }
+pub fn Branch.new(name: Str, take calendar: Calendar, take lists: Frozen<Records>) -> Branch {
+  dates = moves.preview(calendar, lists.value)
+  Branch { name, calendar, lists, dates }
+}
 
 pub fn Branch.with_exception(self, added: Exception) -> Branch {
   @with_exceptions(@calendar.exceptions + [added])
@@ -16,7 +29,23 @@ pub fn Branch.without_exception(self, at: Size) -> Branch {
 }
 
 fn Branch.with_exceptions(self, take exceptions: List<Exception>) -> Branch {
-  Branch.new(@name, Calendar { ..@calendar, exceptions })
+  Branch.new(@name, Calendar { ..@calendar, exceptions }, @lists)
+}
+
+// Removing a closure restores exactly the dates that it displaced.
+pub proof fn removal_restores(branch: Branch, closure: Exception) {
+  claim if branch.with_exception(closure) returns closed {
+    closed.without_exception(branch.calendar.exceptions.size).dates == branch.dates
+  }
+}
+
+// That's so even if another exception has been layered over the closure since.
+pub proof fn removal_from_below(branch: Branch, closure: Exception, later: Exception) {
+  claim if branch.with_exception(closure) returns closed
+      and closed.with_exception(later) returns both
+      and branch.with_exception(later) returns never_closed {
+    both.without_exception(branch.calendar.exceptions.size).dates == never_closed.dates
+  }
 }
 
 // The screen copies its state for every key, so the copies share each branch.

@@ -3,6 +3,7 @@ import system { FakeDisk }
 import ./calendar { Calendar, Exception }
 import ./days { Day }
 import ./hours { Hours, Span }
+import ./records { Checkout }
 
 // A day of January 2027, in which the 4th is a Monday. Larger numbers run on into February.
 pub fn jan(day: Int) -> Day { 20_818 + day }
@@ -25,6 +26,10 @@ pub fn six_days(exceptions: [Exception] = []) -> Calendar {
   Calendar { weekly, exceptions }
 }
 
+pub fn due_on(january_days: [Int]) -> List<Checkout> {
+  List.filled_by(january_days.size, at => Checkout { id: "C{at + 1}", due: jan(january_days[at]) })
+}
+
 pub const hours_csv = """
   branch,mon,tue,wed,thu,fri,sat,sun
   Eastside,9-17,9-17,9-17,9-17,9-17,9-17,closed
@@ -32,9 +37,21 @@ pub const hours_csv = """
 
   """
 
+pub const checkouts_csv = """
+  id,branch,due
+  C1,Eastside,2027-01-09
+  C2,Eastside,2027-01-11
+  C3,Eastside,2027-01-13
+  C4,Eastside,2027-01-16
+  C5,Eastside,2027-01-18
+  C6,Mill Road,2027-01-12
+
+  """
+
 // A disk whose folder county/ has two branches.
 pub fn county_disk() -> FakeDisk {
   var disk = FakeDisk.new()
   disk.write_file("county/hours.csv", hours_csv)
+  disk.write_file("county/checkouts.csv", checkouts_csv)
   disk
 }

@@ -1,8 +1,10 @@
 // Loads the county from the files in its folder.
 import csv
+import time
 import ./branch { Branch, Branches }
 import ./calendar { Calendar }
 import ./hours { Hours }
+import ./records { Checkout, Records }
 import ./sheet { BadRow, Problem }
 
 data HoursRow is csv.Csv {
@@ -16,15 +18,29 @@ data HoursRow is csv.Csv {
   sun: Hours,
 }
 
-// What has been read so far for one branch.
-type Draft { calendar: Calendar }
+data CheckoutRow is csv.Csv { id: Id, branch: Text, due: time.Date }
+
+type Id = Text where not it.is_empty(), "can't be blank"
+
+// What has been read so far for one branch. Each Map gives an id's position in its list.
+type Draft {
+  calendar: Calendar,
+  lists: Records = Records {},
+  checkout_ids: Map<Text, Size> = Map(),
+}
 
 type Drafts = Map<Text, Draft>
 
 pub fn load(folder: Path) -> Branches {
-  drafts = read_hours(folder)
-  branches = drafts.map((name, draft) => Frozen.of(Branch.new(name, draft.calendar)))
-  Branches.of(branches) else fail Problem { message: "hours.csv lists no branches" }
+  var drafts = read_hours(folder)
+  read_checkouts(folder, edit drafts)
+  branches = drafts.map((name, draft) => {
+    Frozen.of(Branch.new(name, draft.calendar, Frozen.of(draft.lists)))
+  }) catch e {
+    fail Problem { message: e.message() }
+  }
+
+  branches
 }
 
 fn read_hours(folder: Path) -> Drafts {
@@ -36,5 +52,22 @@ fn read_hours(folder: Path) -> Drafts {
     drafts[row.branch] = Draft { calendar: Calendar { weekly } }
   })
 
+  if drafts.is_empty() { fail Problem { message: "hours.csv lists no branches" } }
   drafts
+}
+
+fn read_checkouts(folder: Path, edit drafts: Drafts) {
+  sheet.each_row<CheckoutRow>(folder, "checkouts.csv", row => {
+    edit draft = drafts.get(row.branch) else fail unknown_branch(row.branch)
+    register(edit draft.checkout_ids, row.id)
+    draft.lists.checkouts.push(Checkout { id: row.id, due: row.due.day_number() })
+  })
+}
+
+fn unknown_branch(name: Str) -> BadRow { BadRow { reason: "hours.csv has no branch \"{name}\"" } }
+
+// An export names each record by its id, so two records can't share one.
+fn register(edit ids: Map<Text, Size>, id: Str) {
+  if ids.has(id) { fail BadRow { reason: "{id} is listed twice" } }
+  ids[id] = ids.size
 }

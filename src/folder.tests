@@ -1,4 +1,4 @@
-import ./fixtures { hours_csv, jan }
+import ./fixtures { checkouts_csv, hours_csv, jan }
 
 with Fs, Disk, FileInfo, FileControl = fixtures.county_disk()
 
@@ -18,8 +18,8 @@ test "branches keep the file's order" {
 }
 
 test "a spreadsheet's capitals, spaces and extra columns are accepted" {
-  text = "\u{feff}Branch, Mon,Tue,Wed,Thu,Fri,Sat,Sun,Phone\r\n A {", 9-17".repeat(7)},555\r\n"
-  expect complaint("hours.csv", text) == "none"
+  text = "\u{feff}Title,ID, Branch,Due\r\nEmma, C1 , Eastside, 2027-01-11\r\n"
+  expect complaint("checkouts.csv", text) == "none"
 }
 
 test "a mistake in the hours is refused with its line" {
@@ -31,4 +31,14 @@ test "a mistake in the hours is refused with its line" {
     == "hours.csv: mon: must be closed, or 24-hour times such as 9:30-17, on line 4"
   expect complaint("hours.csv", "branch,mon,tue,wed,thu,fri,sat,sun")
     == "hours.csv lists no branches"
+}
+
+test "a mistake in the checkouts is refused with its line" {
+  expect complaint("checkouts.csv", checkouts_csv + "C7,Westside,2027-01-11")
+    == `checkouts.csv: line 8: hours.csv has no branch "Westside"`
+  expect complaint("checkouts.csv", checkouts_csv + "C1,Eastside,2027-01-11")
+    == "checkouts.csv: line 8: C1 is listed twice"
+  expect complaint("checkouts.csv", checkouts_csv + " ,Eastside,2027-01-11")
+    == "checkouts.csv: id: can't be blank, on line 8"
+  expect complaint("checkouts.csv", checkouts_csv + "C7,Eastside,2027-02-30").ends_with("line 8")
 }

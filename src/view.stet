@@ -2,6 +2,7 @@
 import extra/term_ui as ui
 import extra/tui { Style }
 import ./app { App }
+import ./branch { Branch }
 import ./days
 import ./grid
 import ./hours
@@ -18,6 +19,7 @@ pub fn show(edit state: App) {
     grid.show(edit state, rows / 2)
     ui.separator()
     day_details(state)
+    ui.label(moved_summary(state.current()))
   })
 
   handle_movement(edit state)
@@ -59,6 +61,15 @@ fn day_details(state: App) {
     described = layers.map(layer => "{layer.hours} {days.range(layer.first, layer.last)}")
     ui.text("Exception: {described.join(", over ")}", style: Style { dim: true })
   }
+}
+
+fn moved_summary(branch: Branch) -> Text {
+  var moved = 0
+  for at, checkout in branch.lists.checkouts {
+    if branch.dates.dues[at] != checkout.due { moved += 1 }
+  }
+
+  "Moving at this branch: {moved.with_noun("due date", "due dates")}"
 }
 
 fn status_line(state: App) {

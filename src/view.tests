@@ -82,6 +82,18 @@ test "a holiday closes every branch, and is undone in one step" {
   expect screen_after("u").has("There's nothing to undo.")
 }
 
+test "a closure shows how many due dates it moves" {
+  expect screen_after(close_week).any(line => line.contains("3 due dates"))
+}
+
+test "an edit that would push a date past the year 9999 is refused" {
+  Fs.write_file("county/checkouts.csv", "id,branch,due\nC1,Mill Road,9999-12-31")
+  var desk = Desk.new()
+  desk.state.move(columns: days.latest)
+  expect desk.press("ac").text().contains("C1 would need an open day after 9999-12-31")
+  expect desk.state.branches.all(branch => branch.calendar.exceptions.is_empty())
+}
+
 test "a screen of any size can be drawn" (columns: u8, rows: u8) {
   _ = screen_after("]", (Int(columns), Int(rows)))
 }

@@ -27,6 +27,7 @@ fn main() {
   }
 
   io.save("hours.csv", "branch,mon,tue,wed,thu,fri,sat,sun\nEastside{",9-17".repeat(7)}\n")
+  io.save("checkouts.csv", "id,branch,due\n")
   :started(child) = exec.start("{program} .", options) else panic("it didn't start")
   terminal = Exec.stream(child, :input) else panic("it has no terminal")
   var screen = tui.Pane.new(80, 24, 0)
