@@ -11,7 +11,7 @@ pub type Branch {
 }
   // The dates depend on the calendar as it is now, and not on the edits that led to it.
   claim @dates == moves.preview(@calendar, @lists.value)
-  claim moves.are_fair_dues(@calendar, @lists.checkouts, @dates.dues)
+  claim moves.are_fair(@calendar, @lists.value, @dates)
 
 pub fn Branch.new(name: Str, take calendar: Calendar, take lists: Frozen<Records>) -> Branch {
   dates = moves.preview(calendar, lists.value)

@@ -52,3 +52,44 @@ pub fn Calendar.next_open(self, from: Day) -> Day? {
 pub fn Calendar.top_exception(self, first: Day, last: Day) -> Size? {
   @exceptions.find_last_where(layer => layer.first <= last and first <= layer.last)
 }
+
+// How many days from `first` to `last`, inclusive, are open.
+pub spec fn Calendar.open_count(self, first: Day, last: Day) -> Int {
+  claim result >= 0
+  decreases max(last - first, 0)
+
+  if last < first { return 0 }
+  (if last == first { 0 } else { @open_count(first, last - 1) })
+    + if @is_open(last) { 1 } else { 0 }
+}
+
+pub proof fn Calendar.count_grows(self, first: Day, sooner: Day, later: Day) {
+  require sooner <= later
+
+  claim @open_count(first, sooner) <= @open_count(first, later)
+  decreases later - sooner
+
+  if sooner < later { @count_grows(first, sooner, later - 1) }
+}
+
+// Returns the `n`th open day, counting from `from`, or none if dates run out first.
+pub fn Calendar.nth_open(self, from: Day, n: Int) -> Day? {
+  require n >= 1
+
+  claim if result is some(found) {
+    found >= from
+      and @open_count(from, found) == n
+      and every day in from..found { @open_count(from, day) < n }
+  }
+
+  var count = 0
+  for day in from..days.latest + 1 {
+    invariant count < n and count == if day == from { 0 } else { @open_count(from, day - 1) }
+    invariant every earlier in from..day { @open_count(from, earlier) < n }
+
+    if @is_open(day) { count += 1 }
+    if count == n { return day }
+  }
+
+  none
+}

@@ -3,7 +3,7 @@ import system { FakeDisk }
 import ./calendar { Calendar, Exception }
 import ./days { Day }
 import ./hours { Hours, Span }
-import ./records { Checkout }
+import ./records { Checkout, VanRun }
 
 // A day of January 2027, in which the 4th is a Monday. Larger numbers run on into February.
 pub fn jan(day: Int) -> Day { 20_818 + day }
@@ -29,6 +29,8 @@ pub fn six_days(exceptions: [Exception] = []) -> Calendar {
 pub fn due_on(january_days: [Int]) -> List<Checkout> {
   List.filled_by(january_days.size, at => Checkout { id: "C{at + 1}", due: jan(january_days[at]) })
 }
+
+pub fn van(day: Int) -> VanRun { VanRun { id: "V{day}", day: jan(day), returns: 2 } }
 
 pub const hours_csv = """
   branch,mon,tue,wed,thu,fri,sat,sun

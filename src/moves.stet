@@ -4,7 +4,7 @@
 // That's why removing a closure restores what it displaced.
 import ./calendar { Calendar }
 import ./days { Day }
-import ./records { Checkout, Records }
+import ./records { Checkout, Pickup, Records, VanRun }
 
 // A date would have to move past the end of the year 9999.
 pub data OutOfDates { id: Text }
@@ -12,22 +12,65 @@ pub data OutOfDates { id: Text }
 pub fn OutOfDates.message(self) -> Text { "{@id} would need an open day after 9999-12-31" }
 
 // Each list is in the order of its records.
-pub data Dates { dues: List<Day> }
+pub data Dates { dues: List<Day>, deliveries: List<Day>, deadlines: List<Day> }
 
-// A due date is never earlier or on a closed day, and only moves if it has to.
-pub spec fn is_fair_due(calendar: Calendar, told: Day, due: Day) -> Bool {
-  due >= told and calendar.is_open(due) and if calendar.is_open(told) { due == told }
+// A date is never earlier or on a closed day, and only moves if it has to.
+pub spec fn is_fair_move(calendar: Calendar, told: Day, now: Day) -> Bool {
+  now >= told and calendar.is_open(now) and if calendar.is_open(told) { now == told }
 }
 
 pub spec fn are_fair_dues(calendar: Calendar, checkouts: [Checkout], dues: [Day]) -> Bool {
   dues.size == checkouts.size
-    and every at in 0..dues.size { is_fair_due(calendar, checkouts[at].due, dues[at]) }
+    and every at in 0..dues.size { is_fair_move(calendar, checkouts[at].due, dues[at]) }
+}
+
+pub spec fn are_fair_deliveries(calendar: Calendar, vans: [VanRun], deliveries: [Day]) -> Bool {
+  deliveries.size == vans.size
+    and every at in 0..vans.size { is_fair_move(calendar, vans[at].day, deliveries[at]) }
+}
+
+// Whether `deadline` would keep the promise about a book that reaches the shelf on `shelved`.
+pub spec fn keeps_promise(calendar: Calendar, pickup: Pickup, shelved: Day, deadline: Day) -> Bool {
+  deadline >= pickup.deadline
+    and calendar.is_open(deadline)
+    and calendar.open_count(shelved, deadline) >= pickup.promised
+}
+
+pub spec fn are_fair_deadlines(
+  calendar: Calendar,
+  pickups: [Pickup],
+  deliveries: [Day],
+  deadlines: [Day],
+) -> Bool {
+  deadlines.size == pickups.size and every at, pickup in pickups {
+    match pickup.arrival {
+      :on_shelf(day) => keeps_promise(calendar, pickup, day, deadlines[at])
+      :by_van(run) =>
+        run < deliveries.size and keeps_promise(calendar, pickup, deliveries[run], deadlines[at])
+    }
+  }
+}
+
+pub spec fn are_fair(calendar: Calendar, lists: Records, dates: Dates) -> Bool {
+  are_fair_dues(calendar, lists.checkouts, dates.dues)
+    and are_fair_deliveries(calendar, lists.vans, dates.deliveries)
+    and are_fair_deadlines(calendar, lists.pickups, dates.deliveries, dates.deadlines)
 }
 
 pub fn preview(calendar: Calendar, lists: Records) -> Dates {
-  claim if succeeds { are_fair_dues(calendar, lists.checkouts, result.dues) }
+  claim if succeeds { are_fair(calendar, lists, result) }
 
-  Dates { dues: first_open_dues(calendar, lists.checkouts) }
+  deliveries = lists.vans.map(run => delivery(calendar, lists.vans, run))
+  deadlines = lists.pickups.map(pickup => {
+    shelved = match pickup.arrival {
+      :on_shelf(day) => day
+      :by_van(run) => deliveries[run]
+    }
+
+    deadline(calendar, pickup, shelved)
+  })
+
+  Dates { dues: first_open_dues(calendar, lists.checkouts), deliveries, deadlines }
 }
 
 fn first_open_dues(calendar: Calendar, checkouts: [Checkout]) -> List<Day> {
@@ -44,4 +87,28 @@ fn first_open_dues(calendar: Calendar, checkouts: [Checkout]) -> List<Day> {
   }
 
   dues
+}
+
+// A load that finds the branch closed waits for the next listed run that finds it open. If there's
+// none, it takes an extra run on the first open day.
+fn delivery(calendar: Calendar, vans: [VanRun], run: VanRun) -> Day {
+  claim if succeeds { is_fair_move(calendar, run.day, result) }
+
+  reopening = calendar.next_open(run.day) else fail OutOfDates { id: run.id }
+  if reopening == run.day { return run.day }
+  next = vans.filter(other => other.day >= reopening and calendar.is_open(other.day))
+  next.map(other => other.day).min() else reopening
+}
+
+// Returns the first day that keeps the promise, so that nobody else waits for the book needlessly.
+fn deadline(calendar: Calendar, pickup: Pickup, shelved: Day) -> Day {
+  claim if succeeds { keeps_promise(calendar, pickup, shelved, result) }
+  claim if succeeds {
+    every day in pickup.deadline..result { not keeps_promise(calendar, pickup, shelved, day) }
+  }
+
+  enough = calendar.nth_open(shelved, pickup.promised) else fail OutOfDates { id: pickup.id }
+  last = calendar.next_open(max(enough, pickup.deadline)) else fail OutOfDates { id: pickup.id }
+  proof calendar.count_grows(shelved, enough, last)
+  last
 }

@@ -3,4 +3,18 @@ import ./days { Day }
 
 pub data Checkout { id: Text, due: Day }
 
-pub data Records { checkouts: List<Checkout> = [] }
+// A van's stop at this branch, with how many returned books it brings.
+pub data VanRun { id: Text, day: Day, returns: u32 }
+
+// A reserved book is on the pickup shelf from some day, or comes with one of the branch's van runs.
+pub type Arrival = on_shelf(Day) | by_van(run: Size)
+
+pub type OpenDays = Int where it >= 1
+
+pub data Pickup { id: Text, arrival: Arrival, deadline: Day, promised: OpenDays }
+
+pub data Records {
+  checkouts: List<Checkout> = [],
+  vans: List<VanRun> = [],
+  pickups: List<Pickup> = [],
+}
