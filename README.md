@@ -3,4 +3,4 @@
 A full-screen terminal program that shows a county library's opening hours as a grid of branches against days.
 
     stet build
-    tmp/main FOLDER    # FOLDER holds hours.csv and checkouts.csv
+    tmp/main FOLDER    # FOLDER holds hours.csv, checkouts.csv, vans.csv and pickups.csv

@@ -50,10 +50,27 @@ pub const checkouts_csv = """
 
   """
 
+pub const vans_csv = """
+  id,branch,date,returns
+  V1,Eastside,2027-01-13,2
+  V1,Mill Road,2027-01-13,1
+  V2,Eastside,2027-01-20,2
+
+  """
+
+pub const pickups_csv = """
+  id,branch,ready,van,deadline,open_days
+  P1,Eastside,2027-01-07,,2027-01-13,6
+  P2,Eastside,,V1,2027-01-19,6
+
+  """
+
 // A disk whose folder county/ has two branches.
 pub fn county_disk() -> FakeDisk {
   var disk = FakeDisk.new()
   disk.write_file("county/hours.csv", hours_csv)
   disk.write_file("county/checkouts.csv", checkouts_csv)
+  disk.write_file("county/vans.csv", vans_csv)
+  disk.write_file("county/pickups.csv", pickups_csv)
   disk
 }

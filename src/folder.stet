@@ -4,7 +4,7 @@ import time
 import ./branch { Branch, Branches }
 import ./calendar { Calendar }
 import ./hours { Hours }
-import ./records { Checkout, Records }
+import ./records { Arrival, Checkout, OpenDays, Pickup, Records, VanRun }
 import ./sheet { BadRow, Problem }
 
 data HoursRow is csv.Csv {
@@ -20,6 +20,17 @@ data HoursRow is csv.Csv {
 
 data CheckoutRow is csv.Csv { id: Id, branch: Text, due: time.Date }
 
+data VanRow is csv.Csv { id: Id, branch: Text, date: time.Date, returns: u32 }
+
+data PickupRow is csv.Csv {
+  id: Id,
+  branch: Text,
+  ready: time.Date?,
+  van: Text?,
+  deadline: time.Date,
+  open_days: OpenDays,
+}
+
 type Id = Text where not it.is_empty(), "can't be blank"
 
 // What has been read so far for one branch. Each Map gives an id's position in its list.
@@ -27,6 +38,8 @@ type Draft {
   calendar: Calendar,
   lists: Records = Records {},
   checkout_ids: Map<Text, Size> = Map(),
+  van_ids: Map<Text, Size> = Map(),
+  pickup_ids: Map<Text, Size> = Map(),
 }
 
 type Drafts = Map<Text, Draft>
@@ -34,6 +47,8 @@ type Drafts = Map<Text, Draft>
 pub fn load(folder: Path) -> Branches {
   var drafts = read_hours(folder)
   read_checkouts(folder, edit drafts)
+  read_vans(folder, edit drafts)
+  read_pickups(folder, edit drafts)
   branches = drafts.map((name, draft) => {
     Frozen.of(Branch.new(name, draft.calendar, Frozen.of(draft.lists)))
   }) catch e {
@@ -62,6 +77,38 @@ fn read_checkouts(folder: Path, edit drafts: Drafts) {
     register(edit draft.checkout_ids, row.id)
     draft.lists.checkouts.push(Checkout { id: row.id, due: row.due.day_number() })
   })
+}
+
+fn read_vans(folder: Path, edit drafts: Drafts) {
+  sheet.each_row<VanRow>(folder, "vans.csv", row => {
+    edit draft = drafts.get(row.branch) else fail unknown_branch(row.branch)
+    register(edit draft.van_ids, row.id)
+    draft.lists.vans.push(VanRun { id: row.id, day: row.date.day_number(), returns: row.returns })
+  })
+}
+
+fn read_pickups(folder: Path, edit drafts: Drafts) {
+  sheet.each_row<PickupRow>(folder, "pickups.csv", row => {
+    edit draft = drafts.get(row.branch) else fail unknown_branch(row.branch)
+    register(edit draft.pickup_ids, row.id)
+    draft.lists.pickups.push(Pickup {
+      id: row.id,
+      arrival: arrival_of(row, draft.van_ids),
+      deadline: row.deadline.day_number(),
+      promised: row.open_days,
+    })
+  })
+}
+
+fn arrival_of(row: PickupRow, van_ids: Map<Text, Size>) -> Arrival {
+  match (row.ready, row.van) {
+    (some(ready), none) => :on_shelf(ready.day_number())
+    (none, some(van)) => {
+      run = van_ids.get(van) else fail BadRow { reason: "no van run {van} goes to {row.branch}" }
+      :by_van(run)
+    }
+    else => fail BadRow { reason: "give either a ready date or a van" }
+  }
 }
 
 fn unknown_branch(name: Str) -> BadRow { BadRow { reason: "hours.csv has no branch \"{name}\"" } }

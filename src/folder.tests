@@ -1,4 +1,4 @@
-import ./fixtures { checkouts_csv, hours_csv, jan }
+import ./fixtures { checkouts_csv, hours_csv, jan, pickups_csv, vans_csv }
 
 with Fs, Disk, FileInfo, FileControl = fixtures.county_disk()
 
@@ -41,4 +41,23 @@ test "a mistake in the checkouts is refused with its line" {
   expect complaint("checkouts.csv", checkouts_csv + " ,Eastside,2027-01-11")
     == "checkouts.csv: id: can't be blank, on line 8"
   expect complaint("checkouts.csv", checkouts_csv + "C7,Eastside,2027-02-30").ends_with("line 8")
+}
+
+test "a van can't bring a negative number of books" {
+  expect complaint("vans.csv", vans_csv + "V3,Eastside,2027-01-27,-1").ends_with("line 5")
+}
+
+test "a reserved book is either on the shelf or on one of its branch's vans" {
+  expect complaint(
+    "pickups.csv",
+    pickups_csv + "P3,Eastside,{each(",", "2027-01-07,V1")},2027-01-19,6",
+  ) == "pickups.csv: line 4: give either a ready date or a van"
+  expect complaint("pickups.csv", pickups_csv + "P3,Mill Road,,V2,2027-01-19,6")
+    == "pickups.csv: line 4: no van run V2 goes to Mill Road"
+}
+
+test "a promise that can't be kept is refused" {
+  expect complaint("pickups.csv", pickups_csv + "P3,Eastside,,V1,2027-01-19,0").ends_with("line 4")
+  expect complaint("pickups.csv", pickups_csv + "P3,Eastside,9999-12-30,,9999-12-31,3")
+    == "P3 would need an open day after 9999-12-31"
 }

@@ -28,6 +28,8 @@ fn main() {
 
   io.save("hours.csv", "branch,mon,tue,wed,thu,fri,sat,sun\nEastside{",9-17".repeat(7)}\n")
   io.save("checkouts.csv", "id,branch,due\n")
+  io.save("vans.csv", "id,branch,date,returns\n")
+  io.save("pickups.csv", "id,branch,ready,van,deadline,open_days\n")
   :started(child) = exec.start("{program} .", options) else panic("it didn't start")
   terminal = Exec.stream(child, :input) else panic("it has no terminal")
   var screen = tui.Pane.new(80, 24, 0)
