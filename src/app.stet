@@ -18,7 +18,7 @@ pub fn Selection.has(self, cell: Cell) -> Bool {
 // A message that stays until the next key.
 pub type Notice = done(Text) | warning(Text)
 
-pub type Screen = grid | asking_hours(typed: Text)
+pub type Screen = grid | asking_hours(typed: Text) | changes(selected: Size)
 
 pub type App {
   pub readonly branches: Branches,
@@ -39,6 +39,8 @@ pub fn App.new(take branches: Branches, day: Day) -> App {
 }
 
 pub fn App.current(self) -> read Branch { @branches[@cursor.row].value }
+
+pub fn App.change_count(self) -> Size { @branches.sum(branch => branch.changes.size) }
 
 // The cursor stops at the edges of the grid.
 pub fn App.move(edit self, rows: Int = 0, columns: Int = 0) {

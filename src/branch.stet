@@ -1,5 +1,6 @@
 // One branch of the county library: its calendar, its lists, and the dates that follow from them.
 import ./calendar { Calendar, Exception }
+import ./changes { Change }
 import ./moves { Dates }
 import ./records { Records }
 
@@ -8,14 +9,17 @@ pub type Branch {
   pub readonly calendar: Calendar,
   pub readonly lists: Frozen<Records>,
   pub readonly dates: Dates,
+  pub readonly changes: List<Change>,
 }
   // The dates depend on the calendar as it is now, and not on the edits that led to it.
   claim @dates == moves.preview(@calendar, @lists.value)
+  claim @changes == changes.list(@calendar, @lists.value, @dates)
   claim moves.are_fair(@calendar, @lists.value, @dates)
 
 pub fn Branch.new(name: Str, take calendar: Calendar, take lists: Frozen<Records>) -> Branch {
   dates = moves.preview(calendar, lists.value)
-  Branch { name, calendar, lists, dates }
+  pending = changes.list(calendar, lists.value, dates)
+  Branch { name, calendar, lists, dates, changes: pending }
 }
 
 pub fn Branch.with_exception(self, added: Exception) -> Branch {
@@ -34,8 +38,9 @@ fn Branch.with_exceptions(self, take exceptions: List<Exception>) -> Branch {
 
 // Removing a closure restores exactly the dates that it displaced.
 pub proof fn removal_restores(branch: Branch, closure: Exception) {
-  claim if branch.with_exception(closure) returns closed {
-    closed.without_exception(branch.calendar.exceptions.size).dates == branch.dates
+  claim if branch.with_exception(closure) returns closed
+      and closed.without_exception(branch.calendar.exceptions.size) returns restored {
+    restored.dates == branch.dates
   }
 }
 
@@ -43,8 +48,9 @@ pub proof fn removal_restores(branch: Branch, closure: Exception) {
 pub proof fn removal_from_below(branch: Branch, closure: Exception, later: Exception) {
   claim if branch.with_exception(closure) returns closed
       and closed.with_exception(later) returns both
-      and branch.with_exception(later) returns never_closed {
-    both.without_exception(branch.calendar.exceptions.size).dates == never_closed.dates
+      and branch.with_exception(later) returns never_closed
+      and both.without_exception(branch.calendar.exceptions.size) returns restored {
+    restored.dates == never_closed.dates
   }
 }
 

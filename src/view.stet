@@ -2,7 +2,8 @@
 import extra/term_ui as ui
 import extra/tui { Style }
 import ./app { App }
-import ./branch { Branch }
+import ./change_list
+import ./changes
 import ./days
 import ./grid
 import ./hours
@@ -14,20 +15,37 @@ pub fn show(edit state: App) {
     false
   })
 
-  ui.label("Library closures and due dates", style: Style { bold: true })
-  ui.with_size((_, rows) => {
-    grid.show(edit state, rows / 2)
-    ui.separator()
-    day_details(state)
-    ui.label(moved_summary(state.current()))
-  })
+  title_line(state)
+  match state.screen {
+    :grid | :asking_hours(_) => grid_screen(edit state)
+    :changes(selected) => change_list.show(edit state, selected)
+  }
 
-  handle_movement(edit state)
-  handle_edits(edit state)
   if ui.is_pressed(:char('q'), help: "quit") { ui.quit() }
   status_line(state)
   ui.key_help()
   if state.screen is :asking_hours(_) { hours_dialog(edit state) }
+}
+
+fn title_line(state: App) {
+  ui.row(gap: 2, () => {
+    ui.label("Library closures and due dates", style: Style { bold: true })
+    ui.spacer()
+    ui.label("{state.change_count().with_noun("change", "changes")} to export")
+  })
+}
+
+fn grid_screen(edit state: App) {
+  ui.with_size((_, rows) => {
+    grid.show(edit state, rows / 2)
+    ui.separator()
+    day_details(state)
+    ui.label("Moving at this branch: {changes.summary(state.current().changes)}")
+  })
+
+  handle_movement(edit state)
+  handle_edits(edit state)
+  if ui.is_pressed(:char('l'), help: "list") { state.screen = :changes(0) }
 }
 
 fn handle_movement(edit state: App) {
@@ -61,15 +79,6 @@ fn day_details(state: App) {
     described = layers.map(layer => "{layer.hours} {days.range(layer.first, layer.last)}")
     ui.text("Exception: {described.join(", over ")}", style: Style { dim: true })
   }
-}
-
-fn moved_summary(branch: Branch) -> Text {
-  var moved = 0
-  for at, checkout in branch.lists.checkouts {
-    if branch.dates.dues[at] != checkout.due { moved += 1 }
-  }
-
-  "Moving at this branch: {moved.with_noun("due date", "due dates")}"
 }
 
 fn status_line(state: App) {

@@ -82,8 +82,30 @@ test "a holiday closes every branch, and is undone in one step" {
   expect screen_after("u").has("There's nothing to undo.")
 }
 
-test "a closure shows how many due dates it moves" {
-  expect screen_after(close_week).any(line => line.contains("3 due dates"))
+test "a closure shows how much it moves" {
+  expect screen_after(close_week)
+    .has("Moving at this branch: 3 due dates, 2 pickup deadlines, 1 van run")
+  expect screen_after(close_week)[0].ends_with("12 changes to export")
+}
+
+test "l lists every change at every branch" {
+  rows = screen_after(right + "a" + right + "cl")[2..14].map(line => line.words().list().join(" "))
+  expect rows == [
+    "Eastside Hours Tue 12 Jan 2027 09:00-17:00 closed",
+    "Eastside Hours Wed 13 Jan 2027 09:00-17:00 closed",
+    "Eastside Van load V1 Wed 13 Jan 2027 Wed 20 Jan 2027",
+    "Eastside Pickup P1 Wed 13 Jan 2027 Fri 15 Jan 2027",
+    "Eastside Pickup P2 Tue 19 Jan 2027 Tue 26 Jan 2027",
+    "Eastside Due date C3 Wed 13 Jan 2027 Thu 14 Jan 2027",
+    "Mill Road Hours Tue 12 Jan 2027 10:00-18:00 closed",
+    "Mill Road Hours Wed 13 Jan 2027 10:00-18:00 closed",
+    "Mill Road Extra van V1 Wed 13 Jan 2027 Thu 14 Jan 2027",
+    "Mill Road Due date C6 Tue 12 Jan 2027 Thu 14 Jan 2027",
+    "",
+    "",
+  ]
+  expect screen_after("l").has("Nothing has changed.")
+  expect screen_after("l" + escape) == screen_after("")
 }
 
 test "an edit that would push a date past the year 9999 is refused" {
