@@ -1,7 +1,9 @@
 // One branch of the county library: its calendar, its lists, and the dates that follow from them.
 import ./calendar { Calendar, Exception }
 import ./changes { Change }
+import ./days { Day }
 import ./moves { Dates }
+import ./pile { Pile }
 import ./records { Records }
 
 pub type Branch {
@@ -10,6 +12,7 @@ pub type Branch {
   pub readonly lists: Frozen<Records>,
   pub readonly dates: Dates,
   pub readonly changes: List<Change>,
+  pub readonly piles: Map<Day, Pile>,
 }
   // The dates depend on the calendar as it is now, and not on the edits that led to it.
   claim @dates == moves.preview(@calendar, @lists.value)
@@ -19,8 +22,11 @@ pub type Branch {
 pub fn Branch.new(name: Str, take calendar: Calendar, take lists: Frozen<Records>) -> Branch {
   dates = moves.preview(calendar, lists.value)
   pending = changes.list(calendar, lists.value, dates)
-  Branch { name, calendar, lists, dates, changes: pending }
+  piles = pile.by_day(lists.value, dates)
+  Branch { name, calendar, lists, dates, changes: pending, piles }
 }
+
+pub fn Branch.pile_on(self, day: Day) -> Pile { @piles.get(day) else Pile {} }
 
 pub fn Branch.with_exception(self, added: Exception) -> Branch {
   @with_exceptions(@calendar.exceptions + [added])

@@ -53,6 +53,34 @@ pub fn Calendar.top_exception(self, first: Day, last: Day) -> Size? {
   @exceptions.find_last_where(layer => layer.first <= last and first <= layer.last)
 }
 
+// Returns the first `count` open days from `from` on, or fewer if dates run out.
+pub fn Calendar.open_days(self, from: Day, count: Int) -> List<Day> {
+  claim every day in result { day >= from and @is_open(day) }
+
+  var found = List<Day>()
+  for day in from..=days.latest {
+    if found.size >= count { break }
+    if @is_open(day) { found.push(day) }
+  }
+
+  found
+}
+
+// Returns the positions of the closures that touch the closed days just before `reopening`.
+pub fn Calendar.closures_before(self, reopening: Day) -> List<Size> {
+  var since = reopening
+  while since > days.earliest and not @is_open(since - 1) { since -= 1 }
+
+  var found = List<Size>()
+  for at, layer in @exceptions {
+    if layer.hours is :closed and max(layer.first, since) <= min(layer.last, reopening - 1) {
+      found.push(at)
+    }
+  }
+
+  found
+}
+
 // How many days from `first` to `last`, inclusive, are open.
 pub spec fn Calendar.open_count(self, first: Day, last: Day) -> Int {
   claim result >= 0

@@ -21,3 +21,9 @@ test "there's no next open day after the last date" {
   forever_shut = six_days([Exception { first: jan(1), last: days.latest, hours: :closed }])
   expect forever_shut.next_open(days.latest - 3) is none
 }
+
+test "closures that only a day off separates share a reopening" {
+  layered = six_days([closure(4, 5), closure(11, 16), closure(18, 19), opening(13, 13)])
+  expect [6, 7, 11, 13, 20].map(day => layered.closures_before(jan(day)))
+    == [[0], [], [], [1], [1, 2]]
+}

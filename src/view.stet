@@ -4,6 +4,7 @@ import extra/tui { Style }
 import ./app { App }
 import ./change_list
 import ./changes
+import ./chart
 import ./days
 import ./grid
 import ./hours
@@ -41,6 +42,8 @@ fn grid_screen(edit state: App) {
     ui.separator()
     day_details(state)
     ui.label("Moving at this branch: {changes.summary(state.current().changes)}")
+    ui.separator()
+    chart.show(state.current(), state.cursor.day)
   })
 
   handle_movement(edit state)

@@ -88,6 +88,16 @@ test "a closure shows how much it moves" {
   expect screen_after(close_week)[0].ends_with("12 changes to export")
 }
 
+test "the chart shows the pile on reopening day, and the van's double load after it" {
+  expect screen_after(close_week, (60, 24))[10..14] == [
+    "Reopens Mon 18 Jan with 4 returns         ▒due   ░van █moved",
+    "Mon 18 Jan      4  ▒▒▒▒▒███████████████      1      0      3",
+    "Tue 19 Jan      0                            0      0      0",
+    "Wed 20 Jan      4  ░░░░░░░░░░░░░░░░░░░░      0      4      0",
+  ]
+  expect screen_after("").any(line => line.starts_with("Expected returns"))
+}
+
 test "l lists every change at every branch" {
   rows = screen_after(right + "a" + right + "cl")[2..14].map(line => line.words().list().join(" "))
   expect rows == [
