@@ -1,6 +1,6 @@
 // The state of the interface, and what the supervisor can do to it. There are no ports here.
 import ./branch { Branch, Branches }
-import ./calendar { Exception }
+import ./calendar { Exception, OpenDays }
 import ./days { Day }
 import ./hours { Hours }
 import ./moves { OutOfDates }
@@ -101,6 +101,18 @@ pub fn App.remove_exception(edit self) {
     at = branch.calendar.top_exception(first, last) else return branch
     branch.without_exception(at)
   })
+}
+
+// Spreads the returns of the closure at the cursor over more open days, or fewer.
+pub fn App.change_spread(edit self, extra_days: Int) {
+  calendar = @current().calendar
+  reopening = calendar.reopening_from(@cursor.day) else {
+    @notice = :warning("Move to a closure, or its reopening day, to spread its returns.")
+    return
+  }
+
+  spread = OpenDays.of(calendar.spread_at(reopening) + extra_days) else return
+  @revise(@cursor.row, @cursor.row, branch => branch.with_spread(reopening, spread))
 }
 
 pub fn App.undo(edit self) {

@@ -1,5 +1,5 @@
 // One branch of the county library: its calendar, its lists, and the dates that follow from them.
-import ./calendar { Calendar, Exception }
+import ./calendar { Calendar, Exception, OpenDays }
 import ./changes { Change }
 import ./days { Day }
 import ./moves { Dates }
@@ -36,6 +36,13 @@ pub fn Branch.without_exception(self, at: Size) -> Branch {
   require at < @calendar.exceptions.size
 
   @with_exceptions(@calendar.exceptions[..at] + @calendar.exceptions[at + 1..])
+}
+
+// The spread is kept in the closures themselves, so it goes when they do.
+pub fn Branch.with_spread(self, reopening: Day, spread: OpenDays) -> Branch {
+  var exceptions = @calendar.exceptions
+  for at in @calendar.closures_before(reopening) { exceptions[at].spread = spread }
+  @with_exceptions(exceptions)
 }
 
 fn Branch.with_exceptions(self, take exceptions: List<Exception>) -> Branch {

@@ -2,8 +2,11 @@
 import ./days { Day }
 import ./hours { Hours }
 
-// Replaces the hours from `first` to `last`, inclusive. If `hours` is closed, it's a closure.
-pub data Exception { first: Day, last: Day, hours: Hours } where first <= last
+pub type OpenDays = Int where it >= 1
+
+// Replaces the hours from `first` to `last`, inclusive. If `hours` is closed, it's a closure,
+// and the books that it displaces are shared among `spread` open days.
+pub data Exception { first: Day, last: Day, hours: Hours, spread: OpenDays = 1 } where first <= last
 
 pub fn Exception.covers(self, day: Day) -> Bool { @first <= day <= @last }
 
@@ -79,6 +82,17 @@ pub fn Calendar.closures_before(self, reopening: Day) -> List<Size> {
   }
 
   found
+}
+
+// Returns the next open day, if it's the one that ends a closure.
+pub fn Calendar.reopening_from(self, day: Day) -> Day? {
+  next = try @next_open(day)
+  if @closures_before(next).is_empty() { none } else { next }
+}
+
+// Where several closures share a reopening, the widest spread applies.
+pub fn Calendar.spread_at(self, reopening: Day) -> OpenDays {
+  @closures_before(reopening).map(at => @exceptions[at].spread).max() else 1
 }
 
 // How many days from `first` to `last`, inclusive, are open.

@@ -39,8 +39,10 @@ fn draw(edit frame: Frame, shown: Branch, first: Day) {
 }
 
 fn heading(shown: Branch, first: Day) -> Text {
-  if shown.calendar.closures_before(first).is_empty() { return "Expected returns" }
-  "Reopens {days.short(first)} with {shown.pile_on(first).total().with_noun("return", "returns")}"
+  if shown.calendar.reopening_from(first) is none { return "Expected returns" }
+  spread = shown.calendar.spread_at(first)
+  how = if spread == 1 { "not spread" } else { "spread over {spread} open days" }
+  "Reopens {days.short(first)}, returns {how}"
 }
 
 // Rounds the ends of the parts, and not their lengths, so that equal totals get equal bars.

@@ -2,9 +2,9 @@
 import csv
 import time
 import ./branch { Branch, Branches }
-import ./calendar { Calendar }
+import ./calendar { Calendar, OpenDays }
 import ./hours { Hours }
-import ./records { Arrival, Checkout, OpenDays, Pickup, Records, VanRun }
+import ./records { Arrival, Checkout, Pickup, Records, VanRun }
 import ./sheet { BadRow, Problem }
 
 data HoursRow is csv.Csv {

@@ -5,6 +5,7 @@
 import ./calendar { Calendar }
 import ./days { Day }
 import ./records { Checkout, Pickup, Records, VanRun }
+import ./spread
 
 // A date would have to move past the end of the year 9999.
 pub data OutOfDates { id: Text }
@@ -70,7 +71,12 @@ pub fn preview(calendar: Calendar, lists: Records) -> Dates {
     deadline(calendar, pickup, shelved)
   })
 
-  Dates { dues: first_open_dues(calendar, lists.checkouts), deliveries, deadlines }
+  var by_van = Map<Day, Int>()
+  for at, day in deliveries { by_van.get_or_insert(day, 0) += lists.vans[at].returns }
+
+  var dues = first_open_dues(calendar, lists.checkouts)
+  spread.level(calendar, lists.checkouts, by_van, edit dues)
+  Dates { dues, deliveries, deadlines }
 }
 
 fn first_open_dues(calendar: Calendar, checkouts: [Checkout]) -> List<Day> {

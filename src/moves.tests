@@ -52,3 +52,30 @@ test "a missed run waits for the next one, in whatever order they're listed" {
 test "a missed run with none after it goes on reopening day" {
   expect preview(six_days([closure(11, 16)]), Records { vans: [van(13)] }).deliveries == [jan(18)]
 }
+
+// Returns how many books are due on each day from Monday 18 January to the next Monday.
+fn dues_by_day(exceptions: [Exception], lists: Records) -> List<Int> {
+  dues = preview(six_days(exceptions), lists).dues
+  List.filled_by(8, offset => dues.count(due => due == jan(18 + offset)))
+}
+
+fn spread_over(open_days: Int, first: Int, last: Int) -> Exception {
+  Exception { ..closure(first, last), spread: open_days }
+}
+
+test "a spread fills the quietest of its days, and skips closed ones" {
+  lists = Records { checkouts: due_on(List.filled(12, 12) + [18, 18, 18, 19]) }
+  expect dues_by_day([spread_over(1, 11, 16)], lists) == [15, 1, 0, 0, 0, 0, 0, 0]
+  expect dues_by_day([spread_over(4, 11, 16)], lists) == [4, 4, 4, 4, 0, 0, 0, 0]
+  expect dues_by_day([spread_over(4, 11, 16), closure(20, 22)], lists) == [4, 4, 0, 0, 0, 4, 0, 4]
+}
+
+test "a spread leaves room for what the van brings" {
+  lists = Records { checkouts: due_on(List.filled(8, 12)), vans: [van(13), van(19)] }
+  expect dues_by_day([spread_over(3, 11, 16)], lists) == [4, 0, 4, 0, 0, 0, 0, 0]
+}
+
+test "a holiday on top of a closure shares its spread" {
+  lists = Records { checkouts: due_on([16, 16]) }
+  expect dues_by_day([spread_over(2, 11, 16), closure(16, 16)], lists) == [1, 1, 0, 0, 0, 0, 0, 0]
+}

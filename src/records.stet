@@ -1,4 +1,5 @@
 // One branch's anonymous lists, with the dates that people have been told.
+import ./calendar { OpenDays }
 import ./days { Day }
 
 pub data Checkout { id: Text, due: Day }
@@ -8,8 +9,6 @@ pub data VanRun { id: Text, day: Day, returns: u32 }
 
 // A reserved book is on the pickup shelf from some day, or comes with one of the branch's van runs.
 pub type Arrival = on_shelf(Day) | by_van(run: Size)
-
-pub type OpenDays = Int where it >= 1
 
 pub data Pickup { id: Text, arrival: Arrival, deadline: Day, promised: OpenDays }
 

@@ -90,12 +90,24 @@ test "a closure shows how much it moves" {
 
 test "the chart shows the pile on reopening day, and the van's double load after it" {
   expect screen_after(close_week, (60, 24))[10..14] == [
-    "Reopens Mon 18 Jan with 4 returns         ▒due   ░van █moved",
+    "Reopens Mon 18 Jan, returns not spread    ▒due   ░van █moved",
     "Mon 18 Jan      4  ▒▒▒▒▒███████████████      1      0      3",
     "Tue 19 Jan      0                            0      0      0",
     "Wed 20 Jan      4  ░░░░░░░░░░░░░░░░░░░░      0      4      0",
   ]
   expect screen_after("").any(line => line.starts_with("Expected returns"))
+}
+
+test "+ spreads the returns, and - gathers them again" {
+  expect screen_after(close_week + "+", (72, 24))[10..14] == [
+    "Reopens Mon 18 Jan, returns spread over 2 open days   ▒due   ░van █moved",
+    "Mon 18 Jan      2  ▒▒▒▒▒▒▒▒████████                      1      0      1",
+    "Tue 19 Jan      2  ████████████████                      0      0      2",
+    "Wed 20 Jan      4  ░░░░░░░░░░░░░░░░░░░░░░░░░░░░░░░░      0      4      0",
+  ]
+  expect screen_after(close_week + each("+-", "-", "+u")) == screen_after(close_week)
+  expect screen_after(close_week + "++x") == screen_after(close_week + "u")
+  expect screen_after("+").any(line => line.starts_with("Move to a closure"))
 }
 
 test "l lists every change at every branch" {
