@@ -20,6 +20,9 @@ pub type Notice = done(Text) | warning(Text)
 
 pub type Screen = grid | asking_hours(typed: Text) | changes(selected: Size)
 
+// Whether the exceptions are on disk.
+pub type Saving = saved | edited | failed(reason: Text)
+
 pub type App {
   pub readonly branches: Branches,
   pub readonly cursor: Cell,
@@ -29,6 +32,7 @@ pub type App {
   pub readonly anchor: Cell? = none,
   pub screen: Screen = :grid,
   pub notice: Notice? = none,
+  pub saving: Saving = :saved,
   // The branches as they were before each edit, for undo.
   history: List<Frozen<Branches>> = [],
 }
@@ -116,10 +120,13 @@ pub fn App.change_spread(edit self, extra_days: Int) {
 }
 
 pub fn App.undo(edit self) {
-  match @history.pop() {
-    some(earlier) => @branches = earlier.value
-    none => @notice = :warning("There's nothing to undo.")
+  earlier = @history.pop() else {
+    @notice = :warning("There's nothing to undo.")
+    return
   }
+
+  @branches = earlier.value
+  @saving = :edited
 }
 
 // Changes the branches from `top` to `bottom` as one step that can be undone, or changes none.
@@ -133,5 +140,6 @@ fn App.revise(edit self, top: Size, bottom: Size, change: fn(Branch) -> Branch f
   }
 
   @history.push(Frozen.of(replace(edit @branches, revised)))
+  @saving = :edited
   @anchor = none
 }

@@ -4,6 +4,7 @@ import time
 import ./branch { Branch, Branches }
 import ./calendar { Calendar, OpenDays }
 import ./hours { Hours }
+import ./plan_file
 import ./records { Arrival, Checkout, Pickup, Records, VanRun }
 import ./sheet { BadRow, Problem }
 
@@ -49,6 +50,7 @@ pub fn load(folder: Path) -> Branches {
   read_checkouts(folder, edit drafts)
   read_vans(folder, edit drafts)
   read_pickups(folder, edit drafts)
+  read_exceptions(folder, edit drafts)
   branches = drafts.map((name, draft) => {
     Frozen.of(Branch.new(name, draft.calendar, Frozen.of(draft.lists)))
   }) catch e {
@@ -109,6 +111,13 @@ fn arrival_of(row: PickupRow, van_ids: Map<Text, Size>) -> Arrival {
     }
     else => fail BadRow { reason: "give either a ready date or a van" }
   }
+}
+
+fn read_exceptions(folder: Path, edit drafts: Drafts) {
+  plan_file.read(folder, (name, exception) => {
+    edit draft = drafts.get(name) else fail unknown_branch(name)
+    draft.calendar.exceptions.push(exception)
+  })
 }
 
 fn unknown_branch(name: Str) -> BadRow { BadRow { reason: "hours.csv has no branch \"{name}\"" } }

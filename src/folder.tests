@@ -61,3 +61,12 @@ test "a promise that can't be kept is refused" {
   expect complaint("pickups.csv", pickups_csv + "P3,Eastside,9999-12-30,,9999-12-31,3")
     == "P3 would need an open day after 9999-12-31"
 }
+
+test "damaged exceptions are refused, and not dropped" {
+  row = each(
+    "Eastside,2027-01-12,2027-01-11,closed,1",
+    "Eastside,2027-01-11,2027-01-11,closed,0",
+    "Westside,2027-01-11,2027-01-11,closed,1",
+  )
+  expect complaint("exceptions.csv", "branch,first,last,hours,spread\n{row}").contains("line 2")
+}

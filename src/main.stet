@@ -1,6 +1,6 @@
 // closures FOLDER
 //
-// Shows the county's opening hours on the terminal until the supervisor quits.
+// Lets the supervisor edit the opening hours of the county whose lists are in FOLDER.
 import cli
 import io
 import screen_io { ScreenIo }
@@ -11,6 +11,7 @@ import zone
 import extra/term_ui as ui
 import ./app { App }
 import ./folder
+import ./plan_file
 import ./view
 
 // Previews how library closures move due dates and pickup deadlines.
@@ -25,10 +26,10 @@ Options is cli.Cli { folder as "FOLDER", date as "--date YYYY-MM-DD" }
 const time_to_stop = 5s
 
 // Takes over the terminal, runs the view until it ends, and then puts the terminal back.
-fn run_on_screen(edit app: App) -> ui.Ending {
+fn run_on_screen(edit app: App, path: Path) -> ui.Ending {
   (ending, received) = terminal.full_screen(time_to_stop, screen => with ScreenIo = screen.io() {
     ui.run(edit app, (edit draft, edit provider) => with ui.View = edit provider {
-      view.show(edit draft)
+      view.show(edit draft, path)
     })
   })
 
@@ -46,9 +47,25 @@ fn report(code: u8, message: Str) -> u8 {
 fn main() -> u8 {
   options = cli.read<Options>("closures") catch e { return cli.report(e) }
   start = (options.date else today()) catch e { return report(2, "{e}, so give a --date") }
-  branches = folder.load(options.folder.path()) catch e { return report(1, e.message) }
+  path = options.folder.path()
+
+  // Two copies would overwrite each other's exceptions.
+  _lock = io.lock("{path}/", wait: 0s) catch e {
+    return report(
+      1,
+      if e.reason is :busy { "another copy has that folder open" } else { "{e.unquoted()}" },
+    )
+  }
+
+  branches = folder.load(path) catch e { return report(1, e.message) }
   var app = App.new(branches, start.day_number())
-  ending = run_on_screen(edit app) catch e { return report(1, "can't use the terminal: {e}") }
+  ending = run_on_screen(edit app, path) catch e { return report(1, "can't use the terminal: {e}") }
+
+  plan_file.save(path, edit app)
+  if app.saving is :failed(reason) {
+    Console.print(plan_file.encode(app.branches))
+    return report(1, "can't save the exceptions, so they're printed above: {reason}")
+  }
 
   match ending {
     :quit => 0

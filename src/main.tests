@@ -43,3 +43,34 @@ test "it says so if a file is missing" {
   _ = Fs.files.swap_remove("county/hours.csv")
   expect main() == 1 and Log.lines == ["closures: county/hours.csv: no such file or folder"]
 }
+
+test "exceptions are saved as they're made, and are there on the next run" {
+  run_as_written()
+  Stdin.after(1s, " ]c+h10-14\r")
+  Signals.after(2s, :hup)
+  _ = main()
+  expect Fs.files["county/exceptions.csv"]
+    == "branch,first,last,hours,spread\r\n"
+      + "Eastside,2027-01-11,2027-01-18,closed,2\r\n"
+      + "Eastside,2027-01-18,2027-01-18,10:00-14:00,1\r\n"
+
+  Stdin.after(1s, "]xq")
+  expect main() == 0
+  expect Fs.files["county/exceptions.csv"]
+    == "branch,first,last,hours,spread\r\nEastside,2027-01-11,2027-01-18,closed,2\r\n"
+}
+
+test "exceptions that can't be saved are printed at the end" {
+  run_as_written()
+  Fs.free_bytes = 0
+  Stdin.after(1s, "c")
+  Stdin.after(2s, "q")
+  expect main() == 1
+  expect Stdout.out.contains("Not saved") and Stdout.out.contains("2027-01-11,2027-01-11,closed")
+}
+
+test "a second copy can't open the folder" {
+  run_as_written()
+  _first = io.lock("county/")
+  expect main() == 1 and Log.lines == ["closures: another copy has that folder open"]
+}

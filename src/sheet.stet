@@ -5,12 +5,14 @@ import io
 // Something wrong with a file, in words for the supervisor.
 pub data Problem { message: Text }
 
+pub fn problem(error: io.Error) -> Problem { Problem { message: "{error.unquoted()}" } }
+
 // Something wrong with the row that's being read.
 pub data BadRow { reason: Text }
 
 // Passes `handle` each row of the file that's called `name`.
 pub fn each_row<T: csv.Csv + Owned>(folder: Path, name: Str, handle: fn(T) fails BadRow) {
-  text = io.read_text("{folder}/{name}") catch e { fail Problem { message: "{e.unquoted()}" } }
+  text = io.read_text("{folder}/{name}") catch e { fail problem(e) }
   parse(text, handle) catch e { fail Problem { message: "{name}: {e.message}" } }
 }
 
@@ -24,7 +26,7 @@ fn parse<T: csv.Csv + Owned>(text: Str, handle: fn(T) fails BadRow) {
     }
   } catch e {
     fail match e {
-      Problem(problem) => problem
+      Problem(found) => found
       csv.ParseError(error) => Problem { message: "{error}" }
       csv.RecordError(error) => Problem { message: "{error}" }
     }

@@ -8,9 +8,13 @@ import ./chart
 import ./days
 import ./grid
 import ./hours
+import ./plan_file
+
+const warning_style = Style { color: :red, bold: true }
 
 // This runs again after every key, so the plan only changes inside a handler.
-pub fn show(edit state: App) {
+pub fn show(edit state: App, folder: Path) {
+  if state.saving is :edited { plan_file.save(folder, edit state) }
   ui.intercept_keys(_ => {
     state.notice = none
     false
@@ -90,9 +94,10 @@ fn day_details(state: App) {
 }
 
 fn status_line(state: App) {
+  if state.saving is :failed(reason) { ui.text("Not saved: {reason}", style: warning_style) }
   match state.notice {
     some(:done(text)) => ui.text(text, style: Style { color: :green })
-    some(:warning(text)) => ui.text(text, style: Style { color: :red, bold: true })
+    some(:warning(text)) => ui.text(text, style: warning_style)
     none if state.anchor is none => ui.label("")
     none => ui.label("Selected {selection_text(state)}", style: Style { color: :cyan })
   }

@@ -14,17 +14,18 @@ const escape = "\x1b"
 // Selects Monday to Saturday, and closes the branch on those days.
 const close_week = " ]\x1b[D\x1b[Dc"
 
-// The interface at Eastside on Monday 11 January.
+// The interface at Eastside on Monday 11 January, with no exceptions yet.
 type Desk { state: App, session: ui.Session }
 
 fn Desk.new(size: (Int, Int) = (80, 24)) -> Desk {
   run_as_written()
+  _ = Fs.files.swap_remove("county/exceptions.csv")
   Desk { state: App.new(folder.load("county"), jan(11)), session: ui.Session.new(size) }
 }
 
 fn Desk.press(edit self, keys: Str) -> Frame {
   @session.send_keys(keys, uses_alt: false)
-  @session.render((edit provider) => with ui.View = edit provider { show(edit @state) })
+  @session.render((edit provider) => with ui.View = edit provider { show(edit @state, "county") })
 }
 
 // Returns the lines on the screen after these keys are typed.
