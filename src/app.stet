@@ -1,5 +1,5 @@
 // The state of the interface, and what the supervisor can do to it. There are no ports here.
-import ./branch { Branch, Branches }
+import ./branch { Branch, Branches, County }
 import ./calendar { Exception, OpenDays }
 import ./days { Day }
 import ./hours { Hours }
@@ -18,13 +18,14 @@ pub fn Selection.has(self, cell: Cell) -> Bool {
 // A message that stays until the next key.
 pub type Notice = done(Text) | warning(Text)
 
-pub type Screen = grid | asking_hours(typed: Text) | changes(selected: Size)
+pub type Screen = grid | asking_hours(typed: Text) | changes(selected: Size) | confirming_export
 
 // Whether the exceptions are on disk.
 pub type Saving = saved | edited | failed(reason: Text)
 
 pub type App {
   pub readonly branches: Branches,
+  pub readonly last_export: Int,
   pub readonly cursor: Cell,
   // The cell in the top left corner of the screen.
   pub readonly corner: Cell,
@@ -37,9 +38,9 @@ pub type App {
   history: List<Frozen<Branches>> = [],
 }
 
-pub fn App.new(take branches: Branches, day: Day) -> App {
+pub fn App.new(take county: County, day: Day) -> App {
   start = Cell { row: 0, day }
-  App { branches, cursor: start, corner: start }
+  App { branches: county.branches, last_export: county.last_export, cursor: start, corner: start }
 }
 
 pub fn App.current(self) -> read Branch { @branches[@cursor.row].value }
@@ -127,6 +128,13 @@ pub fn App.undo(edit self) {
 
   @branches = earlier.value
   @saving = :edited
+}
+
+// Undo can't go back past an export, since that would bring dates forward.
+pub fn App.record_export(edit self) {
+  for edit branch in @branches { branch = Frozen.of(branch.after_export()) }
+  @last_export += 1
+  @history.clear()
 }
 
 // Changes the branches from `top` to `bottom` as one step that can be undone, or changes none.

@@ -45,6 +45,15 @@ pub fn Branch.with_spread(self, reopening: Day, spread: OpenDays) -> Branch {
   @with_exceptions(exceptions)
 }
 
+// Once they're exported, the previewed dates are the ones that people have been told.
+pub fn Branch.after_export(self) -> Branch {
+  var lists = copy @lists.value
+  changes.apply(@changes, edit lists)
+  Branch.new(@name, copy @calendar, Frozen.of(lists)) catch _ {
+    panic("every date is on an open day already")
+  }
+}
+
 fn Branch.with_exceptions(self, take exceptions: List<Exception>) -> Branch {
   Branch.new(@name, Calendar { ..@calendar, exceptions }, @lists)
 }
@@ -69,3 +78,5 @@ pub proof fn removal_from_below(branch: Branch, closure: Exception, later: Excep
 
 // The screen copies its state for every key, so the copies share each branch.
 pub type Branches = List<Frozen<Branch>> where it.size > 0
+
+pub data County { branches: Branches, last_export: Int }

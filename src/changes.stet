@@ -19,7 +19,7 @@ pub data NewHours { day: Day, was: Hours, now: Hours }
 pub type Change = hours(NewHours) | move(Move)
 
 pub fn list(calendar: Calendar, lists: Records, dates: Dates) -> List<Change> {
-  var found = new_hours(calendar)
+  var found = new_hours(calendar, lists.announced)
   for at, run in lists.vans {
     now = dates.deliveries[at]
     kind: Kind = if lists.vans.any(listed => listed.day == now) { :van } else { :extra_van }
@@ -41,19 +41,47 @@ fn add_if_moved(edit found: List<Change>, kind: Kind, id: Str, was: Day, now: Da
   if now != was { found.push(:move(Move { kind, id, was, now })) }
 }
 
-fn new_hours(calendar: Calendar) -> List<Change> {
-  var touched = Set<Day>()
+fn new_hours(calendar: Calendar, announced: Map<Day, Hours>) -> List<Change> {
+  var touched = Set.of(announced.keys())
   for layer in calendar.exceptions {
     for day in layer.first..=layer.last { touched.add(day) }
   }
 
   var found = List<Change>()
   for day in touched.keys().sorted() {
-    (was, now) = (calendar.usual_hours(day), calendar.hours_on(day))
+    was = announced.get(day) else calendar.usual_hours(day)
+    now = calendar.hours_on(day)
     if now != was { found.push(:hours(NewHours { day, was, now })) }
   }
 
   found
+}
+
+// Makes exported changes part of what people have been told. A date only moves if it's still what
+// the export says it was, since a newer list may have the change already, or a renewal.
+pub fn apply(exported: [Change], edit lists: Records) {
+  var new_dates = Map<(Kind, Text, Day), Day>()
+  for change in exported {
+    match change {
+      :hours(new) => lists.announced[new.day] = new.now
+      :move(new) => {
+        kind: Kind = if new.kind is :extra_van { :van } else { new.kind }
+        new_dates[(kind, new.id, new.was)] = new.now
+      }
+    }
+  }
+
+  for edit checkout in lists.checkouts {
+    if new_dates.get((:due, checkout.id, checkout.due)) is some(now) { checkout.due = now }
+  }
+
+  for edit run in lists.vans {
+    if new_dates.get((:van, run.id, run.day)) is some(now) { run.day = now }
+  }
+
+  for edit pickup in lists.pickups {
+    if new_dates.get((:pickup, pickup.id, pickup.deadline)) is some(now) { pickup.deadline = now }
+  }
 }
 
 // As in "3 due dates, 1 pickup deadline, 0 van runs".

@@ -1,8 +1,10 @@
 // Loads the county from the files in its folder.
 import csv
 import time
-import ./branch { Branch, Branches }
+import ./branch { Branch, County }
 import ./calendar { Calendar, OpenDays }
+import ./changes
+import ./exports
 import ./hours { Hours }
 import ./plan_file
 import ./records { Arrival, Checkout, Pickup, Records, VanRun }
@@ -45,19 +47,20 @@ type Draft {
 
 type Drafts = Map<Text, Draft>
 
-pub fn load(folder: Path) -> Branches {
+pub fn load(folder: Path) -> County {
   var drafts = read_hours(folder)
   read_checkouts(folder, edit drafts)
   read_vans(folder, edit drafts)
   read_pickups(folder, edit drafts)
   read_exceptions(folder, edit drafts)
+  last_export = apply_exports(folder, edit drafts)
   branches = drafts.map((name, draft) => {
     Frozen.of(Branch.new(name, draft.calendar, Frozen.of(draft.lists)))
   }) catch e {
     fail Problem { message: e.message() }
   }
 
-  branches
+  County { branches, last_export }
 }
 
 fn read_hours(folder: Path) -> Drafts {
@@ -118,6 +121,19 @@ fn read_exceptions(folder: Path, edit drafts: Drafts) {
     edit draft = drafts.get(name) else fail unknown_branch(name)
     draft.calendar.exceptions.push(exception)
   })
+}
+
+// Returns the number of the last export, or 0.
+fn apply_exports(folder: Path, edit drafts: Drafts) -> Int {
+  numbers = exports.numbers(folder)
+  for number in numbers {
+    for name, exported in exports.read(folder, number) {
+      // A branch may have left the lists since.
+      if edit drafts.get(name) is some(draft) { changes.apply(exported, edit draft.lists) }
+    }
+  }
+
+  numbers.last() else 0
 }
 
 fn unknown_branch(name: Str) -> BadRow { BadRow { reason: "hours.csv has no branch \"{name}\"" } }

@@ -12,7 +12,7 @@ fn complaint(name: Str, contents: Str) -> Text {
 
 test "branches keep the file's order" {
   run_as_written()
-  branches = load("county")
+  branches = load("county").branches
   expect branches.map(branch => branch.name) == ["Eastside", "Mill Road"]
   expect "{branches[1].calendar.hours_on(jan(9))}" == "09:30-13:00"
 }
@@ -69,4 +69,25 @@ test "damaged exceptions are refused, and not dropped" {
     "Westside,2027-01-11,2027-01-11,closed,1",
   )
   expect complaint("exceptions.csv", "branch,first,last,hours,spread\n{row}").contains("line 2")
+}
+
+test "exports are applied in order, except to dates that the lists have changed" {
+  run_as_written()
+  header = "kind,branch,id,was,now\n"
+  Fs.write_file(
+    "county/exports/changes-10000.csv",
+    header + "due,Eastside,C2,2027-01-18,2027-01-25",
+  )
+  Fs.write_file(
+    "county/exports/changes-9999.csv",
+    header + "due,Eastside,C2,2027-01-11,2027-01-18\ndue,Eastside,C3,2027-01-12,2027-01-18",
+  )
+  county = load("county")
+  expect county.branches[0].dates.dues[1..3] == [jan(25), jan(13)] and county.last_export == 10_000
+}
+
+test "an export that's been edited to bring a date forward is refused" {
+  edited = "kind,branch,id,was,now\ndue,Eastside,C2,2027-01-11,2027-01-09"
+  expect complaint("exports/changes-0001.csv", edited)
+    == "changes-0001.csv: line 2: this isn't a change that was exported"
 }

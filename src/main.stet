@@ -57,8 +57,8 @@ fn main() -> u8 {
     )
   }
 
-  branches = folder.load(path) catch e { return report(1, e.message) }
-  var app = App.new(branches, start.day_number())
+  county = folder.load(path) catch e { return report(1, e.message) }
+  var app = App.new(county, start.day_number())
   ending = run_on_screen(edit app, path) catch e { return report(1, "can't use the terminal: {e}") }
 
   plan_file.save(path, edit app)

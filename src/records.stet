@@ -1,6 +1,7 @@
 // One branch's anonymous lists, with the dates that people have been told.
 import ./calendar { OpenDays }
 import ./days { Day }
+import ./hours { Hours }
 
 pub data Checkout { id: Text, due: Day }
 
@@ -16,4 +17,6 @@ pub data Records {
   checkouts: List<Checkout> = [],
   vans: List<VanRun> = [],
   pickups: List<Pickup> = [],
+  // The hours that were exported for single days. On others, people expect the weekly pattern.
+  announced: Map<Day, Hours> = Map(),
 }

@@ -6,6 +6,7 @@ import ./change_list
 import ./changes
 import ./chart
 import ./days
+import ./exports
 import ./grid
 import ./hours
 import ./plan_file
@@ -22,14 +23,16 @@ pub fn show(edit state: App, folder: Path) {
 
   title_line(state)
   match state.screen {
-    :grid | :asking_hours(_) => grid_screen(edit state)
+    :grid | :asking_hours(_) | :confirming_export => grid_screen(edit state)
     :changes(selected) => change_list.show(edit state, selected)
   }
 
+  if ui.is_pressed(:char('e'), help: "export") { ask_to_export(edit state) }
   if ui.is_pressed(:char('q'), help: "quit") { ui.quit() }
   status_line(state)
   ui.key_help()
   if state.screen is :asking_hours(_) { hours_dialog(edit state) }
+  if state.screen is :confirming_export { export_dialog(edit state, folder) }
 }
 
 fn title_line(state: App) {
@@ -128,4 +131,43 @@ fn enter_hours(edit state: App, entered: hours.Hours?) {
   } else {
     state.notice = :warning("Type 24-hour times such as 9:30-17, or closed.")
   }
+}
+
+fn ask_to_export(edit state: App) {
+  if state.change_count() == 0 {
+    state.notice = :warning("There's nothing to export.")
+  } else {
+    state.screen = :confirming_export
+  }
+}
+
+fn export_dialog(edit state: App, folder: Path) {
+  title = "Export {state.change_count().with_noun("change", "changes")}?"
+  ui.dialog("export", title, width: :fixed(60), gap: 1, () => {
+    ui.text("Exported dates are final. If you remove a closure afterwards, they won't move back.")
+    if ui.is_pressed(:char('y'), help: "export") { export(edit state, folder) }
+    if ui.is_pressed(:escape, help: "cancel") or ui.is_pressed(:char('n')) { state.screen = :grid }
+    ui.key_help()
+  })
+}
+
+fn export(edit state: App, folder: Path) {
+  state.screen = :grid
+
+  // Otherwise the next run would have the new dates without the closures behind them.
+  plan_file.save(folder, edit state)
+  if state.saving is not :saved {
+    state.notice = :warning("Nothing can be exported until the exceptions are saved.")
+    return
+  }
+
+  number = state.last_export + 1
+  exports.write(folder, number, state.branches) catch e {
+    advice = if e.reason is :exists { " Start the program again to read it." } else { "" }
+    state.notice = :warning("Can't export: {e.unquoted()}.{advice}")
+    return
+  }
+
+  state.record_export()
+  state.notice = :done("Exported to exports/{exports.file_name(number)}")
 }

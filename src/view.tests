@@ -1,4 +1,5 @@
 // A Session runs the view with no terminal.
+import io
 import extra/tui { Frame }
 import ./fixtures { jan }
 import ./folder
@@ -129,6 +130,45 @@ test "l lists every change at every branch" {
   ]
   expect screen_after("l").has("Nothing has changed.")
   expect screen_after("l" + escape) == screen_after("")
+}
+
+test "an export has the changes in the list, and leaves none" {
+  screen = screen_after(right + right + "acey")
+  expect screen.has("Exported to exports/changes-0001.csv")
+  expect screen[0].ends_with(" 0 changes to export")
+  expect io.read_text("county/exports/changes-0001.csv").lines() == [
+    "kind,branch,id,was,now",
+    "hours,Eastside,2027-01-13,09:00-17:00,closed",
+    "van,Eastside,V1,2027-01-13,2027-01-20",
+    "pickup,Eastside,P1,2027-01-13,2027-01-14",
+    "pickup,Eastside,P2,2027-01-19,2027-01-26",
+    "due,Eastside,C3,2027-01-13,2027-01-14",
+    "hours,Mill Road,2027-01-13,10:00-18:00,closed",
+    "extra_van,Mill Road,V1,2027-01-13,2027-01-14",
+  ]
+}
+
+test "after an export, removing the closure only changes the hours" {
+  var desk = Desk.new()
+  expect desk.press("ceyu").text().contains("There's nothing to undo.")
+  _ = desk.press("xey")
+  expect io.read_text("county/exports/changes-0002.csv").lines()[1..]
+    == ["hours,Eastside,2027-01-11,closed,09:00-17:00"]
+  expect desk.state.current().dates.dues[1] == jan(12)
+}
+
+test "nothing is exported without a change and a yes" {
+  expect screen_after("e").has("There's nothing to export.")
+  expect screen_after("ce" + each("n", escape)) == screen_after("c")
+  expect not io.exists("county/exports")
+}
+
+test "an export that fails leaves the changes pending, and never replaces a file" {
+  var desk = Desk.new()
+  Fs.write_file("county/exports/changes-0001.csv", "theirs")
+  expect desk.press("cey").text().contains("Can't export")
+  expect desk.state.change_count() == 3
+  expect io.read_text("county/exports/changes-0001.csv") == "theirs"
 }
 
 test "an edit that would push a date past the year 9999 is refused" {

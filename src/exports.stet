@@ -1,0 +1,104 @@
+// The numbered files in exports/, which each hold one export's changes.
+//
+// They're also the only record of what people have been told since the lists were made, so every
+// run reads them back. An export is one new file, and so a crash can't leave half of one.
+import csv
+import io
+import time
+import ./branch { Branches }
+import ./changes { Change, Kind, Move, NewHours }
+import ./days { Day }
+import ./hours { Hours }
+import ./sheet { BadRow }
+
+// For new hours, `id` is their date.
+data Row { kind: Text, branch: Text, id: Text, was: Text, now: Text }
+
+Row is csv.Csv { is_saved = true }
+
+pub fn file_name(number: Int) -> Text { "changes-{number.zero_pad(4)}.csv" }
+
+// Fails if an export already has this number.
+pub fn write(folder: Path, number: Int, branches: Branches) {
+  var out = csv.Writer.for_programs(',')
+  out.write_header<Row>()
+  for branch in branches {
+    for change in branch.changes {
+      out.write_record(to_row(branch.name, change)) catch _ { panic("a row fits its own header") }
+    }
+  }
+
+  io.make_folders("{folder}/exports")
+  io.save_new("{folder}/exports/{file_name(number)}", out.take_text())
+}
+
+// Returns the numbers of the exports so far, the oldest first.
+pub fn numbers(folder: Path) -> List<Int> {
+  names = io.list_names("{folder}/exports") catch e {
+    if e.reason is :missing { return [] }
+    fail sheet.problem(e)
+  }
+
+  names.filter_map(name => number_of(name)).sorted()
+}
+
+fn number_of(name: Str) -> Int? {
+  digits = try (try name.strip_prefix("changes-")).strip_suffix(".csv")
+  number = Int(try u32.of(try digits.parse_digits(10)))
+  if file_name(number) == name { number } else { none }
+}
+
+// Returns one export's changes, by the name of their branch.
+pub fn read(folder: Path, number: Int) -> Map<Text, List<Change>> {
+  var found = Map<Text, List<Change>>()
+  sheet.each_row<Row>("{folder}/exports", file_name(number), row => {
+    change = from_row(row) else fail BadRow { reason: "this isn't a change that was exported" }
+    found.get_or_insert(row.branch, []).push(change)
+  })
+
+  found
+}
+
+fn to_row(branch: Str, change: Change) -> Row {
+  match change {
+    :hours(new) => Row {
+      kind: "hours",
+      branch,
+      id: iso(new.day),
+      was: "{new.was}",
+      now: "{new.now}",
+    }
+    :move(new) => Row {
+      kind: new.kind.name,
+      branch,
+      id: new.id,
+      was: iso(new.was),
+      now: iso(new.now),
+    }
+  }
+}
+
+fn from_row(row: Row) -> Change? {
+  if row.kind == "hours" {
+    return :hours(NewHours {
+      day: try parse_day(row.id),
+      was: try hours.parse(row.was),
+      now: try hours.parse(row.now),
+    })
+  }
+
+  (was, now) = (try parse_day(row.was), try parse_day(row.now))
+  if now <= was { return none }
+  :move(Move { kind: try Kind.from_name(row.kind), id: row.id, was, now })
+}
+
+fn iso(day: Day) -> Text { "{days.date(day)}" }
+
+fn parse_day(text: Str) -> Day? { (try time.Date.parse(text)).day_number() }
+
+test "a change reads back as it's written" (change: Change) {
+  expect from_row(to_row("Eastside", change)) == change
+}
+
+expect number_of("changes-0012.csv") == 12 and number_of("changes-10000.csv") == 10_000
+expect number_of("changes-0012 (copy).csv") is none and number_of("changes-12.csv") is none
