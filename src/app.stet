@@ -117,7 +117,8 @@ pub fn App.change_spread(edit self, extra_days: Int) {
   }
 
   spread = OpenDays.of(calendar.spread_at(reopening) + extra_days) else return
-  @revise(@cursor.row, @cursor.row, branch => branch.with_spread(reopening, spread))
+  Cell { row, day } = @cursor
+  @revise(row, row, branch => branch.with_spread(day, spread))
 }
 
 pub fn App.undo(edit self) {

@@ -38,10 +38,15 @@ pub fn Branch.without_exception(self, at: Size) -> Branch {
   @with_exceptions(@calendar.exceptions[..at] + @calendar.exceptions[at + 1..])
 }
 
-// The spread is kept in the closures themselves, so it goes when they do.
-pub fn Branch.with_spread(self, reopening: Day, spread: OpenDays) -> Branch {
+// Sets the spread for the reopening that follows `day`. If several closures share that, only one is
+// widened, so that removing it takes the spread away too: the one on `day`, or else the newest.
+pub fn Branch.with_spread(self, day: Day, spread: OpenDays) -> Branch {
+  reopening = @calendar.reopening_from(day) else panic("there's a closure to spread")
+  closures = @calendar.closures_before(reopening)
   var exceptions = @calendar.exceptions
-  for at in @calendar.closures_before(reopening) { exceptions[at].spread = spread }
+  owner = closures.max_by(at => (exceptions[at].covers(day), at)) else panic("there's a closure")
+  for at in closures { exceptions[at].spread = min(exceptions[at].spread, spread) }
+  exceptions[owner].spread = spread
   @with_exceptions(exceptions)
 }
 

@@ -186,9 +186,12 @@ fn take_step(edit model: Model, edit state: App, step: Step) {
       press(edit state, day, "+")
       reopening = model.first_open(day)
       spread = model.spread_at(reopening) + 1
-      for at in 0..model.layers.size {
-        if model.ends_at(model.layers[at], reopening) { model.layers[at].spread = spread }
-      }
+      newest = model.layers.find_last_where(layer => model.ends_at(layer, reopening)) else return
+      under_cursor = model.layers.find_last_where(layer => {
+        model.ends_at(layer, reopening) and layer.first <= day <= layer.last
+      })
+
+      model.layers[under_cursor else newest].spread = spread
     }
     :export => check_export(edit model, edit state)
     :restart => {

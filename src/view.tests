@@ -112,6 +112,14 @@ test "+ spreads the returns, and - gathers them again" {
   expect screen_after("+").any(line => line.starts_with("Move to a closure"))
 }
 
+test "a closure takes its spread with it, even from a reopening that it shared" {
+  Fs.write_file("county/checkouts.csv", fixtures.checkouts_csv + "C7,Eastside,2027-01-18")
+  holiday = "]c["
+  expect screen_after(holiday + close_week + "++xl") == screen_after(holiday + "l")
+  expect screen_after(close_week + right + right + "c" + left + left + "++xl")
+    == screen_after(holiday + "l")
+}
+
 test "l lists every change at every branch" {
   rows = screen_after(right + "a" + right + "cl")[2..14].map(line => line.words().list().join(" "))
   expect rows == [
