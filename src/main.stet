@@ -12,12 +12,14 @@ import extra/term_ui as ui
 import ./app { App }
 import ./folder
 import ./plan_file
+import ./sample
 import ./view
 
 // Previews how library closures move due dates and pickup deadlines.
 data Options {
   folder: cli.File,
   date: time.Date?,  // start at this date, in place of today
+  sample: Bool,      // first fill a new FOLDER with a made-up county
 }
 
 Options is cli.Cli { folder as "FOLDER", date as "--date YYYY-MM-DD" }
@@ -48,6 +50,11 @@ fn main() -> u8 {
   options = cli.read<Options>("closures") catch e { return cli.report(e) }
   start = (options.date else today()) catch e { return report(2, "{e}, so give a --date") }
   path = options.folder.path()
+
+  if options.sample {
+    day = sample.Today.of(start.day_number()) else return report(2, "no sample fits around {start}")
+    sample.write(path, day) catch e { return report(1, "can't write the sample: {e.unquoted()}") }
+  }
 
   // Two copies would overwrite each other's exceptions.
   _lock = io.lock("{path}/", wait: 0s) catch e {

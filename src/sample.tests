@@ -1,0 +1,16 @@
+import ./fixtures { jan }
+import ./folder
+
+with Fs, Disk, FileInfo, FileControl = fixtures.county_disk()
+
+test "the sample loads with nothing to export, whatever the weekday" {
+  run_as_written()
+  write("demo", jan(each(4..11)))
+  branches = folder.load("demo").branches
+  expect branches.size == 5 and branches.all(branch => branch.changes.is_empty())
+}
+
+test "the sample is never written among other files" {
+  run_as_written()
+  expect write("county", jan(4)) fails io.Error { reason: :not_empty, .. }
+}
