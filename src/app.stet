@@ -18,7 +18,12 @@ pub fn Selection.has(self, cell: Cell) -> Bool {
 // A message that stays until the next key.
 pub type Notice = done(Text) | warning(Text)
 
-pub type Screen = grid | asking_hours(typed: Text) | changes(selected: Size) | confirming_export
+pub type Screen =
+  | grid
+  | asking_hours(typed: Text)
+  | changes(selected: Size)
+  | confirming_export
+  | help
 
 // Whether the exceptions are on disk.
 pub type Saving = saved | edited | failed(reason: Text)
@@ -75,6 +80,18 @@ pub fn App.selection(self) -> Selection {
   }
 }
 
+// Whether new hours for the selection would open a branch on a day when it's now closed.
+pub fn App.selects_closed_day(self) -> Bool {
+  Selection { top, bottom, first, last } = @selection()
+  for branch in @branches[top..=bottom] {
+    for day in first..=last {
+      if not branch.calendar.is_open(day) { return true }
+    }
+  }
+
+  false
+}
+
 pub fn App.toggle_selection(edit self) {
   @anchor = if @anchor is none { @cursor } else { none }
 }
@@ -119,6 +136,10 @@ pub fn App.change_spread(edit self, extra_days: Int) {
   spread = OpenDays.of(calendar.spread_at(reopening) + extra_days) else return
   Cell { row, day } = @cursor
   @revise(row, row, branch => branch.with_spread(day, spread))
+  since = calendar.closed_since(reopening)
+  if not @current().lists.checkouts.any(checkout => since <= checkout.due < reopening) {
+    @notice = :warning("No due dates are left to spread here. Exported ones stay where they are.")
+  }
 }
 
 pub fn App.undo(edit self) {

@@ -69,11 +69,16 @@ pub fn Calendar.open_days(self, from: Day, count: Int) -> List<Day> {
   found
 }
 
-// Returns the positions of the closures that touch the closed days just before `reopening`.
-pub fn Calendar.closures_before(self, reopening: Day) -> List<Size> {
+// Returns the first of the closed days that lead up to `reopening`, or that day if there are none.
+pub fn Calendar.closed_since(self, reopening: Day) -> Day {
   var since = reopening
   while since > days.earliest and not @is_open(since - 1) { since -= 1 }
+  since
+}
 
+// Returns the positions of the closures that touch the closed days just before `reopening`.
+pub fn Calendar.closures_before(self, reopening: Day) -> List<Size> {
+  since = @closed_since(reopening)
   var found = List<Size>()
   for at, layer in @exceptions {
     if layer.hours is :closed and max(layer.first, since) <= min(layer.last, reopening - 1) {

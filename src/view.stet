@@ -8,6 +8,7 @@ import ./chart
 import ./days
 import ./exports
 import ./grid
+import ./help
 import ./hours
 import ./plan_file
 
@@ -25,6 +26,7 @@ pub fn show(edit state: App, folder: Path) {
   match state.screen {
     :grid | :asking_hours(_) | :confirming_export => grid_screen(edit state)
     :changes(selected) => change_list.show(edit state, selected)
+    :help => help.show(edit state)
   }
 
   if ui.is_pressed(:char('e'), help: "export") { ask_to_export(edit state) }
@@ -38,6 +40,7 @@ pub fn show(edit state: App, folder: Path) {
 fn title_line(state: App) {
   ui.row(gap: 2, () => {
     ui.label("Library closures and due dates", style: Style { bold: true })
+    ui.label("? help", style: Style { dim: true })
     ui.spacer()
     ui.label("{state.change_count().with_noun("change", "changes")} to export")
   })
@@ -56,6 +59,7 @@ fn grid_screen(edit state: App) {
   handle_movement(edit state)
   handle_edits(edit state)
   if ui.is_pressed(:char('l'), help: "list") { state.screen = :changes(0) }
+  if ui.is_pressed(:char('?')) { state.screen = :help }
 }
 
 fn handle_movement(edit state: App) {
@@ -116,6 +120,10 @@ fn selection_text(state: App) -> Text {
 fn hours_dialog(edit state: App) {
   ui.dialog("hours", "Opening hours", width: :fixed(60), () => {
     ui.text(selection_text(state))
+    if state.selects_closed_day() {
+      ui.text("This includes closed days, which will open.", style: Style { color: :yellow })
+    }
+
     :asking_hours(typed) = edit state.screen else return
     is_entered = ui.text_input("hours", edit typed, placeholder: "such as 10-14 or 9:30-17")
     if is_entered { enter_hours(edit state, hours.parse(typed)) }

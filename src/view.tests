@@ -187,6 +187,30 @@ test "an edit that would push a date past the year 9999 is refused" {
   expect desk.state.branches.all(branch => branch.calendar.exceptions.is_empty())
 }
 
+test "? explains the keys" {
+  expect screen_after("?").has("  u       undo, as far back as the last export")
+  expect screen_after("?" + each("?", escape)) == screen_after("")
+}
+
+test "new hours warn if they'd open a day off" {
+  expect screen_after(" ]h").any(line => line.contains("This includes closed days"))
+  expect not screen_after("h").any(line => line.contains("This includes closed days"))
+}
+
+test "it says so if a spread has nothing to move" {
+  expect screen_after("cey+").any(line => line.starts_with("No due dates are left to spread"))
+}
+
+test "no keys make the screen panic" (choices: List<u8>, columns: u8, rows: u8) {
+  var desk = Desk.new((Int(columns), Int(rows)))
+  _ = desk.press("")
+  for choice in choices.first_items(40) {
+    events = desk.session.active_events()
+    desk.session.send_event(events[choice % events.size])
+    _ = desk.press("")
+  }
+}
+
 test "a screen of any size can be drawn" (columns: u8, rows: u8) {
   _ = screen_after("]", (Int(columns), Int(rows)))
 }
