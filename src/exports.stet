@@ -5,10 +5,12 @@
 import csv
 import io
 import time
+import ./app { App }
 import ./branch { Branches }
 import ./changes { Change, Kind, Move, NewHours }
 import ./days { Day }
 import ./hours { Hours }
+import ./plan_file
 import ./sheet { BadRow }
 
 // For new hours, `id` is their date.
@@ -16,10 +18,30 @@ data Row { kind: Text, branch: Text, id: Text, was: Text, now: Text }
 
 Row is csv.Csv { is_saved = true }
 
-pub fn file_name(number: Int) -> Text { "changes-{number.zero_pad(4)}.csv" }
+fn file_name(number: Int) -> Text { "changes-{number.zero_pad(4)}.csv" }
+
+// Exports the pending changes, and leaves a notice of how that went.
+pub fn export(folder: Path, edit state: App) {
+  // Otherwise the next run would have the new dates without the closures behind them.
+  plan_file.save(folder, edit state)
+  if state.saving is not :saved {
+    state.notice = :warning("Nothing can be exported until the exceptions are saved.")
+    return
+  }
+
+  number = state.last_export + 1
+  write(folder, number, state.branches) catch e {
+    advice = if e.reason is :exists { " Start the program again to read it." } else { "" }
+    state.notice = :warning("Can't export: {e.unquoted()}.{advice}")
+    return
+  }
+
+  state.record_export()
+  state.notice = :done("Exported to exports/{file_name(number)}")
+}
 
 // Fails if an export already has this number.
-pub fn write(folder: Path, number: Int, branches: Branches) {
+fn write(folder: Path, number: Int, branches: Branches) {
   var out = csv.Writer.for_programs(',')
   out.write_header<Row>()
   for branch in branches {

@@ -153,29 +153,12 @@ fn export_dialog(edit state: App, folder: Path) {
   title = "Export {state.change_count().with_noun("change", "changes")}?"
   ui.dialog("export", title, width: :fixed(60), gap: 1, () => {
     ui.text("Exported dates are final. If you remove a closure afterwards, they won't move back.")
-    if ui.is_pressed(:char('y'), help: "export") { export(edit state, folder) }
+    if ui.is_pressed(:char('y'), help: "export") {
+      state.screen = :grid
+      exports.export(folder, edit state)
+    }
+
     if ui.is_pressed(:escape, help: "cancel") or ui.is_pressed(:char('n')) { state.screen = :grid }
     ui.key_help()
   })
-}
-
-fn export(edit state: App, folder: Path) {
-  state.screen = :grid
-
-  // Otherwise the next run would have the new dates without the closures behind them.
-  plan_file.save(folder, edit state)
-  if state.saving is not :saved {
-    state.notice = :warning("Nothing can be exported until the exceptions are saved.")
-    return
-  }
-
-  number = state.last_export + 1
-  exports.write(folder, number, state.branches) catch e {
-    advice = if e.reason is :exists { " Start the program again to read it." } else { "" }
-    state.notice = :warning("Can't export: {e.unquoted()}.{advice}")
-    return
-  }
-
-  state.record_export()
-  state.notice = :done("Exported to exports/{exports.file_name(number)}")
 }

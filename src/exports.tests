@@ -1,0 +1,47 @@
+import sim
+import ./branch { County }
+import ./fixtures { jan }
+import ./folder
+
+with Fs, Disk, FileInfo, FileControl = fixtures.county_disk()
+
+// Closes Eastside on Monday 11 January and exports. Returns whether the screen says that it worked.
+fn close_and_export(county: County) -> Bool {
+  var state = App.new(county, jan(11))
+  state.set_hours(:closed)
+  export("county", edit state)
+  state.notice is some(:done(_))
+}
+
+// The export is whole or absent, it's there if the screen said so, and it has its closure.
+fn check_folder(was_confirmed: Bool) {
+  county = folder.load("county")
+  eastside = county.branches[0]
+  expect county.last_export == 1 or (county.last_export == 0 and not was_confirmed)
+  if county.last_export == 1 {
+    expect eastside.lists.checkouts[1].due == jan(12)
+    expect eastside.changes.is_empty() and not eastside.calendar.is_open(jan(11))
+  }
+}
+
+test "a failing disk, a crash or a power cut never leaves part of an export" {
+  run_as_written()
+  county = folder.load("county")
+  was_confirmed = simulate(() => sim.with_crashes(() => close_and_export(county)))
+  Disk.restart(Sim.below(9))
+  check_folder(was_confirmed)
+}
+
+test "a failing disk never makes a run forget an export" {
+  run_as_written()
+  expect close_and_export(folder.load("county"))
+  loaded = simulate(() => {
+    folder.load("county") catch _ { return none }
+  })
+
+  if loaded is some(county) {
+    eastside = county.branches[0]
+    expect eastside.dates.dues[1] == jan(12) and eastside.changes.is_empty()
+    expect county.last_export == 1
+  }
+}
