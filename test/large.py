@@ -1,0 +1,96 @@
+#!/usr/bin/env python3
+"""Closes every branch of a very large county for a year in the built program, $PROGRAM, spreads
+one branch's returns, and checks the export against the rules."""
+import collections
+import csv
+import datetime
+import fcntl
+import os
+import pty
+import select
+import struct
+import subprocess
+import termios
+import time
+
+BRANCHES, CHECKOUTS, PICKUPS, VAN_WEEKS, PROMISED = 50, 500_000, 50_000, 60, 6
+MONDAY = datetime.date(2027, 1, 4)
+LAST_CLOSED = 52 * 7  # Days are counted from MONDAY, which is the first closed one.
+
+
+def iso(day):
+    return (MONDAY + datetime.timedelta(day)).isoformat()
+
+
+def is_open(day):
+    return day % 7 != 6 and not 0 <= day <= LAST_CLOSED
+
+
+def write(name, header, rows):
+    with open(name, "w") as file:
+        file.write("\n".join([header, *rows]))
+
+
+write("hours.csv", "branch,mon,tue,wed,thu,fri,sat,sun",
+      (f"B{branch}{',9-17' * 6},closed" for branch in range(BRANCHES)))
+write("checkouts.csv", "id,branch,due",
+      (f"C{n},B{n % BRANCHES},{iso(n // BRANCHES % 28)}" for n in range(CHECKOUTS)))
+write("vans.csv", "id,branch,date,returns",
+      (f"V{week},B{branch},{iso(week * 7 + 2)},10"
+       for branch in range(BRANCHES) for week in range(VAN_WEEKS)))
+write("pickups.csv", "id,branch,ready,van,deadline,open_days",
+      (f"P{n},B{n % BRANCHES},{iso(-3)},,{iso(3)},{PROMISED}" for n in range(PICKUPS)))
+
+keyboard, terminal = pty.openpty()
+fcntl.ioctl(terminal, termios.TIOCSWINSZ, struct.pack("4H", 24, 80, 0, 0))
+program = subprocess.Popen(
+    [os.environ["PROGRAM"], ".", "--date", iso(0)], stdin=terminal, stdout=terminal)
+os.close(terminal)
+
+
+def press(keys, expected):
+    """Types the keys, and waits for the program to draw the text."""
+    start, output = time.monotonic(), b""
+    os.write(keyboard, keys)
+    while expected not in output:
+        assert select.select([keyboard], [], [], 60)[0], (expected, output)
+        output += os.read(keyboard, 65536)
+    print(f"{expected.decode()}: {time.monotonic() - start:.2f} s")
+
+
+try:
+    press(b"", b"Expected")
+    press(b"a" + b"]" * 52 + b"c", b"Reopens")
+    press(b"+" * 9 + b"l", b"Which")
+    press(b"ey", b"changes-0001.csv")
+    os.write(keyboard, b"q")
+    try:
+        while os.read(keyboard, 65536):
+            pass
+    except OSError:
+        pass  # On Linux, this is how a read says that the program has closed the terminal.
+    assert program.wait(60) == 0
+finally:
+    program.kill()
+
+day_of = {iso(day): day for day in range(500)}
+counts, spread = collections.Counter(), collections.Counter()
+with open("exports/changes-0001.csv") as file:
+    for row in csv.DictReader(file):
+        counts[row["kind"]] += 1
+        if row["kind"] == "hours":
+            continue
+        was, now = day_of[row["was"]], day_of[row["now"]]
+        assert was < now and is_open(now), row
+        if row["kind"] == "pickup":
+            assert sum(map(is_open, range(-3, now + 1))) == PROMISED, row
+        elif row["branch"] == "B0":
+            spread[now] += 1 if row["kind"] == "due" else 10
+
+assert counts == {
+    "due": CHECKOUTS, "pickup": PICKUPS, "van": 52 * BRANCHES, "hours": (52 * 6 + 1) * BRANCHES,
+}, counts
+
+# Two of the ten days also get a van that hasn't moved, and so isn't in the export.
+totals = [count + (10 if day % 7 == 2 else 0) for day, count in spread.items()]
+assert len(totals) == 10 and max(totals) - min(totals) <= 1, totals
