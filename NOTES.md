@@ -13,3 +13,18 @@
 4. If I remove a closure before I export, every date is just what it would be had I never added it.
 5. Spreading the returns only moves books that were due on a closed day, and never makes the busiest day busier.
 6. The export holds exactly the changes that the screen showed me.
+
+## Other rules
+- Today's date only places the cursor. A closure can be entered for past days, and an overdue book that was due on a closed day moves like any other.
+- A list that already breaks a rule, such as a book due on a Sunday, shows as a change before any edit.
+- A pickup deadline moves to the first day that keeps the promise, and spreading doesn't affect it.
+- The chart assumes that each book comes back on its due date, and adds what the vans bring that day.
+- A spread counts open days, starting with reopening day. Displaced books go to the quietest of them, and vans aren't spread.
+- Closures with no open day between them share a reopening, and the widest of their spreads applies. Widening it belongs to the closure under the cursor, or else the newest, and goes when that's removed.
+- Exported due dates can't be spread afterwards, and undo stops at an export or a restart.
+- New hours apply to every selected day, even one that's usually closed. The dialog warns of that.
+- The weekly pattern is edited in hours.csv, and each branch needs an open day in it.
+- If a newer list has a different date for a record than an export started from, the list wins.
+- A mistake in any file stops the program from starting, with the file and the line. An edit that would push a date past 9999-12-31 is refused.
+- One copy of the program can have a folder open at a time.
+- Exceptions that can't be saved are printed on exit, and nothing is exported until they're saved.
