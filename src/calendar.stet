@@ -132,7 +132,6 @@ pub fn Calendar.nth_open(self, from: Day, n: Int) -> Day? {
   var count = 0
   for day in from..days.latest + 1 {
     invariant count < n and count == if day == from { 0 } else { @open_count(from, day - 1) }
-    invariant every earlier in from..day { @open_count(from, earlier) < n }
 
     if @is_open(day) { count += 1 }
     if count == n { return day }

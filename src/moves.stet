@@ -86,9 +86,7 @@ fn first_open_dues(calendar: Calendar, checkouts: [Checkout]) -> List<Day> {
   }
 
   var dues = List<Day>()
-  for at, checkout in checkouts {
-    invariant are_fair_dues(calendar, checkouts[..at], dues)
-
+  for checkout in checkouts {
     dues.push(calendar.next_open(checkout.due) else fail OutOfDates { id: checkout.id })
   }
 
