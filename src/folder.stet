@@ -106,6 +106,13 @@ fn read_pickups(folder: Path, edit drafts: Drafts) {
 }
 
 fn arrival_of(row: PickupRow, van_ids: Map<Text, Size>) -> Arrival {
+  claim if succeeds {
+    match result {
+      :on_shelf(day) => row.ready is some(ready) and day == ready.day_number()
+      :by_van(run) => row.van is some(van) and van_ids.get(van) == run
+    }
+  }
+
   match (row.ready, row.van) {
     (some(ready), none) => :on_shelf(ready.day_number())
     (none, some(van)) => {

@@ -56,6 +56,32 @@ test "a reserved book is either on the shelf or on one of its branch's vans" {
     == "pickups.csv: line 4: no van run V2 goes to Mill Road"
 }
 
+test "a reserved book's days are counted from the van run that it names" {
+  run_as_written()
+  Fs.write_file(
+    "county/vans.csv",
+    vans_csv + "V3,Mill Road,2027-01-27,0\nV2,Mill Road,2027-01-06,0",
+  )
+  rows = ["P3,Eastside,,V2", "P4,Mill Road,,V1", "P5,Mill Road,,V2", "P6,Mill Road,,V3"]
+  Fs.write_file(
+    "county/pickups.csv",
+    pickups_csv + rows.map(row => "{row},2027-01-05,2").join("\n"),
+  )
+  expect load("county").branches.map(branch => branch.dates.deadlines.map(day => day - jan(0)))
+    == [[13, 19, 21], [14, 7, 28]]
+}
+
+test "a van run or a pickup needs a known branch, and an id of its own there" {
+  expect complaint("pickups.csv", pickups_csv + "P1,Eastside,,V1,2027-01-19,6")
+    == "pickups.csv: line 4: P1 is listed twice"
+  expect complaint("pickups.csv", pickups_csv + "P3,Westside,,V1,2027-01-19,6")
+    == `pickups.csv: line 4: hours.csv has no branch "Westside"`
+  expect complaint("vans.csv", vans_csv + "V2,Eastside,2027-01-27,1")
+    == "vans.csv: line 5: V2 is listed twice"
+  expect complaint("vans.csv", vans_csv + "V3,Westside,2027-01-27,1")
+    == `vans.csv: line 5: hours.csv has no branch "Westside"`
+}
+
 test "a promise that can't be kept is refused" {
   expect complaint("pickups.csv", pickups_csv + "P3,Eastside,,V1,2027-01-19,0").ends_with("line 4")
   expect complaint("pickups.csv", pickups_csv + "P3,Eastside,9999-12-30,,9999-12-31,3")
