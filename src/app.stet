@@ -38,9 +38,18 @@ pub type App {
   pub readonly anchor: Cell? = none,
   pub screen: Screen = :grid,
   pub notice: Notice? = none,
-  pub saving: Saving = :saved,
+  pub readonly saving: Saving = :saved,
   // The branches as they were before each edit, for undo.
   history: List<Frozen<Branches>> = [],
+}
+  // Whatever changes an exception asks for it to be saved.
+  claim every method {
+    @saving is :edited or have_same_plans(@branches, old @branches)
+  }
+
+spec fn have_same_plans(these: Branches, those: Branches) -> Bool {
+  these.size == those.size
+    and every row in 0..these.size { these[row].calendar == those[row].calendar }
 }
 
 pub fn App.new(take county: County, day: Day) -> App {
@@ -150,6 +159,11 @@ pub fn App.undo(edit self) {
 
   @branches = earlier.value
   @saving = :edited
+}
+
+// `problem` is why the exceptions couldn't be saved, or none if they were.
+pub fn App.record_save(edit self, take problem: Text?) {
+  @saving = if problem is some(reason) { :failed(reason) } else { :saved }
 }
 
 // Undo can't go back past an export, since that would bring dates forward.

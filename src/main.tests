@@ -60,6 +60,18 @@ test "exceptions are saved as they're made, and are there on the next run" {
     == "branch,first,last,hours,spread\r\nEastside,2027-01-11,2027-01-18,closed,2\r\n"
 }
 
+test "what's undone stays undone on the next run" {
+  run_as_written()
+  header = "branch,first,last,hours,spread\r\n"
+  closed = header + "Eastside,2027-01-11,2027-01-11,closed,1\r\n"
+  (keys, saved) = each(("c", header), ("c+", closed), ("cx", closed))
+  Stdin.after(1s, keys)
+  Stdin.after(2s, "u")
+  Signals.after(4s, :hup)
+  _ = main()
+  expect Fs.files["county/exceptions.csv"] == saved.bytes
+}
+
 test "exceptions that can't be saved are printed at the end" {
   run_as_written()
   Fs.free_bytes = 0

@@ -44,9 +44,9 @@ pub fn encode(branches: Branches) -> Text {
 pub fn save(folder: Path, edit state: App) {
   if state.saving is :saved { return }
   io.save("{folder}/{file_name}", encode(state.branches)) catch e {
-    state.saving = :failed("{e.unquoted()}")
+    state.record_save("{e.unquoted()}")
     return
   }
 
-  state.saving = :saved
+  state.record_save(none)
 }
