@@ -2,6 +2,9 @@
 //
 // They're also the only record of what people have been told since the lists were made, so every
 // run reads them back. An export is one new file, and so a crash can't leave half of one.
+//
+// A gap in the numbers shows that one has gone. To notice if the newest has, or the whole folder,
+// their count is kept outside it. That's written second, so it may be behind, but never ahead.
 import csv
 import io
 import time
@@ -11,12 +14,14 @@ import ./changes { Change, Kind, Move, NewHours }
 import ./days { Day }
 import ./hours { Hours }
 import ./plan_file
-import ./sheet { BadRow }
+import ./sheet { BadRow, Problem }
 
 // For new hours, `id` is their date.
 data Row { kind: Text, branch: Text, id: Text, was: Text, now: Text }
 
 Row is csv.Csv { is_saved = true }
+
+const count_file = "export-count.txt"
 
 fn file_name(number: Int) -> Text { "changes-{number.zero_pad(4)}.csv" }
 
@@ -38,6 +43,17 @@ pub fn export(folder: Path, edit state: App) {
 
   state.record_export()
   state.notice = :done("Exported to exports/{file_name(number)}")
+  save_count(folder, edit state)
+}
+
+// Brings the count up to date, or leaves a warning.
+pub fn save_count(folder: Path, edit state: App) {
+  is_current = (read_count(folder) == state.last_export) catch _ { false }
+  if is_current { return }
+  io.save("{folder}/{count_file}", "{state.last_export}\n") catch e {
+    name = file_name(state.last_export)
+    state.notice = :warning("Exported to exports/{name}, but can't count it: {e.unquoted()}.")
+  }
 }
 
 // Fails if an export already has this number.
@@ -54,21 +70,54 @@ fn write(folder: Path, number: Int, branches: Branches) {
   io.save_new("{folder}/exports/{file_name(number)}", out.take_text())
 }
 
-// Returns the numbers of the exports so far, the oldest first.
-pub fn numbers(folder: Path) -> List<Int> {
+// Returns how many exports there have been, and fails if any of them has gone.
+pub fn count(folder: Path) -> Int { count_complete(numbers(folder), read_count(folder)) }
+
+fn count_complete(present: [Int], counted: Int) -> Int {
+  claim if succeeds {
+    result >= counted and every number in present { number <= result }
+  }
+
+  claim if succeeds {
+    every number in 1..=result { present.has(number) }
+  }
+
+  last = max(present.max() else 0, counted)
+  for number in 1..last + 1 {
+    if not present.has(number) {
+      advice = "Put it back, since it says what people have been told"
+      fail Problem { message: "exports/{file_name(number)} is missing. {advice}" }
+    }
+  }
+
+  last
+}
+
+fn read_count(folder: Path) -> Int {
+  text = io.read_text("{folder}/{count_file}") catch e {
+    if e.reason is :missing { return 0 }
+    fail sheet.problem(e)
+  }
+
+  parse_number(text.trim()) else fail Problem { message: "{count_file}: this isn't a count" }
+}
+
+fn numbers(folder: Path) -> List<Int> {
   names = io.list_names("{folder}/exports") catch e {
     if e.reason is :missing { return [] }
     fail sheet.problem(e)
   }
 
-  names.filter_map(name => number_of(name)).sorted()
+  names.filter_map(name => number_of(name))
 }
 
 fn number_of(name: Str) -> Int? {
   digits = try (try name.strip_prefix("changes-")).strip_suffix(".csv")
-  number = Int(try u32.of(try digits.parse_digits(10)))
+  number = try parse_number(digits)
   if file_name(number) == name { number } else { none }
 }
+
+fn parse_number(digits: Str) -> Int? { Int(try u32.of(try digits.parse_digits(10))) }
 
 // Returns one export's changes, by the name of their branch.
 pub fn read(folder: Path, number: Int) -> Map<Text, List<Change>> {

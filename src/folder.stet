@@ -132,15 +132,15 @@ fn read_exceptions(folder: Path, edit drafts: Drafts) {
 
 // Returns the number of the last export, or 0.
 fn apply_exports(folder: Path, edit drafts: Drafts) -> Int {
-  numbers = exports.numbers(folder)
-  for number in numbers {
+  count = exports.count(folder)
+  for number in 1..=count {
     for name, exported in exports.read(folder, number) {
       // A branch may have left the lists since.
       if edit drafts.get(name) is some(draft) { changes.apply(exported, edit draft.lists) }
     }
   }
 
-  numbers.last() else 0
+  count
 }
 
 fn unknown_branch(name: Str) -> BadRow { BadRow { reason: "hours.csv has no branch \"{name}\"" } }

@@ -100,6 +100,10 @@ test "damaged exceptions are refused, and not dropped" {
 test "exports are applied in order, except to dates that the lists have changed" {
   run_as_written()
   header = "kind,branch,id,was,now\n"
+  for number in 1..9999 {
+    Fs.write_file("county/exports/changes-{number.zero_pad(4)}.csv", header)
+  }
+
   Fs.write_file(
     "county/exports/changes-10000.csv",
     header + "due,Eastside,C2,2027-01-18,2027-01-25",
@@ -116,4 +120,9 @@ test "an export that's been edited to bring a date forward is refused" {
   edited = "kind,branch,id,was,now\ndue,Eastside,C2,2027-01-11,2027-01-09"
   expect complaint("exports/changes-0001.csv", edited)
     == "changes-0001.csv: line 2: this isn't a change that was exported"
+}
+
+test "a damaged count of exports is refused, and not taken for none" {
+  expect complaint("export-count.txt", each("", "two", "-1"))
+    == "export-count.txt: this isn't a count"
 }

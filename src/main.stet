@@ -10,6 +10,7 @@ import time
 import zone
 import extra/term_ui as ui
 import ./app { App }
+import ./exports
 import ./folder
 import ./plan_file
 import ./sample
@@ -66,6 +67,7 @@ fn main() -> u8 {
 
   county = folder.load(path) catch e { return report(1, e.message) }
   var app = App.new(county, start.day_number())
+  exports.save_count(path, edit app)  // The last run may have stopped just after an export.
   ending = run_on_screen(edit app, path) catch e { return report(1, "can't use the terminal: {e}") }
 
   plan_file.save(path, edit app)

@@ -86,3 +86,38 @@ test "a second copy can't open the folder" {
   _first = io.lock("county/")
   expect main() == 1 and Log.lines == ["closures: another copy has that folder open"]
 }
+
+// Types the keys and quits. Returns the exit code.
+fn run_with(keys: Str) -> u8 {
+  Stdin.after(1s, keys + "q")
+  main()
+}
+
+test "it won't start while any export is missing, even the newest" {
+  run_as_written()
+  expect run_with("cey\x1b[Ccey\x1b[Ccey") == 0
+
+  gone = each("1", "2", "3", "2 3", "1 2 3").words().map(digit => "exports/changes-000{digit}.csv")
+  kept = gone.map(name => Fs.files.swap_remove("county/{name}") else panic("it was exported"))
+  expect main() == 1
+  expect Log.lines
+    == ["closures: {gone[0]} is missing. Put it back, since it says what people have been told"]
+
+  for at, name in gone { Fs.write_file("county/{name}", kept[at]) }
+  expect run_with("") == 0
+}
+
+test "an export that wasn't counted is counted on the next run" {
+  run_as_written()
+  expect run_with("cey\x1b[Ccey") == 0
+  _ = Fs.files.swap_remove("county/export-count.txt")
+  if each(true, false) { Fs.write_file("county/export-count.txt", "1\n") }
+  expect run_with("") == 0 and Fs.files["county/export-count.txt"] == "2\n"
+}
+
+test "it says so if the exports can't be counted" {
+  run_as_written()
+  Fs.write_file("county/exports/changes-0001.csv", "kind,branch,id,was,now\n")
+  Fs.free_bytes = 0
+  expect run_with("") == 0 and Stdout.out.contains("can't count it")
+}
