@@ -18,7 +18,45 @@ pub data NewHours { day: Day, was: Hours, now: Hours }
 
 pub type Change = hours(NewHours) | move(Move)
 
+// The hours that people expect on `day`.
+pub spec fn told_hours(calendar: Calendar, announced: Map<Day, Hours>, day: Day) -> Hours {
+  announced.get(day) else calendar.usual_hours(day)
+}
+
+pub spec fn are_new(calendar: Calendar, announced: Map<Day, Hours>, new: NewHours) -> Bool {
+  new.was == told_hours(calendar, announced, new.day)
+    and new.now == calendar.hours_on(new.day)
+    and new.was != new.now
+}
+
+// Whether the preview moves one of the records in just this way.
+pub spec fn is_previewed(lists: Records, dates: Dates, moved: Move) -> Bool {
+  match moved.kind {
+    :due => any at, checkout in lists.checkouts {
+      checkout.id == moved.id and checkout.due == moved.was and dates.dues.get(at) == moved.now
+    }
+    :pickup => any at, pickup in lists.pickups {
+      pickup.id == moved.id
+        and pickup.deadline == moved.was
+        and dates.deadlines.get(at) == moved.now
+    }
+    :van | :extra_van => (moved.kind is :van) == (any run in lists.vans { run.day == moved.now })
+      and any at, run in lists.vans {
+        run.id == moved.id and run.day == moved.was and dates.deliveries.get(at) == moved.now
+      }
+  }
+}
+
 pub fn list(calendar: Calendar, lists: Records, dates: Dates) -> List<Change> {
+  // Every difference is listed, and nothing else is.
+  claim every moved: Move {
+    result.has(:move(moved)) == is_previewed(lists, dates, moved)
+  }
+
+  claim every new: NewHours {
+    result.has(:hours(new)) == are_new(calendar, lists.announced, new)
+  }
+
   var found = new_hours(calendar, lists.announced)
   for at, run in lists.vans {
     now = dates.deliveries[at]
@@ -42,13 +80,18 @@ fn add_if_moved(edit found: List<Change>, kind: Kind, id: Str, was: Day, now: Da
 }
 
 fn new_hours(calendar: Calendar, announced: Map<Day, Hours>) -> List<Change> {
-  var touched = Set.of(announced.keys())
-  for layer in calendar.exceptions {
-    for day in layer.first..=layer.last { touched.add(day) }
+  claim every change in result { change is :hours(new) and are_new(calendar, announced, new) }
+  claim every new: NewHours {
+    if are_new(calendar, announced, new) { result.has(:hours(new)) }
   }
 
+  touched = touched_days(calendar, announced)
   var found = List<Change>()
-  for day in touched.keys().sorted() {
+  for at, day in touched {
+    invariant every new: NewHours {
+      if are_new(calendar, announced, new) and touched[..at].has(new.day) { found.has(:hours(new)) }
+    }
+
     was = announced.get(day) else calendar.usual_hours(day)
     now = calendar.hours_on(day)
     if now != was { found.push(:hours(NewHours { day, was, now })) }
@@ -57,20 +100,84 @@ fn new_hours(calendar: Calendar, announced: Map<Day, Hours>) -> List<Change> {
   found
 }
 
-// Makes exported changes part of what people have been told. A date only moves if it's still what
-// the export says it was, since a newer list may have the change already, or a renewal.
-pub fn apply(exported: [Change], edit lists: Records) {
-  var new_dates = Map<(Kind, Text, Day), Day>()
-  for change in exported {
-    match change {
-      :hours(new) => lists.announced[new.day] = new.now
-      :move(new) => {
-        kind: Kind = if new.kind is :extra_van { :van } else { new.kind }
-        new_dates[(kind, new.id, new.was)] = new.now
-      }
+// Returns, in order, the days whose hours may not be what people expect.
+fn touched_days(calendar: Calendar, announced: Map<Day, Hours>) -> List<Day> {
+  claim every day: Day {
+    if announced.has(day) or (any layer in calendar.exceptions { layer.covers(day) }) {
+      result.has(day)
     }
   }
 
+  var touched = Set.of(announced.keys())
+  for at, layer in calendar.exceptions {
+    invariant every day: Day {
+      if announced.has(day) or (any below in 0..at { calendar.exceptions[below].covers(day) }) {
+        touched.has(day)
+      }
+    }
+
+    spec before = touched
+    for day in layer.first..layer.last + 1 {
+      invariant every other: Day {
+        if before.has(other) or layer.first <= other < day { touched.has(other) }
+      }
+
+      touched.add(day)
+    }
+  }
+
+  touched.keys().sorted()
+}
+
+// Whether `moved` is about this record, and starts from this date.
+pub spec fn Move.starts_from(self, kind: Kind, id: Str, was: Day) -> Bool {
+  @id == id and @was == was and (@kind == kind or (@kind is :extra_van and kind is :van))
+}
+
+// Whether `now` is where the export moves this date, or else is the date unchanged.
+pub spec fn follows(exported: [Change], kind: Kind, id: Str, was: Day, now: Day) -> Bool {
+  if now == was {
+    every change in exported {
+      not (change is :move(moved) and moved.starts_from(kind, id, was))
+    }
+  } else {
+    any change in exported {
+      change is :move(moved) and moved.starts_from(kind, id, was) and moved.now == now
+    }
+  }
+}
+
+// Makes exported changes part of what people have been told. A date only moves if it's still what
+// the export says it was, since a newer list may have the change already, or a renewal.
+pub fn apply(exported: [Change], edit lists: Records) {
+  claim lists.only_postpones(old lists)
+  claim every at, was in (old lists).checkouts {
+    follows(exported, :due, was.id, was.due, lists.checkouts[at].due)
+  }
+
+  claim every at, was in (old lists).vans {
+    follows(exported, :van, was.id, was.day, lists.vans[at].day)
+  }
+
+  claim every at, was in (old lists).pickups {
+    follows(exported, :pickup, was.id, was.deadline, lists.pickups[at].deadline)
+  }
+
+  claim every day: Day {
+    if any change in exported { change is :hours(new) and new.day == day } {
+      any change in exported {
+        change is :hours(new) and new.day == day and lists.announced.get(day) == new.now
+      }
+    } else {
+      lists.announced.get(day) == (old lists).announced.get(day)
+    }
+  }
+
+  for change in exported {
+    if change is :hours(new) { lists.announced[new.day] = new.now }
+  }
+
+  new_dates = dates_by_record(exported)
   for edit checkout in lists.checkouts {
     if new_dates.get((:due, checkout.id, checkout.due)) is some(now) { checkout.due = now }
   }
@@ -82,6 +189,27 @@ pub fn apply(exported: [Change], edit lists: Records) {
   for edit pickup in lists.pickups {
     if new_dates.get((:pickup, pickup.id, pickup.deadline)) is some(now) { pickup.deadline = now }
   }
+}
+
+// The key is a record's kind, its id and the date that it moves from.
+fn dates_by_record(exported: [Change]) -> Map<(Kind, Text, Day), Day> {
+  claim every key, now in result { now > key.2 and follows(exported, key.0, key.1, key.2, now) }
+  claim every change in exported {
+    if change is :move(moved) { result.has((moved.record_kind(), moved.id, moved.was)) }
+  }
+
+  var new_dates = Map<(Kind, Text, Day), Day>()
+  for change in exported {
+    if change is :move(moved) {
+      new_dates[(moved.record_kind(), moved.id, moved.was)] = moved.now
+    }
+  }
+
+  new_dates
+}
+
+fn Move.record_kind(self) -> Kind {
+  if @kind is :extra_van { :van } else { @kind }
 }
 
 // As in "3 due dates, 1 pickup deadline, 0 van runs".

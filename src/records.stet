@@ -20,3 +20,20 @@ pub data Records {
   // The hours that were exported for single days. On others, people expect the weekly pattern.
   announced: Map<Day, Hours> = Map(),
 }
+
+// Whether these are the same records as `before`, except that some of their dates may be later.
+pub spec fn Records.only_postpones(self, before: Records) -> Bool {
+  @checkouts.size == before.checkouts.size
+    and @vans.size == before.vans.size
+    and @pickups.size == before.pickups.size
+    and (every at, was in before.checkouts {
+      @checkouts[at].due >= was.due and was == Checkout { ..@checkouts[at], due: was.due }
+    })
+    and (every at, was in before.vans {
+      @vans[at].day >= was.day and was == VanRun { ..@vans[at], day: was.day }
+    })
+    and every at, was in before.pickups {
+      @pickups[at].deadline >= was.deadline
+        and was == Pickup { ..@pickups[at], deadline: was.deadline }
+    }
+}
