@@ -16,10 +16,16 @@ pub type Branch {
 }
   // The dates depend on the calendar as it is now, and not on the edits that led to it.
   claim @dates == moves.preview(@calendar, @lists.value)
+  claim @piles == pile.by_day(@lists.value, @dates)
   claim @changes == changes.list(@calendar, @lists.value, @dates)
+  claim changes.is_exact(@changes, @calendar, @lists.value, @dates)
   claim moves.are_fair(@calendar, @lists.value, @dates)
 
 pub fn Branch.new(name: Str, take calendar: Calendar, take lists: Frozen<Records>) -> Branch {
+  claim if succeeds {
+    result.calendar == calendar and identical(result.lists, lists)
+  }
+
   dates = moves.preview(calendar, lists.value)
   pending = changes.list(calendar, lists.value, dates)
   piles = pile.by_day(lists.value, dates)
@@ -52,8 +58,16 @@ pub fn Branch.with_spread(self, day: Day, spread: OpenDays) -> Branch {
 
 // Once they're exported, the previewed dates are the ones that people have been told.
 pub fn Branch.after_export(self) -> Branch {
+  claim result.calendar == @calendar and result.lists.only_postpones(@lists.value)
+  claim if @lists.has_unique_ids() { moves.are_told(result.lists.value, @dates) }
+  claim every day: Day {
+    changes.told_hours(@calendar, result.lists.announced, day) == @calendar.hours_on(day)
+  }
+
   var lists = copy @lists.value
   changes.apply(@changes, edit lists)
+  proof changes.dates_read_back(@calendar, @lists.value, @dates, @changes, lists)
+  proof changes.hours_read_back(@calendar, @lists.announced, @changes, lists.announced)
   Branch.new(@name, copy @calendar, Frozen.of(lists)) catch _ {
     panic("every date is on an open day already")
   }
@@ -61,6 +75,21 @@ pub fn Branch.after_export(self) -> Branch {
 
 fn Branch.with_exceptions(self, take exceptions: List<Exception>) -> Branch {
   Branch.new(@name, Calendar { ..@calendar, exceptions }, @lists)
+}
+
+// Whatever the hours become after an export, no date is earlier than the one that was exported.
+pub proof fn exported_dates_hold(branch: Branch, later: Branch) {
+  require branch.lists.has_unique_ids()
+
+  claim if branch.after_export() returns exported and identical(later.lists, exported.lists) {
+    are_no_earlier(later.dates.dues, branch.dates.dues)
+      and are_no_earlier(later.dates.deliveries, branch.dates.deliveries)
+      and are_no_earlier(later.dates.deadlines, branch.dates.deadlines)
+  }
+}
+
+spec fn are_no_earlier(now: [Day], was: [Day]) -> Bool {
+  now.size == was.size and every at, day in was { now[at] >= day }
 }
 
 // Removing a closure restores exactly the dates that it displaced.

@@ -1,4 +1,6 @@
 // The differences between what people have been told and the preview.
+part changes_proofs
+
 import ./calendar { Calendar }
 import ./days { Day }
 import ./hours { Hours }
@@ -47,15 +49,16 @@ pub spec fn is_previewed(lists: Records, dates: Dates, moved: Move) -> Bool {
   }
 }
 
-pub fn list(calendar: Calendar, lists: Records, dates: Dates) -> List<Change> {
-  // Every difference is listed, and nothing else is.
-  claim every moved: Move {
-    result.has(:move(moved)) == is_previewed(lists, dates, moved)
-  }
+// Whether `found` has every difference, and nothing else.
+pub spec fn is_exact(found: [Change], calendar: Calendar, lists: Records, dates: Dates) -> Bool {
+  (every moved: Move { found.has(:move(moved)) == is_previewed(lists, dates, moved) })
+    and every new: NewHours {
+      found.has(:hours(new)) == are_new(calendar, lists.announced, new)
+    }
+}
 
-  claim every new: NewHours {
-    result.has(:hours(new)) == are_new(calendar, lists.announced, new)
-  }
+pub fn list(calendar: Calendar, lists: Records, dates: Dates) -> List<Change> {
+  claim is_exact(result, calendar, lists, dates)
 
   var found = new_hours(calendar, lists.announced)
   for at, run in lists.vans {
@@ -70,6 +73,11 @@ pub fn list(calendar: Calendar, lists: Records, dates: Dates) -> List<Change> {
 
   for at, checkout in lists.checkouts {
     add_if_moved(edit found, :due, checkout.id, checkout.due, dates.dues[at])
+  }
+
+  prove every moved: Move { found.has(:move(moved)) == is_previewed(lists, dates, moved) }
+  prove every new: NewHours {
+    found.has(:hours(new)) == are_new(calendar, lists.announced, new)
   }
 
   found
@@ -147,31 +155,41 @@ pub spec fn follows(exported: [Change], kind: Kind, id: Str, was: Day, now: Day)
   }
 }
 
+pub spec fn dates_follow(exported: [Change], before: Records, after: Records) -> Bool {
+  after.only_postpones(before)
+    and (every at, was in before.checkouts {
+      follows(exported, :due, was.id, was.due, after.checkouts[at].due)
+    })
+    and (every at, was in before.vans {
+      follows(exported, :van, was.id, was.day, after.vans[at].day)
+    })
+    and every at, was in before.pickups {
+      follows(exported, :pickup, was.id, was.deadline, after.pickups[at].deadline)
+    }
+}
+
+pub spec fn hours_follow(
+  exported: [Change],
+  before: Map<Day, Hours>,
+  after: Map<Day, Hours>,
+) -> Bool {
+  every day: Day {
+    if any change in exported { change is :hours(new) and new.day == day } {
+      any change in exported {
+        change is :hours(new) and new.day == day and after.get(day) == new.now
+      }
+    } else {
+      after.get(day) == before.get(day)
+    }
+  }
+}
+
 // Makes exported changes part of what people have been told. A date only moves if it's still what
 // the export says it was, since a newer list may have the change already, or a renewal.
 pub fn apply(exported: [Change], edit lists: Records) {
   claim lists.only_postpones(old lists)
-  claim every at, was in (old lists).checkouts {
-    follows(exported, :due, was.id, was.due, lists.checkouts[at].due)
-  }
-
-  claim every at, was in (old lists).vans {
-    follows(exported, :van, was.id, was.day, lists.vans[at].day)
-  }
-
-  claim every at, was in (old lists).pickups {
-    follows(exported, :pickup, was.id, was.deadline, lists.pickups[at].deadline)
-  }
-
-  claim every day: Day {
-    if any change in exported { change is :hours(new) and new.day == day } {
-      any change in exported {
-        change is :hours(new) and new.day == day and lists.announced.get(day) == new.now
-      }
-    } else {
-      lists.announced.get(day) == (old lists).announced.get(day)
-    }
-  }
+  claim dates_follow(exported, old lists, lists)
+  claim hours_follow(exported, (old lists).announced, lists.announced)
 
   for change in exported {
     if change is :hours(new) { lists.announced[new.day] = new.now }

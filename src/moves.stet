@@ -15,6 +15,13 @@ pub fn OutOfDates.message(self) -> Text { "{@id} would need an open day after 99
 // Each list is in the order of its records.
 pub data Dates { dues: List<Day>, deliveries: List<Day>, deadlines: List<Day> }
 
+// Whether people have been told just these dates.
+pub spec fn are_told(lists: Records, dates: Dates) -> Bool {
+  (every at, checkout in lists.checkouts { dates.dues.get(at) == checkout.due })
+    and (every at, run in lists.vans { dates.deliveries.get(at) == run.day })
+    and every at, pickup in lists.pickups { dates.deadlines.get(at) == pickup.deadline }
+}
+
 // A date is never earlier or on a closed day, and only moves if it has to.
 pub spec fn is_fair_move(calendar: Calendar, told: Day, now: Day) -> Bool {
   now >= told and calendar.is_open(now) and if calendar.is_open(told) { now == told }

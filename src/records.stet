@@ -37,3 +37,15 @@ pub spec fn Records.only_postpones(self, before: Records) -> Bool {
         and was == Pickup { ..@pickups[at], deadline: was.deadline }
     }
 }
+
+pub spec fn Records.has_unique_ids(self) -> Bool {
+  (every a, one in @checkouts {
+    every b, other in @checkouts { a == b or one.id != other.id }
+  })
+    and (every a, one in @vans {
+      every b, other in @vans { a == b or one.id != other.id }
+    })
+    and every a, one in @pickups {
+      every b, other in @pickups { a == b or one.id != other.id }
+    }
+}

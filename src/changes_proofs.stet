@@ -1,0 +1,75 @@
+// Why an export, once it's applied, leaves people told just what the preview showed.
+part of changes
+
+// Applying a preview's changes gives each record its previewed date.
+pub proof fn dates_read_back(
+  calendar: Calendar,
+  before: Records,
+  dates: Dates,
+  exported: [Change],
+  after: Records,
+) {
+  require moves.are_fair(calendar, before, dates)
+  require every moved: Move {
+    exported.has(:move(moved)) == is_previewed(before, dates, moved)
+  }
+
+  require dates_follow(exported, before, after)
+
+  claim if before.has_unique_ids() { moves.are_told(after, dates) }
+
+  if not before.has_unique_ids() { return }
+  prove every change in exported {
+    if change is :move(moved) { is_previewed(before, dates, moved) }
+  }
+
+  prove every at, checkout in before.checkouts { after.checkouts[at].due == dates.dues[at] } by {
+    if dates.dues[at] > checkout.due {
+      moved = Move { kind: :due, id: checkout.id, was: checkout.due, now: dates.dues[at] }
+      prove is_previewed(before, dates, moved)
+      prove exported.has(:move(moved))
+    }
+  }
+
+  prove every at, pickup in before.pickups {
+    after.pickups[at].deadline == dates.deadlines[at]
+  } by {
+    if dates.deadlines[at] > pickup.deadline {
+      moved = Move { kind: :pickup, id: pickup.id, was: pickup.deadline, now: dates.deadlines[at] }
+      prove is_previewed(before, dates, moved)
+      prove exported.has(:move(moved))
+    }
+  }
+
+  prove every at, run in before.vans { after.vans[at].day == dates.deliveries[at] } by {
+    now = dates.deliveries[at]
+    if now > run.day {
+      kind: Kind = if any listed in before.vans { listed.day == now } { :van } else { :extra_van }
+      moved = Move { kind, id: run.id, was: run.day, now }
+      prove is_previewed(before, dates, moved)
+      prove exported.has(:move(moved))
+    }
+  }
+}
+
+// Applying a preview's changes leaves people expecting the calendar's hours on every day.
+pub proof fn hours_read_back(
+  calendar: Calendar,
+  before: Map<Day, Hours>,
+  exported: [Change],
+  after: Map<Day, Hours>,
+) {
+  require every new: NewHours { exported.has(:hours(new)) == are_new(calendar, before, new) }
+  require hours_follow(exported, before, after)
+
+  claim every day: Day { told_hours(calendar, after, day) == calendar.hours_on(day) }
+
+  prove every change in exported {
+    if change is :hours(new) { are_new(calendar, before, new) }
+  }
+
+  prove every day: Day { told_hours(calendar, after, day) == calendar.hours_on(day) } by {
+    new = NewHours { day, was: told_hours(calendar, before, day), now: calendar.hours_on(day) }
+    prove exported.has(:hours(new)) == are_new(calendar, before, new)
+  }
+}
