@@ -20,7 +20,8 @@
 - A pickup deadline moves to the first day that keeps the promise, and spreading doesn't affect it.
 - The chart assumes that each book comes back on its due date, and adds what the vans bring that day.
 - A spread counts open days, starting with reopening day. Displaced books go to the quietest of them, and vans aren't spread.
-- Closures with no open day between them share a reopening, and the widest of their spreads applies. Widening it belongs to the closure under the cursor, or else the newest, and goes when that's removed.
+- Closures with no open day between them share a reopening, and the widest of their spreads applies. `+` widens the closure under the cursor, or else the newest, and `-` narrows the reopening whichever was widened.
+- Once an exception is removed, each `+` and `-` pressed since it was added counts as it would have without it, even one that did nothing at the time.
 - Exported due dates can't be spread afterwards, and undo stops at an export or a restart.
 - New hours apply to every selected day, even one that's usually closed. The dialog warns of that.
 - The weekly pattern is edited in hours.csv, and each branch needs an open day in it.

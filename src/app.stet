@@ -1,9 +1,9 @@
 // The state of the interface, and what the supervisor can do to it. There are no ports here.
 import ./branch { Branch, Branches, County }
-import ./calendar { Exception, OpenDays }
+import ./calendar { Direction, Exception }
 import ./days { Day }
 import ./hours { Hours }
-import ./moves { OutOfDates }
+import ./plan { Action }
 
 // A place in the grid. `row` is a position in the list of branches.
 pub data Cell { row: Size, day: Day }
@@ -42,14 +42,13 @@ pub type App {
   // The branches as they were before each edit, for undo.
   history: List<Frozen<Branches>> = [],
 }
-  // Whatever changes an exception asks for it to be saved.
+  // Whatever changes a plan asks for it to be saved.
   claim every method {
     @saving is :edited or have_same_plans(@branches, old @branches)
   }
 
 spec fn have_same_plans(these: Branches, those: Branches) -> Bool {
-  these.size == those.size
-    and every row in 0..these.size { these[row].calendar == those[row].calendar }
+  these.size == those.size and every row in 0..these.size { these[row].plan == those[row].plan }
 }
 
 pub fn App.new(take county: County, day: Day) -> App {
@@ -117,7 +116,7 @@ pub fn App.select_all_branches(edit self) {
 pub fn App.set_hours(edit self, new_hours: Hours) {
   Selection { top, bottom, first, last } = @selection()
   added = Exception { first, last, hours: new_hours }
-  @revise(top, bottom, branch => branch.with_exception(added))
+  @revise(top, bottom, :add(:layer(added)))
 }
 
 // Takes one layer off each selected branch.
@@ -128,27 +127,38 @@ pub fn App.remove_exception(edit self) {
     return
   }
 
-  @revise(top, bottom, branch => {
-    at = branch.calendar.top_exception(first, last) else return branch
-    branch.without_exception(at)
-  })
+  @revise(top, bottom, :remove(first, last))
 }
 
 // Spreads the returns of the closure at the cursor over more open days, or fewer.
-pub fn App.change_spread(edit self, extra_days: Int) {
+pub fn App.change_spread(edit self, direction: Direction) {
+  Cell { row, day } = @cursor
+  request = Action.add(:spread(day, direction))
   calendar = @current().calendar
-  reopening = calendar.reopening_from(@cursor.day) else {
+  reopening = calendar.reopening_from(day) else {
     @notice = :warning("Move to a closure, or its reopening day, to spread its returns.")
+    @note_idle(request)
     return
   }
 
-  spread = OpenDays.of(calendar.spread_at(reopening) + extra_days) else return
-  Cell { row, day } = @cursor
-  @revise(row, row, branch => branch.with_spread(day, spread))
+  if direction is :narrow and calendar.spread_at(reopening) == 1 {
+    @note_idle(request)
+    return
+  }
+
+  @revise(row, row, request)
   since = calendar.closed_since(reopening)
   if not @current().lists.checkouts.any(checkout => since <= checkout.due < reopening) {
     @notice = :warning("No due dates are left to spread here. Exported ones stay where they are.")
   }
+}
+
+// A + or - that does nothing isn't a step to undo. It still goes in the plan, since it may have
+// done something but for an exception that's later removed.
+fn App.note_idle(edit self, request: Action) {
+  noted = @current().after(request) catch _ { panic("the calendar hasn't changed") }
+  @branches[@cursor.row] = Frozen.of(noted)
+  @saving = :edited
 }
 
 pub fn App.undo(edit self) {
@@ -174,10 +184,10 @@ pub fn App.record_export(edit self) {
 }
 
 // Changes the branches from `top` to `bottom` as one step that can be undone, or changes none.
-fn App.revise(edit self, top: Size, bottom: Size, change: fn(Branch) -> Branch fails OutOfDates) {
+fn App.revise(edit self, top: Size, bottom: Size, action: Action) {
   var revised = @branches
   for row in top..=bottom {
-    revised[row] = Frozen.of(change(@branches[row].value)) catch e {
+    revised[row] = Frozen.of(@branches[row].after(action)) catch e {
       @notice = :warning("Nothing was changed, because {e.message()}.")
       return
     }

@@ -1,64 +1,49 @@
 // One branch of the county library: its calendar, its lists, and the dates that follow from them.
-import ./calendar { Calendar, Exception, OpenDays }
+import ./calendar { Calendar, Exception }
 import ./changes { Change }
 import ./days { Day }
 import ./moves { Dates }
 import ./pile { Pile }
+import ./plan { Action, Plan }
 import ./records { Records }
 
 pub type Branch {
   pub readonly name: Text,
+  pub readonly plan: Plan,
   pub readonly calendar: Calendar,
   pub readonly lists: Frozen<Records>,
   pub readonly dates: Dates,
   pub readonly changes: List<Change>,
   pub readonly piles: Map<Day, Pile>,
 }
-  // The dates depend on the calendar as it is now, and not on the edits that led to it.
+  // The dates depend on the plan as it is now, and not on what has been removed from it.
+  claim @calendar == @plan.calendar()
   claim @dates == moves.preview(@calendar, @lists.value)
   claim @piles == pile.by_day(@lists.value, @dates)
   claim @changes == changes.list(@calendar, @lists.value, @dates)
   claim changes.is_exact(@changes, @calendar, @lists.value, @dates)
   claim moves.are_fair(@calendar, @lists.value, @dates)
 
-pub fn Branch.new(name: Str, take calendar: Calendar, take lists: Frozen<Records>) -> Branch {
-  claim if succeeds {
-    result.calendar == calendar and identical(result.lists, lists)
-  }
+pub fn Branch.new(name: Str, take plan: Plan, take lists: Frozen<Records>) -> Branch {
+  claim if succeeds { result.plan == plan and identical(result.lists, lists) }
 
+  calendar = plan.calendar()
   dates = moves.preview(calendar, lists.value)
   pending = changes.list(calendar, lists.value, dates)
   piles = pile.by_day(lists.value, dates)
-  Branch { name, calendar, lists, dates, changes: pending, piles }
+  Branch { name, plan, calendar, lists, dates, changes: pending, piles }
 }
 
 pub fn Branch.pile_on(self, day: Day) -> Pile { @piles.get(day) else Pile {} }
 
-pub fn Branch.with_exception(self, added: Exception) -> Branch {
-  @with_exceptions(@calendar.exceptions + [added])
-}
-
-pub fn Branch.without_exception(self, at: Size) -> Branch {
-  require at < @calendar.exceptions.size
-
-  @with_exceptions(@calendar.exceptions[..at] + @calendar.exceptions[at + 1..])
-}
-
-// Sets the spread for the reopening that follows `day`. If several closures share that, only one is
-// widened, so that removing it takes the spread away too: the one on `day`, or else the newest.
-pub fn Branch.with_spread(self, day: Day, spread: OpenDays) -> Branch {
-  reopening = @calendar.reopening_from(day) else panic("there's a closure to spread")
-  closures = @calendar.closures_before(reopening)
-  var exceptions = @calendar.exceptions
-  owner = closures.max_by(at => (exceptions[at].covers(day), at)) else panic("there's a closure")
-  for at in closures { exceptions[at].spread = min(exceptions[at].spread, spread) }
-  exceptions[owner].spread = spread
-  @with_exceptions(exceptions)
+pub fn Branch.after(self, action: Action) -> Branch {
+  revised = @plan.after(action)
+  if revised == @plan { self } else { Branch.new(@name, revised, @lists) }
 }
 
 // Once they're exported, the previewed dates are the ones that people have been told.
 pub fn Branch.after_export(self) -> Branch {
-  claim result.calendar == @calendar and result.lists.only_postpones(@lists.value)
+  claim result.plan == @plan and result.lists.only_postpones(@lists.value)
   claim if @lists.has_unique_ids() { moves.are_told(result.lists.value, @dates) }
   claim every day: Day {
     changes.told_hours(@calendar, result.lists.announced, day) == @calendar.hours_on(day)
@@ -68,13 +53,9 @@ pub fn Branch.after_export(self) -> Branch {
   changes.apply(@changes, edit lists)
   proof changes.dates_read_back(@calendar, @lists.value, @dates, @changes, lists)
   proof changes.hours_read_back(@calendar, @lists.announced, @changes, lists.announced)
-  Branch.new(@name, copy @calendar, Frozen.of(lists)) catch _ {
+  Branch.new(@name, copy @plan, Frozen.of(lists)) catch _ {
     panic("every date is on an open day already")
   }
-}
-
-fn Branch.with_exceptions(self, take exceptions: List<Exception>) -> Branch {
-  Branch.new(@name, Calendar { ..@calendar, exceptions }, @lists)
 }
 
 // Whatever the hours become after an export, no date is earlier than the one that was exported.
@@ -94,18 +75,20 @@ spec fn are_no_earlier(now: [Day], was: [Day]) -> Bool {
 
 // Removing a closure restores exactly the dates that it displaced.
 pub proof fn removal_restores(branch: Branch, closure: Exception) {
-  claim if branch.with_exception(closure) returns closed
-      and closed.without_exception(branch.calendar.exceptions.size) returns restored {
+  claim if branch.after(:add(:layer(closure))) returns closed
+      and closed.after(:remove(closure.first, closure.last)) returns restored {
     restored.dates == branch.dates
   }
 }
 
 // That's so even if another exception has been layered over the closure since.
-pub proof fn removal_from_below(branch: Branch, closure: Exception, later: Exception) {
-  claim if branch.with_exception(closure) returns closed
-      and closed.with_exception(later) returns both
-      and branch.with_exception(later) returns never_closed
-      and both.without_exception(branch.calendar.exceptions.size) returns restored {
+pub proof fn removal_from_below(branch: Branch, closure: Exception, later: Exception, day: Day) {
+  require closure.covers(day) and not later.covers(day)
+
+  claim if branch.after(:add(:layer(closure))) returns closed
+      and closed.after(:add(:layer(later))) returns both
+      and branch.after(:add(:layer(later))) returns never_closed
+      and both.after(:remove(day, day)) returns restored {
     restored.dates == never_closed.dates
   }
 }

@@ -100,6 +100,28 @@ pub fn Calendar.spread_at(self, reopening: Day) -> OpenDays {
   @closures_before(reopening).map(at => @exceptions[at].spread).max() else 1
 }
 
+pub type Direction = widen | narrow
+
+// Changes, by one open day, the spread for the reopening that follows `day`, if there is one. Where
+// several closures share that, only one is widened: the one on `day`, or else the newest.
+pub fn Calendar.change_spread(edit self, day: Day, direction: Direction) {
+  reopening = @reopening_from(day) else return
+  closures = @closures_before(reopening)
+  spread = @spread_at(reopening)
+  match direction {
+    :widen => {
+      owner =
+        closures.max_by(at => (@exceptions[at].covers(day), at)) else panic("there's a closure")
+      @exceptions[owner].spread = spread.checked_add(1) else return
+    }
+    :narrow => if spread > 1 {
+      for at in closures {
+        @exceptions[at].spread = min(@exceptions[at].spread, spread - 1)
+      }
+    }
+  }
+}
+
 // How many days from `first` to `last`, inclusive, are open.
 pub spec fn Calendar.open_count(self, first: Day, last: Day) -> Int {
   claim result >= 0

@@ -2,10 +2,11 @@
 import csv
 import time
 import ./branch { Branch, County }
-import ./calendar { Calendar, OpenDays }
+import ./calendar { OpenDays }
 import ./changes
 import ./exports
 import ./hours { Hours }
+import ./plan { Plan }
 import ./plan_file
 import ./records { Arrival, Checkout, Pickup, Records, VanRun }
 import ./sheet { BadRow, Problem }
@@ -38,7 +39,7 @@ type Id = Text where not it.is_empty(), "can't be blank"
 
 // What has been read so far for one branch. Each Map gives an id's position in its list.
 type Draft {
-  calendar: Calendar,
+  plan: Plan,
   lists: Records = Records {},
   checkout_ids: Map<Text, Size> = Map(),
   van_ids: Map<Text, Size> = Map(),
@@ -55,7 +56,7 @@ pub fn load(folder: Path) -> County {
   read_exceptions(folder, edit drafts)
   last_export = apply_exports(folder, edit drafts)
   branches = drafts.map((name, draft) => {
-    Frozen.of(Branch.new(name, draft.calendar, Frozen.of(draft.lists)))
+    Frozen.of(Branch.new(name, draft.plan, Frozen.of(draft.lists)))
   }) catch e {
     fail Problem { message: e.message() }
   }
@@ -69,7 +70,7 @@ fn read_hours(folder: Path) -> Drafts {
     weekly = [row.mon, row.tue, row.wed, row.thu, row.fri, row.sat, row.sun]
     if drafts.has(row.branch) { fail BadRow { reason: "{row.branch} is listed twice" } }
     if weekly.all(day => day is :closed) { fail BadRow { reason: "{row.branch} never opens" } }
-    drafts[row.branch] = Draft { calendar: Calendar { weekly } }
+    drafts[row.branch] = Draft { plan: Plan { weekly } }
   })
 
   if drafts.is_empty() { fail Problem { message: "hours.csv lists no branches" } }
@@ -124,9 +125,9 @@ fn arrival_of(row: PickupRow, van_ids: Map<Text, Size>) -> Arrival {
 }
 
 fn read_exceptions(folder: Path, edit drafts: Drafts) {
-  plan_file.read(folder, (name, exception) => {
+  plan_file.read(folder, (name, step) => {
     edit draft = drafts.get(name) else fail unknown_branch(name)
-    draft.calendar.exceptions.push(exception)
+    draft.plan.steps.push(step)
   })
 }
 

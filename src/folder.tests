@@ -93,6 +93,9 @@ test "damaged exceptions are refused, and not dropped" {
     "Eastside,2027-01-12,2027-01-11,closed,1",
     "Eastside,2027-01-11,2027-01-11,closed,0",
     "Westside,2027-01-11,2027-01-11,closed,1",
+    "Eastside,2027-01-11,2027-01-11,,1",
+    "Eastside,2027-01-11,2027-01-12,widen,1",
+    "Eastside,2027-01-11,2027-01-11,narrow,2",
   )
   expect complaint("exceptions.csv", "branch,first,last,hours,spread\n{row}").contains("line 2")
 }

@@ -4,36 +4,74 @@ import io
 import time
 import ./app { App }
 import ./branch { Branches }
-import ./calendar { Exception, OpenDays }
+import ./calendar { Direction, Exception, OpenDays }
 import ./days
 import ./hours { Hours }
+import ./plan { Step }
 import ./sheet { BadRow }
 
 const file_name = "exceptions.csv"
 
-data Row { branch: Text, first: time.Date, last: time.Date, hours: Hours, spread: OpenDays }
+// A row is an exception, or else a + or - that was pressed on its one day.
+type Entry = hours(Hours) | spread(Direction)
+
+Entry is Shown {
+  fn text(self) -> Text {
+    match self {
+      :hours(set) => "{set}"
+      :spread(direction) => direction.name
+    }
+  }
+}
+
+Entry is FromText {
+  misfit = "must be closed, 24-hour times such as 9:30-17, widen or narrow"
+
+  fn read(text: Str) -> Entry? {
+    if hours.parse(text) is some(set) {
+      :hours(set)
+    } else {
+      :spread(try Direction.from_name(text))
+    }
+  }
+}
+
+data Row { branch: Text, first: time.Date, last: time.Date, hours: Entry, spread: OpenDays }
   where first <= last, "the last day is before the first"
 
 Row is csv.Csv { is_saved = true }
 
-// Passes `handle` each exception and its branch's name, from the bottom layer up.
-pub fn read(folder: Path, handle: fn(Str, Exception) fails BadRow) {
+// Passes `handle` each step and its branch's name, the oldest first.
+pub fn read(folder: Path, handle: fn(Str, Step) fails BadRow) {
   exists = io.exists("{folder}/{file_name}") catch e { fail sheet.problem(e) }
   if not exists { return }
-  sheet.each_row<Row>(folder, file_name, row => {
-    (first, last) = (row.first.day_number(), row.last.day_number())
-    handle(row.branch, Exception { first, last, hours: row.hours, spread: row.spread })
-  })
+  sheet.each_row<Row>(folder, file_name, row => handle(row.branch, from_row(row)))
+}
+
+fn from_row(row: Row) -> Step {
+  (first, last) = (row.first.day_number(), row.last.day_number())
+  match row.hours {
+    :hours(set) => :layer(Exception { first, last, hours: set, spread: row.spread })
+    :spread(direction) if first == last and row.spread == 1 => :spread(first, direction)
+    :spread(_) => fail BadRow { reason: "{row.hours} takes one day, and a spread of 1" }
+  }
+}
+
+fn to_row(branch: Str, step: Step) -> Row {
+  (first, last, entry, spread) = match step {
+    :layer(layer) => (layer.first, layer.last, Entry.hours(layer.hours), layer.spread)
+    :spread(day, direction) => (day, day, Entry.spread(direction), 1)
+  }
+
+  Row { branch, first: days.date(first), last: days.date(last), hours: entry, spread }
 }
 
 pub fn encode(branches: Branches) -> Text {
   var out = csv.Writer.for_programs(',')
   out.write_header<Row>()
   for branch in branches {
-    for layer in branch.calendar.exceptions {
-      (first, last) = (days.date(layer.first), days.date(layer.last))
-      row = Row { branch: branch.name, first, last, hours: layer.hours, spread: layer.spread }
-      out.write_record(row) catch _ { panic("a row fits its own header") }
+    for step in branch.plan.shortened().steps {
+      out.write_record(to_row(branch.name, step)) catch _ { panic("a row fits its own header") }
     }
   }
 
@@ -49,4 +87,12 @@ pub fn save(folder: Path, edit state: App) {
   }
 
   state.record_save(none)
+}
+
+test "a step reads back as it's written" (step: Step) {
+  expect from_row(to_row("Eastside", step)) == step
+}
+
+test "hours are read as they were before the column could hold anything else" (set: Hours) {
+  expect Entry.read("{set}") == :hours(set)
 }

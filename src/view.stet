@@ -79,10 +79,10 @@ fn handle_edits(edit state: App) {
   if ui.is_pressed(:char('h'), help: "hours") { state.screen = :asking_hours("") }
   if ui.is_pressed(:char('x'), help: "remove") { state.remove_exception() }
   if ui.is_pressed(:char('+'), help: "spread") or ui.is_pressed(:char('=')) {
-    state.change_spread(1)
+    state.change_spread(:widen)
   }
 
-  if ui.is_pressed(:char('-')) { state.change_spread(-1) }
+  if ui.is_pressed(:char('-')) { state.change_spread(:narrow) }
   if ui.is_pressed(:char('u')) { state.undo() }
 }
 

@@ -120,6 +120,41 @@ test "a closure takes its spread with it, even from a reopening that it shared" 
     == screen_after(holiday + "l")
 }
 
+// Starts on Monday 4 January, when six books are due, and restarts at each |. Returns how many are
+// then due on each day from the 5th to the 8th.
+fn six_books_after(keys: Str) -> List<Int> {
+  rows = List.filled_by(6, at => "C{at},Eastside,2027-01-04\n")
+  Fs.write_file("county/checkouts.csv", "id,branch,due\n" + rows.join(""))
+  var desk = Desk.new()
+  desk.state.move(columns: -7)
+  for run in keys.split('|') {
+    desk.state = App.new(folder.load("county"), desk.state.cursor.day)
+    _ = desk.press(run)
+  }
+
+  List.filled_by(4, at => desk.state.current().dates.dues.count(due => due == jan(5 + at)))
+}
+
+test "a closure leaves no trace in a spread that was changed while it was there" {
+  (before, between, dues) = each(
+    ("++", "-+", [2, 2, 2, 0]),
+    ("++", "-", [3, 3, 0, 0]),
+    ("", "++", [2, 2, 2, 0]),
+    ("++", "\x1b[C--\x1b[D", [2, 2, 2, 0]),  // The 6th only reopens because of the second closure.
+  )
+  expect six_books_after("c{before}{right}{between}") == dues
+  expect six_books_after("c{before}{right}c{between}{each("", "|")}x") == dues
+}
+
+test "- narrows a shared reopening, whichever closure was widened" {
+  expect six_books_after("c++{right}c") == [0, 2, 2, 2]
+  expect six_books_after("c++{right}c{each("", left, right)}-{each("", "|")}") == [0, 3, 3, 0]
+}
+
+test "a + or - that does nothing isn't a step to undo" {
+  expect screen_after(each("c-u", "c]+[u")) == screen_after("")
+}
+
 test "l lists every change at every branch" {
   rows = screen_after(right + "a" + right + "cl")[2..14].map(line => line.words().list().join(" "))
   expect rows == [

@@ -1,0 +1,77 @@
+// What the supervisor has asked for at one branch, in order.
+//
+// What + or - does depends on which closures there are. So the plan keeps the request and not its
+// effect, and the calendar is worked out afresh. That's why a removed closure leaves no trace.
+import ./calendar { Calendar, Direction, Exception }
+import ./days { Day }
+import ./hours { Hours }
+
+pub type Step = layer(Exception) | spread(Day, Direction)
+
+pub data Plan { weekly: [Hours; 7], steps: List<Step> = [] }
+
+// `remove` takes away the newest exception that touches these days, if there is one.
+pub type Action = add(Step) | remove(first: Day, last: Day)
+
+fn Step.touches(self, first: Day, last: Day) -> Bool {
+  self is :layer(layer) and layer.first <= last and first <= layer.last
+}
+
+pub fn Plan.after(self, action: Action) -> Plan {
+  var steps = @steps
+  match action {
+    :add(step) => steps.push(step)
+    :remove(first, last) => {
+      if steps.find_last_where(step => step.touches(first, last)) is some(at) {
+        _ = steps.remove(at)
+      }
+    }
+  }
+
+  Plan { weekly: @weekly, steps }
+}
+
+pub fn Plan.calendar(self) -> Calendar {
+  var built = Calendar { weekly: @weekly }
+  for step in @steps {
+    match step {
+      :layer(layer) => built.exceptions.push(layer)
+      :spread(day, direction) => built.change_spread(day, direction)
+    }
+  }
+
+  built
+}
+
+// Returns a shorter plan that has the same calendar, whichever exceptions are later removed.
+pub fn Plan.shortened(self) -> Plan {
+  var kept = List<Step>(), actual = Calendar { weekly: @weekly }
+
+  // No removal can close more days than this does, since it has the closures alone.
+  var most_closed = Calendar { weekly: @weekly }
+  for step in @steps {
+    match step {
+      :layer(layer) => {
+        kept.push(step)
+        actual.exceptions.push(layer)
+        if layer.hours is :closed { most_closed.exceptions.push(layer) }
+      }
+      :spread(day, direction) => {
+        in_reach = most_closed.next_open(day).map(next => most_closed.closures_before(next).size)
+        if in_reach == 0 { continue }
+
+        // A request that could only ever change one closure becomes part of it, unless that would
+        // put it ahead of a request that was kept.
+        has_only_layers = kept.size == actual.exceptions.size
+        if in_reach == 1 and has_only_layers and actual.reopening_from(day) is not none {
+          actual.change_spread(day, direction)
+          kept = actual.exceptions.map(layer => Step.layer(layer))
+        } else {
+          kept.push(step)
+        }
+      }
+    }
+  }
+
+  Plan { weekly: @weekly, steps: kept }
+}
