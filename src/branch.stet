@@ -1,10 +1,12 @@
 // One branch of the county library: its calendar, its lists, and the dates that follow from them.
+part removal
+
 import ./calendar { Calendar, Exception }
 import ./changes { Change }
 import ./days { Day }
 import ./moves { Dates }
 import ./pile { Pile }
-import ./plan { Action, Plan }
+import ./plan { Action, Plan, Step }
 import ./records { Records }
 
 pub type Branch {
@@ -36,7 +38,14 @@ pub fn Branch.new(name: Str, take plan: Plan, take lists: Frozen<Records>) -> Br
 
 pub fn Branch.pile_on(self, day: Day) -> Pile { @piles.get(day) else Pile {} }
 
+// Whether this is `start` with nothing changed but its steps, and what follows from them.
+pub spec fn Branch.has_steps(self, start: Branch, steps: [Step]) -> Bool {
+  @plan.steps == steps and @plan.weekly == start.plan.weekly and identical(@lists, start.lists)
+}
+
 pub fn Branch.after(self, action: Action) -> Branch {
+  claim if succeeds { result.has_steps(self, plan.after_one(@plan.steps, action)) }
+
   revised = @plan.after(action)
   if revised == @plan { self } else { Branch.new(@name, revised, @lists) }
 }
@@ -71,26 +80,6 @@ pub proof fn exported_dates_hold(branch: Branch, later: Branch) {
 
 spec fn are_no_earlier(now: [Day], was: [Day]) -> Bool {
   now.size == was.size and every at, day in was { now[at] >= day }
-}
-
-// Removing a closure restores exactly the dates that it displaced.
-pub proof fn removal_restores(branch: Branch, closure: Exception) {
-  claim if branch.after(:add(:layer(closure))) returns closed
-      and closed.after(:remove(closure.first, closure.last)) returns restored {
-    restored.dates == branch.dates
-  }
-}
-
-// That's so even if another exception has been layered over the closure since.
-pub proof fn removal_from_below(branch: Branch, closure: Exception, later: Exception, day: Day) {
-  require closure.covers(day) and not later.covers(day)
-
-  claim if branch.after(:add(:layer(closure))) returns closed
-      and closed.after(:add(:layer(later))) returns both
-      and branch.after(:add(:layer(later))) returns never_closed
-      and both.after(:remove(day, day)) returns restored {
-    restored.dates == never_closed.dates
-  }
 }
 
 // The screen copies its state for every key, so the copies share each branch.

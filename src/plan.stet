@@ -17,7 +17,21 @@ fn Step.touches(self, first: Day, last: Day) -> Bool {
   self is :layer(layer) and layer.first <= last and first <= layer.last
 }
 
+// The position of the step that `action` takes away.
+pub spec fn target(steps: [Step], action: Action) -> Int? {
+  :remove(first, last) = action else return none
+  steps.find_last_where(step => step.touches(first, last))
+}
+
+pub spec fn after_one(steps: [Step], action: Action) -> [Step] {
+  if action is :add(step) { return steps + [step] }
+  at = target(steps, action) else return steps
+  steps.without(at)
+}
+
 pub fn Plan.after(self, action: Action) -> Plan {
+  claim result.weekly == @weekly and result.steps == after_one(@steps, action)
+
   var steps = @steps
   match action {
     :add(step) => steps.push(step)
