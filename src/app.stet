@@ -3,6 +3,7 @@ import ./branch { Branch, Branches, County }
 import ./calendar { Direction, Exception }
 import ./days { Day }
 import ./hours { Hours }
+import ./moves
 import ./plan { Action }
 
 // A place in the grid. `row` is a position in the list of branches.
@@ -46,6 +47,18 @@ pub type App {
   claim every method {
     @saving is :edited or have_same_plans(@branches, old @branches)
   }
+
+  // Nothing, even undo, takes back a date that people have been told.
+  claim every past in @history { have_same_lists(past.value, @branches) }
+  claim every method {
+    @branches.size == (old @branches).size
+      and every row, was in old @branches { @branches[row].lists.only_postpones(was.lists.value) }
+  }
+
+spec fn have_same_lists(these: Branches, those: Branches) -> Bool {
+  these.size == those.size
+    and every row in 0..these.size { identical(these[row].lists, those[row].lists) }
+}
 
 spec fn have_same_plans(these: Branches, those: Branches) -> Bool {
   these.size == those.size and every row in 0..these.size { these[row].plan == those[row].plan }
@@ -178,6 +191,10 @@ pub fn App.record_save(edit self, take problem: Text?) {
 
 // Undo can't go back past an export, since that would bring dates forward.
 pub fn App.record_export(edit self) {
+  claim every row, was in old @branches {
+    if was.lists.has_unique_ids() { moves.are_told(@branches[row].lists.value, was.dates) }
+  }
+
   for edit branch in @branches { branch = Frozen.of(branch.after_export()) }
   @last_export += 1
   @history.clear()
@@ -185,6 +202,14 @@ pub fn App.record_export(edit self) {
 
 // Changes the branches from `top` to `bottom` as one step that can be undone, or changes none.
 fn App.revise(edit self, top: Size, bottom: Size, action: Action) {
+  claim (@notice is some(:warning(_)) and identical(@branches, old @branches))
+    or every row, was in old @branches {
+      @branches[row].has_steps(
+        was.value,
+        if top <= row <= bottom { plan.after_one(was.plan.steps, action) } else { was.plan.steps },
+      )
+    }
+
   var revised = @branches
   for row in top..=bottom {
     revised[row] = Frozen.of(@branches[row].after(action)) catch e {
