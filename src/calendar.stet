@@ -10,6 +10,10 @@ pub data Exception { first: Day, last: Day, hours: Hours, spread: OpenDays = 1 }
 
 pub fn Exception.covers(self, day: Day) -> Bool { @first <= day <= @last }
 
+pub spec fn Exception.has_same_hours(self, other: Exception) -> Bool {
+  @first == other.first and @last == other.last and @hours == other.hours
+}
+
 pub data Calendar {
   weekly: [Hours; 7],                // Monday first
   exceptions: List<Exception> = [],  // Where they overlap, the later one wins.
@@ -105,6 +109,9 @@ pub type Direction = widen | narrow
 // Changes, by one open day, the spread for the reopening that follows `day`, if there is one. Where
 // several closures share that, only one is widened: the one on `day`, or else the newest.
 pub fn Calendar.change_spread(edit self, day: Day, direction: Direction) {
+  claim @weekly == old @weekly and @exceptions.size == (old @exceptions).size
+  claim every at, was in old @exceptions { @exceptions[at].has_same_hours(was) }
+
   reopening = @reopening_from(day) else return
   closures = @closures_before(reopening)
   spread = @spread_at(reopening)

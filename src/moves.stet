@@ -65,8 +65,39 @@ pub spec fn are_fair(calendar: Calendar, lists: Records, dates: Dates) -> Bool {
     and are_fair_deadlines(calendar, lists.pickups, dates.deliveries, dates.deadlines)
 }
 
+// The books that the vans bring back on `day`.
+pub spec fn van_load(day: Day, vans: [VanRun], deliveries: [Day]) -> Int {
+  last = deliveries.last() else return 0
+  at = deliveries.size - 1
+  van_load(day, vans, deliveries[..at])
+    + if last == day and at < vans.size { Int(vans[at].returns) } else { 0 }
+}
+
+pub spec fn all_returns(day: Day, vans: [VanRun], deliveries: [Day], dues: [Day]) -> Int {
+  van_load(day, vans, deliveries) + dues.count(due => due == day)
+}
+
+// Whether each book is due on the first day that it could be.
+pub spec fn are_unspread(calendar: Calendar, checkouts: [Checkout], dues: [Day]) -> Bool {
+  dues.size == checkouts.size
+    and every at, checkout in checkouts { calendar.next_open(checkout.due) == dues[at] }
+}
+
 pub fn preview(calendar: Calendar, lists: Records) -> Dates {
   claim if succeeds { are_fair(calendar, lists, result) }
+
+  // No day is busier than the busiest would be with no spreading.
+  claim if succeeds {
+    every unspread: List<Day>, limit: Int {
+      if are_unspread(calendar, lists.checkouts, unspread) and every day: Day {
+        all_returns(day, lists.vans, result.deliveries, unspread) <= limit
+      } {
+        every day: Day {
+          all_returns(day, lists.vans, result.deliveries, result.dues) <= limit
+        }
+      }
+    }
+  }
 
   deliveries = lists.vans.map(run => delivery(calendar, lists.vans, run))
   deadlines = lists.pickups.map(pickup => {
@@ -79,15 +110,34 @@ pub fn preview(calendar: Calendar, lists: Records) -> Dates {
   })
 
   var by_van = Map<Day, Int>()
-  for at, day in deliveries { by_van.get_or_insert(day, 0) += lists.vans[at].returns }
+  for at, day in deliveries {
+    invariant every other: Day {
+      (by_van.get(other) else 0) == van_load(other, lists.vans, deliveries[..at])
+    }
+
+    by_van.get_or_insert(day, 0) += lists.vans[at].returns
+  }
 
   var dues = first_open_dues(calendar, lists.checkouts)
+  prove every unspread: List<Day> {
+    if are_unspread(calendar, lists.checkouts, unspread) { unspread == dues }
+  }
+
+  prove every day: Day {
+    spread.returns_on(day, by_van, dues) == all_returns(day, lists.vans, deliveries, dues)
+  }
+
   spread.level(calendar, lists.checkouts, by_van, edit dues)
+  prove every day: Day {
+    spread.returns_on(day, by_van, dues) == all_returns(day, lists.vans, deliveries, dues)
+  }
+
   Dates { dues, deliveries, deadlines }
 }
 
 fn first_open_dues(calendar: Calendar, checkouts: [Checkout]) -> List<Day> {
   claim if succeeds { are_fair_dues(calendar, checkouts, result) }
+  claim if succeeds { are_unspread(calendar, checkouts, result) }
   claim if fails {
     any checkout in checkouts { calendar.next_open(checkout.due) is none }
   }

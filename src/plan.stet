@@ -45,9 +45,23 @@ pub fn Plan.after(self, action: Action) -> Plan {
   Plan { weekly: @weekly, steps }
 }
 
+spec fn layers(steps: [Step]) -> [Exception] {
+  last = steps.last() else return []
+  layers(steps[..steps.size - 1]) + if last is :layer(layer) { [layer] } else { [] }
+}
+
+spec fn has_layers(built: Calendar, steps: [Step]) -> Bool {
+  built.exceptions.size == layers(steps).size
+    and every at, layer in layers(steps) { built.exceptions[at].has_same_hours(layer) }
+}
+
 pub fn Plan.calendar(self) -> Calendar {
+  claim result.weekly == @weekly and has_layers(result, @steps)
+
   var built = Calendar { weekly: @weekly }
-  for step in @steps {
+  for at, step in @steps {
+    invariant built.weekly == @weekly and has_layers(built, @steps[..at])
+
     match step {
       :layer(layer) => built.exceptions.push(layer)
       :spread(day, direction) => built.change_spread(day, direction)
