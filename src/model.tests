@@ -14,33 +14,72 @@ type Offset = Int where 0 <= it < 21
 type Length = Int where 0 <= it < 9
 type Promise = Int where 1 <= it <= 7
 
-type Step =
-  | close(Offset, Length)
-  | open(Offset, Length)
-  | remove(Offset)
-  | spread(Offset)
-  | export
-  | restart
+type Row = Int where 0 <= it < 3
+
+// The selection starts at the row `from`, and is stretched to the row `to`.
+type Block { from: Row, to: Row, first: Offset, length: Length }
+
+type Step = close(Block) | open(Block) | remove(Block) | spread(Row, Offset) | export | restart
 
 type Steps = List<Step> where it.size <= 16
 type Dues = List<Offset> where it.size <= 30
 type Vans = List<Offset> where 1 <= it.size <= 4
 
-// If `ready` is none, the book comes on the first van.
-type Hold { ready: Offset?, deadline: Offset, promised: Promise }
+// If `ready` is none, the book comes on the van that `van` picks.
+type Hold { ready: Offset?, van: u8, deadline: Offset, promised: Promise }
 type Holds = List<Hold> where it.size <= 4
+type Lists { dues: Dues, vans: Vans, holds: Holds }
+
+table Site | title: Str  | usual: Str    | days_off: List<Int> {
+  eastside | "Eastside"  | "09:00-17:00" | [6]
+  mill     | "Mill Road" | "10:00-18:00" | [0, 6]
+  hill     | "Hill"      | "09:00-12:00" | [1, 2, 4]
+}
 
 type Layer { first: Int, last: Int, is_open: Bool, spread: Int = 1 }
+type Request = layer(Layer) | widen(day: Int)
 type Told { dues: List<Int>, vans: List<Int>, deadlines: List<Int> }
-type Model { holds: List<Hold>, told: Told, layers: List<Layer> = [] }
+
+// One branch. `told_hours` has an entry for each day that a step can reach.
+type Model {
+  site: Site,
+  holds: List<Hold>,
+  told: Told,
+  told_hours: List<Text> = [],
+  requests: List<Request> = [],
+  layers: List<Layer> = [],
+}
+
+fn Model.new(site: Site, lists: Lists) -> Model {
+  told = Told {
+    dues: lists.dues.map(day => Int(day)),
+    vans: lists.vans.map(day => Int(day)),
+    deadlines: lists.holds.map(hold => Int(hold.deadline)),
+  }
+
+  var model = Model { site, holds: lists.holds, told }
+  model.told_hours = model.all_hours()
+  model
+}
 
 fn Model.is_open(self, day: Int) -> Bool {
-  var open = day.floor_mod(7) != 6
+  var open = not @site.days_off.has(day.floor_mod(7))
   for layer in @layers {
     if layer.first <= day <= layer.last { open = layer.is_open }
   }
 
   open
+}
+
+fn Model.all_hours(self) -> List<Text> {
+  List.filled_by(30, day => {
+    if not @is_open(day) { return "closed" }
+    if @layers.any(layer => layer.first <= day <= layer.last) {
+      "09:00-12:00"
+    } else {
+      "{@site.usual}"
+    }
+  })
 }
 
 fn Model.first_open(self, day: Int) -> Int {
@@ -56,7 +95,8 @@ fn Model.delivery(self, day: Int) -> Int {
 }
 
 fn Model.deadline(self, at: Int) -> Int {
-  shelved = @holds[at].ready.map(day => Int(day)) else @delivery(@told.vans[0])
+  run = @told.vans[@holds[at].van % @told.vans.size]
+  shelved = @holds[at].ready.map(day => Int(day)) else @delivery(run)
   var day = @told.deadlines[at]
   while not @is_open(day) or @count_open(shelved, day) < @holds[at].promised { day += 1 }
   day
@@ -72,6 +112,34 @@ fn Model.spread_at(self, reopening: Int) -> Int {
   @layers.filter(layer => @ends_at(layer, reopening)).map(layer => layer.spread).max() else 1
 }
 
+fn Model.ask(edit self, request: Request) {
+  @requests.push(request)
+  match request {
+    :layer(layer) => @layers.push(layer)
+    :widen(day) => {
+      reopening = @first_open(day)
+      newest = @layers.find_last_where(layer => @ends_at(layer, reopening)) else return
+      under_cursor = @layers.find_last_where(layer => {
+        @ends_at(layer, reopening) and layer.first <= day <= layer.last
+      })
+
+      @layers[under_cursor else newest].spread = @spread_at(reopening) + 1
+    }
+  }
+}
+
+// Starts again, and does everything but add the top layer on these days.
+fn Model.remove(edit self, first: Int, last: Int) {
+  top = @requests.find_last_where(request => {
+    request is :layer(layer) and max(layer.first, first) <= min(layer.last, last)
+  })
+
+  @layers.clear()
+  for at, request in replace(edit @requests, []) {
+    if at != top { @ask(request) }
+  }
+}
+
 // Each van brings three books.
 fn Model.returns_on(self, day: Int, dues: [Int]) -> Int {
   dues.count(due => due == day) + 3 * @told.vans.count(run => @delivery(run) == day)
@@ -83,16 +151,56 @@ fn Model.busiest(self, dues: [Int]) -> Int {
 
 fn iso(offset: Int) -> Text { "{time.Date.from_day_number(jan(4 + offset))}" }
 
-fn Model.write_lists(self) {
-  var checkouts = "id,branch,due\n", vans = "id,branch,date,returns\n"
-  var pickups = "id,branch,ready,van,deadline,open_days\n"
-  for at, due in @told.dues { checkouts.add("{at},Eastside,{iso(due)}\n") }
-  for at, run in @told.vans { vans.add("{at},Eastside,{iso(run)},3\n") }
-  for at, hold in @holds {
-    arrival = if hold.ready is some(day) { "{iso(day)}," } else { ",0" }
-    pickups.add("{at},Eastside,{arrival},{iso(hold.deadline)},{hold.promised}\n")
+fn Model.moved_rows(self, was: [Int], now: [Int], kind: fn(Int) -> Text) -> List<Text> {
+  var rows = List<Text>()
+  for at, day in was {
+    if now[at] != day {
+      rows.push("{kind(now[at])},{@site.title},{at},{iso(day)},{iso(now[at])}")
+    }
   }
 
+  rows
+}
+
+fn Model.export_rows(self, now: Told) -> List<Text> {
+  var rows = List<Text>()
+  for day, hours in @all_hours() {
+    was = @told_hours[day]
+    if hours != was { rows.push("hours,{@site.title},{iso(day)},{was},{hours}") }
+  }
+
+  rows
+    + @moved_rows(@told.vans, now.vans, day => if @told.vans.has(day) {
+      "van"
+    } else {
+      "extra_van"
+    })
+    + @moved_rows(@told.deadlines, now.deadlines, _ => "pickup")
+    + @moved_rows(@told.dues, now.dues, _ => "due")
+}
+
+fn write_lists(models: [Model]) {
+  var hours = "branch,mon,tue,wed,thu,fri,sat,sun\n"
+  var checkouts = "id,branch,due\n", vans = "id,branch,date,returns\n"
+  var pickups = "id,branch,ready,van,deadline,open_days\n"
+  for model in models {
+    (site, dates) = (model.site, model.told)
+    week = List.filled_by(7, day => if site.days_off.has(day) { "closed" } else { site.usual })
+    hours.add("{site.title},{week.join(",")}\n")
+    for at, due in dates.dues { checkouts.add("{at},{site.title},{iso(due)}\n") }
+    for at, run in dates.vans { vans.add("{at},{site.title},{iso(run)},3\n") }
+    for at, hold in model.holds {
+      arrival = if hold.ready is some(day) {
+        "{iso(day)},"
+      } else {
+        ",{hold.van % dates.vans.size}"
+      }
+
+      pickups.add("{at},{site.title},{arrival},{iso(dates.deadlines[at])},{hold.promised}\n")
+    }
+  }
+
+  Fs.write_file("county/hours.csv", hours)
   Fs.write_file("county/checkouts.csv", checkouts)
   Fs.write_file("county/vans.csv", vans)
   Fs.write_file("county/pickups.csv", pickups)
@@ -100,8 +208,9 @@ fn Model.write_lists(self) {
 
 fn start() -> App { App.new(folder.load("county"), jan(4)) }
 
-fn press(edit state: App, day: Int, keys: Str) {
-  state.move(columns: jan(4 + day) - state.cursor.day)
+fn press(edit state: App, row: Int, day: Int, keys: Str) {
+  state.clear_selection()
+  state.move(rows: row - state.cursor.row, columns: jan(4 + day) - state.cursor.day)
   var session = ui.Session.new((80, 24))
   session.send_keys(keys)
   _ = session.render((edit provider) => with ui.View = edit provider {
@@ -109,8 +218,14 @@ fn press(edit state: App, day: Int, keys: Str) {
   })
 }
 
-fn shown(state: App) -> Told {
-  dates = state.current().dates
+fn press_on(edit state: App, block: Block, keys: Str) {
+  vertical = if block.to < block.from { "\x1b[A" } else { "\x1b[B" }
+  stretch = vertical.repeat((block.to - block.from).abs()) + "\x1b[C".repeat(block.length)
+  press(edit state, block.from, block.first, " " + stretch + keys)
+}
+
+fn shown(state: App, site: Site) -> Told {
+  dates = state.branches[Int(site)].dates
   Told {
     dues: dates.dues.map(day => day - jan(4)),
     vans: dates.deliveries.map(day => day - jan(4)),
@@ -118,8 +233,10 @@ fn shown(state: App) -> Told {
   }
 }
 
+fn all_shown(state: App) -> List<Told> { Site.all.map(site => shown(state, site)) }
+
 fn check(model: Model, state: App) {
-  now = shown(state)
+  now = shown(state, model.site)
   expect now.vans == model.told.vans.map(run => model.delivery(run))
   expect now.deadlines == List.filled_by(model.holds.size, at => model.deadline(at))
   expect now.dues.size == model.told.dues.size
@@ -129,94 +246,91 @@ fn check(model: Model, state: App) {
   }
 
   expect model.busiest(now.dues) <= model.busiest(model.told.dues.map(due => model.first_open(due)))
+  branch = state.branches[Int(model.site)]
   for day in 0..100 {
-    expect state.current().pile_on(jan(4 + day)).total() == model.returns_on(day, now.dues)
+    expect branch.pile_on(jan(4 + day)).total() == model.returns_on(day, now.dues)
   }
 }
 
-fn moved_rows(kind: Str, was: [Int], now: [Int]) -> List<Text> {
-  var rows = List<Text>()
-  for at, day in was {
-    if now[at] != day { rows.push("{kind},Eastside,{at},{iso(day)},{iso(now[at])}") }
-  }
+// The program, and beside it a model of each branch.
+type Trial { state: App, models: List<Model> }
 
-  rows
+fn Trial.new(lists: [Lists; 3]) -> Trial {
+  run_as_written()
+  models = Site.all.map(site => Model.new(site, lists[Int(site)]))
+  write_lists(models)
+  Trial { state: start(), models }
 }
 
-fn check_export(edit model: Model, edit state: App) {
-  if state.change_count() == 0 {
-    expect shown(state) == model.told
-    return
-  }
-
-  now = shown(state)
-  press(edit state, 0, "ey")
-  lines = io.read_text("county/exports/changes-{state.last_export.zero_pad(4)}.csv").lines()
-  moves = lines[1..].filter(line => not line.starts_with("hours,"))
-  expect moves.map(line => line.replace("extra_van", "van"))
-    == moved_rows("van", model.told.vans, now.vans)
-      + moved_rows("pickup", model.told.deadlines, now.deadlines)
-      + moved_rows("due", model.told.dues, now.dues)
-  expect shown(state) == now and state.change_count() == 0
-  model.told = now
+fn Trial.check(self) {
+  for model in @models { check(model, @state) }
 }
 
-fn add_layer(edit model: Model, edit state: App, first: Int, length: Int, is_open: Bool) {
-  keys = " " + "\x1b[C".repeat(length) + if is_open { "h9-12\r" } else { "c" }
+fn Trial.export(edit self) {
+  now = all_shown(@state)
+  rows = @models.flat_map(model => model.export_rows(now[Int(model.site)]))
+  expect @state.change_count() == rows.size
+  if rows.is_empty() { return }
+
+  press(edit @state, 0, 0, "ey")
+  text = io.read_text("county/exports/changes-{@state.last_export.zero_pad(4)}.csv")
+  expect text.lines()[1..].join("\n") == rows.join("\n")
+  expect all_shown(@state) == now and @state.change_count() == 0
+  for edit model in @models {
+    model.told = now[Int(model.site)]
+    model.told_hours = model.all_hours()
+  }
+}
+
+fn Trial.add_layer(edit self, block: Block, is_open: Bool) {
+  keys = if is_open { "h9-12\r" } else { "c" }
 
   // Taking a layer straight off again has to leave no trace.
-  before = shown(state)
-  press(edit state, first, keys + "x")
-  expect shown(state) == before
+  before = all_shown(@state)
+  press_on(edit @state, block, keys)
+  press_on(edit @state, block, "x")
+  expect all_shown(@state) == before
 
-  press(edit state, first, keys)
-  model.layers.push(Layer { first, last: first + length, is_open })
+  press_on(edit @state, block, keys)
+  layer = Layer { first: block.first, last: block.first + block.length, is_open }
+  for row in min(block.from, block.to)..=max(block.from, block.to) {
+    @models[row].ask(:layer(layer))
+  }
 }
 
-fn take_step(edit model: Model, edit state: App, step: Step) {
-  match step {
-    :close(first, length) => add_layer(edit model, edit state, first, length, false)
-    :open(first, length) => add_layer(edit model, edit state, first, length, true)
-    :remove(day) => {
-      press(edit state, day, "x")
-      top = model.layers.find_last_where(layer => layer.first <= day <= layer.last) else return
-      _ = model.layers.remove(top)
-    }
-    :spread(day) => {
-      press(edit state, day, "+")
-      reopening = model.first_open(day)
-      spread = model.spread_at(reopening) + 1
-      newest = model.layers.find_last_where(layer => model.ends_at(layer, reopening)) else return
-      under_cursor = model.layers.find_last_where(layer => {
-        model.ends_at(layer, reopening) and layer.first <= day <= layer.last
-      })
+fn Trial.remove_layer(edit self, block: Block) {
+  press_on(edit @state, block, "x")
+  for row in min(block.from, block.to)..=max(block.from, block.to) {
+    @models[row].remove(block.first, block.first + block.length)
+  }
+}
 
-      model.layers[under_cursor else newest].spread = spread
+fn Trial.take_step(edit self, step: Step) {
+  match step {
+    :close(block) => @add_layer(block, false)
+    :open(block) => @add_layer(block, true)
+    :remove(block) => @remove_layer(block)
+    :spread(row, day) => {
+      press(edit @state, row, day, "+")
+      @models[row].ask(:widen(day))
     }
-    :export => check_export(edit model, edit state)
+    :export => @export()
     :restart => {
       restarted = start()
-      expect restarted.current().changes == state.current().changes
-      state = restarted
+      for row, branch in restarted.branches {
+        expect branch.changes == @state.branches[row].changes
+      }
+
+      @state = restarted
     }
   }
 }
 
-test "any session keeps the rules" (dues: Dues, vans: Vans, holds: Holds, steps: Steps) {
-  run_as_written()
-  told = Told {
-    dues: dues.map(day => Int(day)),
-    vans: vans.map(day => Int(day)),
-    deadlines: holds.map(hold => Int(hold.deadline)),
-  }
-
-  var model = Model { holds, told }
-  model.write_lists()
-
-  var state = start()
-  check(model, state)
+test "any session keeps the rules" (lists: [Lists; 3], steps: Steps) {
+  var trial = Trial.new(lists)
+  trial.check()
   for step in steps {
-    take_step(edit model, edit state, step)
-    check(model, state)
+    trial.take_step(step)
+    trial.check()
   }
 }
