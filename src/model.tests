@@ -1,6 +1,7 @@
 // Random sessions at the keyboard, compared with a plain model of the rules that shares no code
 // with the program. The model counts days from Monday 4 January 2027.
 import io
+import random
 import time
 import extra/term_ui as ui
 import ./app { App }
@@ -19,7 +20,22 @@ type Row = Int where 0 <= it < 3
 // The selection starts at the row `from`, and is stretched to the row `to`.
 type Block { from: Row, to: Row, first: Offset, length: Length }
 
-type Step = close(Block) | open(Block) | remove(Block) | spread(Row, Offset) | export | restart
+type Step =
+  | close(Block)
+  | open(Block)
+  | remove(Block)
+  | widen(Row, Offset)
+  | narrow(Row, Offset)
+  | undo
+  | export
+  | restart
+  | newer_lists(Row, News)
+
+type News =
+  | caught_up  // The lists now have the exported dates.
+  | returned
+  | renewed(Length)
+  | lent(Offset)
 
 type Steps = List<Step> where it.size <= 16
 type Dues = List<Offset> where it.size <= 30
@@ -37,7 +53,7 @@ table Site | title: Str  | usual: Str    | days_off: List<Int> {
 }
 
 type Layer { first: Int, last: Int, is_open: Bool, spread: Int = 1 }
-type Request = layer(Layer) | widen(day: Int)
+type Request = layer(Layer) | widen(day: Int) | narrow(day: Int)
 type Told { dues: List<Int>, vans: List<Int>, deadlines: List<Int> }
 
 // One branch. `told_hours` has an entry for each day that a step can reach.
@@ -45,6 +61,8 @@ type Model {
   site: Site,
   holds: List<Hold>,
   told: Told,
+  listed: Told,         // what the lists say, which may be from before an export
+  first_book: Int = 0,  // the id of the first checkout
   told_hours: List<Text> = [],
   requests: List<Request> = [],
   layers: List<Layer> = [],
@@ -57,7 +75,7 @@ fn Model.new(site: Site, lists: Lists) -> Model {
     deadlines: lists.holds.map(hold => Int(hold.deadline)),
   }
 
-  var model = Model { site, holds: lists.holds, told }
+  var model = Model { site, holds: lists.holds, told, listed: told }
   model.told_hours = model.all_hours()
   model
 }
@@ -125,6 +143,15 @@ fn Model.ask(edit self, request: Request) {
 
       @layers[under_cursor else newest].spread = @spread_at(reopening) + 1
     }
+    :narrow(day) => {
+      reopening = @first_open(day)
+      widest = @spread_at(reopening)
+      for at in 0..@layers.size {
+        if @ends_at(@layers[at], reopening) and @layers[at].spread == widest and widest > 1 {
+          @layers[at].spread -= 1
+        }
+      }
+    }
   }
 }
 
@@ -140,6 +167,26 @@ fn Model.remove(edit self, first: Int, last: Int) {
   }
 }
 
+fn Model.take_news(edit self, news: News) {
+  match news {
+    :caught_up => @listed = @told
+    :lent(due) => {
+      @told.dues.push(due)
+      @listed.dues.push(due)
+    }
+    :returned | :renewed(_) if @told.dues.is_empty() => {}
+    :returned => {
+      _ = @told.dues.remove(0)
+      _ = @listed.dues.remove(0)
+      @first_book += 1
+    }
+    :renewed(extra) => {
+      @told.dues[0] += 1 + extra
+      @listed.dues[0] = @told.dues[0]
+    }
+  }
+}
+
 // Each van brings three books.
 fn Model.returns_on(self, day: Int, dues: [Int]) -> Int {
   dues.count(due => due == day) + 3 * @told.vans.count(run => @delivery(run) == day)
@@ -151,11 +198,17 @@ fn Model.busiest(self, dues: [Int]) -> Int {
 
 fn iso(offset: Int) -> Text { "{time.Date.from_day_number(jan(4 + offset))}" }
 
-fn Model.moved_rows(self, was: [Int], now: [Int], kind: fn(Int) -> Text) -> List<Text> {
+fn Model.moved_rows(
+  self,
+  was: [Int],
+  now: [Int],
+  kind: fn(Int) -> Text,
+  first_id: Int = 0,
+) -> List<Text> {
   var rows = List<Text>()
   for at, day in was {
     if now[at] != day {
-      rows.push("{kind(now[at])},{@site.title},{at},{iso(day)},{iso(now[at])}")
+      rows.push("{kind(now[at])},{@site.title},{first_id + at},{iso(day)},{iso(now[at])}")
     }
   }
 
@@ -176,7 +229,7 @@ fn Model.export_rows(self, now: Told) -> List<Text> {
       "extra_van"
     })
     + @moved_rows(@told.deadlines, now.deadlines, _ => "pickup")
-    + @moved_rows(@told.dues, now.dues, _ => "due")
+    + @moved_rows(@told.dues, now.dues, _ => "due", @first_book)
 }
 
 fn write_lists(models: [Model]) {
@@ -184,10 +237,13 @@ fn write_lists(models: [Model]) {
   var checkouts = "id,branch,due\n", vans = "id,branch,date,returns\n"
   var pickups = "id,branch,ready,van,deadline,open_days\n"
   for model in models {
-    (site, dates) = (model.site, model.told)
+    (site, dates) = (model.site, model.listed)
     week = List.filled_by(7, day => if site.days_off.has(day) { "closed" } else { site.usual })
     hours.add("{site.title},{week.join(",")}\n")
-    for at, due in dates.dues { checkouts.add("{at},{site.title},{iso(due)}\n") }
+    for at, due in dates.dues {
+      checkouts.add("{model.first_book + at},{site.title},{iso(due)}\n")
+    }
+
     for at, run in dates.vans { vans.add("{at},{site.title},{iso(run)},3\n") }
     for at, hold in model.holds {
       arrival = if hold.ready is some(day) {
@@ -247,13 +303,19 @@ fn check(model: Model, state: App) {
 
   expect model.busiest(now.dues) <= model.busiest(model.told.dues.map(due => model.first_open(due)))
   branch = state.branches[Int(model.site)]
+  for day in 0..35 {
+    if model.is_open(day) {
+      expect branch.calendar.spread_at(jan(4 + day)) == model.spread_at(day)
+    }
+  }
+
   for day in 0..100 {
     expect branch.pile_on(jan(4 + day)).total() == model.returns_on(day, now.dues)
   }
 }
 
 // The program, and beside it a model of each branch.
-type Trial { state: App, models: List<Model> }
+type Trial { state: App, models: List<Model>, history: List<List<Model>> = [] }
 
 fn Trial.new(lists: [Lists; 3]) -> Trial {
   run_as_written()
@@ -264,6 +326,13 @@ fn Trial.new(lists: [Lists; 3]) -> Trial {
 
 fn Trial.check(self) {
   for model in @models { check(model, @state) }
+
+  // A restart at any moment would show the same.
+  for row, branch in start().branches {
+    running = @state.branches[row]
+    expect branch.calendar == running.calendar and branch.dates == running.dates
+    expect branch.changes == running.changes
+  }
 }
 
 fn Trial.export(edit self) {
@@ -276,6 +345,7 @@ fn Trial.export(edit self) {
   text = io.read_text("county/exports/changes-{@state.last_export.zero_pad(4)}.csv")
   expect text.lines()[1..].join("\n") == rows.join("\n")
   expect all_shown(@state) == now and @state.change_count() == 0
+  @history.clear()
   for edit model in @models {
     model.told = now[Int(model.site)]
     model.told_hours = model.all_hours()
@@ -291,7 +361,8 @@ fn Trial.add_layer(edit self, block: Block, is_open: Bool) {
   press_on(edit @state, block, "x")
   expect all_shown(@state) == before
 
-  press_on(edit @state, block, keys)
+  press(edit @state, 0, 0, "u")
+  @history.push(@models)
   layer = Layer { first: block.first, last: block.first + block.length, is_open }
   for row in min(block.from, block.to)..=max(block.from, block.to) {
     @models[row].ask(:layer(layer))
@@ -300,9 +371,24 @@ fn Trial.add_layer(edit self, block: Block, is_open: Bool) {
 
 fn Trial.remove_layer(edit self, block: Block) {
   press_on(edit @state, block, "x")
+  before = @models
   for row in min(block.from, block.to)..=max(block.from, block.to) {
     @models[row].remove(block.first, block.first + block.length)
   }
+
+  if @models != before { @history.push(before) }
+}
+
+fn Trial.change_spread(edit self, row: Row, day: Int, key: Str, request: Request) {
+  press(edit @state, row, day, key)
+  before = @models
+  @models[row].ask(request)
+  if @models[row].layers != before[row].layers { @history.push(before) }
+}
+
+fn Trial.restart(edit self) {
+  @state = start()
+  @history.clear()
 }
 
 fn Trial.take_step(edit self, step: Step) {
@@ -310,27 +396,52 @@ fn Trial.take_step(edit self, step: Step) {
     :close(block) => @add_layer(block, false)
     :open(block) => @add_layer(block, true)
     :remove(block) => @remove_layer(block)
-    :spread(row, day) => {
-      press(edit @state, row, day, "+")
-      @models[row].ask(:widen(day))
+    :widen(row, day) => @change_spread(row, day, "+", :widen(day))
+    :narrow(row, day) => @change_spread(row, day, "-", :narrow(day))
+    :undo => {
+      press(edit @state, 0, 0, "u")
+      if @history.pop() is some(earlier) { @models = earlier }
     }
     :export => @export()
-    :restart => {
-      restarted = start()
-      for row, branch in restarted.branches {
-        expect branch.changes == @state.branches[row].changes
-      }
-
-      @state = restarted
+    :restart => @restart()
+    :newer_lists(row, news) => {
+      @models[row].take_news(news)
+      write_lists(@models)
+      @restart()
     }
   }
 }
 
-test "any session keeps the rules" (lists: [Lists; 3], steps: Steps) {
+fn run_session(lists: [Lists; 3], steps: [Step]) {
   var trial = Trial.new(lists)
   trial.check()
   for step in steps {
     trial.take_step(step)
     trial.check()
   }
+}
+
+test "any session keeps the rules" (lists: [Lists; 3], steps: Steps) { run_session(lists, steps) }
+
+// Generated steps are few and far apart. These are all around one weekend, so that closures meet.
+fn crowded_step(edit rng: random.Rng) -> Step {
+  (row, day) = (rng.below(2), 3 + rng.below(7))
+  block = Block { from: row, to: rng.below(3), first: day, length: rng.below(3) }
+  news: [News; 4] = [:caught_up, :returned, :renewed(block.length), :lent(day)]
+  match rng.below(24) {
+    0..=4 => :close(block)
+    5 | 6 => :open(block)
+    7..=10 => :remove(block)
+    11..=16 => :widen(row, day)
+    17..=19 => :narrow(row, day)
+    20 => :undo
+    21 => :export
+    22 => :restart
+    else => :newer_lists(row, news[rng.below(4)])
+  }
+}
+
+test "a long and crowded session keeps the rules" (lists: [Lists; 3], seed: u64) {
+  var rng = random.new(seed)
+  run_session(lists, List.filled_by(40, _ => crowded_step(edit rng)))
 }

@@ -146,6 +146,10 @@ test "a closure leaves no trace in a spread that was changed while it was there"
   expect six_books_after("c{before}{right}c{between}{each("", "|")}x") == dues
 }
 
+test "a + that did nothing counts once the hours that were in its way are removed" {
+  expect six_books_after("ch9-12\r+{each("", "|")}x") == [3, 3, 0, 0]
+}
+
 test "- narrows a shared reopening, whichever closure was widened" {
   expect six_books_after("c++{right}c") == [0, 2, 2, 2]
   expect six_books_after("c++{right}c{each("", left, right)}-{each("", "|")}") == [0, 3, 3, 0]
