@@ -19,7 +19,7 @@
 - A list that already breaks a rule, such as a book due on a Sunday, shows as a change before any edit.
 - A pickup deadline moves to the first day that keeps the promise, and spreading doesn't affect it.
 - The chart assumes that each book comes back on its due date, and adds what the vans bring that day.
-- A spread counts open days, starting with reopening day. Displaced books go to the quietest of them, and vans aren't spread.
+- A spread counts open days, starting with reopening day. Displaced books go to the quietest of them, unless another closure needs that room to keep the busiest day down. Vans aren't spread.
 - Closures with no open day between them share a reopening, and the widest of their spreads applies. `+` widens the closure under the cursor, or else the newest, and `-` narrows the reopening whichever was widened.
 - Once an exception is removed, each `+` and `-` pressed since it was added counts as it would have without it, even one that did nothing at the time.
 - Exported due dates can't be spread afterwards, and undo stops at an export or a restart.

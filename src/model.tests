@@ -386,6 +386,8 @@ fn Trial.change_spread(edit self, row: Row, day: Int, key: Str, request: Request
   if @models[row].layers != before[row].layers { @history.push(before) }
 }
 
+fn Trial.busiest(self, row: Row) -> Int { @models[row].busiest(all_shown(@state)[row].dues) }
+
 fn Trial.restart(edit self) {
   @state = start()
   @history.clear()
@@ -396,7 +398,11 @@ fn Trial.take_step(edit self, step: Step) {
     :close(block) => @add_layer(block, false)
     :open(block) => @add_layer(block, true)
     :remove(block) => @remove_layer(block)
-    :widen(row, day) => @change_spread(row, day, "+", :widen(day))
+    :widen(row, day) => {
+      before = @busiest(row)
+      @change_spread(row, day, "+", :widen(day))
+      expect @busiest(row) <= before
+    }
     :narrow(row, day) => @change_spread(row, day, "-", :narrow(day))
     :undo => {
       press(edit @state, 0, 0, "u")
