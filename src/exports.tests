@@ -45,3 +45,11 @@ test "a failing disk never makes a run forget an export" {
     expect county.last_export == 1
   }
 }
+
+test "an exported date is found again, however odd its record's id" {
+  run_as_written()
+  id = each(`"a,b"`, `" a "`, `"a""b"`, "\"a\r\nb\"", "=1+1", "'007", "\u{feff}é")
+  Fs.write_file("county/checkouts.csv", "id,branch,due\n{id},Eastside,2027-01-11")
+  expect close_and_export(folder.load("county"))
+  expect folder.load("county").branches[0].lists.checkouts[0].due == jan(12)
+}

@@ -140,6 +140,7 @@ test "a closure leaves no trace in a spread that was changed while it was there"
     ("++", "-+", [2, 2, 2, 0]),
     ("++", "-", [3, 3, 0, 0]),
     ("", "++", [2, 2, 2, 0]),
+    ("+", "\x1b[C-\x1b[D-", [6, 0, 0, 0]),   // With the second closure, the last - does nothing.
     ("++", "\x1b[C--\x1b[D", [2, 2, 2, 0]),  // The 6th only reopens because of the second closure.
   )
   expect six_books_after("c{before}{right}{between}") == dues
