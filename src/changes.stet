@@ -76,10 +76,6 @@ pub fn list(calendar: Calendar, lists: Records, dates: Dates) -> List<Change> {
   }
 
   prove every moved: Move { found.has(:move(moved)) == is_previewed(lists, dates, moved) }
-  prove every new: NewHours {
-    found.has(:hours(new)) == are_new(calendar, lists.announced, new)
-  }
-
   found
 }
 

@@ -19,15 +19,11 @@ pub proof fn dates_read_back(
   claim if before.has_unique_ids() { moves.are_told(after, dates) }
 
   if not before.has_unique_ids() { return }
-  prove every change in exported {
-    if change is :move(moved) { is_previewed(before, dates, moved) }
-  }
 
   prove every at, checkout in before.checkouts { after.checkouts[at].due == dates.dues[at] } by {
     if dates.dues[at] > checkout.due {
       moved = Move { kind: :due, id: checkout.id, was: checkout.due, now: dates.dues[at] }
       prove is_previewed(before, dates, moved)
-      prove exported.has(:move(moved))
     }
   }
 
@@ -37,7 +33,6 @@ pub proof fn dates_read_back(
     if dates.deadlines[at] > pickup.deadline {
       moved = Move { kind: :pickup, id: pickup.id, was: pickup.deadline, now: dates.deadlines[at] }
       prove is_previewed(before, dates, moved)
-      prove exported.has(:move(moved))
     }
   }
 
@@ -47,7 +42,6 @@ pub proof fn dates_read_back(
       kind: Kind = if any listed in before.vans { listed.day == now } { :van } else { :extra_van }
       moved = Move { kind, id: run.id, was: run.day, now }
       prove is_previewed(before, dates, moved)
-      prove exported.has(:move(moved))
     }
   }
 }

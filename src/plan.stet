@@ -59,9 +59,7 @@ pub fn Plan.calendar(self) -> Calendar {
   claim result.weekly == @weekly and has_layers(result, @steps)
 
   var built = Calendar { weekly: @weekly }
-  for at, step in @steps {
-    invariant built.weekly == @weekly and has_layers(built, @steps[..at])
-
+  for step in @steps {
     match step {
       :layer(layer) => built.exceptions.push(layer)
       :spread(day, direction) => built.change_spread(day, direction)

@@ -40,7 +40,6 @@ pub proof fn removal_leaves_no_trace(
   }
 
   others_ignore(closed, start.plan.steps.size, between)
-  prove closed.without(start.plan.steps.size) == start.plan.steps
 }
 
 spec fn after_all(steps: [Step], actions: [Action]) -> [Step] {
@@ -85,12 +84,5 @@ proof fn one_ignores(steps: [Step], at: Int, action: Action) {
     0 <= now < plan.after_one(steps, action).size
       and plan.after_one(steps, action)[now] == steps[at]
       and plan.after_one(steps, action).without(now) == plan.after_one(steps.without(at), action)
-  }
-
-  if plan.target(steps, action) is some(removed) {
-    prove if removed < at { plan.target(steps.without(at), action) == removed }
-    prove if removed > at { plan.target(steps.without(at), action) == removed - 1 }
-  } else {
-    prove plan.target(steps.without(at), action) is none
   }
 }

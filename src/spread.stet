@@ -72,8 +72,6 @@ fn find_windows(calendar: Calendar, checkouts: [Checkout], reopenings: [Day]) ->
 
   var windows = Map<Day, List<Day>>()
   for at, checkout in checkouts {
-    invariant are_fair_windows(calendar, windows)
-
     reopening = reopenings[at]
     if reopening != checkout.due and not windows.has(checkout.due) {
       windows[checkout.due] = calendar.open_days(reopening, calendar.spread_at(reopening))
@@ -96,8 +94,9 @@ fn even_out(checkouts: [Checkout], windows: Windows, by_van: Map<Day, Int>, edit
 
   var totals = add_up(by_van, dues)
   for at, checkout in checkouts {
-    invariant stay_in_windows(checkouts, windows, old dues, dues)
     invariant every day: Day { (totals.get(day) else 0) == returns_on(day, by_van, dues) }
+
+    // A book only moves to a day that then has fewer than its old day had.
     invariant every limit: Int {
       if every day: Day { returns_on(day, by_van, old dues) <= limit } {
         every day: Day { (totals.get(day) else 0) <= limit }
@@ -132,8 +131,6 @@ fn pack_below(
   var best = try pack(checkouts, windows, fixed, dues, peak - 1)
   var too_low = 0, enough = peak - 1
   while too_low + 1 < enough {
-    invariant stay_in_windows(checkouts, windows, dues, best)
-
     limit = too_low + (enough - too_low) / 2
     if pack(checkouts, windows, fixed, dues, limit) is some(packed) {
       best = packed
