@@ -1,6 +1,8 @@
 # Notes
 
 ## Open questions
+- **Should a spread outlive the closure that it was made on?** Rule 4 is taken literally: once an exception is removed, each `+` and `-` pressed since it was added counts as it would have without it, even one that did nothing at the time. So a `+` on a day that's also a neighboring closure's reopening passes to that neighbor.
+- **What if a newer list has a date that's earlier than the exported one, but isn't the date that the export started from?** The list wins, as it does for any date that it has changed. That could break rule 1, but the program can't tell it from a correction.
 - **What format does the circulation system give and take?** The spec names none. The program reads and writes plain CSV, and each record needs an id that isn't used again for another.
 - **What happens when a closure is removed after export?** The spec only says what happens before. Borrowers may have been told by then, so the branch reopens and the exported dates stay.
 - **Does the day a reserved book reaches the shelf count as one of its open days?** Here it does, and so does a day with shortened hours.
@@ -21,11 +23,9 @@
 - The chart assumes that each book comes back on its due date, and adds what the vans bring that day.
 - A spread counts open days, starting with reopening day. Displaced books go to the quietest of them, unless another closure needs that room to keep the busiest day down. Vans aren't spread.
 - Closures with no open day between them share a reopening, and the widest of their spreads applies. `+` widens the closure under the cursor, or else the newest, and `-` narrows the reopening whichever was widened.
-- Once an exception is removed, each `+` and `-` pressed since it was added counts as it would have without it, even one that did nothing at the time.
 - Exported due dates can't be spread afterwards, and undo stops at an export or a restart.
 - New hours apply to every selected day, even one that's usually closed. The dialog warns of that.
 - The weekly pattern is edited in hours.csv, and each branch needs an open day in it.
-- If a newer list has a different date for a record than an export started from, the list wins.
 - A mistake in any file stops the program from starting, with the file and the line. An edit that would push a date past 9999-12-31 is refused.
 - One copy of the program can have a folder open at a time.
 - Exceptions that can't be saved are printed on exit, and nothing is exported until they're saved.

@@ -44,19 +44,32 @@ The program never changes those. It saves exceptions.csv after every edit, and w
     pickup,Eastside,P1,2027-01-13,2027-01-14
     due,Eastside,C3,2027-01-13,2027-01-14
 
-`van` is a load that waits for a later run, and `extra_van` is one that needs a run of its own. **Copy an export to send it, and leave the file where it is.** It's how the program knows what people have been told.
+`van` is a load that waits for a later run, and `extra_van` is one that needs a run of its own. **Copy an export to send it, and leave the file where it is.** It's how the program knows what people have been told, so it counts them in export-count.txt, and won't start while one is missing. If one is lost for good, get lists that already have its dates, and put a file with just the header row in its place.
+
+In exceptions.csv, a row whose hours are `widen` or `narrow` is a press of `+` or `-` whose effect could change if an exception were removed. The order of the rows matters.
 
 ## What's proved
 
-These hold for every preview that's made, whatever the lists and the exceptions:
+These hold for every preview that's made, whatever the lists and the exceptions. They start from the lists as they were read, and stop short of the screen and the files.
 - No due date or van run moves earlier or lands on a closed day, and one that's on an open day doesn't move.
-- Every reserved book has at least its promised open days, counted from its ready date or its van's new date. Its deadline is an open day, and never earlier than it was.
-- The dates depend only on the lists and the exceptions as they now are. Removing a closure restores exactly the dates from before it, and if an exception was added after it, the dates that this alone would give.
+- Every reserved book has at least its promised open days, counted from its ready date or its van's new date. Its deadline is an open day, and never earlier than it was. Its van is looked up by the id that it names, in a table whose making is only tested.
 - A day has the hours of the newest exception that covers it, or else the weekly pattern's.
-- Spreading never makes the busiest day busier. Adding up the vans' loads for that is only tested.
+- Removing a closure before an export leaves exactly the dates that the other edits alone would give, whatever was added, spread or removed in between, as long as none of those is refused. Turning keys into edits is only tested, and so is an undo or a restart in between.
+- With spreading, no day is busier than the busiest would be with none, counting the vans' loads. Each day's total behind the chart is its due books plus those loads.
+- The changes to export have every date and every day's hours that differ from what people were told, and nothing else. Their order, and that none is repeated, are only tested.
+
+And these hold as the program runs:
+- An export makes the previewed dates the ones that people have been told, and no edit or undo afterwards brings one forward. That needs each id to be unique, and refusing a repeated id is only tested.
+- Applying an export that was read back moves just the dates that it names and that are still what it started from, and only to later days.
+- Every edit and undo marks the exceptions as needing to be saved. The save itself is only tested.
+- The check at the start only passes if every export up to the newest that's listed or counted is there. Listing and counting them are only tested.
+
+Two things are checked on every call: books that are packed again for overlapping spreads are only used if the busiest day is quieter, and a change can't be made unless its new date is later.
 
 ## What's only tested
 
-Reading the files, working out weekdays, the keys and the screen, which run a delayed load takes, how far and how evenly a spread goes, and that an edit isn't refused needlessly. So is everything about exports: that one matches the screen, that its dates stay put afterwards, and that a crash or a failing disk can't leave part of one.
+Reading and writing the files, working out weekdays, the keys and the screen, which run a delayed load takes, and that an edit isn't refused needlessly. So is how far a spread goes, and that it leaves the busiest day as quiet as it can be, so that one more `+` never makes it busier. Of exports, it's only tested that the file has the changes, that its dates stay put after a restart, and that a crash or a failing disk can't leave part of one.
 
-Random sessions at the keyboard are compared with a plain model of the rules. A script closes 50 branches with 500,000 checkouts for a year, and each step of that takes about half a second or less.
+Random sessions at the keyboard, on three branches, are compared with a plain model of the rules. They select, close, open, remove, widen, narrow, undo, export, and restart on newer lists. A script closes 50 branches with 500,000 checkouts for a year, and each step of that takes about half a second or less.
+
+Nothing notices rows that are deleted from an export by hand, or the loss of the newest export if export-count.txt is lost too or hasn't counted it yet.
