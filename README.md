@@ -64,7 +64,7 @@ And these hold as the program runs:
 - Every edit and undo marks the exceptions as needing to be saved. The save itself is only tested.
 - The check at the start only passes if every export up to the newest that's listed or counted is there. Listing and counting them are only tested.
 
-Two things are checked on every call: books that are packed again for overlapping spreads are only used if the busiest day is quieter, and a change can't be made unless its new date is later.
+Two things are checked on every call: books that are packed again for overlapping spreads are only used if the busiest day is quieter, and each moved date that's listed, or read from an export, has to be later than it was.
 
 ## What's only tested
 
