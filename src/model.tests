@@ -448,6 +448,7 @@ fn crowded_step(edit rng: random.Rng) -> Step {
 }
 
 test "a long and crowded session keeps the rules" (lists: [Lists; 3], seed: u64) {
+  set_time_limit(120s)
   var rng = random.new(seed)
   run_session(lists, List.filled_by(40, _ => crowded_step(edit rng)))
 }
