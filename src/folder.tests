@@ -129,3 +129,8 @@ test "a damaged count of exports is refused, and not taken for none" {
   expect complaint("export-count.txt", each("", "two", "-1"))
     == "export-count.txt: this isn't a count"
 }
+
+test "a list whose download failed is refused, and not taken for a list of nothing" {
+  expect complaint("checkouts.csv", each("", "Error: the report timed out\n"))
+    == "checkouts.csv: line 1: the header has no column called id"
+}
