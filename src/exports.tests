@@ -53,3 +53,18 @@ test "an exported date is found again, however odd its record's id" {
   expect close_and_export(folder.load("county"))
   expect folder.load("county").branches[0].lists.checkouts[0].due == jan(12)
 }
+
+test "any file that's cut off before the end of its header is refused" {
+  run_as_written()
+  expect close_and_export(folder.load("county"))
+  for path in Fs.files.keys().filter(name => name.ends_with(".csv")) {
+    whole = Fs.files[path]
+    for size in 0..whole.utf8_lossy().lines()[0].size {
+      Fs.write_file(path, whole[..size])
+      expect folder.load("county") fails Problem { .. }
+    }
+
+    Fs.write_file(path, whole)
+    check_folder(true)
+  }
+}
