@@ -27,7 +27,7 @@ To try it, press Down, Space, `]` and `c`, which closes Eastside for eight days.
 
 ## The folder
 
-You supply four CSV files, each with a header row. Dates are written 2027-01-11. Other columns are ignored, and never reach an export. An id has to be unique at its branch.
+You supply four CSV files, each with a header row even if it lists nothing. Dates are written 2027-01-11. Other columns are ignored, and never reach an export. An id has to be unique at its branch.
 
 | File | Columns |
 |-|-|

@@ -20,6 +20,14 @@ fn parse<T: csv.Csv + Owned>(text: Str, handle: fn(T) fails BadRow) {
   {
     var reader = csv.named_reader(text, ',')
     reader.rename_columns(column => column.trim().lower_ascii())
+
+    // Without this, a file that's empty or isn't CSV would pass for one with no rows.
+    for column in csv.column_names<T>() {
+      if not reader.names.has(column) {
+        fail Problem { message: "line {reader.line}: the header has no column called {column}" }
+      }
+    }
+
     while reader.next() {
       row = reader.decode<T>(csv.RecordOptions { trim_cells: true })
       handle(row) catch e { fail Problem { message: "line {reader.line}: {e.reason}" } }
