@@ -121,3 +121,12 @@ test "it says so if the exports can't be counted" {
   Fs.free_bytes = 0
   expect run_with("") == 0 and Stdout.out.contains("can't count it")
 }
+
+test "it won't start without the exceptions behind exported hours" {
+  run_as_written()
+  expect run_with("cey") == 0
+  _ = Fs.files.swap_remove("county/exceptions.csv")
+  expect run_with("") == 1
+  expect Log.lines
+    == ["closures: exceptions.csv is missing. Put it back, since its hours have been exported"]
+}
