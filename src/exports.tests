@@ -68,3 +68,23 @@ test "any file that's cut off before the end of its header is refused" {
     check_folder(true)
   }
 }
+
+test "losing any one file after an export either stops the program or changes nothing" {
+  run_as_written()
+  expect close_and_export(folder.load("county"))
+  before = folder.load("county")
+  for path in Fs.files.keys() {
+    lost = Fs.files.swap_remove(path) else panic("it was listed")
+    loaded: County? = folder.load("county") catch _ { none }
+    expect loaded is none or loaded == before
+    Fs.write_file(path, lost)
+  }
+}
+
+test "an export that needed no exceptions loads without any" {
+  run_as_written()
+  Fs.write_file("county/checkouts.csv", "id,branch,due\nC1,Eastside,2027-01-10")
+  var state = App.new(folder.load("county"), jan(11))
+  export("county", edit state)
+  expect not io.exists("county/exceptions.csv") and folder.load("county").last_export == 1
+}
