@@ -46,7 +46,7 @@ The program never changes those. It saves exceptions.csv after every edit, and w
 
 `van` is a load that waits for a later run, and `extra_van` is one that needs a run of its own. **Copy an export to send it, and leave the file where it is.** It's how the program knows what people have been told, so it counts them in export-count.txt, and won't start while one is missing. If one is lost for good, get lists that already have its dates, and put a file with just the header row in its place.
 
-In exceptions.csv, a row whose hours are `widen` or `narrow` is a press of `+` or `-` whose effect could change if an exception were removed. The order of the rows matters.
+In exceptions.csv, a row whose hours are `widen` or `narrow` is a press of `+` or `-` whose effect could change if an exception were removed. The order of the rows matters. Once hours have been exported, the program won't start without this file. To start again with no exceptions, leave just its header row, `branch,first,last,hours,spread`.
 
 ## What's proved
 

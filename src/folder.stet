@@ -53,8 +53,8 @@ pub fn load(folder: Path) -> County {
   read_checkouts(folder, edit drafts)
   read_vans(folder, edit drafts)
   read_pickups(folder, edit drafts)
-  read_exceptions(folder, edit drafts)
   last_export = apply_exports(folder, edit drafts)
+  read_exceptions(folder, edit drafts)
   branches = drafts.map((name, draft) => {
     Frozen.of(Branch.new(name, draft.plan, Frozen.of(draft.lists)))
   }) catch e {
@@ -125,7 +125,8 @@ fn arrival_of(row: PickupRow, van_ids: Map<Text, Size>) -> Arrival {
 }
 
 fn read_exceptions(folder: Path, edit drafts: Drafts) {
-  plan_file.read(folder, (name, step) => {
+  has_exported_hours = drafts.any((_, draft) => not draft.lists.announced.is_empty())
+  plan_file.read(folder, has_exported_hours, (name, step) => {
     edit draft = drafts.get(name) else fail unknown_branch(name)
     draft.plan.steps.push(step)
   })

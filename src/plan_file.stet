@@ -8,7 +8,7 @@ import ./calendar { Direction, Exception, OpenDays }
 import ./days
 import ./hours { Hours }
 import ./plan { Step }
-import ./sheet { BadRow }
+import ./sheet { BadRow, Problem }
 
 const file_name = "exceptions.csv"
 
@@ -42,10 +42,14 @@ data Row { branch: Text, first: time.Date, last: time.Date, hours: Entry, spread
 Row is csv.Csv { is_saved = true }
 
 // Passes `handle` each step and its branch's name, the oldest first.
-pub fn read(folder: Path, handle: fn(Str, Step) fails BadRow) {
+pub fn read(folder: Path, has_exported_hours: Bool, handle: fn(Str, Step) fails BadRow) {
   exists = io.exists("{folder}/{file_name}") catch e { fail sheet.problem(e) }
-  if not exists { return }
-  sheet.each_row<Row>(folder, file_name, row => handle(row.branch, from_row(row)))
+  if exists {
+    sheet.each_row<Row>(folder, file_name, row => handle(row.branch, from_row(row)))
+  } else if has_exported_hours {
+    advice = "Put it back, since its hours have been exported"
+    fail Problem { message: "{file_name} is missing. {advice}" }
+  }
 }
 
 fn from_row(row: Row) -> Step {
