@@ -101,6 +101,7 @@ test "damaged exceptions are refused, and not dropped" {
 }
 
 test "exports are applied in order, except to dates that the lists have changed" {
+  set_time_limit(120s)
   run_as_written()
   header = "kind,branch,id,was,now\n"
   for number in 1..9999 {
