@@ -88,3 +88,16 @@ test "an export that needed no exceptions loads without any" {
   export("county", edit state)
   expect not io.exists("county/exceptions.csv") and folder.load("county").last_export == 1
 }
+
+test "an export counts once its file is there, even if the last sync fails" {
+  run_as_written()
+  var state = App.new(folder.load("county"), jan(11))
+  state.set_hours(:closed)
+  simulate(
+    replay: "error(Disk.sync_yielding, 6, failed(other))",
+    () => export("county", edit state),
+  )
+  expect state.last_export == 1 and folder.load("county").last_export == 1
+  expect state.notice is some(:warning(text))
+    and text.starts_with("Exported to exports/changes-0001.csv, but the disk may not keep it")
+}
