@@ -101,3 +101,15 @@ test "an export counts once its file is there, even if the last sync fails" {
   expect state.notice is some(:warning(text))
     and text.starts_with("Exported to exports/changes-0001.csv, but the disk may not keep it")
 }
+
+test "whatever the disk does, the screen agrees with the next run, or says to start again" {
+  run_as_written()
+  var state = App.new(folder.load("county"), jan(11))
+  state.set_hours(:closed)
+  simulate(() => export("county", edit state))
+  if state.notice is some(:warning(text)) and text.contains("Start the program again") { return }
+
+  next_run = folder.load("county")
+  expect state.last_export == next_run.last_export
+  expect state.current().lists == next_run.branches[0].lists
+}
