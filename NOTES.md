@@ -29,3 +29,4 @@
 - A mistake in any file stops the program from starting, with the file and the line. An edit that would push a date past 9999-12-31 is refused.
 - One copy of the program can have a folder open at a time.
 - Exceptions that can't be saved are printed on exit, and nothing is exported until they're saved.
+- An export counts once its file is in exports/, even if the disk then reports an error. The screen warns of that.

@@ -34,16 +34,39 @@ pub fn export(folder: Path, edit state: App) {
     return
   }
 
-  number = state.last_export + 1
-  write(folder, number, state.branches) catch e {
-    advice = if e.reason is :exists { " Start the program again to read it." } else { "" }
-    state.notice = :warning("Can't export: {e.unquoted()}.{advice}")
+  (name, text) = (file_name(state.last_export + 1), encode(state.branches))
+  write(folder, name, text) catch e {
+    // A save can fail after the file is in place, and the next run would take that for an export.
+    match look_for("{folder}/exports/{name}", text) {
+      :found => {
+        state.record_export()
+        state.notice =
+          :warning("Exported to exports/{name}, but the disk may not keep it: {e.unquoted()}.")
+      }
+      :missing => state.notice = :warning("Can't export: {e.unquoted()}.")
+      :unknown => {
+        advice = "Start the program again, which reads {name} if it's there"
+        state.notice = :warning("Can't export: {e.unquoted()}. {advice}.")
+      }
+    }
+
     return
   }
 
   state.record_export()
-  state.notice = :done("Exported to exports/{file_name(number)}")
+  state.notice = :done("Exported to exports/{name}")
   save_count(folder, edit state)
+}
+
+// It's unknown if the file can't be read, or holds something else.
+type Sighting = found | missing | unknown
+
+fn look_for(path: Path, text: Str) -> Sighting {
+  held = io.read_text(path) catch e {
+    return if e.reason is :missing { :missing } else { :unknown }
+  }
+
+  if held == text { :found } else { :unknown }
 }
 
 // Brings the count up to date, or leaves a warning.
@@ -57,7 +80,12 @@ pub fn save_count(folder: Path, edit state: App) {
 }
 
 // Fails if an export already has this number.
-fn write(folder: Path, number: Int, branches: Branches) {
+fn write(folder: Path, name: Str, text: Str) {
+  io.make_folders("{folder}/exports")
+  io.save_new("{folder}/exports/{name}", text)
+}
+
+fn encode(branches: Branches) -> Text {
   var out = csv.Writer.for_programs(',')
   out.write_header<Row>()
   for branch in branches {
@@ -66,8 +94,7 @@ fn write(folder: Path, number: Int, branches: Branches) {
     }
   }
 
-  io.make_folders("{folder}/exports")
-  io.save_new("{folder}/exports/{file_name(number)}", out.take_text())
+  out.take_text()
 }
 
 // Returns how many exports there have been, and fails if any of them has gone.
