@@ -254,3 +254,18 @@ test "no keys make the screen panic" (choices: List<u8>, columns: u8, rows: u8) 
 test "a screen of any size can be drawn" (columns: u8, rows: u8) {
   _ = screen_after("]", (Int(columns), Int(rows)))
 }
+
+test "a newer list with an earlier date doesn't take back the one that was exported" {
+  var desk = Desk.new()
+  _ = desk.press(close_week + "eyx")  // C2 and C3 are exported as due on the 18th.
+  newer = "id,branch,due\nC2,Eastside,2027-01-12\nC3,Eastside,2027-01-13"
+  Fs.write_file("county/checkouts.csv", newer)
+  desk.state = App.new(folder.load("county"), jan(12))
+  first_screen = desk.press("").text().words().list().join(" ")
+  _ = desk.press("c")
+  expect desk.state.current().dates.dues == [jan(18), jan(18)]
+  expect first_screen.contains(
+    "The lists bring 1 exported date forward, starting with C2 at Eastside. "
+      + "Exported dates stand, so that stays at Mon 18 Jan 2027."
+  )
+}
