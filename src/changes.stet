@@ -180,10 +180,25 @@ pub spec fn hours_follow(
   }
 }
 
+// Whether nobody's date is earlier than one that the export gave them.
+pub spec fn are_honored(exported: [Change], lists: Records) -> Bool {
+  every change in exported {
+    if change is :move(moved) {
+      (every checkout in lists.checkouts {
+        if moved.kind is :due and checkout.id == moved.id { checkout.due >= moved.now }
+      })
+        and every pickup in lists.pickups {
+          if moved.kind is :pickup and pickup.id == moved.id { pickup.deadline >= moved.now }
+        }
+    }
+  }
+}
+
 // Makes exported changes part of what people have been told. A date only moves if it's still what
 // the export says it was, since a newer list may have the change already, or a renewal.
 pub fn apply(exported: [Change], edit lists: Records) {
   claim lists.only_postpones(old lists)
+  claim are_honored(exported, lists)
   claim dates_follow(exported, old lists, lists)
   claim hours_follow(exported, (old lists).announced, lists.announced)
 

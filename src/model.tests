@@ -36,6 +36,7 @@ type News =
   | returned
   | renewed(Length)
   | lent(Offset)
+  | brought_forward(Length)  // The lists have new dates that are earlier than the exported ones.
 
 type Steps = List<Step> where it.size <= 16
 type Dues = List<Offset> where it.size <= 30
@@ -174,6 +175,10 @@ fn Model.take_news(edit self, news: News) {
       @told.dues.push(due)
       @listed.dues.push(due)
     }
+    :brought_forward(extra) => {
+      bring_forward(edit @listed.dues, @told.dues, 1 + extra)
+      bring_forward(edit @listed.deadlines, @told.deadlines, 1 + extra)
+    }
     :returned | :renewed(_) if @told.dues.is_empty() => {}
     :returned => {
       _ = @told.dues.remove(0)
@@ -184,6 +189,13 @@ fn Model.take_news(edit self, news: News) {
       @told.dues[0] += 1 + extra
       @listed.dues[0] = @told.dues[0]
     }
+  }
+}
+
+// Where a listed date isn't the one that people were told, that one came from an export.
+fn bring_forward(edit listed: List<Int>, told: [Int], days: Int) {
+  for at, exported in told {
+    if listed[at] != exported { listed[at] = exported - days }
   }
 }
 
@@ -433,7 +445,13 @@ test "any session keeps the rules" (lists: [Lists; 3], steps: Steps) { run_sessi
 fn crowded_step(edit rng: random.Rng) -> Step {
   (row, day) = (rng.below(2), 3 + rng.below(7))
   block = Block { from: row, to: rng.below(3), first: day, length: rng.below(3) }
-  news: [News; 4] = [:caught_up, :returned, :renewed(block.length), :lent(day)]
+  news: [News; 5] = [
+    :caught_up,
+    :returned,
+    :renewed(block.length),
+    :lent(day),
+    :brought_forward(block.length),
+  ]
   match rng.below(24) {
     0..=4 => :close(block)
     5 | 6 => :open(block)
@@ -443,7 +461,7 @@ fn crowded_step(edit rng: random.Rng) -> Step {
     20 => :undo
     21 => :export
     22 => :restart
-    else => :newer_lists(row, news[rng.below(4)])
+    else => :newer_lists(row, news[rng.below(5)])
   }
 }
 
