@@ -2,7 +2,7 @@
 
 ## Open questions
 - **Should a spread outlive the closure that it was made on?** Rule 4 is taken literally: once an exception is removed, each `+` and `-` pressed since it was added counts as it would have without it, even one that did nothing at the time. So a `+` on a day that's also a neighboring closure's reopening passes to that neighbor.
-- **What if a newer list has a date that's earlier than the exported one, but isn't the date that the export started from?** The list wins, as it does for any date that it has changed. That could break rule 1, but the program can't tell it from a correction.
+- **May a newer list ever bring an exported date forward?** Here it can't, by rule 1, even as a correction. The exported due date or deadline stands, and isn't exported again. The program warns at the start, unless the list just has the date that the export started from. A later date wins, and so does any new date for a van.
 - **What format does the circulation system give and take?** The spec names none. The program reads and writes plain CSV, and each record needs an id that isn't used again for another.
 - **What happens when a closure is removed after export?** The spec only says what happens before. Borrowers may have been told by then, so the branch reopens and the exported dates stay.
 - **Does the day a reserved book reaches the shelf count as one of its open days?** Here it does, and so does a day with shortened hours.

@@ -60,7 +60,7 @@ These hold for every preview that's made, whatever the lists and the exceptions.
 
 And these hold as the program runs:
 - An export makes the previewed dates the ones that people have been told, and no edit or undo afterwards brings one forward. That needs each id to be unique, and refusing a repeated id is only tested.
-- Applying an export that was read back moves just the dates that it names and that are still what it started from, and only to later days.
+- Once an export has been read back and applied, no due date or deadline that it names is earlier than it says, whatever the lists had. A van run only moves if it's still on the day that the export started from. Nothing else moves, and nothing moves earlier. Matching an export's rows to their branch is only tested, and so is the warning about a list that would bring a date forward.
 - Every edit and undo marks the exceptions as needing to be saved. The save itself is only tested.
 - The check at the start only passes if every export up to the newest that's listed or counted is there. Listing and counting them are only tested.
 

@@ -1,5 +1,5 @@
 // The state of the interface, and what the supervisor can do to it. There are no ports here.
-import ./branch { Branch, Branches, County }
+import ./branch { Branch, Branches, County, Dispute }
 import ./calendar { Direction, Exception }
 import ./days { Day }
 import ./hours { Hours }
@@ -66,7 +66,22 @@ spec fn have_same_plans(these: Branches, those: Branches) -> Bool {
 
 pub fn App.new(take county: County, day: Day) -> App {
   start = Cell { row: 0, day }
-  App { branches: county.branches, last_export: county.last_export, cursor: start, corner: start }
+  App {
+    branches: county.branches,
+    last_export: county.last_export,
+    cursor: start,
+    corner: start,
+    notice: warn_of(county.disputes),
+  }
+}
+
+fn warn_of(disputes: [Dispute]) -> Notice? {
+  first = try disputes.first()
+  count = disputes.size.with_noun("exported date", "exported dates")
+  :warning(
+    "The lists bring {count} forward, starting with {first.id} at {first.branch}. "
+      + "Exported dates stand, so correct the circulation system."
+  )
 }
 
 pub fn App.current(self) -> read Branch { @branches[@cursor.row].value }

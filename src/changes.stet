@@ -133,20 +133,23 @@ fn touched_days(calendar: Calendar, announced: Map<Day, Hours>) -> List<Day> {
   touched.keys().sorted()
 }
 
-// Whether `moved` is about this record, and starts from this date.
-pub spec fn Move.starts_from(self, kind: Kind, id: Str, was: Day) -> Bool {
-  @id == id and @was == was and (@kind == kind or (@kind is :extra_van and kind is :van))
+// Whether this moves the record from the date that's listed for it.
+pub spec fn Move.applies_to(self, kind: Kind, id: Str, listed: Day) -> Bool {
+  @id == id and match @kind {
+    :due | :pickup => kind == @kind and listed < @now
+    :van | :extra_van => kind is :van and listed == @was
+  }
 }
 
 // Whether `now` is where the export moves this date, or else is the date unchanged.
 pub spec fn follows(exported: [Change], kind: Kind, id: Str, was: Day, now: Day) -> Bool {
   if now == was {
     every change in exported {
-      not (change is :move(moved) and moved.starts_from(kind, id, was))
+      not (change is :move(moved) and moved.applies_to(kind, id, was))
     }
   } else {
     any change in exported {
-      change is :move(moved) and moved.starts_from(kind, id, was) and moved.now == now
+      change is :move(moved) and moved.applies_to(kind, id, was) and moved.now == now
     }
   }
 }
@@ -194,9 +197,10 @@ pub spec fn are_honored(exported: [Change], lists: Records) -> Bool {
   }
 }
 
-// Makes exported changes part of what people have been told. A date only moves if it's still what
-// the export says it was, since a newer list may have the change already, or a renewal.
-pub fn apply(exported: [Change], edit lists: Records) {
+// Makes exported changes part of what people have been told. A newer list may have renewed a book,
+// or booked a van for another day, and that stands. But it can't bring a borrower's exported date
+// forward. Returns the ids of the records whose dates it would have.
+pub fn apply(exported: [Change], edit lists: Records) -> List<Text> {
   claim lists.only_postpones(old lists)
   claim are_honored(exported, lists)
   claim dates_follow(exported, old lists, lists)
@@ -206,39 +210,66 @@ pub fn apply(exported: [Change], edit lists: Records) {
     if change is :hours(new) { lists.announced[new.day] = new.now }
   }
 
-  new_dates = dates_by_record(exported)
-  for edit checkout in lists.checkouts {
-    if new_dates.get((:due, checkout.id, checkout.due)) is some(now) { checkout.due = now }
-  }
-
+  deliveries = new_deliveries(exported)
   for edit run in lists.vans {
-    if new_dates.get((:van, run.id, run.day)) is some(now) { run.day = now }
+    if deliveries.get((run.id, run.day)) is some(now) { run.day = now }
   }
 
-  for edit pickup in lists.pickups {
-    if new_dates.get((:pickup, pickup.id, pickup.deadline)) is some(now) { pickup.deadline = now }
-  }
-}
-
-// The key is a record's kind, its id and the date that it moves from.
-fn dates_by_record(exported: [Change]) -> Map<(Kind, Text, Day), Day> {
-  claim every key, now in result { now > key.2 and follows(exported, key.0, key.1, key.2, now) }
-  claim every change in exported {
-    if change is :move(moved) { result.has((moved.record_kind(), moved.id, moved.was)) }
-  }
-
-  var new_dates = Map<(Kind, Text, Day), Day>()
-  for change in exported {
-    if change is :move(moved) {
-      new_dates[(moved.record_kind(), moved.id, moved.was)] = moved.now
+  latest = latest_moves(exported)
+  var disputed = List<Text>()
+  for edit checkout in lists.checkouts {
+    if latest.get((:due, checkout.id)) is some(moved) and checkout.due < moved.now {
+      if checkout.due != moved.was { disputed.push(moved.id) }
+      checkout.due = moved.now
     }
   }
 
-  new_dates
+  for edit pickup in lists.pickups {
+    if latest.get((:pickup, pickup.id)) is some(moved) and pickup.deadline < moved.now {
+      if pickup.deadline != moved.was { disputed.push(moved.id) }
+      pickup.deadline = moved.now
+    }
+  }
+
+  disputed
 }
 
-fn Move.record_kind(self) -> Kind {
-  if @kind is :extra_van { :van } else { @kind }
+// The key is a van run's id, and the date that it moves from.
+fn new_deliveries(exported: [Change]) -> Map<(Text, Day), Day> {
+  claim every key, now in result { now > key.1 and follows(exported, :van, key.0, key.1, now) }
+  claim every change in exported {
+    if change is :move(moved) and moved.kind is :van | :extra_van {
+      result.has((moved.id, moved.was))
+    }
+  }
+
+  var deliveries = Map<(Text, Day), Day>()
+  for change in exported {
+    if change is :move(moved) and moved.kind is :van | :extra_van {
+      deliveries[(moved.id, moved.was)] = moved.now
+    }
+  }
+
+  deliveries
+}
+
+// Returns, for each kind and id, the move with the latest new date.
+fn latest_moves(exported: [Change]) -> Map<(Kind, Text), Move> {
+  claim every key, moved in result { key == (moved.kind, moved.id) and exported.has(:move(moved)) }
+  claim every change in exported {
+    if change is :move(moved) {
+      result.get((moved.kind, moved.id)) is some(last) and last.now >= moved.now
+    }
+  }
+
+  var latest = Map<(Kind, Text), Move>()
+  for change in exported {
+    :move(moved) = change else continue
+    if latest.get((moved.kind, moved.id)) is some(other) and other.now >= moved.now { continue }
+    latest[(moved.kind, moved.id)] = moved
+  }
+
+  latest
 }
 
 // As in "3 due dates, 1 pickup deadline, 0 van runs".

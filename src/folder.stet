@@ -1,7 +1,7 @@
 // Loads the county from the files in its folder.
 import csv
 import time
-import ./branch { Branch, County }
+import ./branch { Branch, County, Dispute }
 import ./calendar { OpenDays }
 import ./changes
 import ./exports
@@ -53,7 +53,8 @@ pub fn load(folder: Path) -> County {
   read_checkouts(folder, edit drafts)
   read_vans(folder, edit drafts)
   read_pickups(folder, edit drafts)
-  last_export = apply_exports(folder, edit drafts)
+  last_export = exports.count(folder)
+  disputes = apply_exports(folder, last_export, edit drafts)
   read_exceptions(folder, edit drafts)
   branches = drafts.map((name, draft) => {
     Frozen.of(Branch.new(name, draft.plan, Frozen.of(draft.lists)))
@@ -61,7 +62,7 @@ pub fn load(folder: Path) -> County {
     fail Problem { message: e.message() }
   }
 
-  County { branches, last_export }
+  County { branches, last_export, disputes }
 }
 
 fn read_hours(folder: Path) -> Drafts {
@@ -132,17 +133,18 @@ fn read_exceptions(folder: Path, edit drafts: Drafts) {
   })
 }
 
-// Returns the number of the last export, or 0.
-fn apply_exports(folder: Path, edit drafts: Drafts) -> Int {
-  count = exports.count(folder)
+fn apply_exports(folder: Path, count: Int, edit drafts: Drafts) -> List<Dispute> {
+  var disputes = List<Dispute>()
   for number in 1..=count {
     for name, exported in exports.read(folder, number) {
-      // A branch may have left the lists since.
-      if edit drafts.get(name) is some(draft) { changes.apply(exported, edit draft.lists) }
+      edit draft = drafts.get(name) else continue  // A branch may have left the lists since.
+      for id in changes.apply(exported, edit draft.lists) {
+        disputes.push(Dispute { branch: name, id })
+      }
     }
   }
 
-  count
+  disputes
 }
 
 fn unknown_branch(name: Str) -> BadRow { BadRow { reason: "hours.csv has no branch \"{name}\"" } }

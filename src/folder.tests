@@ -100,7 +100,7 @@ test "damaged exceptions are refused, and not dropped" {
   expect complaint("exceptions.csv", "branch,first,last,hours,spread\n{row}").contains("line 2")
 }
 
-test "exports are applied in order, except to dates that the lists have changed" {
+test "exports are applied in order, except to books that have been renewed" {
   set_time_limit(120s)
   run_as_written()
   header = "kind,branch,id,was,now\n"
@@ -114,10 +114,28 @@ test "exports are applied in order, except to dates that the lists have changed"
   )
   Fs.write_file(
     "county/exports/changes-9999.csv",
-    header + "due,Eastside,C2,2027-01-11,2027-01-18\ndue,Eastside,C3,2027-01-12,2027-01-18",
+    header + "due,Eastside,C2,2027-01-11,2027-01-18\ndue,Eastside,C3,2027-01-11,2027-01-12",
   )
   county = load("county")
   expect county.branches[0].dates.dues[1..3] == [jan(25), jan(13)] and county.last_export == 10_000
+}
+
+test "a newer list can rebook a van, but can only make a borrower's exported date later" {
+  run_as_written()
+  listed = each(11..=20)
+  date = "2027-01-{listed}"
+  rows = ["due", "pickup", "van"].map(kind => "{kind},Eastside,X,2027-01-12,2027-01-18\n")
+  Fs.write_file("county/exports/changes-0001.csv", "kind,branch,id,was,now\n" + rows.join(""))
+  Fs.write_file("county/checkouts.csv", checkouts_csv + "X,Eastside,{date}")
+  Fs.write_file("county/pickups.csv", pickups_csv + "X,Eastside,2027-01-04,,{date},1")
+  Fs.write_file("county/vans.csv", vans_csv + "X,Eastside,{date},0")
+
+  county = load("county")
+  told = county.branches[0].lists
+  expect told.checkouts.last()?.due == jan(max(listed, 18))
+  expect told.pickups.last()?.deadline == jan(max(listed, 18))
+  expect told.vans.last()?.day == jan(if listed == 12 { 18 } else { listed })
+  expect county.disputes.size == if listed == 12 or listed >= 18 { 0 } else { 2 }
 }
 
 test "an export that's been edited to bring a date forward is refused" {

@@ -266,6 +266,6 @@ test "a newer list with an earlier date doesn't take back the one that was expor
   expect desk.state.current().dates.dues == [jan(18), jan(18)]
   expect first_screen.contains(
     "The lists bring 1 exported date forward, starting with C2 at Eastside. "
-      + "Exported dates stand, so that stays at Mon 18 Jan 2027."
+      + "Exported dates stand, so correct the circulation system."
   )
 }
