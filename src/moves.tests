@@ -87,6 +87,15 @@ test "a spread doesn't take the days that a busier reopening needs" {
     == [6, 0, 10, 10, 0, 0, 0, 0]
 }
 
+test "a busier day elsewhere doesn't let one more + crowd a reopening" {
+  lists = Records {
+    checkouts: due_on(List.filled(6, 16) + List.filled(20, 19) + List.filled(30, 4)),
+  }
+
+  expect dues_by_day([spread_over(each(1..=3), 16, 16), spread_over(2, 19, 19)], lists)
+    == [6, 0, 10, 10, 0, 0, 0, 0]
+}
+
 test "settling two spreads that overlap leaves a third one even" {
   lists = Records {
     checkouts: due_on(List.filled(6, 11) + List.filled(20, 13) + List.filled(6, 18)),
