@@ -311,6 +311,14 @@ fn check(model: Model, state: App) {
   for at, was in model.told.dues {
     allowed = if model.is_open(was) { 1 } else { model.spread_at(model.first_open(was)) }
     expect model.is_open(now.dues[at]) and 1 <= model.count_open(was, now.dues[at]) <= allowed
+
+    // No day that the book may go to would still be quieter with it.
+    here = model.returns_on(now.dues[at], now.dues)
+    var choice = was - 1
+    for _ in 0..allowed {
+      choice = model.first_open(choice + 1)
+      expect model.returns_on(choice, now.dues) + 1 >= here
+    }
   }
 
   expect model.busiest(now.dues) <= model.busiest(model.told.dues.map(due => model.first_open(due)))

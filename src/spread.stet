@@ -33,6 +33,23 @@ pub spec fn returns_on(day: Day, by_van: Map<Day, Int>, dues: [Day]) -> Int {
   (by_van.get(day) else 0) + dues.count(due => due == day)
 }
 
+// Whether no displaced book could go to a day of its spread that would still be quieter.
+spec fn is_even(
+  calendar: Calendar,
+  checkouts: [Checkout],
+  by_van: Map<Day, Int>,
+  reopenings: [Day],
+  dues: [Day],
+) -> Bool {
+  every at, checkout in checkouts {
+    if reopenings.get(at) is some(reopening) and reopening != checkout.due and at < dues.size {
+      every day in calendar.open_days(reopening, calendar.spread_at(reopening)) {
+        returns_on(day, by_van, dues) + 1 >= returns_on(dues[at], by_van, dues)
+      }
+    }
+  }
+}
+
 // `dues` starts with each displaced book on its reopening day. They end up with the busiest day as
 // quiet as it can be, which is why a wider spread never makes it busier.
 pub fn level(
@@ -44,6 +61,7 @@ pub fn level(
   proved require are_fair_dues(calendar, checkouts, dues)
 
   claim are_fair_dues(calendar, checkouts, dues)
+  claim is_even(calendar, checkouts, by_van, old dues, dues)
 
   // No day ends up busier than the busiest one was.
   claim every limit: Int {
