@@ -56,6 +56,7 @@ These hold for every preview that's made, whatever the lists and the exceptions.
 - A day has the hours of the newest exception that covers it, or else the weekly pattern's.
 - Removing a closure before an export leaves exactly the dates that the other edits alone would give, whatever was added, spread or removed in between, as long as none of those is refused. Turning keys into edits is only tested, and so is an undo or a restart in between.
 - With spreading, no day is busier than the busiest would be with none, counting the vans' loads. Each day's total behind the chart is its due books plus those loads.
+- A displaced book's day has at most one more return than any other day of its spread. Which days those are is only tested.
 - The changes to export have every date and every day's hours that differ from what people were told, and nothing else. Their order, and that none is repeated, are only tested.
 
 And these hold as the program runs:
@@ -68,7 +69,7 @@ Two things are checked on every call: books that are packed again for overlappin
 
 ## What's only tested
 
-Reading and writing the files, working out weekdays, the keys and the screen, which run a delayed load takes, and that an edit isn't refused needlessly. So is how far a spread goes, and that it leaves the busiest day as quiet as it can be, so that one more `+` never makes it busier. Of exports, it's only tested that the file has the changes, that its dates stay put after a restart, that a crash or a failing disk can't leave part of one, and that after a disk error the screen agrees with the next run or says to start again.
+Reading and writing the files, working out weekdays, the keys and the screen, which run a delayed load takes, and that an edit isn't refused needlessly. So is how far a spread goes, and that it leaves the busiest day as quiet as it can be, so that one more `+` never makes it busier. That's the branch's busiest day of all, and not each reopening. Of exports, it's only tested that the file has the changes, that its dates stay put after a restart, that a crash or a failing disk can't leave part of one, and that after a disk error the screen agrees with the next run or says to start again.
 
 Random sessions at the keyboard, on three branches, are compared with a plain model of the rules. They select, close, open, remove, widen, narrow, undo, export, and restart on newer lists. A script closes 50 branches with 500,000 checkouts for a year, and each step of that takes about half a second or less.
 

@@ -63,6 +63,7 @@ pub fn Calendar.top_exception(self, first: Day, last: Day) -> Size? {
 // Returns the first `count` open days from `from` on, or fewer if dates run out.
 pub fn Calendar.open_days(self, from: Day, count: Int) -> List<Day> {
   claim every day in result { day >= from and @is_open(day) }
+  claim if count >= 1 and @is_open(from) { result.first() == from }
 
   var found = List<Day>()
   for day in from..=days.latest {

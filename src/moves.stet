@@ -99,6 +99,18 @@ pub fn preview(calendar: Calendar, lists: Records) -> Dates {
     }
   }
 
+  // No displaced book could go to a day of its spread that would still be quieter.
+  claim if succeeds {
+    every at, checkout in lists.checkouts {
+      if calendar.next_open(checkout.due) is some(reopening) and reopening != checkout.due {
+        every day in calendar.open_days(reopening, calendar.spread_at(reopening)) {
+          all_returns(day, lists.vans, result.deliveries, result.dues) + 1
+            >= all_returns(result.dues[at], lists.vans, result.deliveries, result.dues)
+        }
+      }
+    }
+  }
+
   deliveries = lists.vans.map(run => delivery(calendar, lists.vans, run))
   deadlines = lists.pickups.map(pickup => {
     shelved = match pickup.arrival {

@@ -59,6 +59,7 @@ pub fn level(
   edit dues: List<Day>,
 ) {
   proved require are_fair_dues(calendar, checkouts, dues)
+  proved require moves.are_unspread(calendar, checkouts, dues)
 
   claim are_fair_dues(calendar, checkouts, dues)
   claim is_even(calendar, checkouts, by_van, old dues, dues)
@@ -85,11 +86,27 @@ pub fn level(
 
 fn find_windows(calendar: Calendar, checkouts: [Checkout], reopenings: [Day]) -> Windows {
   proved require are_fair_dues(calendar, checkouts, reopenings)
+  proved require moves.are_unspread(calendar, checkouts, reopenings)
 
   claim are_fair_windows(calendar, result)
+  claim every at, checkout in checkouts {
+    if reopenings[at] != checkout.due {
+      result.get(checkout.due)
+        == calendar.open_days(reopenings[at], calendar.spread_at(reopenings[at]))
+    }
+  }
 
   var windows = Map<Day, List<Day>>()
   for at, checkout in checkouts {
+    invariant every told, window in windows {
+      calendar.next_open(told) is some(first)
+        and window == calendar.open_days(first, calendar.spread_at(first))
+    }
+
+    invariant every done in 0..at {
+      if reopenings[done] != checkouts[done].due { windows.has(checkouts[done].due) }
+    }
+
     reopening = reopenings[at]
     if reopening != checkout.due and not windows.has(checkout.due) {
       windows[checkout.due] = calendar.open_days(reopening, calendar.spread_at(reopening))
@@ -99,18 +116,59 @@ fn find_windows(calendar: Calendar, checkouts: [Checkout], reopenings: [Day]) ->
   windows
 }
 
-// Moves each displaced book to the quietest day of its window, if that evens things out.
+spec fn is_settled(
+  checkouts: [Checkout],
+  windows: Windows,
+  by_van: Map<Day, Int>,
+  dues: [Day],
+) -> Bool {
+  every at, checkout in checkouts {
+    if windows.get(checkout.due) is some(window) and at < dues.size {
+      every day in window {
+        returns_on(day, by_van, dues) + 1 >= returns_on(dues[at], by_van, dues)
+      }
+    }
+  }
+}
+
+// Moves books until none can do better. Where spreads overlap, a day that was quiet when one book
+// went to it may fill up afterwards. This ends, since each move lowers the sum of the totals'
+// squares.
 fn even_out(checkouts: [Checkout], windows: Windows, by_van: Map<Day, Int>, edit dues: List<Day>) {
   proved require dues.size == checkouts.size
 
   claim stay_in_windows(checkouts, windows, old dues, dues)
+  claim is_settled(checkouts, windows, by_van, dues)
   claim every limit: Int {
     if every day: Day { returns_on(day, by_van, old dues) <= limit } {
       every day: Day { returns_on(day, by_van, dues) <= limit }
     }
   }
 
-  var totals = add_up(by_van, dues)
+  loop {
+    if not move_to_quietest(checkouts, windows, by_van, edit dues) { return }
+  }
+}
+
+// Moves each displaced book to the quietest day of its window, if that evens things out. Returns
+// whether any moved.
+fn move_to_quietest(
+  checkouts: [Checkout],
+  windows: Windows,
+  by_van: Map<Day, Int>,
+  edit dues: List<Day>,
+) -> Bool {
+  proved require dues.size == checkouts.size
+
+  claim stay_in_windows(checkouts, windows, old dues, dues)
+  claim result or is_settled(checkouts, windows, by_van, dues)
+  claim every limit: Int {
+    if every day: Day { returns_on(day, by_van, old dues) <= limit } {
+      every day: Day { returns_on(day, by_van, dues) <= limit }
+    }
+  }
+
+  var totals = add_up(by_van, dues), has_moved = false
   for at, checkout in checkouts {
     invariant every day: Day { (totals.get(day) else 0) == returns_on(day, by_van, dues) }
 
@@ -128,8 +186,11 @@ fn even_out(checkouts: [Checkout], windows: Windows, by_van: Map<Day, Int>, edit
       totals[dues[at]] = here - 1
       totals[quietest] = there + 1
       dues[at] = quietest
+      has_moved = true
     }
   }
+
+  has_moved
 }
 
 // Packs the displaced books under the lowest limit that they fit, if that's below `peak`.
