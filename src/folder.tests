@@ -138,6 +138,13 @@ test "a newer list can rebook a van, but can only make a borrower's exported dat
   expect county.disputes.size == if listed == 12 or listed >= 18 { 0 } else { 2 }
 }
 
+test "a branch that has left the lists doesn't hide the rest of an export" {
+  run_as_written()
+  rows = ["Westside", "Eastside"].map(name => "due,{name},C2,2027-01-11,2027-01-18\n")
+  Fs.write_file("county/exports/changes-0001.csv", "kind,branch,id,was,now\n" + rows.join(""))
+  expect load("county").branches[0].dates.dues[1] == jan(18)
+}
+
 test "an export that's been edited to bring a date forward is refused" {
   edited = "kind,branch,id,was,now\ndue,Eastside,C2,2027-01-11,2027-01-09"
   expect complaint("exports/changes-0001.csv", edited)

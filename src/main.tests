@@ -1,6 +1,7 @@
 // These tests run the real main on a fake terminal. Time is simulated, so waiting takes no time.
 import sockets { FakeSignals }
 import system { FakeDisk, FakeEnv, FakeLog, FakeStdin, FakeStdout }
+import tasks
 import unix { FakeTerminal }
 import ./fixtures
 
@@ -79,6 +80,25 @@ test "exceptions that can't be saved are printed at the end" {
   Stdin.after(2s, "q")
   expect main() == 1
   expect Stdout.out.contains("Not saved") and Stdout.out.contains("2027-01-11,2027-01-11,closed")
+}
+
+test "a save that failed is tried again before an export, and at the end" {
+  run_as_written()
+  Fs.free_bytes = 0
+  Stdin.after(1s, "c")
+  will_export = each(true, false)
+  Stdin.after(3s, if will_export { "eyq" } else { "q" })
+  (code, _) = tasks.all(
+    () => main(),
+    () => {
+      _ = tasks.sleep(2s)
+      Fs.free_bytes = 1_000_000
+    },
+  )
+
+  expect code == 0 and Stdout.out.contains("Not saved")
+  expect Fs.files["county/exceptions.csv"].contains("2027-01-11,2027-01-11,closed")
+  expect Fs.files.has("county/exports/changes-0001.csv") == will_export
 }
 
 test "a second copy can't open the folder" {

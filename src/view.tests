@@ -79,6 +79,7 @@ test "hours that make no sense can be corrected or abandoned" {
 
 test "a holiday closes every branch, and is undone in one step" {
   expect screen_after(right + "a").has("Selected 2 branches, Tue 12 Jan")
+  expect screen_after(" ]a").has("Selected 2 branches, Mon 11 Jan to Mon 18 Jan")
   expect screen_after(right + "ac").count(line => line.contains("shut")) == 2
   expect screen_after(right + "ac" + each("u", "ax")) == screen_after(right)
   expect screen_after("u").has("There's nothing to undo.")
@@ -178,6 +179,11 @@ test "l lists every change at every branch" {
   ]
   expect screen_after("l").has("Nothing has changed.")
   expect screen_after("l" + escape) == screen_after("")
+}
+
+test "a long list scrolls to its last change" {
+  expect not screen_after(close_week + "l", (80, 9)).any(line => line.contains("C4"))
+  expect screen_after(close_week + "l" + down.repeat(11), (80, 9)).any(line => line.contains("C4"))
 }
 
 test "an export has the changes in the list, and leaves none" {
