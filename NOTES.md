@@ -3,6 +3,8 @@
 ## Open questions
 - **Should a spread outlive the closure that it was made on?** Rule 4 is taken literally: once an exception is removed, each `+` and `-` pressed since it was added counts as it would have without it, even one that did nothing at the time. So a `+` on a day that's also a neighboring closure's reopening passes to that neighbor.
 - **May a newer list ever bring an exported date forward?** Here it can't, by rule 1, even as a correction. The exported due date or deadline stands, and isn't exported again. The program warns at the start, unless the list just has the date that the export started from. A later date wins, and so does any new date for a van.
+- **Can a branch be renamed?** Exports know it by name, and rows for a name that isn't in hours.csv are skipped, as for a branch that has left. So a rename forgets any exported dates that the lists don't have yet, which can break rule 1. The alternative is a branch code that never changes.
+- **Should an export that's been edited be refused?** Rows deleted from one are forgotten, which can break rule 1. A checksum would catch that, but would also refuse the header-only file that README.md offers in place of a lost export.
 - **What format does the circulation system give and take?** The spec names none. The program reads and writes plain CSV, and each record needs an id that isn't used again for another.
 - **What happens when a closure is removed after export?** The spec only says what happens before. Borrowers may have been told by then, so the branch reopens and the exported dates stay.
 - **Does the day a reserved book reaches the shelf count as one of its open days?** Here it does, and so does a day with shortened hours.
@@ -23,6 +25,7 @@
 - The chart assumes that each book comes back on its due date, and adds what the vans bring that day.
 - A spread counts open days, starting with reopening day. Displaced books go to the quietest of them, unless another closure needs that room to keep the busiest day down. Vans aren't spread.
 - Closures with no open day between them share a reopening, and the widest of their spreads applies. `+` widens the closure under the cursor, or else the newest, and `-` narrows the reopening whichever was widened.
+- `+` and `-` only apply to the cursor's branch, even if several are selected, and `a` moves the cursor to the first branch.
 - Exported due dates can't be spread afterwards, and undo stops at an export or a restart.
 - New hours apply to every selected day, even one that's usually closed. The dialog warns of that.
 - The weekly pattern is edited in hours.csv, and each branch needs an open day in it.

@@ -44,7 +44,7 @@ The program never changes those. It saves exceptions.csv after every edit, and w
     pickup,Eastside,P1,2027-01-13,2027-01-14
     due,Eastside,C3,2027-01-13,2027-01-14
 
-`van` is a load that waits for a later run, and `extra_van` is one that needs a run of its own. **Copy an export to send it, and leave the file where it is.** It's how the program knows what people have been told, so it counts them in export-count.txt, and won't start while one is missing. If one is lost for good, get lists that already have its dates, and put a file with just the header row in its place.
+`van` is a load that waits for a later run, and `extra_van` is one that needs a run of its own. **Copy an export to send it, and leave the file where it is.** It's how the program knows what people have been told, so it counts them in export-count.txt, and won't start while one is missing. If one is lost for good, get lists that already have its dates, and put a file with just the header row in its place. If you rename a branch, rename it in exceptions.csv and every export too.
 
 In exceptions.csv, a row whose hours are `widen` or `narrow` is a press of `+` or `-` whose effect could change if an exception were removed. The order of the rows matters. Once hours have been exported, the program won't start without this file. To start again with no exceptions, leave just its header row, `branch,first,last,hours,spread`.
 
@@ -73,4 +73,4 @@ Reading and writing the files, working out weekdays, the keys and the screen, wh
 
 Random sessions at the keyboard, on three branches, are compared with a plain model of the rules. They select, close, open, remove, widen, narrow, undo, export, and restart on newer lists. A script closes 50 branches with 500,000 checkouts for a year, and each step of that takes about half a second or less.
 
-Nothing notices rows that are deleted from an export by hand, or the loss of the newest export if export-count.txt is lost too or hasn't counted it yet.
+Nothing notices rows that are deleted from an export by hand, a branch that's renamed everywhere but in the exports, or the loss of the newest export if export-count.txt is lost too or hasn't counted it yet.
