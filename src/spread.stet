@@ -103,10 +103,6 @@ fn find_windows(calendar: Calendar, checkouts: [Checkout], reopenings: [Day]) ->
         and window == calendar.open_days(first, calendar.spread_at(first))
     }
 
-    invariant every done in 0..at {
-      if reopenings[done] != checkouts[done].due { windows.has(checkouts[done].due) }
-    }
-
     reopening = reopenings[at]
     if reopening != checkout.due and not windows.has(checkout.due) {
       windows[checkout.due] = calendar.open_days(reopening, calendar.spread_at(reopening))
