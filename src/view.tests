@@ -275,3 +275,66 @@ test "a newer list with an earlier date doesn't take back the one that was expor
       + "Exported dates stand, so correct the circulation system."
   )
 }
+
+// Lists for Eastside alone, with these days of January for two books and a pickup.
+fn write_lists(c1: Int = 13, c2: Int = 14, p1: Int = 13) {
+  Fs.write_file("county/hours.csv", fixtures.hours_csv.lines()[..2].join("\n"))
+  Fs.write_file("county/vans.csv", "id,branch,date,returns")
+  Fs.write_file(
+    "county/checkouts.csv",
+    "id,branch,due\nC1,Eastside,2027-01-{c1}\nC2,Eastside,2027-01-{c2}",
+  )
+  Fs.write_file(
+    "county/pickups.csv",
+    "id,branch,ready,van,deadline,open_days\nP1,Eastside,2027-01-11,,2027-01-{p1},3",
+  )
+}
+
+// Closes the 13th to the 16th and exports, which moves C1, C2 and P1 to the 18th.
+fn Desk.after_export() -> Desk {
+  write_lists()
+  var desk = Desk.new()
+  _ = desk.press("{right.repeat(2)} {right.repeat(3)}cey")
+  desk
+}
+
+// Starts again on the 13th. Returns the warning, if there is one.
+fn Desk.restart(edit self) -> Text? {
+  @state = App.new(folder.load("county"), jan(13))
+  screen = @press("").text().words().list().join(" ")
+  some(:warning(text)) = @state.notice else return none
+  expect screen.contains(text)
+  text
+}
+
+// Returns the rows that l shows, and checks that the title counts them.
+fn Desk.listed_changes(edit self) -> List<Text> {
+  lines = @press("l").text().lines().map(line => line.words().list().join(" "))
+  _ = @press("l")
+  rows = lines.filter_map(line => line.strip_prefix("Eastside ").map(row => "{row}"))
+  expect lines[0].ends_with(" {rows.size.with_noun("change", "changes")} to export")
+  rows
+}
+
+test "exported dates that a newer list has earlier are exported again, once" {
+  var desk = Desk.after_export()
+  write_lists(c1: 15, c2: 16, p1: 14)
+  warning = desk.restart()
+  expect desk.listed_changes() == [
+    "Pickup P1 Thu 14 Jan 2027 Mon 18 Jan 2027",
+    "Due date C1 Fri 15 Jan 2027 Mon 18 Jan 2027",
+    "Due date C2 Sat 16 Jan 2027 Mon 18 Jan 2027",
+  ]
+  expect warning
+    == "The lists bring 3 exported dates forward, starting with C1 at Eastside. "
+      + "The next export corrects them."
+
+  _ = desk.press("ey")
+  expect io.read_text("county/exports/changes-0002.csv").lines()[1..] == [
+    "pickup,Eastside,P1,2027-01-14,2027-01-18",
+    "due,Eastside,C1,2027-01-15,2027-01-18",
+    "due,Eastside,C2,2027-01-16,2027-01-18",
+  ]
+  expect desk.listed_changes().is_empty()
+  expect desk.restart() is none and desk.listed_changes().is_empty()
+}
