@@ -57,6 +57,9 @@ type Layer { first: Int, last: Int, is_open: Bool, spread: Int = 1 }
 type Request = layer(Layer) | widen(day: Int) | narrow(day: Int)
 type Told { dues: List<Int>, vans: List<Int>, deadlines: List<Int> }
 
+// An export's row for a book, a pickup or a van.
+type Moved { kind: Text, id: Int, was: Int, now: Int }
+
 // One branch. `told_hours` has an entry for each day that a step can reach.
 type Model {
   site: Site,
@@ -65,6 +68,7 @@ type Model {
   listed: Told,         // what the lists say, which may be from before an export
   first_book: Int = 0,  // the id of the first checkout
   told_hours: List<Text> = [],
+  exported: List<Moved> = [],
   requests: List<Request> = [],
   layers: List<Layer> = [],
 }
@@ -176,8 +180,17 @@ fn Model.take_news(edit self, news: News) {
       @listed.dues.push(due)
     }
     :brought_forward(extra) => {
-      bring_forward(edit @listed.dues, @told.dues, 1 + extra)
-      bring_forward(edit @listed.deadlines, @told.deadlines, 1 + extra)
+      for at in 0..@told.dues.size {
+        latest = @latest_exported("due", @first_book + at) else continue
+        @told.dues[at] = latest
+        @listed.dues[at] = latest - 1 - extra
+      }
+
+      for at in 0..@told.deadlines.size {
+        latest = @latest_exported("pickup", at) else continue
+        @told.deadlines[at] = latest
+        @listed.deadlines[at] = latest - 1 - extra
+      }
     }
     :returned | :renewed(_) if @told.dues.is_empty() => {}
     :returned => {
@@ -192,11 +205,17 @@ fn Model.take_news(edit self, news: News) {
   }
 }
 
-// Where a listed date isn't the one that people were told, that one came from an export.
-fn bring_forward(edit listed: List<Int>, told: [Int], days: Int) {
-  for at, exported in told {
-    if listed[at] != exported { listed[at] = exported - days }
-  }
+fn Model.rows_for(self, kind: Str, id: Int) -> List<Moved> {
+  @exported.filter(row => row.kind == kind and row.id == id)
+}
+
+fn Model.latest_exported(self, kind: Str, id: Int) -> Int? {
+  @rows_for(kind, id).map(row => row.now).max()
+}
+
+fn Model.is_disputed(self, kind: Str, id: Int, listed: Int) -> Bool {
+  rows = @rows_for(kind, id)
+  rows.any(row => listed < row.now) and not rows.any(row => row.was == listed)
 }
 
 // Each van brings three books.
@@ -210,21 +229,27 @@ fn Model.busiest(self, dues: [Int]) -> Int {
 
 fn iso(offset: Int) -> Text { "{time.Date.from_day_number(jan(4 + offset))}" }
 
-fn Model.moved_rows(
-  self,
-  was: [Int],
-  now: [Int],
-  kind: fn(Int) -> Text,
-  first_id: Int = 0,
-) -> List<Text> {
-  var rows = List<Text>()
-  for at, day in was {
-    if now[at] != day {
-      rows.push("{kind(now[at])},{@site.title},{first_id + at},{iso(day)},{iso(now[at])}")
-    }
+// The rows that the next export should have, if `now` is the preview.
+fn Model.pending(self, now: Told) -> List<Moved> {
+  var rows = List<Moved>()
+  for id, day in now.vans {
+    kind = if @told.vans.has(day) { "van" } else { "extra_van" }
+    rows.push(Moved { kind, id, was: @told.vans[id], now: day })
   }
 
-  rows
+  for id, day in now.deadlines {
+    listed = @listed.deadlines[id]
+    was = if @is_disputed("pickup", id, listed) { listed } else { @told.deadlines[id] }
+    rows.push(Moved { kind: "pickup", id, was, now: day })
+  }
+
+  for at, day in now.dues {
+    (id, listed) = (@first_book + at, @listed.dues[at])
+    was = if @is_disputed("due", id, listed) { listed } else { @told.dues[at] }
+    rows.push(Moved { kind: "due", id, was, now: day })
+  }
+
+  rows.filter(row => row.was != row.now)
 }
 
 fn Model.export_rows(self, now: Told) -> List<Text> {
@@ -234,14 +259,19 @@ fn Model.export_rows(self, now: Told) -> List<Text> {
     if hours != was { rows.push("hours,{@site.title},{iso(day)},{was},{hours}") }
   }
 
-  rows
-    + @moved_rows(@told.vans, now.vans, day => if @told.vans.has(day) {
-      "van"
-    } else {
-      "extra_van"
-    })
-    + @moved_rows(@told.deadlines, now.deadlines, _ => "pickup")
-    + @moved_rows(@told.dues, now.dues, _ => "due", @first_book)
+  rows + @pending(now).map(row => "{row.kind},{@site.title},{row.id},{iso(row.was)},{iso(row.now)}")
+}
+
+// Every due date and deadline: its kind, its id, what the list has, and what people were told.
+fn Model.borrowers_dates(self) -> List<(Text, Int, Int, Int)> {
+  var all = List<(Text, Int, Int, Int)>()
+  for at, told in @told.dues { all.push(("due", @first_book + at, @listed.dues[at], told)) }
+  for at, told in @told.deadlines { all.push(("pickup", at, @listed.deadlines[at], told)) }
+  all
+}
+
+fn Model.dispute_count(self) -> Int {
+  @borrowers_dates().count(((kind, id, listed, _)) => @is_disputed(kind, id, listed))
 }
 
 fn write_lists(models: [Model]) {
@@ -303,7 +333,27 @@ fn shown(state: App, site: Site) -> Told {
 
 fn all_shown(state: App) -> List<Told> { Site.all.map(site => shown(state, site)) }
 
+// If a list has my date earlier than I was told, some export, past or pending, takes it from that
+// listed date to a later one.
+fn check_corrected(model: Model, state: App) {
+  pending = state.branches[Int(model.site)].changes.filter_map(change => {
+    :move(moved) = change else return none
+    id = moved.id.to_int() else panic("the model's ids are numbers")
+    Moved { kind: moved.kind.name, id, was: moved.was - jan(4), now: moved.now - jan(4) }
+  })
+
+  rows = model.exported + pending
+  for (kind, id, listed, told) in model.borrowers_dates() {
+    if listed < told {
+      expect rows.any(row => (row.kind, row.id, row.was) == (kind, id, listed) and row.now > listed)
+    }
+  }
+
+  expect pending == model.pending(shown(state, model.site))
+}
+
 fn check(model: Model, state: App) {
+  check_corrected(model, state)
   now = shown(state, model.site)
   expect now.vans == model.told.vans.map(run => model.delivery(run))
   expect now.deadlines == List.filled_by(model.holds.size, at => model.deadline(at))
@@ -348,10 +398,19 @@ fn Trial.check(self) {
   for model in @models { check(model, @state) }
 
   // A restart at any moment would show the same.
-  for row, branch in start().branches {
+  restarted = start()
+  for row, branch in restarted.branches {
     running = @state.branches[row]
     expect branch.calendar == running.calendar and branch.dates == running.dates
     expect branch.changes == running.changes
+  }
+
+  disputed = @models.sum(model => model.dispute_count())
+  if disputed == 0 {
+    expect restarted.notice is none
+  } else {
+    expect restarted.notice is some(:warning(text))
+      and text.starts_with("The lists bring {disputed} exported")
   }
 }
 
@@ -367,6 +426,7 @@ fn Trial.export(edit self) {
   expect all_shown(@state) == now and @state.change_count() == 0
   @history.clear()
   for edit model in @models {
+    model.exported += model.pending(now[Int(model.site)])
     model.told = now[Int(model.site)]
     model.told_hours = model.all_hours()
   }
@@ -477,4 +537,21 @@ test "a long and crowded session keeps the rules" (lists: [Lists; 3], seed: u64)
   set_time_limit(120s)
   var rng = random.new(seed)
   run_session(lists, List.filled_by(40, _ => crowded_step(edit rng)))
+}
+
+// In the other sessions, a newer list seldom comes between two exports.
+test "exports that take turns with lists that lose their dates keep the rules" (
+  lists: [Lists; 3],
+  seed: u64,
+) {
+  set_time_limit(120s)
+  var rng = random.new(seed), steps = List<Step>()
+  for _ in 0..4 {
+    block = Block { from: 0, to: 2, first: rng.below(15), length: rng.below(6) }
+    steps.extend([:close(block), crowded_step(edit rng), :export])
+    steps.push(:newer_lists(rng.below(2), :brought_forward(rng.below(6))))
+    steps.push(crowded_step(edit rng))
+  }
+
+  run_session(lists, steps)
 }
