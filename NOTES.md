@@ -2,7 +2,6 @@
 
 ## Open questions
 - **Should a spread outlive the closure that it was made on?** Rule 4 is taken literally: once an exception is removed, each `+` and `-` pressed since it was added counts as it would have without it, even one that did nothing at the time. So a `+` on a day that's also a neighboring closure's reopening passes to that neighbor.
-- **May a newer list ever bring an exported date forward?** Here it can't, by rule 1, even as a correction. The exported due date or deadline stands, and isn't exported again. The program warns at the start, unless the list just has the date that the export started from. A later date wins, and so does any new date for a van.
 - **Can a branch be renamed?** Exports know it by name, and rows for a name that isn't in hours.csv are skipped, as for a branch that has left. So a rename forgets any exported dates that the lists don't have yet, which can break rule 1. The alternative is a branch code that never changes.
 - **Should an export that's been edited be refused?** Rows deleted from one are forgotten, which can break rule 1. A checksum would catch that, but would also refuse the header-only file that README.md offers in place of a lost export.
 - **What format does the circulation system give and take?** The spec names none. The program reads and writes plain CSV, and each record needs an id that isn't used again for another.
@@ -17,10 +16,14 @@
 4. If I remove a closure before I export, every date is just what it would be had I never added it.
 5. Spreading the returns only moves books that were due on a closed day, and never makes the busiest day busier.
 6. The export holds exactly the changes that the screen showed me.
+7. If a list has my date earlier than I was told, some export, past or pending, takes it from that listed date to a later one.
 
 ## Other rules
 - Today's date only places the cursor. A closure can be entered for past days, and an overdue book that was due on a closed day moves like any other.
 - A list that already breaks a rule, such as a book due on a Sunday, shows as a change before any edit.
+- A newer list can't bring an exported due date or deadline forward, even as a correction. A later date wins, and so does any new date for a van.
+- A due date or deadline is *disputed* if the list has it earlier than the latest date exported for that record, and none of that record's exported rows has the listed date as its `was`. The warning at the start counts each such record once.
+- A disputed record is one change, from the listed date to the previewed one, until it's exported. The preview, the spreads and the chart start from its exported date, and no removal or undo drops the change.
 - A pickup deadline moves to the first day that keeps the promise, and spreading doesn't affect it.
 - The chart assumes that each book comes back on its due date, and adds what the vans bring that day.
 - A spread counts open days, starting with reopening day. Displaced books go to the quietest of them, unless another closure needs that room to keep the busiest day down. Vans aren't spread.

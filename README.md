@@ -46,6 +46,8 @@ The program never changes those. It saves exceptions.csv after every edit, and w
 
 `van` is a load that waits for a later run, and `extra_van` is one that needs a run of its own. **Copy an export to send it, and leave the file where it is.** It's how the program knows what people have been told, so it counts them in export-count.txt, and won't start while one is missing. If one is lost for good, get lists that already have its dates, and put a file with just the header row in its place. If you rename a branch, rename it in exceptions.csv and every export too.
 
+If a newer list has a due date or a deadline earlier than it was exported, the exported date stands. Unless some export already moves it from the listed date, it's *disputed*: the program warns you as it starts, and `l` and the next export have a change whose `was` is the listed date.
+
 In exceptions.csv, a row whose hours are `widen` or `narrow` is a press of `+` or `-` whose effect could change if an exception were removed. The order of the rows matters. Once hours have been exported, the program won't start without this file. To start again with no exceptions, leave just its header row, `branch,first,last,hours,spread`.
 
 ## What's proved

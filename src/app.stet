@@ -1,5 +1,5 @@
 // The state of the interface, and what the supervisor can do to it. There are no ports here.
-import ./branch { Branch, Branches, County, Dispute }
+import ./branch { Branch, Branches, County }
 import ./calendar { Direction, Exception }
 import ./days { Day }
 import ./hours { Hours }
@@ -66,21 +66,23 @@ spec fn have_same_plans(these: Branches, those: Branches) -> Bool {
 
 pub fn App.new(take county: County, day: Day) -> App {
   start = Cell { row: 0, day }
+  notice = warn_of_disputes(county.branches)
   App {
     branches: county.branches,
     last_export: county.last_export,
     cursor: start,
     corner: start,
-    notice: warn_of(county.disputes),
+    notice,
   }
 }
 
-fn warn_of(disputes: [Dispute]) -> Notice? {
-  first = try disputes.first()
-  count = disputes.size.with_noun("exported date", "exported dates")
+fn warn_of_disputes(branches: Branches) -> Notice? {
+  first = try branches.first_where(branch => not branch.lists.disputed_ids().is_empty())
+  count = branches.sum(branch => branch.lists.disputed_ids().size)
   :warning(
-    "The lists bring {count} forward, starting with {first.id} at {first.branch}. "
-      + "Exported dates stand, so correct the circulation system."
+    "The lists bring {count.with_noun("exported date", "exported dates")} forward, "
+      + "starting with {first.lists.disputed_ids()[0]} at {first.name}. "
+      + "The next export corrects {if count == 1 { "it" } else { "them" }}."
   )
 }
 

@@ -59,7 +59,7 @@ pub fn Branch.after_export(self) -> Branch {
   }
 
   var lists = copy @lists.value
-  _ = changes.apply(@changes, edit lists)
+  changes.apply(@changes, edit lists)
   proof changes.dates_read_back(@calendar, @lists.value, @dates, @changes, lists)
   proof changes.hours_read_back(@calendar, @lists.announced, @changes, lists.announced)
   Branch.new(@name, copy @plan, Frozen.of(lists)) catch _ {
@@ -85,7 +85,4 @@ spec fn are_no_earlier(now: [Day], was: [Day]) -> Bool {
 // The screen copies its state for every key, so the copies share each branch.
 pub type Branches = List<Frozen<Branch>> where it.size > 0
 
-// A record whose exported date a newer list would bring forward.
-pub data Dispute { branch: Text, id: Text }
-
-pub data County { branches: Branches, last_export: Int, disputes: List<Dispute> }
+pub data County { branches: Branches, last_export: Int }

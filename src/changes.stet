@@ -1,11 +1,11 @@
-// The differences between what people have been told and the preview.
+// The differences between the preview and what people have been told, or a disputed listed date.
 part changes_proofs
 
 import ./calendar { Calendar }
 import ./days { Day }
 import ./hours { Hours }
 import ./moves { Dates }
-import ./records { Records }
+import ./records { Listing, Records }
 
 pub table Kind | title: Str {
   due          | "Due date"
@@ -35,11 +35,13 @@ pub spec fn are_new(calendar: Calendar, announced: Map<Day, Hours>, new: NewHour
 pub spec fn is_previewed(lists: Records, dates: Dates, moved: Move) -> Bool {
   match moved.kind {
     :due => any at, checkout in lists.checkouts {
-      checkout.id == moved.id and checkout.due == moved.was and dates.dues.get(at) == moved.now
+      checkout.id == moved.id
+        and checkout.listing.start(checkout.due) == moved.was
+        and dates.dues.get(at) == moved.now
     }
     :pickup => any at, pickup in lists.pickups {
       pickup.id == moved.id
-        and pickup.deadline == moved.was
+        and pickup.listing.start(pickup.deadline) == moved.was
         and dates.deadlines.get(at) == moved.now
     }
     :van | :extra_van => (moved.kind is :van) == (any run in lists.vans { run.day == moved.now })
@@ -68,11 +70,13 @@ pub fn list(calendar: Calendar, lists: Records, dates: Dates) -> List<Change> {
   }
 
   for at, pickup in lists.pickups {
-    add_if_moved(edit found, :pickup, pickup.id, pickup.deadline, dates.deadlines[at])
+    was = pickup.listing.start(pickup.deadline)
+    add_if_moved(edit found, :pickup, pickup.id, was, dates.deadlines[at])
   }
 
   for at, checkout in lists.checkouts {
-    add_if_moved(edit found, :due, checkout.id, checkout.due, dates.dues[at])
+    was = checkout.listing.start(checkout.due)
+    add_if_moved(edit found, :due, checkout.id, was, dates.dues[at])
   }
 
   prove every moved: Move { found.has(:move(moved)) == is_previewed(lists, dates, moved) }
@@ -199,8 +203,8 @@ pub spec fn are_honored(exported: [Change], lists: Records) -> Bool {
 
 // Makes exported changes part of what people have been told. A newer list may have renewed a book,
 // or booked a van for another day, and that stands. But it can't bring a borrower's exported date
-// forward. Returns the ids of the records whose dates it would have.
-pub fn apply(exported: [Change], edit lists: Records) -> List<Text> {
+// forward. A listed date that would is disputed, until an export starts from it.
+pub fn apply(exported: [Change], edit lists: Records) {
   claim lists.only_postpones(old lists)
   claim are_honored(exported, lists)
   claim dates_follow(exported, old lists, lists)
@@ -216,22 +220,40 @@ pub fn apply(exported: [Change], edit lists: Records) -> List<Text> {
   }
 
   latest = latest_moves(exported)
-  var disputed = List<Text>()
+  starts = starting_dates(exported)
   for edit checkout in lists.checkouts {
-    if latest.get((:due, checkout.id)) is some(moved) and checkout.due < moved.now {
-      if checkout.due != moved.was { disputed.push(moved.id) }
-      checkout.due = moved.now
-    }
+    moved = latest.get((:due, checkout.id)) else continue
+    listing = listing_after(checkout.listing, checkout.due, moved, starts)
+    checkout.due = max(checkout.due, moved.now)
+    checkout.listing = listing
   }
 
   for edit pickup in lists.pickups {
-    if latest.get((:pickup, pickup.id)) is some(moved) and pickup.deadline < moved.now {
-      if pickup.deadline != moved.was { disputed.push(moved.id) }
-      pickup.deadline = moved.now
-    }
+    moved = latest.get((:pickup, pickup.id)) else continue
+    listing = listing_after(pickup.listing, pickup.deadline, moved, starts)
+    pickup.deadline = max(pickup.deadline, moved.now)
+    pickup.listing = listing
+  }
+}
+
+// The kind, the id and the old date of each move in an export.
+type Starts = Set<(Kind, Text, Day)>
+
+// `latest` is the export's latest move of the record, and `told` is its date before that export.
+fn listing_after(listing: Listing, told: Day, latest: Move, starts: Starts) -> Listing {
+  if listing is :moved { return :moved }
+  listed = listing.start(told)
+  if starts.has((latest.kind, latest.id, listed)) { return :moved }
+  if listed < latest.now { :disputed(listed) } else { listing }
+}
+
+fn starting_dates(exported: [Change]) -> Starts {
+  var starts = Set<(Kind, Text, Day)>()
+  for change in exported {
+    if change is :move(moved) { starts.add((moved.kind, moved.id, moved.was)) }
   }
 
-  disputed
+  starts
 }
 
 // The key is a van run's id, and the date that it moves from.

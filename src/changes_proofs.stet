@@ -22,7 +22,8 @@ pub proof fn dates_read_back(
 
   prove every at, checkout in before.checkouts { after.checkouts[at].due == dates.dues[at] } by {
     if dates.dues[at] > checkout.due {
-      moved = Move { kind: :due, id: checkout.id, was: checkout.due, now: dates.dues[at] }
+      was = checkout.listing.start(checkout.due)
+      moved = Move { kind: :due, id: checkout.id, was, now: dates.dues[at] }
       prove is_previewed(before, dates, moved)
     }
   }
@@ -31,7 +32,8 @@ pub proof fn dates_read_back(
     after.pickups[at].deadline == dates.deadlines[at]
   } by {
     if dates.deadlines[at] > pickup.deadline {
-      moved = Move { kind: :pickup, id: pickup.id, was: pickup.deadline, now: dates.deadlines[at] }
+      was = pickup.listing.start(pickup.deadline)
+      moved = Move { kind: :pickup, id: pickup.id, was, now: dates.deadlines[at] }
       prove is_previewed(before, dates, moved)
     }
   }

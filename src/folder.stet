@@ -1,7 +1,7 @@
 // Loads the county from the files in its folder.
 import csv
 import time
-import ./branch { Branch, County, Dispute }
+import ./branch { Branch, County }
 import ./calendar { OpenDays }
 import ./changes
 import ./exports
@@ -54,7 +54,7 @@ pub fn load(folder: Path) -> County {
   read_vans(folder, edit drafts)
   read_pickups(folder, edit drafts)
   last_export = exports.count(folder)
-  disputes = apply_exports(folder, last_export, edit drafts)
+  apply_exports(folder, last_export, edit drafts)
   read_exceptions(folder, edit drafts)
   branches = drafts.map((name, draft) => {
     Frozen.of(Branch.new(name, draft.plan, Frozen.of(draft.lists)))
@@ -62,7 +62,7 @@ pub fn load(folder: Path) -> County {
     fail Problem { message: e.message() }
   }
 
-  County { branches, last_export, disputes }
+  County { branches, last_export }
 }
 
 fn read_hours(folder: Path) -> Drafts {
@@ -133,18 +133,13 @@ fn read_exceptions(folder: Path, edit drafts: Drafts) {
   })
 }
 
-fn apply_exports(folder: Path, count: Int, edit drafts: Drafts) -> List<Dispute> {
-  var disputes = List<Dispute>()
+fn apply_exports(folder: Path, count: Int, edit drafts: Drafts) {
   for number in 1..=count {
     for name, exported in exports.read(folder, number) {
       edit draft = drafts.get(name) else continue  // A branch may have left the lists since.
-      for id in changes.apply(exported, edit draft.lists) {
-        disputes.push(Dispute { branch: name, id })
-      }
+      changes.apply(exported, edit draft.lists)
     }
   }
-
-  disputes
 }
 
 fn unknown_branch(name: Str) -> BadRow { BadRow { reason: "hours.csv has no branch \"{name}\"" } }

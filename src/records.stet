@@ -3,7 +3,19 @@ import ./calendar { OpenDays }
 import ./days { Day }
 import ./hours { Hours }
 
-pub data Checkout { id: Text, due: Day }
+// What has become of the due date or deadline that the list has for a record.
+pub type Listing =
+  | current        // It's the date that people have been told.
+  | moved          // An export takes the record from it to a later one.
+  | disputed(Day)  // It's earlier than an exported date, and no export starts from it.
+
+// The date that the record's next change starts from, if people have been told `told`.
+pub fn Listing.start(self, told: Day) -> Day {
+  if self is :disputed(listed) { listed } else { told }
+}
+
+pub data Checkout { id: Text, due: Day, listing: Listing = :current }
+  where not (listing is :disputed(listed) and listed >= due)
 
 // A van's stop at this branch, with how many returned books it brings.
 pub data VanRun { id: Text, day: Day, returns: u32 }
@@ -11,7 +23,13 @@ pub data VanRun { id: Text, day: Day, returns: u32 }
 // A reserved book is on the pickup shelf from some day, or comes with one of the branch's van runs.
 pub type Arrival = on_shelf(Day) | by_van(run: Size)
 
-pub data Pickup { id: Text, arrival: Arrival, deadline: Day, promised: OpenDays }
+pub data Pickup {
+  id: Text,
+  arrival: Arrival,
+  deadline: Day,
+  promised: OpenDays,
+  listing: Listing = :current,
+} where not (listing is :disputed(listed) and listed >= deadline)
 
 pub data Records {
   checkouts: List<Checkout> = [],
@@ -21,20 +39,27 @@ pub data Records {
   announced: Map<Day, Hours> = Map(),
 }
 
+// The ids of the books, and then the pickups, whose listed dates are disputed.
+pub fn Records.disputed_ids(self) -> List<Text> {
+  @checkouts.filter(checkout => checkout.listing is :disputed(_)).map(checkout => checkout.id)
+    + @pickups.filter(pickup => pickup.listing is :disputed(_)).map(pickup => pickup.id)
+}
+
 // Whether these are the same records as `before`, except that some of their dates may be later.
 pub spec fn Records.only_postpones(self, before: Records) -> Bool {
   @checkouts.size == before.checkouts.size
     and @vans.size == before.vans.size
     and @pickups.size == before.pickups.size
     and (every at, was in before.checkouts {
-      @checkouts[at].due >= was.due and was == Checkout { ..@checkouts[at], due: was.due }
+      @checkouts[at].due >= was.due
+        and was == Checkout { ..@checkouts[at], due: was.due, listing: was.listing }
     })
     and (every at, was in before.vans {
       @vans[at].day >= was.day and was == VanRun { ..@vans[at], day: was.day }
     })
     and every at, was in before.pickups {
       @pickups[at].deadline >= was.deadline
-        and was == Pickup { ..@pickups[at], deadline: was.deadline }
+        and was == Pickup { ..@pickups[at], deadline: was.deadline, listing: was.listing }
     }
 }
 

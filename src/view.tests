@@ -3,6 +3,7 @@ import io
 import extra/tui { Frame }
 import ./fixtures { jan }
 import ./folder
+import ./pile
 
 with Fs, Disk, FileInfo, FileControl = fixtures.county_disk()
 
@@ -272,7 +273,7 @@ test "a newer list with an earlier date doesn't take back the one that was expor
   expect desk.state.current().dates.dues == [jan(18), jan(18)]
   expect first_screen.contains(
     "The lists bring 1 exported date forward, starting with C2 at Eastside. "
-      + "Exported dates stand, so correct the circulation system."
+      + "The next export corrects it."
   )
 }
 
@@ -337,4 +338,49 @@ test "exported dates that a newer list has earlier are exported again, once" {
   ]
   expect desk.listed_changes().is_empty()
   expect desk.restart() is none and desk.listed_changes().is_empty()
+}
+
+test "a disputed date's change starts from the list, and ends where the preview puts it" {
+  var desk = Desk.after_export()
+  write_lists(c1: 12)
+  _ = desk.restart()
+  correction = "Due date C1 Tue 12 Jan 2027 Mon 18 Jan 2027"
+  expect desk.listed_changes() == [correction]
+
+  _ = desk.press(right.repeat(5) + "c")
+  expect desk.listed_changes() == [
+    "Hours Mon 18 Jan 2027 09:00-17:00 closed",
+    "Pickup P1 Mon 18 Jan 2027 Tue 19 Jan 2027",
+    "Due date C1 Tue 12 Jan 2027 Tue 19 Jan 2027",
+    "Due date C2 Mon 18 Jan 2027 Tue 19 Jan 2027",
+  ]
+
+  _ = desk.press("u")
+  expect desk.listed_changes() == [correction]
+}
+
+test "a disputed date isn't spread, and is still corrected once its closure is removed" {
+  var desk = Desk.after_export()
+  write_lists(c1: 15)
+  _ = desk.restart()
+  correction = "Due date C1 Fri 15 Jan 2027 Mon 18 Jan 2027"
+  _ = desk.press("++")
+  expect desk.listed_changes() == [correction]
+  expect desk.state.current().piles == Map.of_pairs([(jan(18), pile.Pile { due: 2 })])
+
+  _ = desk.press("x")
+  reopened = ["Wed 13", "Thu 14", "Fri 15", "Sat 16"]
+  expect desk.listed_changes()
+    == reopened.map(day => "Hours {day} Jan 2027 closed 09:00-17:00") + [correction]
+}
+
+test "a listed date that any export starts from isn't disputed, and another is counted once" {
+  var desk = Desk.after_export()
+  _ = desk.press("{right.repeat(2)}cey")  // This closes the 18th.
+  write_lists(c1: each(13, 18, 19, 25))
+  expect desk.restart() is none and desk.listed_changes().is_empty()
+
+  write_lists(c1: 15)
+  expect desk.restart() is some(warning) and warning.starts_with("The lists bring 1 exported date ")
+  expect desk.listed_changes() == ["Due date C1 Fri 15 Jan 2027 Tue 19 Jan 2027"]
 }
