@@ -59,11 +59,12 @@ These hold for every preview that's made, whatever the lists and the exceptions.
 - Removing a closure before an export leaves exactly the dates that the other edits alone would give, whatever was added, spread or removed in between, as long as none of those is refused. Turning keys into edits is only tested, and so is an undo or a restart in between.
 - With spreading, no day is busier than the busiest would be with none, counting the vans' loads. Each day's total behind the chart is its due books plus those loads.
 - A displaced book's day has at most one more return than any other day of its spread. Which days those are is only tested.
-- The changes to export have every date and every day's hours that differ from what people were told, and nothing else. Their order, and that none is repeated, are only tested.
+- The changes to export have every date and every day's hours that differ from what people were told, and every disputed date, from its listed date to its previewed one, and nothing else. Their order, and that none is repeated, are only tested.
 
 And these hold as the program runs:
-- An export makes the previewed dates the ones that people have been told, and no edit or undo afterwards brings one forward. That needs each id to be unique, and refusing a repeated id is only tested.
+- An export makes the previewed dates the ones that people have been told, and leaves none disputed. No edit or undo afterwards brings one forward. That needs each id to be unique, and refusing a repeated id is only tested.
 - Once an export has been read back and applied, no due date or deadline that it names is earlier than it says, whatever the lists had. A van run only moves if it's still on the day that the export started from. Nothing else moves, and nothing moves earlier. Matching an export's rows to their branch is only tested, and so is the warning about a list that would bring a date forward.
+- If a list has a due date or a deadline earlier than people were told, then one of the exports that were applied, or else a pending change, takes it from that listed date to a later one. That every export is read and applied at the start is only tested.
 - Every edit and undo marks the exceptions as needing to be saved. The save itself is only tested.
 - The check at the start only passes if every export up to the newest that's listed or counted is there. Listing and counting them are only tested.
 

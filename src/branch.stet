@@ -1,5 +1,5 @@
 // One branch of the county library: its calendar, its lists, and the dates that follow from them.
-part removal
+part corrections, removal
 
 import ./calendar { Calendar, Exception }
 import ./changes { Change }
@@ -54,6 +54,8 @@ pub fn Branch.after(self, action: Action) -> Branch {
 pub fn Branch.after_export(self) -> Branch {
   claim result.plan == @plan and result.lists.only_postpones(@lists.value)
   claim if @lists.has_unique_ids() { moves.are_told(result.lists.value, @dates) }
+  claim changes.listings_follow(@changes, @lists.value, result.lists.value)
+  claim if @lists.has_unique_ids() { result.lists.has_no_disputes() }
   claim every day: Day {
     changes.told_hours(@calendar, result.lists.announced, day) == @calendar.hours_on(day)
   }
@@ -61,6 +63,7 @@ pub fn Branch.after_export(self) -> Branch {
   var lists = copy @lists.value
   changes.apply(@changes, edit lists)
   proof changes.dates_read_back(@calendar, @lists.value, @dates, @changes, lists)
+  proof changes.disputes_are_settled(@calendar, @lists.value, @dates, @changes, lists)
   proof changes.hours_read_back(@calendar, @lists.announced, @changes, lists.announced)
   Branch.new(@name, copy @plan, Frozen.of(lists)) catch _ {
     panic("every date is on an open day already")

@@ -201,6 +201,30 @@ pub spec fn are_honored(exported: [Change], lists: Records) -> Bool {
   }
 }
 
+// Whether one of the rows takes this record from `listed` to a later date.
+pub spec fn corrects(rows: [Change], kind: Kind, id: Str, listed: Day) -> Bool {
+  any change in rows {
+    change is :move(moved) and moved.kind == kind and moved.id == id and moved.was == listed
+  }
+}
+
+// Whether each listed date is remembered until an export starts from it, and no longer.
+pub spec fn listings_follow(exported: [Change], before: Records, after: Records) -> Bool {
+  after.only_postpones(before)
+    and (every at, was in before.checkouts {
+      after.checkouts[at].listing.unanswered(after.checkouts[at].due)
+        == still_unanswered(exported, :due, was.id, was.listing.unanswered(was.due))
+    })
+    and every at, was in before.pickups {
+      after.pickups[at].listing.unanswered(after.pickups[at].deadline)
+        == still_unanswered(exported, :pickup, was.id, was.listing.unanswered(was.deadline))
+    }
+}
+
+pub spec fn still_unanswered(rows: [Change], kind: Kind, id: Str, listed: Day?) -> Day? {
+  if corrects(rows, kind, id, try listed) { none } else { listed }
+}
+
 // Makes exported changes part of what people have been told. A newer list may have renewed a book,
 // or booked a van for another day, and that stands. But it can't bring a borrower's exported date
 // forward. A listed date that would is disputed, until an export starts from it.
@@ -208,6 +232,7 @@ pub fn apply(exported: [Change], edit lists: Records) {
   claim lists.only_postpones(old lists)
   claim are_honored(exported, lists)
   claim dates_follow(exported, old lists, lists)
+  claim listings_follow(exported, old lists, lists)
   claim hours_follow(exported, (old lists).announced, lists.announced)
 
   for change in exported {
@@ -248,6 +273,10 @@ fn listing_after(listing: Listing, told: Day, latest: Move, starts: Starts) -> L
 }
 
 fn starting_dates(exported: [Change]) -> Starts {
+  claim every kind: Kind, id: Text, day: Day {
+    result.has((kind, id, day)) == corrects(exported, kind, id, day)
+  }
+
   var starts = Set<(Kind, Text, Day)>()
   for change in exported {
     if change is :move(moved) { starts.add((moved.kind, moved.id, moved.was)) }

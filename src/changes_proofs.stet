@@ -48,6 +48,78 @@ pub proof fn dates_read_back(
   }
 }
 
+// Whatever the calendar is, each disputed record has a change from its listed date.
+pub proof fn disputes_are_pending(
+  calendar: Calendar,
+  lists: Records,
+  dates: Dates,
+  found: [Change],
+) {
+  require moves.are_fair(calendar, lists, dates)
+  require every moved: Move { found.has(:move(moved)) == is_previewed(lists, dates, moved) }
+
+  claim every checkout in lists.checkouts {
+    if checkout.listing is :disputed(was) { corrects(found, :due, checkout.id, was) }
+  }
+
+  claim every pickup in lists.pickups {
+    if pickup.listing is :disputed(was) { corrects(found, :pickup, pickup.id, was) }
+  }
+
+  prove every at, checkout in lists.checkouts {
+    if checkout.listing is :disputed(was) {
+      found.has(:move(Move { kind: :due, id: checkout.id, was, now: dates.dues[at] }))
+    }
+  }
+
+  prove every at, pickup in lists.pickups {
+    if pickup.listing is :disputed(was) {
+      found.has(:move(Move { kind: :pickup, id: pickup.id, was, now: dates.deadlines[at] }))
+    }
+  }
+}
+
+// Applying a preview's changes settles every dispute, and starts none.
+pub proof fn disputes_are_settled(
+  calendar: Calendar,
+  before: Records,
+  dates: Dates,
+  exported: [Change],
+  after: Records,
+) {
+  require moves.are_fair(calendar, before, dates)
+  require every moved: Move {
+    exported.has(:move(moved)) == is_previewed(before, dates, moved)
+  }
+
+  require listings_follow(exported, before, after)
+
+  claim if moves.are_told(after, dates) { after.has_no_disputes() }
+
+  if not moves.are_told(after, dates) { return }
+
+  prove every at, checkout in before.checkouts {
+    after.checkouts[at].listing is not :disputed(_)
+  } by {
+    was = checkout.listing.start(checkout.due)
+    if dates.dues[at] > was {
+      prove exported.has(:move(Move { kind: :due, id: checkout.id, was, now: dates.dues[at] }))
+    }
+  }
+
+  prove every at, pickup in before.pickups { after.pickups[at].listing is not :disputed(_) } by {
+    was = pickup.listing.start(pickup.deadline)
+    if dates.deadlines[at] > was {
+      prove exported.has(:move(Move {
+        kind: :pickup,
+        id: pickup.id,
+        was,
+        now: dates.deadlines[at],
+      }))
+    }
+  }
+}
+
 // Applying a preview's changes leaves people expecting the calendar's hours on every day.
 pub proof fn hours_read_back(
   calendar: Calendar,

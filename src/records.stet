@@ -14,6 +14,15 @@ pub fn Listing.start(self, told: Day) -> Day {
   if self is :disputed(listed) { listed } else { told }
 }
 
+// The date that the list has, unless an export starts from it.
+pub spec fn Listing.unanswered(self, told: Day) -> Day? {
+  match self {
+    :current => told
+    :moved => none
+    :disputed(listed) => listed
+  }
+}
+
 pub data Checkout { id: Text, due: Day, listing: Listing = :current }
   where not (listing is :disputed(listed) and listed >= due)
 
@@ -43,6 +52,11 @@ pub data Records {
 pub fn Records.disputed_ids(self) -> List<Text> {
   @checkouts.filter(checkout => checkout.listing is :disputed(_)).map(checkout => checkout.id)
     + @pickups.filter(pickup => pickup.listing is :disputed(_)).map(pickup => pickup.id)
+}
+
+pub spec fn Records.has_no_disputes(self) -> Bool {
+  (every checkout in @checkouts { checkout.listing is not :disputed(_) })
+    and every pickup in @pickups { pickup.listing is not :disputed(_) }
 }
 
 // Whether these are the same records as `before`, except that some of their dates may be later.
