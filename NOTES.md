@@ -31,7 +31,8 @@
 - `+` and `-` only apply to the cursor's branch, even if several are selected, and `a` moves the cursor to the first branch.
 - Exported due dates can't be spread afterwards, and undo stops at an export or a restart.
 - New hours apply to every selected day, even one that's usually closed. The dialog warns of that.
-- The weekly pattern is edited in hours.csv, and each branch needs an open day in it.
+- The weekly pattern is edited in hours.csv. A branch whose seven days are all `closed` has left, and at least one branch must still open.
+- A branch that has left isn't on the screen or in any new export, and its rows in old exports are skipped. A checkout, van, pickup or exception that names it is a mistake.
 - A mistake in any file stops the program from starting, with the file and the line. An edit that would push a date past 9999-12-31 is refused.
 - One copy of the program can have a folder open at a time.
 - Exceptions that can't be saved are printed on exit, and nothing is exported until they're saved.

@@ -74,3 +74,16 @@ pub fn county_disk() -> FakeDisk {
   disk.write_file("county/pickups.csv", pickups_csv)
   disk
 }
+
+// The files of a county with Eastside alone, and these days of January for two books and a pickup.
+pub fn eastside_lists(c1: Int = 13, c2: Int = 14, p1: Int = 13) -> List<(Text, Text)> {
+  [
+    ("county/hours.csv", hours_csv.lines()[..2].join("\n")),
+    ("county/checkouts.csv", "id,branch,due\nC1,Eastside,2027-01-{c1}\nC2,Eastside,2027-01-{c2}"),
+    ("county/vans.csv", "id,branch,date,returns"),
+    (
+      "county/pickups.csv",
+      "id,branch,ready,van,deadline,open_days\nP1,Eastside,2027-01-11,,2027-01-{p1},3",
+    ),
+  ]
+}

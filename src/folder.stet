@@ -46,7 +46,19 @@ type Draft {
   pickup_ids: Map<Text, Size> = Map(),
 }
 
+fn Draft.has_left(self) -> Bool { @plan.weekly.all(day => day is :closed) }
+
 type Drafts = Map<Text, Draft>
+
+// Returns the branch that a row of a list, or an exception, names.
+fn open_branch(drafts: Drafts, name: Str) -> edit Draft fails BadRow {
+  edit draft = drafts.get(name) else fail BadRow { reason: "hours.csv has no branch \"{name}\"" }
+  if draft.has_left() {
+    fail BadRow { reason: "hours.csv marks \"{name}\" as having left" }
+  }
+
+  draft
+}
 
 pub fn load(folder: Path) -> County {
   var drafts = read_hours(folder)
@@ -56,6 +68,7 @@ pub fn load(folder: Path) -> County {
   last_export = exports.count(folder)
   apply_exports(folder, last_export, edit drafts)
   read_exceptions(folder, edit drafts)
+  drafts.retain((_, draft) => not draft.has_left())
   branches = drafts.map((name, draft) => {
     Frozen.of(Branch.new(name, draft.plan, Frozen.of(draft.lists)))
   }) catch e {
@@ -70,17 +83,20 @@ fn read_hours(folder: Path) -> Drafts {
   sheet.each_row<HoursRow>(folder, "hours.csv", row => {
     weekly = [row.mon, row.tue, row.wed, row.thu, row.fri, row.sat, row.sun]
     if drafts.has(row.branch) { fail BadRow { reason: "{row.branch} is listed twice" } }
-    if weekly.all(day => day is :closed) { fail BadRow { reason: "{row.branch} never opens" } }
     drafts[row.branch] = Draft { plan: Plan { weekly } }
   })
 
   if drafts.is_empty() { fail Problem { message: "hours.csv lists no branches" } }
+  if drafts.all((_, draft) => draft.has_left()) {
+    fail Problem { message: "hours.csv needs at least one branch that still opens" }
+  }
+
   drafts
 }
 
 fn read_checkouts(folder: Path, edit drafts: Drafts) {
   sheet.each_row<CheckoutRow>(folder, "checkouts.csv", row => {
-    edit draft = drafts.get(row.branch) else fail unknown_branch(row.branch)
+    edit draft = open_branch(edit drafts, row.branch)
     register(edit draft.checkout_ids, row.id)
     draft.lists.checkouts.push(Checkout { id: row.id, due: row.due.day_number() })
   })
@@ -88,7 +104,7 @@ fn read_checkouts(folder: Path, edit drafts: Drafts) {
 
 fn read_vans(folder: Path, edit drafts: Drafts) {
   sheet.each_row<VanRow>(folder, "vans.csv", row => {
-    edit draft = drafts.get(row.branch) else fail unknown_branch(row.branch)
+    edit draft = open_branch(edit drafts, row.branch)
     register(edit draft.van_ids, row.id)
     draft.lists.vans.push(VanRun { id: row.id, day: row.date.day_number(), returns: row.returns })
   })
@@ -96,7 +112,7 @@ fn read_vans(folder: Path, edit drafts: Drafts) {
 
 fn read_pickups(folder: Path, edit drafts: Drafts) {
   sheet.each_row<PickupRow>(folder, "pickups.csv", row => {
-    edit draft = drafts.get(row.branch) else fail unknown_branch(row.branch)
+    edit draft = open_branch(edit drafts, row.branch)
     register(edit draft.pickup_ids, row.id)
     draft.lists.pickups.push(Pickup {
       id: row.id,
@@ -128,7 +144,7 @@ fn arrival_of(row: PickupRow, van_ids: Map<Text, Size>) -> Arrival {
 fn read_exceptions(folder: Path, edit drafts: Drafts) {
   has_exported_hours = drafts.any((_, draft) => not draft.lists.announced.is_empty())
   plan_file.read(folder, has_exported_hours, (name, step) => {
-    edit draft = drafts.get(name) else fail unknown_branch(name)
+    edit draft = open_branch(edit drafts, name)
     draft.plan.steps.push(step)
   })
 }
@@ -137,12 +153,10 @@ fn apply_exports(folder: Path, count: Int, edit drafts: Drafts) {
   for number in 1..=count {
     for name, exported in exports.read(folder, number) {
       edit draft = drafts.get(name) else continue  // A branch may have left the lists since.
-      changes.apply(exported, edit draft.lists)
+      if not draft.has_left() { changes.apply(exported, edit draft.lists) }
     }
   }
 }
-
-fn unknown_branch(name: Str) -> BadRow { BadRow { reason: "hours.csv has no branch \"{name}\"" } }
 
 // An export names each record by its id, so two records can't share one.
 fn register(edit ids: Map<Text, Size>, id: Str) {

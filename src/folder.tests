@@ -25,12 +25,37 @@ test "a spreadsheet's capitals, spaces and extra columns are accepted" {
 test "a mistake in the hours is refused with its line" {
   expect complaint("hours.csv", hours_csv + "Eastside{",9-17".repeat(7)}")
     == "hours.csv: line 4: Eastside is listed twice"
-  expect complaint("hours.csv", hours_csv + "Depot{",closed".repeat(7)}")
-    == "hours.csv: line 4: Depot never opens"
   expect complaint("hours.csv", hours_csv + "Hill{",9-5".repeat(7)}")
     == "hours.csv: mon: must be closed, or 24-hour times such as 9:30-17, on line 4"
   expect complaint("hours.csv", "branch,mon,tue,wed,thu,fri,sat,sun")
     == "hours.csv lists no branches"
+}
+
+const all_closed = ",closed".repeat(7)
+
+test "a branch that has left can't be listed twice, and can't be the only one" {
+  expect complaint("hours.csv", hours_csv + "Eastside{all_closed}")
+    == "hours.csv: line 4: Eastside is listed twice"
+  expect complaint("hours.csv", hours_csv + "Depot{all_closed}\nDepot{",9-17".repeat(7)}")
+    == "hours.csv: line 5: Depot is listed twice"
+  expect complaint("hours.csv", "branch,mon,tue,wed,thu,fri,sat,sun\nDepot{all_closed}")
+    == "hours.csv needs at least one branch that still opens"
+}
+
+test "a list or an exception that names a branch that has left is refused with its line" {
+  expect complaint("hours.csv", hours_csv + "Depot{all_closed}") == "none"
+  (name, contents, line) = each(
+    ("checkouts.csv", checkouts_csv + "C7,Depot,2027-01-11", 8),
+    ("vans.csv", vans_csv + "V3,Depot,2027-01-27,1", 5),
+    ("pickups.csv", pickups_csv + "P3,Depot,2027-01-07,,2027-01-19,6", 4),
+    (
+      "exceptions.csv",
+      "branch,first,last,hours,spread\n" + "Depot,2027-01-11,2027-01-11,9-17,1",
+      2,
+    ),
+  )
+  expect complaint(name, contents)
+    == "{name}: line {line}: hours.csv marks \"Depot\" as having left"
 }
 
 test "a mistake in the checkouts is refused with its line" {
@@ -161,7 +186,9 @@ test "only a record's own rows settle its listed date, in one export or several,
 
 test "a branch that has left the lists doesn't hide the rest of an export" {
   run_as_written()
-  rows = ["Westside", "Eastside"].map(name => "due,{name},C2,2027-01-11,2027-01-18\n")
+  Fs.write_file("county/hours.csv", hours_csv + "Westside{all_closed}")
+  var rows = ["Westside", "Eastside"].map(name => "due,{name},C2,2027-01-11,2027-01-18\n")
+  rows.push("hours,Westside,2027-01-11,09:00-17:00,closed")  // This needs no exceptions.csv.
   Fs.write_file("county/exports/changes-0001.csv", "kind,branch,id,was,now\n" + rows.join(""))
   expect load("county").branches[0].dates.dues[1] == jan(18)
 }

@@ -150,3 +150,56 @@ test "it won't start without the exceptions behind exported hours" {
   expect Log.lines
     == ["closures: exceptions.csv is missing. Put it back, since its hours have been exported"]
 }
+
+// Closes Eastside from the 13th to the 16th and exports, which moves C1, C2 and P1 to the 18th.
+fn export_eastside() {
+  run_as_written()
+  for (path, text) in fixtures.eastside_lists() { Fs.write_file(path, text) }
+  right = "\x1b[C"
+  expect run_with("{right.repeat(2)} {right.repeat(3)}cey") == 0
+  Stdout.out.clear()
+}
+
+fn lines_of(name: Str) -> List<Text> {
+  Fs.files["county/{name}"].utf8_lossy().lines().map(line => "{line}")
+}
+
+// Marks Eastside as having left, takes it out of the other files, and adds these rows of hours.
+fn close_eastside_for_good(other_hours: Str) {
+  header = lines_of("hours.csv")[0]
+  Fs.write_file("county/hours.csv", "{header}\nEastside{",closed".repeat(7)}\n{other_hours}")
+  for name in ["checkouts.csv", "vans.csv", "pickups.csv", "exceptions.csv"] {
+    Fs.write_file("county/{name}", lines_of(name)[0])
+  }
+}
+
+fn starts_with_no_changes() -> Bool {
+  run_with("") == 0 and folder.load("county").branches.all(branch => branch.changes.is_empty())
+}
+
+const central = "Central,9-17,9-17,9-17,9-17,9-17,9-17,closed"
+
+test "a branch that has left isn't on the screen, or in a new export" {
+  export_eastside()
+  close_eastside_for_good(central)
+  expect starts_with_no_changes()
+  expect run_with("]\x1b[C\x1b[Cacey") == 0
+  expect Stdout.out.contains("Central") and not Stdout.out.contains("Eastside")
+  expect lines_of("exports/changes-0002.csv")[1..]
+    == ["hours,Central,2027-01-20,09:00-17:00,closed"]
+}
+
+test "it won't start with a book at a branch that has left" {
+  export_eastside()
+  close_eastside_for_good(central)
+  Fs.write_file("county/checkouts.csv", "id,branch,due\nC1,Eastside,2027-01-13")
+  expect run_with("") == 1
+  expect Log.lines == [`closures: checkouts.csv: line 2: hours.csv marks "Eastside" as having left`]
+}
+
+test "it won't start if every branch has left" {
+  export_eastside()
+  close_eastside_for_good("")
+  expect run_with("") == 1
+  expect Log.lines == ["closures: hours.csv needs at least one branch that still opens"]
+}

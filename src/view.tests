@@ -277,18 +277,8 @@ test "a newer list with an earlier date doesn't take back the one that was expor
   )
 }
 
-// Lists for Eastside alone, with these days of January for two books and a pickup.
 fn write_lists(c1: Int = 13, c2: Int = 14, p1: Int = 13) {
-  Fs.write_file("county/hours.csv", fixtures.hours_csv.lines()[..2].join("\n"))
-  Fs.write_file("county/vans.csv", "id,branch,date,returns")
-  Fs.write_file(
-    "county/checkouts.csv",
-    "id,branch,due\nC1,Eastside,2027-01-{c1}\nC2,Eastside,2027-01-{c2}",
-  )
-  Fs.write_file(
-    "county/pickups.csv",
-    "id,branch,ready,van,deadline,open_days\nP1,Eastside,2027-01-11,,2027-01-{p1},3",
-  )
+  for (path, text) in fixtures.eastside_lists(c1, c2, p1) { Fs.write_file(path, text) }
 }
 
 // Closes the 13th to the 16th and exports, which moves C1, C2 and P1 to the 18th.
