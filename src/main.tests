@@ -203,3 +203,24 @@ test "it won't start if every branch has left" {
   expect run_with("") == 1
   expect Log.lines == ["closures: hours.csv needs at least one branch that still opens"]
 }
+
+fn rename_eastside(name: Str) {
+  Fs.write_file("county/{name}", lines_of(name).join("\n").replace("Eastside", "East End"))
+}
+
+test "it won't start until a renamed branch is renamed in the exports too" {
+  export_eastside()
+  for name in ["hours.csv", "checkouts.csv", "pickups.csv", "exceptions.csv"] {
+    rename_eastside(name)
+  }
+
+  expect run_with("") == 1
+  expect Log.lines == [
+    `closures: changes-0001.csv: line 2: hours.csv has no branch "Eastside". `
+      + "If it has a new name, rename it in the exports too. "
+      + "If it has left, give it a row in hours.csv with all seven days closed",
+  ]
+
+  rename_eastside("exports/changes-0001.csv")
+  expect starts_with_no_changes()
+}
