@@ -2,7 +2,6 @@
 
 ## Open questions
 - **Should a spread outlive the closure that it was made on?** Rule 4 is taken literally: once an exception is removed, each `+` and `-` pressed since it was added counts as it would have without it, even one that did nothing at the time. So a `+` on a day that's also a neighboring closure's reopening passes to that neighbor.
-- **Can a branch be renamed?** Exports know it by name, and rows for a name that isn't in hours.csv are skipped, as for a branch that has left. So a rename forgets any exported dates that the lists don't have yet, which can break rule 1. The alternative is a branch code that never changes.
 - **Should an export that's been edited be refused?** Rows deleted from one are forgotten, which can break rule 1. A checksum would catch that, but would also refuse the header-only file that README.md offers in place of a lost export.
 - **What format does the circulation system give and take?** The spec names none. The program reads and writes plain CSV, and each record needs an id that isn't used again for another.
 - **What happens when a closure is removed after export?** The spec only says what happens before. Borrowers may have been told by then, so the branch reopens and the exported dates stay.
@@ -10,7 +9,7 @@
 - **What does a van do at a closed branch?** Here its load waits for the branch's next listed run on an open day. If none is listed, an extra run is booked for the first open day.
 
 ## Rules that must always hold
-1. My book is never due earlier than I was told, even if I was told by an earlier export.
+1. My book is never due earlier than I was told, even if I was told by an earlier export, or my branch has a new name.
 2. My book is never due on a day when the branch is closed.
 3. My reserved book waits for all the open days I was promised, counted from when it really reaches the shelf, and its deadline never comes forward.
 4. If I remove a closure before I export, every date is just what it would be had I never added it.
@@ -33,6 +32,7 @@
 - New hours apply to every selected day, even one that's usually closed. The dialog warns of that.
 - The weekly pattern is edited in hours.csv. A branch whose seven days are all `closed` has left, and at least one branch must still open.
 - A branch that has left isn't on the screen or in any new export, and its rows in old exports are skipped. A checkout, van, pickup or exception that names it is a mistake.
+- Exports know a branch by its name. One that names a branch that isn't in hours.csv stops the program from starting, since it can't tell a new name from a branch that has left.
 - A mistake in any file stops the program from starting, with the file and the line. An edit that would push a date past 9999-12-31 is refused.
 - One copy of the program can have a folder open at a time.
 - Exceptions that can't be saved are printed on exit, and nothing is exported until they're saved.

@@ -44,11 +44,13 @@ The program never changes those. It saves exceptions.csv after every edit, and w
     pickup,Eastside,P1,2027-01-13,2027-01-14
     due,Eastside,C3,2027-01-13,2027-01-14
 
-`van` is a load that waits for a later run, and `extra_van` is one that needs a run of its own. **Copy an export to send it, and leave the file where it is.** It's how the program knows what people have been told, so it counts them in export-count.txt, and won't start while one is missing. If one is lost for good, get lists that already have its dates, and put a file with just the header row in its place. If you rename a branch, rename it in exceptions.csv and every export too.
+`van` is a load that waits for a later run, and `extra_van` is one that needs a run of its own. **Copy an export to send it, and leave the file where it is.** It's how the program knows what people have been told, so it counts them in export-count.txt, and won't start while one is missing. If one is lost for good, get lists that already have its dates, and put a file with just the header row in its place.
 
 If a newer list has a due date or a deadline earlier than it was exported, the exported date stands. Unless some export already moves it from the listed date, it's *disputed*: the program warns you as it starts, and `l` and the next export have a change whose `was` is the listed date.
 
-If a branch leaves, keep its row in hours.csv with all seven days `closed`, and take it out of the other lists and exceptions.csv. It's then off the screen and out of new exports, and its rows in old ones are skipped. At least one branch must still open.
+If you rename a branch, rename it in exceptions.csv and every export too. The program won't start while one of them names a branch that isn't in hours.csv.
+
+If a branch leaves, keep its row in hours.csv with all seven days `closed`, and take it out of the other lists and exceptions.csv. It's then off the screen and out of new exports, and its rows in old ones are skipped. At least one branch must still open. **Don't mark a renamed branch as having left,** since that forgets its exported dates.
 
 In exceptions.csv, a row whose hours are `widen` or `narrow` is a press of `+` or `-` whose effect could change if an exception were removed. The order of the rows matters. Once hours have been exported, the program won't start without this file. To start again with no exceptions, leave just its header row, `branch,first,last,hours,spread`.
 
@@ -78,4 +80,4 @@ Reading and writing the files, working out weekdays, the keys and the screen, wh
 
 Random sessions at the keyboard, on three branches, are compared with a plain model of the rules. They select, close, open, remove, widen, narrow, undo, export, and restart on newer lists. A script closes 50 branches with 500,000 checkouts for a year, and each step of that takes about half a second or less.
 
-Nothing notices rows that are deleted from an export by hand, a branch that's renamed everywhere but in the exports, or the loss of the newest export if export-count.txt is lost too or hasn't counted it yet.
+Nothing notices rows that are deleted from an export by hand, a renamed branch whose old name is marked as having left or is given to another branch, or the loss of the newest export if export-count.txt is lost too or hasn't counted it yet.

@@ -146,11 +146,20 @@ fn number_of(name: Str) -> Int? {
 
 fn parse_number(digits: Str) -> Int? { Int(try u32.of(try digits.parse_digits(10))) }
 
-// Returns one export's changes, by the name of their branch.
-pub fn read(folder: Path, number: Int) -> Map<Text, List<Change>> {
+// Returns one export's changes, by the name of their branch. A name that hours.csv doesn't have
+// is refused: it may be a branch's old name, and to skip its rows would forget their dates.
+pub fn read(folder: Path, number: Int, is_branch: fn(Str) -> Bool) -> Map<Text, List<Change>> {
   var found = Map<Text, List<Change>>()
   sheet.each_row<Row>("{folder}/exports", file_name(number), row => {
     change = from_row(row) else fail BadRow { reason: "this isn't a change that was exported" }
+    if not is_branch(row.branch) {
+      fail BadRow {
+        reason: "hours.csv has no branch \"{row.branch}\". "
+          + "If it has a new name, rename it in the exports too. "
+          + "If it has left, give it a row in hours.csv with all seven days closed",
+      }
+    }
+
     found.get_or_insert(row.branch, []).push(change)
   })
 

@@ -151,8 +151,9 @@ fn read_exceptions(folder: Path, edit drafts: Drafts) {
 
 fn apply_exports(folder: Path, count: Int, edit drafts: Drafts) {
   for number in 1..=count {
-    for name, exported in exports.read(folder, number) {
-      edit draft = drafts.get(name) else continue  // A branch may have left the lists since.
+    by_branch = exports.read(folder, number, name => drafts.has(name))
+    for name, exported in by_branch {
+      edit draft = drafts.get(name) else panic("any other name was refused")
       if not draft.has_left() { changes.apply(exported, edit draft.lists) }
     }
   }

@@ -193,6 +193,16 @@ test "a branch that has left the lists doesn't hide the rest of an export" {
   expect load("county").branches[0].dates.dues[1] == jan(18)
 }
 
+test "any kind of exported row that names an unknown branch is refused with its line" {
+  row = each(
+    "hours,Westside,2027-01-11,09:00-17:00,closed",
+    "{each("due", "pickup", "van", "extra_van")},Westside,X,2027-01-11,2027-01-18",
+  )
+  rows = "kind,branch,id,was,now\ndue,Eastside,C2,2027-01-11,2027-01-18\n{row}"
+  expect complaint("exports/changes-0001.csv", rows)
+    .starts_with(`changes-0001.csv: line 3: hours.csv has no branch "Westside". If it has a new`)
+}
+
 test "an export that's been edited to bring a date forward is refused" {
   edited = "kind,branch,id,was,now\ndue,Eastside,C2,2027-01-11,2027-01-09"
   expect complaint("exports/changes-0001.csv", edited)
