@@ -78,6 +78,6 @@ Two things are checked on every call: books that are packed again for overlappin
 
 Reading and writing the files, working out weekdays, the keys and the screen, which run a delayed load takes, and that an edit isn't refused needlessly. So is how far a spread goes, and that it leaves the busiest day as quiet as it can be, so that one more `+` never makes it busier. That's the branch's busiest day of all, and not each reopening. Of exports, it's only tested that the file has the changes, that its dates stay put after a restart, that a crash or a failing disk can't leave part of one, and that after a disk error the screen agrees with the next run or says to start again.
 
-Random sessions at the keyboard, on three branches, are compared with a plain model of the rules. They select, close, open, remove, widen, narrow, undo, export, and restart on newer lists. A script closes 50 branches with 500,000 checkouts for a year, and each step of that takes about half a second or less.
+Random sessions at the keyboard, on three branches, are compared with a plain model of the rules. They select, close, open, remove, widen, narrow, undo, export, and restart on newer lists. A script closes 50 branches with 500,000 checkouts for a year, and then corrects lists that have lost every exported date. Each step of that takes about half a second or less.
 
 Nothing notices rows that are deleted from an export by hand, a renamed branch whose old name is marked as having left or is given to another branch, or the loss of the newest export if export-count.txt is lost too or hasn't counted it yet.

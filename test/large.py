@@ -1,10 +1,12 @@
 #!/usr/bin/env python3
 """Closes every branch of a very large county for a year in the built program, $PROGRAM, spreads
-one branch's returns, and checks the export against the rules."""
+one branch's returns, and checks the export against the rules. Then newer lists lose every exported
+due date and deadline, and the next export has to correct them all."""
 import collections
 import csv
 import datetime
 import fcntl
+import itertools
 import os
 import pty
 import select
@@ -41,14 +43,8 @@ write("vans.csv", "id,branch,date,returns",
 write("pickups.csv", "id,branch,ready,van,deadline,open_days",
       (f"P{n},B{n % BRANCHES},{iso(-3)},,{iso(3)},{PROMISED}" for n in range(PICKUPS)))
 
-keyboard, terminal = pty.openpty()
-fcntl.ioctl(terminal, termios.TIOCSWINSZ, struct.pack("4H", 24, 80, 0, 0))
-program = subprocess.Popen(
-    [os.environ["PROGRAM"], ".", "--date", iso(0)], stdin=terminal, stdout=terminal)
-os.close(terminal)
 
-
-def press(keys, expected):
+def press(keyboard, keys, expected):
     """Types the keys, and waits for the program to draw the text."""
     start, output = time.monotonic(), b""
     os.write(keyboard, keys)
@@ -58,20 +54,29 @@ def press(keys, expected):
     print(f"{expected.decode()}: {time.monotonic() - start:.2f} s")
 
 
-try:
-    press(b"", b"Expected")
-    press(b"a" + b"]" * 52 + b"c", b"Reopens")
-    press(b"+" * 9 + b"l", b"Which")
-    press(b"ey", b"changes-0001.csv")
-    os.write(keyboard, b"q")
+def run(*steps):
+    """Starts the program, presses each step's keys, and quits."""
+    keyboard, terminal = pty.openpty()
+    fcntl.ioctl(terminal, termios.TIOCSWINSZ, struct.pack("4H", 24, 80, 0, 0))
+    program = subprocess.Popen(
+        [os.environ["PROGRAM"], ".", "--date", iso(0)], stdin=terminal, stdout=terminal)
+    os.close(terminal)
     try:
-        while os.read(keyboard, 65536):
-            pass
-    except OSError:
-        pass  # On Linux, this is how a read says that the program has closed the terminal.
-    assert program.wait(60) == 0
-finally:
-    program.kill()
+        for keys, expected in steps:
+            press(keyboard, keys, expected)
+        os.write(keyboard, b"q")
+        try:
+            while os.read(keyboard, 65536):
+                pass
+        except OSError:
+            pass  # On Linux, this is how a read says that the program has closed the terminal.
+        assert program.wait(60) == 0
+    finally:
+        program.kill()
+
+
+run((b"", b"Expected"), (b"a" + b"]" * 52 + b"c", b"Reopens"), (b"+" * 9 + b"l", b"Which"),
+    (b"ey", b"changes-0001.csv"))
 
 day_of = {iso(day): day for day in range(500)}
 counts, spread = collections.Counter(), collections.Counter()
@@ -94,3 +99,14 @@ assert counts == {
 # Two of the ten days also get a van that hasn't moved, and so isn't in the export.
 totals = [count + (10 if day % 7 == 2 else 0) for day, count in spread.items()]
 assert len(totals) == 10 and max(totals) - min(totals) <= 1, totals
+
+LOST = iso(100)  # This is in the closure, and no exported row starts from it.
+write("checkouts.csv", "id,branch,due", (f"C{n},B{n % BRANCHES},{LOST}" for n in range(CHECKOUTS)))
+write("pickups.csv", "id,branch,ready,van,deadline,open_days",
+      (f"P{n},B{n % BRANCHES},{iso(-3)},,{LOST},{PROMISED}" for n in range(PICKUPS)))
+run((b"", b"corrects"), (b"l", b"Which"), (b"ey", b"changes-0002.csv"))
+
+with open("exports/changes-0001.csv") as first, open("exports/changes-0002.csv") as second:
+    told = (row for row in csv.DictReader(first) if row["kind"] in ("due", "pickup"))
+    for row, correction in itertools.zip_longest(told, csv.DictReader(second)):
+        assert correction == {**row, "was": LOST}, (row, correction)
