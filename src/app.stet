@@ -209,7 +209,10 @@ pub fn App.record_save(edit self, take problem: Text?) {
 // Undo can't go back past an export, since that would bring dates forward.
 pub fn App.record_export(edit self) {
   claim every row, was in old @branches {
-    if was.lists.has_unique_ids() { moves.are_told(@branches[row].lists.value, was.dates) }
+    if was.lists.has_unique_ids() {
+      moves.are_told(@branches[row].lists.value, was.dates)
+        and @branches[row].lists.has_no_disputes()
+    }
   }
 
   for edit branch in @branches { branch = Frozen.of(branch.after_export()) }
