@@ -1,12 +1,7 @@
 # Notes
 
 ## Open questions
-- **Should a spread outlive the closure that it was made on?** Rule 4 is taken literally: once an exception is removed, each `+` and `-` pressed since it was added counts as it would have without it, even one that did nothing at the time. So a `+` on a day that's also a neighboring closure's reopening passes to that neighbor.
-- **Should an export that's been edited be refused?** Rows deleted from one are forgotten, which can break rule 1. A checksum would catch that, but would also refuse the header-only file that README.md offers in place of a lost export.
-- **What format does the circulation system give and take?** The spec names none. The program reads and writes plain CSV, and each record needs an id that isn't used again for another.
-- **What happens when a closure is removed after export?** The spec only says what happens before. Borrowers may have been told by then, so the branch reopens and the exported dates stay.
-- **Does the day a reserved book reaches the shelf count as one of its open days?** Here it does, and so does a day with shortened hours.
-- **What does a van do at a closed branch?** Here its load waits for the branch's next listed run on an open day. If none is listed, an extra run is booked for the first open day.
+- **What if a renamed branch's old name is still an open branch in hours.csv,** as when two branches swap names, or the new name is added as a second row? Here an export's rows go to the branch that has their name now. So unless the exports are renamed too, the dates are forgotten without a word, which can break rule 1. A branch code that never changes would rule that out.
 
 ## Rules that must always hold
 1. My book is never due earlier than I was told, even if I was told by an earlier export, or my branch has a new name.
@@ -23,16 +18,22 @@
 - A newer list can't bring an exported due date or deadline forward, even as a correction. A later date wins, and so does any new date for a van.
 - A due date or deadline is *disputed* if the list has it earlier than the latest date exported for that record, and none of that record's exported rows has the listed date as its `was`. The warning at the start counts each such record once.
 - A disputed record is one change, from the listed date to the previewed one, until it's exported. The preview, the spreads and the chart start from its exported date, and no removal or undo drops the change.
+- If a closure is removed after export, the branch reopens and the exported dates stay.
+- The day that a reserved book reaches the shelf counts as one of its open days, and so does a day with shortened hours.
+- A van's load that finds the branch closed waits for its next listed run on an open day. If none is listed, an extra run is booked for the first open day.
 - A pickup deadline moves to the first day that keeps the promise, and spreading doesn't affect it.
 - The chart assumes that each book comes back on its due date, and adds what the vans bring that day.
 - A spread counts open days, starting with reopening day. Displaced books go to the quietest of them, unless another closure needs that room to keep the busiest day down. Vans aren't spread.
 - Closures with no open day between them share a reopening, and the widest of their spreads applies. `+` widens the closure under the cursor, or else the newest, and `-` narrows the reopening whichever was widened.
+- A spread outlives its closure, as rule 4 says: once an exception is removed, each `+` and `-` pressed since it was added counts as it would have without it, even one that did nothing at the time. So a `+` on a day that's also a neighboring closure's reopening passes to that neighbor.
 - `+` and `-` only apply to the cursor's branch, even if several are selected, and `a` moves the cursor to the first branch.
 - Exported due dates can't be spread afterwards, and undo stops at an export or a restart.
 - New hours apply to every selected day, even one that's usually closed. The dialog warns of that.
 - The weekly pattern is edited in hours.csv. A branch whose seven days are all `closed` has left, and at least one branch must still open.
 - A branch that has left isn't on the screen or in any new export, and its rows in old exports are skipped. A checkout, van, pickup or exception that names it is a mistake.
 - Exports know a branch by its name. One that names a branch that isn't in hours.csv stops the program from starting, since it can't tell a new name from a branch that has left.
+- The lists and the exports are plain CSV, and each record needs an id that isn't used again for another.
+- Exports have no checksum, so rows that are deleted from one are forgotten.
 - A mistake in any file stops the program from starting, with the file and the line. An edit that would push a date past 9999-12-31 is refused.
 - One copy of the program can have a folder open at a time.
 - Exceptions that can't be saved are printed on exit, and nothing is exported until they're saved.

@@ -67,7 +67,7 @@ These hold for every preview that's made, whatever the lists and the exceptions.
 
 And these hold as the program runs:
 - An export makes the previewed dates the ones that people have been told, and leaves none disputed. No edit or undo afterwards brings one forward. That needs each id to be unique, and refusing a repeated id is only tested.
-- Once an export has been read back and applied, no due date or deadline that it names is earlier than it says, whatever the lists had. A van run only moves if it's still on the day that the export started from. Nothing else moves, and nothing moves earlier. Matching an export's rows to their branch is only tested, and so is the warning about a list that would bring a date forward.
+- Once an export has been read back and applied, no due date or deadline that it names is earlier than it says, whatever the lists had. A van run only moves if it's still on the day that the export started from. Nothing else moves, and nothing moves earlier. Matching an export's rows to their branch is only tested, and so is the warning about disputed dates.
 - If a list has a due date or a deadline earlier than people were told, then one of the exports that were applied, or else a pending change, takes it from that listed date to a later one. That every export is read and applied at the start is only tested.
 - Every edit and undo marks the exceptions as needing to be saved. The save itself is only tested.
 - The check at the start only passes if every export up to the newest that's listed or counted is there. Listing and counting them are only tested.
@@ -76,8 +76,8 @@ Two things are checked on every call: books that are packed again for overlappin
 
 ## What's only tested
 
-Reading and writing the files, working out weekdays, the keys and the screen, which run a delayed load takes, and that an edit isn't refused needlessly. So is how far a spread goes, and that it leaves the busiest day as quiet as it can be, so that one more `+` never makes it busier. That's the branch's busiest day of all, and not each reopening. Of exports, it's only tested that the file has the changes, that its dates stay put after a restart, that a crash or a failing disk can't leave part of one, and that after a disk error the screen agrees with the next run or says to start again.
+Reading and writing the files, working out weekdays, the keys and the screen, which run a delayed load takes, and that an edit isn't refused needlessly. So is how far a spread goes, and that it leaves the busiest day as quiet as it can be, so that one more `+` never makes it busier. That's the branch's busiest day of all, and not each reopening. Of exports, it's only tested that the file has the changes, that its dates stay put after a restart, that a crash or a failing disk can't leave part of one, and that after a disk error the screen agrees with the next run or says to start again. Branches that have left are only tested, and so is that a new name stops the program until it's in every file.
 
-Random sessions at the keyboard, on three branches, are compared with a plain model of the rules. They select, close, open, remove, widen, narrow, undo, export, and restart on newer lists. A script closes 50 branches with 500,000 checkouts for a year, and then corrects lists that have lost every exported date. Each step of that takes about half a second or less.
+Random sessions at the keyboard, on three branches, are compared with a plain model of the rules. They select, close, open, remove, widen, narrow, undo, export, and restart on newer lists, some of which have lost exported dates. A script closes 50 branches with 500,000 checkouts for a year, and then corrects lists that have lost every exported date. Each step of that takes about half a second or less.
 
-Nothing notices rows that are deleted from an export by hand, a renamed branch whose old name is marked as having left or is given to another branch, or the loss of the newest export if export-count.txt is lost too or hasn't counted it yet.
+Nothing notices rows that are deleted from an export by hand, a renamed branch whose old name is still in hours.csv, open or marked as having left, or the loss of the newest export if export-count.txt is lost too or hasn't counted it yet.
