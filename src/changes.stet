@@ -246,6 +246,12 @@ pub fn apply(exported: [Change], edit lists: Records) {
 
   latest = latest_moves(exported)
   starts = starting_dates(exported)
+
+  // A record that the loops skip has no row to settle its listed date.
+  prove every kind: Kind, id: Text, day: Day {
+    if corrects(exported, kind, id, day) { latest.has((kind, id)) }
+  }
+
   for edit checkout in lists.checkouts {
     moved = latest.get((:due, checkout.id)) else continue
     listing = listing_after(checkout.listing, checkout.due, moved, starts)
