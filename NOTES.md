@@ -1,16 +1,17 @@
 # Notes
 
 ## Open questions
-- **What if a renamed branch's old name is still an open branch in hours.csv,** as when two branches swap names, or the new name is added as a second row? Here an export's rows go to the branch that has their name now. So unless the exports are renamed too, the dates are forgotten without a word, which can break rule 1. A branch code that never changes would rule that out.
+- **What if two branches use one pickup id at different times?** Only a pickup that's listed now makes a book stay. Here the host's rows from before the transfer are another book's, and don't count. But once a book has been sent, any pickup with its id at either branch is taken for that book, or for the newest such book if there are several. Pickup ids that are unique in the whole county would rule that out.
 
 ## Rules that must always hold
 1. My book is never due earlier than I was told, even if I was told by an earlier export, or my branch has a new name.
 2. My book is never due on a day when the branch is closed.
-3. My reserved book waits for all the open days I was promised, counted from when it really reaches the shelf, and its deadline never comes forward.
-4. If I remove a closure before I export, every date is just what it would be had I never added it.
+3. My reserved book waits for all the open days I was promised, at the branch where it ends up, counted from when it really reaches the shelf, and its deadline never comes forward.
+4. If I remove a closure before I export, every book's place and dates, at every branch, are just what they would be had I never added it.
 5. Spreading the returns only moves books that were due on a closed day, and never makes the busiest day busier.
 6. The export holds exactly the changes that the screen showed me.
 7. If a list has my date earlier than I was told, some export, past or pending, takes it from that listed date to a later one.
+8. Once I'm told that my book goes to another branch, it stays there.
 
 ## Other rules
 - Today's date only places the cursor. A closure can be entered for past days, and an overdue book that was due on a closed day moves like any other.
@@ -27,11 +28,17 @@
 - Closures with no open day between them share a reopening, and the widest of their spreads applies. `+` widens the closure under the cursor, or else the newest, and `-` narrows the reopening whichever was widened.
 - A spread outlives its closure, as rule 4 says: once an exception is removed, each `+` and `-` pressed since it was added counts as it would have without it, even one that did nothing at the time. So a `+` on a day that's also a neighboring closure's reopening passes to that neighbor.
 - `+` and `-` only apply to the cursor's branch, even if several are selected, and `a` moves the cursor to the first branch.
+- `n` only applies to the cursor's branch and day, even if more are selected. Choosing the present host again isn't a step to undo. A branch with a blank name can't be a host, since a blank in exceptions.csv means that there's none.
+- A closure's host takes books on any of its days, even one when the branch is usually closed.
+- A book only counts as staying because of its id if it would otherwise be sent.
+- After its export, a sent book comes among its host's pickups in the order of pickups.csv.
+- A sent book's `van` has to be a run of the branch that it's listed under. The old branch's run no longer matters to it. With the host's, it's ready on the day that it was sent or the run's previewed date, whichever is later.
 - Exported due dates can't be spread afterwards, and undo stops at an export or a restart.
 - New hours apply to every selected day, even one that's usually closed. The dialog warns of that.
 - The weekly pattern is edited in hours.csv. A branch whose seven days are all `closed` has left, and at least one branch must still open.
-- A branch that has left isn't on the screen or in any new export, and its rows in old exports are skipped. A checkout, van, pickup or exception that names it is a mistake.
+- A branch that has left isn't on the screen or in any new export, and its rows in old exports are skipped, except for those of books that it sent to a host. A checkout, van, pickup or exception that names it is a mistake, and so is a pickup that was sent to it.
 - Exports know a branch by its name. One that names a branch that isn't in hours.csv stops the program from starting, since it can't tell a new name from a branch that has left.
+- An export's rows go to the branch that has their name now. So if two branches swap names, or a new name is added as a second row, the exports have to be renamed too, or their dates are forgotten without a word. The owner accepts that limit on rule 1.
 - The lists and the exports are plain CSV, and each record needs an id that isn't used again for another.
 - Exports have no checksum, so rows that are deleted from one are forgotten.
 - A mistake in any file stops the program from starting, with the file and the line. An edit that would push a date past 9999-12-31 is refused.
