@@ -6,7 +6,13 @@ pub type OpenDays = Int where it >= 1
 
 // Replaces the hours from `first` to `last`, inclusive. If `hours` is closed, it's a closure,
 // and the books that it displaces are shared among `spread` open days.
-pub data Exception { first: Day, last: Day, hours: Hours, spread: OpenDays = 1 } where first <= last
+pub data Exception {
+  first: Day,
+  last: Day,
+  hours: Hours,
+  spread: OpenDays = 1,
+  host: Text? = none,  // the name of the branch that takes a closure's reserved books
+} where first <= last and (host is none or hours is :closed)
 
 pub fn Exception.covers(self, day: Day) -> Bool { @first <= day <= @last }
 

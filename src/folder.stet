@@ -144,6 +144,11 @@ fn arrival_of(row: PickupRow, van_ids: Map<Text, Size>) -> Arrival {
 fn read_exceptions(folder: Path, edit drafts: Drafts) {
   has_exported_hours = drafts.any((_, draft) => not draft.lists.announced.is_empty())
   plan_file.read(folder, has_exported_hours, (name, step) => {
+    if step is :layer(layer) and layer.host is some(host) {
+      _ = open_branch(drafts, host)
+      if host == name { fail BadRow { reason: "{name} can't be its own host" } }
+    }
+
     edit draft = open_branch(edit drafts, name)
     draft.plan.steps.push(step)
   })

@@ -125,6 +125,31 @@ test "damaged exceptions are refused, and not dropped" {
   expect complaint("exceptions.csv", "branch,first,last,hours,spread\n{row}").contains("line 2")
 }
 
+test "a host is refused with its line, unless it's a closure's and is another branch that opens" {
+  Fs.write_file("county/hours.csv", hours_csv + "Depot{all_closed}")
+  (entry, host, reason) = each(
+    ("closed", "Nowhere", `hours.csv has no branch "Nowhere"`),
+    ("closed", "Eastside", "Eastside can't be its own host"),
+    ("closed", "Depot", `hours.csv marks "Depot" as having left`),
+    ("9-12", "Mill Road", "only a closure can have a host"),
+    ("widen", "Mill Road", "only a closure can have a host"),
+  )
+  row = "Eastside,2027-01-11,2027-01-11,{entry},1,{host}"
+  expect complaint("exceptions.csv", "branch,first,last,hours,spread,host\n{row}")
+    == "exceptions.csv: line 2: {reason}"
+}
+
+test "a closure's host is saved as it was read" {
+  rows = [
+    "branch,first,last,hours,spread,host",
+    "Eastside,2027-01-11,2027-01-12,closed,2,Mill Road",
+    "Eastside,2027-01-12,2027-01-12,09:00-12:00,1,",
+    "Mill Road,2027-01-14,2027-01-14,closed,1,",
+  ]
+  expect complaint("exceptions.csv", rows.join("\n")) == "none"
+  expect plan_file.encode(load("county").branches).lines() == rows
+}
+
 test "exports are applied in order, except to books that have been renewed" {
   set_time_limit(120s)
   run_as_written()

@@ -36,8 +36,14 @@ Entry is FromText {
   }
 }
 
-data Row { branch: Text, first: time.Date, last: time.Date, hours: Entry, spread: OpenDays }
-  where first <= last, "the last day is before the first"
+data Row {
+  branch: Text,
+  first: time.Date,
+  last: time.Date,
+  hours: Entry,
+  spread: OpenDays,
+  host: Text?,
+} where first <= last, "the last day is before the first"
 
 Row is csv.Csv { is_saved = true }
 
@@ -45,7 +51,12 @@ Row is csv.Csv { is_saved = true }
 pub fn read(folder: Path, has_exported_hours: Bool, handle: fn(Str, Step) fails BadRow) {
   exists = io.exists("{folder}/{file_name}") catch e { fail sheet.problem(e) }
   if exists {
-    sheet.each_row<Row>(folder, file_name, row => handle(row.branch, from_row(row)))
+    sheet.each_row<Row>(
+      folder,
+      file_name,
+      optional: ["host"],
+      row => handle(row.branch, from_row(row)),
+    )
   } else if has_exported_hours {
     advice = "Put it back, since its hours have been exported"
     fail Problem { message: "{file_name} is missing. {advice}" }
@@ -54,8 +65,12 @@ pub fn read(folder: Path, has_exported_hours: Bool, handle: fn(Str, Step) fails 
 
 fn from_row(row: Row) -> Step {
   (first, last) = (row.first.day_number(), row.last.day_number())
+  if row.host is not none and row.hours is not :hours(:closed) {
+    fail BadRow { reason: "only a closure can have a host" }
+  }
+
   match row.hours {
-    :hours(set) => :layer(Exception { first, last, hours: set, spread: row.spread })
+    :hours(set) => :layer(Exception { first, last, hours: set, spread: row.spread, host: row.host })
     :spread(direction) if first == last and row.spread == 1 => :spread(first, direction)
     :spread(_) => fail BadRow { reason: "{row.hours} takes one day, and a spread of 1" }
   }
@@ -67,12 +82,13 @@ fn to_row(branch: Str, step: Step) -> Row {
     :spread(day, direction) => (day, day, Entry.spread(direction), 1)
   }
 
-  Row { branch, first: days.date(first), last: days.date(last), hours: entry, spread }
+  host = if step is :layer(layer) { layer.host } else { none }
+  Row { branch, first: days.date(first), last: days.date(last), hours: entry, spread, host }
 }
 
 pub fn encode(branches: Branches) -> Text {
-  var out = csv.Writer.for_programs(',')
-  out.write_header<Row>()
+  has_host = branches.any(branch => branch.calendar.exceptions.any(layer => layer.host is not none))
+  var out = sheet.writer<Row>(if has_host { [] } else { ["host"] })
   for branch in branches {
     for step in branch.plan.shortened().steps {
       out.write_record(to_row(branch.name, step)) catch _ { panic("a row fits its own header") }

@@ -1,4 +1,4 @@
-// Reads the rows of a CSV file, and says where a mistake is.
+// Reads and writes the rows of a CSV file, and says where a mistake is.
 import csv
 import io
 
@@ -10,20 +10,25 @@ pub fn problem(error: io.Error) -> Problem { Problem { message: "{error.unquoted
 // Something wrong with the row that's being read.
 pub data BadRow { reason: Text }
 
-// Passes `handle` each row of the file that's called `name`.
-pub fn each_row<T: csv.Csv + Owned>(folder: Path, name: Str, handle: fn(T) fails BadRow) {
+// Passes `handle` each row of the file that's called `name`. It may lack the `optional` columns.
+pub fn each_row<T: csv.Csv + Owned>(
+  folder: Path,
+  name: Str,
+  optional: [Str] = [],
+  handle: fn(T) fails BadRow,
+) {
   text = io.read_text("{folder}/{name}") catch e { fail problem(e) }
-  parse(text, handle) catch e { fail Problem { message: "{name}: {e.message}" } }
+  parse(text, optional, handle) catch e { fail Problem { message: "{name}: {e.message}" } }
 }
 
-fn parse<T: csv.Csv + Owned>(text: Str, handle: fn(T) fails BadRow) {
+fn parse<T: csv.Csv + Owned>(text: Str, optional: [Str], handle: fn(T) fails BadRow) {
   {
     var reader = csv.named_reader(text, ',')
     reader.rename_columns(column => column.trim().lower_ascii())
 
     // Without this, a file that's empty or isn't CSV would pass for one with no rows.
     for column in csv.column_names<T>() {
-      if not reader.names.has(column) {
+      if not reader.names.has(column) and not optional.has(column) {
         fail Problem { message: "line {reader.line}: the header has no column called {column}" }
       }
     }
@@ -39,4 +44,13 @@ fn parse<T: csv.Csv + Owned>(text: Str, handle: fn(T) fails BadRow) {
       csv.RecordError(error) => Problem { message: "{error}" }
     }
   }
+}
+
+// Starts a file with its header. No row may have a value for one of the `unused` columns.
+pub fn writer<T: csv.Csv>(unused: [Str]) -> csv.Writer {
+  columns = csv.column_names<T>().filter(column => not unused.has(column))
+  var out = csv.Writer.for_programs(',')
+  out.write_row(columns)
+  out.use_header(columns)
+  out
 }
