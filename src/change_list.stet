@@ -43,5 +43,6 @@ fn cells(branch_name: Str, change: Change) -> List<Text> {
   match change {
     :hours(new) => [branch_name, "Hours", days.long(new.day), "{new.was}", "{new.now}"]
     :move(new) => [branch_name, new.kind.title, new.id, days.long(new.was), days.long(new.now)]
+    :transfer(new) => [branch_name, "Transfer", new.id, days.long(new.was), days.long(new.now)]
   }
 }

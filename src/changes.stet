@@ -4,6 +4,7 @@ part changes_proofs
 import ./calendar { Calendar }
 import ./days { Day }
 import ./hours { Hours }
+import ./hosting { Transfer }
 import ./moves { Dates }
 import ./records { Listing, Records }
 
@@ -18,7 +19,7 @@ pub data Move { kind: Kind, id: Text, was: Day, now: Day } where was < now
 
 pub data NewHours { day: Day, was: Hours, now: Hours }
 
-pub type Change = hours(NewHours) | move(Move)
+pub type Change = hours(NewHours) | move(Move) | transfer(Transfer)
 
 // The hours that people expect on `day`.
 pub spec fn told_hours(calendar: Calendar, announced: Map<Day, Hours>, day: Day) -> Hours {

@@ -13,11 +13,12 @@ import ./branch { Branches }
 import ./changes { Change, Kind, Move, NewHours }
 import ./days { Day }
 import ./hours { Hours }
+import ./hosting { Transfer }
 import ./plan_file
 import ./sheet { BadRow, Problem }
 
-// For new hours, `id` is their date.
-data Row { kind: Text, branch: Text, id: Text, was: Text, now: Text }
+// For new hours, `id` is their date. Only a transfer has a `to`.
+data Row { kind: Text, branch: Text, id: Text, was: Text, now: Text, to: Text? = none }
 
 Row is csv.Csv { is_saved = true }
 
@@ -86,8 +87,7 @@ fn write(folder: Path, name: Str, text: Str) {
 }
 
 fn encode(branches: Branches) -> Text {
-  var out = csv.Writer.for_programs(',')
-  out.write_header<Row>()
+  var out = sheet.writer<Row>(["to"])
   for branch in branches {
     for change in branch.changes {
       out.write_record(to_row(branch.name, change)) catch _ { panic("a row fits its own header") }
@@ -146,22 +146,43 @@ fn number_of(name: Str) -> Int? {
 
 fn parse_number(digits: Str) -> Int? { Int(try u32.of(try digits.parse_digits(10))) }
 
-// Returns one export's changes, by the name of their branch. A name that hours.csv doesn't have
-// is refused: it may be a branch's old name, and to skip its rows would forget their dates.
-pub fn read(folder: Path, number: Int, is_branch: fn(Str) -> Bool) -> Map<Text, List<Change>> {
-  var found = Map<Text, List<Change>>()
-  sheet.each_row<Row>("{folder}/exports", file_name(number), row => {
+// Passes `handle` each of an export's changes, and its branch's name. A name that hours.csv doesn't
+// have is refused: it may be a branch's old name, and to skip its rows would forget their dates.
+pub fn read(folder: Path, number: Int, is_branch: fn(Str) -> Bool, handle: fn(Str, take Change)) {
+  sheet.each_row<Row>("{folder}/exports", file_name(number), optional: ["to"], row => {
     change = from_row(row) else fail BadRow { reason: "this isn't a change that was exported" }
-    if not is_branch(row.branch) {
-      fail BadRow {
-        reason: "hours.csv has no branch \"{row.branch}\". "
-          + "If it has a new name, rename it in the exports too. "
-          + "If it has left, give it a row in hours.csv with all seven days closed",
-      }
-    }
-
-    found.get_or_insert(row.branch, []).push(change)
+    if not is_branch(row.branch) { fail unknown_branch(row.branch) }
+    if row.to is some(host) and not is_branch(host) { fail unknown_branch(host) }
+    handle(row.branch, change)
   })
+}
+
+fn unknown_branch(name: Str) -> BadRow {
+  BadRow {
+    reason: "hours.csv has no branch \"{name}\". "
+      + "If it has a new name, rename it in the exports too. "
+      + "If it has left, give it a row in hours.csv with all seven days closed",
+  }
+}
+
+// A transfer in the export that has this `number`.
+pub data Sent { from: Text, to: Text, day: Day, number: Int }
+
+// The key is the name of either branch, and the book's id.
+pub type SentBooks = Map<(Text, Text), Sent>
+
+// If several books with one id have come to a branch or left it, the newest counts.
+pub fn sent_books(folder: Path, last_export: Int, is_branch: fn(Str) -> Bool) -> SentBooks {
+  var found = Map<(Text, Text), Sent>()
+  for number in 1..=last_export {
+    if sheet.lacks_column("{folder}/exports", file_name(number), "to") { continue }
+    read(folder, number, is_branch, (from, change) => {
+      :transfer(transfer) = change else return
+      sent = Sent { from, to: transfer.to, day: transfer.now, number }
+      found[(sent.from, transfer.id)] = sent
+      found[(sent.to, transfer.id)] = sent
+    })
+  }
 
   found
 }
@@ -182,10 +203,19 @@ fn to_row(branch: Str, change: Change) -> Row {
       was: iso(new.was),
       now: iso(new.now),
     }
+    :transfer(new) => Row {
+      kind: "transfer",
+      branch,
+      id: new.id,
+      was: iso(new.was),
+      now: iso(new.now),
+      to: new.to,
+    }
   }
 }
 
 fn from_row(row: Row) -> Change? {
+  if (row.kind == "transfer") != (row.to is not none) { return none }
   if row.kind == "hours" {
     return :hours(NewHours {
       day: try parse_day(row.id),
@@ -195,6 +225,11 @@ fn from_row(row: Row) -> Change? {
   }
 
   (was, now) = (try parse_day(row.was), try parse_day(row.now))
+  if row.to is some(to) {
+    if now < was or to == row.branch { return none }
+    return :transfer(Transfer { id: row.id, was, now, to })
+  }
+
   if now <= was { return none }
   :move(Move { kind: try Kind.from_name(row.kind), id: row.id, was, now })
 }
@@ -204,7 +239,9 @@ fn iso(day: Day) -> Text { "{days.date(day)}" }
 fn parse_day(text: Str) -> Day? { (try time.Date.parse(text)).day_number() }
 
 test "a change reads back as it's written" (change: Change) {
-  expect from_row(to_row("Eastside", change)) == change
+  // No branch sends a book to itself.
+  branch = if change is :transfer(sent) and sent.to == "Eastside" { "Central" } else { "Eastside" }
+  expect from_row(to_row(branch, change)) == change
 }
 
 expect number_of("changes-0012.csv") == 12 and number_of("changes-10000.csv") == 10_000

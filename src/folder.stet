@@ -3,8 +3,8 @@ import csv
 import time
 import ./branch { Branch, County }
 import ./calendar { OpenDays }
-import ./changes
-import ./exports
+import ./changes { Change }
+import ./exports { Sent, SentBooks }
 import ./hours { Hours }
 import ./plan { Plan }
 import ./plan_file
@@ -37,13 +37,16 @@ data PickupRow is csv.Csv {
 
 type Id = Text where not it.is_empty(), "can't be blank"
 
-// What has been read so far for one branch. Each Map gives an id's position in its list.
+// What has been read so far for one branch. Each of the `_ids` gives an id's position in its list.
 type Draft {
   plan: Plan,
   lists: Records = Records {},
   checkout_ids: Map<Text, Size> = Map(),
   van_ids: Map<Text, Size> = Map(),
   pickup_ids: Map<Text, Size> = Map(),
+  // The listed books that exports have sent to this branch, and away from it, by their ids.
+  sent_here: Map<Text, Sent> = Map(),
+  sent_away: Map<Text, Sent> = Map(),
 }
 
 fn Draft.has_left(self) -> Bool { @plan.weekly.all(day => day is :closed) }
@@ -64,8 +67,9 @@ pub fn load(folder: Path) -> County {
   var drafts = read_hours(folder)
   read_checkouts(folder, edit drafts)
   read_vans(folder, edit drafts)
-  read_pickups(folder, edit drafts)
   last_export = exports.count(folder)
+  sent_books = exports.sent_books(folder, last_export, name => drafts.has(name))
+  read_pickups(folder, sent_books, edit drafts)
   apply_exports(folder, last_export, edit drafts)
   read_exceptions(folder, edit drafts)
   drafts.retain((_, draft) => not draft.has_left())
@@ -110,17 +114,50 @@ fn read_vans(folder: Path, edit drafts: Drafts) {
   })
 }
 
-fn read_pickups(folder: Path, edit drafts: Drafts) {
+// A book that an export has sent goes in its host's list, whichever branch the file has it under.
+fn read_pickups(folder: Path, sent_books: SentBooks, edit drafts: Drafts) {
+  var position = 0
   sheet.each_row<PickupRow>(folder, "pickups.csv", row => {
     edit draft = open_branch(edit drafts, row.branch)
     register(edit draft.pickup_ids, row.id)
-    draft.lists.pickups.push(Pickup {
+    pickup = Pickup {
       id: row.id,
       arrival: arrival_of(row, draft.van_ids),
       deadline: row.deadline.day_number(),
       promised: row.open_days,
-    })
+      position,
+    }
+
+    position += 1
+    if sent_books.get((row.branch, row.id)) is some(sent) {
+      give_to_host(pickup, row.branch, sent, edit drafts)
+    } else {
+      draft.lists.pickups.push(pickup)
+    }
   })
+}
+
+fn give_to_host(pickup: Pickup, listed_at: Str, sent: Sent, edit drafts: Drafts) {
+  drafts[sent.from].sent_away[pickup.id] = sent
+  edit host = drafts[sent.to]
+  if host.has_left() {
+    fail BadRow {
+      reason: "{pickup.id} was sent to \"{sent.to}\", which hours.csv marks as having left",
+    }
+  }
+
+  if host.sent_here.has(pickup.id) {
+    fail BadRow { reason: "{pickup.id} is listed twice, since {sent.from} sent it to {sent.to}" }
+  }
+
+  host.sent_here[pickup.id] = sent
+  host.lists.pickups.push(
+    if listed_at == sent.to {
+      Pickup { ..pickup, received: sent.day }
+    } else {
+      pickup.sent_on(sent.day)
+    }
+  )
 }
 
 fn arrival_of(row: PickupRow, van_ids: Map<Text, Size>) -> Arrival {
@@ -156,12 +193,35 @@ fn read_exceptions(folder: Path, edit drafts: Drafts) {
 
 fn apply_exports(folder: Path, count: Int, edit drafts: Drafts) {
   for number in 1..=count {
-    by_branch = exports.read(folder, number, name => drafts.has(name))
+    var by_branch = Map<Text, List<Change>>()
+    exports.read(
+      folder,
+      number,
+      name => drafts.has(name),
+      (name, take change) => {
+        holder = holder_of(change, name, number, drafts) else return
+        by_branch.get_or_insert(holder, []).push(change)
+      },
+    )
+
     for name, exported in by_branch {
       edit draft = drafts.get(name) else panic("any other name was refused")
       if not draft.has_left() { changes.apply(exported, edit draft.lists) }
     }
   }
+}
+
+// Returns the branch that now has the record that export `number` changed at the branch `name`.
+fn holder_of(change: Change, name: Str, number: Int, drafts: Drafts) -> Str? {
+  :move(moved) = change else return name
+  if moved.kind is not :pickup { return name }
+  draft = drafts[name]
+  arrival = draft.sent_here.get(moved.id)
+  if arrival is some(sent) and sent.number <= number { return name }
+  if draft.sent_away.get(moved.id) is some(sent) { return sent.to }
+
+  // Before a book was sent here, its id here was another book's.
+  if arrival is none { name } else { none }
 }
 
 // An export names each record by its id, so two records can't share one.

@@ -37,11 +37,12 @@ pub spec fn are_fair_deliveries(calendar: Calendar, vans: [VanRun], deliveries: 
     and every at in 0..vans.size { is_fair_move(calendar, vans[at].day, deliveries[at]) }
 }
 
-// Whether `deadline` would keep the promise about a book that reaches the shelf on `shelved`.
+// Whether `deadline` would keep the promise about a book that reaches the shelf on `shelved`, or
+// on the day that an export sent it here, if that's later.
 pub spec fn keeps_promise(calendar: Calendar, pickup: Pickup, shelved: Day, deadline: Day) -> Bool {
   deadline >= pickup.deadline
     and calendar.is_open(deadline)
-    and calendar.open_count(shelved, deadline) >= pickup.promised
+    and calendar.open_count(max(shelved, pickup.received else shelved), deadline) >= pickup.promised
 }
 
 pub spec fn are_fair_deadlines(
@@ -180,8 +181,9 @@ fn deadline(calendar: Calendar, pickup: Pickup, shelved: Day) -> Day {
     every day in pickup.deadline..result { not keeps_promise(calendar, pickup, shelved, day) }
   }
 
-  enough = calendar.nth_open(shelved, pickup.promised) else fail OutOfDates { id: pickup.id }
+  ready = max(shelved, pickup.received else shelved)
+  enough = calendar.nth_open(ready, pickup.promised) else fail OutOfDates { id: pickup.id }
   last = calendar.next_open(max(enough, pickup.deadline)) else fail OutOfDates { id: pickup.id }
-  proof calendar.count_grows(shelved, enough, last)
+  proof calendar.count_grows(ready, enough, last)
   last
 }

@@ -38,7 +38,15 @@ pub data Pickup {
   deadline: Day,
   promised: OpenDays,
   listing: Listing = :current,
+  position: Size = 0,     // among all of the county's pickups, as they're listed
+  received: Day? = none,  // the day that an export sent it here from another branch
 } where not (listing is :disputed(listed) and listed >= deadline)
+
+// Returns the book as its host has it. Its old branch's vans no longer matter to it.
+pub fn Pickup.sent_on(self, day: Day) -> Pickup {
+  arrival = if @arrival is :by_van(_) { Arrival.on_shelf(day) } else { @arrival }
+  Pickup { ..self, arrival, received: day }
+}
 
 pub data Records {
   checkouts: List<Checkout> = [],

@@ -21,10 +21,22 @@ pub fn each_row<T: csv.Csv + Owned>(
   parse(text, optional, handle) catch e { fail Problem { message: "{name}: {e.message}" } }
 }
 
+// Whether the file has a sound header without this column. Its rows aren't looked at.
+pub fn lacks_column(folder: Path, name: Str, column: Str) -> Bool {
+  text = io.read_text("{folder}/{name}") catch e { fail problem(e) }
+  reader = read_header(text) catch _ { return false }
+  not reader.names.has(column)
+}
+
+fn read_header(text: Str) -> csv.Reader {
+  var reader = csv.named_reader(text, ',')
+  reader.rename_columns(column => column.trim().lower_ascii())
+  reader
+}
+
 fn parse<T: csv.Csv + Owned>(text: Str, optional: [Str], handle: fn(T) fails BadRow) {
   {
-    var reader = csv.named_reader(text, ',')
-    reader.rename_columns(column => column.trim().lower_ascii())
+    var reader = read_header(text)
 
     // Without this, a file that's empty or isn't CSV would pass for one with no rows.
     for column in csv.column_names<T>() {

@@ -1,0 +1,197 @@
+// Hosting as the supervisor meets it, through the files and the screen.
+import extra/term_ui as ui
+import ./app { App }
+import ./fixtures { jan }
+import ./folder
+import ./view
+
+with Fs, Disk, FileInfo, FileControl = fixtures.county_disk()
+
+const hours_rows: List<Text> = [
+  "branch,mon,tue,wed,thu,fri,sat,sun",
+  "Central,9-17,9-17,9-17,9-17,9-17,9-17,9-17",
+  "Eastside,9-17,9-17,9-17,9-17,9-17,9-17,closed",
+  "Mill Road,closed,9-17,closed,9-17,closed,9-17,closed",
+]
+
+const van_rows: List<Text> = ["id,branch,date,returns", "V1,Eastside,#15,5", "V2,Eastside,#22,5"]
+
+const pickup_rows: List<Text> = [
+  "P1,Eastside,#11,,#13,3", "P2,Eastside,,V1,#18,3", "P3,Eastside,#09,,#12,3",
+]
+
+// In all of these files, #13 stands for 2027-01-13.
+fn write(name: Str, rows: [Text]) {
+  Fs.write_file("county/{name}", rows.join("\n").replace("#", "2027-01-"))
+}
+
+fn lines_of(name: Str) -> List<Text> {
+  Fs.files["county/{name}"].utf8_lossy().lines().map(line => line.replace("2027-01-", "#"))
+}
+
+fn list_pickups(rows: [Text]) {
+  write("pickups.csv", ["id,branch,ready,van,deadline,open_days"] + rows)
+}
+
+fn write_county() {
+  run_as_written()
+  write("hours.csv", hours_rows)
+  write("checkouts.csv", ["id,branch,due", "C1,Eastside,#14"])
+  write("vans.csv", van_rows)
+  list_pickups(pickup_rows)
+}
+
+fn write_export(number: Int, rows: [Text]) {
+  write("exports/changes-000{number}.csv", ["kind,branch,id,was,now,to"] + rows)
+}
+
+// Marks a branch as having left, and takes its rows out of the lists and the exceptions.
+fn close_for_good(name: Str) {
+  others = hours_rows.filter(row => not row.starts_with(name))
+  write("hours.csv", others + ["{name}{",closed".repeat(7)}"])
+  for file in ["checkouts.csv", "vans.csv", "pickups.csv", "exceptions.csv"] {
+    if Fs.files.has("county/{file}") {
+      write(file, lines_of(file).filter(row => not row.contains(name)))
+    }
+  }
+}
+
+fn complaint() -> Text {
+  _ = folder.load("county") catch e { return e.message }
+  "none"
+}
+
+type Desk { state: App, session: ui.Session }
+
+// Starts the program, and moves to Eastside on the 13th.
+fn Desk.new() -> Desk {
+  var state = App.new(folder.load("county"), jan(13))
+  state.move(rows: 1)
+  Desk { state, session: ui.Session.new((80, 24)) }
+}
+
+// Returns the lines on the screen, with single spaces.
+fn Desk.press(edit self, keys: Str) -> List<Text> {
+  @session.send_keys(keys, uses_alt: false)
+  frame = @session.render((edit provider) => with ui.View = edit provider {
+    view.show(edit @state, "county")
+  })
+
+  frame.text().lines().map(line => line.words().list().join(" "))
+}
+
+// Returns the export's rows, and checks that it leaves no changes, even after a restart.
+fn Desk.export(edit self) -> List<Text> {
+  count = @state.change_count()
+  if count == 0 { return [] }
+  expect @press("ey")[0].ends_with(" 0 changes to export")
+  expect Desk.new().state.branches == @state.branches
+  rows = lines_of("exports/changes-000{@state.last_export}.csv")
+  expect rows.size == count + 1
+  rows[1..]
+}
+
+// Starts the program, and returns the rows that it would export.
+fn changes_at_start() -> List<Text> {
+  var desk = Desk.new()
+  desk.export()
+}
+
+// Writes a folder in which Eastside has sent P1 and P2 to Central.
+fn write_transfers() {
+  write_county()
+  write_export(1, [
+    "transfer,Eastside,P1,#11,#13,Central",
+    "transfer,Eastside,P2,#15,#15,Central",
+    "pickup,Eastside,P1,#13,#15,",
+  ])
+}
+
+test "an exported transfer's book is among its host's, in the order of the list" {
+  write_transfers()
+  list_pickups([pickup_rows[1], "P9,Central,#11,,#13,3", pickup_rows[0], pickup_rows[2]])
+  expect Desk.new().state.branches.map(branch => branch.lists.pickups.map(pickup => pickup.id))
+    == [["P2", "P9", "P1"], ["P3"], []]
+  expect changes_at_start().is_empty()
+}
+
+test "a sent book's exported rows count wherever it's listed, even if its old branch has left" {
+  write_transfers()
+  (listed_at, has_left) = each(("Eastside", false), ("Central", false), ("Central", true))
+  if has_left { close_for_good("Eastside") }
+  list_pickups(["P1,{listed_at},#13,,#{each(13, 15)},3"])
+  expect Desk.new().state.notice is none and changes_at_start().is_empty()
+
+  list_pickups(["P1,{listed_at},#13,,#14,3"])
+  expect Desk.new().state.notice is some(:warning(text))
+    and text.starts_with("The lists bring 1 exported date forward, starting with P1 at Central.")
+  expect changes_at_start() == ["pickup,Central,P1,#14,#15"]
+}
+
+test "a sent book is ready on the day it was sent, or on a later one that the list gives" {
+  write_transfers()
+  write("vans.csv", van_rows + ["V1,Central,#12,0", "V2,Central,#17,0"])
+  (listing, deadline) = each(
+    ("Central,#16,", 19),
+    ("Eastside,#16,", 19),
+    ("Central,#11,", 16),
+    ("Eastside,#11,", 16),
+    ("Central,,V1", 16),
+    ("Central,,V2", 20),
+    ("Eastside,,V2", 16),
+  )
+  list_pickups(["P1,{listing},#15,4"])
+  expect changes_at_start() == ["pickup,Central,P1,#15,#{deadline}"]
+}
+
+test "a sent book can't be listed at both branches" {
+  write_transfers()
+  (first, second) = each(("Eastside", "Central"), ("Central", "Eastside"))
+  list_pickups(["P1,{first},#13,,#15,3", pickup_rows[2], "P1,{second},#13,,#15,3"])
+  expect complaint() == "pickups.csv: line 4: P1 is listed twice, since Eastside sent it to Central"
+}
+
+test "a sent book can't be listed once its host has left" {
+  write_transfers()
+  close_for_good("Central")
+  expect complaint()
+    == `pickups.csv: line 2: P1 was sent to "Central", which hours.csv marks as having left`
+  list_pickups([pickup_rows[2]])
+  expect changes_at_start().is_empty()
+}
+
+test "a transfer to an unknown branch is refused with its line" {
+  write_county()
+  write_export(1, ["transfer,Eastside,P7,#11,#13,Nowhere"])
+  expect complaint()
+    .starts_with(`changes-0001.csv: line 2: hours.csv has no branch "Nowhere". If it has a new`)
+}
+
+test "a row that no export would have is refused" {
+  write_county()
+  write_export(1, [
+    each(
+      "transfer,Eastside,P1,#11,#13,",
+      "transfer,Eastside,P1,#11,#13,Eastside",
+      "transfer,Eastside,P1,#13,#11,Central",
+      "pickup,Eastside,P1,#13,#15,Central",
+      "hours,Eastside,#13,09:00-17:00,closed,Central",
+    ),
+  ])
+  expect complaint() == "changes-0001.csv: line 2: this isn't a change that was exported"
+}
+
+test "a sent book doesn't take the dates of an earlier one that had its id at the host" {
+  write_county()
+  write_export(1, ["pickup,Central,P1,#14,#28,"])
+  write_export(2, ["transfer,Eastside,P1,#11,#13,Central", "pickup,Eastside,P1,#13,#15,"])
+  list_pickups(["P1,{each("Central", "Eastside")},#13,,#14,3"])
+  expect changes_at_start() == ["pickup,Central,P1,#14,#15"]
+}
+
+test "a book isn't sent on because its host once sent away another with its id" {
+  write_transfers()
+  write_export(2, ["transfer,Mill Road,P1,#26,#26,Eastside"])
+  list_pickups(["P1,{each("Mill Road", "Eastside")},#26,,#27,3"])
+  expect changes_at_start() == ["pickup,Eastside,P1,#27,#28"]
+}
