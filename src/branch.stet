@@ -24,7 +24,7 @@ pub type Branch {
   claim @piles == pile.by_day(@lists.value, @dates)
   claim @changes == changes.list(@calendar, @lists.value, @dates)
   claim changes.is_exact(@changes, @calendar, @lists.value, @dates)
-  claim moves.are_fair(@calendar, @lists.value, @dates)
+  claim moves.are_fair(@calendar, [], @lists.value, @dates)
 
 pub fn Branch.new(name: Str, take plan: Plan, take lists: Frozen<Records>) -> Branch {
   claim if succeeds { result.plan == plan and identical(result.lists, lists) }
@@ -62,8 +62,8 @@ pub fn Branch.after_export(self) -> Branch {
 
   var lists = copy @lists.value
   changes.apply(@changes, edit lists)
-  proof changes.dates_read_back(@calendar, @lists.value, @dates, @changes, lists)
-  proof changes.disputes_are_settled(@calendar, @lists.value, @dates, @changes, lists)
+  proof changes.dates_read_back(@calendar, [], @lists.value, @dates, @changes, lists)
+  proof changes.disputes_are_settled(@calendar, [], @lists.value, @dates, @changes, lists)
   proof changes.hours_read_back(@calendar, @lists.announced, @changes, lists.announced)
   Branch.new(@name, copy @plan, Frozen.of(lists)) catch _ {
     panic("every date is on an open day already")

@@ -4,7 +4,7 @@ part changes_proofs
 import ./calendar { Calendar }
 import ./days { Day }
 import ./hours { Hours }
-import ./hosting { Transfer }
+import ./hosting { Neighbor, Transfer }
 import ./moves { Dates }
 import ./records { Listing, Records }
 

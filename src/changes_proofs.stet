@@ -4,12 +4,13 @@ part of changes
 // Applying a preview's changes gives each record its previewed date.
 pub proof fn dates_read_back(
   calendar: Calendar,
+  hosts: [Neighbor],
   before: Records,
   dates: Dates,
   exported: [Change],
   after: Records,
 ) {
-  require moves.are_fair(calendar, before, dates)
+  require moves.are_fair(calendar, hosts, before, dates)
   require every moved: Move {
     exported.has(:move(moved)) == is_previewed(before, dates, moved)
   }
@@ -51,11 +52,12 @@ pub proof fn dates_read_back(
 // Whatever the calendar is, each disputed record has a change from its listed date.
 pub proof fn disputes_are_pending(
   calendar: Calendar,
+  hosts: [Neighbor],
   lists: Records,
   dates: Dates,
   found: [Change],
 ) {
-  require moves.are_fair(calendar, lists, dates)
+  require moves.are_fair(calendar, hosts, lists, dates)
   require every moved: Move { found.has(:move(moved)) == is_previewed(lists, dates, moved) }
 
   claim every checkout in lists.checkouts {
@@ -82,12 +84,13 @@ pub proof fn disputes_are_pending(
 // Applying a preview's changes settles every dispute, and starts none.
 pub proof fn disputes_are_settled(
   calendar: Calendar,
+  hosts: [Neighbor],
   before: Records,
   dates: Dates,
   exported: [Change],
   after: Records,
 ) {
-  require moves.are_fair(calendar, before, dates)
+  require moves.are_fair(calendar, hosts, before, dates)
   require every moved: Move {
     exported.has(:move(moved)) == is_previewed(before, dates, moved)
   }

@@ -27,7 +27,13 @@ pub proof fn lost_dates_are_corrected(
   }
 
   listed_dates_are_kept(listed, exports, stages, exports.size)
-  changes.disputes_are_pending(branch.calendar, branch.lists.value, branch.dates, branch.changes)
+  changes.disputes_are_pending(
+    branch.calendar,
+    [],
+    branch.lists.value,
+    branch.dates,
+    branch.changes,
+  )
 }
 
 // Whether `stages` has the lists as they were read, and then after `changes.apply` of each export.

@@ -4,6 +4,7 @@
 // That's why removing a closure restores what it displaced.
 import ./calendar { Calendar }
 import ./days { Day }
+import ./hosting { Neighbor, Place }
 import ./records { Checkout, Pickup, Records, VanRun }
 import ./spread
 
@@ -12,8 +13,8 @@ pub data OutOfDates { id: Text }
 
 pub fn OutOfDates.message(self) -> Text { "{@id} would need an open day after 9999-12-31" }
 
-// Each list is in the order of its records.
-pub data Dates { dues: List<Day>, deliveries: List<Day>, deadlines: List<Day> }
+// Each list is in the order of its records. A pickup's deadline is at the branch where it ends up.
+pub data Dates { dues: List<Day>, deliveries: List<Day>, deadlines: List<Day>, places: List<Place> }
 
 // Whether people have been told just these dates.
 pub spec fn are_told(lists: Records, dates: Dates) -> Bool {
@@ -45,25 +46,62 @@ pub spec fn keeps_promise(calendar: Calendar, pickup: Pickup, shelved: Day, dead
     and calendar.open_count(max(shelved, pickup.received else shelved), deadline) >= pickup.promised
 }
 
-pub spec fn are_fair_deadlines(
+pub spec fn is_first_to_keep_promise(
   calendar: Calendar,
-  pickups: [Pickup],
-  deliveries: [Day],
-  deadlines: [Day],
+  pickup: Pickup,
+  shelved: Day,
+  deadline: Day,
 ) -> Bool {
-  deadlines.size == pickups.size and every at, pickup in pickups {
-    match pickup.arrival {
-      :on_shelf(day) => keeps_promise(calendar, pickup, day, deadlines[at])
-      :by_van(run) =>
-        run < deliveries.size and keeps_promise(calendar, pickup, deliveries[run], deadlines[at])
-    }
-  }
+  keeps_promise(calendar, pickup, shelved, deadline)
+    and every day in pickup.deadline..deadline { not keeps_promise(calendar, pickup, shelved, day) }
 }
 
-pub spec fn are_fair(calendar: Calendar, lists: Records, dates: Dates) -> Bool {
+// Whether the book goes where it should, and its promise is kept by the hours of that branch.
+pub spec fn is_fair_pickup(
+  calendar: Calendar,
+  hosts: [Neighbor],
+  vans: [VanRun],
+  deliveries: [Day],
+  pickup: Pickup,
+  place: Place,
+  deadline: Day,
+) -> Bool {
+  (start, shelved) = match pickup.arrival {
+    :on_shelf(day) => (day, day)
+    :by_van(run) if run < vans.size and run < deliveries.size => (vans[run].day, deliveries[run])
+    :by_van(_) => return false
+  }
+
+  :sent(transfer) = place
+    else return is_first_to_keep_promise(calendar, pickup, shelved, deadline)
+      and hosting.is_right_place(calendar, hosts, pickup, start, deadline, place)
+
+  (any host in hosts {
+    host.name == transfer.to
+      and is_first_to_keep_promise(host.calendar, pickup, transfer.now, deadline)
+  })
+    and any at_home: Day {
+      is_first_to_keep_promise(calendar, pickup, shelved, at_home)
+        and hosting.is_right_place(calendar, hosts, pickup, start, at_home, place)
+    }
+}
+
+pub spec fn are_fair(calendar: Calendar, hosts: [Neighbor], lists: Records, dates: Dates) -> Bool {
   are_fair_dues(calendar, lists.checkouts, dates.dues)
     and are_fair_deliveries(calendar, lists.vans, dates.deliveries)
-    and are_fair_deadlines(calendar, lists.pickups, dates.deliveries, dates.deadlines)
+    and dates.places.size == lists.pickups.size
+    and dates.deadlines.size == lists.pickups.size
+    and every at, pickup in lists.pickups {
+      is_fair_pickup(
+        calendar,
+        hosts,
+        lists.vans,
+        dates.deliveries,
+        pickup,
+        dates.places[at],
+        dates.deadlines[at],
+      )
+    }
 }
 
 // The books that the vans bring back on `day`.
@@ -84,8 +122,8 @@ pub spec fn are_unspread(calendar: Calendar, checkouts: [Checkout], dues: [Day])
     and every at, checkout in checkouts { calendar.next_open(checkout.due) == dues[at] }
 }
 
-pub fn preview(calendar: Calendar, lists: Records) -> Dates {
-  claim if succeeds { are_fair(calendar, lists, result) }
+pub fn preview(calendar: Calendar, lists: Records, hosts: [Neighbor] = []) -> Dates {
+  claim if succeeds { are_fair(calendar, hosts, lists, result) }
 
   // No day is busier than the busiest would be with no spreading.
   claim if succeeds {
@@ -113,14 +151,8 @@ pub fn preview(calendar: Calendar, lists: Records) -> Dates {
   }
 
   deliveries = lists.vans.map(run => delivery(calendar, lists.vans, run))
-  deadlines = lists.pickups.map(pickup => {
-    shelved = match pickup.arrival {
-      :on_shelf(day) => day
-      :by_van(run) => deliveries[run]
-    }
-
-    deadline(calendar, pickup, shelved)
-  })
+  ends =
+    lists.pickups.map(pickup => place_and_deadline(calendar, hosts, lists.vans, deliveries, pickup))
 
   var by_van = Map<Day, Int>()
   for at, day in deliveries {
@@ -145,7 +177,7 @@ pub fn preview(calendar: Calendar, lists: Records) -> Dates {
     spread.returns_on(day, by_van, dues) == all_returns(day, lists.vans, deliveries, dues)
   }
 
-  Dates { dues, deliveries, deadlines }
+  Dates { dues, deliveries, deadlines: ends.map(end => end.1), places: ends.map(end => end.0) }
 }
 
 fn first_open_dues(calendar: Calendar, checkouts: [Checkout]) -> List<Day> {
@@ -174,12 +206,33 @@ fn delivery(calendar: Calendar, vans: [VanRun], run: VanRun) -> Day {
   next.map(other => other.day).min() else reopening
 }
 
+// Returns where a reserved book ends up, and its deadline there.
+fn place_and_deadline(
+  calendar: Calendar,
+  hosts: [Neighbor],
+  vans: [VanRun],
+  deliveries: [Day],
+  pickup: Pickup,
+) -> (Place, Day) {
+  claim if succeeds {
+    is_fair_pickup(calendar, hosts, vans, deliveries, pickup, result.0, result.1)
+  }
+
+  (start, shelved) = match pickup.arrival {
+    :on_shelf(day) => (day, day)
+    :by_van(run) => (vans[run].day, deliveries[run])
+  }
+
+  at_home = deadline(calendar, pickup, shelved)
+  place = hosting.place(calendar, hosts, pickup, start, at_home)
+  :sent(transfer) = place else return (place, at_home)
+  host = hosts.first_where(other => other.name == transfer.to) else panic("it's sent to a host")
+  (place, deadline(host.calendar, pickup, transfer.now))
+}
+
 // Returns the first day that keeps the promise, so that nobody else waits for the book needlessly.
 fn deadline(calendar: Calendar, pickup: Pickup, shelved: Day) -> Day {
-  claim if succeeds { keeps_promise(calendar, pickup, shelved, result) }
-  claim if succeeds {
-    every day in pickup.deadline..result { not keeps_promise(calendar, pickup, shelved, day) }
-  }
+  claim if succeeds { is_first_to_keep_promise(calendar, pickup, shelved, result) }
 
   ready = max(shelved, pickup.received else shelved)
   enough = calendar.nth_open(ready, pickup.promised) else fail OutOfDates { id: pickup.id }

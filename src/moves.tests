@@ -44,6 +44,59 @@ test "a book on a delayed van is counted from its delivery, and not from reopeni
   expect last_day([closure(11, 16)], :by_van(0), 19) == 26
 }
 
+fn hosted(first: Int, last: Int) -> Exception { Exception { ..closure(first, last), host: "Hill" } }
+
+const shelved_11th = Pickup {
+  id: "P1",
+  arrival: :on_shelf(jan(11)),
+  deadline: jan(13),
+  promised: 3,
+}
+
+// Returns the January day on which the book is sent to Hill, if it is, and its deadline.
+fn trip(
+  here: [Exception],
+  at_host: [Exception] = [],
+  pickup: Pickup = shelved_11th,
+) -> (Int?, Int) {
+  lists = Records { vans: [van(15), van(22)], pickups: [pickup] }
+  dates = preview(six_days(here), lists, [Neighbor { name: "Hill", calendar: six_days(at_host) }])
+  day: Int? = if dates.places[0] is :sent(transfer) { transfer.now - jan(0) } else { none }
+  (day, dates.deadlines[0] - jan(0))
+}
+
+test "a book is sent on the closure's first day that the host is open, and gets its days afresh" {
+  expect trip([hosted(13, 19)]) == (13, 15)
+  expect trip([hosted(13, 19)], [closure(13, 15), closure(18, 18)]) == (16, 20)
+  expect trip([hosted(13, 19)], [closure(13, 19)]) == (none, 20)
+}
+
+test "only the top exception's host counts" {
+  expect trip([hosted(13, 19), closure(13, 14)]) == (15, 18)
+  expect trip([closure(13, 19), hosted(18, 19)]) == (18, 20)
+  expect trip([hosted(13, 19), opening(13, 13)]) == (none, 13)
+}
+
+test "a closure outside a book's wait doesn't send it" {
+  expect trip([hosted(4, 10), hosted(14, 19)]) == (none, 13)
+}
+
+test "a book on a van waits from the van's date before it was delayed" {
+  by_van = Pickup { ..shelved_11th, arrival: :by_van(0) }
+  expect trip([hosted(13, 19)], pickup: by_van) == (15, 18)
+  expect trip([closure(15, 15), hosted(23, 23)], pickup: by_van) == (23, 26)
+}
+
+test "a host never brings a deadline forward, or leaves it on a closed day" {
+  patient = Pickup { ..shelved_11th, deadline: jan(21) }
+  expect trip([hosted(13, 19)], [closure(21, 21)], patient) == (13, 22)
+}
+
+test "a book stays if it has been sent before, or its id is shared" {
+  pickup = each(shelved_11th.sent_on(jan(11)), Pickup { ..shelved_11th, has_shared_id: true })
+  expect trip([hosted(13, 19)], pickup: pickup) == (none, 20)
+}
+
 test "a missed run waits for the next one, in whatever order they're listed" {
   lists = Records { vans: [van(27), van(13), van(20), van(6)] }
   expect preview(six_days([closure(11, 16)]), lists).deliveries == [27, 20, 20, 6].map(jan)

@@ -38,8 +38,9 @@ pub data Pickup {
   deadline: Day,
   promised: OpenDays,
   listing: Listing = :current,
-  position: Size = 0,     // among all of the county's pickups, as they're listed
-  received: Day? = none,  // the day that an export sent it here from another branch
+  position: Size = 0,           // among all of the county's pickups, as they're listed
+  received: Day? = none,        // the day that an export sent it here from another branch
+  has_shared_id: Bool = false,  // whether another branch lists a pickup with this id
 } where not (listing is :disputed(listed) and listed >= deadline)
 
 // Returns the book as its host has it. Its old branch's vans no longer matter to it.
