@@ -1,9 +1,9 @@
 // The state of the interface, and what the supervisor can do to it. There are no ports here.
-import ./branch { Branch, Branches, County }
+import ./branch { Branch, Branches }
 import ./calendar { Direction, Exception }
+import ./county { County }
 import ./days { Day }
 import ./hours { Hours }
-import ./moves
 import ./plan { Action }
 
 // A place in the grid. `row` is a position in the list of branches.
@@ -48,12 +48,13 @@ pub type App {
     @saving is :edited or have_same_plans(@branches, old @branches)
   }
 
-  // Nothing, even undo, takes back a date that people have been told.
+  // A sent book's dates always follow its host's hours as they are now.
+  claim county.are_in_step(@branches)
+  claim every past in @history { county.are_in_step(past.value) }
+
+  // Nothing, even undo, takes back a date or a transfer that people have been told of.
   claim every past in @history { have_same_lists(past.value, @branches) }
-  claim every method {
-    @branches.size == (old @branches).size
-      and every row, was in old @branches { @branches[row].lists.only_postpones(was.lists.value) }
-  }
+  claim every method { county.takes_nothing_back(@branches, old @branches) }
 
 spec fn have_same_lists(these: Branches, those: Branches) -> Bool {
   these.size == those.size
@@ -186,8 +187,10 @@ pub fn App.change_spread(edit self, direction: Direction) {
 // A + or - that does nothing isn't a step to undo. It still goes in the plan, since it may have
 // done something but for an exception that's later removed.
 fn App.note_idle(edit self, request: Action) {
-  noted = @current().after(request) catch _ { panic("the calendar hasn't changed") }
-  @branches[@cursor.row] = Frozen.of(noted)
+  @branches = county.after(@branches, @cursor.row, @cursor.row, request) catch _ {
+    panic("the calendar hasn't changed")
+  }
+
   @saving = :edited
 }
 
@@ -208,14 +211,9 @@ pub fn App.record_save(edit self, take problem: Text?) {
 
 // Undo can't go back past an export, since that would bring dates forward.
 pub fn App.record_export(edit self) {
-  claim every row, was in old @branches {
-    if was.lists.has_unique_ids() {
-      moves.are_told(@branches[row].lists.value, was.dates)
-        and @branches[row].lists.has_no_disputes()
-    }
-  }
+  claim county.are_told(@branches, old @branches)
 
-  for edit branch in @branches { branch = Frozen.of(branch.after_export()) }
+  @branches = county.after_export(@branches)
   @last_export += 1
   @history.clear()
 }
@@ -230,12 +228,9 @@ fn App.revise(edit self, top: Size, bottom: Size, action: Action) {
       )
     }
 
-  var revised = @branches
-  for row in top..=bottom {
-    revised[row] = Frozen.of(@branches[row].after(action)) catch e {
-      @notice = :warning("Nothing was changed, because {e.message()}.")
-      return
-    }
+  revised = county.after(@branches, top, bottom, action) catch e {
+    @notice = :warning("Nothing was changed, because {e.message()}.")
+    return
   }
 
   @history.push(Frozen.of(replace(edit @branches, revised)))

@@ -16,8 +16,8 @@ pub data Exception {
 
 pub fn Exception.covers(self, day: Day) -> Bool { @first <= day <= @last }
 
-pub spec fn Exception.has_same_hours(self, other: Exception) -> Bool {
-  @first == other.first and @last == other.last and @hours == other.hours
+pub spec fn Exception.is_same_but_for_spread(self, other: Exception) -> Bool {
+  @first == other.first and @last == other.last and @hours == other.hours and @host == other.host
 }
 
 pub data Calendar {
@@ -44,6 +44,8 @@ pub fn Calendar.hours_on(self, day: Day) -> Hours {
 }
 
 pub fn Calendar.is_open(self, day: Day) -> Bool { @hours_on(day) is :open(_) }
+
+pub fn Calendar.has_host(self, name: Str) -> Bool { @exceptions.any(layer => layer.host == name) }
 
 // Returns the first open day from `from` on, or none if dates run out first.
 pub fn Calendar.next_open(self, from: Day) -> Day? {
@@ -117,7 +119,7 @@ pub type Direction = widen | narrow
 // several closures share that, only one is widened: the one on `day`, or else the newest.
 pub fn Calendar.change_spread(edit self, day: Day, direction: Direction) {
   claim @weekly == old @weekly and @exceptions.size == (old @exceptions).size
-  claim every at, was in old @exceptions { @exceptions[at].has_same_hours(was) }
+  claim every at, was in old @exceptions { @exceptions[at].is_same_but_for_spread(was) }
 
   reopening = @reopening_from(day) else return
   closures = @closures_before(reopening)

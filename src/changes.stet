@@ -55,6 +55,7 @@ pub spec fn is_previewed(lists: Records, dates: Dates, moved: Move) -> Bool {
 // Whether `found` has every difference, and nothing else.
 pub spec fn is_exact(found: [Change], calendar: Calendar, lists: Records, dates: Dates) -> Bool {
   (every moved: Move { found.has(:move(moved)) == is_previewed(lists, dates, moved) })
+    and (every sent: Transfer { found.has(:transfer(sent)) == dates.places.has(:sent(sent)) })
     and every new: NewHours {
       found.has(:hours(new)) == are_new(calendar, lists.announced, new)
     }
@@ -68,6 +69,10 @@ pub fn list(calendar: Calendar, lists: Records, dates: Dates) -> List<Change> {
     now = dates.deliveries[at]
     kind: Kind = if lists.vans.any(listed => listed.day == now) { :van } else { :extra_van }
     add_if_moved(edit found, kind, run.id, run.day, now)
+  }
+
+  for place in dates.places {
+    if place is :sent(transfer) { found.push(:transfer(transfer)) }
   }
 
   for at, pickup in lists.pickups {

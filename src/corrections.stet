@@ -28,11 +28,7 @@ pub proof fn lost_dates_are_corrected(
 
   listed_dates_are_kept(listed, exports, stages, exports.size)
   changes.disputes_are_pending(
-    branch.calendar,
-    [],
-    branch.lists.value,
-    branch.dates,
-    branch.changes,
+    branch.calendar, branch.hosts, branch.lists.value, branch.dates, branch.changes,
   )
 }
 

@@ -87,7 +87,8 @@ fn write(folder: Path, name: Str, text: Str) {
 }
 
 fn encode(branches: Branches) -> Text {
-  var out = sheet.writer<Row>(["to"])
+  has_transfer = branches.any(branch => branch.sent_count() > 0)
+  var out = sheet.writer<Row>(if has_transfer { [] } else { ["to"] })
   for branch in branches {
     for change in branch.changes {
       out.write_record(to_row(branch.name, change)) catch _ { panic("a row fits its own header") }

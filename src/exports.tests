@@ -1,5 +1,5 @@
 import sim
-import ./branch { County }
+import ./county { County }
 import ./fixtures { jan }
 import ./folder
 

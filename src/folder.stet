@@ -1,9 +1,9 @@
 // Loads the county from the files in its folder.
 import csv
 import time
-import ./branch { Branch, County }
 import ./calendar { OpenDays }
 import ./changes { Change }
+import ./county { County, Loaded }
 import ./exports { Sent, SentBooks }
 import ./hours { Hours }
 import ./plan { Plan }
@@ -73,13 +73,9 @@ pub fn load(folder: Path) -> County {
   apply_exports(folder, last_export, edit drafts)
   read_exceptions(folder, edit drafts)
   drafts.retain((_, draft) => not draft.has_left())
-  branches = drafts.map((name, draft) => {
-    Frozen.of(Branch.new(name, draft.plan, Frozen.of(draft.lists)))
-  }) catch e {
-    fail Problem { message: e.message() }
-  }
-
-  County { branches, last_export }
+  loaded =
+    drafts.map((name, draft) => Loaded { name, plan: draft.plan, lists: Frozen.of(draft.lists) })
+  County.new(loaded, last_export) catch e { fail Problem { message: e.message() } }
 }
 
 fn read_hours(folder: Path) -> Drafts {
@@ -116,7 +112,7 @@ fn read_vans(folder: Path, edit drafts: Drafts) {
 
 // A book that an export has sent goes in its host's list, whichever branch the file has it under.
 fn read_pickups(folder: Path, sent_books: SentBooks, edit drafts: Drafts) {
-  var position = 0
+  var position = 0, listings = Map<Text, Int>()
   sheet.each_row<PickupRow>(folder, "pickups.csv", row => {
     edit draft = open_branch(edit drafts, row.branch)
     register(edit draft.pickup_ids, row.id)
@@ -129,12 +125,17 @@ fn read_pickups(folder: Path, sent_books: SentBooks, edit drafts: Drafts) {
     }
 
     position += 1
+    listings.increment(row.id)
     if sent_books.get((row.branch, row.id)) is some(sent) {
       give_to_host(pickup, row.branch, sent, edit drafts)
     } else {
       draft.lists.pickups.push(pickup)
     }
   })
+
+  for _, edit draft in drafts {
+    for edit pickup in draft.lists.pickups { pickup.has_shared_id = listings[pickup.id] > 1 }
+  }
 }
 
 fn give_to_host(pickup: Pickup, listed_at: Str, sent: Sent, edit drafts: Drafts) {

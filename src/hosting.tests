@@ -195,3 +195,108 @@ test "a book isn't sent on because its host once sent away another with its id" 
   list_pickups(["P1,{each("Mill Road", "Eastside")},#26,,#27,3"])
   expect changes_at_start() == ["pickup,Eastside,P1,#27,#28"]
 }
+
+const up = "\x1b[A"
+const right = "\x1b[C"
+
+// Starts with Eastside closed from the 13th to the 19th, and this host.
+fn Desk.hosted_by(host: Str) -> Desk {
+  write("exceptions.csv", [
+    "branch,first,last,hours,spread,host",
+    "Eastside,#13,#19,closed,1,{host}",
+  ])
+  Desk.new()
+}
+
+// Returns where each reserved book ends up, the day it's sent if it's still to go, and its
+// deadline.
+fn Desk.books(self) -> List<Text> {
+  @state.branches.flat_map(branch => List.filled_by(branch.lists.pickups.size, at => {
+    place = if branch.dates.places[at] is :sent(transfer) {
+      "to {transfer.to} on {transfer.now - jan(0)}"
+    } else {
+      "at {branch.name}"
+    }
+
+    "{branch.lists.pickups[at].id} {place} until {branch.dates.deadlines[at] - jan(0)}"
+  }))
+}
+
+const p3_stays = "P3 at Eastside until 12"
+
+fn six_days_hours(cells: Str) -> List<Text> {
+  [13, 14, 15, 16, 18, 19].map(day => "hours,Eastside,#{day},{cells}")
+}
+
+test "an export has a transfer for each sent book, with its host in a sixth column" {
+  write_county()
+  var desk = Desk.hosted_by("Central")
+  expect desk.press("")[0].ends_with(" 11 changes to export")
+  expect desk.export()
+    == six_days_hours("09:00-17:00,closed,") + [
+      "van,Eastside,V1,#15,#22,",
+      "transfer,Eastside,P1,#11,#13,Central",
+      "transfer,Eastside,P2,#15,#15,Central",
+      "pickup,Eastside,P1,#13,#15,",
+      "due,Eastside,C1,#14,#20,",
+    ]
+  expect lines_of("exports/changes-0001.csv")[0] == "kind,branch,id,was,now,to"
+}
+
+test "editing the host updates the books that are sent to it" {
+  write_county()
+  var desk = Desk.hosted_by("Central")
+  before = desk.state.branches
+  _ = desk.press("{up} {right}c")
+  expect desk.books() == ["P1 to Central on 15 until 17", "P2 to Central on 15 until 18", p3_stays]
+  _ = desk.press("{right} {right.repeat(4)}c")
+  expect desk.books() == ["P1 at Eastside until 20", "P2 at Eastside until 25", p3_stays]
+  _ = desk.press(each("uu", "x[\x1b[Cx"))
+  expect desk.state.branches == before
+}
+
+test "a book is only sent once, so it waits out its host's closure" {
+  write_county()
+  write("exceptions.csv", [
+    "branch,first,last,hours,spread,host",
+    "Eastside,#13,#19,closed,1,Central",
+    "Central,#14,#20,closed,1,Mill Road",
+  ])
+  var desk = Desk.new()
+  expect desk.books() == ["P1 to Central on 13 until 22", "P2 at Eastside until 25", p3_stays]
+  _ = desk.export()
+  expect desk.books() == ["P1 at Central until 22", "P2 at Eastside until 25", p3_stays]
+}
+
+test "after the export, a book is its host's even if the closure is removed" {
+  write_county()
+  var desk = Desk.hosted_by("Central")
+  _ = desk.export()
+  expect desk.press("x")[0].ends_with(" 6 changes to export")
+  _ = desk.press("{up}{right}{right}c")
+  at_central: List<Text> = ["hours,Central,#15,09:00-17:00,closed", "pickup,Central,P1,#15,#16"]
+  expect desk.export() == at_central + six_days_hours("closed,09:00-17:00")
+  expect lines_of("exports/changes-0002.csv")[0] == "kind,branch,id,was,now"
+}
+
+test "a book stays if any other branch lists its id" {
+  write_county()
+  list_pickups(pickup_rows + [each("P1,Central,#11,,#13,3", "P1,Mill Road,#05,,#09,3")])
+  desk = Desk.hosted_by("Central")
+  expect desk.books().has("P1 at Eastside until 20")
+    and desk.books().has("P2 to Central on 15 until 18")
+}
+
+test "an edit to a host that would push a sent book past the year 9999 is refused" {
+  write_county()
+  list_pickups(["P1,Eastside,9999-12-27,,9999-12-29,3"])
+  write("exceptions.csv", [
+    "branch,first,last,hours,spread,host", "Eastside,9999-12-29,9999-12-29,closed,1,Central",
+  ])
+  var desk = Desk.new()
+  before = desk.state.branches
+  desk.state.move(rows: -1, columns: days.latest)
+  expect desk.press("c")
+    .has("Nothing was changed, because P1 would need an open day after 9999-12-31.")
+  expect desk.state.branches == before
+}

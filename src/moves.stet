@@ -18,9 +18,14 @@ pub data Dates { dues: List<Day>, deliveries: List<Day>, deadlines: List<Day>, p
 
 // Whether people have been told just these dates.
 pub spec fn are_told(lists: Records, dates: Dates) -> Bool {
-  (every at, checkout in lists.checkouts { dates.dues.get(at) == checkout.due })
-    and (every at, run in lists.vans { dates.deliveries.get(at) == run.day })
+  are_returns_told(lists, dates)
     and every at, pickup in lists.pickups { dates.deadlines.get(at) == pickup.deadline }
+}
+
+// The same, of just the checkouts and the van runs.
+pub spec fn are_returns_told(lists: Records, dates: Dates) -> Bool {
+  (every at, checkout in lists.checkouts { dates.dues.get(at) == checkout.due })
+    and every at, run in lists.vans { dates.deliveries.get(at) == run.day }
 }
 
 // A date is never earlier or on a closed day, and only moves if it has to.

@@ -52,7 +52,7 @@ spec fn layers(steps: [Step]) -> [Exception] {
 
 spec fn has_layers(built: Calendar, steps: [Step]) -> Bool {
   built.exceptions.size == layers(steps).size
-    and every at, layer in layers(steps) { built.exceptions[at].has_same_hours(layer) }
+    and every at, layer in layers(steps) { built.exceptions[at].is_same_but_for_spread(layer) }
 }
 
 pub fn Plan.calendar(self) -> Calendar {

@@ -70,19 +70,26 @@ pub spec fn Records.has_no_disputes(self) -> Bool {
 
 // Whether these are the same records as `before`, except that some of their dates may be later.
 pub spec fn Records.only_postpones(self, before: Records) -> Bool {
+  @only_postpones_returns(before)
+    and @pickups.size == before.pickups.size
+    and every at, was in before.pickups { @pickups[at].only_postpones(was) }
+}
+
+pub spec fn Pickup.only_postpones(self, was: Pickup) -> Bool {
+  @deadline >= was.deadline
+    and was == Pickup { ..self, deadline: was.deadline, listing: was.listing }
+}
+
+// The same, of just the checkouts and the van runs.
+pub spec fn Records.only_postpones_returns(self, before: Records) -> Bool {
   @checkouts.size == before.checkouts.size
     and @vans.size == before.vans.size
-    and @pickups.size == before.pickups.size
     and (every at, was in before.checkouts {
       @checkouts[at].due >= was.due
         and was == Checkout { ..@checkouts[at], due: was.due, listing: was.listing }
     })
-    and (every at, was in before.vans {
+    and every at, was in before.vans {
       @vans[at].day >= was.day and was == VanRun { ..@vans[at], day: was.day }
-    })
-    and every at, was in before.pickups {
-      @pickups[at].deadline >= was.deadline
-        and was == Pickup { ..@pickups[at], deadline: was.deadline, listing: was.listing }
     }
 }
 

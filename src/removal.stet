@@ -1,45 +1,85 @@
 // Why a closure that's removed before an export leaves no trace.
-part of branch
+part of county
 
-// Removing a closure restores exactly the dates that it displaced.
-pub proof fn removal_restores(branch: Branch, closure: Exception) {
-  claim if branch.after(:add(:layer(closure))) returns closed
-      and closed.after(:remove(closure.first, closure.last)) returns restored {
-    restored.dates == branch.dates
+// Whether every book has the same place and dates, at every branch.
+spec fn have_same_dates(these: Branches, those: Branches) -> Bool {
+  these.size == those.size and every row, other in those { these[row].dates == other.dates }
+}
+
+// Whether these are the branches of `start` with nothing changed but their steps.
+spec fn are_edited_from(these: Branches, start: Branches) -> Bool {
+  are_in_step(these)
+    and these.size == start.size
+    and every row, was in start { these[row].has_steps(was.value, these[row].plan.steps) }
+}
+
+// The dates follow from the plans as they are now, however they came about.
+pub proof fn plans_decide(these: Branches, those: Branches) {
+  claim if are_in_step(those)
+      and are_edited_from(these, those)
+      and every row, other in those { these[row].plan.steps == other.plan.steps } {
+    have_same_dates(these, those)
+  }
+}
+
+// Removing a closure restores exactly the places and dates that it displaced.
+pub proof fn removal_restores(start: Branches, top: Size, bottom: Size, closure: Exception) {
+  require are_in_step(start)
+
+  claim if after(start, top, bottom, :add(:layer(closure))) returns closed
+      and after(closed, top, bottom, :remove(closure.first, closure.last)) returns restored {
+    have_same_dates(restored, start)
   }
 }
 
 // That's so even if another exception has been layered over the closure since.
-pub proof fn removal_from_below(branch: Branch, closure: Exception, later: Exception, day: Day) {
+pub proof fn removal_from_below(
+  start: Branches,
+  row: Size,
+  closure: Exception,
+  later: Exception,
+  day: Day,
+) {
   require closure.covers(day) and not later.covers(day)
 
-  claim if branch.after(:add(:layer(closure))) returns closed
-      and closed.after(:add(:layer(later))) returns both
-      and branch.after(:add(:layer(later))) returns never_closed
-      and both.after(:remove(day, day)) returns restored {
-    restored.dates == never_closed.dates
+  claim if after(start, row, row, :add(:layer(closure))) returns closed
+      and after(closed, row, row, :add(:layer(later))) returns both
+      and after(start, row, row, :add(:layer(later))) returns never_closed
+      and after(both, row, row, :remove(day, day)) returns restored {
+    have_same_dates(restored, never_closed)
   }
 }
 
-// And it's so whatever was added, spread or removed in between. `restored` is what `start` becomes
-// by adding the closure, then `between`, and then removing it. `never_closed` only has `between`.
+// And it's so whatever was added, spread or removed in between. At `row`, `restored` is what
+// `start` becomes by adding the closure, then `between`, and then removing it, and `never_closed`
+// only has `between`. Each of the other branches has had the same edits in both.
 pub proof fn removal_leaves_no_trace(
-  start: Branch,
+  start: Branches,
+  row: Size,
   closure: Exception,
   between: [Action],
   removal: Action,
-  restored: Branch,
-  never_closed: Branch,
+  restored: Branches,
+  never_closed: Branches,
 ) {
-  spec closed = start.plan.steps + [:layer(closure)]
-  claim if place_after(closed, start.plan.steps.size, between) is some(at)
+  require row < start.size
+    and are_edited_from(restored, start)
+    and are_edited_from(never_closed, start)
+
+  spec steps = start[row].plan.steps
+  spec closed = steps + [:layer(closure)]
+  claim if place_after(closed, steps.size, between) is some(at)
       and plan.target(after_all(closed, between), removal) == at
-      and restored.has_steps(start, plan.after_one(after_all(closed, between), removal))
-      and never_closed.has_steps(start, after_all(start.plan.steps, between)) {
-    restored.plan == never_closed.plan and restored.dates == never_closed.dates
+      and restored[row].plan.steps == plan.after_one(after_all(closed, between), removal)
+      and never_closed[row].plan.steps == after_all(steps, between)
+      and every other in 0..start.size {
+        other == row or restored[other].plan == never_closed[other].plan
+      } {
+    restored[row].plan == never_closed[row].plan and have_same_dates(restored, never_closed)
   }
 
-  others_ignore(closed, start.plan.steps.size, between)
+  others_ignore(closed, steps.size, between)
+  plans_decide(restored, never_closed)
 }
 
 spec fn after_all(steps: [Step], actions: [Action]) -> [Step] {
