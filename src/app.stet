@@ -22,6 +22,7 @@ pub type Notice = done(Text) | warning(Text)
 pub type Screen =
   | grid
   | asking_hours(typed: Text)
+  | choosing_host(selected: Size)  // a position in `host_choices`
   | changes(selected: Size)
   | confirming_export
   | help
@@ -159,6 +160,45 @@ pub fn App.remove_exception(edit self) {
   }
 
   @revise(top, bottom, :remove(first, last))
+}
+
+// Returns the top exception under the cursor, if it's a closure.
+pub fn App.closure(self) -> Exception? {
+  calendar = @current().calendar
+  top = calendar.exceptions[try calendar.top_exception(@cursor.day, @cursor.day)]
+  if top.hours is :closed { top } else { none }
+}
+
+// No host comes first, and then the other branches.
+pub fn App.host_choices(self) -> List<Text?> {
+  var choices: List<Text?> = [none]
+  for row, branch in @branches {
+    if row != @cursor.row { choices.push(branch.name) }
+  }
+
+  choices
+}
+
+pub fn App.ask_for_host(edit self) {
+  closure = @closure() else {
+    @notice = :warning("Move to a closure to choose a host for its reserved books.")
+    return
+  }
+
+  @screen =
+    :choosing_host(@host_choices().find(closure.host) else panic("a host is another branch"))
+}
+
+// Gives the closure under the cursor one of the `host_choices`.
+pub fn App.choose_host(edit self, choice: Size) {
+  host = @host_choices()[choice]
+  closure = @closure() else panic("the dialog only opens on a closure")
+  if host == "" {
+    // In exceptions.csv, a blank means that there's no host.
+    @notice = :warning("A branch needs a name to be a host.")
+  } else if host != closure.host {
+    @revise(@cursor.row, @cursor.row, :host(@cursor.day, host))
+  }
 }
 
 // Spreads the returns of the closure at the cursor over more open days, or fewer.

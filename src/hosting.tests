@@ -197,6 +197,8 @@ test "a book isn't sent on because its host once sent away another with its id" 
 }
 
 const up = "\x1b[A"
+const down = "\x1b[B"
+const escape = "\x1b"
 const right = "\x1b[C"
 
 // Starts with Eastside closed from the 13th to the 19th, and this host.
@@ -299,4 +301,105 @@ test "an edit to a host that would push a sent book past the year 9999 is refuse
   expect desk.press("c")
     .has("Nothing was changed, because P1 would need an open day after 9999-12-31.")
   expect desk.state.branches == before
+}
+
+// These start from "No host".
+const choose_central = "n\x1b[B\r"
+const choose_mill_road = "n\x1b[B\x1b[B\r"
+
+// Closes Eastside from the 13th to the 19th, which is where the cursor ends.
+fn Desk.closed() -> Desk {
+  var desk = Desk.new()
+  expect desk.press(" {right.repeat(6)}c")[0].ends_with(" 10 changes to export")
+  desk
+}
+
+test "n shows the closure's days and the other branches, and Escape changes nothing" {
+  write_county()
+  var desk = Desk.closed()
+  before = desk.press("")
+  dialog =
+    desk.press("n").filter_map(line => line.split_text("│").get(1).map(cell => "{cell.trim()}"))
+  expect dialog[..4]
+    == ["Eastside, closed Wed 13 Jan to Tue 19 Jan", "No host", "Central", "Mill Road"]
+  expect desk.press("{down}{right}cx{escape}") == before
+}
+
+test "a chosen host is named with its closure, and is there after a restart" {
+  write_county()
+  var desk = Desk.closed()
+  expect desk.press(choose_mill_road)
+    .has("Exception: closed Wed 13 Jan to Tue 19 Jan (hosted by Mill Road)")
+  expect desk.books()
+    == ["P1 to Mill Road on 14 until 19", "P2 to Mill Road on 16 until 21", p3_stays]
+  expect Desk.new().state.branches == desk.state.branches
+
+  // The dialog starts on the present choice.
+  _ = desk.press("n{up}\r")
+  expect desk.state.branches == Desk.hosted_by("Central").state.branches
+}
+
+test "a new choice is one step to undo, and No host takes it back too" {
+  write_county()
+  var desk = Desk.closed()
+  before = desk.state.branches
+  _ = desk.press(choose_mill_road + each("u", "n\ru", "n\x1b[A\x1b[A\r"))
+  expect desk.state.branches == before
+  expect lines_of("exceptions.csv")
+    == ["branch,first,last,hours,spread", "Eastside,#13,#19,closed,1"]
+}
+
+test "a host is removed with its closure, and doesn't pass to one below" {
+  write_county()
+  open = Desk.new().state.branches
+  var desk = Desk.closed()
+  closed = desk.state.branches
+  _ = desk.press("c{choose_mill_road}x")
+  expect desk.state.branches == closed
+  expect desk.press("{choose_mill_road}x")[0].ends_with(" 0 changes to export")
+  expect desk.state.branches == open
+}
+
+test "n only warns unless the top exception is a closure" {
+  write_county()
+  var desk = Desk.closed()
+  expect desk.press(each(right, "h9-12\r") + "n")
+    .has("Move to a closure to choose a host for its reserved books.")
+  expect desk.state.screen is :grid
+}
+
+test "a host that's chosen after an export keeps the dates that were told" {
+  write_county()
+  var desk = Desk.closed()
+  _ = desk.export()
+  _ = desk.press(choose_central)
+  expect desk.export() == ["transfer,Eastside,P1,#11,#13,Central"]
+  expect desk.books() == ["P1 at Central until 20", "P2 at Eastside until 25", p3_stays]
+}
+
+test "after the export, another choice of host doesn't move a book again" {
+  write_county()
+  var desk = Desk.hosted_by("Central")
+  _ = desk.export()
+  expect desk.press("n{each(up, down)}\r")[0].ends_with(" 0 changes to export")
+  expect Desk.new().books() == ["P1 at Central until 15", "P2 at Central until 18", p3_stays]
+}
+
+test "a host is found again however odd its name, and a blank one is refused" {
+  write_county()
+  name = each(`"a,b"`, `" a "`, `"a""b"`, "\"a\r\nb\"", "No host", "'007", "\u{feff}é", "")
+  write("hours.csv", hours_rows.map(row => row.replace("Central", name)))
+  var desk = Desk.closed()
+  expect desk.press(choose_central).has("A branch needs a name to be a host.") == name.is_empty()
+  _ = desk.press("ey")
+  expect desk.state.branches[0].lists.pickups.size == if name.is_empty() { 0 } else { 2 }
+  expect Desk.new().state.branches == desk.state.branches
+}
+
+test "a long list of hosts scrolls to its last" {
+  write_county()
+  write("hours.csv", hours_rows + List.filled_by(40, at => "B{at}{",9-17".repeat(7)}"))
+  var desk = Desk.closed()
+  expect desk.press("n{down.repeat(50)}").any(line => line.contains("B39"))
+  expect desk.press("\r").any(line => line.ends_with("(hosted by B39)"))
 }

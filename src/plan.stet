@@ -10,11 +10,26 @@ pub type Step = layer(Exception) | spread(Day, Direction)
 
 pub data Plan { weekly: [Hours; 7], steps: List<Step> = [] }
 
-// `remove` takes away the newest exception that touches these days, if there is one.
-pub type Action = add(Step) | remove(first: Day, last: Day)
+// `remove` takes away the newest exception that touches these days, if there is one. `host`
+// changes the newest on its day, if that's a closure. It isn't a step, so it can't pass to another.
+pub type Action = add(Step) | remove(first: Day, last: Day) | host(day: Day, name: Text?)
 
 fn Step.touches(self, first: Day, last: Day) -> Bool {
   self is :layer(layer) and layer.first <= last and first <= layer.last
+}
+
+fn Step.with_host(self, host: Text?) -> Step {
+  if self is :layer(layer) and layer.hours is :closed {
+    :layer(Exception { ..layer, host })
+  } else {
+    self
+  }
+}
+
+// The position of the step that `action` chooses a host for.
+pub spec fn hosted(steps: [Step], action: Action) -> Int? {
+  :host(day, _) = action else return none
+  steps.find_last_where(step => step.touches(day, day))
 }
 
 // The position of the step that `action` takes away.
@@ -25,6 +40,10 @@ pub spec fn target(steps: [Step], action: Action) -> Int? {
 
 pub spec fn after_one(steps: [Step], action: Action) -> [Step] {
   if action is :add(step) { return steps + [step] }
+  if action is :host(_, name) and hosted(steps, action) is some(top) {
+    return steps[..top] + [steps[top].with_host(name)] + steps[top + 1..]
+  }
+
   at = target(steps, action) else return steps
   steps.without(at)
 }
@@ -38,6 +57,11 @@ pub fn Plan.after(self, action: Action) -> Plan {
     :remove(first, last) => {
       if steps.find_last_where(step => step.touches(first, last)) is some(at) {
         _ = steps.remove(at)
+      }
+    }
+    :host(day, name) => {
+      if steps.find_last_where(step => step.touches(day, day)) is some(at) {
+        steps[at] = steps[at].with_host(name)
       }
     }
   }

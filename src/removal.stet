@@ -50,9 +50,9 @@ pub proof fn removal_from_below(
   }
 }
 
-// And it's so whatever was added, spread or removed in between. At `row`, `restored` is what
-// `start` becomes by adding the closure, then `between`, and then removing it, and `never_closed`
-// only has `between`. Each of the other branches has had the same edits in both.
+// And it's so whatever was added, spread, hosted or removed in between. At `row`, `restored` is
+// what `start` becomes by adding the closure, then `between`, and then removing it. `never_closed`
+// only has `between`, less the closure's own choices of host. Other branches are edited alike.
 pub proof fn removal_leaves_no_trace(
   start: Branches,
   row: Size,
@@ -71,7 +71,7 @@ pub proof fn removal_leaves_no_trace(
   claim if place_after(closed, steps.size, between) is some(at)
       and plan.target(after_all(closed, between), removal) == at
       and restored[row].plan.steps == plan.after_one(after_all(closed, between), removal)
-      and never_closed[row].plan.steps == after_all(steps, between)
+      and never_closed[row].plan.steps == after_others(closed, steps.size, between)
       and every other in 0..start.size {
         other == row or restored[other].plan == never_closed[other].plan
       } {
@@ -85,6 +85,18 @@ pub proof fn removal_leaves_no_trace(
 spec fn after_all(steps: [Step], actions: [Action]) -> [Step] {
   last = actions.last() else return steps
   plan.after_one(after_all(steps, actions[..actions.size - 1]), last)
+}
+
+// What the actions make of the steps without the one at `at`, leaving out its choices of host.
+spec fn after_others(steps: [Step], at: Int, actions: [Action]) -> [Step] {
+  require 0 <= at < steps.size
+
+  last = actions.last() else return steps.without(at)
+  earlier = actions[..actions.size - 1]
+  others = after_others(steps, at, earlier)
+  is_its_own = plan.hosted(after_all(steps, earlier), last) is some(top)
+    and place_after(steps, at, earlier) == top
+  if is_its_own { others } else { plan.after_one(others, last) }
 }
 
 // Where the step at `at` is after the actions, or none if one of them removes it.
@@ -106,7 +118,7 @@ proof fn others_ignore(steps: [Step], at: Int, actions: [Action]) {
   claim if place_after(steps, at, actions) is some(now) {
     0 <= now < after_all(steps, actions).size
       and after_all(steps, actions)[now] == steps[at]
-      and after_all(steps, actions).without(now) == after_all(steps.without(at), actions)
+      and after_all(steps, actions).without(now) == after_others(steps, at, actions)
   }
 
   last = actions.last() else return
@@ -123,6 +135,11 @@ proof fn one_ignores(steps: [Step], at: Int, action: Action) {
   claim if next_place(steps, at, action) is some(now) {
     0 <= now < plan.after_one(steps, action).size
       and plan.after_one(steps, action)[now] == steps[at]
-      and plan.after_one(steps, action).without(now) == plan.after_one(steps.without(at), action)
+      and plan.after_one(steps, action).without(now)
+        == if plan.hosted(steps, action) == at {
+          steps.without(at)
+        } else {
+          plan.after_one(steps.without(at), action)
+        }
   }
 }

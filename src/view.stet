@@ -2,6 +2,7 @@
 import extra/term_ui as ui
 import extra/tui { Style }
 import ./app { App }
+import ./calendar { Exception }
 import ./change_list
 import ./changes
 import ./chart
@@ -13,6 +14,7 @@ import ./hours
 import ./plan_file
 
 const warning_style = Style { color: :red, bold: true }
+const max_host_rows = 10  // A longer list of hosts scrolls.
 
 // This runs again after every key, so the plan only changes inside a handler.
 pub fn show(edit state: App, folder: Path) {
@@ -24,7 +26,7 @@ pub fn show(edit state: App, folder: Path) {
 
   title_line(state)
   match state.screen {
-    :grid | :asking_hours(_) | :confirming_export => grid_screen(edit state)
+    :grid | :asking_hours(_) | :choosing_host(_) | :confirming_export => grid_screen(edit state)
     :changes(selected) => change_list.show(edit state, selected)
     :help => help.show(edit state)
   }
@@ -34,6 +36,7 @@ pub fn show(edit state: App, folder: Path) {
   status_line(state)
   ui.key_help()
   if state.screen is :asking_hours(_) { hours_dialog(edit state) }
+  if state.screen is :choosing_host(selected) { host_dialog(edit state, selected) }
   if state.screen is :confirming_export { export_dialog(edit state, folder) }
 }
 
@@ -77,6 +80,7 @@ fn handle_edits(edit state: App) {
   if ui.is_pressed(:escape) { state.clear_selection() }
   if ui.is_pressed(:char('c'), help: "close") { state.set_hours(:closed) }
   if ui.is_pressed(:char('h'), help: "hours") { state.screen = :asking_hours("") }
+  if ui.is_pressed(:char('n')) { state.ask_for_host() }
   if ui.is_pressed(:char('x'), help: "remove") { state.remove_exception() }
   if ui.is_pressed(:char('+'), help: "spread") or ui.is_pressed(:char('=')) {
     state.change_spread(:widen)
@@ -95,9 +99,13 @@ fn day_details(state: App) {
   // The top layer comes first.
   layers = branch.calendar.exceptions.filter(layer => layer.covers(day)).reversed()
   if not layers.is_empty() {
-    described = layers.map(layer => "{layer.hours} {days.range(layer.first, layer.last)}")
-    ui.text("Exception: {described.join(", over ")}", style: Style { dim: true })
+    ui.text("Exception: {layers.map(describe).join(", over ")}", style: Style { dim: true })
   }
+}
+
+fn describe(layer: Exception) -> Text {
+  host = if layer.host is some(name) { " (hosted by {name})" } else { "" }
+  "{layer.hours} {days.range(layer.first, layer.last)}{host}"
 }
 
 fn status_line(state: App) {
@@ -139,6 +147,30 @@ fn enter_hours(edit state: App, entered: hours.Hours?) {
   } else {
     state.notice = :warning("Type 24-hour times such as 9:30-17, or closed.")
   }
+}
+
+fn host_dialog(edit state: App, selected: Size) {
+  closure = state.closure() else panic("the dialog only opens on a closure")
+  choices = state.host_choices()
+  ui.dialog("host", "Host for reserved books", width: :fixed(60), () => {
+    ui.text("{state.current().name}, closed {days.range(closure.first, closure.last)}")
+    height = ui.Length.fixed(min(choices.size, max_host_rows))
+    chosen = ui.list(
+      "hosts",
+      choices.size,
+      selected,
+      height: height,
+      at => ui.label(choices[at] else "No host"),
+    )
+    state.screen = :choosing_host(chosen)
+    if ui.is_pressed(:enter, help: "choose") {
+      state.screen = :grid
+      state.choose_host(chosen)
+    }
+
+    if ui.is_pressed(:escape, help: "cancel") { state.screen = :grid }
+    ui.key_help()
+  })
 }
 
 fn ask_to_export(edit state: App) {
