@@ -92,6 +92,14 @@ pub fn App.current(self) -> read Branch { @branches[@cursor.row].value }
 
 pub fn App.change_count(self) -> Size { @branches.sum(branch => branch.changes.size) }
 
+// How many books the other branches will send to the cursor's.
+pub fn App.incoming_count(self) -> Size {
+  name = @current().name
+  @branches.sum(
+    branch => branch.dates.places.count(place => place is :sent(transfer) and transfer.to == name)
+  )
+}
+
 // The cursor stops at the edges of the grid.
 pub fn App.move(edit self, rows: Int = 0, columns: Int = 0) {
   @cursor = Cell {

@@ -2,6 +2,7 @@
 import extra/term_ui as ui
 import ./app { App }
 import ./changes { Change }
+import ./county
 import ./days
 
 const columns = [
@@ -10,6 +11,7 @@ const columns = [
   ui.TableColumn { title: "Which" },
   ui.TableColumn { title: "Was", width: :fixed(15) },
   ui.TableColumn { title: "Now", width: :fixed(15) },
+  ui.TableColumn { title: "To" },  // As in an export, this is only there if a book is sent.
 ]
 
 pub fn show(edit state: App, selected: Size) {
@@ -18,7 +20,8 @@ pub fn show(edit state: App, selected: Size) {
     ui.label("Nothing has changed.")
     ui.spacer()
   } else {
-    chosen = ui.table_list("changes", columns, count, selected, (row, column) => {
+    shown = if county.has_transfers(state.branches) { columns.size } else { columns.size - 1 }
+    chosen = ui.table_list("changes", columns[..shown], count, selected, (row, column) => {
       ui.label(cells_at(state, row)[column])
     })
 
@@ -41,8 +44,15 @@ fn cells_at(state: App, row: Size) -> List<Text> {
 
 fn cells(branch_name: Str, change: Change) -> List<Text> {
   match change {
-    :hours(new) => [branch_name, "Hours", days.long(new.day), "{new.was}", "{new.now}"]
-    :move(new) => [branch_name, new.kind.title, new.id, days.long(new.was), days.long(new.now)]
-    :transfer(new) => [branch_name, "Transfer", new.id, days.long(new.was), days.long(new.now)]
+    :hours(new) => [branch_name, "Hours", days.long(new.day), "{new.was}", "{new.now}", ""]
+    :move(new) => [branch_name, new.kind.title, new.id, days.long(new.was), days.long(new.now), ""]
+    :transfer(new) => [
+      branch_name,
+      "Transfer",
+      new.id,
+      days.long(new.was),
+      days.long(new.now),
+      new.to,
+    ]
   }
 }

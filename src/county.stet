@@ -41,6 +41,8 @@ fn hosts_of(row: Size, neighbors: [Neighbor]) -> List<Neighbor> {
   neighbors.filter(other => neighbors[row].calendar.has_host(other.name))
 }
 
+pub fn has_transfers(branches: Branches) -> Bool { branches.any(branch => branch.sent_count() > 0) }
+
 // Changes the plans from `top` to `bottom`. Only they and the branches that they host are redone.
 pub fn after(branches: Branches, top: Size, bottom: Size, action: Action) -> Branches {
   claim if succeeds { are_in_step(result) and result.size == branches.size }

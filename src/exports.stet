@@ -11,6 +11,7 @@ import time
 import ./app { App }
 import ./branch { Branches }
 import ./changes { Change, Kind, Move, NewHours }
+import ./county
 import ./days { Day }
 import ./hours { Hours }
 import ./hosting { Transfer }
@@ -87,8 +88,7 @@ fn write(folder: Path, name: Str, text: Str) {
 }
 
 fn encode(branches: Branches) -> Text {
-  has_transfer = branches.any(branch => branch.sent_count() > 0)
-  var out = sheet.writer<Row>(if has_transfer { [] } else { ["to"] })
+  var out = sheet.writer<Row>(if county.has_transfers(branches) { [] } else { ["to"] })
   for branch in branches {
     for change in branch.changes {
       out.write_record(to_row(branch.name, change)) catch _ { panic("a row fits its own header") }

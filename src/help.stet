@@ -3,6 +3,12 @@ import extra/term_ui as ui
 import extra/tui { Style }
 import ./app { App }
 
+const hosting = """
+  choose a closure's host: a neighbor that takes its reserved books and
+  gives them all their open days afresh; to start hosting partway,
+  close the remaining days again, and give that closure the host
+  """
+
 const keys = [
   ("arrows", "move by a branch or a day"),
   ("[ ]", "move by a week, as Page Up and Page Down do"),
@@ -10,6 +16,7 @@ const keys = [
   ("a", "select these days at every branch"),
   ("c", "close on the selected days"),
   ("h", "set other hours for the selected days"),
+  ("n", hosting),
   ("x", "remove the top exception from each selected branch"),
   ("+ -", "spread a closure's returns over more or fewer open days"),
   ("u", "undo, as far back as the last export"),
@@ -27,6 +34,7 @@ const marks = [
 pub fn show(edit state: App) {
   ui.scroll("help", () => {
     section("Keys", keys)
+    ui.label("")
     section("In the grid", marks)
   })
 
@@ -34,7 +42,6 @@ pub fn show(edit state: App) {
 }
 
 fn section(title: Str, entries: [(Str, Str)]) {
-  ui.label("")
   ui.label(title, style: Style { bold: true })
   for (term, meaning) in entries {
     ui.row(() => {

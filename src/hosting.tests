@@ -403,3 +403,42 @@ test "a long list of hosts scrolls to its last" {
   expect desk.press("n{down.repeat(50)}").any(line => line.contains("B39"))
   expect desk.press("\r").any(line => line.ends_with("(hosted by B39)"))
 }
+
+test "both branches show how many books they'll send or receive, until the export" {
+  write_county()
+  var desk = Desk.closed()
+  expect desk.press(choose_central).has("Hosting: 2 books to send")
+  expect desk.press(up).has("Hosting: 2 books to receive")
+  expect not desk.press(each("\x1b[B\x1b[B", "ey")).any(line => line.starts_with("Hosting"))
+}
+
+test "the screen counts the books that only their ids keep from being sent" {
+  write_county()
+  list_pickups(pickup_rows + ["P1,Central,#11,,#13,3", "P3,Central,#11,,#13,3"])
+  var desk = Desk.closed()
+  expect not desk.press("").any(line => line.starts_with("Hosting"))
+  expect desk.press(choose_central)
+    .any(line => line.starts_with("Hosting: 1 book to send, 1 book stays because of its id"))
+}
+
+test "l lists each transfer with its host" {
+  write_county()
+  var desk = Desk.closed()
+  expect desk.press("l")[1] == "Branch What Which Was Now"
+  lines = desk.press("l{choose_mill_road}l")
+  expect lines[1] == "Branch What Which Was Now To"
+  expect lines[8..12] == [
+    "Eastside Van load V1 Fri 15 Jan 2027 Fri 22 Jan 2027",
+    "Eastside Transfer P1 Mon 11 Jan 2027 Thu 14 Jan 2027 Mill Road",
+    "Eastside Transfer P2 Fri 15 Jan 2027 Sat 16 Jan 2027 Mill Road",
+    "Eastside Pickup P1 Wed 13 Jan 2027 Tue 19 Jan 2027",
+  ]
+}
+
+test "? explains hosting, and how to start it partway" {
+  write_county()
+  var desk = Desk.new()
+  help = desk.press("?").join(" ")
+  expect help.contains("n choose a closure's host: a neighbor that takes its reserved books")
+  expect help.contains("to start hosting partway, close the remaining days again")
+}

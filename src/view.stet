@@ -12,6 +12,7 @@ import ./grid
 import ./help
 import ./hours
 import ./plan_file
+import ./county
 
 const warning_style = Style { color: :red, bold: true }
 const max_host_rows = 10  // A longer list of hosts scrolls.
@@ -55,6 +56,7 @@ fn grid_screen(edit state: App) {
     ui.separator()
     day_details(state)
     ui.label("Moving at this branch: {changes.summary(state.current().changes)}")
+    hosting_line(state)
     ui.separator()
     chart.show(state.current(), state.cursor.day)
   })
@@ -106,6 +108,25 @@ fn day_details(state: App) {
 fn describe(layer: Exception) -> Text {
   host = if layer.host is some(name) { " (hosted by {name})" } else { "" }
   "{layer.hours} {days.range(layer.first, layer.last)}{host}"
+}
+
+fn hosting_line(state: App) {
+  (outgoing, incoming) = (state.current().sent_count(), state.incoming_count())
+  staying = state.current().dates.places.count(place => place is :stays_for_id)
+  var parts = List<Text>()
+  if outgoing > 0 { parts.push("{outgoing.with_noun("book", "books")} to send") }
+  if incoming > 0 {
+    parts.push("{incoming.with_noun("book", "books")} to receive")
+  }
+
+  if staying > 0 {
+    parts.push(
+      staying.with_noun("book stays because of its id", "books stay because of their ids")
+        + ", which another branch lists too"
+    )
+  }
+
+  if not parts.is_empty() { ui.text("Hosting: {parts.join(", ")}") }
 }
 
 fn status_line(state: App) {
@@ -185,6 +206,10 @@ fn export_dialog(edit state: App, folder: Path) {
   title = "Export {state.change_count().with_noun("change", "changes")}?"
   ui.dialog("export", title, width: :fixed(60), gap: 1, () => {
     ui.text("Exported dates are final. If you remove a closure afterwards, they won't move back.")
+    if county.has_transfers(state.branches) {
+      ui.text("Books that are sent will stay with their host.")
+    }
+
     if ui.is_pressed(:char('y'), help: "export") {
       state.screen = :grid
       exports.export(folder, edit state)
