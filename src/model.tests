@@ -5,6 +5,7 @@ import random
 import time
 import extra/term_ui as ui
 import ./app { App }
+import ./days
 import ./fixtures { jan }
 import ./folder
 import ./view
@@ -26,13 +27,14 @@ type Step =
   | remove(Block)
   | widen(Row, Offset)
   | narrow(Row, Offset)
+  | host(Row, Offset, choice: Row)  // The choice is a line of the dialog.
   | undo
   | export
   | restart
   | newer_lists(Row, News)
 
 type News =
-  | caught_up  // The lists now have the exported dates.
+  | caught_up  // The lists now have the exported dates, and sent books under their hosts.
   | returned
   | renewed(Length)
   | lent(Offset)
@@ -43,7 +45,7 @@ type Dues = List<Offset> where it.size <= 30
 type Vans = List<Offset> where 1 <= it.size <= 4
 
 // If `ready` is none, the book comes on the van that `van` picks.
-type Hold { ready: Offset?, van: u8, deadline: Offset, promised: Promise }
+type Hold { ready: Offset?, van: u8, deadline: Offset, promised: Promise, may_share_id: Bool }
 type Holds = List<Hold> where it.size <= 4
 type Lists { dues: Dues, vans: Vans, holds: Holds }
 
@@ -53,9 +55,12 @@ table Site | title: Str  | usual: Str    | days_off: List<Int> {
   hill     | "Hill"      | "09:00-12:00" | [1, 2, 4]
 }
 
-type Layer { first: Int, last: Int, is_open: Bool, spread: Int = 1 }
+type Layer { first: Int, last: Int, is_open: Bool, spread: Int = 1, host: Site? = none }
 type Request = layer(Layer) | widen(day: Int) | narrow(day: Int)
-type Told { dues: List<Int>, vans: List<Int>, deadlines: List<Int> }
+type Trip { to: Site, day: Int }
+
+// Unlike the program, the model keeps a sent book with the branch that it came from.
+type Told { dues: List<Int>, vans: List<Int>, deadlines: List<Int>, trips: List<Trip?> }
 
 // An export's row for a book, a pickup or a van.
 type Moved { kind: Text, id: Int, was: Int, now: Int }
@@ -78,6 +83,7 @@ fn Model.new(site: Site, lists: Lists) -> Model {
     dues: lists.dues.map(day => Int(day)),
     vans: lists.vans.map(day => Int(day)),
     deadlines: lists.holds.map(hold => Int(hold.deadline)),
+    trips: List.filled(lists.holds.size, none),
   }
 
   var model = Model { site, holds: lists.holds, told, listed: told }
@@ -117,12 +123,53 @@ fn Model.delivery(self, day: Int) -> Int {
   @told.vans.filter(run => run >= day and @is_open(run)).min() else @first_open(day)
 }
 
-fn Model.deadline(self, at: Int) -> Int {
-  run = @told.vans[@holds[at].van % @told.vans.size]
-  shelved = @holds[at].ready.map(day => Int(day)) else @delivery(run)
+fn Model.hold_id(self, at: Int) -> Int {
+  if @holds[at].may_share_id { at } else { 10 * (Int(@site) + 1) + at }
+}
+
+fn Model.shares_id(self, at: Int, all: [Model]) -> Bool {
+  all.count(model => at < model.holds.size and model.hold_id(at) == @hold_id(at)) > 1
+}
+
+// The branch that people were told has this record.
+fn Model.holder(self, kind: Str, id: Int) -> Site {
+  if kind == "pickup" { @told.trips[id % 10]?.to else @site } else { @site }
+}
+
+fn Model.wait_start(self, at: Int) -> Int {
+  @holds[at].ready.map(day => Int(day)) else @told.vans[@holds[at].van % @told.vans.size]
+}
+
+fn Model.deadline_at(self, at: Int, keeper: Model, shelved: Int) -> Int {
   var day = @told.deadlines[at]
-  while not @is_open(day) or @count_open(shelved, day) < @holds[at].promised { day += 1 }
+  while not keeper.is_open(day) or keeper.count_open(shelved, day) < @holds[at].promised {
+    day += 1
+  }
+
   day
+}
+
+fn Model.wait_end(self, at: Int) -> Int {
+  start = @wait_start(at)
+  @deadline_at(at, self, if @holds[at].ready is none { @delivery(start) } else { start })
+}
+
+fn Model.first_chance(self, at: Int, all: [Model]) -> Trip? {
+  for day in @wait_start(at)..=@wait_end(at) {
+    top = @layers.last_where(layer => layer.first <= day <= layer.last) else continue
+    if top.host is some(to) and all[Int(to)].is_open(day) { return Trip { to, day } }
+  }
+
+  none
+}
+
+fn Model.trip(self, at: Int, all: [Model]) -> Trip? {
+  if @shares_id(at, all) { none } else { @told.trips[at] else @first_chance(at, all) }
+}
+
+fn Model.deadline(self, at: Int, all: [Model]) -> Int {
+  trip = @trip(at, all) else return @wait_end(at)
+  @deadline_at(at, all[Int(trip.to)], trip.day)
 }
 
 // Whether `layer` is a closure with a day in the unbroken closed spell that ends at `reopening`.
@@ -172,6 +219,18 @@ fn Model.remove(edit self, first: Int, last: Int) {
   }
 }
 
+fn Model.choose_host(edit self, day: Int, choice: Int) {
+  top = @requests.find_last_where(
+    request => request is :layer(layer) and layer.first <= day <= layer.last
+  ) else return
+  :layer(closure) = @requests[top] else return
+  if closure.is_open { return }
+
+  host: Site? = if choice == 0 { none } else { Site.all.filter(site => site != @site)[choice - 1] }
+  @layers[@requests[..top].count(request => request is :layer(_))].host = host
+  @requests[top] = :layer(Layer { ..closure, host })
+}
+
 fn Model.take_news(edit self, news: News) {
   match news {
     :caught_up => @listed = @told
@@ -187,7 +246,7 @@ fn Model.take_news(edit self, news: News) {
       }
 
       for at in 0..@told.deadlines.size {
-        latest = @latest_exported("pickup", at) else continue
+        latest = @latest_exported("pickup", @hold_id(at)) else continue
         @told.deadlines[at] = latest
         @listed.deadlines[at] = latest - 1 - extra
       }
@@ -237,9 +296,9 @@ fn Model.pending(self, now: Told) -> List<Moved> {
     rows.push(Moved { kind, id, was: @told.vans[id], now: day })
   }
 
-  for id, day in now.deadlines {
-    listed = @listed.deadlines[id]
-    was = if @is_disputed("pickup", id, listed) { listed } else { @told.deadlines[id] }
+  for at, day in now.deadlines {
+    (id, listed) = (@hold_id(at), @listed.deadlines[at])
+    was = if @is_disputed("pickup", id, listed) { listed } else { @told.deadlines[at] }
     rows.push(Moved { kind: "pickup", id, was, now: day })
   }
 
@@ -252,21 +311,41 @@ fn Model.pending(self, now: Told) -> List<Moved> {
   rows.filter(row => row.was != row.now)
 }
 
-fn Model.export_rows(self, now: Told) -> List<Text> {
+fn Model.hours_rows(self) -> List<Text> {
   var rows = List<Text>()
   for day, hours in @all_hours() {
     was = @told_hours[day]
     if hours != was { rows.push("hours,{@site.title},{iso(day)},{was},{hours}") }
   }
 
-  rows + @pending(now).map(row => "{row.kind},{@site.title},{row.id},{iso(row.was)},{iso(row.now)}")
+  rows
+}
+
+// The rest of this branch's rows in the next export, if `now` is each branch's preview.
+fn Model.record_rows(self, all: [Model], now: [Told]) -> List<Text> {
+  moved = all.flat_map(
+    model => model.pending(now[Int(model.site)])
+      .filter(row => model.holder(row.kind, row.id) == @site)
+  )
+  var rows = moved.map(row => "{row.kind},{@site.title},{row.id},{iso(row.was)},{iso(row.now)}")
+  for at, previewed in now[Int(@site)].trips {
+    if previewed is some(trip) and @told.trips[at] is none {
+      dates = "{iso(@wait_start(at))},{iso(trip.day)}"
+      rows.push("transfer,{@site.title},{@hold_id(at)},{dates},{trip.to.title}")
+    }
+  }
+
+  rows.sorted_by(row => ["transfer", "pickup", "due"].find(row.cut(',').0) else -1)
 }
 
 // Every due date and deadline: its kind, its id, what the list has, and what people were told.
 fn Model.borrowers_dates(self) -> List<(Text, Int, Int, Int)> {
   var all = List<(Text, Int, Int, Int)>()
   for at, told in @told.dues { all.push(("due", @first_book + at, @listed.dues[at], told)) }
-  for at, told in @told.deadlines { all.push(("pickup", at, @listed.deadlines[at], told)) }
+  for at, told in @told.deadlines {
+    all.push(("pickup", @hold_id(at), @listed.deadlines[at], told))
+  }
+
   all
 }
 
@@ -288,13 +367,16 @@ fn write_lists(models: [Model]) {
 
     for at, run in dates.vans { vans.add("{at},{site.title},{iso(run)},3\n") }
     for at, hold in model.holds {
-      arrival = if hold.ready is some(day) {
+      arrival = if dates.trips[at] is some(trip) {
+        "{iso(trip.day)},"
+      } else if hold.ready is some(day) {
         "{iso(day)},"
       } else {
         ",{hold.van % dates.vans.size}"
       }
 
-      pickups.add("{at},{site.title},{arrival},{iso(dates.deadlines[at])},{hold.promised}\n")
+      (id, holder) = (model.hold_id(at), dates.trips[at]?.to else site)
+      pickups.add("{id},{holder.title},{arrival},{iso(dates.deadlines[at])},{hold.promised}\n")
     }
   }
 
@@ -322,41 +404,75 @@ fn press_on(edit state: App, block: Block, keys: Str) {
   press(edit state, block.from, block.first, " " + stretch + keys)
 }
 
-fn shown(state: App, site: Site) -> Told {
-  dates = state.branches[Int(site)].dates
+// Returns a hold's deadline and its trip, whether that's exported or not.
+fn shown_hold(state: App, model: Model, id: Int) -> (Int, Trip?) {
+  holder = model.holder("pickup", id)
+  branch = state.branches[Int(holder)]
+  at = branch.lists.pickups.find_where(pickup => pickup.id == "{id}") else panic("a book is lost")
+  trip = if branch.dates.places[at] is :sent(transfer) {
+    to = Site.all.first_where(site => site.title == transfer.to) else panic("it's sent nowhere")
+    some(Trip { to, day: transfer.now - jan(4) })
+  } else {
+    branch.lists.pickups[at].received.map(day => Trip { to: holder, day: day - jan(4) })
+  }
+
+  (branch.dates.deadlines[at] - jan(4), trip)
+}
+
+fn shown(state: App, model: Model) -> Told {
+  dates = state.branches[Int(model.site)].dates
+  holds = List.filled_by(model.holds.size, at => shown_hold(state, model, model.hold_id(at)))
   Told {
     dues: dates.dues.map(day => day - jan(4)),
     vans: dates.deliveries.map(day => day - jan(4)),
-    deadlines: dates.deadlines.map(day => day - jan(4)),
+    deadlines: holds.map(hold => hold.0),
+    trips: holds.map(hold => hold.1),
   }
 }
 
-fn all_shown(state: App) -> List<Told> { Site.all.map(site => shown(state, site)) }
+fn shown_rows(state: App, site: Site) -> List<Text> {
+  state.branches[Int(site)].changes.filter_map(change => match change {
+    :hours(_) => none
+    :move(new) => "{new.kind.name},{site.title},{new.id},{days.date(new.was)},{days.date(new.now)}"
+    :transfer(new) =>
+      "transfer,{site.title},{new.id},{days.date(new.was)},{days.date(new.now)},{new.to}"
+  })
+}
 
 // If a list has my date earlier than I was told, some export, past or pending, takes it from that
 // listed date to a later one.
 fn check_corrected(model: Model, state: App) {
-  pending = state.branches[Int(model.site)].changes.filter_map(change => {
-    :move(moved) = change else return none
-    id = moved.id.to_int() else panic("the model's ids are numbers")
-    Moved { kind: moved.kind.name, id, was: moved.was - jan(4), now: moved.now - jan(4) }
-  })
-
-  rows = model.exported + pending
   for (kind, id, listed, told) in model.borrowers_dates() {
-    if listed < told {
-      expect rows.any(row => (row.kind, row.id, row.was) == (kind, id, listed) and row.now > listed)
-    }
-  }
+    if listed >= told { continue }
+    pending = state.branches[Int(model.holder(kind, id))].changes.filter_map(change => {
+      :move(moved) = change else return none
+      number = moved.id.to_int() else panic("the model's ids are numbers")
+      Moved { kind: moved.kind.name, id: number, was: moved.was - jan(4), now: moved.now - jan(4) }
+    })
 
-  expect pending == model.pending(shown(state, model.site))
+    rows = model.exported + pending
+    expect rows.any(row => (row.kind, row.id, row.was) == (kind, id, listed) and row.now > listed)
+  }
 }
 
-fn check(model: Model, state: App) {
+fn check_holds(model: Model, all: [Model], now: Told) {
+  for at, hold in model.holds {
+    expect now.trips[at] == model.trip(at, all) and now.deadlines[at] == model.deadline(at, all)
+
+    // Whatever the rules for sending are, a reader loses no days, and nothing that they were told.
+    expect now.deadlines[at] >= model.told.deadlines[at]
+    expect model.told.trips[at] is none or now.trips[at] == model.told.trips[at]
+    if now.trips[at] is some(trip) {
+      expect all[Int(trip.to)].count_open(trip.day, now.deadlines[at]) >= hold.promised
+    }
+  }
+}
+
+fn check(model: Model, all: [Model], state: App) {
   check_corrected(model, state)
-  now = shown(state, model.site)
+  now = shown(state, model)
+  check_holds(model, all, now)
   expect now.vans == model.told.vans.map(run => model.delivery(run))
-  expect now.deadlines == List.filled_by(model.holds.size, at => model.deadline(at))
   expect now.dues.size == model.told.dues.size
   for at, was in model.told.dues {
     allowed = if model.is_open(was) { 1 } else { model.spread_at(model.first_open(was)) }
@@ -373,6 +489,10 @@ fn check(model: Model, state: App) {
 
   expect model.busiest(now.dues) <= model.busiest(model.told.dues.map(due => model.first_open(due)))
   branch = state.branches[Int(model.site)]
+  expect branch.dates.places.count(place => place is :stays_for_id)
+    == List
+      .filled_by(model.holds.size, at => at)
+      .count(at => model.shares_id(at, all) and model.first_chance(at, all) is not none)
   for day in 0..35 {
     if model.is_open(day) {
       expect branch.calendar.spread_at(jan(4 + day)) == model.spread_at(day)
@@ -394,8 +514,17 @@ fn Trial.new(lists: [Lists; 3]) -> Trial {
   Trial { state: start(), models }
 }
 
+fn Trial.shown(self) -> List<Told> { @models.map(model => shown(@state, model)) }
+
 fn Trial.check(self) {
-  for model in @models { check(model, @state) }
+  now = @shown()
+  for model in @models {
+    check(model, @models, @state)
+    expect shown_rows(@state, model.site) == model.record_rows(@models, now)
+  }
+
+  expect @state.branches.sum(branch => branch.lists.pickups.size)
+    == @models.sum(model => model.holds.size)
 
   // A restart at any moment would show the same.
   restarted = start()
@@ -415,31 +544,34 @@ fn Trial.check(self) {
 }
 
 fn Trial.export(edit self) {
-  now = all_shown(@state)
-  rows = @models.flat_map(model => model.export_rows(now[Int(model.site)]))
+  now = @shown()
+  rows = @models.flat_map(model => model.hours_rows() + model.record_rows(@models, now))
   expect @state.change_count() == rows.size
   if rows.is_empty() { return }
 
   press(edit @state, 0, 0, "ey")
   text = io.read_text("county/exports/changes-{@state.last_export.zero_pad(4)}.csv")
-  expect text.lines()[1..].join("\n") == rows.join("\n")
-  expect all_shown(@state) == now and @state.change_count() == 0
+  blank_to = if rows.any(row => row.starts_with("transfer")) { "," } else { "" }
+  padded = rows.map(row => if row.starts_with("transfer") { row } else { row + blank_to })
+  expect text.lines()[1..].join("\n") == padded.join("\n")
   @history.clear()
   for edit model in @models {
     model.exported += model.pending(now[Int(model.site)])
     model.told = now[Int(model.site)]
     model.told_hours = model.all_hours()
   }
+
+  expect @shown() == now and @state.change_count() == 0
 }
 
 fn Trial.add_layer(edit self, block: Block, is_open: Bool) {
   keys = if is_open { "h9-12\r" } else { "c" }
 
   // Taking a layer straight off again has to leave no trace.
-  before = all_shown(@state)
+  before = @shown()
   press_on(edit @state, block, keys)
   press_on(edit @state, block, "x")
-  expect all_shown(@state) == before
+  expect @shown() == before
 
   press(edit @state, 0, 0, "u")
   @history.push(@models)
@@ -466,7 +598,14 @@ fn Trial.change_spread(edit self, row: Row, day: Int, key: Str, request: Request
   if @models[row].layers != before[row].layers { @history.push(before) }
 }
 
-fn Trial.busiest(self, row: Row) -> Int { @models[row].busiest(all_shown(@state)[row].dues) }
+fn Trial.choose_host(edit self, row: Row, day: Int, choice: Int) {
+  press(edit @state, row, day, "n\x1b[A\x1b[A{"\x1b[B".repeat(choice)}\r")
+  before = @models
+  @models[row].choose_host(day, choice)
+  if @models != before { @history.push(before) }
+}
+
+fn Trial.busiest(self, row: Row) -> Int { @models[row].busiest(@shown()[row].dues) }
 
 fn Trial.restart(edit self) {
   @state = start()
@@ -484,6 +623,7 @@ fn Trial.take_step(edit self, step: Step) {
       expect @busiest(row) <= before
     }
     :narrow(row, day) => @change_spread(row, day, "-", :narrow(day))
+    :host(row, day, choice) => @choose_host(row, day, choice)
     :undo => {
       press(edit @state, 0, 0, "u")
       if @history.pop() is some(earlier) { @models = earlier }
@@ -551,6 +691,30 @@ test "exports that take turns with lists that lose their dates keep the rules" (
     steps.extend([:close(block), crowded_step(edit rng), :export])
     steps.push(:newer_lists(rng.below(2), :brought_forward(rng.below(6))))
     steps.push(crowded_step(edit rng))
+  }
+
+  run_session(lists, steps)
+}
+
+// In the other sessions, n seldom finds a closure.
+test "a session whose closures have hosts keeps the rules" (lists: [Lists; 3], seed: u64) {
+  set_time_limit(120s)
+  var rng = random.new(seed), steps = List<Step>()
+  for _ in 0..6 {
+    (row, day) = (rng.below(3), rng.below(21))
+    block = Block { from: row, to: row, first: day, length: rng.below(9) }
+    afterwards: [Step; 8] = [
+      :export,
+      :export,
+      :undo,
+      :remove(block),
+      :host(row, day, rng.below(3)),
+      :newer_lists(rng.below(3), :caught_up),
+      :newer_lists(rng.below(3), :brought_forward(rng.below(6))),
+      crowded_step(edit rng),
+    ]
+    steps.extend([:close(block), :host(row, day, 1 + rng.below(2))])
+    for _ in 0..2 { steps.push(afterwards[rng.below(8)]) }
   }
 
   run_session(lists, steps)
