@@ -1,7 +1,8 @@
 #!/usr/bin/env python3
 """Closes every branch of a very large county for a year in the built program, $PROGRAM, spreads
 one branch's returns, and checks the export against the rules. Then newer lists lose every exported
-due date and deadline, and the next export has to correct them all."""
+due date and deadline, and the next export has to correct them all. Last, one branch reopens a week
+early and hosts all of the others' reserved books."""
 import collections
 import csv
 import datetime
@@ -110,3 +111,24 @@ with open("exports/changes-0001.csv") as first, open("exports/changes-0002.csv")
     told = (row for row in csv.DictReader(first) if row["kind"] in ("due", "pickup"))
     for row, correction in itertools.zip_longest(told, csv.DictReader(second)):
         assert correction == {**row, "was": LOST}, (row, correction)
+
+SENT = LAST_CLOSED - 7  # a Monday
+DOWN, UP = b"\x1b[B", b"\x1b[A"
+run((b"", b"Reopens"), ((DOWN + b"n" + DOWN + b"\r") * (BRANCHES - 1) + b"l", b"Nothing"),
+    (b"l" + UP * BRANCHES + b"]" * 51 + b" ]h9-17\r", b"receive"), (b"l", b"Which"),
+    (b"ey", b"changes-0003.csv"))
+
+with open("exports/changes-0003.csv") as file:
+    transfers = [list(row.values()) for row in csv.DictReader(file) if row["kind"] != "hours"]
+assert transfers == [["transfer", f"B{branch}", f"P{n}", iso(-3), iso(SENT), "B0"]
+                     for branch in range(1, BRANCHES) for n in range(branch, PICKUPS, BRANCHES)]
+
+# The lists still have the old branches. If the host stays closed after all, the books wait there.
+run((b"", b"Reopens"), (b"]" * 51 + b"xl", b"Which"), (b"ey", b"changes-0004.csv"))
+
+with open("exports/changes-0004.csv") as file:
+    moved = [row for row in csv.DictReader(file) if row["kind"] != "hours"]
+assert [row["id"] for row in moved] == [f"P{n}" for n in range(PICKUPS) if n % BRANCHES]
+for row in moved:
+    assert row["branch"] == "B0", row
+    assert sum(map(is_open, range(SENT, day_of[row["now"]] + 1))) == PROMISED, row
