@@ -62,6 +62,8 @@ pub spec fn Branch.has_steps(self, start: Branch, steps: [Step]) -> Bool {
 
 // How other branches would see this one, if it had this plan.
 pub fn Branch.as_neighbor(self, revised: Plan) -> Neighbor {
+  claim result.name == @name and result.calendar == revised.calendar()
+
   Neighbor { name: @name, calendar: if revised == @plan { @calendar } else { revised.calendar() } }
 }
 
@@ -81,12 +83,6 @@ pub fn Branch.told_lists(self) -> Records {
   proof changes.disputes_are_settled(@calendar, @hosts, @lists.value, @dates, @changes, lists)
   proof changes.hours_read_back(@calendar, @lists.announced, @changes, lists.announced)
   lists
-}
-
-pub fn Branch.with_told(self, take lists: Records) -> Branch {
-  Branch.new(@name, @plan, @hosts, Frozen.of(lists)) catch _ {
-    panic("every date is on an open day already")
-  }
 }
 
 // The screen copies its state for every key, so the copies share each branch.

@@ -18,7 +18,7 @@ fn Step.touches(self, first: Day, last: Day) -> Bool {
   self is :layer(layer) and layer.first <= last and first <= layer.last
 }
 
-fn Step.with_host(self, host: Text?) -> Step {
+pub fn Step.with_host(self, host: Text?) -> Step {
   if self is :layer(layer) and layer.hours is :closed {
     :layer(Exception { ..layer, host })
   } else {

@@ -30,6 +30,11 @@ pub proof fn removal_restores(start: Branches, top: Size, bottom: Size, closure:
       and after(closed, top, bottom, :remove(closure.first, closure.last)) returns restored {
     have_same_dates(restored, start)
   }
+
+  if after(start, top, bottom, :add(:layer(closure))) returns closed
+      and after(closed, top, bottom, :remove(closure.first, closure.last)) returns restored {
+    plans_decide(restored, start)
+  }
 }
 
 // That's so even if another exception has been layered over the closure since.
@@ -47,6 +52,13 @@ pub proof fn removal_from_below(
       and after(start, row, row, :add(:layer(later))) returns never_closed
       and after(both, row, row, :remove(day, day)) returns restored {
     have_same_dates(restored, never_closed)
+  }
+
+  if after(start, row, row, :add(:layer(closure))) returns closed
+      and after(closed, row, row, :add(:layer(later))) returns both
+      and after(start, row, row, :add(:layer(later))) returns never_closed
+      and after(both, row, row, :remove(day, day)) returns restored {
+    plans_decide(restored, never_closed)
   }
 }
 
@@ -117,7 +129,7 @@ proof fn others_ignore(steps: [Step], at: Int, actions: [Action]) {
 
   claim if place_after(steps, at, actions) is some(now) {
     0 <= now < after_all(steps, actions).size
-      and after_all(steps, actions)[now] == steps[at]
+      and after_all(steps, actions)[now].with_host(none) == steps[at].with_host(none)
       and after_all(steps, actions).without(now) == after_others(steps, at, actions)
   }
 
@@ -134,7 +146,7 @@ proof fn one_ignores(steps: [Step], at: Int, action: Action) {
 
   claim if next_place(steps, at, action) is some(now) {
     0 <= now < plan.after_one(steps, action).size
-      and plan.after_one(steps, action)[now] == steps[at]
+      and plan.after_one(steps, action)[now].with_host(none) == steps[at].with_host(none)
       and plan.after_one(steps, action).without(now)
         == if plan.hosted(steps, action) == at {
           steps.without(at)
