@@ -45,6 +45,8 @@ pub data Pickup {
 
 // Returns the book as its host has it. Its old branch's vans no longer matter to it.
 pub fn Pickup.sent_on(self, day: Day) -> Pickup {
+  claim result.received == day and result.promised == @promised and result.deadline == @deadline
+
   arrival = if @arrival is :by_van(_) { Arrival.on_shelf(day) } else { @arrival }
   Pickup { ..self, arrival, received: day }
 }
