@@ -1,6 +1,6 @@
 # Library closures and due dates
 
-A full-screen terminal program for a county library's circulation supervisor. She edits opening hours in a grid of branches against days, and sees which due dates, pickup deadlines and van runs move, and how many books will come back on reopening day. She can spread those returns over several days, and export the changes.
+A full-screen terminal program for a county library's circulation supervisor. She edits opening hours in a grid of branches against days, and sees which due dates, pickup deadlines and van runs move, and how many books will come back on reopening day. She can spread those returns over several days, have a neighbor host the reserved books, and export the changes.
 
 ```text
 Jan 2027   Wed   Thu   Fri   Sat   Sun   Mon   Tue   Wed   Thu   Fri   Sat
@@ -23,7 +23,17 @@ Wed 27 Jan    160  ▒▒▒░░░░░░░░░                         
     tmp/main tmp/demo                     # opens a folder again, at today's date
     tmp/main tmp/demo --date 2027-03-01   # or at another
 
-To try it, press Down, Space, `]` and `c`, which closes Eastside for eight days. Then press `+` a few times to spread the returns, `l` to list the changes, and `e` and `y` to export them. `h` sets other hours, `x` removes an exception, `u` undoes, `?` lists all the keys and `q` quits.
+To try it, press Down, Space, `]` and `c`, which closes Eastside for eight days. Then press `+` a few times to spread the returns, `l` to list the changes, and `e` and `y` to export them. `n` chooses a host, `h` sets other hours, `x` removes an exception, `u` undoes, `?` lists all the keys and `q` quits.
+
+## Hosting reserved books
+
+Press `n` on a closure to choose a *host*, another branch that takes its reserved books. The host is part of that closure, and is removed with it. **To start hosting partway, close the remaining days again,** and give that closure the host.
+
+A book's *wait* starts on its ready date, or its van's date before any pending change, and ends on the deadline that it would get with no hosts. It's sent on the first day of its wait when its branch's top exception is a closure whose host is open. It reaches the host's shelf that day and gets all its promised open days afresh, by the host's hours, and its deadline never comes forward. Due dates, van runs, spreads and the chart aren't affected.
+
+A book stays if there's no such day, or if another branch lists a pickup with its id. It's only ever sent once, so it waits out its host's own closures. Below the grid, each branch shows how many books it will send and receive, and how many stay because of their ids.
+
+Once it's exported, the book is the host's, whatever becomes of the closure. A newer pickups.csv may have it under either branch, but not under both, and not at all once its host has left. It's ready on the day it was sent, unless the list gives a later `ready`, or a later van of the host's.
 
 ## The folder
 
@@ -44,30 +54,37 @@ The program never changes those. It saves exceptions.csv after every edit, and w
     pickup,Eastside,P1,2027-01-13,2027-01-14
     due,Eastside,C3,2027-01-13,2027-01-14
 
-`van` is a load that waits for a later run, and `extra_van` is one that needs a run of its own. **Copy an export to send it, and leave the file where it is.** It's how the program knows what people have been told, so it counts them in export-count.txt, and won't start while one is missing. If one is lost for good, get lists that already have its dates, and put a file with just the header row in its place.
+`van` is a load that waits for a later run, and `extra_van` is one that needs a run of its own. An export that sends books has a sixth column, `to`, which is blank except on a `transfer`. There, `was` is the start of the book's wait and `now` is the day it's sent. A new deadline is the old branch's row in that export, and the host's in later ones:
+
+    kind,branch,id,was,now,to
+    transfer,Eastside,P1,2027-01-11,2027-01-13,Central
+    pickup,Eastside,P1,2027-01-13,2027-01-15,
+
+**Copy an export to send it, and leave the file where it is.** It's how the program knows what people have been told, so it counts them in export-count.txt, and won't start while one is missing. If one is lost for good, get lists that already have its dates, and put a file with just the header row in its place.
 
 If a newer list has a due date or a deadline earlier than it was exported, the exported date stands. Unless some export already moves it from the listed date, it's *disputed*: the program warns you as it starts, and `l` and the next export have a change whose `was` is the listed date.
 
-If you rename a branch, rename it in exceptions.csv and every export too. The program won't start while one of them names a branch that isn't in hours.csv.
+If you rename a branch, rename it in exceptions.csv and every export too, including their `host` and `to` columns. The program won't start while one of them names a branch that isn't in hours.csv.
 
-If a branch leaves, keep its row in hours.csv with all seven days `closed`, and take it out of the other lists and exceptions.csv. It's then off the screen and out of new exports, and its rows in old ones are skipped. At least one branch must still open. **Don't mark a renamed branch as having left,** since that forgets its exported dates.
+If a branch leaves, keep its row in hours.csv with all seven days `closed`, and take it out of the other lists and exceptions.csv. It's then off the screen and out of new exports, and its rows in old ones are skipped, except for those of books that it sent to a host. At least one branch must still open. **Don't mark a renamed branch as having left,** since that forgets its exported dates.
 
-In exceptions.csv, a row whose hours are `widen` or `narrow` is a press of `+` or `-` whose effect could change if an exception were removed. The order of the rows matters. Once hours have been exported, the program won't start without this file. To start again with no exceptions, leave just its header row, `branch,first,last,hours,spread`.
+In exceptions.csv, the `host` column is only written if a closure has one, and has to name another branch that hasn't left. A row whose hours are `widen` or `narrow` is a press of `+` or `-` whose effect could change if an exception were removed. The order of the rows matters. Once hours have been exported, the program won't start without this file. To start again with no exceptions, leave just its header row, `branch,first,last,hours,spread`.
 
 ## What's proved
 
 These hold for every preview that's made, whatever the lists and the exceptions. They start from the lists as they were read, and stop short of the screen and the files.
 - No due date or van run moves earlier or lands on a closed day, and one that's on an open day doesn't move.
-- Every reserved book has at least its promised open days, counted from its ready date or its van's new date. Its deadline is an open day, and never earlier than it was. Its van is looked up by the id that it names, in a table whose making is only tested.
+- Every reserved book has at least its promised open days, by the present hours of the branch where it ends up. They're counted from its ready date, its van's new date or the day it's sent. Its deadline is the first open day that gives them and isn't earlier than it was. Its van is looked up by the id that it names, in a table whose making is only tested.
+- A reserved book is sent on the first day of its wait that a host can take it, unless it's marked as sent before or as sharing its id, and otherwise it stays. Marking the books as the files are read is only tested.
 - A day has the hours of the newest exception that covers it, or else the weekly pattern's.
-- Removing a closure before an export leaves exactly the dates that the other edits alone would give, whatever was added, spread or removed in between, as long as none of those is refused. Turning keys into edits is only tested, and so is an undo or a restart in between.
+- Removing a closure before an export leaves exactly the places and dates, at every branch, that the other edits alone would give, whatever was added, spread, hosted or removed in between, as long as none of those is refused. Turning keys into edits is only tested, and so is an undo or a restart in between.
 - With spreading, no day is busier than the busiest would be with none, counting the vans' loads. Each day's total behind the chart is its due books plus those loads.
 - A displaced book's day has at most one more return than any other day of its spread. Which days those are is only tested.
-- The changes to export have every date and every day's hours that differ from what people were told, and every disputed date, from its listed date to its previewed one, and nothing else. Their order, and that none is repeated, are only tested.
+- The changes to export have every sent book, every date and every day's hours that differ from what people were told, and every disputed date, from its listed date to its previewed one, and nothing else. Their order, and that none is repeated, are only tested.
 
 And these hold as the program runs:
-- An export makes the previewed dates the ones that people have been told, and leaves none disputed. No edit or undo afterwards brings one forward. That needs each id to be unique, and refusing a repeated id is only tested.
-- Once an export has been read back and applied, no due date or deadline that it names is earlier than it says, whatever the lists had. A van run only moves if it's still on the day that the export started from. Nothing else moves, and nothing moves earlier. Matching an export's rows to their branch is only tested, and so is the warning about disputed dates.
+- An export makes the previewed places and dates the ones that people have been told, and leaves none disputed. No edit or undo afterwards brings a date forward, or takes a sent book from its host. That needs each id to be unique, and refusing a repeated id is only tested.
+- Once an export has been read back and applied, no due date or deadline that it names is earlier than it says, whatever the lists had. A van run only moves if it's still on the day that the export started from. Nothing else moves, and nothing moves earlier. Matching an export's rows to their branch or to a sent book's host is only tested, and so are finding that host after a restart, and the warning about disputed dates.
 - If a list has a due date or a deadline earlier than people were told, then one of the exports that were applied, or else a pending change, takes it from that listed date to a later one. That every export is read and applied at the start is only tested.
 - Every edit and undo marks the exceptions as needing to be saved. The save itself is only tested.
 - The check at the start only passes if every export up to the newest that's listed or counted is there. Listing and counting them are only tested.
@@ -76,8 +93,8 @@ Two things are checked on every call: books that are packed again for overlappin
 
 ## What's only tested
 
-Reading and writing the files, working out weekdays, the keys and the screen, which run a delayed load takes, and that an edit isn't refused needlessly. So is how far a spread goes, and that it leaves the busiest day as quiet as it can be, so that one more `+` never makes it busier. That's the branch's busiest day of all, and not each reopening. Of exports, it's only tested that the file has the changes, that its dates stay put after a restart, that a crash or a failing disk can't leave part of one, and that after a disk error the screen agrees with the next run or says to start again. Branches that have left are only tested, and so is that a new name stops the program until it's in every file.
+Reading and writing the files, working out weekdays, the keys and the screen, which run a delayed load takes, that hosts don't affect due dates or vans, and that an edit isn't refused needlessly. So is how far a spread goes, and that it leaves the busiest day as quiet as it can be, so that one more `+` never makes it busier. That's the branch's busiest day of all, and not each reopening. Of exports, it's only tested that the file has the changes, that its dates stay put after a restart, that a crash or a failing disk can't leave part of one, and that after a disk error the screen agrees with the next run or says to start again. Branches that have left are only tested, and so is that a new name stops the program until it's in every file.
 
-Random sessions at the keyboard, on three branches, are compared with a plain model of the rules. They select, close, open, remove, widen, narrow, undo, export, and restart on newer lists, some of which have lost exported dates. A script closes 50 branches with 500,000 checkouts for a year, and then corrects lists that have lost every exported date. Each step of that takes about half a second or less.
+Random sessions at the keyboard, on three branches, are compared with a plain model of the rules. They select, close, open, remove, widen, narrow, choose hosts, undo, export, and restart on newer lists, some of which have lost exported dates or have sent books under their hosts. A script closes 50 branches with 500,000 checkouts for a year, corrects lists that have lost every exported date, and sends 49,000 reserved books to one host. Each step of that takes under a second.
 
 Nothing notices rows that are deleted from an export by hand, a renamed branch whose old name is still in hours.csv, open or marked as having left, or the loss of the newest export if export-count.txt is lost too or hasn't counted it yet.
