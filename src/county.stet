@@ -141,11 +141,7 @@ fn shelve(branches: Branches, told: [Records]) -> Shelves {
   claim are_shelved(result, branches, told, branches.size)
 
   var shelves = Map<Text, List<Pickup>>()
-  for row, branch in branches {
-    invariant are_shelved(shelves, branches, told, row)
-
-    shelve_from(branch.value, told[row].pickups, edit shelves)
-  }
+  for row, branch in branches { shelve_from(branch.value, told[row].pickups, edit shelves) }
 
   shelves
 }

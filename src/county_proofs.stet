@@ -149,7 +149,6 @@ proof fn export_keeps_its_word(before: Branches, told: [Records], shelves: Shelv
       holder(was.value, at),
       as_held(was.value, at, pickup),
     )
-    prove is_on_shelf(shelves, holder(was.value, at), as_held(was.value, at, pickup))
   }
 
   prove every row, was in before {

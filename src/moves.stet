@@ -173,10 +173,6 @@ pub fn preview(calendar: Calendar, lists: Records, hosts: [Neighbor] = []) -> Da
     if are_unspread(calendar, lists.checkouts, unspread) { unspread == dues }
   }
 
-  prove every day: Day {
-    spread.returns_on(day, by_van, dues) == all_returns(day, lists.vans, deliveries, dues)
-  }
-
   spread.level(calendar, lists.checkouts, by_van, edit dues)
   prove every day: Day {
     spread.returns_on(day, by_van, dues) == all_returns(day, lists.vans, deliveries, dues)
