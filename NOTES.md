@@ -1,17 +1,22 @@
 # Notes
 
 ## Open questions
-- **What if two branches use one pickup id at different times?** Only a pickup that's listed now makes a book stay. Here the host's rows from before the transfer are another book's, and don't count. But once a book has been sent, any pickup with its id at either branch is taken for that book, or for the newest such book if there are several. Pickup ids that are unique in the whole county would rule that out.
+- **Should `b` export a branch whose reserved books depend on its host's draft closure?** Say that Central hosts Eastside's P1, and a draft closure at Central moves P1's deadline from the 15th to the 16th. Once Eastside is exported, removing that draft can't give the 15th back. That would break rule 4, so `b` refuses, and names the book and the host. Export the host first, remove its draft, or use `y`. A draft that could still be removed without a trace doesn't stop `b`.
+- **Should a host's draft opening stop `b` too?** Here it doesn't, since rule 4 is about closures. If the opening is later removed, a book that was sent stays with the host, and gets its open days there.
+- **Which of a host's closures are drafts?** The files only record each day's exported hours. So the drafts are taken to be the oldest exception that gives a day its pending hours, and all that came after it. An earlier closure counts as exported, even if it was just entered, since it tells people nothing new. An exported exception counts as a draft again if removing another uncovers it. To be exact, exceptions.csv would have to mark the drafts.
 
 ## Rules that must always hold
 1. My book is never due earlier than I was told, even if I was told by an earlier export, or my branch has a new name.
 2. My book is never due on a day when the branch is closed.
 3. My reserved book waits for all the open days I was promised, at the branch where it ends up, counted from when it really reaches the shelf, and its deadline never comes forward.
-4. If I remove a closure before I export, every book's place and dates, at every branch, are just what they would be had I never added it.
+4. If I remove a closure before I export its branch, every book's place and dates, at every branch, are just what they would be had I never added it.
 5. Spreading the returns only moves books that were due on a closed day, and never makes the busiest day busier.
 6. The export holds exactly the changes that the screen showed me.
 7. If a list has my date earlier than I was told, some export, past or pending, takes it from that listed date to a later one.
 8. Once I'm told that my book goes to another branch, it stays there.
+9. Exporting one branch writes no other branch's rows.
+10. Exporting one branch neither loses nor alters another's pending changes.
+11. An export neither repeats nor reorders reserved books, anywhere in the county.
 
 ## Other rules
 - Today's date only places the cursor. A closure can be entered for past days, and an overdue book that was due on a closed day moves like any other.
@@ -34,6 +39,7 @@
 - After its export, a sent book comes among its host's pickups in the order of pickups.csv.
 - A sent book's `van` has to be a run of the branch that it's listed under. The old branch's run no longer matters to it. With the host's, it's ready on the day that it was sent or the run's previewed date, whichever is later.
 - Exported due dates can't be spread afterwards, and undo stops at an export or a restart.
+- `b` closes the export dialog whether or not it exports, and keeps the selection. If no branch has a change, `e` says so and opens no dialog.
 - New hours apply to every selected day, even one that's usually closed. The dialog warns of that.
 - The weekly pattern is edited in hours.csv. A branch whose seven days are all `closed` has left, and at least one branch must still open.
 - A branch that has left isn't on the screen or in any new export, and its rows in old exports are skipped, except for those of books that it sent to a host. A checkout, van, pickup or exception that names it is a mistake, and so is a pickup that was sent to it.

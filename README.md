@@ -98,3 +98,5 @@ Reading and writing the files, working out weekdays, the keys and the screen, wh
 Random sessions at the keyboard, on three branches, are compared with a plain model of the rules. They select, close, open, remove, widen, narrow, choose hosts, undo, export, and restart on newer lists, some of which have lost exported dates or have sent books under their hosts. A script closes 50 branches with 500,000 checkouts for a year, corrects lists that have lost every exported date, and sends 49,000 reserved books to one host. Each step of that takes under a second.
 
 Nothing notices rows that are deleted from an export by hand, a renamed branch whose old name is still in hours.csv, open or marked as having left, or the loss of the newest export if export-count.txt is lost too or hasn't counted it yet.
+
+Two branches that use one pickup id at different times can have their books confused. Only a pickup that's listed now makes a book stay, and the host's rows from before a transfer are another book's, and don't count. But once a book has been sent, any pickup with its id at either branch is taken for that book, or for the newest such book if there are several. Pickup ids that are unique in the whole county rule that out.
