@@ -1,7 +1,7 @@
 // The state of the interface, and what the supervisor can do to it. There are no ports here.
 import ./branch { Branch, Branches }
 import ./calendar { Direction, Exception }
-import ./county { County }
+import ./county { County, Scope }
 import ./days { Day }
 import ./hours { Hours }
 import ./plan { Action }
@@ -257,11 +257,17 @@ pub fn App.record_save(edit self, take problem: Text?) {
   @saving = if problem is some(reason) { :failed(reason) } else { :saved }
 }
 
+// Returns why the cursor's branch can't be exported by itself, or none if it can.
+pub fn App.branch_export_problem(self) -> Text? {
+  branch = @current()
+  if branch.changes.is_empty() { "{branch.name} has nothing to export." } else { none }
+}
+
 // Undo can't go back past an export, since that would bring dates forward.
-pub fn App.record_export(edit self) {
+pub fn App.record_export(edit self, scope: Scope) {
   claim county.are_told(@branches, old @branches)
 
-  @branches = county.after_export(@branches)
+  @branches = county.after_export(@branches, scope)
   @last_export += 1
   @history.clear()
 }

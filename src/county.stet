@@ -53,7 +53,23 @@ fn hosts_of(row: Size, neighbors: [Neighbor]) -> List<Neighbor> {
   neighbors.filter(other => neighbors[row].calendar.has_host(other.name))
 }
 
-pub fn has_transfers(branches: Branches) -> Bool { branches.any(branch => branch.sent_count() > 0) }
+// The branches that an export is for.
+pub type Scope = all | only(row: Size)
+
+pub fn Scope.has(self, row: Int) -> Bool {
+  match self {
+    :all => true
+    :only(chosen) => row == chosen
+  }
+}
+
+pub fn has_transfers(branches: Branches, scope: Scope = :all) -> Bool {
+  for row, branch in branches {
+    if scope.has(row) and branch.sent_count() > 0 { return true }
+  }
+
+  false
+}
 
 // Changes the plans from `top` to `bottom`. Only they and the branches that they host are redone.
 pub fn after(branches: Branches, top: Size, bottom: Size, action: Action) -> Branches {
@@ -103,8 +119,8 @@ fn redone(was: Frozen<Branch>, plan: Plan, take hosts: List<Neighbor>) -> Frozen
 }
 
 // Once they're exported, the previewed dates are the ones that people have been told, and each book
-// that was sent is its host's.
-pub fn after_export(branches: Branches) -> Branches {
+// that was sent is its host's. A branch outside the scope only gains the books that are sent to it.
+pub fn after_export(branches: Branches, scope: Scope = :all) -> Branches {
   proved require are_in_step(branches)
 
   claim takes_nothing_back(result, branches) and are_told(result, branches)
@@ -116,8 +132,11 @@ pub fn after_export(branches: Branches) -> Branches {
     }
   }
 
-  told = branches.map(branch => branch.told_lists())
-  shelves = shelve(branches, told)
+  told = List.filled_by(branches.size, row => {
+    if scope.has(row) { branches[row].told_lists() } else { branches[row].lists.value }
+  })
+
+  shelves = shelve(branches, scope, told)
   var exported = List<Frozen<Branch>>()
   spec all_told = told
   for row, lists in take told {
@@ -135,18 +154,20 @@ pub fn after_export(branches: Branches) -> Branches {
 // The reserved books, by the name of the branch where they end up.
 type Shelves = Map<Text, List<Pickup>>
 
-fn shelve(branches: Branches, told: [Records]) -> Shelves {
+fn shelve(branches: Branches, scope: Scope, told: [Records]) -> Shelves {
   require told.size == branches.size
 
   claim are_shelved(result, branches, told, branches.size)
 
   var shelves = Map<Text, List<Pickup>>()
-  for row, branch in branches { shelve_from(branch.value, told[row].pickups, edit shelves) }
+  for row, branch in branches {
+    shelve_from(branch.value, scope.has(row), told[row].pickups, edit shelves)
+  }
 
   shelves
 }
 
-fn shelve_from(branch: Branch, pickups: [Pickup], edit shelves: Shelves) {
+fn shelve_from(branch: Branch, sends: Bool, pickups: [Pickup], edit shelves: Shelves) {
   claim every name: Text, held: Pickup {
     is_on_shelf(shelves, name, held)
       == (is_on_shelf(old shelves, name, held) or ends_up(branch, pickups, name, held))
@@ -158,7 +179,7 @@ fn shelve_from(branch: Branch, pickups: [Pickup], edit shelves: Shelves) {
         == (is_on_shelf(old shelves, name, held) or ends_up(branch, pickups[..at], name, held))
     }
 
-    if branch.dates.places[at] is :sent(transfer) {
+    if sends and branch.dates.places[at] is :sent(transfer) {
       shelves.get_or_insert(transfer.to, []).push(pickup.sent_on(transfer.now))
     } else {
       shelves.get_or_insert(branch.name, []).push(pickup)

@@ -11,7 +11,7 @@ import time
 import ./app { App }
 import ./branch { Branches }
 import ./changes { Change, Kind, Move, NewHours }
-import ./county
+import ./county { Scope }
 import ./days { Day }
 import ./hours { Hours }
 import ./hosting { Transfer }
@@ -27,8 +27,17 @@ const count_file = "export-count.txt"
 
 fn file_name(number: Int) -> Text { "changes-{number.zero_pad(4)}.csv" }
 
+// Exports just the cursor's branch, or else says why not.
+pub fn export_branch(folder: Path, edit state: App) {
+  if state.branch_export_problem() is some(reason) {
+    state.notice = :warning(reason)
+  } else {
+    export(folder, edit state, :only(state.cursor.row))
+  }
+}
+
 // Exports the pending changes, and leaves a notice of how that went.
-pub fn export(folder: Path, edit state: App) {
+pub fn export(folder: Path, edit state: App, scope: Scope = :all) {
   // Otherwise the next run would have the new dates without the closures behind them.
   plan_file.save(folder, edit state)
   if state.saving is not :saved {
@@ -36,12 +45,12 @@ pub fn export(folder: Path, edit state: App) {
     return
   }
 
-  (name, text) = (file_name(state.last_export + 1), encode(state.branches))
+  (name, text) = (file_name(state.last_export + 1), encode(state.branches, scope))
   write(folder, name, text) catch e {
     // A save can fail after the file is in place, and the next run would take that for an export.
     match look_for("{folder}/exports/{name}", text) {
       :found => {
-        state.record_export()
+        state.record_export(scope)
         state.notice =
           :warning("Exported to exports/{name}, but the disk may not keep it: {e.unquoted()}.")
       }
@@ -55,7 +64,7 @@ pub fn export(folder: Path, edit state: App) {
     return
   }
 
-  state.record_export()
+  state.record_export(scope)
   state.notice = :done("Exported to exports/{name}")
   save_count(folder, edit state)
 }
@@ -87,9 +96,10 @@ fn write(folder: Path, name: Str, text: Str) {
   io.save_new("{folder}/exports/{name}", text)
 }
 
-fn encode(branches: Branches) -> Text {
-  var out = sheet.writer<Row>(if county.has_transfers(branches) { [] } else { ["to"] })
-  for branch in branches {
+fn encode(branches: Branches, scope: Scope) -> Text {
+  var out = sheet.writer<Row>(if county.has_transfers(branches, scope) { [] } else { ["to"] })
+  for row, branch in branches {
+    if not scope.has(row) { continue }
     for change in branch.changes {
       out.write_record(to_row(branch.name, change)) catch _ { panic("a row fits its own header") }
     }

@@ -21,7 +21,7 @@ const keys = [
   ("+ -", "spread a closure's returns over more or fewer open days"),
   ("u", "undo, as far back as the last export"),
   ("l", "list every change"),
-  ("e", "export the changes"),
+  ("e", "export the changes: y for all, or b for just the cursor's branch"),
   ("q", "quit; exceptions are saved as you make them"),
 ]
 

@@ -1,37 +1,16 @@
 // Hosting as the supervisor meets it, through the files and the screen.
-import extra/term_ui as ui
-import ./app { App }
+import io
+import ./office { Desk, down, escape, hours_rows, lines_of, list_pickups, right, up, write }
 import ./fixtures { jan }
 import ./folder
-import ./view
 
 with Fs, Disk, FileInfo, FileControl = fixtures.county_disk()
-
-const hours_rows: List<Text> = [
-  "branch,mon,tue,wed,thu,fri,sat,sun",
-  "Central,9-17,9-17,9-17,9-17,9-17,9-17,9-17",
-  "Eastside,9-17,9-17,9-17,9-17,9-17,9-17,closed",
-  "Mill Road,closed,9-17,closed,9-17,closed,9-17,closed",
-]
 
 const van_rows: List<Text> = ["id,branch,date,returns", "V1,Eastside,#15,5", "V2,Eastside,#22,5"]
 
 const pickup_rows: List<Text> = [
   "P1,Eastside,#11,,#13,3", "P2,Eastside,,V1,#18,3", "P3,Eastside,#09,,#12,3",
 ]
-
-// In all of these files, #13 stands for 2027-01-13.
-fn write(name: Str, rows: [Text]) {
-  Fs.write_file("county/{name}", rows.join("\n").replace("#", "2027-01-"))
-}
-
-fn lines_of(name: Str) -> List<Text> {
-  Fs.files["county/{name}"].utf8_lossy().lines().map(line => line.replace("2027-01-", "#"))
-}
-
-fn list_pickups(rows: [Text]) {
-  write("pickups.csv", ["id,branch,ready,van,deadline,open_days"] + rows)
-}
 
 fn write_county() {
   run_as_written()
@@ -42,6 +21,7 @@ fn write_county() {
 }
 
 fn write_export(number: Int, rows: [Text]) {
+  io.make_folders("county/exports")
   write("exports/changes-000{number}.csv", ["kind,branch,id,was,now,to"] + rows)
 }
 
@@ -59,25 +39,6 @@ fn close_for_good(name: Str) {
 fn complaint() -> Text {
   _ = folder.load("county") catch e { return e.message }
   "none"
-}
-
-type Desk { state: App, session: ui.Session }
-
-// Starts the program, and moves to Eastside on the 13th.
-fn Desk.new() -> Desk {
-  var state = App.new(folder.load("county"), jan(13))
-  state.move(rows: 1)
-  Desk { state, session: ui.Session.new((80, 24)) }
-}
-
-// Returns the lines on the screen, with single spaces.
-fn Desk.press(edit self, keys: Str) -> List<Text> {
-  @session.send_keys(keys, uses_alt: false)
-  frame = @session.render((edit provider) => with ui.View = edit provider {
-    view.show(edit @state, "county")
-  })
-
-  frame.text().lines().map(line => line.words().list().join(" "))
 }
 
 // Returns the export's rows, and checks that it leaves no changes, even after a restart.
@@ -196,11 +157,6 @@ test "a book isn't sent on because its host once sent away another with its id" 
   expect changes_at_start() == ["pickup,Eastside,P1,#27,#28"]
 }
 
-const up = "\x1b[A"
-const down = "\x1b[B"
-const escape = "\x1b"
-const right = "\x1b[C"
-
 // Starts with Eastside closed from the 13th to the 19th, and this host.
 fn Desk.hosted_by(host: Str) -> Desk {
   write("exceptions.csv", [
@@ -208,20 +164,6 @@ fn Desk.hosted_by(host: Str) -> Desk {
     "Eastside,#13,#19,closed,1,{host}",
   ])
   Desk.new()
-}
-
-// Returns where each reserved book ends up, the day it's sent if it's still to go, and its
-// deadline.
-fn Desk.books(self) -> List<Text> {
-  @state.branches.flat_map(branch => List.filled_by(branch.lists.pickups.size, at => {
-    place = if branch.dates.places[at] is :sent(transfer) {
-      "to {transfer.to} on {transfer.now - jan(0)}"
-    } else {
-      "at {branch.name}"
-    }
-
-    "{branch.lists.pickups[at].id} {place} until {branch.dates.deadlines[at] - jan(0)}"
-  }))
 }
 
 const p3_stays = "P3 at Eastside until 12"

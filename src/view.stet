@@ -210,9 +210,16 @@ fn export_dialog(edit state: App, folder: Path) {
       ui.text("Books that are sent will stay with their host.")
     }
 
-    if ui.is_pressed(:char('y'), help: "export") {
+    own_changes = state.current().changes.size.with_noun("change", "changes")
+    ui.text("b exports only {state.current().name}: {own_changes}.")
+    if ui.is_pressed(:char('y'), help: "export all") {
       state.screen = :grid
       exports.export(folder, edit state)
+    }
+
+    if ui.is_pressed(:char('b'), help: "export branch") {
+      state.screen = :grid
+      exports.export_branch(folder, edit state)
     }
 
     if ui.is_pressed(:escape, help: "cancel") or ui.is_pressed(:char('n')) { state.screen = :grid }
