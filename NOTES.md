@@ -1,7 +1,7 @@
 # Notes
 
 ## Open questions
-- **Should `b` export a branch whose reserved books depend on its host's draft closure?** Say that Central hosts Eastside's P1, and a draft closure at Central moves P1's deadline from the 15th to the 16th. Once Eastside is exported, removing that draft can't give the 15th back. That would break rule 4, so `b` refuses, and names the book and the host. Export the host first, remove its draft, or use `y`. A draft that could still be removed without a trace doesn't stop `b`.
+- **Should `b` export a branch whose reserved books depend on its host's draft closure?** Say that Central hosts Eastside's P1, and a draft closure at Central moves P1's deadline from the 15th to the 16th. Once Eastside is exported, removing that draft can't give the 15th back. That would break rule 4, so `b` refuses, and names the book and the host. Export the host first, remove its draft, or use `y`. It also refuses if the draft delays a transfer or prevents one. A draft that makes no difference to the branch's rows doesn't stop `b`.
 - **Should a host's draft opening stop `b` too?** Here it doesn't, since rule 4 is about closures. If the opening is later removed, a book that was sent stays with the host, and gets its open days there.
 - **Which of a host's closures are drafts?** The files only record each day's exported hours. So the drafts are taken to be the oldest exception that gives a day its pending hours, and all that came after it. An earlier closure counts as exported, even if it was just entered, since it tells people nothing new. An exported exception counts as a draft again if removing another uncovers it. To be exact, exceptions.csv would have to mark the drafts.
 

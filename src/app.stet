@@ -3,6 +3,7 @@ import ./branch { Branch, Branches }
 import ./calendar { Direction, Exception }
 import ./county { County, Scope }
 import ./days { Day }
+import ./drafts
 import ./hours { Hours }
 import ./plan { Action }
 
@@ -260,7 +261,10 @@ pub fn App.record_save(edit self, take problem: Text?) {
 // Returns why the cursor's branch can't be exported by itself, or none if it can.
 pub fn App.branch_export_problem(self) -> Text? {
   branch = @current()
-  if branch.changes.is_empty() { "{branch.name} has nothing to export." } else { none }
+  if branch.changes.is_empty() { return "{branch.name} has nothing to export." }
+  book = try drafts.first_dependent(branch, @branches)
+  "Nothing was exported, because {book.id} at {branch.name} depends on a draft closure at "
+    + "{book.host}. Export {book.host} first, remove that closure, or export everything with y."
 }
 
 // Undo can't go back past an export, since that would bring dates forward.

@@ -150,3 +150,82 @@ test "? explains b" {
   var desk = close_both()
   expect desk.press("?").has("e export the changes: y for all, or b for just the cursor's branch")
 }
+
+// Presses the keys at a branch and a day of January.
+fn Desk.press_at(edit self, name: Str, day: Int, keys: Str) -> Text {
+  row = @state.branches.find_where(branch => branch.name == name) else panic("there's no {name}")
+  @state.move(rows: row - @state.cursor.row, columns: jan(day) - @state.cursor.day)
+  @press(keys).join(" ")
+}
+
+const p1_depends_on_central =
+  "Nothing was exported, because P1 at Eastside depends on a draft closure at Central. "
+    + "Export Central first, remove that closure, or export everything with y."
+
+test "b refuses to make final what a host's draft closure does to a book" {
+  var desk = close_both()
+  _ = desk.press(choose_central)
+  (day, keys, book) = each(
+    (15, "c", "P1 to Central on 13 until 16"),
+    (15, "cc", "P1 to Central on 13 until 16"),
+    (13, "c", "P1 to Central on 14 until 16"),
+    (13, " \x1b[Cc", "P1 at Eastside until 15"),
+  )
+  _ = desk.press_at("Central", day, keys)
+  if each(true, false) { desk = Desk.new() }
+  (branches, files) = (desk.state.branches, Fs.files)
+  expect desk.books() == [book]
+  expect desk.press_at("Eastside", 13, "eb").contains(p1_depends_on_central)
+  expect desk.state.branches == branches and Fs.files == files
+
+  _ = desk.press_at("Central", day, "xx")
+  expect desk.press_at("Eastside", 13, "eb").contains("Exported to")
+  expect desk.books() == ["P1 at Central until 15"] and pending(desk) == [0, 0, 3]
+}
+
+test "a host's exported closure doesn't stop b, and nor does a draft that makes no difference" {
+  var desk = close_both()
+  _ = desk.press(choose_central)
+  _ = desk.press_at("Central", 15, "ceb")
+  _ = desk.press_at("Central", each(12, 17), "c")
+  before = desk.state.branches[0].changes
+  expect desk.press_at("Eastside", 13, "eb").contains("Exported to exports/changes-0002.csv")
+  expect desk.books() == ["P1 at Central until 16"]
+  expect pending(desk) == [1, 0, 3] and desk.state.branches[0].changes == before
+}
+
+// Eastside is hosted by Mill Road, which has no closure, but a draft opening on the 13th and 14th.
+fn host_at_mill_road() -> Desk {
+  var desk = close_both()
+  _ = desk.press("n{down}{down}\r{down}x")
+  _ = desk.press_at("Mill Road", 13, " {right}h9-12\r")
+  desk
+}
+
+test "a host's draft opening doesn't stop b, and the book keeps its days if that's removed" {
+  var desk = host_at_mill_road()
+  expect desk.press_at("Eastside", 13, "eb").contains("Exported to")
+  expect desk.books() == ["P1 at Mill Road until 16"] and pending(desk) == [0, 0, 2]
+  _ = desk.press_at("Mill Road", 13, "x")
+  expect desk.books() == ["P1 at Mill Road until 19"]
+}
+
+test "a closure that only cancels part of a draft opening is a draft too" {
+  var desk = host_at_mill_road()
+  _ = desk.press_at("Mill Road", 13, "c")
+  expect desk.press_at("Eastside", 13, "eb").contains("depends on a draft closure at Mill Road")
+}
+
+test "branches that depend on each other's drafts are exported together, with y" {
+  _ = close_both()
+  list_pickups(["P1,Eastside,#11,,#13,3", "P2,Central,#12,,#14,3"])
+  var desk = Desk.new()
+  _ = desk.press(choose_central)
+  _ = desk.press_at("Central", 14, " {right}cn{down}\r")
+  for name in ["Central", "Eastside"] {
+    expect desk.press_at(name, 14, "eb").contains("or export everything with y.")
+  }
+
+  _ = desk.press("ey")
+  expect desk.books() == ["P1 at Central until 17", "P2 at Eastside until 18"]
+}

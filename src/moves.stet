@@ -208,7 +208,7 @@ fn delivery(calendar: Calendar, vans: [VanRun], run: VanRun) -> Day {
 }
 
 // Returns where a reserved book ends up, and its deadline there.
-fn place_and_deadline(
+pub fn place_and_deadline(
   calendar: Calendar,
   hosts: [Neighbor],
   vans: [VanRun],
