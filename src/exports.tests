@@ -114,6 +114,20 @@ test "whatever the disk does, the screen agrees with the next run, or says to st
   expect state.current().lists == next_run.branches[0].lists
 }
 
+test "whatever the disk does to one branch's export, another's changes stay pending" {
+  run_as_written()
+  var state = App.new(folder.load("county"), jan(13))
+  state.select_all_branches()
+  state.set_hours(:closed)
+  plan_file.save("county", edit state)
+  mill_road = state.branches[1].changes
+  simulate(() => export_branch("county", edit state))
+  next_run = folder.load("county")
+  expect state.branches[1].changes == mill_road and next_run.branches[1].changes == mill_road
+  expect state.current().changes.is_empty() == (state.last_export == 1)
+  expect next_run.branches[0].changes.is_empty() == (next_run.last_export == 1)
+}
+
 // My book is never due earlier than I was told, even if my branch has a new name.
 test "a new name in any of the files stops the program, unless it's in all, and loses no date" {
   run_as_written()

@@ -30,6 +30,7 @@ type Step =
   | host(Row, Offset, choice: Row)  // The choice is a line of the dialog.
   | undo
   | export
+  | export_branch(Row)
   | restart
   | newer_lists(Row, News)
 
@@ -55,7 +56,15 @@ table Site | title: Str  | usual: Str    | days_off: List<Int> {
   hill     | "Hill"      | "09:00-12:00" | [1, 2, 4]
 }
 
-type Layer { first: Int, last: Int, is_open: Bool, spread: Int = 1, host: Site? = none }
+type Layer {
+  first: Int,
+  last: Int,
+  is_open: Bool,
+  spread: Int = 1,
+  host: Site? = none,
+  is_exported: Bool = false,
+}
+
 type Request = layer(Layer) | widen(day: Int) | narrow(day: Int)
 type Trip { to: Site, day: Int }
 
@@ -229,6 +238,48 @@ fn Model.choose_host(edit self, day: Int, choice: Int) {
   host: Site? = if choice == 0 { none } else { Site.all.filter(site => site != @site)[choice - 1] }
   @layers[@requests[..top].count(request => request is :layer(_))].host = host
   @requests[top] = :layer(Layer { ..closure, host })
+}
+
+// The drafts start at the first layer that gives a day pending hours, with no others over it.
+fn Model.without_draft_closures(self) -> Model {
+  hours = @all_hours()
+  var kept = List<Layer>(), is_draft = false
+  for at, layer in @layers {
+    for day in layer.first..=layer.last {
+      above = @layers[at..].filter(other => other.first <= day <= other.last)
+      if hours[day] != @told_hours[day] and above.all(other => other.is_open == layer.is_open) {
+        is_draft = true
+      }
+    }
+
+    if layer.is_open or not is_draft { kept.push(layer) }
+  }
+
+  Model { ..self, layers: kept }
+}
+
+// The trip and the deadline of each book that this branch still has.
+fn Model.fates(self, all: [Model]) -> List<(Trip?, Int)> {
+  List
+    .filled_by(@holds.size, at => at)
+    .filter(at => @told.trips[at] is none)
+    .map(at => (@trip(at, all), @deadline(at, all)))
+}
+
+// Tells people the rows that `sites` have, if `now` is this branch's preview.
+fn Model.tell(edit self, now: Told, sites: [Site]) {
+  @exported += @pending(now).filter(row => sites.has(@holder(row.kind, row.id)))
+  for at in 0..@holds.size {
+    if sites.has(@holder("pickup", @hold_id(at))) { @told.deadlines[at] = now.deadlines[at] }
+  }
+
+  if not sites.has(@site) { return }
+  @told = Told { ..now, deadlines: @told.deadlines }
+  @told_hours = @all_hours()
+  for edit layer in @layers { layer.is_exported = true }
+  for edit request in @requests {
+    if edit request is :layer(layer) { layer.is_exported = true }
+  }
 }
 
 fn Model.take_news(edit self, news: News) {
@@ -543,25 +594,62 @@ fn Trial.check(self) {
   }
 }
 
-fn Trial.export(edit self) {
+fn Trial.rows(self, sites: [Site]) -> List<Text> {
   now = @shown()
-  rows = @models.flat_map(model => model.hours_rows() + model.record_rows(@models, now))
-  expect @state.change_count() == rows.size
-  if rows.is_empty() { return }
+  chosen = @models.filter(model => sites.has(model.site))
+  chosen.flat_map(model => model.hours_rows() + model.record_rows(@models, now))
+}
 
-  press(edit @state, 0, 0, "ey")
+fn Trial.export(edit self) {
+  expect @state.change_count() == @rows(Site.all).size
+  if @state.change_count() > 0 { @export_sites(Site.all, "ey") }
+  expect @state.change_count() == 0
+}
+
+fn Trial.export_branch(edit self, row: Row) {
+  (model, before) = (@models[row], @state)
+  undrafted = @models.map(other => other.without_draft_closures())
+  if @rows([model.site]).is_empty() or model.fates(undrafted) != model.fates(@models) {
+    files = Fs.files
+    press(edit @state, row, 0, if before.change_count() == 0 { "e" } else { "eb" })
+    expect @state.notice is some(:warning(_))
+    expect @state.branches == before.branches and Fs.files == files
+    return
+  }
+
+  @check_drafts_stay_removable(model)
+  @export_sites([model.site], "eb")
+  for other, branch in @state.branches {
+    expect branch.changes == if other == row { [] } else { before.branches[other].changes }
+  }
+}
+
+// However drafts are recognized, no book's fate is settled by a closure that's yet to be announced.
+fn Trial.check_drafts_stay_removable(self, sender: Model) {
+  for row, host in @models {
+    for at, layer in host.layers {
+      if layer.is_open or layer.is_exported { continue }
+      var without = copy @models
+      _ = without[row].layers.remove(at)
+      for day in layer.first..=layer.last {
+        if host.told_hours[day] != "closed" and without[row].is_open(day) != host.is_open(day) {
+          expect sender.fates(without) == sender.fates(@models)
+        }
+      }
+    }
+  }
+}
+
+fn Trial.export_sites(edit self, sites: [Site], keys: Str) {
+  (now, rows) = (@shown(), @rows(sites))
+  press(edit @state, Int(sites[0]), 0, keys)
   text = io.read_text("county/exports/changes-{@state.last_export.zero_pad(4)}.csv")
   blank_to = if rows.any(row => row.starts_with("transfer")) { "," } else { "" }
   padded = rows.map(row => if row.starts_with("transfer") { row } else { row + blank_to })
   expect text.lines()[1..].join("\n") == padded.join("\n")
   @history.clear()
-  for edit model in @models {
-    model.exported += model.pending(now[Int(model.site)])
-    model.told = now[Int(model.site)]
-    model.told_hours = model.all_hours()
-  }
-
-  expect @shown() == now and @state.change_count() == 0
+  for edit model in @models { model.tell(now[Int(model.site)], sites) }
+  expect @shown() == now
 }
 
 fn Trial.add_layer(edit self, block: Block, is_open: Bool) {
@@ -629,6 +717,7 @@ fn Trial.take_step(edit self, step: Step) {
       if @history.pop() is some(earlier) { @models = earlier }
     }
     :export => @export()
+    :export_branch(row) => @export_branch(row)
     :restart => @restart()
     :newer_lists(row, news) => {
       @models[row].take_news(news)
@@ -715,6 +804,40 @@ test "a session whose closures have hosts keeps the rules" (lists: [Lists; 3], s
     ]
     steps.extend([:close(block), :host(row, day, 1 + rng.below(2))])
     for _ in 0..2 { steps.push(afterwards[rng.below(8)]) }
+  }
+
+  run_session(lists, steps)
+}
+
+// Every branch has a book waiting when it closes, so that hosts' drafts often decide its fate.
+test "a session that exports one branch at a time keeps the rules" (drawn: [Lists; 3], seed: u64) {
+  set_time_limit(120s)
+  var rng = random.new(seed), steps = List<Step>(), lists = copy drawn
+  for edit one in lists {
+    waiting = Hold {
+      ready: 2,
+      van: 0,
+      deadline: 7,
+      promised: 1 + rng.below(7),
+      may_share_id: false,
+    }
+
+    one.holds = [waiting] + one.holds.first_items(3)
+  }
+
+  for _ in 0..6 {
+    (row, day) = (rng.below(3), 2 + rng.below(8))
+    block = Block { from: row, to: row, first: day, length: rng.below(4) }
+    between: [Step; 6] = [
+      :close(Block { ..block, to: rng.below(3), first: day + 1 }),
+      :open(Block { ..block, to: rng.below(3), first: day + 1 }),
+      :export_branch(rng.below(3)),
+      :newer_lists(rng.below(3), :caught_up),
+      :newer_lists(rng.below(3), :brought_forward(rng.below(6))),
+      crowded_step(edit rng),
+    ]
+    steps.extend([:close(block), :host(row, day, rng.below(3)), between[rng.below(6)]])
+    steps.extend([:export_branch(rng.below(3)), crowded_step(edit rng)])
   }
 
   run_session(lists, steps)
