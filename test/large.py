@@ -1,8 +1,9 @@
 #!/usr/bin/env python3
 """Closes every branch of a very large county for a year in the built program, $PROGRAM, spreads
 one branch's returns, and checks the export against the rules. Then newer lists lose every exported
-due date and deadline, and the next export has to correct them all. Last, one branch reopens a week
-early and hosts all of the others' reserved books."""
+due date and deadline, and the next export has to correct them all. Then one branch reopens a week
+early and hosts all of the others' reserved books. Last, a branch that has every record is exported
+by itself."""
 import collections
 import csv
 import datetime
@@ -132,3 +133,23 @@ assert [row["id"] for row in moved] == [f"P{n}" for n in range(PICKUPS) if n % B
 for row in moved:
     assert row["branch"] == "B0", row
     assert sum(map(is_open, range(SENT, day_of[row["now"]] + 1))) == PROMISED, row
+
+# New records, all at B1. Its host's draft closure only stops b if it's on a day that matters.
+write("checkouts.csv", "id,branch,due", (f"D{n},B1,{iso(n % 28)}" for n in range(CHECKOUTS)))
+write("pickups.csv", "id,branch,ready,van,deadline,open_days",
+      (f"Q{n},B1,{iso(-3)},,{iso(3)},{PROMISED}" for n in range(PICKUPS)))
+run((b"", b"Reopens"), (b"]" * 51 + b" ]h9-17\r", b"receive"), (b"[cl", b"Which"),
+    (b"l" + DOWN + b"eb", b"depends"), (UP + b"u]]]cl", b"Which"),
+    (b"l" + DOWN + b"eb", b"changes-0005.csv"))
+run((b"", b"Reopens"), (b"ey", b"changes-0006.csv"))
+
+
+def count_rows(name):
+    with open(f"exports/{name}") as file:
+        return collections.Counter((row["kind"], row["branch"]) for row in csv.DictReader(file))
+
+
+assert count_rows("changes-0005.csv") == {
+    ("transfer", "B1"): PICKUPS, ("pickup", "B1"): PICKUPS, ("due", "B1"): CHECKOUTS,
+}
+assert count_rows("changes-0006.csv") == {("hours", "B0"): 9}
