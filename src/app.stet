@@ -54,6 +54,10 @@ pub type App {
   claim county.are_in_step(@branches)
   claim every past in @history { county.are_in_step(past.value) }
 
+  // A transfer names its host, so a name has to mean one branch.
+  claim county.has_unique_names(@branches)
+  claim every past in @history { county.has_unique_names(past.value) }
+
   // Nothing, even undo, takes back a date or a transfer that people have been told of.
   claim every past in @history { have_same_lists(past.value, @branches) }
   claim every method { county.takes_nothing_back(@branches, old @branches) }
@@ -269,7 +273,8 @@ pub fn App.branch_export_problem(self) -> Text? {
 
 // Undo can't go back past an export, since that would bring dates forward.
 pub fn App.record_export(edit self, scope: Scope) {
-  claim county.are_told(@branches, old @branches)
+  claim county.are_told(@branches, old @branches, scope)
+  claim county.leaves_others_pending(@branches, old @branches, scope)
 
   @branches = county.after_export(@branches, scope)
   @last_export += 1

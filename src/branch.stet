@@ -27,6 +27,7 @@ pub type Branch {
   claim @changes == changes.list(@calendar, @lists.value, @dates)
   claim changes.is_exact(@changes, @calendar, @lists.value, @dates)
   claim moves.are_fair(@calendar, @hosts, @lists.value, @dates)
+  claim moves.are_independent(@calendar, @hosts, @lists.value, @dates)
 
 pub fn Branch.new(
   name: Str,

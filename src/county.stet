@@ -1,6 +1,6 @@
 // All of the branches together. A host's hours decide some of another branch's dates, so edits and
 // exports are made here, and not to one branch alone.
-part county_proofs, removal
+part county_proofs, pending, removal
 
 import ./branch { Branch, Branches }
 import ./calendar { Calendar, Exception }
@@ -13,6 +13,13 @@ import ./records { Pickup, Records }
 
 pub type County { pub readonly branches: Branches, pub readonly last_export: Int }
   claim are_in_step(@branches)
+  claim has_unique_names(@branches)
+
+pub spec fn has_unique_names(branches: Branches) -> Bool {
+  every a, one in branches {
+    every b, other in branches { a == b or one.name != other.name }
+  }
+}
 
 spec fn as_neighbors(branches: Branches) -> [Neighbor] {
   branches.map(branch => Neighbor { name: branch.name, calendar: branch.calendar })
@@ -34,6 +41,7 @@ pub data Loaded { name: Text, plan: Plan, lists: Frozen<Records> }
 
 pub fn County.new(loaded: [Loaded], last_export: Int) -> County {
   require loaded.size > 0
+  proved require loaded.all_distinct(one => one.name)
 
   neighbors = loaded.map(one => Neighbor { name: one.name, calendar: one.plan.calendar() })
   branches = List.filled_by(loaded.size, row => {
@@ -120,16 +128,22 @@ fn redone(was: Frozen<Branch>, plan: Plan, take hosts: List<Neighbor>) -> Frozen
 
 // Once they're exported, the previewed dates are the ones that people have been told, and each book
 // that was sent is its host's. A branch outside the scope only gains the books that are sent to it.
-pub fn after_export(branches: Branches, scope: Scope = :all) -> Branches {
+pub fn after_export(branches: Branches, scope: Scope) -> Branches {
   proved require are_in_step(branches)
+  proved require has_unique_names(branches)
 
-  claim takes_nothing_back(result, branches) and are_told(result, branches)
+  claim takes_nothing_back(result, branches) and are_told(result, branches, scope)
+  claim leaves_others_pending(result, branches, scope)
   claim are_in_step(result)
   claim every row, was in branches {
-    result[row].name == was.name and result[row].plan == was.plan and every day: Day {
-      changes.told_hours(was.calendar, result[row].lists.announced, day)
-        == was.calendar.hours_on(day)
-    }
+    result[row].name == was.name
+      and result[row].plan == was.plan
+      and if scope.has(row) {
+        every day: Day {
+          changes.told_hours(was.calendar, result[row].lists.announced, day)
+            == was.calendar.hours_on(day)
+        }
+      }
   }
 
   told = List.filled_by(branches.size, row => {
@@ -147,7 +161,8 @@ pub fn after_export(branches: Branches, scope: Scope = :all) -> Branches {
     exported.push(Frozen.of(with_shelf(branches[row].value, lists, shelves)))
   }
 
-  proof export_keeps_its_word(branches, all_told, shelves, exported)
+  proof export_keeps_its_word(branches, scope, all_told, shelves, exported)
+  proof export_spares_others(branches, scope, all_told, shelves, exported)
   exported
 }
 
@@ -157,7 +172,7 @@ type Shelves = Map<Text, List<Pickup>>
 fn shelve(branches: Branches, scope: Scope, told: [Records]) -> Shelves {
   require told.size == branches.size
 
-  claim are_shelved(result, branches, told, branches.size)
+  claim are_shelved(result, branches, scope, told, branches.size)
 
   var shelves = Map<Text, List<Pickup>>()
   for row, branch in branches {
@@ -170,13 +185,14 @@ fn shelve(branches: Branches, scope: Scope, told: [Records]) -> Shelves {
 fn shelve_from(branch: Branch, sends: Bool, pickups: [Pickup], edit shelves: Shelves) {
   claim every name: Text, held: Pickup {
     is_on_shelf(shelves, name, held)
-      == (is_on_shelf(old shelves, name, held) or ends_up(branch, pickups, name, held))
+      == (is_on_shelf(old shelves, name, held) or ends_up(branch, sends, pickups, name, held))
   }
 
   for at, pickup in pickups {
     invariant every name: Text, held: Pickup {
       is_on_shelf(shelves, name, held)
-        == (is_on_shelf(old shelves, name, held) or ends_up(branch, pickups[..at], name, held))
+        == (is_on_shelf(old shelves, name, held)
+          or ends_up(branch, sends, pickups[..at], name, held))
     }
 
     if sends and branch.dates.places[at] is :sent(transfer) {

@@ -25,6 +25,22 @@ pub proof fn hosts_keep_promises(branches: Branches, row: Size) {
   claim every layer in sender.calendar.exceptions {
     every host in as_neighbors(branches) { layer.host != host.name or sender.hosts.has(host) }
   }
+
+  prove every neighbor in sender.hosts {
+    any host in branches {
+      host.name == neighbor.name and host.calendar == neighbor.calendar
+    }
+  }
+
+  prove every at, pickup in sender.lists.pickups {
+    if sender.dates.places[at] is :sent(transfer) {
+      any host in sender.hosts {
+        host.name == transfer.to
+          and host.calendar.is_open(sender.dates.deadlines[at])
+          and host.calendar.open_count(transfer.now, sender.dates.deadlines[at]) >= pickup.promised
+      }
+    }
+  }
 }
 
 // A pickup as the branch where it ends up has it.
@@ -67,24 +83,31 @@ spec fn has_arrived(now: Branches, sender: Branch, at: Int) -> Bool {
   }
 }
 
-// Whether people have been told just the places and dates of `previewed`, and none is disputed.
-pub spec fn are_told(now: Branches, previewed: Branches) -> Bool {
+// Whether the preview of a branch in the scope has a pickup end up as `held`, at `name`.
+spec fn is_told_of(previewed: Branches, scope: Scope, name: Text, held: Pickup) -> Bool {
+  any row, sender in previewed {
+    scope.has(row)
+      and any at in 0..sender.lists.pickups.size { is_previewed(sender.value, at, name, held) }
+  }
+}
+
+// Whether people have been told just the places and dates that `previewed` has for the branches in
+// the scope, and none of those is disputed.
+pub spec fn are_told(now: Branches, previewed: Branches, scope: Scope) -> Bool {
   now.size == previewed.size
     and (every row, was in previewed {
-      if was.lists.has_unique_ids() {
+      if scope.has(row) and was.lists.has_unique_ids() {
         moves.are_returns_told(now[row].lists.value, was.dates)
           and every at in 0..was.lists.pickups.size { has_arrived(now, was.value, at) }
       }
     })
     and if every was in previewed { was.lists.has_unique_ids() } {
-      every branch in now {
-        branch.lists.has_no_disputes() and every held in branch.lists.pickups {
-          any sender in previewed {
-            any at in 0..sender.lists.pickups.size {
-              is_previewed(sender.value, at, branch.name, held)
-            }
+      every row, branch in now {
+        (if scope.has(row) { branch.lists.has_no_disputes() })
+          and every held in branch.lists.pickups {
+            (not scope.has(row) and previewed[row].lists.pickups.has(held))
+              or is_told_of(previewed, scope, branch.name, held)
           }
-        }
       }
     }
 }
@@ -94,17 +117,28 @@ spec fn is_on_shelf(shelves: Shelves, name: Text, held: Pickup) -> Bool {
 }
 
 // Whether one of the branch's `pickups` ends up as `held`, at the branch called `name`.
-spec fn ends_up(branch: Branch, pickups: [Pickup], name: Text, held: Pickup) -> Bool {
+spec fn ends_up(branch: Branch, sends: Bool, pickups: [Pickup], name: Text, held: Pickup) -> Bool {
   any at, pickup in pickups {
-    name == holder(branch, at) and held == as_held(branch, at, pickup)
+    if sends {
+      name == holder(branch, at) and held == as_held(branch, at, pickup)
+    } else {
+      name == branch.name and held == pickup
+    }
   }
 }
 
 // Whether the shelves have the books of the first `count` branches, and no others.
-spec fn are_shelved(shelves: Shelves, branches: Branches, told: [Records], count: Int) -> Bool {
+spec fn are_shelved(
+  shelves: Shelves,
+  branches: Branches,
+  scope: Scope,
+  told: [Records],
+  count: Int,
+) -> Bool {
   count <= branches.size and count <= told.size and every name: Text, held: Pickup {
-    is_on_shelf(shelves, name, held)
-      == any row in 0..count { ends_up(branches[row].value, told[row].pickups, name, held) }
+    is_on_shelf(shelves, name, held) == any row in 0..count {
+      ends_up(branches[row].value, scope.has(row), told[row].pickups, name, held)
+    }
   }
 }
 
@@ -121,30 +155,59 @@ spec fn is_exported(now: Branch, was: Branch, told: Records, shelves: Shelves) -
     }
 }
 
-proof fn export_keeps_its_word(before: Branches, told: [Records], shelves: Shelves, now: Branches) {
-  require are_in_step(before) and told.size == before.size and now.size == before.size
-  require every row, was in before {
-    told[row].only_postpones(was.lists.value)
-      and if was.lists.has_unique_ids() {
-        moves.are_told(told[row], was.dates) and told[row].has_no_disputes()
-      }
-  }
+// Whether an export made `before` into the `told` lists, those into `shelves`, and both into `now`.
+spec fn is_export(
+  before: Branches,
+  scope: Scope,
+  told: [Records],
+  shelves: Shelves,
+  now: Branches,
+) -> Bool {
+  are_in_step(before)
+    and has_unique_names(before)
+    and told.size == before.size
+    and now.size == before.size
+    and (every row, was in before {
+      told[row].only_postpones(was.lists.value)
+        and (scope.has(row) or identical(told[row], was.lists.value))
+        and if scope.has(row) and was.lists.has_unique_ids() {
+          moves.are_told(told[row], was.dates) and told[row].has_no_disputes()
+        }
+    })
+    and are_shelved(shelves, before, scope, told, before.size)
+    and every row, was in before { is_exported(now[row].value, was.value, told[row], shelves) }
+}
 
-  require are_shelved(shelves, before, told, before.size)
-  require every row, was in before { is_exported(now[row].value, was.value, told[row], shelves) }
+proof fn export_keeps_its_word(
+  before: Branches,
+  scope: Scope,
+  told: [Records],
+  shelves: Shelves,
+  now: Branches,
+) {
+  require is_export(before, scope, told, shelves, now)
 
   claim are_in_step(now)
   claim takes_nothing_back(now, before)
-  claim are_told(now, before)
+  claim are_told(now, before, scope)
 
   prove as_neighbors(now) == as_neighbors(before)
   prove every row, was in before {
+    every pickup in was.lists.pickups { scope.has(row) or now[row].lists.pickups.has(pickup) }
+  } by {
+    prove scope.has(row) or ends_up(was.value, scope.has(row), told[row].pickups, was.name, pickup)
+  }
+
+  prove every row, was in before {
     every at, pickup in told[row].pickups {
-      now[holder_row(before, row, at)].lists.pickups.has(as_held(was.value, at, pickup))
+      if scope.has(row) {
+        now[holder_row(before, row, at)].lists.pickups.has(as_held(was.value, at, pickup))
+      }
     }
   } by {
     prove ends_up(
       was.value,
+      scope.has(row),
       told[row].pickups,
       holder(was.value, at),
       as_held(was.value, at, pickup),
@@ -153,12 +216,32 @@ proof fn export_keeps_its_word(before: Branches, told: [Records], shelves: Shelv
 
   prove every row, was in before {
     every at in 0..was.lists.pickups.size {
-      if was.lists.has_unique_ids() { has_arrived(now, was.value, at) }
+      if scope.has(row) and was.lists.has_unique_ids() { has_arrived(now, was.value, at) }
     }
   } by {
     host = now[holder_row(before, row, at)]
     held = as_held(was.value, at, told[row].pickups[at])
     prove host.lists.pickups.has(held) and is_previewed(was.value, at, host.name, held)
+  }
+
+  if not every was in before { was.lists.has_unique_ids() } { return }
+
+  prove every row, branch in now {
+    every held in branch.lists.pickups {
+      (not scope.has(row) and before[row].lists.pickups.has(held))
+        or (held.listing is not :disputed(_) and is_told_of(before, scope, branch.name, held))
+    }
+  } by {
+    prove is_on_shelf(shelves, branch.name, held)
+    prove every from, sender in before {
+      if ends_up(sender.value, scope.has(from), told[from].pickups, branch.name, held) {
+        if scope.has(from) {
+          held.listing is not :disputed(_) and is_told_of(before, scope, branch.name, held)
+        } else {
+          from == row and before[row].lists.pickups.has(held)
+        }
+      }
+    }
   }
 }
 
@@ -174,23 +257,28 @@ spec fn holder_row(branches: Branches, row: Int, at: Int) -> Int {
 
 // Whatever the plans become after an export, no date is earlier than the one that was exported, and
 // a book that was sent stays with its host.
-pub proof fn exported_dates_hold(branches: Branches, later: Branches) {
-  require are_in_step(branches) and every branch in branches { branch.lists.has_unique_ids() }
+pub proof fn exported_dates_hold(branches: Branches, scope: Scope, later: Branches) {
+  require are_in_step(branches) and has_unique_names(branches)
+  require every branch in branches { branch.lists.has_unique_ids() }
 
-  claim if after_export(branches) returns exported and are_edited_from(later, exported) {
+  claim if after_export(branches, scope) returns exported and are_edited_from(later, exported) {
     every row, was in branches {
-      are_no_earlier(later[row].dates.dues, was.dates.dues)
-        and are_no_earlier(later[row].dates.deliveries, was.dates.deliveries)
-        and every at in 0..was.lists.pickups.size {
-          any host in later { still_has(host.value, was.value, at) }
-        }
+      if scope.has(row) {
+        are_no_earlier(later[row].dates.dues, was.dates.dues)
+          and are_no_earlier(later[row].dates.deliveries, was.dates.deliveries)
+          and every at in 0..was.lists.pickups.size {
+            any host in later { still_has(host.value, was.value, at) }
+          }
+      }
     }
   }
 
-  if after_export(branches) returns exported and are_edited_from(later, exported) {
-    prove every was in branches {
+  if after_export(branches, scope) returns exported and are_edited_from(later, exported) {
+    prove every row, was in branches {
       every at in 0..was.lists.pickups.size {
-        any host in later { still_has(host.value, was.value, at) }
+        if scope.has(row) {
+          any host in later { still_has(host.value, was.value, at) }
+        }
       }
     } by {
       stays_once_arrived(was.value, at, exported, later)

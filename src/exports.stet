@@ -97,6 +97,13 @@ fn write(folder: Path, name: Str, text: Str) {
 }
 
 fn encode(branches: Branches, scope: Scope) -> Text {
+  // Exporting one branch writes no other branch's rows.
+  claim before to_row(name, listed) {
+    if scope is :only(chosen) {
+      branches.get(chosen) is some(own) and name == own.name and own.changes.has(listed)
+    }
+  }
+
   var out = sheet.writer<Row>(if county.has_transfers(branches, scope) { [] } else { ["to"] })
   for row, branch in branches {
     if not scope.has(row) { continue }
@@ -199,6 +206,8 @@ pub fn sent_books(folder: Path, last_export: Int, is_branch: fn(Str) -> Bool) ->
 }
 
 fn to_row(branch: Str, change: Change) -> Row {
+  claim result.branch == branch
+
   match change {
     :hours(new) => Row {
       kind: "hours",

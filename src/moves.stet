@@ -127,8 +127,29 @@ pub spec fn are_unspread(calendar: Calendar, checkouts: [Checkout], dues: [Day])
     and every at, checkout in checkouts { calendar.next_open(checkout.due) == dues[at] }
 }
 
+// Whether no pickup has made a difference to any other record's dates.
+pub spec fn are_independent(
+  calendar: Calendar,
+  hosts: [Neighbor],
+  lists: Records,
+  dates: Dates,
+) -> Bool {
+  opaque
+  (due_dates(calendar, lists.checkouts, lists.vans, dates.deliveries) returns dues
+      and dates.dues == dues)
+    and (every at, run in lists.vans {
+      delivery(calendar, lists.vans, run) returns day and dates.deliveries.get(at) == day
+    })
+    and every at, pickup in lists.pickups {
+      place_and_deadline(calendar, hosts, lists.vans, dates.deliveries, pickup) returns end
+        and dates.places.get(at) == end.0
+        and dates.deadlines.get(at) == end.1
+    }
+}
+
 pub fn preview(calendar: Calendar, lists: Records, hosts: [Neighbor] = []) -> Dates {
   claim if succeeds { are_fair(calendar, hosts, lists, result) }
+  claim if succeeds { are_independent(calendar, hosts, lists, result) }
 
   // No day is busier than the busiest would be with no spreading.
   claim if succeeds {
@@ -159,26 +180,38 @@ pub fn preview(calendar: Calendar, lists: Records, hosts: [Neighbor] = []) -> Da
   ends =
     lists.pickups.map(pickup => place_and_deadline(calendar, hosts, lists.vans, deliveries, pickup))
 
+  dues = due_dates(calendar, lists.checkouts, lists.vans, deliveries)
+  Dates { dues, deliveries, deadlines: ends.map(end => end.1), places: ends.map(end => end.0) }
+}
+
+fn due_dates(
+  calendar: Calendar,
+  checkouts: [Checkout],
+  vans: [VanRun],
+  deliveries: [Day],
+) -> List<Day> {
+  claim if succeeds { are_fair_dues(calendar, checkouts, result) }
+
   var by_van = Map<Day, Int>()
   for at, day in deliveries {
     invariant every other: Day {
-      (by_van.get(other) else 0) == van_load(other, lists.vans, deliveries[..at])
+      (by_van.get(other) else 0) == van_load(other, vans, deliveries[..at])
     }
 
-    by_van.get_or_insert(day, 0) += lists.vans[at].returns
+    by_van.get_or_insert(day, 0) += vans[at].returns
   }
 
-  var dues = first_open_dues(calendar, lists.checkouts)
+  var dues = first_open_dues(calendar, checkouts)
   prove every unspread: List<Day> {
-    if are_unspread(calendar, lists.checkouts, unspread) { unspread == dues }
+    if are_unspread(calendar, checkouts, unspread) { unspread == dues }
   }
 
-  spread.level(calendar, lists.checkouts, by_van, edit dues)
+  spread.level(calendar, checkouts, by_van, edit dues)
   prove every day: Day {
-    spread.returns_on(day, by_van, dues) == all_returns(day, lists.vans, deliveries, dues)
+    spread.returns_on(day, by_van, dues) == all_returns(day, vans, deliveries, dues)
   }
 
-  Dates { dues, deliveries, deadlines: ends.map(end => end.1), places: ends.map(end => end.0) }
+  dues
 }
 
 fn first_open_dues(calendar: Calendar, checkouts: [Checkout]) -> List<Day> {
