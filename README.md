@@ -83,7 +83,8 @@ These hold for every preview that's made, whatever the lists and the exceptions.
 - The changes to export have every sent book, every date and every day's hours that differ from what people were told, and every disputed date, from its listed date to its previewed one, and nothing else. Their order, and that none is repeated, are only tested.
 
 And these hold as the program runs:
-- An export makes the previewed places and dates the ones that people have been told, and leaves none disputed. No edit or undo afterwards brings a date forward, or takes a sent book from its host. That needs each id to be unique at its branch. Refusing a repeated id is only tested, and so is that an export leaves each reserved book in one list, once, in order.
+- An export makes the previewed places and dates the ones that people have been told, and leaves none disputed. No edit or undo afterwards brings a date forward, or takes a sent book from its host. That needs each id to be unique at its branch. Refusing a repeated id is only tested.
+- No export, edit or undo loses, adds, repeats or reorders a reserved book. In the whole county, each is at just one branch, once, and every branch has its books in the order that they were read from pickups.csv.
 - Once an export has been read back and applied, no due date or deadline that it names is earlier than it says, whatever the lists had. A van run only moves if it's still on the day that the export started from. Nothing else moves, and nothing moves earlier. Matching an export's rows to their branch or to a sent book's host is only tested, and so are finding that host after a restart, and the warning about disputed dates.
 - If a list has a due date or a deadline earlier than people were told, then one of the exports that were applied, or else a pending change, takes it from that listed date to a later one. That every export is read and applied at the start is only tested.
 - Every edit and undo marks the exceptions as needing to be saved. The save itself is only tested.

@@ -58,6 +58,10 @@ pub type App {
   claim county.has_unique_names(@branches)
   claim every past in @history { county.has_unique_names(past.value) }
 
+  // Nothing loses, repeats or reorders reserved books, anywhere in the county.
+  claim county.are_in_order(@branches)
+  claim every method { county.have_same_books(@branches, old @branches) }
+
   // Nothing, even undo, takes back a date or a transfer that people have been told of.
   claim every past in @history { have_same_lists(past.value, @branches) }
   claim every method { county.takes_nothing_back(@branches, old @branches) }

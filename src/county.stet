@@ -1,6 +1,6 @@
 // All of the branches together. A host's hours decide some of another branch's dates, so edits and
 // exports are made here, and not to one branch alone.
-part county_proofs, pending, removal
+part county_proofs, order, pending, removal
 
 import ./branch { Branch, Branches }
 import ./calendar { Calendar, Exception }
@@ -14,6 +14,7 @@ import ./records { Pickup, Records }
 pub type County { pub readonly branches: Branches, pub readonly last_export: Int }
   claim are_in_step(@branches)
   claim has_unique_names(@branches)
+  claim are_in_order(@branches)
 
 pub spec fn has_unique_names(branches: Branches) -> Bool {
   every a, one in branches {
@@ -42,6 +43,7 @@ pub data Loaded { name: Text, plan: Plan, lists: Frozen<Records> }
 pub fn County.new(loaded: [Loaded], last_export: Int) -> County {
   require loaded.size > 0
   proved require loaded.all_distinct(one => one.name)
+  proved require are_numbered(loaded.map(one => one.lists.value))
 
   neighbors = loaded.map(one => Neighbor { name: one.name, calendar: one.plan.calendar() })
   branches = List.filled_by(loaded.size, row => {
@@ -131,9 +133,11 @@ fn redone(was: Frozen<Branch>, plan: Plan, take hosts: List<Neighbor>) -> Frozen
 pub fn after_export(branches: Branches, scope: Scope) -> Branches {
   proved require are_in_step(branches)
   proved require has_unique_names(branches)
+  proved require are_in_order(branches)
 
   claim takes_nothing_back(result, branches) and are_told(result, branches, scope)
   claim leaves_others_pending(result, branches, scope)
+  claim are_in_order(result) and have_same_books(result, branches)
   claim are_in_step(result)
   claim every row, was in branches {
     result[row].name == was.name
@@ -158,11 +162,15 @@ pub fn after_export(branches: Branches, scope: Scope) -> Branches {
       is_exported(exported[done].value, branches[done].value, all_told[done], shelves)
     }
 
+    invariant every branch in exported { branch.lists.are_pickups_in_order() }
+
     exported.push(Frozen.of(with_shelf(branches[row].value, lists, shelves)))
   }
 
   proof export_keeps_its_word(branches, scope, all_told, shelves, exported)
   proof export_spares_others(branches, scope, all_told, shelves, exported)
+  proof export_keeps_order(branches, scope, all_told, shelves, exported)
+  proof export_keeps_books(branches, scope, all_told, shelves, exported)
   exported
 }
 
@@ -171,11 +179,15 @@ type Shelves = Map<Text, List<Pickup>>
 
 fn shelve(branches: Branches, scope: Scope, told: [Records]) -> Shelves {
   require told.size == branches.size
+  proved require are_numbered(told)
 
   claim are_shelved(result, branches, scope, told, branches.size)
+  claim has_no_repeats(result)
 
   var shelves = Map<Text, List<Pickup>>()
   for row, branch in branches {
+    invariant are_shelved(shelves, branches, scope, told, row) and has_no_repeats(shelves)
+
     shelve_from(branch.value, scope.has(row), told[row].pickups, edit shelves)
   }
 
@@ -183,12 +195,21 @@ fn shelve(branches: Branches, scope: Scope, told: [Records]) -> Shelves {
 }
 
 fn shelve_from(branch: Branch, sends: Bool, pickups: [Pickup], edit shelves: Shelves) {
+  proved require has_no_repeats(shelves) and pickups.all_distinct(pickup => pickup.position)
+  proved require every name: Text, held: Pickup {
+    if is_on_shelf(shelves, name, held) {
+      every pickup in pickups { pickup.position != held.position }
+    }
+  }
+
+  claim has_no_repeats(shelves)
   claim every name: Text, held: Pickup {
     is_on_shelf(shelves, name, held)
       == (is_on_shelf(old shelves, name, held) or ends_up(branch, sends, pickups, name, held))
   }
 
   for at, pickup in pickups {
+    invariant has_no_repeats(shelves)
     invariant every name: Text, held: Pickup {
       is_on_shelf(shelves, name, held)
         == (is_on_shelf(old shelves, name, held)
@@ -205,6 +226,7 @@ fn shelve_from(branch: Branch, sends: Bool, pickups: [Pickup], edit shelves: She
 
 fn with_shelf(was: Branch, take lists: Records, shelves: Shelves) -> Branch {
   claim is_exported(result, was, old lists, shelves)
+  claim if has_no_repeats(shelves) { result.lists.are_pickups_in_order() }
 
   lists.pickups = (shelves.get(was.name) else []).sorted_by(pickup => pickup.position)
   Branch.new(was.name, was.plan, was.hosts, Frozen.of(lists)) catch _ {

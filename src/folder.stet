@@ -53,6 +53,22 @@ fn Draft.has_left(self) -> Bool { @plan.weekly.all(day => day is :closed) }
 
 type Drafts = Map<Text, Draft>
 
+// Whether each branch has its books in the order of pickups.csv, and no book is at two branches.
+spec fn are_in_order(drafts: Drafts) -> Bool {
+  every name, one in drafts {
+    one.lists.are_pickups_in_order() and every other_name, other in drafts {
+      name == other_name or records.are_apart(one.lists.pickups, other.lists.pickups)
+    }
+  }
+}
+
+// Whether the drafts have no pickups but the first `count` that are listed.
+spec fn are_read_up_to(drafts: Drafts, count: Int) -> Bool {
+  every _, draft in drafts {
+    every pickup in draft.lists.pickups { pickup.position < count }
+  }
+}
+
 // Returns the branch that a row of a list, or an exception, names.
 fn open_branch(drafts: Drafts, name: Str) -> edit Draft fails BadRow {
   edit draft = drafts.get(name) else fail BadRow { reason: "hours.csv has no branch \"{name}\"" }
@@ -79,6 +95,8 @@ pub fn load(folder: Path) -> County {
 }
 
 fn read_hours(folder: Path) -> Drafts {
+  claim if succeeds { are_read_up_to(result, 0) }
+
   var drafts = Map<Text, Draft>()
   sheet.each_row<HoursRow>(folder, "hours.csv", row => {
     weekly = [row.mon, row.tue, row.wed, row.thu, row.fri, row.sat, row.sun]
@@ -95,6 +113,8 @@ fn read_hours(folder: Path) -> Drafts {
 }
 
 fn read_checkouts(folder: Path, edit drafts: Drafts) {
+  claim if are_read_up_to(old drafts, 0) { are_read_up_to(drafts, 0) }
+
   sheet.each_row<CheckoutRow>(folder, "checkouts.csv", row => {
     edit draft = open_branch(edit drafts, row.branch)
     register(edit draft.checkout_ids, row.id)
@@ -103,6 +123,8 @@ fn read_checkouts(folder: Path, edit drafts: Drafts) {
 }
 
 fn read_vans(folder: Path, edit drafts: Drafts) {
+  claim if are_read_up_to(old drafts, 0) { are_read_up_to(drafts, 0) }
+
   sheet.each_row<VanRow>(folder, "vans.csv", row => {
     edit draft = open_branch(edit drafts, row.branch)
     register(edit draft.van_ids, row.id)
@@ -112,8 +134,14 @@ fn read_vans(folder: Path, edit drafts: Drafts) {
 
 // A book that an export has sent goes in its host's list, whichever branch the file has it under.
 fn read_pickups(folder: Path, sent_books: SentBooks, edit drafts: Drafts) {
+  proved require are_read_up_to(drafts, 0)
+
+  claim if succeeds { are_in_order(drafts) }
+
   var position = 0, listings = Map<Text, Int>()
   sheet.each_row<PickupRow>(folder, "pickups.csv", row => {
+    invariant are_in_order(drafts) and are_read_up_to(drafts, position)
+
     edit draft = open_branch(edit drafts, row.branch)
     register(edit draft.pickup_ids, row.id)
     pickup = Pickup {
@@ -134,11 +162,25 @@ fn read_pickups(folder: Path, sent_books: SentBooks, edit drafts: Drafts) {
   })
 
   for _, edit draft in drafts {
-    for edit pickup in draft.lists.pickups { pickup.has_shared_id = listings[pickup.id] > 1 }
+    invariant are_in_order(drafts)
+
+    mark_shared_ids(edit draft.lists.pickups, listings)
   }
 }
 
+// `listings` counts the county's pickups that have each id.
+fn mark_shared_ids(edit pickups: List<Pickup>, listings: Map<Text, Int>) {
+  claim pickups.size == (old pickups).size
+  claim every at, was in old pickups { pickups[at].position == was.position }
+
+  for edit pickup in pickups { pickup.has_shared_id = listings[pickup.id] > 1 }
+}
+
 fn give_to_host(pickup: Pickup, listed_at: Str, sent: Sent, edit drafts: Drafts) {
+  proved require are_in_order(drafts) and are_read_up_to(drafts, pickup.position)
+
+  claim are_in_order(drafts) and are_read_up_to(drafts, pickup.position + 1)
+
   drafts[sent.from].sent_away[pickup.id] = sent
   edit host = drafts[sent.to]
   if host.has_left() {
@@ -180,6 +222,10 @@ fn arrival_of(row: PickupRow, van_ids: Map<Text, Size>) -> Arrival {
 }
 
 fn read_exceptions(folder: Path, edit drafts: Drafts) {
+  proved require are_in_order(drafts)
+
+  claim are_in_order(drafts)
+
   has_exported_hours = drafts.any((_, draft) => not draft.lists.announced.is_empty())
   plan_file.read(folder, has_exported_hours, (name, step) => {
     if step is :layer(layer) and layer.host is some(host) {
@@ -193,6 +239,10 @@ fn read_exceptions(folder: Path, edit drafts: Drafts) {
 }
 
 fn apply_exports(folder: Path, count: Int, edit drafts: Drafts) {
+  proved require are_in_order(drafts)
+
+  claim are_in_order(drafts)
+
   for number in 1..=count {
     var by_branch = Map<Text, List<Change>>()
     exports.read(

@@ -95,6 +95,20 @@ pub spec fn Records.only_postpones_returns(self, before: Records) -> Bool {
     }
 }
 
+// Whether the pickups are in the order that they're listed in, with none repeated.
+pub spec fn Records.are_pickups_in_order(self) -> Bool {
+  every a, one in @pickups {
+    every b, other in @pickups { a >= b or one.position < other.position }
+  }
+}
+
+// Whether no book is in both lists.
+pub spec fn are_apart(these: [Pickup], those: [Pickup]) -> Bool {
+  every one in these {
+    every other in those { one.position != other.position }
+  }
+}
+
 pub spec fn Records.has_unique_ids(self) -> Bool {
   (every a, one in @checkouts {
     every b, other in @checkouts { a == b or one.id != other.id }
