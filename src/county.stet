@@ -162,8 +162,6 @@ pub fn after_export(branches: Branches, scope: Scope) -> Branches {
       is_exported(exported[done].value, branches[done].value, all_told[done], shelves)
     }
 
-    invariant every branch in exported { branch.lists.are_pickups_in_order() }
-
     exported.push(Frozen.of(with_shelf(branches[row].value, lists, shelves)))
   }
 

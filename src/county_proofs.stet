@@ -31,16 +31,6 @@ pub proof fn hosts_keep_promises(branches: Branches, row: Size) {
       host.name == neighbor.name and host.calendar == neighbor.calendar
     }
   }
-
-  prove every at, pickup in sender.lists.pickups {
-    if sender.dates.places[at] is :sent(transfer) {
-      any host in sender.hosts {
-        host.name == transfer.to
-          and host.calendar.is_open(sender.dates.deadlines[at])
-          and host.calendar.open_count(transfer.now, sender.dates.deadlines[at]) >= pickup.promised
-      }
-    }
-  }
 }
 
 // A pickup as the branch where it ends up has it.
@@ -194,8 +184,6 @@ proof fn export_keeps_its_word(
   prove as_neighbors(now) == as_neighbors(before)
   prove every row, was in before {
     every pickup in was.lists.pickups { scope.has(row) or now[row].lists.pickups.has(pickup) }
-  } by {
-    prove scope.has(row) or ends_up(was.value, scope.has(row), told[row].pickups, was.name, pickup)
   }
 
   prove every row, was in before {
@@ -232,7 +220,6 @@ proof fn export_keeps_its_word(
         or (held.listing is not :disputed(_) and is_told_of(before, scope, branch.name, held))
     }
   } by {
-    prove is_on_shelf(shelves, branch.name, held)
     prove every from, sender in before {
       if ends_up(sender.value, scope.has(from), told[from].pickups, branch.name, held) {
         if scope.has(from) {

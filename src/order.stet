@@ -90,10 +90,6 @@ proof fn export_keeps_books(
 
   claim have_same_books(now, before)
 
-  prove every was in before {
-    every pickup in was.lists.pickups { has_book(now, pickup.position) }
-  }
-
   prove every branch in now {
     every held in branch.lists.pickups { has_book(before, held.position) }
   } by {

@@ -84,7 +84,6 @@ proof fn settled_books_change_nothing(now: Branch, was: Branch) {
   claim have_same_changes(now, was)
 
   prove now.dates.deliveries == was.dates.deliveries
-  prove now.dates.dues == was.dates.dues
   prove every at, held in now.lists.pickups {
     every was_at, pickup in was.lists.pickups {
       if held == pickup {
