@@ -113,6 +113,7 @@ pub fn after(branches: Branches, top: Size, bottom: Size, action: Action) -> Bra
   }
 
   prove as_neighbors(revised) == neighbors
+  prove every now in revised { now.hosts == hosts_among(neighbors, now.calendar) }
   revised
 }
 

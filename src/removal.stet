@@ -19,6 +19,9 @@ pub proof fn plans_decide(these: Branches, those: Branches) {
       and are_edited_from(these, those)
       and every row, other in those { these[row].plan.steps == other.plan.steps } {
     have_same_dates(these, those)
+  } by {
+    prove every row, other in those { these[row].calendar == other.calendar }
+    prove as_neighbors(these) == as_neighbors(those)
   }
 }
 
