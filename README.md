@@ -23,7 +23,7 @@ Wed 27 Jan    160  ▒▒▒░░░░░░░░░                         
     tmp/main tmp/demo                     # opens a folder again, at today's date
     tmp/main tmp/demo --date 2027-03-01   # or at another
 
-To try it, press Down, Space, `]` and `c`, which closes Eastside for eight days. Then press `+` a few times to spread the returns, `l` to list the changes, and `e` and `y` to export them. `n` chooses a host, `h` sets other hours, `x` removes an exception, `u` undoes, `?` lists all the keys and `q` quits.
+To try it, press Down, Space, `]` and `c`, which closes Eastside for eight days. Then press `+` a few times to spread the returns, `l` to list the changes, and `e` and `y` to export them, or `e` and `b` for just that branch's. `n` chooses a host, `h` sets other hours, `x` removes an exception, `u` undoes, `?` lists all the keys and `q` quits.
 
 ## Hosting reserved books
 
@@ -34,6 +34,12 @@ A book's *wait* starts on its ready date, or its van's date before any pending c
 A book stays if there's no such day, or if another branch lists a pickup with its id. It's only ever sent once, so it waits out its host's own closures. Below the grid, each branch shows how many books it will send and receive, and how many stay because of their ids.
 
 Once it's exported, the book is the host's, whatever becomes of the closure. A newer pickups.csv may have it under either branch, but not under both, and not at all once its host has left. It's ready on the day it was sent, unless the list gives a later `ready`, or a later van of the host's.
+
+## Exporting one branch
+
+In the export dialog, `y` exports everything, and `b` only the branch under the grid's cursor, whatever is selected, and from `l` too. The dialog names that branch and counts its changes. The file is the next numbered export, with just the rows that `y` would write with that `branch`, so a transfer goes with the branch that sends the book. Undo stops there. The other branches' changes stay pending, also after a restart, and their exceptions are still drafts that you can spread or remove.
+
+If the branch has no changes, `b` says so and changes nothing. **It also refuses if one of the branch's reserved books depends on a draft closure at its host,** since removing that draft could no longer restore the book's place and dates. It names the book and the host. Export the host first, remove its draft, or use `y`.
 
 ## The folder
 
@@ -62,7 +68,7 @@ The program never changes those. It saves exceptions.csv after every edit, and w
 
 **Copy an export to send it, and leave the file where it is.** It's how the program knows what people have been told, so it counts them in export-count.txt, and won't start while one is missing. If one is lost for good, get lists that already have its dates, and put a file with just the header row in its place.
 
-If a newer list has a due date or a deadline earlier than it was exported, the exported date stands. Unless some export already moves it from the listed date, it's *disputed*: the program warns you as it starts, and `l` and the next export have a change whose `was` is the listed date.
+If a newer list has a due date or a deadline earlier than it was exported, the exported date stands. Unless some export already moves it from the listed date, it's *disputed*: the program warns you as it starts, and `l` and its branch's next export have a change whose `was` is the listed date.
 
 If you rename a branch, rename it in exceptions.csv and every export too, including their `host` and `to` columns. The program won't start while one of them names a branch that isn't in hours.csv.
 
@@ -77,13 +83,15 @@ These hold for every preview that's made, whatever the lists and the exceptions.
 - Every reserved book has at least its promised open days, by the present hours of the branch where it ends up. They're counted from its ready date, its van's new date or the day it's sent. Its deadline is the first open day that gives them and isn't earlier than it was. Its van is looked up by the id that it names, in a table whose making is only tested.
 - A reserved book is sent on the first day of its wait that a host can take it, unless it's marked as sent before or as sharing its id, and otherwise it stays. Marking the books as the files are read is only tested.
 - A day has the hours of the newest exception that covers it, or else the weekly pattern's.
-- Removing a closure before an export leaves exactly the places and dates, at every branch, that the other edits alone would give, whatever was added, spread, hosted or removed in between, as long as none of those is refused. Turning keys into edits is only tested, and so is an undo or a restart in between.
+- Removing a closure before an export leaves exactly the places and dates, at every branch, that the other edits alone would give, whatever was added, spread, hosted or removed in between, as long as none of those is refused. Turning keys into edits is only tested, and so is an undo, a restart or another branch's export in between.
 - With spreading, no day is busier than the busiest would be with none, counting the vans' loads. Each day's total behind the chart is its due books plus those loads.
 - A displaced book's day has at most one more return than any other day of its spread. Which days those are is only tested.
 - The changes to export have every sent book, every date and every day's hours that differ from what people were told, and every disputed date, from its listed date to its previewed one, and nothing else. Their order, and that none is repeated, are only tested.
 
 And these hold as the program runs:
-- An export makes the previewed places and dates the ones that people have been told, and leaves none disputed. No edit or undo afterwards brings a date forward, or takes a sent book from its host. That needs each id to be unique at its branch. Refusing a repeated id is only tested.
+- An export makes its branches' previewed places and dates the ones that people have been told, and leaves none of them disputed. No edit or undo afterwards brings a date forward, or takes a sent book from its host. That needs each id to be unique at its branch. Refusing a repeated id is only tested.
+- Exporting one branch makes rows only of that branch's changes, and under its name. Choosing the branch by the cursor, and turning the rows into a file, are only tested.
+- Exporting one branch leaves every other with just the exceptions and the pending changes that it had, even a host that it sends books to. That needs unique ids too. The changes' order, and that they're the same after a restart, are only tested.
 - No export, edit or undo loses, adds, repeats or reorders a reserved book. In the whole county, each is at just one branch, once, and every branch has its books in the order that they were read from pickups.csv.
 - Once an export has been read back and applied, no due date or deadline that it names is earlier than it says, whatever the lists had. A van run only moves if it's still on the day that the export started from. Nothing else moves, and nothing moves earlier. Matching an export's rows to their branch or to a sent book's host is only tested, and so are finding that host after a restart, and the warning about disputed dates.
 - If a list has a due date or a deadline earlier than people were told, then one of the exports that were applied, or else a pending change, takes it from that listed date to a later one. That every export is read and applied at the start is only tested.
@@ -94,9 +102,9 @@ Two things are checked on every call: books that are packed again for overlappin
 
 ## What's only tested
 
-Reading and writing the files, working out weekdays, the keys and the screen, which run a delayed load takes, that hosts don't affect due dates or vans, and that an edit isn't refused needlessly. So is how far a spread goes, and that it leaves the busiest day as quiet as it can be, so that one more `+` never makes it busier. That's the branch's busiest day of all, and not each reopening. Of exports, it's only tested that the file has the changes, that its dates stay put after a restart, that a crash or a failing disk can't leave part of one, and that after a disk error the screen agrees with the next run or says to start again. Branches that have left are only tested, and so is that a new name stops the program until it's in every file.
+Reading and writing the files, working out weekdays, the keys and the screen, which run a delayed load takes, that hosts don't affect due dates or vans, and that an edit isn't refused needlessly. So is how far a spread goes, and that it leaves the busiest day as quiet as it can be, so that one more `+` never makes it busier. That's the branch's busiest day of all, and not each reopening. Of exports, it's only tested that the file has the changes, that its dates stay put after a restart, that a crash or a failing disk can't leave part of one, and that after a disk error the screen agrees with the next run or says to start again. When `b` refuses is only tested. Branches that have left are only tested, and so is that a new name stops the program until it's in every file.
 
-Random sessions at the keyboard, on three branches, are compared with a plain model of the rules. They select, close, open, remove, widen, narrow, choose hosts, undo, export, and restart on newer lists, some of which have lost exported dates or have sent books under their hosts. A script closes 50 branches with 500,000 checkouts for a year, corrects lists that have lost every exported date, and sends 49,000 reserved books to one host. Each step of that takes under a second.
+Random sessions at the keyboard, on three branches, are compared with a plain model of the rules. They select, close, open, remove, widen, narrow, choose hosts, undo, export one branch or all, and restart on newer lists, some of which have lost exported dates or have sent books under their hosts. A script closes 50 branches with 500,000 checkouts for a year, corrects lists that have lost every exported date, sends 49,000 reserved books to one host, and exports 600,000 changes of one branch. Each step of that takes about a second or less.
 
 Nothing notices rows that are deleted from an export by hand, a renamed branch whose old name is still in hours.csv, open or marked as having left, or the loss of the newest export if export-count.txt is lost too or hasn't counted it yet.
 
