@@ -78,25 +78,29 @@ In exceptions.csv, the `host` column is only written if a closure has one, and h
 
 ## What's proved
 
-These hold for every preview that's made, whatever the lists and the exceptions. They start from the lists as they were read, and stop short of the screen and the files.
+These hold for every preview that's made, whatever the lists and the exceptions. They're about the dates that the program works out. Reading the lists, and showing or writing those dates, are only tested.
 - No due date or van run moves earlier or lands on a closed day, and one that's on an open day doesn't move.
-- Every reserved book has at least its promised open days, by the present hours of the branch where it ends up. They're counted from its ready date, its van's new date or the day it's sent. Its deadline is the first open day that gives them and isn't earlier than it was. Its van is looked up by the id that it names, in a table whose making is only tested.
-- A reserved book is sent on the first day of its wait that a host can take it, unless it's marked as sent before or as sharing its id, and otherwise it stays. Marking the books as the files are read is only tested.
+- Every reserved book has at least its promised open days, by the present hours of the branch where it ends up. They're counted from its ready date, its van's new date or the day it's sent. Its deadline is the first open day that gives them and isn't earlier than it was. Finding its van is only tested.
+- A reserved book is sent on the first day of its wait that a host can take it. It stays if there's no such day, if it was sent before, or if another branch lists its id. Recognizing those last two from the files is only tested.
 - A day has the hours of the newest exception that covers it, or else the weekly pattern's.
-- Removing a closure before an export leaves exactly the places and dates, at every branch, that the other edits alone would give, whatever was added, spread, hosted or removed in between, as long as none of those is refused. Turning keys into edits is only tested, and so is an undo, a restart or another branch's export in between.
-- With spreading, no day is busier than the busiest would be with none, counting the vans' loads. Each day's total behind the chart is its due books plus those loads.
+- If you remove a closure before any export, every book at every branch has the place and dates that your other edits alone would give it, as long as none of those edits is refused. Turning keys into edits is only tested, and so is an undo or a restart in between. Exporting another branch in between isn't proved safe. `b` can miss a host's draft closure that tells people nothing new, such as one that cancels a draft opening, and removing it then won't restore a book that was sent.
+- Spreading never makes a branch's busiest day busier than it would be with no spreading. A day's total, here and for the chart, is its due books plus the vans' loads.
 - A displaced book's day has at most one more return than any other day of its spread. Which days those are is only tested.
 - The changes to export have every sent book, every date and every day's hours that differ from what people were told, and every disputed date, from its listed date to its previewed one, and nothing else. Their order, and that none is repeated, are only tested.
 
-And these hold as the program runs:
-- An export makes its branches' previewed places and dates the ones that people have been told, and leaves none of them disputed. No edit or undo afterwards brings a date forward, or takes a sent book from its host. That needs each id to be unique at its branch. Refusing a repeated id is only tested.
-- Exporting one branch makes rows only of that branch's changes, and under its name. Choosing the branch by the cursor, and turning the rows into a file, are only tested.
-- Exporting one branch leaves every other with just the exceptions and the pending changes that it had, even a host that it sends books to. That needs unique ids too. The changes' order, and that they're the same after a restart, are only tested.
-- No export, edit or undo loses, adds, repeats or reorders a reserved book. In the whole county, each is at just one branch, once, and every branch has its books in the order that they were read from pickups.csv.
-- Once an export has been read back and applied, no due date or deadline that it names is earlier than it says, whatever the lists had. A van run only moves if it's still on the day that the export started from. Nothing else moves, and nothing moves earlier. Matching an export's rows to their branch or to a sent book's host is only tested, and so are finding that host after a restart, and the warning about disputed dates.
-- If a list has a due date or a deadline earlier than people were told, then one of the exports that were applied, or else a pending change, takes it from that listed date to a later one. That every export is read and applied at the start is only tested.
-- Every edit and undo marks the exceptions as needing to be saved. The save itself is only tested.
-- The check at the start only passes if every export up to the newest that's listed or counted is there. Listing and counting them are only tested.
+The next rules are about what the program remembers as it runs. That the files say the same is only tested. The first three need each id to be unique at its branch, and refusing a repeated id is only tested too.
+- After a branch is exported, its previewed places and dates count as what people have been told, and none of them is disputed.
+- No later edit or undo makes one of those dates earlier, or takes a sent book from its host.
+- Exporting one branch leaves every other with just the exceptions and the pending changes that it had, even a host that it sends books to. The changes' order, and that they're the same after a restart, are only tested.
+- Exporting one branch makes rows only of that branch's changes, and under its name. Choosing the branch by the cursor is only tested.
+- No export, edit or undo loses, adds or repeats a reserved book, anywhere in the county. Each is at just one branch, and every branch keeps its books in the order of pickups.csv. It's only tested that every row of pickups.csv is read, and that an export's own rows are in order, with none repeated.
+- Every edit and undo marks the exceptions as needing to be saved.
+
+At each start, the program applies the old exports to the lists, oldest first. It's only tested that it finds and reads them all, matches each row to its branch or to a sent book's host, and warns of disputed dates. These are proved:
+- The check for missing exports fails if there's a gap in their numbers, or if there are fewer than were counted.
+- Once an export is applied, no due date or deadline that it names is earlier than it says, whatever the lists had. It moves nothing that it doesn't name, and moves nothing earlier.
+- An export only moves a van run that's on the day in its `was`. It does so even if a later export has put the run back on that day, which is a bug (see REVIEWS.md).
+- If a list has a due date or a deadline earlier than people were told, then an old export, or else a pending change, takes it from that listed date to a later one.
 
 Two things are checked on every call: books that are packed again for overlapping spreads are only used if the busiest day is quieter, and each moved date that's listed, or read from an export, has to be later than it was.
 
