@@ -1,9 +1,7 @@
 # Notes
 
 ## Open questions
-- **Should `b` export a branch whose reserved books depend on its host's draft closure?** Say that Central hosts Eastside's P1, and a draft closure at Central moves P1's deadline from the 15th to the 16th. Once Eastside is exported, removing that draft can't give the 15th back. That would break rule 4, so `b` refuses, and names the book and the host. Export the host first, remove its draft, or use `y`. It also refuses if the draft delays a transfer or prevents one. A draft that makes no difference to the branch's rows doesn't stop `b`.
-- **Should a host's draft opening stop `b` too?** Here it doesn't, since rule 4 is about closures. If the opening is later removed, a book that was sent stays with the host, and gets its open days there.
-- **Which of a host's closures are drafts?** The files only record each day's exported hours. So the drafts are taken to be the oldest exception that gives a day its pending hours, and all that came after it. An earlier closure counts as exported, even if it was just entered, since it tells people nothing new. An exported exception counts as a draft again if removing another uncovers it. To be exact, exceptions.csv would have to mark the drafts.
+None.
 
 ## Rules that must always hold
 1. My book is never due earlier than I was told, even if I was told by an earlier export, or my branch has a new name.
@@ -40,6 +38,9 @@
 - A sent book's `van` has to be a run of the branch that it's listed under. The old branch's run no longer matters to it. With the host's, it's ready on the day that it was sent or the run's previewed date, whichever is later.
 - Exported due dates can't be spread afterwards, and undo stops at an export or a restart.
 - `b` closes the export dialog whether or not it exports, and keeps the selection. If no branch has a change, `e` says so and opens no dialog.
+- `b` refuses if a host's draft closure moves one of the branch's deadlines, or delays or prevents a transfer. A draft that makes no difference to the branch's rows doesn't stop it.
+- A host's draft opening doesn't stop `b`. If the opening is later removed, a book that was sent stays with the host, and gets its open days there.
+- A host's drafts are the oldest exception that gives a day its pending hours, and all that came after it. An earlier closure counts as exported, even if it was just entered, and an exported exception counts as a draft again if removing another uncovers it. The owner accepts that limit on rule 4.
 - New hours apply to every selected day, even one that's usually closed. The dialog warns of that.
 - The weekly pattern is edited in hours.csv. A branch whose seven days are all `closed` has left, and at least one branch must still open.
 - A branch that has left isn't on the screen or in any new export, and its rows in old exports are skipped, except for those of books that it sent to a host. A checkout, van, pickup or exception that names it is a mistake, and so is a pickup that was sent to it.
