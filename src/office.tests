@@ -16,6 +16,7 @@ pub const hours_rows: List<Text> = [
 pub const up = "\x1b[A"
 pub const down = "\x1b[B"
 pub const escape = "\x1b"
+pub const left = "\x1b[D"
 pub const right = "\x1b[C"
 
 fn in_county(name: Str) -> Path {
@@ -36,11 +37,19 @@ pub fn list_pickups(rows: [Text]) {
   write("pickups.csv", ["id,branch,ready,van,deadline,open_days"] + rows)
 }
 
+// Gives the county its three branches, and lists that have just their headers.
+pub fn clear_lists() {
+  write("hours.csv", hours_rows)
+  write("checkouts.csv", ["id,branch,due"])
+  write("vans.csv", ["id,branch,date,returns"])
+  list_pickups([])
+}
+
 pub type Desk { pub state: App, session: ui.Session }
 
-// Starts the program, and moves to Eastside on the 13th.
-pub fn Desk.new() -> Desk {
-  var state = App.new(folder.load("county"), jan(13))
+// Starts the program on this day of January, and moves to Eastside.
+pub fn Desk.new(today: Int = 13) -> Desk {
+  var state = App.new(folder.load("county"), jan(today))
   state.move(rows: 1)
   Desk { state, session: ui.Session.new((80, 24)) }
 }

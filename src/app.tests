@@ -1,0 +1,52 @@
+// Reopening early, through the files and the screen.
+import ./fixtures
+import ./office { Desk, clear_lists, left, lines_of, list_pickups, right }
+
+with Fs, Disk, FileInfo, FileControl = fixtures.county_disk()
+
+// Closes seven days from the cursor's, and ends on the last.
+const close_week = " ]\x1b[Dc"
+
+// Types the keys at Eastside on the 13th, where P5 is waiting, and then restarts on `today`.
+fn restart_after(keys: Str, today: Int = 18) -> Desk {
+  run_as_written()
+  clear_lists()
+  list_pickups(["P5,Eastside,#12,,#18,6"])
+  var desk = Desk.new()
+  _ = desk.press(keys)
+  Desk.new(today)
+}
+
+fn saved_rows() -> List<Text> { lines_of("exceptions.csv")[1..] }
+
+test "reopening early leaves the past days closed, so a reader still gets every open day" {
+  var desk = restart_after("{close_week}ey")
+  expect desk.books() == ["P5 at Eastside until 25"]
+  _ = desk.press("x")
+  expect saved_rows() == ["Eastside,#13,#17,closed,1"]
+  expect desk.state.change_count() == 2 and Desk.new(18).state.change_count() == 2
+
+  _ = desk.press("ey{right}{close_week}")
+  expect lines_of("exports/changes-0002.csv")[1..]
+    == ["hours,Eastside,#18,closed,09:00-17:00", "hours,Eastside,#19,closed,09:00-17:00"]
+  expect desk.books() == ["P5 at Eastside until 29"]
+}
+
+test "x removes all of an exported closure from a past day, or if none of it is past" {
+  (today, keys) = each((18, left.repeat(4)), (13, right.repeat(5)))
+  var desk = restart_after("{close_week}ey", today)
+  _ = desk.press("{keys}x")
+  expect saved_rows().is_empty() and desk.state.change_count() == 6
+}
+
+test "x removes all of a closure that was never exported" {
+  var desk = restart_after(close_week)
+  _ = desk.press("x")
+  expect saved_rows().is_empty() and desk.state.change_count() == 0
+}
+
+test "an exported closure is whole again after u, or once a draft over it is removed" {
+  var desk = restart_after("{close_week}ey")
+  _ = desk.press(each("xu", "{left.repeat(3)} ]c{left.repeat(4)}x"))
+  expect saved_rows() == ["Eastside,#13,#19,closed,1"] and desk.state.change_count() == 0
+}
