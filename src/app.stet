@@ -34,6 +34,7 @@ pub type Saving = saved | edited | failed(reason: Text)
 pub type App {
   pub readonly branches: Branches,
   pub readonly last_export: Int,
+  pub readonly today: Day,
   pub readonly cursor: Cell,
   // The cell in the top left corner of the screen.
   pub readonly corner: Cell,
@@ -75,12 +76,13 @@ spec fn have_same_plans(these: Branches, those: Branches) -> Bool {
   these.size == those.size and every row in 0..these.size { these[row].plan == those[row].plan }
 }
 
-pub fn App.new(take county: County, day: Day) -> App {
-  start = Cell { row: 0, day }
+pub fn App.new(take county: County, today: Day) -> App {
+  start = Cell { row: 0, day: today }
   notice = warn_of_disputes(county.branches)
   App {
     branches: county.branches,
     last_export: county.last_export,
+    today,
     cursor: start,
     corner: start,
     notice,
@@ -170,6 +172,17 @@ pub fn App.set_hours(edit self, new_hours: Hours) {
 
 // Takes one layer off each selected branch.
 pub fn App.remove_exception(edit self) {
+  // Reopening early never opens a past day that people were told was closed.
+  claim if (old @cursor).day >= old @today {
+    every row, was in old @branches {
+      every day, told in was.lists.announced {
+        if day < old @today and told is :closed and not was.calendar.is_open(day) {
+          not @branches[row].calendar.is_open(day)
+        }
+      }
+    }
+  }
+
   Selection { top, bottom, first, last } = @selection()
   if @branches[top..=bottom].all(branch => branch.calendar.top_exception(first, last) is none) {
     @notice = :warning("There's no exception here to remove.")
