@@ -15,14 +15,17 @@ None.
 9. Exporting one branch writes no other branch's rows.
 10. Exporting one branch neither loses nor alters another's pending changes.
 11. An export neither repeats nor reorders reserved books, anywhere in the county.
+12. Reopening a branch early never opens a past day that people were told was closed.
 
 ## Other rules
-- Today's date only places the cursor. A closure can be entered for past days, and an overdue book that was due on a closed day moves like any other.
+- Today's date only places the cursor, and decides whether `x` reopens early. It doesn't change at midnight. A closure can be entered for past days, and an overdue book that was due on a closed day moves like any other.
 - A list that already breaks a rule, such as a book due on a Sunday, shows as a change before any edit.
 - A newer list can't bring an exported due date or deadline forward, even as a correction. A later date wins, and so does any new date for a van.
 - A due date or deadline is *disputed* if the list has it earlier than the latest date exported for that record, and none of that record's exported rows has the listed date as its `was`. The warning at the start counts each such record once, and the "next export" that it promises is the next that includes the record's branch.
 - A disputed record is one change, from the listed date to the previewed one, until it's exported. The preview, the spreads and the chart start from its exported date, and no removal or undo drops the change.
 - If a closure is removed after export, the branch reopens and the exported dates stay.
+- Only a day that an export's row closed makes `x` reopen early, and not one that's just closed by the weekly pattern. A selected closure that's already over stays as it is, which isn't a step to undo.
+- A closure that ends early keeps the spread that it has then. For other closures, each `+` and `-` counts as if that one had always been shorter.
 - The day that a reserved book reaches the shelf counts as one of its open days, and so does a day with shortened hours.
 - A van's load that finds the branch closed waits for its next listed run on an open day. If none is listed, an extra run is booked for the first open day.
 - A pickup deadline moves to the first day that keeps the promise, and spreading doesn't affect it.

@@ -25,6 +25,12 @@ Wed 27 Jan    160  ▒▒▒░░░░░░░░░                         
 
 To try it, press Down, Space, `]` and `c`, which closes Eastside for eight days. Then press `+` a few times to spread the returns, `l` to list the changes, and `e` and `y` to export them, or `e` and `b` for just that branch's. `n` chooses a host, `h` sets other hours, `x` removes an exception, `u` undoes, `?` lists all the keys and `q` quits.
 
+## Reopening early
+
+If repairs end early, **put the cursor on today and press `x`,** and then export. The closure now ends yesterday, and keeps its first day, host and spread, so the days that have passed don't count as open days for pickup. Today is the `--date`, or else the date when the program started.
+
+`x` does that whenever the cursor is on today or later, and removing the closure would open a past day that was last exported as closed. It never makes a closure longer. Each selected branch is judged by itself, and `u` undoes them all. To remove a closure that never happened, press `x` on one of its past days.
+
 ## Hosting reserved books
 
 Press `n` on a closure to choose a *host*, another branch that takes its reserved books. The host is part of that closure, and is removed with it. **To start hosting partway, close the remaining days again,** and give that closure the host.
@@ -83,6 +89,7 @@ These hold for every preview that's made, whatever the lists and the exceptions.
 - Every reserved book has at least its promised open days, by the present hours of the branch where it ends up. They're counted from its ready date, its van's new date or the day it's sent. Its deadline is the first open day that gives them and isn't earlier than it was. Finding its van is only tested.
 - A reserved book is sent on the first day of its wait that a host can take it. It stays if there's no such day, if it was sent before, or if another branch lists its id. Recognizing those last two from the files is only tested.
 - A day has the hours of the newest exception that covers it, or else the weekly pattern's.
+- With the cursor on today or later, `x` never opens a past day that was last exported as closed. That the closure then ends yesterday, with its host and spread, is only tested.
 - If you remove a closure before any export, every book at every branch has the place and dates that your other edits alone would give it, as long as none of those edits is refused. Turning keys into edits is only tested, and so is an undo or a restart in between. Exporting another branch in between isn't proved safe. `b` can miss a host's draft closure that tells people nothing new, such as one that cancels a draft opening, and removing it then won't restore a book that was sent.
 - Spreading never makes a branch's busiest day busier than it would be with no spreading. A day's total, here and for the chart, is its due books plus the vans' loads.
 - A displaced book's day has at most one more return than any other day of its spread. Which days those are is only tested.
@@ -108,7 +115,7 @@ Two things are checked on every call: books that are packed again for overlappin
 
 Reading and writing the files, working out weekdays, the keys and the screen, which run a delayed load takes, that hosts don't affect due dates or vans, and that an edit isn't refused needlessly. So is how far a spread goes, and that it leaves the busiest day as quiet as it can be, so that one more `+` never makes it busier. That's the branch's busiest day of all, and not each reopening. Of exports, it's only tested that the file has the changes, that its dates stay put after a restart, that a crash or a failing disk can't leave part of one, and that after a disk error the screen agrees with the next run or says to start again. When `b` refuses is only tested. Branches that have left are only tested, and so is that a new name stops the program until it's in every file.
 
-Random sessions at the keyboard, on three branches, are compared with a plain model of the rules. They select, close, open, remove, widen, narrow, choose hosts, undo, export one branch or all, and restart on newer lists, some of which have lost exported dates or have sent books under their hosts. A script closes 50 branches with 500,000 checkouts for a year, corrects lists that have lost every exported date, sends 49,000 reserved books to one host, and exports 600,000 changes of one branch. Each step of that takes about a second or less.
+Random sessions at the keyboard, on three branches, are compared with a plain model of the rules. They select, close, open, remove, reopen early, widen, narrow, choose hosts, undo, export one branch or all, and restart on newer lists, some of which have lost exported dates or have sent books under their hosts. A script closes 50 branches with 500,000 checkouts for a year, corrects lists that have lost every exported date, sends 49,000 reserved books to one host, and exports 600,000 changes of one branch. Each step of that takes about a second or less.
 
 Nothing notices rows that are deleted from an export by hand, a renamed branch whose old name is still in hours.csv, open or marked as having left, or the loss of the newest export if export-count.txt is lost too or hasn't counted it yet.
 

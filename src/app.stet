@@ -5,7 +5,8 @@ import ./county { County, Scope }
 import ./days { Day }
 import ./drafts
 import ./hours { Hours }
-import ./plan { Action }
+import ./plan { Action, Plan }
+import ./reopening
 
 // A place in the grid. `row` is a position in the list of branches.
 pub data Cell { row: Size, day: Day }
@@ -170,7 +171,7 @@ pub fn App.set_hours(edit self, new_hours: Hours) {
   @revise(top, bottom, :add(:layer(added)))
 }
 
-// Takes one layer off each selected branch.
+// Takes one layer off each selected branch, or ends it yesterday if the branch is reopening early.
 pub fn App.remove_exception(edit self) {
   // Reopening early never opens a past day that people were told was closed.
   claim if (old @cursor).day >= old @today {
@@ -189,7 +190,36 @@ pub fn App.remove_exception(edit self) {
     return
   }
 
-  @revise(top, bottom, :remove(first, last))
+  var plans = county.plans_after(@branches, top, bottom, :remove(first, last))
+  var ended = List<Text>(), already_over = List<Text>()
+  for row, branch in @branches {
+    if @cursor.day < @today or not top <= row <= bottom { continue }
+    plans[row] = reopening.plan_for(branch.value, first, last, @today) else continue
+    if plans[row] == branch.plan { already_over.push(branch.name) } else { ended.push(branch.name) }
+  }
+
+  @notice = reopening_notice(ended, already_over, @today)
+  if plans == @branches.map(branch => branch.plan) { @anchor = none } else { @adopt(plans) }
+}
+
+// Both lists have the names of branches whose closures weren't removed.
+fn reopening_notice(ended: [Text], already_over: [Text], today: Day) -> Notice? {
+  var sentences = List<Text>()
+  if not ended.is_empty() {
+    sentences.push(
+      "The closure at {name_or_count(ended)} now ends yesterday, {days.short(today - 1)}."
+    )
+  }
+
+  if not already_over.is_empty() {
+    sentences.push("The closure at {name_or_count(already_over)} had already ended by yesterday.")
+  }
+
+  if sentences.is_empty() { none } else { :done("{sentences.join(" ")} Past days stay closed.") }
+}
+
+fn name_or_count(names: [Text]) -> Text {
+  if names is [only] { only } else { "{names.size} branches" }
 }
 
 // Returns the top exception under the cursor, if it's a closure.
@@ -308,7 +338,15 @@ fn App.revise(edit self, top: Size, bottom: Size, action: Action) {
       )
     }
 
-  revised = county.after(@branches, top, bottom, action) catch e {
+  @adopt(county.plans_after(@branches, top, bottom, action))
+}
+
+// The same, with a plan for each branch.
+fn App.adopt(edit self, plans: [Plan]) {
+  claim (@notice is some(:warning(_)) and identical(@branches, old @branches))
+    or county.have_plans(@branches, old @branches, plans)
+
+  revised = county.with_plans(@branches, plans) catch e {
     @notice = :warning("Nothing was changed, because {e.message()}.")
     return
   }

@@ -1,6 +1,6 @@
 // Reopening early, through the files and the screen.
-import ./fixtures
-import ./office { Desk, clear_lists, left, lines_of, list_pickups, right }
+import ./fixtures { jan }
+import ./office { Desk, clear_lists, down, left, lines_of, list_pickups, right, up }
 
 with Fs, Disk, FileInfo, FileControl = fixtures.county_disk()
 
@@ -22,7 +22,8 @@ fn saved_rows() -> List<Text> { lines_of("exceptions.csv")[1..] }
 test "reopening early leaves the past days closed, so a reader still gets every open day" {
   var desk = restart_after("{close_week}ey")
   expect desk.books() == ["P5 at Eastside until 25"]
-  _ = desk.press("x")
+  expect desk.press("x")
+    .has("The closure at Eastside now ends yesterday, Sun 17 Jan. Past days stay closed.")
   expect saved_rows() == ["Eastside,#13,#17,closed,1"]
   expect desk.state.change_count() == 2 and Desk.new(18).state.change_count() == 2
 
@@ -49,4 +50,43 @@ test "an exported closure is whole again after u, or once a draft over it is rem
   var desk = restart_after("{close_week}ey")
   _ = desk.press(each("xu", "{left.repeat(3)} ]c{left.repeat(4)}x"))
   expect saved_rows() == ["Eastside,#13,#19,closed,1"] and desk.state.change_count() == 0
+}
+
+test "a closure that ends early keeps its host and spread, wherever + and - were pressed" {
+  var desk = restart_after("")
+  presses = each("++", "{right}++{left}", "{left.repeat(5)}+++{right.repeat(5)}-")
+  _ = desk.press("{left.repeat(5)}{close_week}n{down}\r{presses}ey")
+  if each(true, false) { desk = Desk.new(18) }
+  _ = desk.press("x")
+  expect saved_rows() == ["Eastside,#13,#17,closed,3,Central"]
+  expect desk.state.current().calendar.spread_at(jan(18)) == 3
+}
+
+test "a closure that ends early stays under the hours that were layered over it" {
+  var desk = restart_after("{close_week}{left.repeat(4)}h9-12\rey")
+  _ = desk.press("x")
+  expect saved_rows() == ["Eastside,#13,#17,closed,1", "Eastside,#15,#15,09:00-12:00,1"]
+}
+
+test "a selected closure that's already over isn't made longer, and there's nothing to undo" {
+  var desk = restart_after(" {right}cey")
+  expect desk.press("[ ]x")
+    .has("The closure at Eastside had already ended by yesterday. Past days stay closed.")
+  expect saved_rows() == ["Eastside,#13,#14,closed,1"]
+  expect desk.press("u").has("There's nothing to undo.")
+}
+
+test "each selected branch is judged by itself, in one step to undo" {
+  var desk = restart_after(" ]{left}aceb{down}eb")  // Mill Road's closure is still a draft.
+  before = saved_rows()
+  expect desk.press("ax").any(line => line.starts_with("The closure at 2 branches now ends"))
+  expect saved_rows() == ["Central,#13,#17,closed,1", "Eastside,#13,#17,closed,1"]
+  _ = desk.press("u")
+  expect saved_rows() == before and before.size == 3
+}
+
+test "the help says how to reopen early, and still fits on the screen" {
+  var desk = restart_after("")
+  help = desk.press("?").join(" ")
+  expect help.contains("to reopen early, press it on today") and help.contains("9-13*")
 }

@@ -81,7 +81,16 @@ pub fn has_transfers(branches: Branches, scope: Scope = :all) -> Bool {
   false
 }
 
-// Changes the plans from `top` to `bottom`. Only they and the branches that they host are redone.
+// Whether `now` is `before` with nothing changed but its plans, and what follows from them.
+pub spec fn have_plans(now: Branches, before: Branches, plans: [Plan]) -> Bool {
+  now.size == before.size and plans.size == before.size and every row, was in before {
+    now[row].name == was.name
+      and now[row].plan == plans[row]
+      and identical(now[row].lists, was.lists)
+  }
+}
+
+// Changes the plans from `top` to `bottom`.
 pub fn after(branches: Branches, top: Size, bottom: Size, action: Action) -> Branches {
   claim if succeeds { are_in_step(result) and result.size == branches.size }
   claim if succeeds {
@@ -93,9 +102,20 @@ pub fn after(branches: Branches, top: Size, bottom: Size, action: Action) -> Bra
     }
   }
 
-  plans = List.filled_by(branches.size, row => {
+  with_plans(branches, plans_after(branches, top, bottom, action))
+}
+
+pub fn plans_after(branches: Branches, top: Size, bottom: Size, action: Action) -> List<Plan> {
+  List.filled_by(branches.size, row => {
     if top <= row <= bottom { branches[row].plan.after(action) } else { branches[row].plan }
   })
+}
+
+// Only the branches whose plans change, and those that they host, are redone.
+pub fn with_plans(branches: Branches, plans: [Plan]) -> Branches {
+  require plans.size == branches.size
+
+  claim if succeeds { are_in_step(result) and have_plans(result, branches, plans) }
 
   neighbors = List.filled_by(branches.size, row => branches[row].as_neighbor(plans[row]))
   revised = List.filled_by(

@@ -9,6 +9,11 @@ const hosting = """
   close the remaining days again, and give that closure the host
   """
 
+const removing = """
+  remove the top exception from each selected branch; to reopen early,
+  press it on today, and an exported closure ends yesterday instead
+  """
+
 const keys = [
   ("arrows", "move by a branch or a day"),
   ("[ ]", "move by a week, as Page Up and Page Down do"),
@@ -17,7 +22,7 @@ const keys = [
   ("c", "close on the selected days"),
   ("h", "set other hours for the selected days"),
   ("n", hosting),
-  ("x", "remove the top exception from each selected branch"),
+  ("x", removing),
   ("+ -", "spread a closure's returns over more or fewer open days"),
   ("u", "undo, as far back as the last export"),
   ("l", "list every change"),
@@ -34,7 +39,6 @@ const marks = [
 pub fn show(edit state: App) {
   ui.scroll("help", () => {
     section("Keys", keys)
-    ui.label("")
     section("In the grid", marks)
   })
 

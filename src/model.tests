@@ -82,6 +82,7 @@ type Model {
   listed: Told,         // what the lists say, which may be from before an export
   first_book: Int = 0,  // the id of the first checkout
   told_hours: List<Text> = [],
+  exported_days: List<Int> = [],
   exported: List<Moved> = [],
   requests: List<Request> = [],
   layers: List<Layer> = [],
@@ -216,15 +217,28 @@ fn Model.ask(edit self, request: Request) {
   }
 }
 
-// Starts again, and does everything but add the top layer on these days.
-fn Model.remove(edit self, first: Int, last: Int) {
+// Whether removing the top layer on these days would open a past day that was exported as closed.
+fn Model.would_open_past(self, first: Int, last: Int, today: Int) -> Bool {
+  var without = copy self
+  without.remove(first, last)
+  @exported_days.any(day => {
+    day < today and @told_hours[day] == "closed" and not @is_open(day) and without.is_open(day)
+  })
+}
+
+// Starts again, and does everything but add the top layer on these days, or has it stop by `end`.
+fn Model.remove(edit self, first: Int, last: Int, end: Int? = none) {
   top = @requests.find_last_where(request => {
     request is :layer(layer) and max(layer.first, first) <= min(layer.last, last)
   })
 
   @layers.clear()
   for at, request in replace(edit @requests, []) {
-    if at != top { @ask(request) }
+    if at != top {
+      @ask(request)
+    } else if request is :layer(layer) and end is some(day) {
+      @ask(:layer(Layer { ..layer, last: min(layer.last, day) }))
+    }
   }
 }
 
@@ -275,6 +289,10 @@ fn Model.tell(edit self, now: Told, sites: [Site]) {
 
   if not sites.has(@site) { return }
   @told = Told { ..now, deadlines: @told.deadlines }
+  for day, hours in @all_hours() {
+    if hours != @told_hours[day] { @exported_days.push(day) }
+  }
+
   @told_hours = @all_hours()
   for edit layer in @layers { layer.is_exported = true }
   for edit request in @requests {
@@ -437,7 +455,7 @@ fn write_lists(models: [Model]) {
   Fs.write_file("county/pickups.csv", pickups)
 }
 
-fn start() -> App { App.new(folder.load("county"), jan(4)) }
+fn start(today: Int) -> App { App.new(folder.load("county"), jan(4 + today)) }
 
 fn press(edit state: App, row: Int, day: Int, keys: Str) {
   state.clear_selection()
@@ -556,13 +574,13 @@ fn check(model: Model, all: [Model], state: App) {
 }
 
 // The program, and beside it a model of each branch.
-type Trial { state: App, models: List<Model>, history: List<List<Model>> = [] }
+type Trial { state: App, today: Int, models: List<Model>, history: List<List<Model>> = [] }
 
-fn Trial.new(lists: [Lists; 3]) -> Trial {
+fn Trial.new(lists: [Lists; 3], today: Int) -> Trial {
   run_as_written()
   models = Site.all.map(site => Model.new(site, lists[Int(site)]))
   write_lists(models)
-  Trial { state: start(), models }
+  Trial { state: start(today), today, models }
 }
 
 fn Trial.shown(self) -> List<Told> { @models.map(model => shown(@state, model)) }
@@ -578,7 +596,7 @@ fn Trial.check(self) {
     == @models.sum(model => model.holds.size)
 
   // A restart at any moment would show the same.
-  restarted = start()
+  restarted = start(@today)
   for row, branch in restarted.branches {
     running = @state.branches[row]
     expect branch.calendar == running.calendar and branch.dates == running.dates
@@ -652,28 +670,34 @@ fn Trial.export_sites(edit self, sites: [Site], keys: Str) {
   expect @shown() == now
 }
 
+// Whether x on the block would end this branch's closure early. The cursor is on its last day.
+fn Trial.reopens_early(self, model: Model, block: Block) -> Bool {
+  last = block.first + block.length
+  last >= @today and model.would_open_past(block.first, last, @today)
+}
+
 fn Trial.add_layer(edit self, block: Block, is_open: Bool) {
   keys = if is_open { "h9-12\r" } else { "c" }
-
-  // Taking a layer straight off again has to leave no trace.
   before = @shown()
   press_on(edit @state, block, keys)
-  press_on(edit @state, block, "x")
-  expect @shown() == before
-
-  press(edit @state, 0, 0, "u")
   @history.push(@models)
   layer = Layer { first: block.first, last: block.first + block.length, is_open }
-  for row in min(block.from, block.to)..=max(block.from, block.to) {
-    @models[row].ask(:layer(layer))
-  }
+  (top, bottom) = (min(block.from, block.to), max(block.from, block.to))
+  for row in top..=bottom { @models[row].ask(:layer(layer)) }
+  if @models[top..=bottom].any(model => @reopens_early(model, block)) { return }
+
+  // Taking a layer straight off again has to leave no trace.
+  press_on(edit @state, block, "x")
+  expect @shown() == before
+  press(edit @state, 0, 0, "u")
 }
 
 fn Trial.remove_layer(edit self, block: Block) {
   press_on(edit @state, block, "x")
   before = @models
   for row in min(block.from, block.to)..=max(block.from, block.to) {
-    @models[row].remove(block.first, block.first + block.length)
+    end: Int? = if @reopens_early(@models[row], block) { @today - 1 } else { none }
+    @models[row].remove(block.first, block.first + block.length, end)
   }
 
   if @models != before { @history.push(before) }
@@ -696,7 +720,7 @@ fn Trial.choose_host(edit self, row: Row, day: Int, choice: Int) {
 fn Trial.busiest(self, row: Row) -> Int { @models[row].busiest(@shown()[row].dues) }
 
 fn Trial.restart(edit self) {
-  @state = start()
+  @state = start(@today)
   @history.clear()
 }
 
@@ -727,8 +751,8 @@ fn Trial.take_step(edit self, step: Step) {
   }
 }
 
-fn run_session(lists: [Lists; 3], steps: [Step]) {
-  var trial = Trial.new(lists)
+fn run_session(lists: [Lists; 3], steps: [Step], today: Int = 0) {
+  var trial = Trial.new(lists, today)
   trial.check()
   for step in steps {
     trial.take_step(step)
@@ -841,4 +865,24 @@ test "a session that exports one branch at a time keeps the rules" (drawn: [List
   }
 
   run_session(lists, steps)
+}
+
+// In the other sessions, no day is past. reopening.tests covers the spreads.
+test "a session that reopens early keeps the rules" (lists: [Lists; 3], seed: u64) {
+  set_time_limit(120s)
+  var rng = random.new(seed)
+  steps = List.filled_by(24, _ => {
+    (row, day) = (rng.below(3), 3 + rng.below(7))
+    block = Block { from: row, to: rng.below(3), first: day, length: rng.below(7) }
+    match rng.below(12) {
+      0..=2 => Step.close(block)
+      3 => :open(block)
+      4 => :host(row, day, rng.below(3))
+      5 | 6 => :export
+      7 => :undo
+      else => :remove(block)
+    }
+  })
+
+  run_session(lists, steps, today: 8)
 }

@@ -12,9 +12,14 @@ pub data Plan { weekly: [Hours; 7], steps: List<Step> = [] }
 
 // `remove` takes away the newest exception that touches these days, if there is one. `host`
 // changes the newest on its day, if that's a closure. It isn't a step, so it can't pass to another.
-pub type Action = add(Step) | remove(first: Day, last: Day) | host(day: Day, name: Text?)
+// Nor can `replace`, which puts another exception in the place of the newest on its day.
+pub type Action =
+  | add(Step)
+  | remove(first: Day, last: Day)
+  | host(day: Day, name: Text?)
+  | replace(day: Day, layer: Exception)
 
-fn Step.touches(self, first: Day, last: Day) -> Bool {
+pub fn Step.touches(self, first: Day, last: Day) -> Bool {
   self is :layer(layer) and layer.first <= last and first <= layer.last
 }
 
@@ -26,10 +31,12 @@ pub fn Step.with_host(self, host: Text?) -> Step {
   }
 }
 
-// The position of the step that `action` chooses a host for.
-pub spec fn hosted(steps: [Step], action: Action) -> Int? {
-  :host(day, _) = action else return none
-  steps.find_last_where(step => step.touches(day, day))
+// The position of the step that `action` changes where it stands.
+pub spec fn amended(steps: [Step], action: Action) -> Int? {
+  match action {
+    :host(day, _) | :replace(day, _) => steps.find_last_where(step => step.touches(day, day))
+    :add(_) | :remove(_, _) => none
+  }
 }
 
 // The position of the step that `action` takes away.
@@ -40,8 +47,12 @@ pub spec fn target(steps: [Step], action: Action) -> Int? {
 
 pub spec fn after_one(steps: [Step], action: Action) -> [Step] {
   if action is :add(step) { return steps + [step] }
-  if action is :host(_, name) and hosted(steps, action) is some(top) {
+  if action is :host(_, name) and amended(steps, action) is some(top) {
     return steps[..top] + [steps[top].with_host(name)] + steps[top + 1..]
+  }
+
+  if action is :replace(_, layer) and amended(steps, action) is some(top) {
+    return steps[..top] + [:layer(layer)] + steps[top + 1..]
   }
 
   at = target(steps, action) else return steps
@@ -64,6 +75,11 @@ pub fn Plan.after(self, action: Action) -> Plan {
         steps[at] = steps[at].with_host(name)
       }
     }
+    :replace(day, layer) => {
+      if steps.find_last_where(step => step.touches(day, day)) is some(at) {
+        steps[at] = :layer(layer)
+      }
+    }
   }
 
   Plan { weekly: @weekly, steps }
@@ -77,6 +93,27 @@ spec fn layers(steps: [Step]) -> [Exception] {
 spec fn has_layers(built: Calendar, steps: [Step]) -> Bool {
   built.exceptions.size == layers(steps).size
     and every at, layer in layers(steps) { built.exceptions[at].is_same_but_for_spread(layer) }
+}
+
+pub spec fn Step.hours_on(self, day: Day) -> Hours? {
+  if self is :layer(layer) and layer.covers(day) { layer.hours } else { none }
+}
+
+// The hours of the newest exception on `day`, if there is one.
+pub spec fn top_hours(steps: [Step], day: Day) -> Hours? {
+  (try steps.last()).hours_on(day) else top_hours(steps[..steps.size - 1], day)
+}
+
+pub proof fn Plan.top_hours_decide(self, day: Day) {
+  claim @calendar().hours_on(day) == (top_hours(@steps, day) else @weekly[days.weekday(day)])
+
+  top_is_last_layer(@steps, day)
+}
+
+proof fn top_is_last_layer(steps: [Step], day: Day) {
+  claim top_hours(steps, day) == layers(steps).last_where(layer => layer.covers(day))?.hours
+
+  if not steps.is_empty() { top_is_last_layer(steps[..steps.size - 1], day) }
 }
 
 pub fn Plan.calendar(self) -> Calendar {

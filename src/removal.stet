@@ -67,7 +67,7 @@ pub proof fn removal_from_below(
 
 // And it's so whatever was added, spread, hosted or removed in between. At `row`, `restored` is
 // what `start` becomes by adding the closure, then `between`, and then removing it. `never_closed`
-// only has `between`, less the closure's own choices of host. Other branches are edited alike.
+// only has `between`, less any changes to the closure itself. Other branches are edited alike.
 pub proof fn removal_leaves_no_trace(
   start: Branches,
   row: Size,
@@ -102,14 +102,14 @@ spec fn after_all(steps: [Step], actions: [Action]) -> [Step] {
   plan.after_one(after_all(steps, actions[..actions.size - 1]), last)
 }
 
-// What the actions make of the steps without the one at `at`, leaving out its choices of host.
+// What the actions make of the steps without the one at `at`, leaving out any changes to it.
 spec fn after_others(steps: [Step], at: Int, actions: [Action]) -> [Step] {
   require 0 <= at < steps.size
 
   last = actions.last() else return steps.without(at)
   earlier = actions[..actions.size - 1]
   others = after_others(steps, at, earlier)
-  is_its_own = plan.hosted(after_all(steps, earlier), last) is some(top)
+  is_its_own = plan.amended(after_all(steps, earlier), last) is some(top)
     and place_after(steps, at, earlier) == top
   if is_its_own { others } else { plan.after_one(others, last) }
 }
@@ -119,6 +119,15 @@ spec fn place_after(steps: [Step], at: Int, actions: [Action]) -> Int? {
   last = actions.last() else return at
   earlier = actions[..actions.size - 1]
   next_place(after_all(steps, earlier), try place_after(steps, at, earlier), last)
+}
+
+// Whether one of the actions puts another exception in the place of the step at `at`.
+spec fn is_replaced(steps: [Step], at: Int, actions: [Action]) -> Bool {
+  last = actions.last() else return false
+  earlier = actions[..actions.size - 1]
+  is_replaced(steps, at, earlier)
+    or (last is :replace(_, _)
+      and plan.amended(after_all(steps, earlier), last) == place_after(steps, at, earlier))
 }
 
 spec fn next_place(steps: [Step], at: Int, action: Action) -> Int? {
@@ -132,7 +141,8 @@ proof fn others_ignore(steps: [Step], at: Int, actions: [Action]) {
 
   claim if place_after(steps, at, actions) is some(now) {
     0 <= now < after_all(steps, actions).size
-      and after_all(steps, actions)[now].with_host(none) == steps[at].with_host(none)
+      and (is_replaced(steps, at, actions)
+        or after_all(steps, actions)[now].with_host(none) == steps[at].with_host(none))
       and after_all(steps, actions).without(now) == after_others(steps, at, actions)
   }
 
@@ -149,9 +159,10 @@ proof fn one_ignores(steps: [Step], at: Int, action: Action) {
 
   claim if next_place(steps, at, action) is some(now) {
     0 <= now < plan.after_one(steps, action).size
-      and plan.after_one(steps, action)[now].with_host(none) == steps[at].with_host(none)
+      and ((action is :replace(_, _) and plan.amended(steps, action) == at)
+        or plan.after_one(steps, action)[now].with_host(none) == steps[at].with_host(none))
       and plan.after_one(steps, action).without(now)
-        == if plan.hosted(steps, action) == at {
+        == if plan.amended(steps, action) == at {
           steps.without(at)
         } else {
           plan.after_one(steps.without(at), action)
