@@ -224,3 +224,21 @@ test "it won't start until a renamed branch is renamed in the exports too" {
   rename_eastside("exports/changes-0001.csv")
   expect starts_with_no_changes()
 }
+
+test "edits are printed at the end if someone else has changed exceptions.csv" {
+  run_as_written()
+  Stdin.after(1s, "c")
+  Stdin.after(3s, "]cq")
+  typed = "Mill Road,2027-01-20,2027-01-20,closed,1"
+  (code, _) = tasks.all(
+    () => main(),
+    () => {
+      _ = tasks.sleep(2s)
+      Fs.write_file("county/exceptions.csv", (lines_of("exceptions.csv") + [typed]).join("\n"))
+    },
+  )
+
+  mine = [11, 18].map(day => "Eastside,2027-01-{day},2027-01-{day},closed,1")
+  expect lines_of("exceptions.csv")[1..] == [mine[0], typed]
+  expect code == 1 and Stdout.out.contains(mine.join("\r\n"))
+}
