@@ -53,3 +53,59 @@ test "files that are rewritten as they were don't stop an edit or an export" {
   expect desk.press("{up}{left}cey").has("Exported to exports/changes-0002.csv")
   expect lines_of("exports/changes-0002.csv").has("due,Eastside,C1,#13,#14")
 }
+
+type Mishap = grown | one_byte_changed | emptied | removed
+
+fn befall(path: Str, mishap: Mishap) {
+  var contents = copy Fs.files[path]
+  match mishap {
+    :grown => contents.push('\n')
+    :one_byte_changed => contents[contents.size - 3] = 0xff
+    :emptied => contents.clear()
+    :removed => {
+      _ = Fs.files.swap_remove(path)
+      return
+    }
+  }
+
+  Fs.write_file(path, contents)
+}
+
+// Neither y nor b changes anything, and an edit is saved unless that would overwrite `path`.
+fn expect_refusal(edit desk: Desk, path: Str) {
+  (files, branches) = (Fs.files, desk.state.branches)
+  screen = desk.press(each("ey", "eb"))
+  expect Fs.files == files and desk.state.branches == branches
+  expect screen.any(line => line.starts_with("Can't export: {path.trim_prefix("county/")} "))
+  expect screen.has(start_again)
+
+  _ = desk.press(each("]c", "u"))
+  expect Fs.files.get(path) == files.get(path)
+  expect (desk.state.saving is :failed(_)) == (path == "county/exceptions.csv")
+  expect (Fs.files == files) == (path == "county/exceptions.csv")
+}
+
+test "whatever happens to a file that an export depends on, it's neither used nor overwritten" {
+  var desk = open_with("cey{right}cey")
+  if each(true, false) { desk = Desk.new(14) }
+  _ = desk.press("{right}c")
+  path = each(Fs.files.keys().filter(name => name != "county/export-count.txt"))
+  befall(path, each(Mishap.all))
+  expect_refusal(edit desk, path)
+}
+
+test "an export that someone else has added stops the next" {
+  (keys, number) = each(("c", 1), ("c", 2), ("cey]c", 2), ("cey]c", 7))
+  var desk = open_with(keys)
+  path = "county/exports/changes-000{number}.csv"
+  Fs.write_file(path, "kind,branch,id,was,now\n")
+  expect_refusal(edit desk, path)
+}
+
+test "an exceptions.csv that someone else has created is neither used nor overwritten" {
+  var desk = open_with("")
+  write("exceptions.csv", ["branch,first,last,hours,spread"])
+  _ = desk.press("c")
+  expect lines_of("exceptions.csv").size == 1
+  expect_refusal(edit desk, "county/exceptions.csv")
+}
