@@ -16,6 +16,7 @@ None.
 10. Exporting one branch neither loses nor alters another's pending changes.
 11. An export neither repeats nor reorders reserved books, anywhere in the county.
 12. Reopening a branch early never opens a past day that people were told was closed.
+13. Nothing is exported from files that had changed or gone by the time I pressed the key, and no one else's change to my exceptions is overwritten.
 
 ## Other rules
 - Today's date only places the cursor, and decides whether `x` reopens early. It doesn't change at midnight. A closure can be entered for past days, and an overdue book that was due on a closed day moves like any other.
@@ -54,4 +55,5 @@ None.
 - A mistake in any file stops the program from starting, with the file and the line. An edit that would push a date past 9999-12-31 is refused.
 - One copy of the program can have a folder open at a time.
 - Exceptions that can't be saved are printed on exit, and nothing is exported until they're saved.
+- A changed file that's put back as it was no longer stops a save or an export. A change to export-count.txt never does.
 - An export counts once its file is in exports/, even if the disk then reports an error. The screen warns of that.

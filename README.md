@@ -74,6 +74,8 @@ The program never changes those. It saves exceptions.csv after every edit, and w
 
 **Copy an export to send it, and leave the file where it is.** It's how the program knows what people have been told, so it counts them in export-count.txt, and won't start while one is missing. If one is lost for good, get lists that already have its dates, and put a file with just the header row in its place.
 
+**If a file changes while the program is open, start it again.** Neither `y` nor `b` exports if a list, exceptions.csv or an old export differs from what the program last read or wrote, or if an export has come or gone. It names the file, and changes nothing. Rewriting a file with the same contents doesn't count. Your edits are still saved, unless it's exceptions.csv that someone has changed, created or removed. That's left as it is, the screen says that your edits aren't saved, and your exceptions are printed on exit.
+
 If a newer list has a due date or a deadline earlier than it was exported, the exported date stands. Unless some export already moves it from the listed date, it's *disputed*: the program warns you as it starts, and `l` and its branch's next export have a change whose `was` is the listed date.
 
 If you rename a branch, rename it in exceptions.csv and every export too, including their `host` and `to` columns. The program won't start while one of them names a branch that isn't in hours.csv.
@@ -102,6 +104,7 @@ The next rules are about what the program remembers as it runs. That the files s
 - Exporting one branch makes rows only of that branch's changes, and under its name. Choosing the branch by the cursor is only tested.
 - No export, edit or undo loses, adds or repeats a reserved book, anywhere in the county. Each is at just one branch, and every branch keeps its books in the order of pickups.csv. It's only tested that every row of pickups.csv is read, and that an export's own rows are in order, with none repeated.
 - Every edit and undo marks the exceptions as needing to be saved.
+- An export is only written once the check for changed files has passed. What that check notices is only tested, and so is that someone else's exceptions.csv isn't overwritten.
 
 At each start, the program applies the old exports to the lists, oldest first. It's only tested that it finds and reads them all, matches each row to its branch or to a sent book's host, and warns of disputed dates. These are proved:
 - The check for missing exports fails if there's a gap in their numbers, or if there are fewer than were counted.
@@ -117,6 +120,6 @@ Reading and writing the files, working out weekdays, the keys and the screen, wh
 
 Random sessions at the keyboard, on three branches, are compared with a plain model of the rules. They select, close, open, remove, reopen early, widen, narrow, choose hosts, undo, export one branch or all, and restart on newer lists, some of which have lost exported dates or have sent books under their hosts. A script closes 50 branches with 500,000 checkouts for a year, corrects lists that have lost every exported date, sends 49,000 reserved books to one host, and exports 600,000 changes of one branch. Each step of that takes about a second or less.
 
-Nothing notices rows that are deleted from an export by hand, a renamed branch whose old name is still in hours.csv, open or marked as having left, or the loss of the newest export if export-count.txt is lost too or hasn't counted it yet.
+Nothing notices a change to exceptions.csv in the instant that it's saved, rows that are deleted from an export between runs, a renamed branch whose old name is still in hours.csv, open or marked as having left, or the loss of the newest export if export-count.txt is lost too or hasn't counted it yet.
 
 Two branches that use one pickup id at different times can have their books confused. Only a pickup that's listed now makes a book stay, and the host's rows from before a transfer are another book's, and don't count. But once a book has been sent, any pickup with its id at either branch is taken for that book, or for the newest such book if there are several. Pickup ids that are unique in the whole county rule that out.

@@ -7,6 +7,7 @@ import ./drafts
 import ./hours { Hours }
 import ./plan { Action, Plan }
 import ./reopening
+import ./sources { Sources }
 
 // A place in the grid. `row` is a position in the list of branches.
 pub data Cell { row: Size, day: Day }
@@ -35,6 +36,7 @@ pub type Saving = saved | edited | failed(reason: Text)
 pub type App {
   pub readonly branches: Branches,
   pub readonly last_export: Int,
+  pub sources: Sources,
   pub readonly today: Day,
   pub readonly cursor: Cell,
   // The cell in the top left corner of the screen.
@@ -83,6 +85,7 @@ pub fn App.new(take county: County, today: Day) -> App {
   App {
     branches: county.branches,
     last_export: county.last_export,
+    sources: county.sources,
     today,
     cursor: start,
     corner: start,

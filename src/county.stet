@@ -10,8 +10,13 @@ import ./hosting { Neighbor }
 import ./moves
 import ./plan { Action, Plan, Step }
 import ./records { Pickup, Records }
+import ./sources { Sources }
 
-pub type County { pub readonly branches: Branches, pub readonly last_export: Int }
+pub type County {
+  pub readonly branches: Branches,
+  pub readonly last_export: Int,
+  pub readonly sources: Sources,
+}
   claim are_in_step(@branches)
   claim has_unique_names(@branches)
   claim are_in_order(@branches)
@@ -40,7 +45,7 @@ pub spec fn are_in_step(branches: Branches) -> Bool {
 // What the files say about one branch.
 pub data Loaded { name: Text, plan: Plan, lists: Frozen<Records> }
 
-pub fn County.new(loaded: [Loaded], last_export: Int) -> County {
+pub fn County.new(loaded: [Loaded], last_export: Int, take seen: Sources) -> County {
   require loaded.size > 0
   proved require loaded.all_distinct(one => one.name)
   proved require are_numbered(loaded.map(one => one.lists.value))
@@ -52,7 +57,7 @@ pub fn County.new(loaded: [Loaded], last_export: Int) -> County {
   })
 
   prove as_neighbors(branches) == neighbors
-  County { branches, last_export }
+  County { branches, last_export, sources: seen }
 }
 
 fn hosts_of(row: Size, neighbors: [Neighbor]) -> List<Neighbor> {

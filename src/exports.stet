@@ -17,6 +17,7 @@ import ./hours { Hours }
 import ./hosting { Transfer }
 import ./plan_file
 import ./sheet { BadRow, Problem }
+import ./sources { Outdated, Sources }
 
 // For new hours, `id` is their date. Only a transfer has a `to`.
 data Row { kind: Text, branch: Text, id: Text, was: Text, now: Text, to: Text? = none }
@@ -38,6 +39,18 @@ pub fn export_branch(folder: Path, edit state: App) {
 
 // Exports the pending changes, and leaves a notice of how that went.
 pub fn export(folder: Path, edit state: App, scope: Scope = :all) {
+  claim before write(_, _, _) { check_sources returned _ }
+
+  check_sources(folder, state.sources) catch e {
+    state.notice = :warning(match e {
+      Outdated(file) =>
+        "Can't export: {file.message()}.\nNothing was exported. Start the program again."
+      io.Error(error) => "Can't export: {error.unquoted()}.\nNothing was exported."
+    })
+
+    return
+  }
+
   // Otherwise the next run would have the new dates without the closures behind them.
   plan_file.save(folder, edit state)
   if state.saving is not :saved {
@@ -50,6 +63,7 @@ pub fn export(folder: Path, edit state: App, scope: Scope = :all) {
     // A save can fail after the file is in place, and the next run would take that for an export.
     match look_for("{folder}/exports/{name}", text) {
       :found => {
+        state.sources.record_write(name, text)
         state.record_export(scope)
         state.notice =
           :warning("Exported to exports/{name}, but the disk may not keep it: {e.unquoted()}.")
@@ -64,9 +78,28 @@ pub fn export(folder: Path, edit state: App, scope: Scope = :all) {
     return
   }
 
+  state.sources.record_write(name, text)
   state.record_export(scope)
   state.notice = :done("Exported to exports/{name}")
   save_count(folder, edit state)
+}
+
+// Fails unless the lists, the exceptions and the exports are just as the program left them.
+fn check_sources(folder: Path, seen: Sources) {
+  var exported = Set.of(numbers(folder).filter(number => number > 0))
+  for name in seen.names() {
+    if number_of(name) is some(number) {
+      exported.add(number)
+    } else {
+      _ = seen.check(folder, name)
+    }
+  }
+
+  for number in exported {
+    _ = seen.check("{folder}/exports", file_name(number)) catch Outdated(file) {
+      fail Outdated { ..file, name: "exports/{file.name}" }
+    }
+  }
 }
 
 // It's unknown if the file can't be read, or holds something else.
@@ -116,7 +149,10 @@ fn encode(branches: Branches, scope: Scope) -> Text {
 }
 
 // Returns how many exports there have been, and fails if any of them has gone.
-pub fn count(folder: Path) -> Int { count_complete(numbers(folder), read_count(folder)) }
+pub fn count(folder: Path) -> Int {
+  present = numbers(folder) catch e { fail sheet.problem(e) }
+  count_complete(present, read_count(folder))
+}
 
 fn count_complete(present: [Int], counted: Int) -> Int {
   claim if succeeds {
@@ -148,11 +184,7 @@ fn read_count(folder: Path) -> Int {
 }
 
 fn numbers(folder: Path) -> List<Int> {
-  names = io.list_names("{folder}/exports") catch e {
-    if e.reason is :missing { return [] }
-    fail sheet.problem(e)
-  }
-
+  names = io.list_names("{folder}/exports") catch io.Error { reason: :missing, .. } { return [] }
   names.filter_map(name => number_of(name))
 }
 
@@ -166,8 +198,14 @@ fn parse_number(digits: Str) -> Int? { Int(try u32.of(try digits.parse_digits(10
 
 // Passes `handle` each of an export's changes, and its branch's name. A name that hours.csv doesn't
 // have is refused: it may be a branch's old name, and to skip its rows would forget their dates.
-pub fn read(folder: Path, number: Int, is_branch: fn(Str) -> Bool, handle: fn(Str, take Change)) {
-  sheet.each_row<Row>("{folder}/exports", file_name(number), optional: ["to"], row => {
+pub fn read(
+  folder: Path,
+  edit seen: Sources,
+  number: Int,
+  is_branch: fn(Str) -> Bool,
+  handle: fn(Str, take Change),
+) {
+  sheet.each_row<Row>("{folder}/exports", file_name(number), edit seen, optional: ["to"], row => {
     change = from_row(row) else fail BadRow { reason: "this isn't a change that was exported" }
     if not is_branch(row.branch) { fail unknown_branch(row.branch) }
     if row.to is some(host) and not is_branch(host) { fail unknown_branch(host) }
@@ -190,11 +228,16 @@ pub data Sent { from: Text, to: Text, day: Day, number: Int }
 pub type SentBooks = Map<(Text, Text), Sent>
 
 // If several books with one id have come to a branch or left it, the newest counts.
-pub fn sent_books(folder: Path, last_export: Int, is_branch: fn(Str) -> Bool) -> SentBooks {
+pub fn sent_books(
+  folder: Path,
+  edit seen: Sources,
+  last_export: Int,
+  is_branch: fn(Str) -> Bool,
+) -> SentBooks {
   var found = Map<(Text, Text), Sent>()
   for number in 1..=last_export {
     if sheet.lacks_column("{folder}/exports", file_name(number), "to") { continue }
-    read(folder, number, is_branch, (from, change) => {
+    read(folder, edit seen, number, is_branch, (from, change) => {
       :transfer(transfer) = change else return
       sent = Sent { from, to: transfer.to, day: transfer.now, number }
       found[(sent.from, transfer.id)] = sent

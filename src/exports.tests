@@ -26,8 +26,11 @@ fn check_folder(was_confirmed: Bool) {
 
 test "a failing disk, a crash or a power cut never leaves part of an export" {
   run_as_written()
-  county = folder.load("county")
-  was_confirmed = simulate(() => sim.with_crashes(() => close_and_export(county)))
+  was_confirmed = simulate(() => sim.with_crashes(() => {
+    county = folder.load("county") catch _ { return false }
+    county.last_export == 0 and close_and_export(county)
+  }))
+
   Disk.restart(Sim.below(9))
   check_folder(was_confirmed)
 }

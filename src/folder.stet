@@ -10,6 +10,7 @@ import ./plan { Plan }
 import ./plan_file
 import ./records { Arrival, Checkout, Pickup, Records, VanRun }
 import ./sheet { BadRow, Problem }
+import ./sources { Sources }
 
 data HoursRow is csv.Csv {
   branch: Text,
@@ -80,25 +81,26 @@ fn open_branch(drafts: Drafts, name: Str) -> edit Draft fails BadRow {
 }
 
 pub fn load(folder: Path) -> County {
-  var drafts = read_hours(folder)
-  read_checkouts(folder, edit drafts)
-  read_vans(folder, edit drafts)
+  var seen = Sources.new()
+  var drafts = read_hours(folder, edit seen)
+  read_checkouts(folder, edit seen, edit drafts)
+  read_vans(folder, edit seen, edit drafts)
   last_export = exports.count(folder)
-  sent_books = exports.sent_books(folder, last_export, name => drafts.has(name))
-  read_pickups(folder, sent_books, edit drafts)
-  apply_exports(folder, last_export, edit drafts)
-  read_exceptions(folder, edit drafts)
+  sent_books = exports.sent_books(folder, edit seen, last_export, name => drafts.has(name))
+  read_pickups(folder, edit seen, sent_books, edit drafts)
+  apply_exports(folder, edit seen, last_export, edit drafts)
+  read_exceptions(folder, edit seen, edit drafts)
   drafts.retain((_, draft) => not draft.has_left())
   loaded =
     drafts.map((name, draft) => Loaded { name, plan: draft.plan, lists: Frozen.of(draft.lists) })
-  County.new(loaded, last_export) catch e { fail Problem { message: e.message() } }
+  County.new(loaded, last_export, seen) catch e { fail Problem { message: e.message() } }
 }
 
-fn read_hours(folder: Path) -> Drafts {
+fn read_hours(folder: Path, edit seen: Sources) -> Drafts {
   claim if succeeds { are_read_up_to(result, 0) }
 
   var drafts = Map<Text, Draft>()
-  sheet.each_row<HoursRow>(folder, "hours.csv", row => {
+  sheet.each_row<HoursRow>(folder, "hours.csv", edit seen, row => {
     weekly = [row.mon, row.tue, row.wed, row.thu, row.fri, row.sat, row.sun]
     if drafts.has(row.branch) { fail BadRow { reason: "{row.branch} is listed twice" } }
     drafts[row.branch] = Draft { plan: Plan { weekly } }
@@ -112,20 +114,20 @@ fn read_hours(folder: Path) -> Drafts {
   drafts
 }
 
-fn read_checkouts(folder: Path, edit drafts: Drafts) {
+fn read_checkouts(folder: Path, edit seen: Sources, edit drafts: Drafts) {
   claim if are_read_up_to(old drafts, 0) { are_read_up_to(drafts, 0) }
 
-  sheet.each_row<CheckoutRow>(folder, "checkouts.csv", row => {
+  sheet.each_row<CheckoutRow>(folder, "checkouts.csv", edit seen, row => {
     edit draft = open_branch(edit drafts, row.branch)
     register(edit draft.checkout_ids, row.id)
     draft.lists.checkouts.push(Checkout { id: row.id, due: row.due.day_number() })
   })
 }
 
-fn read_vans(folder: Path, edit drafts: Drafts) {
+fn read_vans(folder: Path, edit seen: Sources, edit drafts: Drafts) {
   claim if are_read_up_to(old drafts, 0) { are_read_up_to(drafts, 0) }
 
-  sheet.each_row<VanRow>(folder, "vans.csv", row => {
+  sheet.each_row<VanRow>(folder, "vans.csv", edit seen, row => {
     edit draft = open_branch(edit drafts, row.branch)
     register(edit draft.van_ids, row.id)
     draft.lists.vans.push(VanRun { id: row.id, day: row.date.day_number(), returns: row.returns })
@@ -133,13 +135,13 @@ fn read_vans(folder: Path, edit drafts: Drafts) {
 }
 
 // A book that an export has sent goes in its host's list, whichever branch the file has it under.
-fn read_pickups(folder: Path, sent_books: SentBooks, edit drafts: Drafts) {
+fn read_pickups(folder: Path, edit seen: Sources, sent_books: SentBooks, edit drafts: Drafts) {
   proved require are_read_up_to(drafts, 0)
 
   claim if succeeds { are_in_order(drafts) }
 
   var position = 0, listings = Map<Text, Int>()
-  sheet.each_row<PickupRow>(folder, "pickups.csv", row => {
+  sheet.each_row<PickupRow>(folder, "pickups.csv", edit seen, row => {
     invariant are_in_order(drafts) and are_read_up_to(drafts, position)
 
     edit draft = open_branch(edit drafts, row.branch)
@@ -221,13 +223,13 @@ fn arrival_of(row: PickupRow, van_ids: Map<Text, Size>) -> Arrival {
   }
 }
 
-fn read_exceptions(folder: Path, edit drafts: Drafts) {
+fn read_exceptions(folder: Path, edit seen: Sources, edit drafts: Drafts) {
   proved require are_in_order(drafts)
 
   claim are_in_order(drafts)
 
   has_exported_hours = drafts.any((_, draft) => not draft.lists.announced.is_empty())
-  plan_file.read(folder, has_exported_hours, (name, step) => {
+  plan_file.read(folder, edit seen, has_exported_hours, (name, step) => {
     if step is :layer(layer) and layer.host is some(host) {
       _ = open_branch(drafts, host)
       if host == name { fail BadRow { reason: "{name} can't be its own host" } }
@@ -238,7 +240,7 @@ fn read_exceptions(folder: Path, edit drafts: Drafts) {
   })
 }
 
-fn apply_exports(folder: Path, count: Int, edit drafts: Drafts) {
+fn apply_exports(folder: Path, edit seen: Sources, count: Int, edit drafts: Drafts) {
   proved require are_in_order(drafts)
 
   claim are_in_order(drafts)
@@ -247,6 +249,7 @@ fn apply_exports(folder: Path, count: Int, edit drafts: Drafts) {
     var by_branch = Map<Text, List<Change>>()
     exports.read(
       folder,
+      edit seen,
       number,
       name => drafts.has(name),
       (name, take change) => {

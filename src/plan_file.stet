@@ -9,6 +9,7 @@ import ./days
 import ./hours { Hours }
 import ./plan { Step }
 import ./sheet { BadRow, Problem }
+import ./sources { Outdated, Sources }
 
 const file_name = "exceptions.csv"
 
@@ -48,18 +49,26 @@ data Row {
 Row is csv.Csv { is_saved = true }
 
 // Passes `handle` each step and its branch's name, the oldest first.
-pub fn read(folder: Path, has_exported_hours: Bool, handle: fn(Str, Step) fails BadRow) {
+pub fn read(
+  folder: Path,
+  edit seen: Sources,
+  has_exported_hours: Bool,
+  handle: fn(Str, Step) fails BadRow,
+) {
   exists = io.exists("{folder}/{file_name}") catch e { fail sheet.problem(e) }
   if exists {
     sheet.each_row<Row>(
       folder,
       file_name,
+      edit seen,
       optional: ["host"],
       row => handle(row.branch, from_row(row)),
     )
   } else if has_exported_hours {
     advice = "Put it back, since its hours have been exported"
     fail Problem { message: "{file_name} is missing. {advice}" }
+  } else {
+    seen.record_read(file_name, none)
   }
 }
 
@@ -101,8 +110,12 @@ pub fn encode(branches: Branches) -> Text {
 // Saves any edits that the file lacks, and records how that went in `state`.
 pub fn save(folder: Path, edit state: App) {
   if state.saving is :saved { return }
-  io.save("{folder}/{file_name}", encode(state.branches)) catch e {
-    state.record_save("{e.unquoted()}")
+  state.sources.save(folder, file_name, encode(state.branches)) catch e {
+    state.record_save(match e {
+      Outdated(file) => "{file.message()}, so start the program again"
+      io.Error(error) => "{error.unquoted()}"
+    })
+
     return
   }
 

@@ -1,6 +1,7 @@
 // Reads and writes the rows of a CSV file, and says where a mistake is.
 import csv
 import io
+import ./sources { Sources }
 
 // Something wrong with a file, in words for the supervisor.
 pub data Problem { message: Text }
@@ -14,10 +15,12 @@ pub data BadRow { reason: Text }
 pub fn each_row<T: csv.Csv + Owned>(
   folder: Path,
   name: Str,
+  edit seen: Sources,
   optional: [Str] = [],
   handle: fn(T) fails BadRow,
 ) {
   text = io.read_text("{folder}/{name}") catch e { fail problem(e) }
+  seen.record_read(name, text.bytes)
   parse(text, optional, handle) catch e { fail Problem { message: "{name}: {e.message}" } }
 }
 

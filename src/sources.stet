@@ -1,1 +1,50 @@
 // What the program last read or wrote in the folder, so that it can tell if that has changed.
+import file_changes { Snapshot }
+import xxh
+
+// A hash of a file's contents, or none if there's no file.
+type Version = u64?
+
+fn version_of(contents: [u8]?) -> Version { xxh.xxh64(try contents) }
+
+// For each file's name, the versions that the program knows of. There's one, unless a save failed.
+pub type Sources { known: Map<Text, List<Version>> = Map() }
+
+pub fn Sources.new() -> Sources { Sources {} }
+
+pub fn Sources.names(self) -> List<Text> { @known.keys() }
+
+// If a file is read twice, the first counts, so that a change in between is noticed too.
+pub fn Sources.record_read(edit self, name: Str, contents: [u8]?) {
+  if not @known.has(name) { @known[name] = [version_of(contents)] }
+}
+
+pub fn Sources.record_write(edit self, name: Str, contents: [u8]) {
+  @known[name] = [version_of(contents)]
+}
+
+pub type Difference = changed | appeared | gone
+
+// Someone else has done this to the file that's called `name`.
+pub data Outdated { name: Text, difference: Difference }
+
+pub fn Outdated.message(self) -> Text { "{@name} has {@difference.name}" }
+
+// Reads a file, and fails unless it's as the program left it.
+pub fn Sources.check(self, folder: Path, name: Str) -> Snapshot {
+  found = file_changes.snapshot("{folder}/{name}")
+  versions = @known.get(name) else [none]
+  if versions.has(version_of(found.bytes)) { return found }
+  if found.bytes is none { fail Outdated { name, difference: :gone } }
+  fail Outdated { name, difference: if versions == [none] { :appeared } else { :changed } }
+}
+
+// Saves a file, unless someone else has changed, created or removed it.
+pub fn Sources.save(edit self, folder: Path, name: Str, contents: [u8]) {
+  found = @check(folder, name)
+
+  // A save can fail before the file is replaced, or after.
+  @known[name] = [version_of(found.bytes), version_of(contents)]
+  found.replace_if_unchanged("{folder}/{name}", contents)
+  @record_write(name, contents)
+}

@@ -1,4 +1,5 @@
 // Files that change while the program is open, through the files and the screen.
+import ./exports
 import ./fixtures
 import ./office { Desk, clear_lists, down, left, lines_of, right, up, write }
 
@@ -108,4 +109,12 @@ test "an exceptions.csv that someone else has created is neither used nor overwr
   _ = desk.press("c")
   expect lines_of("exceptions.csv").size == 1
   expect_refusal(edit desk, "county/exceptions.csv")
+}
+
+test "a save or an export that meets a disk error isn't taken for someone else's change" {
+  var desk = open_with(each("", "]c["))
+  desk.state.set_hours(:closed)
+  simulate(() => exports.export("county", edit desk.state))
+  if desk.state.notice is some(:warning(text)) and text.contains("if it's there") { return }
+  expect desk.press("{right}cey").any(line => line.starts_with("Exported to"))
 }
