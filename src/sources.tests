@@ -1,4 +1,5 @@
 // Files that change while the program is open, through the files and the screen.
+import io
 import ./exports
 import ./fixtures
 import ./office { Desk, clear_lists, down, left, lines_of, right, up, write }
@@ -117,4 +118,24 @@ test "a save or an export that meets a disk error isn't taken for someone else's
   simulate(() => exports.export("county", edit desk.state))
   if desk.state.notice is some(:warning(text)) and text.contains("if it's there") { return }
   expect desk.press("{right}cey").any(line => line.starts_with("Exported to"))
+}
+
+test "nothing is exported while the folder has another name, even if a copy has taken its own" {
+  var desk = open_with(" ]c")
+  originals = Fs.files
+  io.rename("county", "county-2027")
+  has_copy = each(true, false)
+  if has_copy {
+    for path, contents in originals { Fs.write_file(path, contents) }
+  }
+
+  screen = desk.press("ey")
+  expect not Fs.files.keys().any(path => path.contains("export"))
+  expect io.exists("county") == has_copy and desk.state.change_count() == 8
+  expect screen.has("Can't export: the folder has gone.") and screen.has(start_again)
+
+  io.remove_tree("county")
+  io.rename("county-2027", "county")
+  expect desk.press("ey").has("Exported to exports/changes-0001.csv")
+  expect lines_of("exports/changes-0001.csv").last() == "due,Eastside,C1,#13,#21"
 }
