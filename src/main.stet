@@ -16,6 +16,9 @@ import ./plan_file
 import ./sample
 import ./view
 
+// Only --sample may create the folder. If it has gone, a new one would hide what's saved in it.
+claim never uses io.make_folders except [sample.write]
+
 // Previews how library closures move due dates and pickup deadlines.
 data Options {
   folder: cli.File,

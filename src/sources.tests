@@ -139,3 +139,20 @@ test "nothing is exported while the folder has another name, even if a copy has 
   expect desk.press("ey").has("Exported to exports/changes-0001.csv")
   expect lines_of("exports/changes-0001.csv").last() == "due,Eastside,C1,#13,#21"
 }
+
+fn all_names() -> List<Text> { io.walk(".", _ => true).map(entry => entry.name) }
+
+test "whatever is pressed while the folder has gone, it says so and creates nothing" {
+  var desk = open_with(each("", "]c[", "]cey["))
+  io.rename("county", "county-2027")
+  if each(true, false) { io.make_folders("county") }
+  before = (all_names(), Fs.files)
+  for keys in ["c", "+", "ey", "eb", "x", "u"] {
+    expect desk.press(keys).has("Not saved: the folder has gone, so start the program again")
+    expect (all_names(), Fs.files) == before
+  }
+
+  io.rename("county-2027", "county")
+  expect desk.press("ey").any(line => line.starts_with("Exported to"))
+  expect Desk.new().state.change_count() == 0
+}
