@@ -76,6 +76,8 @@ The program never changes those. It saves exceptions.csv after every edit, and w
 
 **If a file changes while the program is open, start it again.** Neither `y` nor `b` exports if a list, exceptions.csv or an old export differs from what the program last read or wrote, or if an export has come or gone. It names the file, and changes nothing. Rewriting a file with the same contents doesn't count. Your edits are still saved, unless it's exceptions.csv that someone has changed, created or removed. That's left as it is, the screen says that your edits aren't saved, and your exceptions are printed on exit.
 
+While the folder itself has gone or been renamed, saving and exporting fail, say so and create nothing, even if another folder has taken its name. They work again once it's back.
+
 If a newer list has a due date or a deadline earlier than it was exported, the exported date stands. Unless some export already moves it from the listed date, it's *disputed*: the program warns you as it starts, and `l` and its branch's next export have a change whose `was` is the listed date.
 
 If you rename a branch, rename it in exceptions.csv and every export too, including their `host` and `to` columns. The program won't start while one of them names a branch that isn't in hours.csv.
@@ -104,7 +106,7 @@ The next rules are about what the program remembers as it runs. That the files s
 - Exporting one branch makes rows only of that branch's changes, and under its name. Choosing the branch by the cursor is only tested.
 - No export, edit or undo loses, adds or repeats a reserved book, anywhere in the county. Each is at just one branch, and every branch keeps its books in the order of pickups.csv. It's only tested that every row of pickups.csv is read, and that an export's own rows are in order, with none repeated.
 - Every edit and undo marks the exceptions as needing to be saved.
-- An export is only written once the check for changed files has passed. What that check notices is only tested, and so is that someone else's exceptions.csv isn't overwritten.
+- An export is only written once the check for changed files or a missing folder has passed. What that check notices is only tested, and so is that someone else's exceptions.csv isn't overwritten.
 
 At each start, the program applies the old exports to the lists, oldest first. It's only tested that it finds and reads them all, matches each row to its branch or to a sent book's host, and warns of disputed dates. These are proved:
 - The check for missing exports fails if there's a gap in their numbers, or if there are fewer than were counted.

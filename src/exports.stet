@@ -6,6 +6,7 @@
 // A gap in the numbers shows that one has gone. To notice if the newest has, or the whole folder,
 // their count is kept outside it. That's written second, so it may be behind, but never ahead.
 import csv
+import file_details
 import io
 import time
 import ./app { App }
@@ -84,8 +85,9 @@ pub fn export(folder: Path, edit state: App, scope: Scope = :all) {
   save_count(folder, edit state)
 }
 
-// Fails unless the lists, the exceptions and the exports are just as the program left them.
+// Fails unless the folder, its lists, exceptions and exports are just as the program left them.
 fn check_sources(folder: Path, seen: Sources) {
+  seen.check_folder(folder)
   var exported = Set.of(numbers(folder).filter(number => number > 0))
   for name in seen.names() {
     if number_of(name) is some(number) {
@@ -123,9 +125,12 @@ pub fn save_count(folder: Path, edit state: App) {
   }
 }
 
-// Fails if an export already has this number.
+// Fails if an export already has this number, or if the folder has gone.
 fn write(folder: Path, name: Str, text: Str) {
-  io.make_folders("{folder}/exports")
+  file_details.make_folder("{folder}/exports", 0o777) catch io.Error { reason: :exists, .. } {
+    io.sync_parent("{folder}/exports")  // The run that made it may have stopped before its sync.
+  }
+
   io.save_new("{folder}/exports/{name}", text)
 }
 

@@ -97,7 +97,7 @@ test "an export counts once its file is there, even if the last sync fails" {
   var state = App.new(folder.load("county"), jan(11))
   state.set_hours(:closed)
   simulate(
-    replay: "error(Disk.sync_yielding, 6, failed(other))",
+    replay: "error(Disk.sync_yielding, 5, failed(other))",
     () => export("county", edit state),
   )
   expect state.last_export == 1 and folder.load("county").last_export == 1

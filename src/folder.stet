@@ -81,7 +81,7 @@ fn open_branch(drafts: Drafts, name: Str) -> edit Draft fails BadRow {
 }
 
 pub fn load(folder: Path) -> County {
-  var seen = Sources.new()
+  var seen = Sources.new(folder) catch e { fail sheet.problem(e) }
   var drafts = read_hours(folder, edit seen)
   read_checkouts(folder, edit seen, edit drafts)
   read_vans(folder, edit seen, edit drafts)

@@ -1,5 +1,6 @@
 // What the program last read or wrote in the folder, so that it can tell if that has changed.
 import file_changes { Snapshot }
+import io
 import xxh
 
 // A hash of a file's contents, or none if there's no file.
@@ -7,10 +8,22 @@ type Version = u64?
 
 fn version_of(contents: [u8]?) -> Version { xxh.xxh64(try contents) }
 
-// For each file's name, the versions that the program knows of. There's one, unless a save failed.
-pub type Sources { known: Map<Text, List<Version>> = Map() }
+// This tells a folder from another that has taken its name.
+type FolderId { device: Int, inode: Int }
 
-pub fn Sources.new() -> Sources { Sources {} }
+fn id_of(folder: Path) -> FolderId? {
+  io.stat(folder).map(found => FolderId { device: found.device, inode: found.inode })
+}
+
+pub type Sources {
+  folder_id: FolderId,
+  // For each file's name, the versions that are the program's own. A failed save leaves two.
+  known: Map<Text, List<Version>> = Map(),
+}
+
+pub fn Sources.new(folder: Path) -> Sources {
+  Sources { folder_id: id_of(folder) else fail io.error(folder, :missing) }
+}
 
 pub fn Sources.names(self) -> List<Text> { @known.keys() }
 
@@ -25,10 +38,14 @@ pub fn Sources.record_write(edit self, name: Str, contents: [u8]) {
 
 pub type Difference = changed | appeared | gone
 
-// Someone else has done this to the file that's called `name`.
+// Someone else has done this to a file, or to the folder.
 pub data Outdated { name: Text, difference: Difference }
 
 pub fn Outdated.message(self) -> Text { "{@name} has {@difference.name}" }
+
+pub fn Sources.check_folder(self, folder: Path) {
+  if id_of(folder) != @folder_id { fail Outdated { name: "the folder", difference: :gone } }
+}
 
 // Reads a file, and fails unless it's as the program left it.
 pub fn Sources.check(self, folder: Path, name: Str) -> Snapshot {
@@ -41,6 +58,7 @@ pub fn Sources.check(self, folder: Path, name: Str) -> Snapshot {
 
 // Saves a file, unless someone else has changed, created or removed it.
 pub fn Sources.save(edit self, folder: Path, name: Str, contents: [u8]) {
+  @check_folder(folder)
   found = @check(folder, name)
 
   // A save can fail before the file is replaced, or after.
