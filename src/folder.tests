@@ -1,4 +1,5 @@
 import ./fixtures { checkouts_csv, hours_csv, jan, pickups_csv, vans_csv }
+import ./office { Desk, lines_of, list_pickups, right, write }
 
 with Fs, Disk, FileInfo, FileControl = fixtures.county_disk()
 
@@ -242,4 +243,32 @@ test "a damaged count of exports is refused, and not taken for none" {
 test "a list whose download failed is refused, and not taken for a list of nothing" {
   expect complaint("checkouts.csv", each("", "Error: the report timed out\n"))
     == "checkouts.csv: line 1: the header has no column called id"
+}
+
+fn list_van(day: Int) {
+  write("vans.csv", ["id,branch,date,returns", "V1,Eastside,#{day},5"])
+}
+
+test "a rebooked van stays on the day that the list and the newest export both give it" {
+  run_as_written()
+  office.clear_lists()
+  list_van(13)
+  var desk = Desk.new()
+  _ = desk.press("ceyxey")
+
+  list_van(12)
+  list_pickups(["P2,Eastside,,V1,#14,3"])
+  desk = Desk.new()
+  _ = desk.press("{office.left}cey")
+
+  list_van(13)
+  list_pickups(["P2,Eastside,,V1,#15,3"])
+  desk = Desk.new()
+  expect desk.state.change_count() == 0 and desk.state.current().pile_on(jan(13)).total() == 5
+  _ = desk.press(" {right}cey")
+  expect lines_of("exports/changes-0004.csv")[3..]
+    == ["extra_van,Eastside,V1,#13,#15", "pickup,Eastside,P2,#15,#18"]
+
+  desk = Desk.new()
+  expect desk.state.change_count() == 0 and desk.state.current().dates.deliveries == [jan(15)]
 }
