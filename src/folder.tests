@@ -272,3 +272,45 @@ test "a rebooked van stays on the day that the list and the newest export both g
   desk = Desk.new()
   expect desk.state.change_count() == 0 and desk.state.current().dates.deliveries == [jan(15)]
 }
+
+type VanDay = Int where 11 <= it <= 16
+type VanMove { was: VanDay, now: VanDay, is_extra: Bool } where was < now
+type VanMoves = List<VanMove> where it.size <= 6
+
+test "whatever was exported of a van, the newest row that has its listed day settles it" (
+  history: VanMoves,
+) {
+  run_as_written()
+  office.clear_lists()
+  for at, moved in history {
+    kind = if moved.is_extra { "extra_van" } else { "van" }
+    rows = [
+      "kind,branch,id,was,now",
+      "{kind},Eastside,V1,#{moved.was},#{moved.now}",
+      "van,Eastside,V2,#12,#13",
+      "van,Central,V1,#13,#14",
+    ]
+    Fs.write_file(
+      "county/exports/changes-000{at + 1}.csv",
+      rows.join("\n").replace("#", "2027-01-"),
+    )
+  }
+
+  for listed in 11..=16 {
+    list_van(listed)
+    found = load("county").branches[1].dates.deliveries[0] - jan(0)
+    if history.last()?.now == listed { expect found == listed }
+
+    newest = history.find_last_where(moved => moved.was == listed or moved.now == listed) else {
+      expect found == listed
+      continue
+    }
+
+    var day = history[newest].now
+    for later in history[newest + 1..] {
+      if later.was == day { day = later.now }
+    }
+
+    expect found == day
+  }
+}
