@@ -17,11 +17,12 @@ None.
 11. An export neither repeats nor reorders reserved books, anywhere in the county.
 12. Reopening a branch early never opens a past day that people were told was closed.
 13. Nothing is exported from files that had changed or gone by the time I pressed the key, and no one else's change to my exceptions is overwritten.
+14. A van that's listed on the day that its newest export gave it stays there, unless that day is closed.
 
 ## Other rules
 - Today's date only places the cursor, and decides whether `x` reopens early. It doesn't change at midnight. A closure can be entered for past days, and an overdue book that was due on a closed day moves like any other.
 - A list that already breaks a rule, such as a book due on a Sunday, shows as a change before any edit.
-- A newer list can't bring an exported due date or deadline forward, even as a correction. A later date wins, and so does any new date for a van.
+- A newer list can't bring an exported due date or deadline forward, even as a correction. A later date wins, and so does a date for a van that none of its exported rows has.
 - A due date or deadline is *disputed* if the list has it earlier than the latest date exported for that record, and none of that record's exported rows has the listed date as its `was`. The warning at the start counts each such record once, and the "next export" that it promises is the next that includes the record's branch.
 - A disputed record is one change, from the listed date to the previewed one, until it's exported. The preview, the spreads and the chart start from its exported date, and no removal or undo drops the change.
 - If a closure is removed after export, the branch reopens and the exported dates stay.

@@ -80,6 +80,8 @@ While the folder itself has gone or been renamed, saving and exporting fail, say
 
 If a newer list has a due date or a deadline earlier than it was exported, the exported date stands. Unless some export already moves it from the listed date, it's *disputed*: the program warns you as it starts, and `l` and its branch's next export have a change whose `was` is the listed date.
 
+A van run is settled by its newest exported row that has its listed day, as `was` or `now`, and by the later rows that move it on from there. Older rows don't count. If no row has that day, the list stands.
+
 If you rename a branch, rename it in exceptions.csv and every export too, including their `host` and `to` columns. The program won't start while one of them names a branch that isn't in hours.csv.
 
 If a branch leaves, keep its row in hours.csv with all seven days `closed`, and take it out of the other lists and exceptions.csv. It's then off the screen and out of new exports, and its rows in old ones are skipped, except for those of books that it sent to a host. At least one branch must still open. **Don't mark a renamed branch as having left,** since that forgets its exported dates.
@@ -111,7 +113,7 @@ The next rules are about what the program remembers as it runs. That the files s
 At each start, the program applies the old exports to the lists, oldest first. It's only tested that it finds and reads them all, matches each row to its branch or to a sent book's host, and warns of disputed dates. These are proved:
 - The check for missing exports fails if there's a gap in their numbers, or if there are fewer than were counted.
 - Once an export is applied, no due date or deadline that it names is earlier than it says, whatever the lists had. It moves nothing that it doesn't name, and moves nothing earlier.
-- An export only moves a van run that's on the day in its `was`. It does so even if a later export has put the run back on that day, which is a bug (see REVIEWS.md).
+- A van run that's listed on its newest row's `was` or `now` is taken to be on that `now`. Exports only move a run later, and only if one of its rows starts from its listed day. Where a run ends up otherwise, and finding its rows, are only tested.
 - If a list has a due date or a deadline earlier than people were told, then an old export, or else a pending change, takes it from that listed date to a later one.
 
 Two things are checked on every call: books that are packed again for overlapping spreads are only used if the busiest day is quieter, and each moved date that's listed, or read from an export, has to be later than it was.
@@ -120,7 +122,7 @@ Two things are checked on every call: books that are packed again for overlappin
 
 Reading and writing the files, working out weekdays, the keys and the screen, which run a delayed load takes, that hosts don't affect due dates or vans, and that an edit isn't refused needlessly. So is how far a spread goes, and that it leaves the busiest day as quiet as it can be, so that one more `+` never makes it busier. That's the branch's busiest day of all, and not each reopening. Of exports, it's only tested that the file has the changes, that its dates stay put after a restart, that a crash or a failing disk can't leave part of one, and that after a disk error the screen agrees with the next run or says to start again. When `b` refuses is only tested. Branches that have left are only tested, and so is that a new name stops the program until it's in every file.
 
-Random sessions at the keyboard, on three branches, are compared with a plain model of the rules. They select, close, open, remove, reopen early, widen, narrow, choose hosts, undo, export one branch or all, and restart on newer lists, some of which have lost exported dates or have sent books under their hosts. A script closes 50 branches with 500,000 checkouts for a year, corrects lists that have lost every exported date, sends 49,000 reserved books to one host, and exports 600,000 changes of one branch. Each step of that takes about a second or less.
+Random sessions at the keyboard, on three branches, are compared with a plain model of the rules. They select, close, open, remove, reopen early, widen, narrow, choose hosts, undo, export one branch or all, and restart on newer lists, some of which have lost exported dates, rebook vans or have sent books under their hosts. A script closes 50 branches with 500,000 checkouts for a year, corrects lists that have lost every exported date, sends 49,000 reserved books to one host, and exports 600,000 changes of one branch. Each step of that takes about a second or less.
 
 Nothing notices a change to exceptions.csv in the instant that it's saved, rows that are deleted from an export between runs, a renamed branch whose old name is still in hours.csv, open or marked as having left, or the loss of the newest export if export-count.txt is lost too or hasn't counted it yet.
 

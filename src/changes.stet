@@ -273,6 +273,22 @@ pub fn apply(exported: [Change], edit lists: Records) {
   }
 }
 
+// Returns the day that people expect a van run that's `listed`. `rows` has its exported moves, the
+// oldest first. The newest that has the listed day settles it, along with those that follow on.
+pub fn told_van_day(listed: Day, rows: [Move]) -> Day {
+  // A van that's listed on the day that its newest export gave it stays there.
+  claim if rows.last()?.now == listed { result == listed }
+  claim if rows.last() is some(newest) and newest.was == listed { result == newest.now }
+  claim result == listed or (result > listed and rows.any(row => row.was == listed))
+
+  var day = listed
+  for row in rows {
+    if row.was == listed or row.now == listed or row.was == day { day = row.now }
+  }
+
+  day
+}
+
 // The kind, the id and the old date of each move in an export.
 type Starts = Set<(Kind, Text, Day)>
 

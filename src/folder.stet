@@ -2,7 +2,7 @@
 import csv
 import time
 import ./calendar { OpenDays }
-import ./changes { Change }
+import ./changes { Change, Move }
 import ./county { County, Loaded }
 import ./exports { Sent, SentBooks }
 import ./hours { Hours }
@@ -245,6 +245,8 @@ fn apply_exports(folder: Path, edit seen: Sources, count: Int, edit drafts: Draf
 
   claim are_in_order(drafts)
 
+  // A van can be rebooked for a day that it once left, so all of its rows are judged together.
+  var van_rows = Map<(Text, Text), List<Move>>()
   for number in 1..=count {
     var by_branch = Map<Text, List<Change>>()
     exports.read(
@@ -253,6 +255,11 @@ fn apply_exports(folder: Path, edit seen: Sources, count: Int, edit drafts: Draf
       number,
       name => drafts.has(name),
       (name, take change) => {
+        if change is :move(moved) and moved.kind is :van | :extra_van {
+          van_rows.get_or_insert((name, moved.id), []).push(moved)
+          return
+        }
+
         holder = holder_of(change, name, number, drafts) else return
         by_branch.get_or_insert(holder, []).push(change)
       },
@@ -261,6 +268,13 @@ fn apply_exports(folder: Path, edit seen: Sources, count: Int, edit drafts: Draf
     for name, exported in by_branch {
       edit draft = drafts.get(name) else panic("any other name was refused")
       if not draft.has_left() { changes.apply(exported, edit draft.lists) }
+    }
+  }
+
+  for name, edit draft in drafts {
+    for edit run in draft.lists.vans {
+      rows = van_rows.get((name, run.id)) else continue
+      run.day = changes.told_van_day(run.day, rows)
     }
   }
 }

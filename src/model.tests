@@ -39,6 +39,7 @@ type News =
   | returned
   | renewed(Length)
   | lent(Offset)
+  | rebooked(Offset)
   | brought_forward(Length)  // The lists have new dates that are earlier than the exported ones.
 
 type Steps = List<Step> where it.size <= 16
@@ -306,6 +307,15 @@ fn Model.take_news(edit self, news: News) {
     :lent(due) => {
       @told.dues.push(due)
       @listed.dues.push(due)
+    }
+    :rebooked(day) => {
+      @listed.vans[0] = day
+      @told.vans[0] = day
+      rows = @exported.filter(row => row.kind.ends_with("van") and row.id == 0)
+      newest = rows.find_last_where(row => row.was == day or row.now == day) else return
+      for row in rows[newest..] {
+        if row.was == @told.vans[0] { @told.vans[0] = row.now }
+      }
     }
     :brought_forward(extra) => {
       for at in 0..@told.dues.size {
@@ -885,4 +895,17 @@ test "a session that reopens early keeps the rules" (lists: [Lists; 3], seed: u6
   })
 
   run_session(lists, steps, today: 8)
+}
+
+// In the other sessions, a van is seldom rebooked for a day that an export has.
+test "exports that take turns with rebooked vans keep the rules" (lists: [Lists; 3], seed: u64) {
+  set_time_limit(120s)
+  var rng = random.new(seed), steps = List<Step>()
+  for _ in 0..5 {
+    block = Block { from: 0, to: 0, first: rng.below(4), length: rng.below(2) }
+    steps.push(:newer_lists(0, :rebooked(block.first)))
+    steps.extend([:close(block), :export, :remove(block)])
+  }
+
+  run_session(lists, steps)
 }
