@@ -48,10 +48,10 @@ pub fn clear_lists() {
 pub type Desk { pub state: App, session: ui.Session }
 
 // Starts the program on this day of January, and moves to Eastside.
-pub fn Desk.new(today: Int = 13) -> Desk {
+pub fn Desk.new(today: Int = 13, columns: Int = 80) -> Desk {
   var state = App.new(folder.load("county"), jan(today))
   state.move(rows: 1)
-  Desk { state, session: ui.Session.new((80, 24)) }
+  Desk { state, session: ui.Session.new((columns, 24)) }
 }
 
 // Returns the lines on the screen, with single spaces.
