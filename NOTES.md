@@ -46,6 +46,7 @@ None.
 - `b` refuses if a host's draft closure moves one of the branch's deadlines, or delays or prevents a transfer. A draft that makes no difference to the branch's rows doesn't stop it.
 - A host's draft opening doesn't stop `b`. If the opening is later removed, a book that was sent stays with the host, and gets its open days there.
 - A host's drafts are the oldest exception that gives a day its pending hours, and all that came after it. An earlier closure counts as exported, even if it was just entered, and an exported exception counts as a draft again if removing another uncovers it. The owner accepts that limit on rule 4.
+- From 80 columns up, `l` shows dates and ids of up to 15 characters whole, and cuts branch names to make room. An id that doesn't fit keeps its end.
 - New hours apply to every selected day, even one that's usually closed. The dialog warns of that.
 - The weekly pattern is edited in hours.csv. A branch whose seven days are all `closed` has left, and at least one branch must still open.
 - A branch that has left isn't on the screen or in any new export, and its rows in old exports are skipped, except for those of books that it sent to a host. A checkout, van, pickup or exception that names it is a mistake, and so is a pickup that was sent to it.
