@@ -49,3 +49,7 @@ test "a longer id is whole if there's room" {
   id = "7".repeat(length)
   expect listed([id], has_host, width)[3].contains(" {id} ")
 }
+
+test "a date that doesn't fit keeps its start, so the 13th can't be read as the 3rd" {
+  expect listed([], false, 60)[2].starts_with("Eastside Hours Wed 13")
+}
