@@ -2,8 +2,8 @@
 """Closes every branch of a very large county for a year in the built program, $PROGRAM, spreads
 one branch's returns, and checks the export against the rules. Then newer lists lose every exported
 due date and deadline, and the next export has to correct them all. Then one branch reopens a week
-early and hosts all of the others' reserved books. Last, a branch that has every record is exported
-by itself."""
+early and hosts all of the others' reserved books. Then a branch that has every record is exported
+by itself. Last, every branch reopens early."""
 import collections
 import csv
 import datetime
@@ -56,12 +56,12 @@ def press(keyboard, keys, expected):
     print(f"{expected.decode()}: {time.monotonic() - start:.2f} s")
 
 
-def run(*steps):
+def run(*steps, today=0):
     """Starts the program, presses each step's keys, and quits."""
     keyboard, terminal = pty.openpty()
     fcntl.ioctl(terminal, termios.TIOCSWINSZ, struct.pack("4H", 24, 80, 0, 0))
     program = subprocess.Popen(
-        [os.environ["PROGRAM"], ".", "--date", iso(0)], stdin=terminal, stdout=terminal)
+        [os.environ["PROGRAM"], ".", "--date", iso(today)], stdin=terminal, stdout=terminal)
     os.close(terminal)
     try:
         for keys, expected in steps:
@@ -153,3 +153,12 @@ assert count_rows("changes-0005.csv") == {
     ("transfer", "B1"): PICKUPS, ("pickup", "B1"): PICKUPS, ("due", "B1"): CHECKOUTS,
 }
 assert count_rows("changes-0006.csv") == {("hours", "B0"): 9}
+
+REOPENING = 26 * 7  # a Monday
+run((b"", b"Reopens"), (b"ax", b"yesterday"), (b"l", b"Which"),
+    (b"ey", b"changes-0007.csv"), today=REOPENING)
+
+with open("exports/changes-0007.csv") as file:
+    reopened = list(csv.DictReader(file))
+assert all(row["kind"] == "hours" and day_of[row["id"]] >= REOPENING for row in reopened)
+assert sum(row["id"] == iso(REOPENING) for row in reopened) == BRANCHES
