@@ -76,7 +76,7 @@ The program never changes those. It saves exceptions.csv after every edit, and w
 
 **If a file changes while the program is open, start it again.** Neither `y` nor `b` exports if a list, exceptions.csv or an old export differs from what the program last read or wrote, or if an export has come or gone. It names the file, and changes nothing. Rewriting a file with the same contents doesn't count. Your edits are still saved, unless it's exceptions.csv that someone has changed, created or removed. That's left as it is, the screen says that your edits aren't saved, and your exceptions are printed on exit.
 
-While the folder itself has gone or been renamed, saving and exporting fail, say so and create nothing, even if another folder has taken its name. They work again once it's back.
+While the folder is no longer at the path that you gave, saving and exporting fail, say so and create nothing, even if another folder has taken its name. They work again once it's back.
 
 If a newer list has a due date or a deadline earlier than it was exported, the exported date stands. Unless some export already moves it from the listed date, it's *disputed*: the program warns you as it starts, and `l` and its branch's next export have a change whose `was` is the listed date.
 
@@ -95,7 +95,6 @@ These hold for every preview that's made, whatever the lists and the exceptions.
 - Every reserved book has at least its promised open days, by the present hours of the branch where it ends up. They're counted from its ready date, its van's new date or the day it's sent. Its deadline is the first open day that gives them and isn't earlier than it was. Finding its van is only tested.
 - A reserved book is sent on the first day of its wait that a host can take it. It stays if there's no such day, if it was sent before, or if another branch lists its id. Recognizing those last two from the files is only tested.
 - A day has the hours of the newest exception that covers it, or else the weekly pattern's.
-- With the cursor on today or later, `x` never opens a past day that was last exported as closed. That the closure then ends yesterday, with its host and spread, is only tested.
 - If you remove a closure before any export, every book at every branch has the place and dates that your other edits alone would give it, as long as none of those edits is refused. Turning keys into edits is only tested, and so is an undo or a restart in between. Exporting another branch in between isn't proved safe. `b` can miss a host's draft closure that tells people nothing new, such as one that cancels a draft opening, and removing it then won't restore a book that was sent.
 - Spreading never makes a branch's busiest day busier than it would be with no spreading. A day's total, here and for the chart, is its due books plus the vans' loads.
 - A displaced book's day has at most one more return than any other day of its spread. Which days those are is only tested.
@@ -107,6 +106,7 @@ The next rules are about what the program remembers as it runs. That the files s
 - Exporting one branch leaves every other with just the exceptions and the pending changes that it had, even a host that it sends books to. The changes' order, and that they're the same after a restart, are only tested.
 - Exporting one branch makes rows only of that branch's changes, and under its name. Choosing the branch by the cursor is only tested.
 - No export, edit or undo loses, adds or repeats a reserved book, anywhere in the county. Each is at just one branch, and every branch keeps its books in the order of pickups.csv. It's only tested that every row of pickups.csv is read, and that an export's own rows are in order, with none repeated.
+- With the cursor on today or later, `x` never opens a past day that was last exported as closed. That the closure then ends yesterday, with its host and spread, is only tested.
 - Every edit and undo marks the exceptions as needing to be saved.
 - An export is only written once the check for changed files or a missing folder has passed. What that check notices is only tested, and so is that someone else's exceptions.csv isn't overwritten.
 
@@ -122,7 +122,7 @@ Two things are checked on every call: books that are packed again for overlappin
 
 Reading and writing the files, working out weekdays, the keys and the screen, which run a delayed load takes, that hosts don't affect due dates or vans, and that an edit isn't refused needlessly. So is how far a spread goes, and that it leaves the busiest day as quiet as it can be, so that one more `+` never makes it busier. That's the branch's busiest day of all, and not each reopening. Of exports, it's only tested that the file has the changes, that its dates stay put after a restart, that a crash or a failing disk can't leave part of one, and that after a disk error the screen agrees with the next run or says to start again. When `b` refuses is only tested. Branches that have left are only tested, and so is that a new name stops the program until it's in every file.
 
-Random sessions at the keyboard, on three branches, are compared with a plain model of the rules. They select, close, open, remove, reopen early, widen, narrow, choose hosts, undo, export one branch or all, and restart on newer lists, some of which have lost exported dates, rebook vans or have sent books under their hosts. A script closes 50 branches with 500,000 checkouts for a year, corrects lists that have lost every exported date, sends 49,000 reserved books to one host, and exports 600,000 changes of one branch. Each step of that takes about a second or less.
+Random sessions at the keyboard, on three branches, are compared with a plain model of the rules. They select, close, open, remove, reopen early, widen, narrow, choose hosts, undo, export one branch or all, and restart on newer lists, some of which have lost exported dates, rebook vans or have sent books under their hosts. A script closes 50 branches with 500,000 checkouts for a year, corrects lists that have lost every exported date, sends 49,000 reserved books to one host, exports 600,000 changes of one branch, and reopens them all early. Each start takes up to two seconds, and each other step about one or less.
 
 Nothing notices a change to exceptions.csv in the instant that it's saved, rows that are deleted from an export between runs, a renamed branch whose old name is still in hours.csv, open or marked as having left, or the loss of the newest export if export-count.txt is lost too or hasn't counted it yet.
 
