@@ -20,7 +20,6 @@ pub proof fn plans_decide(these: Branches, those: Branches) {
       and every row, other in those { these[row].plan.steps == other.plan.steps } {
     have_same_dates(these, those)
   } by {
-    prove every row, other in those { these[row].calendar == other.calendar }
     prove as_neighbors(these) == as_neighbors(those)
   }
 }
