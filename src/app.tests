@@ -1,11 +1,10 @@
 // Reopening early, through the files and the screen.
 import ./fixtures { jan }
-import ./office { Desk, clear_lists, down, left, lines_of, list_pickups, right, up }
+import ./office {
+  Desk, choose_central, clear_lists, close_days, down, left, lines_of, list_pickups, right, up,
+}
 
 with Fs, Disk, FileInfo, FileControl = fixtures.county_disk()
-
-// Closes seven days from the cursor's, and ends on the last.
-const close_week = " ]\x1b[Dc"
 
 // Types the keys at Eastside on the 13th, where P5 is waiting, and then restarts on `today`.
 fn restart_after(keys: Str, today: Int = 18) -> Desk {
@@ -20,14 +19,14 @@ fn restart_after(keys: Str, today: Int = 18) -> Desk {
 fn saved_rows() -> List<Text> { lines_of("exceptions.csv")[1..] }
 
 test "reopening early leaves the past days closed, so a reader still gets every open day" {
-  var desk = restart_after("{close_week}ey")
+  var desk = restart_after("{close_days(7)}ey")
   expect desk.books() == ["P5 at Eastside until 25"]
   expect desk.press("x")
     .has("The closure at Eastside now ends yesterday, Sun 17 Jan. Past days stay closed.")
   expect saved_rows() == ["Eastside,#13,#17,closed,1"]
   expect desk.state.change_count() == 2 and Desk.new(18).state.change_count() == 2
 
-  _ = desk.press("ey{right}{close_week}")
+  _ = desk.press("ey{right}{close_days(7)}")
   expect lines_of("exports/changes-0002.csv")[1..]
     == ["hours,Eastside,#18,closed,09:00-17:00", "hours,Eastside,#19,closed,09:00-17:00"]
   expect desk.books() == ["P5 at Eastside until 29"]
@@ -35,19 +34,19 @@ test "reopening early leaves the past days closed, so a reader still gets every 
 
 test "x removes all of an exported closure from a past day, or if none of it is past" {
   (today, keys) = each((18, left.repeat(4)), (13, right.repeat(5)))
-  var desk = restart_after("{close_week}ey", today)
+  var desk = restart_after("{close_days(7)}ey", today)
   _ = desk.press("{keys}x")
   expect saved_rows().is_empty() and desk.state.change_count() == 6
 }
 
 test "x removes all of a closure that was never exported" {
-  var desk = restart_after(close_week)
+  var desk = restart_after(close_days(7))
   _ = desk.press("x")
   expect saved_rows().is_empty() and desk.state.change_count() == 0
 }
 
 test "an exported closure is whole again after u, or once a draft over it is removed" {
-  var desk = restart_after("{close_week}ey")
+  var desk = restart_after("{close_days(7)}ey")
   _ = desk.press(each("xu", "{left.repeat(3)} ]c{left.repeat(4)}x"))
   expect saved_rows() == ["Eastside,#13,#19,closed,1"] and desk.state.change_count() == 0
 }
@@ -55,7 +54,7 @@ test "an exported closure is whole again after u, or once a draft over it is rem
 test "a closure that ends early keeps its host and spread, wherever + and - were pressed" {
   var desk = restart_after("")
   presses = each("++", "{right}++{left}", "{left.repeat(5)}+++{right.repeat(5)}-")
-  _ = desk.press("{left.repeat(5)}{close_week}n{down}\r{presses}ey")
+  _ = desk.press("{left.repeat(5)}{close_days(7)}{choose_central}{presses}ey")
   if each(true, false) { desk = Desk.new(18) }
   _ = desk.press("x")
   expect saved_rows() == ["Eastside,#13,#17,closed,3,Central"]
@@ -63,7 +62,7 @@ test "a closure that ends early keeps its host and spread, wherever + and - were
 }
 
 test "a closure that ends early stays under the hours that were layered over it" {
-  var desk = restart_after("{close_week}{left.repeat(4)}h9-12\rey")
+  var desk = restart_after("{close_days(7)}{left.repeat(4)}h9-12\rey")
   _ = desk.press("x")
   expect saved_rows() == ["Eastside,#13,#17,closed,1", "Eastside,#15,#15,09:00-12:00,1"]
 }

@@ -1,5 +1,5 @@
 import ./fixtures
-import ./office { Desk, clear_lists, down, list_pickups }
+import ./office { Desk, choose_central, clear_lists, list_pickups }
 
 with Fs, Disk, FileInfo, FileControl = fixtures.county_disk()
 
@@ -8,8 +8,8 @@ fn listed(ids: [Text], has_host: Bool = true, columns: Int = 80) -> List<Text> {
   run_as_written()
   clear_lists()
   list_pickups(ids.map(id => "{id},Eastside,#11,,#13,3"))
-  var desk = Desk.new(columns: columns)
-  desk.press(if has_host { "cn{down}\rl" } else { "cl" })
+  var desk = Desk.new(size: (columns, 24))
+  desk.press(if has_host { "c{choose_central}l" } else { "cl" })
 }
 
 test "barcodes and dates are whole at 80 columns, even when books are sent" {

@@ -1,7 +1,10 @@
 // Exporting one branch at a time, through the files and the screen.
 import io
 import ./fixtures { jan }
-import ./office { Desk, down, hours_rows, lines_of, list_pickups, right, up, write }
+import ./office {
+  Desk, choose_central, choose_mill_road, down, hours_rows, lines_of, list_pickups, right, up,
+  write,
+}
 
 with Fs, Disk, FileInfo, FileControl = fixtures.county_disk()
 
@@ -19,8 +22,6 @@ const mill_road_rows: List<Text> = [
   "due,Mill Road,C2,#14,#16",
   "due,Mill Road,C3,#14,#16",
 ]
-
-const choose_central = "n\x1b[B\r"
 
 fn list_checkouts(c1_and_c2: Int) {
   write("checkouts.csv", [
@@ -153,8 +154,7 @@ test "? explains b" {
 
 // Presses the keys at a branch and a day of January.
 fn Desk.press_at(edit self, name: Str, day: Int, keys: Str) -> Text {
-  row = @state.branches.find_where(branch => branch.name == name) else panic("there's no {name}")
-  @state.move(rows: row - @state.cursor.row, columns: jan(day) - @state.cursor.day)
+  @go_to(name, day)
   @press(keys).join(" ")
 }
 
@@ -169,7 +169,7 @@ test "b refuses to make final what a host's draft closure does to a book" {
     (15, "c", "P1 to Central on 13 until 16"),
     (15, "cc", "P1 to Central on 13 until 16"),
     (13, "c", "P1 to Central on 14 until 16"),
-    (13, " \x1b[Cc", "P1 at Eastside until 15"),
+    (13, " {right}c", "P1 at Eastside until 15"),
   )
   _ = desk.press_at("Central", day, keys)
   if each(true, false) { desk = Desk.new() }
@@ -197,7 +197,7 @@ test "a host's exported closure doesn't stop b, and nor does a draft that makes 
 // Eastside is hosted by Mill Road, which has no closure, but a draft opening on the 13th and 14th.
 fn host_at_mill_road() -> Desk {
   var desk = close_both()
-  _ = desk.press("n{down}{down}\r{down}x")
+  _ = desk.press("{choose_mill_road}{down}x")
   _ = desk.press_at("Mill Road", 13, " {right}h9-12\r")
   desk
 }

@@ -1,6 +1,9 @@
 // Hosting as the supervisor meets it, through the files and the screen.
 import io
-import ./office { Desk, down, escape, hours_rows, lines_of, list_pickups, right, up, write }
+import ./office {
+  Desk, choose_central, choose_mill_road, close_days, down, escape, hours_rows, lines_of,
+  list_pickups, right, up, write,
+}
 import ./fixtures { jan }
 import ./folder
 
@@ -193,9 +196,9 @@ test "editing the host updates the books that are sent to it" {
   before = desk.state.branches
   _ = desk.press("{up} {right}c")
   expect desk.books() == ["P1 to Central on 15 until 17", "P2 to Central on 15 until 18", p3_stays]
-  _ = desk.press("{right} {right.repeat(4)}c")
+  _ = desk.press("{right}{close_days(5)}")
   expect desk.books() == ["P1 at Eastside until 20", "P2 at Eastside until 25", p3_stays]
-  _ = desk.press(each("uu", "x[\x1b[Cx"))
+  _ = desk.press(each("uu", "x[{right}x"))
   expect desk.state.branches == before
 }
 
@@ -245,14 +248,10 @@ test "an edit to a host that would push a sent book past the year 9999 is refuse
   expect desk.state.branches == before
 }
 
-// These start from "No host".
-const choose_central = "n\x1b[B\r"
-const choose_mill_road = "n\x1b[B\x1b[B\r"
-
 // Closes Eastside from the 13th to the 19th, which is where the cursor ends.
 fn Desk.closed() -> Desk {
   var desk = Desk.new()
-  expect desk.press(" {right.repeat(6)}c")[0].ends_with(" 10 changes to export")
+  expect desk.press(close_days(7))[0].ends_with(" 10 changes to export")
   desk
 }
 
@@ -285,7 +284,7 @@ test "a new choice is one step to undo, and No host takes it back too" {
   write_county()
   var desk = Desk.closed()
   before = desk.state.branches
-  _ = desk.press(choose_mill_road + each("u", "n\ru", "n\x1b[A\x1b[A\r"))
+  _ = desk.press(choose_mill_road + each("u", "n\ru", "n{up}{up}\r"))
   expect desk.state.branches == before
   expect lines_of("exceptions.csv")
     == ["branch,first,last,hours,spread", "Eastside,#13,#19,closed,1"]
@@ -351,7 +350,7 @@ test "both branches show how many books they'll send or receive, until the expor
   var desk = Desk.closed()
   expect desk.press(choose_central).has("Hosting: 2 books to send")
   expect desk.press(up).has("Hosting: 2 books to receive")
-  expect not desk.press(each("\x1b[B\x1b[B", "ey")).any(line => line.starts_with("Hosting"))
+  expect not desk.press(each("{down}{down}", "ey")).any(line => line.starts_with("Hosting"))
 }
 
 test "the screen counts the books that only their ids keep from being sent" {

@@ -4,6 +4,7 @@ import system { FakeDisk, FakeEnv, FakeLog, FakeStdin, FakeStdout }
 import tasks
 import unix { FakeTerminal }
 import ./fixtures
+import ./office { close_days, right }
 
 with Env = FakeEnv { vars: Map(), arguments: ["county", "--date", "2027-01-11"] },
   Fs, Disk, FileInfo, FileControl = fixtures.county_disk(),
@@ -115,7 +116,7 @@ fn run_with(keys: Str) -> u8 {
 
 test "it won't start while any export is missing, even the newest" {
   run_as_written()
-  expect run_with("cey\x1b[Ccey\x1b[Ccey") == 0
+  expect run_with("cey{right}cey{right}cey") == 0
 
   gone = each("1", "2", "3", "2 3", "1 2 3").words().map(digit => "exports/changes-000{digit}.csv")
   kept = gone.map(name => Fs.files.swap_remove("county/{name}") else panic("it was exported"))
@@ -129,7 +130,7 @@ test "it won't start while any export is missing, even the newest" {
 
 test "an export that wasn't counted is counted on the next run" {
   run_as_written()
-  expect run_with("cey\x1b[Ccey") == 0
+  expect run_with("cey{right}cey") == 0
   _ = Fs.files.swap_remove("county/export-count.txt")
   if each(true, false) { Fs.write_file("county/export-count.txt", "1\n") }
   expect run_with("") == 0 and Fs.files["county/export-count.txt"] == "2\n"
@@ -155,8 +156,7 @@ test "it won't start without the exceptions behind exported hours" {
 fn export_eastside() {
   run_as_written()
   for (path, text) in fixtures.eastside_lists() { Fs.write_file(path, text) }
-  right = "\x1b[C"
-  expect run_with("{right.repeat(2)} {right.repeat(3)}cey") == 0
+  expect run_with("{right.repeat(2)}{close_days(4)}ey") == 0
   Stdout.out.clear()
 }
 
@@ -183,7 +183,7 @@ test "a branch that has left isn't on the screen, or in a new export" {
   export_eastside()
   close_eastside_for_good(central)
   expect starts_with_no_changes()
-  expect run_with("]\x1b[C\x1b[Cacey") == 0
+  expect run_with("]{right}{right}acey") == 0
   expect Stdout.out.contains("Central") and not Stdout.out.contains("Eastside")
   expect lines_of("exports/changes-0002.csv")[1..]
     == ["hours,Central,2027-01-20,09:00-17:00,closed"]

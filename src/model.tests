@@ -3,12 +3,10 @@
 import io
 import random
 import time
-import extra/term_ui as ui
 import ./app { App }
 import ./days
 import ./fixtures { jan }
-import ./folder
-import ./view
+import ./office { Desk, down, right, up }
 
 with Fs, Disk, FileInfo, FileControl = fixtures.county_disk()
 
@@ -465,22 +463,16 @@ fn write_lists(models: [Model]) {
   Fs.write_file("county/pickups.csv", pickups)
 }
 
-fn start(today: Int) -> App { App.new(folder.load("county"), jan(4 + today)) }
-
-fn press(edit state: App, row: Int, day: Int, keys: Str) {
-  state.clear_selection()
-  state.move(rows: row - state.cursor.row, columns: jan(4 + day) - state.cursor.day)
-  var session = ui.Session.new((80, 24))
-  session.send_keys(keys)
-  _ = session.render((edit provider) => with ui.View = edit provider {
-    view.show(edit state, "county")
-  })
+fn press(edit desk: Desk, row: Row, day: Int, keys: Str) {
+  desk.state.clear_selection()
+  desk.go_to(Site.all[row].title, 4 + day)
+  _ = desk.draw(keys)
 }
 
-fn press_on(edit state: App, block: Block, keys: Str) {
-  vertical = if block.to < block.from { "\x1b[A" } else { "\x1b[B" }
-  stretch = vertical.repeat((block.to - block.from).abs()) + "\x1b[C".repeat(block.length)
-  press(edit state, block.from, block.first, " " + stretch + keys)
+fn press_on(edit desk: Desk, block: Block, keys: Str) {
+  vertical = if block.to < block.from { up } else { down }
+  stretch = vertical.repeat((block.to - block.from).abs()) + right.repeat(block.length)
+  press(edit desk, block.from, block.first, " " + stretch + keys)
 }
 
 // Returns a hold's deadline and its trip, whether that's exported or not.
@@ -584,31 +576,31 @@ fn check(model: Model, all: [Model], state: App) {
 }
 
 // The program, and beside it a model of each branch.
-type Trial { state: App, today: Int, models: List<Model>, history: List<List<Model>> = [] }
+type Trial { desk: Desk, today: Int, models: List<Model>, history: List<List<Model>> = [] }
 
 fn Trial.new(lists: [Lists; 3], today: Int) -> Trial {
   run_as_written()
   models = Site.all.map(site => Model.new(site, lists[Int(site)]))
   write_lists(models)
-  Trial { state: start(today), today, models }
+  Trial { desk: Desk.new(4 + today), today, models }
 }
 
-fn Trial.shown(self) -> List<Told> { @models.map(model => shown(@state, model)) }
+fn Trial.shown(self) -> List<Told> { @models.map(model => shown(@desk.state, model)) }
 
 fn Trial.check(self) {
   now = @shown()
   for model in @models {
-    check(model, @models, @state)
-    expect shown_rows(@state, model.site) == model.record_rows(@models, now)
+    check(model, @models, @desk.state)
+    expect shown_rows(@desk.state, model.site) == model.record_rows(@models, now)
   }
 
-  expect @state.branches.sum(branch => branch.lists.pickups.size)
+  expect @desk.state.branches.sum(branch => branch.lists.pickups.size)
     == @models.sum(model => model.holds.size)
 
   // A restart at any moment would show the same.
-  restarted = start(@today)
+  restarted = Desk.new(4 + @today).state
   for row, branch in restarted.branches {
-    running = @state.branches[row]
+    running = @desk.state.branches[row]
     expect branch.calendar == running.calendar and branch.dates == running.dates
     expect branch.changes == running.changes
   }
@@ -629,25 +621,25 @@ fn Trial.rows(self, sites: [Site]) -> List<Text> {
 }
 
 fn Trial.export(edit self) {
-  expect @state.change_count() == @rows(Site.all).size
-  if @state.change_count() > 0 { @export_sites(Site.all, "ey") }
-  expect @state.change_count() == 0
+  expect @desk.state.change_count() == @rows(Site.all).size
+  if @desk.state.change_count() > 0 { @export_sites(Site.all, "ey") }
+  expect @desk.state.change_count() == 0
 }
 
 fn Trial.export_branch(edit self, row: Row) {
-  (model, before) = (@models[row], @state)
+  (model, before) = (@models[row], @desk.state)
   undrafted = @models.map(other => other.without_draft_closures())
   if @rows([model.site]).is_empty() or model.fates(undrafted) != model.fates(@models) {
     files = Fs.files
-    press(edit @state, row, 0, if before.change_count() == 0 { "e" } else { "eb" })
-    expect @state.notice is some(:warning(_))
-    expect @state.branches == before.branches and Fs.files == files
+    press(edit @desk, row, 0, if before.change_count() == 0 { "e" } else { "eb" })
+    expect @desk.state.notice is some(:warning(_))
+    expect @desk.state.branches == before.branches and Fs.files == files
     return
   }
 
   @check_drafts_stay_removable(model)
   @export_sites([model.site], "eb")
-  for other, branch in @state.branches {
+  for other, branch in @desk.state.branches {
     expect branch.changes == if other == row { [] } else { before.branches[other].changes }
   }
 }
@@ -670,8 +662,8 @@ fn Trial.check_drafts_stay_removable(self, sender: Model) {
 
 fn Trial.export_sites(edit self, sites: [Site], keys: Str) {
   (now, rows) = (@shown(), @rows(sites))
-  press(edit @state, Int(sites[0]), 0, keys)
-  text = io.read_text("county/exports/changes-{@state.last_export.zero_pad(4)}.csv")
+  press(edit @desk, Int(sites[0]), 0, keys)
+  text = io.read_text("county/exports/changes-{@desk.state.last_export.zero_pad(4)}.csv")
   blank_to = if rows.any(row => row.starts_with("transfer")) { "," } else { "" }
   padded = rows.map(row => if row.starts_with("transfer") { row } else { row + blank_to })
   expect text.lines()[1..].join("\n") == padded.join("\n")
@@ -689,7 +681,7 @@ fn Trial.reopens_early(self, model: Model, block: Block) -> Bool {
 fn Trial.add_layer(edit self, block: Block, is_open: Bool) {
   keys = if is_open { "h9-12\r" } else { "c" }
   before = @shown()
-  press_on(edit @state, block, keys)
+  press_on(edit @desk, block, keys)
   @history.push(@models)
   layer = Layer { first: block.first, last: block.first + block.length, is_open }
   (top, bottom) = (min(block.from, block.to), max(block.from, block.to))
@@ -697,13 +689,13 @@ fn Trial.add_layer(edit self, block: Block, is_open: Bool) {
   if @models[top..=bottom].any(model => @reopens_early(model, block)) { return }
 
   // Taking a layer straight off again has to leave no trace.
-  press_on(edit @state, block, "x")
+  press_on(edit @desk, block, "x")
   expect @shown() == before
-  press(edit @state, 0, 0, "u")
+  press(edit @desk, 0, 0, "u")
 }
 
 fn Trial.remove_layer(edit self, block: Block) {
-  press_on(edit @state, block, "x")
+  press_on(edit @desk, block, "x")
   before = @models
   for row in min(block.from, block.to)..=max(block.from, block.to) {
     end: Int? = if @reopens_early(@models[row], block) { @today - 1 } else { none }
@@ -714,14 +706,14 @@ fn Trial.remove_layer(edit self, block: Block) {
 }
 
 fn Trial.change_spread(edit self, row: Row, day: Int, key: Str, request: Request) {
-  press(edit @state, row, day, key)
+  press(edit @desk, row, day, key)
   before = @models
   @models[row].ask(request)
   if @models[row].layers != before[row].layers { @history.push(before) }
 }
 
 fn Trial.choose_host(edit self, row: Row, day: Int, choice: Int) {
-  press(edit @state, row, day, "n\x1b[A\x1b[A{"\x1b[B".repeat(choice)}\r")
+  press(edit @desk, row, day, "n{up}{up}{down.repeat(choice)}\r")
   before = @models
   @models[row].choose_host(day, choice)
   if @models != before { @history.push(before) }
@@ -730,7 +722,7 @@ fn Trial.choose_host(edit self, row: Row, day: Int, choice: Int) {
 fn Trial.busiest(self, row: Row) -> Int { @models[row].busiest(@shown()[row].dues) }
 
 fn Trial.restart(edit self) {
-  @state = start(@today)
+  @desk = Desk.new(4 + @today)
   @history.clear()
 }
 
@@ -747,7 +739,7 @@ fn Trial.take_step(edit self, step: Step) {
     :narrow(row, day) => @change_spread(row, day, "-", :narrow(day))
     :host(row, day, choice) => @choose_host(row, day, choice)
     :undo => {
-      press(edit @state, 0, 0, "u")
+      press(edit @desk, 0, 0, "u")
       if @history.pop() is some(earlier) { @models = earlier }
     }
     :export => @export()

@@ -1,6 +1,7 @@
 // A county of three branches, and a keyboard and screen to try it with.
 import io
 import extra/term_ui as ui
+import extra/tui { Frame }
 import ./app { App }
 import ./fixtures { jan }
 import ./folder
@@ -15,9 +16,16 @@ pub const hours_rows: List<Text> = [
 
 pub const up = "\x1b[A"
 pub const down = "\x1b[B"
-pub const escape = "\x1b"
 pub const left = "\x1b[D"
 pub const right = "\x1b[C"
+pub const escape = "\x1b"
+
+// These choose a host for Eastside, starting from "No host".
+pub const choose_central = "n{down}\r"
+pub const choose_mill_road = "n{down}{down}\r"
+
+// The keys that close this many days from the cursor's, and end on the last.
+pub fn close_days(count: Int) -> Text { " {right.repeat(count - 1)}c" }
 
 fn in_county(name: Str) -> Path {
   top: Path = "county"
@@ -45,23 +53,44 @@ pub fn clear_lists() {
   list_pickups([])
 }
 
-pub type Desk { pub state: App, session: ui.Session }
+pub type Desk { pub state: App, pub session: ui.Session }
 
-// Starts the program on this day of January, and moves to Eastside.
-pub fn Desk.new(today: Int = 13, columns: Int = 80) -> Desk {
+// Starts the program on this day of January, and moves to Eastside unless it has left.
+pub fn Desk.new(today: Int = 13, size: (Int, Int) = (80, 24)) -> Desk {
+  run_as_written()
   var state = App.new(folder.load("county"), jan(today))
-  state.move(rows: 1)
-  Desk { state, session: ui.Session.new((columns, 24)) }
+  if row_of(state, "Eastside") is some(row) { state.move(rows: row) }
+  Desk { state, session: ui.Session.new(size) }
 }
 
-// Returns the lines on the screen, with single spaces.
-pub fn Desk.press(edit self, keys: Str) -> List<Text> {
+fn row_of(state: App, name: Str) -> Size? {
+  state.branches.find_where(branch => branch.name == name)
+}
+
+// Puts the cursor on a branch and a day of January.
+pub fn Desk.go_to(edit self, name: Str, day: Int) {
+  row = row_of(@state, name) else panic("there's no {name}")
+  @state.move(rows: row - @state.cursor.row, columns: jan(day) - @state.cursor.day)
+}
+
+// Types the keys, and returns the screen as it's drawn.
+pub fn Desk.draw(edit self, keys: Str) -> Frame {
   @session.send_keys(keys, uses_alt: false)
-  frame = @session.render((edit provider) => with ui.View = edit provider {
+  @session.render((edit provider) => with ui.View = edit provider {
     view.show(edit @state, "county")
   })
+}
 
-  frame.text().lines().map(line => line.words().list().join(" "))
+// Types the keys, and returns the lines on the screen, with single spaces.
+pub fn Desk.press(edit self, keys: Str) -> List<Text> {
+  @draw(keys).text().lines().map(line => line.words().list().join(" "))
+}
+
+// Starts on Monday the 11th with no exceptions, and returns the exact lines after these keys.
+pub fn screen_after(keys: Str, size: (Int, Int) = (80, 24)) -> List<Text> {
+  io.remove("county/exceptions.csv")
+  var desk = Desk.new(11, size)
+  desk.draw(keys).text().lines().map(line => line.trim_end())
 }
 
 // Returns where each reserved book ends up, the day it's sent if it's still to go, and its

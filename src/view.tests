@@ -1,40 +1,11 @@
 // A Session runs the view with no terminal.
 import io
-import extra/tui { Frame }
 import ./fixtures { jan }
 import ./folder
+import ./office { Desk, close_days, down, escape, left, right, screen_after, up }
 import ./pile
 
 with Fs, Disk, FileInfo, FileControl = fixtures.county_disk()
-
-const up = "\x1b[A"
-const down = "\x1b[B"
-const right = "\x1b[C"
-const left = "\x1b[D"
-const escape = "\x1b"
-
-// Selects Monday to Saturday, and closes the branch on those days.
-const close_week = " ]\x1b[D\x1b[Dc"
-
-// The interface at Eastside on Monday 11 January, with no exceptions yet.
-type Desk { state: App, session: ui.Session }
-
-fn Desk.new(size: (Int, Int) = (80, 24)) -> Desk {
-  run_as_written()
-  _ = Fs.files.swap_remove("county/exceptions.csv")
-  Desk { state: App.new(folder.load("county"), jan(11)), session: ui.Session.new(size) }
-}
-
-fn Desk.press(edit self, keys: Str) -> Frame {
-  @session.send_keys(keys, uses_alt: false)
-  @session.render((edit provider) => with ui.View = edit provider { show(edit @state, "county") })
-}
-
-// Returns the lines on the screen after these keys are typed.
-fn screen_after(keys: Str, size: (Int, Int) = (80, 24)) -> List<Text> {
-  var desk = Desk.new(size)
-  desk.press(keys).text().lines().map(line => line.trim_end())
-}
 
 test "the grid has a row for each branch and a column for each day" {
   expect screen_after("", (60, 24))[1..5] == [
@@ -52,24 +23,24 @@ test "the cursor moves by days and weeks, and stops at the last branch" {
 }
 
 test "the grid scrolls to keep the cursor in sight" {
-  var desk = Desk.new((40, 9))
-  expect ui.highlighted_text(desk.press("]]]" + down + right)).trim() == "10-18"
-  expect desk.press("").text().contains("1 Feb") and desk.press("").text().contains("2 of 2")
+  var desk = Desk.new(11, (40, 9))
+  expect ui.highlighted_text(desk.draw("]]]" + down + right)).trim() == "10-18"
+  expect desk.draw("").text().contains("1 Feb") and desk.draw("").text().contains("2 of 2")
 }
 
 test "a selected range is closed, and x opens it again" {
-  expect screen_after(close_week, (60, 24))[3]
+  expect screen_after(close_days(6), (60, 24))[3]
     == "Eastside  shut  shut  shut  shut  shut  shut    ·   9-17"
-  expect screen_after(close_week + "x")[3] == screen_after("")[3]
+  expect screen_after(close_days(6) + "x")[3] == screen_after("")[3]
   expect screen_after("x").has("There's no exception here to remove.")
 }
 
 test "hours are layered over a closure, and come off first" {
-  layered = close_week + "h10-14\r"
+  layered = close_days(6) + "h10-14\r"
   expect screen_after(layered).has("Eastside, Sat 16 Jan 2027: 10:00-14:00 (usually 09:00-17:00)")
   expect screen_after(layered)
     .has("Exception: 10:00-14:00 Sat 16 Jan, over closed Mon 11 Jan to Sat 16 Jan")
-  expect screen_after(layered + "x") == screen_after(close_week)
+  expect screen_after(layered + "x") == screen_after(close_days(6))
 }
 
 test "hours that make no sense can be corrected or abandoned" {
@@ -87,13 +58,13 @@ test "a holiday closes every branch, and is undone in one step" {
 }
 
 test "a closure shows how much it moves" {
-  expect screen_after(close_week)
+  expect screen_after(close_days(6))
     .has("Moving at this branch: 3 due dates, 2 pickup deadlines, 1 van run")
-  expect screen_after(close_week)[0].ends_with("12 changes to export")
+  expect screen_after(close_days(6))[0].ends_with("12 changes to export")
 }
 
 test "the chart shows the pile on reopening day, and the van's double load after it" {
-  expect screen_after(close_week, (60, 24))[10..14] == [
+  expect screen_after(close_days(6), (60, 24))[10..14] == [
     "Reopens Mon 18 Jan, returns not spread    ▒due   ░van █moved",
     "Mon 18 Jan      4  ▒▒▒▒▒███████████████      1      0      3",
     "Tue 19 Jan      0                            0      0      0",
@@ -103,22 +74,22 @@ test "the chart shows the pile on reopening day, and the van's double load after
 }
 
 test "+ spreads the returns, and - gathers them again" {
-  expect screen_after(close_week + "+", (72, 24))[10..14] == [
+  expect screen_after(close_days(6) + "+", (72, 24))[10..14] == [
     "Reopens Mon 18 Jan, returns spread over 2 open days   ▒due   ░van █moved",
     "Mon 18 Jan      2  ▒▒▒▒▒▒▒▒████████                      1      0      1",
     "Tue 19 Jan      2  ████████████████                      0      0      2",
     "Wed 20 Jan      4  ░░░░░░░░░░░░░░░░░░░░░░░░░░░░░░░░      0      4      0",
   ]
-  expect screen_after(close_week + each("+-", "-", "+u")) == screen_after(close_week)
-  expect screen_after(close_week + "++x") == screen_after(close_week + "u")
+  expect screen_after(close_days(6) + each("+-", "-", "+u")) == screen_after(close_days(6))
+  expect screen_after(close_days(6) + "++x") == screen_after(close_days(6) + "u")
   expect screen_after("+").any(line => line.starts_with("Move to a closure"))
 }
 
 test "a closure takes its spread with it, even from a reopening that it shared" {
   Fs.write_file("county/checkouts.csv", fixtures.checkouts_csv + "C7,Eastside,2027-01-18")
   holiday = "]c["
-  expect screen_after(holiday + close_week + "++xl") == screen_after(holiday + "l")
-  expect screen_after(close_week + right + right + "c" + left + left + "++xl")
+  expect screen_after(holiday + close_days(6) + "++xl") == screen_after(holiday + "l")
+  expect screen_after(close_days(6) + right + right + "c" + left + left + "++xl")
     == screen_after(holiday + "l")
 }
 
@@ -127,8 +98,8 @@ test "a closure takes its spread with it, even from a reopening that it shared" 
 fn six_books_after(keys: Str) -> List<Int> {
   rows = List.filled_by(6, at => "C{at},Eastside,2027-01-04\n")
   Fs.write_file("county/checkouts.csv", "id,branch,due\n" + rows.join(""))
-  var desk = Desk.new()
-  desk.state.move(columns: -7)
+  io.remove("county/exceptions.csv")
+  var desk = Desk.new(4)
   for run in keys.split('|') {
     desk.state = App.new(folder.load("county"), desk.state.cursor.day)
     _ = desk.press(run)
@@ -142,8 +113,8 @@ test "a closure leaves no trace in a spread that was changed while it was there"
     ("++", "-+", [2, 2, 2, 0]),
     ("++", "-", [3, 3, 0, 0]),
     ("", "++", [2, 2, 2, 0]),
-    ("+", "\x1b[C-\x1b[D-", [6, 0, 0, 0]),   // With the second closure, the last - does nothing.
-    ("++", "\x1b[C--\x1b[D", [2, 2, 2, 0]),  // The 6th only reopens because of the second closure.
+    ("+", "{right}-{left}-", [6, 0, 0, 0]),   // With the second closure, the last - does nothing.
+    ("++", "{right}--{left}", [2, 2, 2, 0]),  // The 6th only reopens because of the second closure.
   )
   expect six_books_after("c{before}{right}{between}") == dues
   expect six_books_after("c{before}{right}c{between}{each("", "|")}x") == dues
@@ -183,8 +154,9 @@ test "l lists every change at every branch" {
 }
 
 test "a long list scrolls to its last change" {
-  expect not screen_after(close_week + "l", (80, 9)).any(line => line.contains("C4"))
-  expect screen_after(close_week + "l" + down.repeat(11), (80, 9)).any(line => line.contains("C4"))
+  expect not screen_after(close_days(6) + "l", (80, 9)).any(line => line.contains("C4"))
+  expect screen_after(close_days(6) + "l" + down.repeat(11), (80, 9))
+    .any(line => line.contains("C4"))
 }
 
 test "an export has the changes in the list, and leaves none" {
@@ -204,8 +176,8 @@ test "an export has the changes in the list, and leaves none" {
 }
 
 test "after an export, removing the closure only changes the hours" {
-  var desk = Desk.new()
-  expect desk.press("ceyu").text().contains("There's nothing to undo.")
+  var desk = Desk.new(11)
+  expect desk.draw("ceyu").text().contains("There's nothing to undo.")
   _ = desk.press("xey")
   expect io.read_text("county/exports/changes-0002.csv").lines()[1..]
     == ["hours,Eastside,2027-01-11,closed,09:00-17:00"]
@@ -219,18 +191,18 @@ test "nothing is exported without a change and a yes" {
 }
 
 test "an export that fails leaves the changes pending, and never replaces a file" {
-  var desk = Desk.new()
+  var desk = Desk.new(11)
   Fs.write_file("county/exports/changes-0001.csv", "theirs")
-  expect desk.press("cey").text().contains("Can't export")
+  expect desk.draw("cey").text().contains("Can't export")
   expect desk.state.change_count() == 3
   expect io.read_text("county/exports/changes-0001.csv") == "theirs"
 }
 
 test "an edit that would push a date past the year 9999 is refused" {
   Fs.write_file("county/checkouts.csv", "id,branch,due\nC1,Mill Road,9999-12-31")
-  var desk = Desk.new()
+  var desk = Desk.new(11)
   desk.state.move(columns: days.latest)
-  expect desk.press("ac").text().contains("C1 would need an open day after 9999-12-31")
+  expect desk.draw("ac").text().contains("C1 would need an open day after 9999-12-31")
   expect desk.state.branches.all(branch => branch.calendar.exceptions.is_empty())
 }
 
@@ -249,7 +221,7 @@ test "it says so if a spread has nothing to move" {
 }
 
 test "no keys make the screen panic" (choices: List<u8>, columns: u8, rows: u8) {
-  var desk = Desk.new((Int(columns), Int(rows)))
+  var desk = Desk.new(11, (Int(columns), Int(rows)))
   _ = desk.press("")
   for choice in choices.first_items(40) {
     events = desk.session.active_events()
@@ -263,12 +235,12 @@ test "a screen of any size can be drawn" (columns: u8, rows: u8) {
 }
 
 test "a newer list with an earlier date doesn't take back the one that was exported" {
-  var desk = Desk.new()
-  _ = desk.press(close_week + "eyx")  // C2 and C3 are exported as due on the 18th.
+  var desk = Desk.new(11)
+  _ = desk.press(close_days(6) + "eyx")  // C2 and C3 are exported as due on the 18th.
   newer = "id,branch,due\nC2,Eastside,2027-01-12\nC3,Eastside,2027-01-13"
   Fs.write_file("county/checkouts.csv", newer)
   desk.state = App.new(folder.load("county"), jan(12))
-  first_screen = desk.press("").text().words().list().join(" ")
+  first_screen = desk.press("").join(" ")
   _ = desk.press("c")
   expect desk.state.current().dates.dues == [jan(18), jan(18)]
   expect first_screen.contains(
@@ -284,15 +256,15 @@ fn write_lists(c1: Int = 13, c2: Int = 14, p1: Int = 13) {
 // Closes the 13th to the 16th and exports, which moves C1, C2 and P1 to the 18th.
 fn Desk.after_export() -> Desk {
   write_lists()
-  var desk = Desk.new()
-  _ = desk.press("{right.repeat(2)} {right.repeat(3)}cey")
+  var desk = Desk.new(11)
+  _ = desk.press("{right.repeat(2)}{close_days(4)}ey")
   desk
 }
 
 // Starts again on the 13th. Returns the warning, if there is one.
 fn Desk.restart(edit self) -> Text? {
   @state = App.new(folder.load("county"), jan(13))
-  screen = @press("").text().words().list().join(" ")
+  screen = @press("").join(" ")
   some(:warning(text)) = @state.notice else return none
   expect screen.contains(text)
   text
@@ -300,7 +272,7 @@ fn Desk.restart(edit self) -> Text? {
 
 // Returns the rows that l shows, and checks that the title counts them.
 fn Desk.listed_changes(edit self) -> List<Text> {
-  lines = @press("l").text().lines().map(line => line.words().list().join(" "))
+  lines = @press("l")
   _ = @press("l")
   rows = lines.filter_map(line => line.strip_prefix("Eastside ").map(row => "{row}"))
   expect lines[0].ends_with(" {rows.size.with_noun("change", "changes")} to export")
