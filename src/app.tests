@@ -1,15 +1,13 @@
 // Reopening early, through the files and the screen.
 import ./fixtures { jan }
 import ./office {
-  Desk, choose_central, clear_lists, close_days, down, left, lines_of, list_pickups, right, up,
+  Desk, choose_central, close_days, down, exported, left, lines_of, list_pickups, right, up,
 }
 
-with Fs, Disk, FileInfo, FileControl = fixtures.county_disk()
+with Fs, Disk, FileInfo, FileControl = office.bare_county()
 
 // Types the keys at Eastside on the 13th, where P5 is waiting, and then restarts on `today`.
 fn restart_after(keys: Str, today: Int = 18) -> Desk {
-  run_as_written()
-  clear_lists()
   list_pickups(["P5,Eastside,#12,,#18,6"])
   var desk = Desk.new()
   _ = desk.press(keys)
@@ -27,7 +25,7 @@ test "reopening early leaves the past days closed, so a reader still gets every 
   expect desk.state.change_count() == 2 and Desk.new(18).state.change_count() == 2
 
   _ = desk.press("ey{right}{close_days(7)}")
-  expect lines_of("exports/changes-0002.csv")[1..]
+  expect exported(2)[1..]
     == ["hours,Eastside,#18,closed,09:00-17:00", "hours,Eastside,#19,closed,09:00-17:00"]
   expect desk.books() == ["P5 at Eastside until 29"]
 }

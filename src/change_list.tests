@@ -1,12 +1,9 @@
-import ./fixtures
-import ./office { Desk, choose_central, clear_lists, list_pickups }
+import ./office { Desk, choose_central, list_pickups }
 
-with Fs, Disk, FileInfo, FileControl = fixtures.county_disk()
+with Fs, Disk, FileInfo, FileControl = office.bare_county()
 
 // Closes Eastside on the 13th, where these books are waiting, and returns the lines that l shows.
 fn listed(ids: [Text], has_host: Bool = true, columns: Int = 80) -> List<Text> {
-  run_as_written()
-  clear_lists()
   list_pickups(ids.map(id => "{id},Eastside,#11,,#13,3"))
   var desk = Desk.new(size: (columns, 24))
   desk.press(if has_host { "c{choose_central}l" } else { "cl" })

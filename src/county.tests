@@ -2,11 +2,10 @@
 import io
 import ./fixtures { jan }
 import ./office {
-  Desk, choose_central, choose_mill_road, down, hours_rows, lines_of, list_pickups, right, up,
-  write,
+  Desk, choose_central, choose_mill_road, down, exported, list_checkouts, list_pickups, right, up,
 }
 
-with Fs, Disk, FileInfo, FileControl = fixtures.county_disk()
+with Fs, Disk, FileInfo, FileControl = office.bare_county()
 
 const header: List<Text> = ["kind,branch,id,was,now"]
 
@@ -23,28 +22,18 @@ const mill_road_rows: List<Text> = [
   "due,Mill Road,C3,#14,#16",
 ]
 
-fn list_checkouts(c1_and_c2: Int) {
-  write("checkouts.csv", [
-    "id,branch,due",
-    "C1,Eastside,#{c1_and_c2}",
-    "C2,Mill Road,#{c1_and_c2}",
-    "C3,Mill Road,#14",
-  ])
+fn list_three_books(c1_and_c2: Int) {
+  list_checkouts(["C1,Eastside,#{c1_and_c2}", "C2,Mill Road,#{c1_and_c2}", "C3,Mill Road,#14"])
 }
 
 // Closes Eastside on the 13th and 14th, and Mill Road on the 14th. Ends on Eastside's 14th.
 fn close_both() -> Desk {
-  run_as_written()
-  write("hours.csv", hours_rows)
-  write("vans.csv", ["id,branch,date,returns"])
-  list_checkouts(14)
+  list_three_books(14)
   list_pickups(["P1,Eastside,#11,,#13,3"])
   var desk = Desk.new()
   expect desk.press(" {right}c{down}c{up}")[0].ends_with(" 7 changes to export")
   desk
 }
-
-fn exported(number: Int) -> List<Text> { lines_of("exports/changes-000{number}.csv") }
 
 // Returns how many changes each branch has, and checks that a restart would show the same.
 fn pending(desk: Desk) -> List<Int> {
@@ -127,7 +116,7 @@ test "a transfer is exported with the branch that sends it" {
 test "b only corrects its own branch's disputed dates" {
   var desk = close_both()
   _ = desk.press("ey")
-  list_checkouts(12)
+  list_three_books(12)
   desk = Desk.new()
   expect desk.press("").any(line => line.starts_with("The lists bring 2 exported dates forward"))
   _ = desk.press("eb")

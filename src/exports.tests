@@ -2,8 +2,9 @@ import sim
 import ./county { County }
 import ./fixtures { jan }
 import ./folder
+import ./office
 
-with Fs, Disk, FileInfo, FileControl = fixtures.county_disk()
+with Fs, Disk, FileInfo, FileControl = office.stocked_county()
 
 // Closes Eastside on Monday 11 January and exports. Returns whether the screen says that it worked.
 fn close_and_export(county: County) -> Bool {

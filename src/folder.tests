@@ -1,15 +1,10 @@
-import ./fixtures { checkouts_csv, hours_csv, jan, pickups_csv, vans_csv }
-import ./office { Desk, lines_of, list_pickups, right, write }
-
-with Fs, Disk, FileInfo, FileControl = fixtures.county_disk()
-
-// Returns what's said about the folder once this file is in it.
-fn complaint(name: Str, contents: Str) -> Text {
-  run_as_written()
-  Fs.write_file("county/{name}", contents)
-  _ = load("county") catch e { return e.message }
-  "none"
+import ./fixtures { jan }
+import ./office {
+  Desk, all_closed, checkouts_csv, complaint_with, exported, hours_csv, left, list_pickups,
+  list_vans, pickups_csv, right, vans_csv, write_export,
 }
+
+with Fs, Disk, FileInfo, FileControl = office.stocked_county()
 
 test "branches keep the file's order" {
   run_as_written()
@@ -20,31 +15,29 @@ test "branches keep the file's order" {
 
 test "a spreadsheet's capitals, spaces and extra columns are accepted" {
   text = "\u{feff}Title,ID, Branch,Due\r\nEmma, C1 , Eastside, 2027-01-11\r\n"
-  expect complaint("checkouts.csv", text) == "none"
+  expect complaint_with("checkouts.csv", text) == "none"
 }
 
 test "a mistake in the hours is refused with its line" {
-  expect complaint("hours.csv", hours_csv + "Eastside{",9-17".repeat(7)}")
+  expect complaint_with("hours.csv", hours_csv + "Eastside{",9-17".repeat(7)}")
     == "hours.csv: line 4: Eastside is listed twice"
-  expect complaint("hours.csv", hours_csv + "Hill{",9-5".repeat(7)}")
+  expect complaint_with("hours.csv", hours_csv + "Hill{",9-5".repeat(7)}")
     == "hours.csv: mon: must be closed, or 24-hour times such as 9:30-17, on line 4"
-  expect complaint("hours.csv", "branch,mon,tue,wed,thu,fri,sat,sun")
+  expect complaint_with("hours.csv", "branch,mon,tue,wed,thu,fri,sat,sun")
     == "hours.csv lists no branches"
 }
 
-const all_closed = ",closed".repeat(7)
-
 test "a branch that has left can't be listed twice, and can't be the only one" {
-  expect complaint("hours.csv", hours_csv + "Eastside{all_closed}")
+  expect complaint_with("hours.csv", hours_csv + "Eastside{all_closed}")
     == "hours.csv: line 4: Eastside is listed twice"
-  expect complaint("hours.csv", hours_csv + "Depot{all_closed}\nDepot{",9-17".repeat(7)}")
+  expect complaint_with("hours.csv", hours_csv + "Depot{all_closed}\nDepot{",9-17".repeat(7)}")
     == "hours.csv: line 5: Depot is listed twice"
-  expect complaint("hours.csv", "branch,mon,tue,wed,thu,fri,sat,sun\nDepot{all_closed}")
+  expect complaint_with("hours.csv", "branch,mon,tue,wed,thu,fri,sat,sun\nDepot{all_closed}")
     == "hours.csv needs at least one branch that still opens"
 }
 
 test "a list or an exception that names a branch that has left is refused with its line" {
-  expect complaint("hours.csv", hours_csv + "Depot{all_closed}") == "none"
+  expect complaint_with("hours.csv", hours_csv + "Depot{all_closed}") == "none"
   (name, contents, line) = each(
     ("checkouts.csv", checkouts_csv + "C7,Depot,2027-01-11", 8),
     ("vans.csv", vans_csv + "V3,Depot,2027-01-27,1", 5),
@@ -55,30 +48,31 @@ test "a list or an exception that names a branch that has left is refused with i
       2,
     ),
   )
-  expect complaint(name, contents)
+  expect complaint_with(name, contents)
     == "{name}: line {line}: hours.csv marks \"Depot\" as having left"
 }
 
 test "a mistake in the checkouts is refused with its line" {
-  expect complaint("checkouts.csv", checkouts_csv + "C7,Westside,2027-01-11")
+  expect complaint_with("checkouts.csv", checkouts_csv + "C7,Westside,2027-01-11")
     == `checkouts.csv: line 8: hours.csv has no branch "Westside"`
-  expect complaint("checkouts.csv", checkouts_csv + "C1,Eastside,2027-01-11")
+  expect complaint_with("checkouts.csv", checkouts_csv + "C1,Eastside,2027-01-11")
     == "checkouts.csv: line 8: C1 is listed twice"
-  expect complaint("checkouts.csv", checkouts_csv + " ,Eastside,2027-01-11")
+  expect complaint_with("checkouts.csv", checkouts_csv + " ,Eastside,2027-01-11")
     == "checkouts.csv: id: can't be blank, on line 8"
-  expect complaint("checkouts.csv", checkouts_csv + "C7,Eastside,2027-02-30").ends_with("line 8")
+  expect complaint_with("checkouts.csv", checkouts_csv + "C7,Eastside,2027-02-30")
+    .ends_with("line 8")
 }
 
 test "a van can't bring a negative number of books" {
-  expect complaint("vans.csv", vans_csv + "V3,Eastside,2027-01-27,-1").ends_with("line 5")
+  expect complaint_with("vans.csv", vans_csv + "V3,Eastside,2027-01-27,-1").ends_with("line 5")
 }
 
 test "a reserved book is either on the shelf or on one of its branch's vans" {
-  expect complaint(
+  expect complaint_with(
     "pickups.csv",
     pickups_csv + "P3,Eastside,{each(",", "2027-01-07,V1")},2027-01-19,6",
   ) == "pickups.csv: line 4: give either a ready date or a van"
-  expect complaint("pickups.csv", pickups_csv + "P3,Mill Road,,V2,2027-01-19,6")
+  expect complaint_with("pickups.csv", pickups_csv + "P3,Mill Road,,V2,2027-01-19,6")
     == "pickups.csv: line 4: no van run V2 goes to Mill Road"
 }
 
@@ -98,19 +92,20 @@ test "a reserved book's days are counted from the van run that it names" {
 }
 
 test "a van run or a pickup needs a known branch, and an id of its own there" {
-  expect complaint("pickups.csv", pickups_csv + "P1,Eastside,,V1,2027-01-19,6")
+  expect complaint_with("pickups.csv", pickups_csv + "P1,Eastside,,V1,2027-01-19,6")
     == "pickups.csv: line 4: P1 is listed twice"
-  expect complaint("pickups.csv", pickups_csv + "P3,Westside,,V1,2027-01-19,6")
+  expect complaint_with("pickups.csv", pickups_csv + "P3,Westside,,V1,2027-01-19,6")
     == `pickups.csv: line 4: hours.csv has no branch "Westside"`
-  expect complaint("vans.csv", vans_csv + "V2,Eastside,2027-01-27,1")
+  expect complaint_with("vans.csv", vans_csv + "V2,Eastside,2027-01-27,1")
     == "vans.csv: line 5: V2 is listed twice"
-  expect complaint("vans.csv", vans_csv + "V3,Westside,2027-01-27,1")
+  expect complaint_with("vans.csv", vans_csv + "V3,Westside,2027-01-27,1")
     == `vans.csv: line 5: hours.csv has no branch "Westside"`
 }
 
 test "a promise that can't be kept is refused" {
-  expect complaint("pickups.csv", pickups_csv + "P3,Eastside,,V1,2027-01-19,0").ends_with("line 4")
-  expect complaint("pickups.csv", pickups_csv + "P3,Eastside,9999-12-30,,9999-12-31,3")
+  expect complaint_with("pickups.csv", pickups_csv + "P3,Eastside,,V1,2027-01-19,0")
+    .ends_with("line 4")
+  expect complaint_with("pickups.csv", pickups_csv + "P3,Eastside,9999-12-30,,9999-12-31,3")
     == "P3 would need an open day after 9999-12-31"
 }
 
@@ -123,7 +118,8 @@ test "damaged exceptions are refused, and not dropped" {
     "Eastside,2027-01-11,2027-01-12,widen,1",
     "Eastside,2027-01-11,2027-01-11,narrow,2",
   )
-  expect complaint("exceptions.csv", "branch,first,last,hours,spread\n{row}").contains("line 2")
+  expect complaint_with("exceptions.csv", "branch,first,last,hours,spread\n{row}")
+    .contains("line 2")
 }
 
 test "a host is refused with its line, unless it's a closure's and is another branch that opens" {
@@ -136,7 +132,7 @@ test "a host is refused with its line, unless it's a closure's and is another br
     ("widen", "Mill Road", "only a closure can have a host"),
   )
   row = "Eastside,2027-01-11,2027-01-11,{entry},1,{host}"
-  expect complaint("exceptions.csv", "branch,first,last,hours,spread,host\n{row}")
+  expect complaint_with("exceptions.csv", "branch,first,last,hours,spread,host\n{row}")
     == "exceptions.csv: line 2: {reason}"
 }
 
@@ -147,7 +143,7 @@ test "a closure's host is saved as it was read" {
     "Eastside,2027-01-12,2027-01-12,09:00-12:00,1,",
     "Mill Road,2027-01-14,2027-01-14,closed,1,",
   ]
-  expect complaint("exceptions.csv", rows.join("\n")) == "none"
+  expect complaint_with("exceptions.csv", rows.join("\n")) == "none"
   expect plan_file.encode(load("county").branches).lines() == rows
 }
 
@@ -225,33 +221,30 @@ test "any kind of exported row that names an unknown branch is refused with its 
     "{each("due", "pickup", "van", "extra_van")},Westside,X,2027-01-11,2027-01-18",
   )
   rows = "kind,branch,id,was,now\ndue,Eastside,C2,2027-01-11,2027-01-18\n{row}"
-  expect complaint("exports/changes-0001.csv", rows)
+  expect complaint_with("exports/changes-0001.csv", rows)
     .starts_with(`changes-0001.csv: line 3: hours.csv has no branch "Westside". If it has a new`)
 }
 
 test "an export that's been edited to bring a date forward is refused" {
   edited = "kind,branch,id,was,now\ndue,Eastside,C2,2027-01-11,2027-01-09"
-  expect complaint("exports/changes-0001.csv", edited)
+  expect complaint_with("exports/changes-0001.csv", edited)
     == "changes-0001.csv: line 2: this isn't a change that was exported"
 }
 
 test "a damaged count of exports is refused, and not taken for none" {
-  expect complaint("export-count.txt", each("", "two", "-1"))
+  expect complaint_with("export-count.txt", each("", "two", "-1"))
     == "export-count.txt: this isn't a count"
 }
 
 test "a list whose download failed is refused, and not taken for a list of nothing" {
-  expect complaint("checkouts.csv", each("", "Error: the report timed out\n"))
+  expect complaint_with("checkouts.csv", each("", "Error: the report timed out\n"))
     == "checkouts.csv: line 1: the header has no column called id"
 }
 
-fn list_van(day: Int) {
-  write("vans.csv", ["id,branch,date,returns", "V1,Eastside,#{day},5"])
-}
+fn list_van(day: Int) { list_vans(["V1,Eastside,#{day},5"]) }
 
-test "a rebooked van stays on the day that the list and the newest export both give it" {
-  run_as_written()
-  office.clear_lists()
+test "a rebooked van stays on the day that the list and the newest export both give it"
+    with Fs, Disk, FileInfo, FileControl = office.bare_county() {
   list_van(13)
   var desk = Desk.new()
   _ = desk.press("ceyxey")
@@ -259,15 +252,14 @@ test "a rebooked van stays on the day that the list and the newest export both g
   list_van(12)
   list_pickups(["P2,Eastside,,V1,#14,3"])
   desk = Desk.new()
-  _ = desk.press("{office.left}cey")
+  _ = desk.press("{left}cey")
 
   list_van(13)
   list_pickups(["P2,Eastside,,V1,#15,3"])
   desk = Desk.new()
   expect desk.state.change_count() == 0 and desk.state.current().pile_on(jan(13)).total() == 5
   _ = desk.press(" {right}cey")
-  expect lines_of("exports/changes-0004.csv")[3..]
-    == ["extra_van,Eastside,V1,#13,#15", "pickup,Eastside,P2,#15,#18"]
+  expect exported(4)[3..] == ["extra_van,Eastside,V1,#13,#15", "pickup,Eastside,P2,#15,#18"]
 
   desk = Desk.new()
   expect desk.state.change_count() == 0 and desk.state.current().dates.deliveries == [jan(15)]
@@ -279,21 +271,14 @@ type VanMoves = List<VanMove> where it.size <= 6
 
 test "whatever was exported of a van, the newest row that has its listed day settles it" (
   history: VanMoves,
-) {
-  run_as_written()
-  office.clear_lists()
+) with Fs, Disk, FileInfo, FileControl = office.bare_county() {
   for at, moved in history {
     kind = if moved.is_extra { "extra_van" } else { "van" }
-    rows = [
-      "kind,branch,id,was,now",
+    write_export(at + 1, [
       "{kind},Eastside,V1,#{moved.was},#{moved.now}",
       "van,Eastside,V2,#12,#13",
       "van,Central,V1,#13,#14",
-    ]
-    Fs.write_file(
-      "county/exports/changes-000{at + 1}.csv",
-      rows.join("\n").replace("#", "2027-01-"),
-    )
+    ])
   }
 
   for listed in 11..=16 {

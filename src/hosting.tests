@@ -1,47 +1,22 @@
 // Hosting as the supervisor meets it, through the files and the screen.
-import io
 import ./office {
-  Desk, choose_central, choose_mill_road, close_days, down, escape, hours_rows, lines_of,
-  list_pickups, right, up, write,
+  Desk, choose_central, choose_mill_road, close_days, close_for_good, complaint, down, escape,
+  exported, hours_rows, lines_of, list_checkouts, list_pickups, list_vans, right, up, write,
+  write_export,
 }
-import ./fixtures { jan }
-import ./folder
 
-with Fs, Disk, FileInfo, FileControl = fixtures.county_disk()
+with Fs, Disk, FileInfo, FileControl = office.bare_county()
 
-const van_rows: List<Text> = ["id,branch,date,returns", "V1,Eastside,#15,5", "V2,Eastside,#22,5"]
+const van_rows: List<Text> = ["V1,Eastside,#15,5", "V2,Eastside,#22,5"]
 
 const pickup_rows: List<Text> = [
   "P1,Eastside,#11,,#13,3", "P2,Eastside,,V1,#18,3", "P3,Eastside,#09,,#12,3",
 ]
 
-fn write_county() {
-  run_as_written()
-  write("hours.csv", hours_rows)
-  write("checkouts.csv", ["id,branch,due", "C1,Eastside,#14"])
-  write("vans.csv", van_rows)
+fn list_records() {
+  list_checkouts(["C1,Eastside,#14"])
+  list_vans(van_rows)
   list_pickups(pickup_rows)
-}
-
-fn write_export(number: Int, rows: [Text]) {
-  io.make_folders("county/exports")
-  write("exports/changes-000{number}.csv", ["kind,branch,id,was,now,to"] + rows)
-}
-
-// Marks a branch as having left, and takes its rows out of the lists and the exceptions.
-fn close_for_good(name: Str) {
-  others = hours_rows.filter(row => not row.starts_with(name))
-  write("hours.csv", others + ["{name}{",closed".repeat(7)}"])
-  for file in ["checkouts.csv", "vans.csv", "pickups.csv", "exceptions.csv"] {
-    if Fs.files.has("county/{file}") {
-      write(file, lines_of(file).filter(row => not row.contains(name)))
-    }
-  }
-}
-
-fn complaint() -> Text {
-  _ = folder.load("county") catch e { return e.message }
-  "none"
 }
 
 // Returns the export's rows, and checks that it leaves no changes, even after a restart.
@@ -50,7 +25,7 @@ fn Desk.export(edit self) -> List<Text> {
   if count == 0 { return [] }
   expect @press("ey")[0].ends_with(" 0 changes to export")
   expect Desk.new().state.branches == @state.branches
-  rows = lines_of("exports/changes-000{@state.last_export}.csv")
+  rows = exported(@state.last_export)
   expect rows.size == count + 1
   rows[1..]
 }
@@ -63,7 +38,7 @@ fn changes_at_start() -> List<Text> {
 
 // Writes a folder in which Eastside has sent P1 and P2 to Central.
 fn write_transfers() {
-  write_county()
+  list_records()
   write_export(1, [
     "transfer,Eastside,P1,#11,#13,Central",
     "transfer,Eastside,P2,#15,#15,Central",
@@ -94,7 +69,7 @@ test "a sent book's exported rows count wherever it's listed, even if its old br
 
 test "a sent book is ready on the day it was sent, or on a later one that the list gives" {
   write_transfers()
-  write("vans.csv", van_rows + ["V1,Central,#12,0", "V2,Central,#17,0"])
+  list_vans(van_rows + ["V1,Central,#12,0", "V2,Central,#17,0"])
   (listing, deadline) = each(
     ("Central,#16,", 19),
     ("Eastside,#16,", 19),
@@ -125,14 +100,14 @@ test "a sent book can't be listed once its host has left" {
 }
 
 test "a transfer to an unknown branch is refused with its line" {
-  write_county()
+  list_records()
   write_export(1, ["transfer,Eastside,P7,#11,#13,Nowhere"])
   expect complaint()
     .starts_with(`changes-0001.csv: line 2: hours.csv has no branch "Nowhere". If it has a new`)
 }
 
 test "a row that no export would have is refused" {
-  write_county()
+  list_records()
   write_export(1, [
     each(
       "transfer,Eastside,P1,#11,#13,",
@@ -146,7 +121,7 @@ test "a row that no export would have is refused" {
 }
 
 test "a sent book doesn't take the dates of an earlier one that had its id at the host" {
-  write_county()
+  list_records()
   write_export(1, ["pickup,Central,P1,#14,#28,"])
   write_export(2, ["transfer,Eastside,P1,#11,#13,Central", "pickup,Eastside,P1,#13,#15,"])
   list_pickups(["P1,{each("Central", "Eastside")},#13,,#14,3"])
@@ -176,7 +151,7 @@ fn six_days_hours(cells: Str) -> List<Text> {
 }
 
 test "an export has a transfer for each sent book, with its host in a sixth column" {
-  write_county()
+  list_records()
   var desk = Desk.hosted_by("Central")
   expect desk.press("")[0].ends_with(" 11 changes to export")
   expect desk.export()
@@ -187,11 +162,11 @@ test "an export has a transfer for each sent book, with its host in a sixth colu
       "pickup,Eastside,P1,#13,#15,",
       "due,Eastside,C1,#14,#20,",
     ]
-  expect lines_of("exports/changes-0001.csv")[0] == "kind,branch,id,was,now,to"
+  expect exported(1)[0] == "kind,branch,id,was,now,to"
 }
 
 test "editing the host updates the books that are sent to it" {
-  write_county()
+  list_records()
   var desk = Desk.hosted_by("Central")
   before = desk.state.branches
   _ = desk.press("{up} {right}c")
@@ -203,7 +178,7 @@ test "editing the host updates the books that are sent to it" {
 }
 
 test "a book is only sent once, so it waits out its host's closure" {
-  write_county()
+  list_records()
   write("exceptions.csv", [
     "branch,first,last,hours,spread,host",
     "Eastside,#13,#19,closed,1,Central",
@@ -216,18 +191,18 @@ test "a book is only sent once, so it waits out its host's closure" {
 }
 
 test "after the export, a book is its host's even if the closure is removed" {
-  write_county()
+  list_records()
   var desk = Desk.hosted_by("Central")
   _ = desk.export()
   expect desk.press("x")[0].ends_with(" 6 changes to export")
   _ = desk.press("{up}{right}{right}c")
   at_central: List<Text> = ["hours,Central,#15,09:00-17:00,closed", "pickup,Central,P1,#15,#16"]
   expect desk.export() == at_central + six_days_hours("closed,09:00-17:00")
-  expect lines_of("exports/changes-0002.csv")[0] == "kind,branch,id,was,now"
+  expect exported(2)[0] == "kind,branch,id,was,now"
 }
 
 test "a book stays if any other branch lists its id" {
-  write_county()
+  list_records()
   list_pickups(pickup_rows + [each("P1,Central,#11,,#13,3", "P1,Mill Road,#05,,#09,3")])
   desk = Desk.hosted_by("Central")
   expect desk.books().has("P1 at Eastside until 20")
@@ -235,7 +210,7 @@ test "a book stays if any other branch lists its id" {
 }
 
 test "an edit to a host that would push a sent book past the year 9999 is refused" {
-  write_county()
+  list_records()
   list_pickups(["P1,Eastside,9999-12-27,,9999-12-29,3"])
   write("exceptions.csv", [
     "branch,first,last,hours,spread,host", "Eastside,9999-12-29,9999-12-29,closed,1,Central",
@@ -256,7 +231,7 @@ fn Desk.closed() -> Desk {
 }
 
 test "n shows the closure's days and the other branches, and Escape changes nothing" {
-  write_county()
+  list_records()
   var desk = Desk.closed()
   before = desk.press("")
   dialog =
@@ -267,7 +242,7 @@ test "n shows the closure's days and the other branches, and Escape changes noth
 }
 
 test "a chosen host is named with its closure, and is there after a restart" {
-  write_county()
+  list_records()
   var desk = Desk.closed()
   expect desk.press(choose_mill_road)
     .has("Exception: closed Wed 13 Jan to Tue 19 Jan (hosted by Mill Road)")
@@ -281,7 +256,7 @@ test "a chosen host is named with its closure, and is there after a restart" {
 }
 
 test "a new choice is one step to undo, and No host takes it back too" {
-  write_county()
+  list_records()
   var desk = Desk.closed()
   before = desk.state.branches
   _ = desk.press(choose_mill_road + each("u", "n\ru", "n{up}{up}\r"))
@@ -291,7 +266,7 @@ test "a new choice is one step to undo, and No host takes it back too" {
 }
 
 test "a host is removed with its closure, and doesn't pass to one below" {
-  write_county()
+  list_records()
   open = Desk.new().state.branches
   var desk = Desk.closed()
   closed = desk.state.branches
@@ -302,7 +277,7 @@ test "a host is removed with its closure, and doesn't pass to one below" {
 }
 
 test "n only warns unless the top exception is a closure" {
-  write_county()
+  list_records()
   var desk = Desk.closed()
   expect desk.press(each(right, "h9-12\r") + "n")
     .has("Move to a closure to choose a host for its reserved books.")
@@ -310,7 +285,7 @@ test "n only warns unless the top exception is a closure" {
 }
 
 test "a host that's chosen after an export keeps the dates that were told" {
-  write_county()
+  list_records()
   var desk = Desk.closed()
   _ = desk.export()
   _ = desk.press(choose_central)
@@ -319,7 +294,7 @@ test "a host that's chosen after an export keeps the dates that were told" {
 }
 
 test "after the export, another choice of host doesn't move a book again" {
-  write_county()
+  list_records()
   var desk = Desk.hosted_by("Central")
   _ = desk.export()
   expect desk.press("n{each(up, down)}\r")[0].ends_with(" 0 changes to export")
@@ -327,7 +302,7 @@ test "after the export, another choice of host doesn't move a book again" {
 }
 
 test "a host is found again however odd its name, and a blank one is refused" {
-  write_county()
+  list_records()
   name = each(`"a,b"`, `" a "`, `"a""b"`, "\"a\r\nb\"", "No host", "'007", "\u{feff}é", "")
   write("hours.csv", hours_rows.map(row => row.replace("Central", name)))
   var desk = Desk.closed()
@@ -338,7 +313,7 @@ test "a host is found again however odd its name, and a blank one is refused" {
 }
 
 test "a long list of hosts scrolls to its last" {
-  write_county()
+  list_records()
   write("hours.csv", hours_rows + List.filled_by(40, at => "B{at}{",9-17".repeat(7)}"))
   var desk = Desk.closed()
   expect desk.press("n{down.repeat(50)}").any(line => line.contains("B39"))
@@ -346,7 +321,7 @@ test "a long list of hosts scrolls to its last" {
 }
 
 test "both branches show how many books they'll send or receive, until the export" {
-  write_county()
+  list_records()
   var desk = Desk.closed()
   expect desk.press(choose_central).has("Hosting: 2 books to send")
   expect desk.press(up).has("Hosting: 2 books to receive")
@@ -354,7 +329,7 @@ test "both branches show how many books they'll send or receive, until the expor
 }
 
 test "the screen counts the books that only their ids keep from being sent" {
-  write_county()
+  list_records()
   list_pickups(pickup_rows + ["P1,Central,#11,,#13,3", "P3,Central,#11,,#13,3"])
   var desk = Desk.closed()
   expect not desk.press("").any(line => line.starts_with("Hosting"))
@@ -363,7 +338,7 @@ test "the screen counts the books that only their ids keep from being sent" {
 }
 
 test "l lists each transfer with its host" {
-  write_county()
+  list_records()
   var desk = Desk.closed()
   expect desk.press("l")[1] == "Branch What Which Was Now"
   lines = desk.press("l{choose_mill_road}l")
@@ -377,7 +352,7 @@ test "l lists each transfer with its host" {
 }
 
 test "? explains hosting, and how to start it partway" {
-  write_county()
+  list_records()
   var desk = Desk.new()
   help = desk.press("?").join(" ")
   expect help.contains("n choose a closure's host: a neighbor that takes its reserved books")

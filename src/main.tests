@@ -3,11 +3,10 @@ import sockets { FakeSignals }
 import system { FakeDisk, FakeEnv, FakeLog, FakeStdin, FakeStdout }
 import tasks
 import unix { FakeTerminal }
-import ./fixtures
-import ./office { close_days, right }
+import ./office { close_days, close_for_good, exported, lines_of, list_checkouts, right, write }
 
 with Env = FakeEnv { vars: Map(), arguments: ["county", "--date", "2027-01-11"] },
-  Fs, Disk, FileInfo, FileControl = fixtures.county_disk(),
+  Fs, Disk, FileInfo, FileControl = office.stocked_county(),
   Log = FakeLog.new(),
   Signals = FakeSignals.new(),
   Stdin = FakeStdin { input: [], stays_open: true },
@@ -152,65 +151,49 @@ test "it won't start without the exceptions behind exported hours" {
     == ["closures: exceptions.csv is missing. Put it back, since its hours have been exported"]
 }
 
-// Closes Eastside from the 13th to the 16th and exports, which moves C1, C2 and P1 to the 18th.
+// Closes Eastside from the 13th to the 16th and exports, which moves records of every kind.
 fn export_eastside() {
   run_as_written()
-  for (path, text) in fixtures.eastside_lists() { Fs.write_file(path, text) }
   expect run_with("{right.repeat(2)}{close_days(4)}ey") == 0
   Stdout.out.clear()
-}
-
-fn lines_of(name: Str) -> List<Text> {
-  Fs.files["county/{name}"].utf8_lossy().lines().map(line => "{line}")
-}
-
-// Marks Eastside as having left, takes it out of the other files, and adds these rows of hours.
-fn close_eastside_for_good(other_hours: Str) {
-  header = lines_of("hours.csv")[0]
-  Fs.write_file("county/hours.csv", "{header}\nEastside{",closed".repeat(7)}\n{other_hours}")
-  for name in ["checkouts.csv", "vans.csv", "pickups.csv", "exceptions.csv"] {
-    Fs.write_file("county/{name}", lines_of(name)[0])
-  }
 }
 
 fn starts_with_no_changes() -> Bool {
   run_with("") == 0 and folder.load("county").branches.all(branch => branch.changes.is_empty())
 }
 
-const central = "Central,9-17,9-17,9-17,9-17,9-17,9-17,closed"
-
 test "a branch that has left isn't on the screen, or in a new export" {
   export_eastside()
-  close_eastside_for_good(central)
+  close_for_good("Eastside")
   expect starts_with_no_changes()
   expect run_with("]{right}{right}acey") == 0
-  expect Stdout.out.contains("Central") and not Stdout.out.contains("Eastside")
-  expect lines_of("exports/changes-0002.csv")[1..]
-    == ["hours,Central,2027-01-20,09:00-17:00,closed"]
+  expect Stdout.out.contains("Mill Road") and not Stdout.out.contains("Eastside")
+  expect exported(2)[1..] == ["hours,Mill Road,#20,10:00-18:00,closed"]
 }
 
 test "it won't start with a book at a branch that has left" {
   export_eastside()
-  close_eastside_for_good(central)
-  Fs.write_file("county/checkouts.csv", "id,branch,due\nC1,Eastside,2027-01-13")
+  close_for_good("Eastside")
+  list_checkouts(["C1,Eastside,#13"])
   expect run_with("") == 1
   expect Log.lines == [`closures: checkouts.csv: line 2: hours.csv marks "Eastside" as having left`]
 }
 
 test "it won't start if every branch has left" {
   export_eastside()
-  close_eastside_for_good("")
+  close_for_good("Eastside")
+  close_for_good("Mill Road")
   expect run_with("") == 1
   expect Log.lines == ["closures: hours.csv needs at least one branch that still opens"]
 }
 
-fn rename_eastside(name: Str) {
-  Fs.write_file("county/{name}", lines_of(name).join("\n").replace("Eastside", "East End"))
+fn rename_eastside(file: Str) {
+  write(file, lines_of(file).map(row => row.replace("Eastside", "East End")))
 }
 
 test "it won't start until a renamed branch is renamed in the exports too" {
   export_eastside()
-  for name in ["hours.csv", "checkouts.csv", "pickups.csv", "exceptions.csv"] {
+  for name in ["hours.csv", "checkouts.csv", "vans.csv", "pickups.csv", "exceptions.csv"] {
     rename_eastside(name)
   }
 
@@ -229,16 +212,16 @@ test "edits are printed at the end if someone else has changed exceptions.csv" {
   run_as_written()
   Stdin.after(1s, "c")
   Stdin.after(3s, "]cq")
-  typed = "Mill Road,2027-01-20,2027-01-20,closed,1"
+  typed = "Mill Road,#20,#20,closed,1"
   (code, _) = tasks.all(
     () => main(),
     () => {
       _ = tasks.sleep(2s)
-      Fs.write_file("county/exceptions.csv", (lines_of("exceptions.csv") + [typed]).join("\n"))
+      write("exceptions.csv", lines_of("exceptions.csv") + [typed])
     },
   )
 
-  mine = [11, 18].map(day => "Eastside,2027-01-{day},2027-01-{day},closed,1")
+  mine = [11, 18].map(day => "Eastside,#{day},#{day},closed,1")
   expect lines_of("exceptions.csv")[1..] == [mine[0], typed]
-  expect code == 1 and Stdout.out.contains(mine.join("\r\n"))
+  expect code == 1 and Stdout.out.contains(mine.join("\r\n").replace("#", "2027-01-"))
 }

@@ -8,7 +8,7 @@ import ./days
 import ./fixtures { jan }
 import ./office { Desk, down, right, up }
 
-with Fs, Disk, FileInfo, FileControl = fixtures.county_disk()
+with Fs, Disk, FileInfo, FileControl = office.bare_county()
 
 type Offset = Int where 0 <= it < 21
 type Length = Int where 0 <= it < 9

@@ -1,5 +1,7 @@
-// A county of three branches, and a keyboard and screen to try it with.
+// The helpers for tests that go through the files and the screen: two counties to start from, ways
+// to change and read their files, and a keyboard and screen to try them with.
 import io
+import system { FakeDisk }
 import extra/term_ui as ui
 import extra/tui { Frame }
 import ./app { App }
@@ -14,6 +16,123 @@ pub const hours_rows: List<Text> = [
   "Mill Road,closed,9-17,closed,9-17,closed,9-17,closed",
 ]
 
+// What follows the name in the row of a branch that has left.
+pub const all_closed = ",closed".repeat(7)
+
+const checkouts_header = "id,branch,due"
+const vans_header = "id,branch,date,returns"
+const pickups_header = "id,branch,ready,van,deadline,open_days"
+
+// A disk whose folder county/ has those three branches, for a test that lists its own records.
+pub fn bare_county() -> FakeDisk {
+  disk_with(hours_rows.join("\n"), checkouts_header, vans_header, pickups_header)
+}
+
+pub const hours_csv = """
+  branch,mon,tue,wed,thu,fri,sat,sun
+  Eastside,9-17,9-17,9-17,9-17,9-17,9-17,closed
+  Mill Road,closed,10-18,10-18,10-18,10-18,9:30-13,closed
+
+  """
+
+pub const checkouts_csv = """
+  id,branch,due
+  C1,Eastside,2027-01-09
+  C2,Eastside,2027-01-11
+  C3,Eastside,2027-01-13
+  C4,Eastside,2027-01-16
+  C5,Eastside,2027-01-18
+  C6,Mill Road,2027-01-12
+
+  """
+
+pub const vans_csv = """
+  id,branch,date,returns
+  V1,Eastside,2027-01-13,2
+  V1,Mill Road,2027-01-13,1
+  V2,Eastside,2027-01-20,2
+
+  """
+
+pub const pickups_csv = """
+  id,branch,ready,van,deadline,open_days
+  P1,Eastside,2027-01-07,,2027-01-13,6
+  P2,Eastside,,V1,2027-01-19,6
+
+  """
+
+// A disk whose folder county/ has those four files: two branches, with records of every kind.
+pub fn stocked_county() -> FakeDisk { disk_with(hours_csv, checkouts_csv, vans_csv, pickups_csv) }
+
+fn disk_with(hours: Str, checkouts: Str, vans: Str, pickups: Str) -> FakeDisk {
+  var disk = FakeDisk.new()
+  disk.write_file("county/hours.csv", hours)
+  disk.write_file("county/checkouts.csv", checkouts)
+  disk.write_file("county/vans.csv", vans)
+  disk.write_file("county/pickups.csv", pickups)
+  disk
+}
+
+fn in_county(name: Str) -> Path {
+  top: Path = "county"
+  top.inside(name) else panic("{name} is outside the folder")
+}
+
+// Writes a file of the county's, just as it's given.
+fn put(name: Str, contents: [u8]) {
+  run_as_written()
+  if name.starts_with("exports/") { io.make_folders("county/exports") }
+  io.save(in_county(name), contents)
+}
+
+// In the rows that are written and read from here on, #13 stands for 2027-01-13.
+pub fn write(name: Str, rows: [Text]) { put(name, rows.join("\n").replace("#", "2027-01-")) }
+
+pub fn lines_of(name: Str) -> List<Text> {
+  io.read_text(in_county(name)).lines().map(line => line.replace("2027-01-", "#"))
+}
+
+pub fn list_checkouts(rows: [Text]) { write("checkouts.csv", [checkouts_header] + rows) }
+
+pub fn list_vans(rows: [Text]) { write("vans.csv", [vans_header] + rows) }
+
+pub fn list_pickups(rows: [Text]) { write("pickups.csv", [pickups_header] + rows) }
+
+fn export_name(number: Int) -> Text { "exports/changes-{number.zero_pad(4)}.csv" }
+
+// Writes an old export. It only has the column `to` if its rows do.
+pub fn write_export(number: Int, rows: [Text]) {
+  to = if rows.any(row => row.count(",") == 5) { ",to" } else { "" }
+  write(export_name(number), ["kind,branch,id,was,now{to}"] + rows)
+}
+
+// The lines of an export, starting with its header.
+pub fn exported(number: Int) -> List<Text> { lines_of(export_name(number)) }
+
+// Marks a branch as having left, and takes its rows out of the lists and the exceptions.
+pub fn close_for_good(name: Str) {
+  others = lines_of("hours.csv").filter(row => not row.starts_with(name))
+  write("hours.csv", others + ["{name}{all_closed}"])
+  for file in ["checkouts.csv", "vans.csv", "pickups.csv", "exceptions.csv"] {
+    if io.exists(in_county(file)) {
+      write(file, lines_of(file).filter(row => not row.contains(name)))
+    }
+  }
+}
+
+// Returns why the program wouldn't start, or "none".
+pub fn complaint() -> Text {
+  run_as_written()
+  _ = folder.load("county") catch e { return e.message }
+  "none"
+}
+
+// The same, once this file is in the folder.
+pub fn complaint_with(name: Str, contents: [u8]) -> Text {
+  put(name, contents)
+  complaint()
+}
+
 pub const up = "\x1b[A"
 pub const down = "\x1b[B"
 pub const left = "\x1b[D"
@@ -26,32 +145,6 @@ pub const choose_mill_road = "n{down}{down}\r"
 
 // The keys that close this many days from the cursor's, and end on the last.
 pub fn close_days(count: Int) -> Text { " {right.repeat(count - 1)}c" }
-
-fn in_county(name: Str) -> Path {
-  top: Path = "county"
-  top.inside(name) else panic("{name} is outside the folder")
-}
-
-// In all of these files, #13 stands for 2027-01-13.
-pub fn write(name: Str, rows: [Text]) {
-  io.save(in_county(name), rows.join("\n").replace("#", "2027-01-"))
-}
-
-pub fn lines_of(name: Str) -> List<Text> {
-  io.read_text(in_county(name)).lines().map(line => line.replace("2027-01-", "#"))
-}
-
-pub fn list_pickups(rows: [Text]) {
-  write("pickups.csv", ["id,branch,ready,van,deadline,open_days"] + rows)
-}
-
-// Gives the county its three branches, and lists that have just their headers.
-pub fn clear_lists() {
-  write("hours.csv", hours_rows)
-  write("checkouts.csv", ["id,branch,due"])
-  write("vans.csv", ["id,branch,date,returns"])
-  list_pickups([])
-}
 
 pub type Desk { pub state: App, pub session: ui.Session }
 

@@ -1,7 +1,8 @@
 import ./fixtures { jan }
 import ./folder
+import ./office
 
-with Fs, Disk, FileInfo, FileControl = fixtures.county_disk()
+with Fs, Disk, FileInfo, FileControl = office.stocked_county()
 
 test "the sample loads with nothing to export, whatever the weekday" {
   run_as_written()

@@ -1,20 +1,13 @@
 // Files that change while the program is open, through the files and the screen.
 import io
 import ./exports
-import ./fixtures
-import ./office { Desk, clear_lists, down, left, lines_of, right, up, write }
+import ./office { Desk, down, exported, left, lines_of, list_checkouts, right, up, write }
 
-with Fs, Disk, FileInfo, FileControl = fixtures.county_disk()
-
-fn list_c1(due: Int) {
-  write("checkouts.csv", ["id,branch,due", "C1,Eastside,#{due}"])
-}
+with Fs, Disk, FileInfo, FileControl = office.bare_county()
 
 // Opens the county, in which C1 is due at Eastside on the 13th, and types the keys.
 fn open_with(keys: Str) -> Desk {
-  run_as_written()
-  clear_lists()
-  list_c1(13)
+  list_checkouts(["C1,Eastside,#13"])
   var desk = Desk.new()
   _ = desk.press(keys)
   desk
@@ -24,7 +17,7 @@ const start_again = "Nothing was exported. Start the program again."
 
 test "a book that a newer list has renewed isn't exported, and edits are still saved" {
   var desk = open_with("c")
-  list_c1(28)
+  list_checkouts(["C1,Eastside,#28"])
   files = Fs.files
   screen = desk.press(each("ey", "eb"))
   expect Fs.files == files
@@ -53,7 +46,7 @@ test "files that are rewritten as they were don't stop an edit or an export" {
   }
 
   expect desk.press("{up}{left}cey").has("Exported to exports/changes-0002.csv")
-  expect lines_of("exports/changes-0002.csv").has("due,Eastside,C1,#13,#14")
+  expect exported(2).has("due,Eastside,C1,#13,#14")
 }
 
 type Mishap = grown | one_byte_changed | emptied | removed
@@ -137,7 +130,7 @@ test "nothing is exported while the folder has another name, even if a copy has 
   io.remove_tree("county")
   io.rename("county-2027", "county")
   expect desk.press("ey").has("Exported to exports/changes-0001.csv")
-  expect lines_of("exports/changes-0001.csv").last() == "due,Eastside,C1,#13,#21"
+  expect exported(1).last() == "due,Eastside,C1,#13,#21"
 }
 
 fn all_names() -> List<Text> { io.walk(".", _ => true).map(entry => entry.name) }

@@ -2,10 +2,13 @@
 import io
 import ./fixtures { jan }
 import ./folder
-import ./office { Desk, close_days, down, escape, left, right, screen_after, up }
+import ./office {
+  Desk, close_days, down, escape, left, list_checkouts, list_pickups, list_vans, right,
+  screen_after, up,
+}
 import ./pile
 
-with Fs, Disk, FileInfo, FileControl = fixtures.county_disk()
+with Fs, Disk, FileInfo, FileControl = office.stocked_county()
 
 test "the grid has a row for each branch and a column for each day" {
   expect screen_after("", (60, 24))[1..5] == [
@@ -86,7 +89,7 @@ test "+ spreads the returns, and - gathers them again" {
 }
 
 test "a closure takes its spread with it, even from a reopening that it shared" {
-  Fs.write_file("county/checkouts.csv", fixtures.checkouts_csv + "C7,Eastside,2027-01-18")
+  Fs.write_file("county/checkouts.csv", office.checkouts_csv + "C7,Eastside,2027-01-18")
   holiday = "]c["
   expect screen_after(holiday + close_days(6) + "++xl") == screen_after(holiday + "l")
   expect screen_after(close_days(6) + right + right + "c" + left + left + "++xl")
@@ -250,7 +253,9 @@ test "a newer list with an earlier date doesn't take back the one that was expor
 }
 
 fn write_lists(c1: Int = 13, c2: Int = 14, p1: Int = 13) {
-  for (path, text) in fixtures.eastside_lists(c1, c2, p1) { Fs.write_file(path, text) }
+  list_checkouts(["C1,Eastside,#{c1}", "C2,Eastside,#{c2}"])
+  list_vans([])
+  list_pickups(["P1,Eastside,#11,,#{p1},3"])
 }
 
 // Closes the 13th to the 16th and exports, which moves C1, C2 and P1 to the 18th.
