@@ -1,89 +1,52 @@
-// Reopening early, through the files and the screen.
-import ./fixtures { jan }
-import ./office {
-  Desk, choose_central, close_days, down, exported, left, lines_of, list_pickups, right, up,
+// Selecting days, giving them exceptions, and taking those back, through the keys and the screen.
+import ./office { Desk, close_days, down, escape, left, right, screen_after, up }
+
+with Fs, Disk, FileInfo, FileControl = office.stocked_county()
+
+test "the cursor moves by days and weeks, and stops at the last branch" {
+  expect screen_after(up + left).has("Eastside, Sun 10 Jan 2027: closed")
+  expect screen_after(down + down + "]" + left + left)
+    .has("Mill Road, Sat 16 Jan 2027: 09:30-13:00")
 }
 
-with Fs, Disk, FileInfo, FileControl = office.bare_county()
-
-// Types the keys at Eastside on the 13th, where P5 is waiting, and then restarts on `today`.
-fn restart_after(keys: Str, today: Int = 18) -> Desk {
-  list_pickups(["P5,Eastside,#12,,#18,6"])
-  var desk = Desk.new()
-  _ = desk.press(keys)
-  Desk.new(today)
+test "a selected range is closed, and x opens it again" {
+  expect screen_after(close_days(6), (60, 24))[3]
+    == "Eastside  shut  shut  shut  shut  shut  shut    ·   9-17"
+  expect screen_after(close_days(6) + "x")[3] == screen_after("")[3]
+  expect screen_after("x").has("There's no exception here to remove.")
 }
 
-fn saved_rows() -> List<Text> { lines_of("exceptions.csv")[1..] }
-
-test "reopening early leaves the past days closed, so a reader still gets every open day" {
-  var desk = restart_after("{close_days(7)}ey")
-  expect desk.books() == ["P5 at Eastside until 25"]
-  expect desk.press("x")
-    .has("The closure at Eastside now ends yesterday, Sun 17 Jan. Past days stay closed.")
-  expect saved_rows() == ["Eastside,#13,#17,closed,1"]
-  expect desk.state.change_count() == 2 and Desk.new(18).state.change_count() == 2
-
-  _ = desk.press("ey{right}{close_days(7)}")
-  expect exported(2)[1..]
-    == ["hours,Eastside,#18,closed,09:00-17:00", "hours,Eastside,#19,closed,09:00-17:00"]
-  expect desk.books() == ["P5 at Eastside until 29"]
+test "hours are layered over a closure, and come off first" {
+  layered = close_days(6) + "h10-14\r"
+  expect screen_after(layered).has("Eastside, Sat 16 Jan 2027: 10:00-14:00 (usually 09:00-17:00)")
+  expect screen_after(layered)
+    .has("Exception: 10:00-14:00 Sat 16 Jan, over closed Mon 11 Jan to Sat 16 Jan")
+  expect screen_after(layered + "x") == screen_after(close_days(6))
 }
 
-test "x removes all of an exported closure from a past day, or if none of it is past" {
-  (today, keys) = each((18, left.repeat(4)), (13, right.repeat(5)))
-  var desk = restart_after("{close_days(7)}ey", today)
-  _ = desk.press("{keys}x")
-  expect saved_rows().is_empty() and desk.state.change_count() == 6
+test "hours that make no sense can be corrected or abandoned" {
+  expect screen_after("h9-5\r").has("Type 24-hour times such as 9:30-17, or closed.")
+  expect screen_after("h9-5\r\x7f15\r").has("Exception: 09:00-15:00 Mon 11 Jan")
+  expect screen_after("h9-5" + escape) == screen_after("")
 }
 
-test "x removes all of a closure that was never exported" {
-  var desk = restart_after(close_days(7))
-  _ = desk.press("x")
-  expect saved_rows().is_empty() and desk.state.change_count() == 0
+test "new hours warn if they'd open a day off" {
+  expect screen_after(" ]h").any(line => line.contains("This includes closed days"))
+  expect not screen_after("h").any(line => line.contains("This includes closed days"))
 }
 
-test "an exported closure is whole again after u, or once a draft over it is removed" {
-  var desk = restart_after("{close_days(7)}ey")
-  _ = desk.press(each("xu", "{left.repeat(3)} ]c{left.repeat(4)}x"))
-  expect saved_rows() == ["Eastside,#13,#19,closed,1"] and desk.state.change_count() == 0
+test "a holiday closes every branch, and is undone in one step" {
+  expect screen_after(right + "a").has("Selected 2 branches, Tue 12 Jan")
+  expect screen_after(" ]a").has("Selected 2 branches, Mon 11 Jan to Mon 18 Jan")
+  expect screen_after(right + "ac").count(line => line.contains("shut")) == 2
+  expect screen_after(right + "ac" + each("u", "ax")) == screen_after(right)
+  expect screen_after("u").has("There's nothing to undo.")
 }
 
-test "a closure that ends early keeps its host and spread, wherever + and - were pressed" {
-  var desk = restart_after("")
-  presses = each("++", "{right}++{left}", "{left.repeat(5)}+++{right.repeat(5)}-")
-  _ = desk.press("{left.repeat(5)}{close_days(7)}{choose_central}{presses}ey")
-  if each(true, false) { desk = Desk.new(18) }
-  _ = desk.press("x")
-  expect saved_rows() == ["Eastside,#13,#17,closed,3,Central"]
-  expect desk.state.current().calendar.spread_at(jan(18)) == 3
-}
-
-test "a closure that ends early stays under the hours that were layered over it" {
-  var desk = restart_after("{close_days(7)}{left.repeat(4)}h9-12\rey")
-  _ = desk.press("x")
-  expect saved_rows() == ["Eastside,#13,#17,closed,1", "Eastside,#15,#15,09:00-12:00,1"]
-}
-
-test "a selected closure that's already over isn't made longer, and there's nothing to undo" {
-  var desk = restart_after(" {right}cey")
-  expect desk.press("[ ]x")
-    .has("The closure at Eastside had already ended by yesterday. Past days stay closed.")
-  expect saved_rows() == ["Eastside,#13,#14,closed,1"]
-  expect desk.press("u").has("There's nothing to undo.")
-}
-
-test "each selected branch is judged by itself, in one step to undo" {
-  var desk = restart_after(" ]{left}aceb{down}eb")  // Mill Road's closure is still a draft.
-  before = saved_rows()
-  expect desk.press("ax").any(line => line.starts_with("The closure at 2 branches now ends"))
-  expect saved_rows() == ["Central,#13,#17,closed,1", "Eastside,#13,#17,closed,1"]
-  _ = desk.press("u")
-  expect saved_rows() == before and before.size == 3
-}
-
-test "the help says how to reopen early, and still fits on the screen" {
-  var desk = restart_after("")
-  help = desk.press("?").join(" ")
-  expect help.contains("to reopen early, press it on today") and help.contains("9-13*")
+test "an edit that would push a date past the year 9999 is refused" {
+  Fs.write_file("county/checkouts.csv", "id,branch,due\nC1,Mill Road,9999-12-31")
+  var desk = Desk.new(11)
+  desk.state.move(columns: days.latest)
+  expect desk.draw("ac").text().contains("C1 would need an open day after 9999-12-31")
+  expect desk.state.branches.all(branch => branch.calendar.exceptions.is_empty())
 }

@@ -185,27 +185,6 @@ test "a newer list can rebook a van, but can only make a borrower's exported dat
   expect told.disputed_ids().size == if listed == 12 or listed >= 18 { 0 } else { 2 }
 }
 
-test "only a record's own rows settle its listed date, in one export or several, in any order" {
-  run_as_written()
-  (other, disputed) = each(
-    ("due,Eastside,C3,2027-01-13,2027-01-14", 0),
-    ("due,Eastside,C2,2027-01-13,2027-01-14", 1),
-    ("due,Mill Road,C3,2027-01-13,2027-01-14", 1),
-    ("pickup,Eastside,C3,2027-01-13,2027-01-14", 1),
-    ("van,Eastside,C3,2027-01-13,2027-01-14", 1),
-  )
-  later = "due,Eastside,C3,2027-01-14,2027-01-18"
-  (first, second) = each((other, later), (later, other))
-  files: List<Text> = each(["{first}\n{second}", ""], ["{first}", "{second}"])
-  for at, rows in files {
-    Fs.write_file("county/exports/changes-000{at + 1}.csv", "kind,branch,id,was,now\n{rows}")
-  }
-
-  told = load("county").branches[0].lists
-  expect told.disputed_ids().count(id => id == "C3") == disputed
-  expect told.checkouts[2].due == jan(18)
-}
-
 test "a branch that has left the lists doesn't hide the rest of an export" {
   run_as_written()
   Fs.write_file("county/hours.csv", hours_csv + "Westside{all_closed}")

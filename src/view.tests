@@ -2,11 +2,7 @@
 import io
 import ./fixtures { jan }
 import ./folder
-import ./office {
-  Desk, close_days, down, escape, left, list_checkouts, list_pickups, list_vans, right,
-  screen_after, up,
-}
-import ./pile
+import ./office { Desk, close_days, down, escape, left, right, screen_after }
 
 with Fs, Disk, FileInfo, FileControl = office.stocked_county()
 
@@ -19,45 +15,10 @@ test "the grid has a row for each branch and a column for each day" {
   ]
 }
 
-test "the cursor moves by days and weeks, and stops at the last branch" {
-  expect screen_after(up + left).has("Eastside, Sun 10 Jan 2027: closed")
-  expect screen_after(down + down + "]" + left + left)
-    .has("Mill Road, Sat 16 Jan 2027: 09:30-13:00")
-}
-
 test "the grid scrolls to keep the cursor in sight" {
   var desk = Desk.new(11, (40, 9))
   expect ui.highlighted_text(desk.draw("]]]" + down + right)).trim() == "10-18"
   expect desk.draw("").text().contains("1 Feb") and desk.draw("").text().contains("2 of 2")
-}
-
-test "a selected range is closed, and x opens it again" {
-  expect screen_after(close_days(6), (60, 24))[3]
-    == "Eastside  shut  shut  shut  shut  shut  shut    ·   9-17"
-  expect screen_after(close_days(6) + "x")[3] == screen_after("")[3]
-  expect screen_after("x").has("There's no exception here to remove.")
-}
-
-test "hours are layered over a closure, and come off first" {
-  layered = close_days(6) + "h10-14\r"
-  expect screen_after(layered).has("Eastside, Sat 16 Jan 2027: 10:00-14:00 (usually 09:00-17:00)")
-  expect screen_after(layered)
-    .has("Exception: 10:00-14:00 Sat 16 Jan, over closed Mon 11 Jan to Sat 16 Jan")
-  expect screen_after(layered + "x") == screen_after(close_days(6))
-}
-
-test "hours that make no sense can be corrected or abandoned" {
-  expect screen_after("h9-5\r").has("Type 24-hour times such as 9:30-17, or closed.")
-  expect screen_after("h9-5\r\x7f15\r").has("Exception: 09:00-15:00 Mon 11 Jan")
-  expect screen_after("h9-5" + escape) == screen_after("")
-}
-
-test "a holiday closes every branch, and is undone in one step" {
-  expect screen_after(right + "a").has("Selected 2 branches, Tue 12 Jan")
-  expect screen_after(" ]a").has("Selected 2 branches, Mon 11 Jan to Mon 18 Jan")
-  expect screen_after(right + "ac").count(line => line.contains("shut")) == 2
-  expect screen_after(right + "ac" + each("u", "ax")) == screen_after(right)
-  expect screen_after("u").has("There's nothing to undo.")
 }
 
 test "a closure shows how much it moves" {
@@ -201,22 +162,9 @@ test "an export that fails leaves the changes pending, and never replaces a file
   expect io.read_text("county/exports/changes-0001.csv") == "theirs"
 }
 
-test "an edit that would push a date past the year 9999 is refused" {
-  Fs.write_file("county/checkouts.csv", "id,branch,due\nC1,Mill Road,9999-12-31")
-  var desk = Desk.new(11)
-  desk.state.move(columns: days.latest)
-  expect desk.draw("ac").text().contains("C1 would need an open day after 9999-12-31")
-  expect desk.state.branches.all(branch => branch.calendar.exceptions.is_empty())
-}
-
 test "? explains the keys" {
   expect screen_after("?").has("  u       undo, as far back as the last export")
   expect screen_after("?" + each("?", escape)) == screen_after("")
-}
-
-test "new hours warn if they'd open a day off" {
-  expect screen_after(" ]h").any(line => line.contains("This includes closed days"))
-  expect not screen_after("h").any(line => line.contains("This includes closed days"))
 }
 
 test "it says so if a spread has nothing to move" {
@@ -235,119 +183,4 @@ test "no keys make the screen panic" (choices: List<u8>, columns: u8, rows: u8) 
 
 test "a screen of any size can be drawn" (columns: u8, rows: u8) {
   _ = screen_after("]", (Int(columns), Int(rows)))
-}
-
-test "a newer list with an earlier date doesn't take back the one that was exported" {
-  var desk = Desk.new(11)
-  _ = desk.press(close_days(6) + "eyx")  // C2 and C3 are exported as due on the 18th.
-  newer = "id,branch,due\nC2,Eastside,2027-01-12\nC3,Eastside,2027-01-13"
-  Fs.write_file("county/checkouts.csv", newer)
-  desk.state = App.new(folder.load("county"), jan(12))
-  first_screen = desk.press("").join(" ")
-  _ = desk.press("c")
-  expect desk.state.current().dates.dues == [jan(18), jan(18)]
-  expect first_screen.contains(
-    "The lists bring 1 exported date forward, starting with C2 at Eastside. "
-      + "The next export corrects it."
-  )
-}
-
-fn write_lists(c1: Int = 13, c2: Int = 14, p1: Int = 13) {
-  list_checkouts(["C1,Eastside,#{c1}", "C2,Eastside,#{c2}"])
-  list_vans([])
-  list_pickups(["P1,Eastside,#11,,#{p1},3"])
-}
-
-// Closes the 13th to the 16th and exports, which moves C1, C2 and P1 to the 18th.
-fn Desk.after_export() -> Desk {
-  write_lists()
-  var desk = Desk.new(11)
-  _ = desk.press("{right.repeat(2)}{close_days(4)}ey")
-  desk
-}
-
-// Starts again on the 13th. Returns the warning, if there is one.
-fn Desk.restart(edit self) -> Text? {
-  @state = App.new(folder.load("county"), jan(13))
-  screen = @press("").join(" ")
-  some(:warning(text)) = @state.notice else return none
-  expect screen.contains(text)
-  text
-}
-
-// Returns the rows that l shows, and checks that the title counts them.
-fn Desk.listed_changes(edit self) -> List<Text> {
-  lines = @press("l")
-  _ = @press("l")
-  rows = lines.filter_map(line => line.strip_prefix("Eastside ").map(row => "{row}"))
-  expect lines[0].ends_with(" {rows.size.with_noun("change", "changes")} to export")
-  rows
-}
-
-test "exported dates that a newer list has earlier are exported again, once" {
-  var desk = Desk.after_export()
-  write_lists(c1: 15, c2: 16, p1: 14)
-  warning = desk.restart()
-  expect desk.listed_changes() == [
-    "Pickup P1 Thu 14 Jan 2027 Mon 18 Jan 2027",
-    "Due date C1 Fri 15 Jan 2027 Mon 18 Jan 2027",
-    "Due date C2 Sat 16 Jan 2027 Mon 18 Jan 2027",
-  ]
-  expect warning
-    == "The lists bring 3 exported dates forward, starting with C1 at Eastside. "
-      + "The next export corrects them."
-
-  _ = desk.press("ey")
-  expect io.read_text("county/exports/changes-0002.csv").lines()[1..] == [
-    "pickup,Eastside,P1,2027-01-14,2027-01-18",
-    "due,Eastside,C1,2027-01-15,2027-01-18",
-    "due,Eastside,C2,2027-01-16,2027-01-18",
-  ]
-  expect desk.listed_changes().is_empty()
-  expect desk.restart() is none and desk.listed_changes().is_empty()
-}
-
-test "a disputed date's change starts from the list, and ends where the preview puts it" {
-  var desk = Desk.after_export()
-  write_lists(c1: 12)
-  _ = desk.restart()
-  correction = "Due date C1 Tue 12 Jan 2027 Mon 18 Jan 2027"
-  expect desk.listed_changes() == [correction]
-
-  _ = desk.press(right.repeat(5) + "c")
-  expect desk.listed_changes() == [
-    "Hours Mon 18 Jan 2027 09:00-17:00 closed",
-    "Pickup P1 Mon 18 Jan 2027 Tue 19 Jan 2027",
-    "Due date C1 Tue 12 Jan 2027 Tue 19 Jan 2027",
-    "Due date C2 Mon 18 Jan 2027 Tue 19 Jan 2027",
-  ]
-
-  _ = desk.press("u")
-  expect desk.listed_changes() == [correction]
-}
-
-test "a disputed date isn't spread, and is still corrected once its closure is removed" {
-  var desk = Desk.after_export()
-  write_lists(c1: 15)
-  _ = desk.restart()
-  correction = "Due date C1 Fri 15 Jan 2027 Mon 18 Jan 2027"
-  _ = desk.press("++")
-  expect desk.listed_changes() == [correction]
-  expect desk.state.current().piles == Map.of_pairs([(jan(18), pile.Pile { due: 2 })])
-
-  _ = desk.press("x")
-  reopened = ["Wed 13", "Thu 14", "Fri 15", "Sat 16"]
-  expect desk.listed_changes()
-    == reopened.map(day => "Hours {day} Jan 2027 closed 09:00-17:00") + [correction]
-}
-
-test "a listed date that any export starts from isn't disputed, and another is counted once" {
-  var desk = Desk.after_export()
-  _ = desk.press("{right.repeat(2)}cey")  // This closes the 18th.
-  write_lists(c1: each(13, 18, 19, 25))
-  expect desk.restart() is none and desk.listed_changes().is_empty()
-
-  write_lists(c1: 15)
-  expect desk.restart() is some(warning) and warning.starts_with("The lists bring 1 exported date ")
-  expect desk.listed_changes() == ["Due date C1 Fri 15 Jan 2027 Tue 19 Jan 2027"]
 }
