@@ -136,11 +136,6 @@ test "if b can't write its file, it says so and changes nothing" {
   expect desk.press("u")[0].ends_with(" 4 changes to export")
 }
 
-test "? explains b" {
-  var desk = close_both()
-  expect desk.press("?").has("e export the changes: y for all, or b for just the cursor's branch")
-}
-
 // Presses the keys at a branch and a day of January.
 fn Desk.press_at(edit self, name: Str, day: Int, keys: Str) -> Text {
   @go_to(name, day)

@@ -1,6 +1,36 @@
-import ./office { Desk, choose_central, list_pickups }
+import ./office {
+  Desk, choose_central, close_days, down, escape, list_pickups, right, screen_after,
+}
 
 with Fs, Disk, FileInfo, FileControl = office.bare_county()
+
+test "l lists every change at every branch"
+    with Fs, Disk, FileInfo, FileControl = office.stocked_county() {
+  rows = screen_after(right + "a" + right + "cl")[2..14].map(line => line.words().list().join(" "))
+  expect rows == [
+    "Eastside Hours Tue 12 Jan 2027 09:00-17:00 closed",
+    "Eastside Hours Wed 13 Jan 2027 09:00-17:00 closed",
+    "Eastside Van load V1 Wed 13 Jan 2027 Wed 20 Jan 2027",
+    "Eastside Pickup P1 Wed 13 Jan 2027 Fri 15 Jan 2027",
+    "Eastside Pickup P2 Tue 19 Jan 2027 Tue 26 Jan 2027",
+    "Eastside Due date C3 Wed 13 Jan 2027 Thu 14 Jan 2027",
+    "Mill Road Hours Tue 12 Jan 2027 10:00-18:00 closed",
+    "Mill Road Hours Wed 13 Jan 2027 10:00-18:00 closed",
+    "Mill Road Extra van V1 Wed 13 Jan 2027 Thu 14 Jan 2027",
+    "Mill Road Due date C6 Tue 12 Jan 2027 Thu 14 Jan 2027",
+    "",
+    "",
+  ]
+  expect screen_after("l").has("Nothing has changed.")
+  expect screen_after("l" + escape) == screen_after("")
+}
+
+test "a long list scrolls to its last change"
+    with Fs, Disk, FileInfo, FileControl = office.stocked_county() {
+  expect not screen_after(close_days(6) + "l", (80, 9)).any(line => line.contains("C4"))
+  expect screen_after(close_days(6) + "l" + down.repeat(11), (80, 9))
+    .any(line => line.contains("C4"))
+}
 
 // Closes Eastside on the 13th, where these books are waiting, and returns the lines that l shows.
 fn listed(ids: [Text], has_host: Bool = true, columns: Int = 80) -> List<Text> {

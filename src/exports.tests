@@ -2,9 +2,47 @@ import sim
 import ./county { County }
 import ./fixtures { jan }
 import ./folder
-import ./office
+import ./office { Desk, escape, exported, right, screen_after }
 
 with Fs, Disk, FileInfo, FileControl = office.stocked_county()
+
+test "an export has the changes in the list, and leaves none" {
+  screen = screen_after(right + right + "acey")
+  expect screen.has("Exported to exports/changes-0001.csv")
+  expect screen[0].ends_with(" 0 changes to export")
+  expect exported(1) == [
+    "kind,branch,id,was,now",
+    "hours,Eastside,#13,09:00-17:00,closed",
+    "van,Eastside,V1,#13,#20",
+    "pickup,Eastside,P1,#13,#14",
+    "pickup,Eastside,P2,#19,#26",
+    "due,Eastside,C3,#13,#14",
+    "hours,Mill Road,#13,10:00-18:00,closed",
+    "extra_van,Mill Road,V1,#13,#14",
+  ]
+}
+
+test "after an export, removing the closure only changes the hours" {
+  var desk = Desk.new(11)
+  expect desk.draw("ceyu").text().contains("There's nothing to undo.")
+  _ = desk.press("xey")
+  expect exported(2)[1..] == ["hours,Eastside,#11,closed,09:00-17:00"]
+  expect desk.state.current().dates.dues[1] == jan(12)
+}
+
+test "nothing is exported without a change and a yes" {
+  expect screen_after("e").has("There's nothing to export.")
+  expect screen_after("ce" + each("n", escape)) == screen_after("c")
+  expect not io.exists("county/exports")
+}
+
+test "an export that fails leaves the changes pending, and never replaces a file" {
+  var desk = Desk.new(11)
+  Fs.write_file("county/exports/changes-0001.csv", "theirs")
+  expect desk.draw("cey").text().contains("Can't export")
+  expect desk.state.change_count() == 3
+  expect io.read_text("county/exports/changes-0001.csv") == "theirs"
+}
 
 // Closes Eastside on Monday 11 January and exports. Returns whether the screen says that it worked.
 fn close_and_export(county: County) -> Bool {

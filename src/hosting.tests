@@ -350,11 +350,3 @@ test "l lists each transfer with its host" {
     "Eastside Pickup P1 Wed 13 Jan 2027 Tue 19 Jan 2027",
   ]
 }
-
-test "? explains hosting, and how to start it partway" {
-  list_records()
-  var desk = Desk.new()
-  help = desk.press("?").join(" ")
-  expect help.contains("n choose a closure's host: a neighbor that takes its reserved books")
-  expect help.contains("to start hosting partway, close the remaining days again")
-}

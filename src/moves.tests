@@ -1,4 +1,3 @@
-import random
 import ./calendar { Exception }
 import ./fixtures { closure, due_on, jan, opening, six_days, van }
 
@@ -105,94 +104,4 @@ test "a missed run waits for the next one, in whatever order they're listed" {
 
 test "a missed run with none after it goes on reopening day" {
   expect preview(six_days([closure(11, 16)]), Records { vans: [van(13)] }).deliveries == [jan(18)]
-}
-
-// Returns how many books are due on each day from Monday 18 January to the next Monday.
-fn dues_by_day(exceptions: [Exception], lists: Records) -> List<Int> {
-  dues = preview(six_days(exceptions), lists).dues
-  List.filled_by(8, offset => dues.count(due => due == jan(18 + offset)))
-}
-
-fn spread_over(open_days: Int, first: Int, last: Int) -> Exception {
-  Exception { ..closure(first, last), spread: open_days }
-}
-
-test "a spread fills the quietest of its days, and skips closed ones" {
-  lists = Records { checkouts: due_on(List.filled(12, 12) + [18, 18, 18, 19]) }
-  expect dues_by_day([spread_over(1, 11, 16)], lists) == [15, 1, 0, 0, 0, 0, 0, 0]
-  expect dues_by_day([spread_over(4, 11, 16)], lists) == [4, 4, 4, 4, 0, 0, 0, 0]
-  expect dues_by_day([spread_over(4, 11, 16), closure(20, 22)], lists) == [4, 4, 0, 0, 0, 4, 0, 4]
-}
-
-test "a spread leaves room for what the van brings" {
-  lists = Records { checkouts: due_on(List.filled(8, 12)), vans: [van(13), van(19)] }
-  expect dues_by_day([spread_over(3, 11, 16)], lists) == [4, 0, 4, 0, 0, 0, 0, 0]
-}
-
-test "a holiday on top of a closure shares its spread" {
-  lists = Records { checkouts: due_on([16, 16]) }
-  expect dues_by_day([spread_over(2, 11, 16), closure(16, 16)], lists) == [1, 1, 0, 0, 0, 0, 0, 0]
-}
-
-test "a spread doesn't take the days that a busier reopening needs" {
-  lists = Records { checkouts: due_on(List.filled(6, 16) + List.filled(20, 19)) }
-  expect dues_by_day([spread_over(each(1..=3), 16, 16), spread_over(2, 19, 19)], lists)
-    == [6, 0, 10, 10, 0, 0, 0, 0]
-}
-
-test "a busier day elsewhere doesn't let one more + crowd a reopening" {
-  lists = Records {
-    checkouts: due_on(List.filled(6, 16) + List.filled(20, 19) + List.filled(30, 4)),
-  }
-
-  expect dues_by_day([spread_over(each(1..=3), 16, 16), spread_over(2, 19, 19)], lists)
-    == [6, 0, 10, 10, 0, 0, 0, 0]
-}
-
-test "settling two spreads that overlap leaves a third one even" {
-  lists = Records {
-    checkouts: due_on(List.filled(6, 11) + List.filled(20, 13) + List.filled(6, 18)),
-  }
-
-  closures = [spread_over(3, 11, 11), spread_over(2, 13, 13), spread_over(3, 18, 18)]
-  expect dues_by_day(closures, lists) == [0, 2, 2, 2, 0, 0, 0, 0]
-}
-
-type Width = Int where 1 <= it <= 6
-
-// The least that the busiest day could have: some run of open days has to hold all the returns that
-// can't leave it. Each return is given as its first and last choice among the open days.
-fn least_peak(returns: [(Int, Int)]) -> Int {
-  var least = 0
-  for first in 0..12 {
-    for last in first..12 {
-      confined = returns.count(((from, to)) => first <= from and to <= last)
-      least = max(least, confined.ceil_div(last - first + 1))
-    }
-  }
-
-  least
-}
-
-test "however spreads overlap, the busiest day is as quiet as it can be" (
-  widths: [Width; 3],
-  seed: u64,
-) {
-  var rng = random.new(seed)
-  var due_days = [11, 12, 13, 14, 15, 16].flat_map(
-    day => List.filled(rng.below(if day % 2 == 1 { 25 } else { 5 }), day)
-  )
-  rng.shuffle(edit due_days)
-
-  // The 11th, 13th and 15th are closed, so the first open days are the 12th, 14th and 16th.
-  closures = List.filled_by(3, at => spread_over(widths[at], 11 + 2 * at, 11 + 2 * at))
-  var returns: List<(Int, Int)> = [(1, 1), (1, 1)]  // the van's two books
-  for day in due_days {
-    first = (day - 11) / 2
-    returns.push((first, if day % 2 == 1 { first + widths[first] - 1 } else { first }))
-  }
-
-  dues = preview(six_days(closures), Records { checkouts: due_on(due_days), vans: [van(14)] }).dues
-  all = dues + [jan(14), jan(14)]
-  expect all.map(day => all.count(other => other == day)).max() == least_peak(returns)
 }

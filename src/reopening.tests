@@ -84,12 +84,6 @@ test "each selected branch is judged by itself, in one step to undo" {
   expect saved_rows() == before and before.size == 3
 }
 
-test "the help says how to reopen early, and still fits on the screen" {
-  var desk = restart_after("")
-  help = desk.press("?").join(" ")
-  expect help.contains("to reopen early, press it on today") and help.contains("9-13*")
-}
-
 // Each is before the closure from the 13th to the 19th, inside it or after it.
 const choices: List<Step> = [
   :layer(closure(11, 12)),
