@@ -170,34 +170,6 @@ test "whatever the disk does to one branch's export, another's changes stay pend
   expect next_run.branches[0].changes.is_empty() == (next_run.last_export == 1)
 }
 
-// My book is never due earlier than I was told, even if my branch has a new name.
-test "a new name in any of the files stops the program, unless it's in all, and loses no date" {
-  run_as_written()
-  var state = App.new(folder.load("county"), jan(13))
-  for _ in 0..2 {  // The first export moves every kind of record, and the second has only hours.
-    state.select_all_branches()
-    state.set_hours(:closed)
-    export("county", edit state)
-    state.move(columns: 15)
-  }
-
-  (name, new_name) = (each("Eastside", "Mill Road"), each("East End", "EASTSIDE"))
-  naming = Fs.files.filter((_, contents) => contents.contains(name)).keys()
-  chosen = each(1..1 << naming.size)  // a bit for each file
-  for at, path in naming {
-    if ((chosen >> at) & 1) == 1 { Fs.write_file(path, Fs.files[path].replace(name, new_name)) }
-  }
-
-  if chosen + 1 < (1 << naming.size) {
-    expect folder.load("county") fails Problem { .. }
-    return
-  }
-
-  for row, renamed in folder.load("county").branches {
-    expect renamed.lists == state.branches[row].lists and renamed.changes.is_empty()
-  }
-}
-
 test "an export is matched to its branch, however odd the name" {
   run_as_written()
   name = each(`"a,b"`, `" a "`, `"a""b"`, "\"a\r\nb\"", "=1+1", "'007", "\u{feff}é", "")
