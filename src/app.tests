@@ -1,5 +1,8 @@
 // Selecting days, giving them exceptions, and taking those back, through the keys and the screen.
-import ./office { Desk, close_days, down, escape, left, right, screen_after, up }
+import ./office {
+  Desk, close_days, down, escape, exported, left, lines_of, list_checkouts, page_down, page_up,
+  right, screen_after, up,
+}
 
 with Fs, Disk, FileInfo, FileControl = office.stocked_county()
 
@@ -7,6 +10,19 @@ test "the cursor moves by days and weeks, and stops at the last branch" {
   expect screen_after(up + left).has("Eastside, Sun 10 Jan 2027: closed")
   expect screen_after(down + down + "]" + left + left)
     .has("Mill Road, Sat 16 Jan 2027: 09:30-13:00")
+}
+
+test "Page Down and Page Up move by a week" {
+  var desk = Desk.new(13)
+  expect desk.press(page_down).has("Eastside, Wed 20 Jan 2027: 09:00-17:00")
+  expect desk.press(page_up + page_up).has("Eastside, Wed 6 Jan 2027: 09:00-17:00")
+}
+
+test "Escape drops the selection, so only the cursor's day closes"
+    with Fs, Disk, FileInfo, FileControl = office.bare_county() {
+  var desk = Desk.new(13)
+  expect desk.press(" {right}{right}{escape}c")[0].ends_with(" 1 change to export")
+  expect lines_of("exceptions.csv")[1..] == ["Eastside,#15,#15,closed,1"]
 }
 
 test "a selected range is closed, and x opens it again" {
@@ -49,4 +65,29 @@ test "an edit that would push a date past the year 9999 is refused" {
   desk.state.move(columns: days.latest)
   expect desk.draw("ac").text().contains("C1 would need an open day after 9999-12-31")
   expect desk.state.branches.all(branch => branch.calendar.exceptions.is_empty())
+}
+
+test "a moves the cursor to the first branch, and +, = and n only apply there"
+    with Fs, Disk, FileInfo, FileControl = office.bare_county() {
+  list_checkouts(["C1,Eastside,#13", "C2,Eastside,#13", "C3,Central,#13", "C4,Central,#13"])
+  var desk = Desk.new(13)
+  (keys, closures, c3) = each(
+    (each("+", "="), ["closed,2", "closed,1", "closed,1"], 15),
+    ("n{down}\r", ["closed,1,Eastside", "closed,1,", "closed,1,"], 14),
+  )
+  _ = desk.press("aca{keys}")
+  expect desk.state.current().name == "Central"
+  expect lines_of("exceptions.csv")[1..] == [
+    "Central,#13,#13,{closures[0]}",
+    "Eastside,#13,#13,{closures[1]}",
+    "Mill Road,#13,#13,{closures[2]}",
+  ]
+
+  _ = desk.press("ey")
+  expect exported(1).filter(row => row.starts_with("due")) == [
+    "due,Central,C3,#13,#{c3}",
+    "due,Central,C4,#13,#14",
+    "due,Eastside,C1,#13,#14",
+    "due,Eastside,C2,#13,#14",
+  ]
 }

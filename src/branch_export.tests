@@ -2,7 +2,8 @@
 import io
 import ./fixtures { jan }
 import ./office {
-  Desk, choose_central, choose_mill_road, down, exported, list_checkouts, list_pickups, right, up,
+  Desk, choose_central, choose_mill_road, down, exported, lines_of, list_checkouts, list_pickups,
+  right, up,
 }
 
 with Fs, Disk, FileInfo, FileControl = office.bare_county()
@@ -91,6 +92,16 @@ test "b goes by the grid's cursor, and not by the selection or the list" {
   var desk = close_both()
   _ = desk.press(each("{down} {up}", "l{down.repeat(6)}") + "eb")
   expect exported(1) == header + eastside_rows
+}
+
+test "b keeps the selection" {
+  list_checkouts(["C1,Eastside,#13"])
+  var desk = Desk.new()
+  _ = desk.press("c] {right}eb")
+  expect exported(1)
+    == header + ["hours,Eastside,#13,09:00-17:00,closed", "due,Eastside,C1,#13,#14"]
+  expect desk.press("c")[0].ends_with(" 2 changes to export")
+  expect lines_of("exceptions.csv").last() == "Eastside,#20,#21,closed,1"
 }
 
 test "a transfer is exported with the branch that sends it" {

@@ -301,6 +301,25 @@ test "after the export, another choice of host doesn't move a book again" {
   expect Desk.new().books() == ["P1 at Central until 15", "P2 at Central until 18", p3_stays]
 }
 
+test "if a transfer's export is lost, listing the book under its host keeps its days" {
+  list_pickups(["P1,Eastside,#11,,#13,3"])
+  var desk = Desk.new()
+  _ = desk.press("{close_days(2)}{choose_central}ey")
+  write_export(1, [])
+  list_pickups(["P1,Central,#13,,#15,3"])
+
+  desk = Desk.new()
+  expect desk.state.change_count() == 2
+  desk.go_to("Central", 14)
+  _ = desk.press("c")
+  expect desk.export() == [
+    "hours,Central,#14,09:00-17:00,closed",
+    "pickup,Central,P1,#15,#16",
+    "hours,Eastside,#13,09:00-17:00,closed",
+    "hours,Eastside,#14,09:00-17:00,closed",
+  ]
+}
+
 test "a host is found again however odd its name, and a blank one is refused" {
   list_records()
   name = each(`"a,b"`, `" a "`, `"a""b"`, "\"a\r\nb\"", "No host", "'007", "\u{feff}é", "")

@@ -113,6 +113,29 @@ fn run_with(keys: Str) -> u8 {
   main()
 }
 
+test "--sample only fills a folder once" {
+  run_as_written()
+  Env.arguments = ["--sample", "demo", "--date", "2027-01-11"]
+  expect run_with("") == 0
+  expect run_with("") == 1
+  expect Log.lines == ["closures: can't write the sample: demo: the folder isn't empty"]
+}
+
+test "it won't start with two columns of one name, or with a file that isn't UTF-8" {
+  run_as_written()
+  Fs.write_file("county/checkouts.csv", "id,branch,due,note,Note\n")
+  expect main() == 1
+  Fs.write_file("county/checkouts.csv", concat([
+    "id,branch,due,title\nC1,Eastside,2027-01-13,",
+    [0xe9],
+  ]))
+  expect main() == 1
+  expect Log.lines == [
+    "closures: checkouts.csv: two columns have the same name, on line 1",
+    "closures: county/checkouts.csv: it isn't UTF-8 text",
+  ]
+}
+
 test "it won't start while any export is missing, even the newest" {
   run_as_written()
   expect run_with("cey{right}cey{right}cey") == 0

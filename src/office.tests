@@ -137,6 +137,8 @@ pub const up = "\x1b[A"
 pub const down = "\x1b[B"
 pub const left = "\x1b[D"
 pub const right = "\x1b[C"
+pub const page_up = "\x1b[5~"
+pub const page_down = "\x1b[6~"
 pub const escape = "\x1b"
 
 // These choose a host for Eastside, starting from "No host".

@@ -49,6 +49,17 @@ test "files that are rewritten as they were don't stop an edit or an export" {
   expect exported(2).has("due,Eastside,C1,#13,#14")
 }
 
+test "a list that's put back no longer stops an export, and a changed count never does" {
+  var desk = open_with("c")
+  list_checkouts(["C1,Eastside,#28"])
+  expect desk.press("ey").has(start_again)
+
+  list_checkouts(["C1,Eastside,#13"])
+  write("export-count.txt", ["7"])
+  expect desk.press("ey").has("Exported to exports/changes-0001.csv")
+  expect exported(1).last() == "due,Eastside,C1,#13,#14" and lines_of("export-count.txt") == ["1"]
+}
+
 type Mishap = grown | one_byte_changed | emptied | removed
 
 fn befall(path: Str, mishap: Mishap) {
