@@ -18,7 +18,7 @@ import ./hours { Hours }
 import ./hosting { Transfer }
 import ./plan_file
 import ./sheet { BadRow, Problem }
-import ./sources { Outdated, Sources }
+import ./sources { File, Outdated, Sources }
 
 // For new hours, `id` is their date. Only a transfer has a `to`.
 data Row { kind: Text, branch: Text, id: Text, was: Text, now: Text, to: Text? = none }
@@ -27,7 +27,9 @@ Row is csv.Csv { is_saved = true }
 
 const count_file = "export-count.txt"
 
-fn file_name(number: Int) -> Text { "changes-{number.zero_pad(4)}.csv" }
+fn file(number: Int) -> File {
+  File { name: "changes-{number.zero_pad(4)}.csv", is_export: true }
+}
 
 // Exports just the cursor's branch, or else says why not.
 pub fn export_branch(folder: Path, edit state: App) {
@@ -44,8 +46,8 @@ pub fn export(folder: Path, edit state: App, scope: Scope = :all) {
 
   check_sources(folder, state.sources) catch e {
     state.notice = :warning(match e {
-      Outdated(file) =>
-        "Can't export: {file.message()}.\nNothing was exported. Start the program again."
+      Outdated(found) =>
+        "Can't export: {found.message()}.\nNothing was exported. Start the program again."
       io.Error(error) => "Can't export: {error.unquoted()}.\nNothing was exported."
     })
 
@@ -59,19 +61,18 @@ pub fn export(folder: Path, edit state: App, scope: Scope = :all) {
     return
   }
 
-  (name, text) = (file_name(state.last_export + 1), encode(state.branches, scope))
-  write(folder, name, text) catch e {
+  (next, text) = (file(state.last_export + 1), encode(state.branches, scope))
+  write(folder, next, text) catch e {
     // A save can fail after the file is in place, and the next run would take that for an export.
-    match look_for("{folder}/exports/{name}", text) {
+    match look_for(next.path(folder), text) {
       :found => {
-        state.sources.record_write(name, text)
+        state.sources.record_write(next, text)
         state.record_export(scope)
-        state.notice =
-          :warning("Exported to exports/{name}, but the disk may not keep it: {e.unquoted()}.")
+        state.notice = :warning("Exported to {next}, but the disk may not keep it: {e.unquoted()}.")
       }
       :missing => state.notice = :warning("Can't export: {e.unquoted()}.")
       :unknown => {
-        advice = "Start the program again, which reads {name} if it's there"
+        advice = "Start the program again, which reads {next.name} if it's there"
         state.notice = :warning("Can't export: {e.unquoted()}. {advice}.")
       }
     }
@@ -79,29 +80,16 @@ pub fn export(folder: Path, edit state: App, scope: Scope = :all) {
     return
   }
 
-  state.sources.record_write(name, text)
+  state.sources.record_write(next, text)
   state.record_export(scope)
-  state.notice = :done("Exported to exports/{name}")
+  state.notice = :done("Exported to {next}")
   save_count(folder, edit state)
 }
 
 // Fails unless the folder, its lists, exceptions and exports are just as the program left them.
 fn check_sources(folder: Path, seen: Sources) {
   seen.check_folder(folder)
-  var exported = Set.of(numbers(folder).filter(number => number > 0))
-  for name in seen.names() {
-    if number_of(name) is some(number) {
-      exported.add(number)
-    } else {
-      _ = seen.check(folder, name)
-    }
-  }
-
-  for number in exported {
-    _ = seen.check("{folder}/exports", file_name(number)) catch Outdated(file) {
-      fail Outdated { ..file, name: "exports/{file.name}" }
-    }
-  }
+  seen.check_files(folder, numbers(folder).filter(number => number > 0).map(file))
 }
 
 // It's unknown if the file can't be read, or holds something else.
@@ -120,18 +108,18 @@ pub fn save_count(folder: Path, edit state: App) {
   is_current = (read_count(folder) == state.last_export) catch _ { false }
   if is_current { return }
   io.save("{folder}/{count_file}", "{state.last_export}\n") catch e {
-    name = file_name(state.last_export)
-    state.notice = :warning("Exported to exports/{name}, but can't count it: {e.unquoted()}.")
+    last = file(state.last_export)
+    state.notice = :warning("Exported to {last}, but can't count it: {e.unquoted()}.")
   }
 }
 
 // Fails if an export already has this number, or if the folder has gone.
-fn write(folder: Path, name: Str, text: Str) {
+fn write(folder: Path, next: File, text: Str) {
   file_details.make_folder("{folder}/exports", 0o777) catch io.Error { reason: :exists, .. } {
     io.sync_parent("{folder}/exports")  // The run that made it may have stopped before its sync.
   }
 
-  io.save_new("{folder}/exports/{name}", text)
+  io.save_new(next.path(folder), text)
 }
 
 fn encode(branches: Branches, scope: Scope) -> Text {
@@ -172,7 +160,7 @@ fn count_complete(present: [Int], counted: Int) -> Int {
   for number in 1..last + 1 {
     if not present.has(number) {
       advice = "Put it back, since it says what people have been told"
-      fail Problem { message: "exports/{file_name(number)} is missing. {advice}" }
+      fail Problem { message: "{file(number)} is missing. {advice}" }
     }
   }
 
@@ -196,7 +184,7 @@ fn numbers(folder: Path) -> List<Int> {
 fn number_of(name: Str) -> Int? {
   digits = try (try name.strip_prefix("changes-")).strip_suffix(".csv")
   number = try parse_number(digits)
-  if file_name(number) == name { number } else { none }
+  if file(number).name == name { number } else { none }
 }
 
 fn parse_number(digits: Str) -> Int? { Int(try u32.of(try digits.parse_digits(10))) }
@@ -210,7 +198,7 @@ pub fn read(
   is_branch: fn(Str) -> Bool,
   handle: fn(Str, take Change),
 ) {
-  sheet.each_row<Row>("{folder}/exports", file_name(number), edit seen, optional: ["to"], row => {
+  sheet.each_row<Row>(folder, file(number), edit seen, optional: ["to"], row => {
     change = from_row(row) else fail BadRow { reason: "this isn't a change that was exported" }
     if not is_branch(row.branch) { fail unknown_branch(row.branch) }
     if row.to is some(host) and not is_branch(host) { fail unknown_branch(host) }
@@ -241,7 +229,7 @@ pub fn sent_books(
 ) -> SentBooks {
   var found = Map<(Text, Text), Sent>()
   for number in 1..=last_export {
-    if sheet.lacks_column("{folder}/exports", file_name(number), "to") { continue }
+    if sheet.lacks_column(folder, file(number), "to") { continue }
     read(folder, edit seen, number, is_branch, (from, change) => {
       :transfer(transfer) = change else return
       sent = Sent { from, to: transfer.to, day: transfer.now, number }

@@ -10,7 +10,7 @@ import ./plan { Plan }
 import ./plan_file
 import ./records { Arrival, Checkout, Pickup, Records, VanRun }
 import ./sheet { BadRow, Problem }
-import ./sources { Sources }
+import ./sources { File, Sources }
 
 data HoursRow is csv.Csv {
   branch: Text,
@@ -100,7 +100,7 @@ fn read_hours(folder: Path, edit seen: Sources) -> Drafts {
   claim if succeeds { are_read_up_to(result, 0) }
 
   var drafts = Map<Text, Draft>()
-  sheet.each_row<HoursRow>(folder, "hours.csv", edit seen, row => {
+  sheet.each_row<HoursRow>(folder, File { name: "hours.csv" }, edit seen, row => {
     weekly = [row.mon, row.tue, row.wed, row.thu, row.fri, row.sat, row.sun]
     if drafts.has(row.branch) { fail BadRow { reason: "{row.branch} is listed twice" } }
     drafts[row.branch] = Draft { plan: Plan { weekly } }
@@ -117,7 +117,7 @@ fn read_hours(folder: Path, edit seen: Sources) -> Drafts {
 fn read_checkouts(folder: Path, edit seen: Sources, edit drafts: Drafts) {
   claim if are_read_up_to(old drafts, 0) { are_read_up_to(drafts, 0) }
 
-  sheet.each_row<CheckoutRow>(folder, "checkouts.csv", edit seen, row => {
+  sheet.each_row<CheckoutRow>(folder, File { name: "checkouts.csv" }, edit seen, row => {
     edit draft = open_branch(edit drafts, row.branch)
     register(edit draft.checkout_ids, row.id)
     draft.lists.checkouts.push(Checkout { id: row.id, due: row.due.day_number() })
@@ -127,7 +127,7 @@ fn read_checkouts(folder: Path, edit seen: Sources, edit drafts: Drafts) {
 fn read_vans(folder: Path, edit seen: Sources, edit drafts: Drafts) {
   claim if are_read_up_to(old drafts, 0) { are_read_up_to(drafts, 0) }
 
-  sheet.each_row<VanRow>(folder, "vans.csv", edit seen, row => {
+  sheet.each_row<VanRow>(folder, File { name: "vans.csv" }, edit seen, row => {
     edit draft = open_branch(edit drafts, row.branch)
     register(edit draft.van_ids, row.id)
     draft.lists.vans.push(VanRun { id: row.id, day: row.date.day_number(), returns: row.returns })
@@ -141,7 +141,7 @@ fn read_pickups(folder: Path, edit seen: Sources, sent_books: SentBooks, edit dr
   claim if succeeds { are_in_order(drafts) }
 
   var position = 0, listings = Map<Text, Int>()
-  sheet.each_row<PickupRow>(folder, "pickups.csv", edit seen, row => {
+  sheet.each_row<PickupRow>(folder, File { name: "pickups.csv" }, edit seen, row => {
     invariant are_in_order(drafts) and are_read_up_to(drafts, position)
 
     edit draft = open_branch(edit drafts, row.branch)

@@ -9,9 +9,9 @@ import ./days
 import ./hours { Hours }
 import ./plan { Step }
 import ./sheet { BadRow, Problem }
-import ./sources { Outdated, Sources }
+import ./sources { File, Outdated, Sources }
 
-const file_name = "exceptions.csv"
+const file = File { name: "exceptions.csv" }
 
 // A row is an exception, or else a + or - that was pressed on its one day.
 type Entry = hours(Hours) | spread(Direction)
@@ -55,20 +55,20 @@ pub fn read(
   has_exported_hours: Bool,
   handle: fn(Str, Step) fails BadRow,
 ) {
-  exists = io.exists("{folder}/{file_name}") catch e { fail sheet.problem(e) }
+  exists = io.exists(file.path(folder)) catch e { fail sheet.problem(e) }
   if exists {
     sheet.each_row<Row>(
       folder,
-      file_name,
+      file,
       edit seen,
       optional: ["host"],
       row => handle(row.branch, from_row(row)),
     )
   } else if has_exported_hours {
     advice = "Put it back, since its hours have been exported"
-    fail Problem { message: "{file_name} is missing. {advice}" }
+    fail Problem { message: "{file} is missing. {advice}" }
   } else {
-    seen.record_read(file_name, none)
+    seen.record_read(file, none)
   }
 }
 
@@ -110,9 +110,9 @@ pub fn encode(branches: Branches) -> Text {
 // Saves any edits that the file lacks, and records how that went in `state`.
 pub fn save(folder: Path, edit state: App) {
   if state.saving is :saved { return }
-  state.sources.save(folder, file_name, encode(state.branches)) catch e {
+  state.sources.save(folder, file, encode(state.branches)) catch e {
     state.record_save(match e {
-      Outdated(file) => "{file.message()}, so start the program again"
+      Outdated(found) => "{found.message()}, so start the program again"
       io.Error(error) => "{error.unquoted()}"
     })
 

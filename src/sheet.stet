@@ -1,7 +1,7 @@
 // Reads and writes the rows of a CSV file, and says where a mistake is.
 import csv
 import io
-import ./sources { Sources }
+import ./sources { File, Sources }
 
 // Something wrong with a file, in words for the supervisor.
 pub data Problem { message: Text }
@@ -11,22 +11,22 @@ pub fn problem(error: io.Error) -> Problem { Problem { message: "{error.unquoted
 // Something wrong with the row that's being read.
 pub data BadRow { reason: Text }
 
-// Passes `handle` each row of the file that's called `name`. It may lack the `optional` columns.
+// Passes `handle` each row of the file. It may lack the `optional` columns.
 pub fn each_row<T: csv.Csv + Owned>(
   folder: Path,
-  name: Str,
+  file: File,
   edit seen: Sources,
   optional: [Str] = [],
   handle: fn(T) fails BadRow,
 ) {
-  text = io.read_text("{folder}/{name}") catch e { fail problem(e) }
-  seen.record_read(name, text.bytes)
-  parse(text, optional, handle) catch e { fail Problem { message: "{name}: {e.message}" } }
+  text = io.read_text(file.path(folder)) catch e { fail problem(e) }
+  seen.record_read(file, text.bytes)
+  parse(text, optional, handle) catch e { fail Problem { message: "{file.name}: {e.message}" } }
 }
 
 // Whether the file has a sound header without this column. Its rows aren't looked at.
-pub fn lacks_column(folder: Path, name: Str, column: Str) -> Bool {
-  text = io.read_text("{folder}/{name}") catch e { fail problem(e) }
+pub fn lacks_column(folder: Path, file: File, column: Str) -> Bool {
+  text = io.read_text(file.path(folder)) catch e { fail problem(e) }
   reader = read_header(text) catch _ { return false }
   not reader.names.has(column)
 }

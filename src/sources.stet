@@ -3,6 +3,19 @@ import file_changes { Snapshot }
 import io
 import xxh
 
+// A file in the county's folder, or in its exports/.
+pub data File { name: Text, is_export: Bool = false }
+
+pub fn File.path(self, folder: Path) -> Path {
+  if @is_export { "{folder}/exports/{@name}" } else { "{folder}/{@name}" }
+}
+
+pub File is Shown {
+  fn text(self) -> Text {
+    if @is_export { "exports/{@name}" } else { @name }
+  }
+}
+
 // A hash of a file's contents, or none if there's no file.
 type Version = u64?
 
@@ -17,23 +30,21 @@ fn id_of(folder: Path) -> FolderId? {
 
 pub type Sources {
   folder_id: FolderId,
-  // For each file's name, the versions that are the program's own. A failed save leaves two.
-  known: Map<Text, List<Version>> = Map(),
+  // For each file, the versions that are the program's own. A failed save leaves two.
+  known: Map<File, List<Version>> = Map(),
 }
 
 pub fn Sources.new(folder: Path) -> Sources {
   Sources { folder_id: id_of(folder) else fail io.error(folder, :missing) }
 }
 
-pub fn Sources.names(self) -> List<Text> { @known.keys() }
-
 // If a file is read twice, the first counts, so that a change in between is noticed too.
-pub fn Sources.record_read(edit self, name: Str, contents: [u8]?) {
-  if not @known.has(name) { @known[name] = [version_of(contents)] }
+pub fn Sources.record_read(edit self, file: File, contents: [u8]?) {
+  if not @known.has(file) { @known[file] = [version_of(contents)] }
 }
 
-pub fn Sources.record_write(edit self, name: Str, contents: [u8]) {
-  @known[name] = [version_of(contents)]
+pub fn Sources.record_write(edit self, file: File, contents: [u8]) {
+  @known[file] = [version_of(contents)]
 }
 
 pub type Difference = changed | appeared | gone
@@ -47,22 +58,34 @@ pub fn Sources.check_folder(self, folder: Path) {
   if id_of(folder) != @folder_id { fail Outdated { name: "the folder", difference: :gone } }
 }
 
+// Fails unless every file is as the program left it. `exports` are those that are there now, so
+// that one that has appeared is noticed too.
+pub fn Sources.check_files(self, folder: Path, exports: [File]) {
+  known = @known.keys()
+  for file in Set.of(known.filter(file => not file.is_export) + exports + known) {
+    _ = @check(folder, file)
+  }
+}
+
 // Reads a file, and fails unless it's as the program left it.
-pub fn Sources.check(self, folder: Path, name: Str) -> Snapshot {
-  found = file_changes.snapshot("{folder}/{name}")
-  versions = @known.get(name) else [none]
+fn Sources.check(self, folder: Path, file: File) -> Snapshot {
+  found = file_changes.snapshot(file.path(folder))
+  versions = @known.get(file) else [none]
   if versions.has(version_of(found.bytes)) { return found }
-  if found.bytes is none { fail Outdated { name, difference: :gone } }
-  fail Outdated { name, difference: if versions == [none] { :appeared } else { :changed } }
+  if found.bytes is none { fail Outdated { name: "{file}", difference: :gone } }
+  fail Outdated {
+    name: "{file}",
+    difference: if versions == [none] { :appeared } else { :changed },
+  }
 }
 
 // Saves a file, unless someone else has changed, created or removed it.
-pub fn Sources.save(edit self, folder: Path, name: Str, contents: [u8]) {
+pub fn Sources.save(edit self, folder: Path, file: File, contents: [u8]) {
   @check_folder(folder)
-  found = @check(folder, name)
+  found = @check(folder, file)
 
   // A save can fail before the file is replaced, or after.
-  @known[name] = [version_of(found.bytes), version_of(contents)]
-  found.replace_if_unchanged("{folder}/{name}", contents)
-  @record_write(name, contents)
+  @known[file] = [version_of(found.bytes), version_of(contents)]
+  found.replace_if_unchanged(file.path(folder), contents)
+  @record_write(file, contents)
 }
