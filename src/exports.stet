@@ -2,127 +2,43 @@
 //
 // They're also the only record of what people have been told since the lists were made, so every
 // run reads them back. An export is one new file, and so a crash can't leave half of one.
-//
-// A gap in the numbers shows that one has gone. To notice if the newest has, or the whole folder,
-// their count is kept outside it. That's written second, so it may be behind, but never ahead.
 import csv
 import file_details
 import io
 import time
-import ./app { App }
 import ./branch { Branches }
 import ./changes { Change, Kind, Move, NewHours }
 import ./county { Scope }
 import ./days { Day }
 import ./hours { Hours }
 import ./hosting { Transfer }
-import ./plan_file
-import ./sheet { BadRow, Problem }
-import ./sources { File, Outdated, Sources }
+import ./sheet { BadRow }
+import ./sources { File, Sources }
 
 // For new hours, `id` is their date. Only a transfer has a `to`.
 data Row { kind: Text, branch: Text, id: Text, was: Text, now: Text, to: Text? = none }
 
 Row is csv.Csv { is_saved = true }
 
-const count_file = "export-count.txt"
-
-fn file(number: Int) -> File {
+pub fn file(number: Int) -> File {
   File { name: "changes-{number.zero_pad(4)}.csv", is_export: true }
 }
 
-// Exports just the cursor's branch, or else says why not.
-pub fn export_branch(folder: Path, edit state: App) {
-  if state.branch_export_problem() is some(reason) {
-    state.notice = :warning(reason)
-  } else {
-    export(folder, edit state, :only(state.cursor.row))
-  }
+// The numbers of the exports that are in the folder now.
+pub fn numbers(folder: Path) -> List<Int> {
+  names = io.list_names("{folder}/exports") catch io.Error { reason: :missing, .. } { return [] }
+  names.filter_map(name => number_of(name)).filter(number => number > 0)
 }
 
-// Exports the pending changes, and leaves a notice of how that went.
-pub fn export(folder: Path, edit state: App, scope: Scope = :all) {
-  claim before write(_, _, _) { check_sources returned _ }
-
-  check_sources(folder, state.sources) catch e {
-    state.notice = :warning(match e {
-      Outdated(found) =>
-        "Can't export: {found.message()}.\nNothing was exported. Start the program again."
-      io.Error(error) => "Can't export: {error.unquoted()}.\nNothing was exported."
-    })
-
-    return
-  }
-
-  // Otherwise the next run would have the new dates without the closures behind them.
-  plan_file.save(folder, edit state)
-  if state.saving is not :saved {
-    state.notice = :warning("Nothing can be exported until the exceptions are saved.")
-    return
-  }
-
-  (next, text) = (file(state.last_export + 1), encode(state.branches, scope))
-  write(folder, next, text) catch e {
-    // A save can fail after the file is in place, and the next run would take that for an export.
-    match look_for(next.path(folder), text) {
-      :found => {
-        state.sources.record_write(next, text)
-        state.record_export(scope)
-        state.notice = :warning("Exported to {next}, but the disk may not keep it: {e.unquoted()}.")
-      }
-      :missing => state.notice = :warning("Can't export: {e.unquoted()}.")
-      :unknown => {
-        advice = "Start the program again, which reads {next.name} if it's there"
-        state.notice = :warning("Can't export: {e.unquoted()}. {advice}.")
-      }
-    }
-
-    return
-  }
-
-  state.sources.record_write(next, text)
-  state.record_export(scope)
-  state.notice = :done("Exported to {next}")
-  save_count(folder, edit state)
+fn number_of(name: Str) -> Int? {
+  digits = try (try name.strip_prefix("changes-")).strip_suffix(".csv")
+  number = try parse_number(digits)
+  if file(number).name == name { number } else { none }
 }
 
-// Fails unless the folder, its lists, exceptions and exports are just as the program left them.
-fn check_sources(folder: Path, seen: Sources) {
-  seen.check_folder(folder)
-  seen.check_files(folder, numbers(folder).filter(number => number > 0).map(file))
-}
+pub fn parse_number(digits: Str) -> Int? { Int(try u32.of(try digits.parse_digits(10))) }
 
-// It's unknown if the file can't be read, or holds something else.
-type Sighting = found | missing | unknown
-
-fn look_for(path: Path, text: Str) -> Sighting {
-  held = io.read_text(path) catch e {
-    return if e.reason is :missing { :missing } else { :unknown }
-  }
-
-  if held == text { :found } else { :unknown }
-}
-
-// Brings the count up to date, or leaves a warning.
-pub fn save_count(folder: Path, edit state: App) {
-  is_current = (read_count(folder) == state.last_export) catch _ { false }
-  if is_current { return }
-  io.save("{folder}/{count_file}", "{state.last_export}\n") catch e {
-    last = file(state.last_export)
-    state.notice = :warning("Exported to {last}, but can't count it: {e.unquoted()}.")
-  }
-}
-
-// Fails if an export already has this number, or if the folder has gone.
-fn write(folder: Path, next: File, text: Str) {
-  file_details.make_folder("{folder}/exports", 0o777) catch io.Error { reason: :exists, .. } {
-    io.sync_parent("{folder}/exports")  // The run that made it may have stopped before its sync.
-  }
-
-  io.save_new(next.path(folder), text)
-}
-
-fn encode(branches: Branches, scope: Scope) -> Text {
+pub fn encode(branches: Branches, scope: Scope) -> Text {
   // Exporting one branch writes no other branch's rows.
   claim before to_row(name, listed) {
     if scope is :only(chosen) {
@@ -141,53 +57,34 @@ fn encode(branches: Branches, scope: Scope) -> Text {
   out.take_text()
 }
 
-// Returns how many exports there have been, and fails if any of them has gone.
-pub fn count(folder: Path) -> Int {
-  present = numbers(folder) catch e { fail sheet.problem(e) }
-  count_complete(present, read_count(folder))
+// A disk error can come after the file is in place, and the next run would take that for an export.
+pub type Outcome =
+  | written
+  | written_despite(io.Error)
+  | not_written(io.Error)
+  | unknown(io.Error)  // The file can't be read, or holds something else.
+
+// Never replaces an export, and never creates the county's folder.
+pub fn write(folder: Path, export: File, text: Str) -> Outcome {
+  create(folder, export, text) catch e { return outcome_after(e, export.path(folder), text) }
+  :written
 }
 
-fn count_complete(present: [Int], counted: Int) -> Int {
-  claim if succeeds {
-    result >= counted and every number in present { number <= result }
+fn create(folder: Path, export: File, text: Str) {
+  file_details.make_folder("{folder}/exports", 0o777) catch io.Error { reason: :exists, .. } {
+    io.sync_parent("{folder}/exports")  // The run that made it may have stopped before its sync.
   }
 
-  claim if succeeds {
-    every number in 1..=result { present.has(number) }
+  io.save_new(export.path(folder), text)
+}
+
+fn outcome_after(error: io.Error, path: Path, text: Str) -> Outcome {
+  held = io.read_text(path) catch e {
+    return if e.reason is :missing { :not_written(error) } else { :unknown(error) }
   }
 
-  last = max(present.max() else 0, counted)
-  for number in 1..last + 1 {
-    if not present.has(number) {
-      advice = "Put it back, since it says what people have been told"
-      fail Problem { message: "{file(number)} is missing. {advice}" }
-    }
-  }
-
-  last
+  if held == text { :written_despite(error) } else { :unknown(error) }
 }
-
-fn read_count(folder: Path) -> Int {
-  text = io.read_text("{folder}/{count_file}") catch e {
-    if e.reason is :missing { return 0 }
-    fail sheet.problem(e)
-  }
-
-  parse_number(text.trim()) else fail Problem { message: "{count_file}: this isn't a count" }
-}
-
-fn numbers(folder: Path) -> List<Int> {
-  names = io.list_names("{folder}/exports") catch io.Error { reason: :missing, .. } { return [] }
-  names.filter_map(name => number_of(name))
-}
-
-fn number_of(name: Str) -> Int? {
-  digits = try (try name.strip_prefix("changes-")).strip_suffix(".csv")
-  number = try parse_number(digits)
-  if file(number).name == name { number } else { none }
-}
-
-fn parse_number(digits: Str) -> Int? { Int(try u32.of(try digits.parse_digits(10))) }
 
 // Passes `handle` each of an export's changes, and its branch's name. A name that hours.csv doesn't
 // have is refused: it may be a branch's old name, and to skip its rows would forget their dates.

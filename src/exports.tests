@@ -1,8 +1,13 @@
+// Exporting, and what the next run makes of it, whatever the disk does.
+import io
 import sim
+import ./app { App }
 import ./county { County }
 import ./fixtures { jan }
 import ./folder
 import ./office { Desk, escape, exported, right, screen_after }
+import ./saving { export, export_branch }
+import ./sheet { Problem }
 
 with Fs, Disk, FileInfo, FileControl = office.stocked_county()
 
@@ -161,7 +166,7 @@ test "whatever the disk does to one branch's export, another's changes stay pend
   var state = App.new(folder.load("county"), jan(13))
   state.select_all_branches()
   state.set_hours(:closed)
-  plan_file.save("county", edit state)
+  saving.save_exceptions("county", edit state)
   mill_road = state.branches[1].changes
   simulate(() => export_branch("county", edit state))
   next_run = folder.load("county")

@@ -4,6 +4,7 @@ import time
 import ./calendar { OpenDays }
 import ./changes { Change, Move }
 import ./county { County, Loaded }
+import ./export_count
 import ./exports { Sent, SentBooks }
 import ./hours { Hours }
 import ./plan { Plan }
@@ -85,7 +86,7 @@ pub fn load(folder: Path) -> County {
   var drafts = read_hours(folder, edit seen)
   read_checkouts(folder, edit seen, edit drafts)
   read_vans(folder, edit seen, edit drafts)
-  last_export = exports.count(folder)
+  last_export = export_count.read(folder)
   sent_books = exports.sent_books(folder, edit seen, last_export, name => drafts.has(name))
   read_pickups(folder, edit seen, sent_books, edit drafts)
   apply_exports(folder, edit seen, last_export, edit drafts)

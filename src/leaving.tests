@@ -1,11 +1,11 @@
 // Branches that leave or are renamed. main.tests takes both through the whole program.
 import ./app { App }
-import ./exports
 import ./fixtures { jan }
 import ./folder
 import ./office {
   all_closed, checkouts_csv, complaint_with, hours_csv, pickups_csv, vans_csv, write_export,
 }
+import ./saving
 import ./sheet { Problem }
 
 with Fs, Disk, FileInfo, FileControl = office.stocked_county()
@@ -61,7 +61,7 @@ test "a new name in any of the files stops the program, unless it's in all, and 
   for _ in 0..2 {  // The first export moves every kind of record, and the second has only hours.
     state.select_all_branches()
     state.set_hours(:closed)
-    exports.export("county", edit state)
+    saving.export("county", edit state)
     state.move(columns: 15)
   }
 

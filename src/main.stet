@@ -10,10 +10,10 @@ import time
 import zone
 import extra/term_ui as ui
 import ./app { App }
-import ./exports
 import ./folder
 import ./plan_file
 import ./sample
+import ./saving
 import ./view
 
 // Only --sample may create the folder. If it has gone, a new one would hide what's saved in it.
@@ -70,10 +70,10 @@ fn main() -> u8 {
 
   county = folder.load(path) catch e { return report(1, e.message) }
   var app = App.new(county, start.day_number())
-  exports.save_count(path, edit app)  // The last run may have stopped just after an export.
+  saving.save_count(path, edit app)  // The last run may have stopped just after an export.
   ending = run_on_screen(edit app, path) catch e { return report(1, "can't use the terminal: {e}") }
 
-  plan_file.save(path, edit app)
+  saving.save_exceptions(path, edit app)
   if app.saving is :failed(reason) {
     Console.print(plan_file.encode(app.branches))
     return report(1, "can't save the exceptions, so they're printed above: {reason}")

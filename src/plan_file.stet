@@ -2,14 +2,13 @@
 import csv
 import io
 import time
-import ./app { App }
 import ./branch { Branches }
 import ./calendar { Direction, Exception, OpenDays }
 import ./days
 import ./hours { Hours }
 import ./plan { Step }
 import ./sheet { BadRow, Problem }
-import ./sources { File, Outdated, Sources }
+import ./sources { File, Sources }
 
 const file = File { name: "exceptions.csv" }
 
@@ -107,19 +106,9 @@ pub fn encode(branches: Branches) -> Text {
   out.take_text()
 }
 
-// Saves any edits that the file lacks, and records how that went in `state`.
-pub fn save(folder: Path, edit state: App) {
-  if state.saving is :saved { return }
-  state.sources.save(folder, file, encode(state.branches)) catch e {
-    state.record_save(match e {
-      Outdated(found) => "{found.message()}, so start the program again"
-      io.Error(error) => "{error.unquoted()}"
-    })
-
-    return
-  }
-
-  state.record_save(none)
+// Fails with `Outdated` if someone else has changed the file, or the folder has gone.
+pub fn save(folder: Path, edit seen: Sources, branches: Branches) {
+  seen.save(folder, file, encode(branches))
 }
 
 test "a step reads back as it's written" (step: Step) {

@@ -1,7 +1,7 @@
 // Files that change while the program is open, through the files and the screen.
 import io
-import ./exports
 import ./office { Desk, down, exported, left, lines_of, list_checkouts, right, up, write }
+import ./saving
 
 with Fs, Disk, FileInfo, FileControl = office.bare_county()
 
@@ -119,7 +119,7 @@ test "an exceptions.csv that someone else has created is neither used nor overwr
 test "a save or an export that meets a disk error isn't taken for someone else's change" {
   var desk = open_with(each("", "]c["))
   desk.state.set_hours(:closed)
-  simulate(() => exports.export("county", edit desk.state))
+  simulate(() => saving.export("county", edit desk.state))
   if desk.state.notice is some(:warning(text)) and text.contains("if it's there") { return }
   expect desk.press("{right}cey").any(line => line.starts_with("Exported to"))
 }

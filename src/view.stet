@@ -6,20 +6,19 @@ import ./calendar { Exception }
 import ./change_list
 import ./changes
 import ./chart
+import ./county
 import ./days
-import ./exports
 import ./grid
 import ./help
 import ./hours
-import ./plan_file
-import ./county
+import ./saving
 
 const warning_style = Style { color: :red, bold: true }
 const max_host_rows = 10  // A longer list of hosts scrolls.
 
 // This runs again after every key, so the plan only changes inside a handler.
 pub fn show(edit state: App, folder: Path) {
-  if state.saving is :edited { plan_file.save(folder, edit state) }
+  if state.saving is :edited { saving.save_exceptions(folder, edit state) }
   ui.intercept_keys(_ => {
     state.notice = none
     false
@@ -214,12 +213,12 @@ fn export_dialog(edit state: App, folder: Path) {
     ui.text("b exports only {state.current().name}: {own_changes}.")
     if ui.is_pressed(:char('y'), help: "export all") {
       state.screen = :grid
-      exports.export(folder, edit state)
+      saving.export(folder, edit state)
     }
 
     if ui.is_pressed(:char('b'), help: "export branch") {
       state.screen = :grid
-      exports.export_branch(folder, edit state)
+      saving.export_branch(folder, edit state)
     }
 
     if ui.is_pressed(:escape, help: "cancel") or ui.is_pressed(:char('n')) { state.screen = :grid }
