@@ -86,6 +86,11 @@ fn outcome_after(error: io.Error, path: Path, text: Str) -> Outcome {
   if held == text { :written_despite(error) } else { :unknown(error) }
 }
 
+// Only looks at the header, which has the column `to` if the export sends any books.
+pub fn may_have_transfers(folder: Path, number: Int) -> Bool {
+  not sheet.lacks_column(folder, file(number), "to")
+}
+
 // Passes `handle` each of an export's changes, and its branch's name. A name that hours.csv doesn't
 // have is refused: it may be a branch's old name, and to skip its rows would forget their dates.
 pub fn read(
@@ -109,33 +114,6 @@ fn unknown_branch(name: Str) -> BadRow {
       + "If it has a new name, rename it in the exports too. "
       + "If it has left, give it a row in hours.csv with all seven days closed",
   }
-}
-
-// A transfer in the export that has this `number`.
-pub data Sent { from: Text, to: Text, day: Day, number: Int }
-
-// The key is the name of either branch, and the book's id.
-pub type SentBooks = Map<(Text, Text), Sent>
-
-// If several books with one id have come to a branch or left it, the newest counts.
-pub fn sent_books(
-  folder: Path,
-  edit seen: Sources,
-  last_export: Int,
-  is_branch: fn(Str) -> Bool,
-) -> SentBooks {
-  var found = Map<(Text, Text), Sent>()
-  for number in 1..=last_export {
-    if sheet.lacks_column(folder, file(number), "to") { continue }
-    read(folder, edit seen, number, is_branch, (from, change) => {
-      :transfer(transfer) = change else return
-      sent = Sent { from, to: transfer.to, day: transfer.now, number }
-      found[(sent.from, transfer.id)] = sent
-      found[(sent.to, transfer.id)] = sent
-    })
-  }
-
-  found
 }
 
 fn to_row(branch: Str, change: Change) -> Row {

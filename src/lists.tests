@@ -1,11 +1,12 @@
 import ./fixtures { jan }
+import ./folder
 import ./office { checkouts_csv, complaint_with, hours_csv, pickups_csv, vans_csv }
 
 with Fs, Disk, FileInfo, FileControl = office.stocked_county()
 
 test "branches keep the file's order" {
   run_as_written()
-  branches = load("county").branches
+  branches = folder.load("county").branches
   expect branches.map(branch => branch.name) == ["Eastside", "Mill Road"]
   expect "{branches[1].calendar.hours_on(jan(9))}" == "09:30-13:00"
 }
@@ -59,7 +60,8 @@ test "a reserved book's days are counted from the van run that it names" {
     "county/pickups.csv",
     pickups_csv + rows.map(row => "{row},2027-01-05,2").join("\n"),
   )
-  expect load("county").branches.map(branch => branch.dates.deadlines.map(day => day - jan(0)))
+  expect folder.load("county").branches
+      .map(branch => branch.dates.deadlines.map(day => day - jan(0)))
     == [[13, 19, 21], [14, 7, 28]]
 }
 
