@@ -9,6 +9,7 @@ import ./moves { Dates }
 import ./pile { Pile }
 import ./plan { Plan, Step }
 import ./records { Records }
+import ./van_moves
 
 pub type Branch {
   pub readonly name: Text,
@@ -80,6 +81,7 @@ pub fn Branch.told_lists(self) -> Records {
 
   var lists = copy @lists.value
   changes.apply(@changes, edit lists)
+  van_moves.apply(@changes, edit lists.vans)
   proof changes.dates_read_back(@calendar, @hosts, @lists.value, @dates, @changes, lists)
   proof changes.disputes_are_settled(@calendar, @hosts, @lists.value, @dates, @changes, lists)
   proof changes.hours_read_back(@calendar, @lists.announced, @changes, lists.announced)

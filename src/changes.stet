@@ -7,6 +7,7 @@ import ./hours { Hours }
 import ./hosting { Neighbor, Transfer }
 import ./moves { Dates }
 import ./records { Listing, Records }
+import ./van_moves
 
 pub table Kind | title: Str {
   due          | "Due date"
@@ -20,6 +21,8 @@ pub data Move { kind: Kind, id: Text, was: Day, now: Day } where was < now
 pub data NewHours { day: Day, was: Hours, now: Hours }
 
 pub type Change = hours(NewHours) | move(Move) | transfer(Transfer)
+
+pub fn Change.moves_van(self) -> Bool { self is :move(moved) and moved.kind is :van | :extra_van }
 
 // The hours that people expect on `day`.
 pub spec fn told_hours(calendar: Calendar, announced: Map<Day, Hours>, day: Day) -> Hours {
@@ -169,9 +172,6 @@ pub spec fn dates_follow(exported: [Change], before: Records, after: Records) ->
     and (every at, was in before.checkouts {
       follows(exported, :due, was.id, was.due, after.checkouts[at].due)
     })
-    and (every at, was in before.vans {
-      follows(exported, :van, was.id, was.day, after.vans[at].day)
-    })
     and every at, was in before.pickups {
       follows(exported, :pickup, was.id, was.deadline, after.pickups[at].deadline)
     }
@@ -231,11 +231,13 @@ pub spec fn still_unanswered(rows: [Change], kind: Kind, id: Str, listed: Day?) 
   if corrects(rows, kind, id, try listed) { none } else { listed }
 }
 
-// Makes exported changes part of what people have been told. A newer list may have renewed a book,
-// or booked a van for another day, and that stands. But it can't bring a borrower's exported date
-// forward. A listed date that would is disputed, until an export starts from it.
+// Makes an export's hours, due dates and deadlines part of what people have been told. A newer list
+// may have renewed a book, and that stands. But it can't bring a borrower's exported date forward.
+// A listed date that would is disputed, until an export starts from it.
+//
+// The van runs are left to `van_moves.apply`.
 pub fn apply(exported: [Change], edit lists: Records) {
-  claim lists.only_postpones(old lists)
+  claim lists.only_postpones(old lists) and lists.vans == (old lists).vans
   claim are_honored(exported, lists)
   claim dates_follow(exported, old lists, lists)
   claim listings_follow(exported, old lists, lists)
@@ -243,11 +245,6 @@ pub fn apply(exported: [Change], edit lists: Records) {
 
   for change in exported {
     if change is :hours(new) { lists.announced[new.day] = new.now }
-  }
-
-  deliveries = new_deliveries(exported)
-  for edit run in lists.vans {
-    if deliveries.get((run.id, run.day)) is some(now) { run.day = now }
   }
 
   latest = latest_moves(exported)
@@ -273,22 +270,6 @@ pub fn apply(exported: [Change], edit lists: Records) {
   }
 }
 
-// Returns the day that people expect a van run that's `listed`. `rows` has its exported moves, the
-// oldest first. The newest that has the listed day settles it, along with those that follow on.
-pub fn told_van_day(listed: Day, rows: [Move]) -> Day {
-  // A van that's listed on the day that its newest export gave it stays there.
-  claim if rows.last()?.now == listed { result == listed }
-  claim if rows.last() is some(newest) and newest.was == listed { result == newest.now }
-  claim result == listed or (result > listed and rows.any(row => row.was == listed))
-
-  var day = listed
-  for row in rows {
-    if row.was == listed or row.now == listed or row.was == day { day = row.now }
-  }
-
-  day
-}
-
 // The kind, the id and the old date of each move in an export.
 type Starts = Set<(Kind, Text, Day)>
 
@@ -311,25 +292,6 @@ fn starting_dates(exported: [Change]) -> Starts {
   }
 
   starts
-}
-
-// The key is a van run's id, and the date that it moves from.
-fn new_deliveries(exported: [Change]) -> Map<(Text, Day), Day> {
-  claim every key, now in result { now > key.1 and follows(exported, :van, key.0, key.1, now) }
-  claim every change in exported {
-    if change is :move(moved) and moved.kind is :van | :extra_van {
-      result.has((moved.id, moved.was))
-    }
-  }
-
-  var deliveries = Map<(Text, Day), Day>()
-  for change in exported {
-    if change is :move(moved) and moved.kind is :van | :extra_van {
-      deliveries[(moved.id, moved.was)] = moved.now
-    }
-  }
-
-  deliveries
 }
 
 // Returns, for each kind and id, the move with the latest new date.

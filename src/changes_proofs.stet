@@ -16,6 +16,7 @@ pub proof fn dates_read_back(
   }
 
   require dates_follow(exported, before, after)
+  require van_moves.vans_follow(exported, before.vans, after.vans)
 
   claim if before.has_unique_ids() { moves.are_told(after, dates) }
 

@@ -1,9 +1,10 @@
 // Applies the old exports to the lists, so that these have the dates that people have been told.
-import ./changes { Change, Move }
+import ./changes { Change }
 import ./exports
 import ./lists { ListedBranches }
 import ./sources { Sources }
 import ./transfers { Transfers }
+import ./van_moves
 
 pub fn apply_exports(
   folder: Path,
@@ -16,38 +17,42 @@ pub fn apply_exports(
 
   claim lists.are_in_order(branches)
 
-  // A van can be rebooked for a day that it once left, so all of its rows are judged together.
-  var van_rows = Map<(Text, Text), List<Move>>()
+  var van_rows = Map<Text, List<Change>>()
   for number in 1..=last_export {
-    var by_branch = Map<Text, List<Change>>()
-    exports.read(
-      folder,
-      edit seen,
-      number,
-      name => branches.has(name),
-      (name, take change) => {
-        if change is :move(moved) and moved.kind is :van | :extra_van {
-          van_rows.get_or_insert((name, moved.id), []).push(moved)
-          return
-        }
-
-        holder = holder_of(change, name, number, sent_books) else return
-        by_branch.get_or_insert(holder, []).push(change)
-      },
-    )
-
-    for name, exported in by_branch {
+    for name, exported in read_by_holder(folder, edit seen, number, sent_books, branches) {
       edit branch = branches.get(name) else panic("any other name was refused")
-      if not branch.has_left() { changes.apply(exported, edit branch.lists) }
+      if branch.has_left() { continue }
+      changes.apply(exported, edit branch.lists)
+      van_rows.get_or_insert(name, []).append(exported.filter(change => change.moves_van()))
     }
   }
 
   for name, edit branch in branches {
-    for edit run in branch.lists.vans {
-      rows = van_rows.get((name, run.id)) else continue
-      run.day = changes.told_van_day(run.day, rows)
-    }
+    if van_rows.get(name) is some(rows) { van_moves.apply(rows, edit branch.lists.vans) }
   }
+}
+
+// Returns an export's changes, by the name of the branch that has their records now.
+fn read_by_holder(
+  folder: Path,
+  edit seen: Sources,
+  number: Int,
+  sent_books: Transfers,
+  branches: ListedBranches,
+) -> Map<Text, List<Change>> {
+  var found = Map<Text, List<Change>>()
+  exports.read(
+    folder,
+    edit seen,
+    number,
+    name => branches.has(name),
+    (name, take change) => {
+      holder = holder_of(change, name, number, sent_books) else return
+      found.get_or_insert(holder, []).push(change)
+    },
+  )
+
+  found
 }
 
 // Only a reserved book can be at another branch than the one that its row names.
