@@ -193,7 +193,7 @@ pub fn App.remove_exception(edit self) {
     return
   }
 
-  var plans = county.plans_after(@branches, top, bottom, :remove(first, last))
+  var plans = county.plans_after(@branches, top, bottom, :alter(first, last, :remove))
   var ended = List<Text>(), already_over = List<Text>()
   for row, branch in @branches {
     if @cursor.day < @today or not top <= row <= bottom { continue }
@@ -260,7 +260,7 @@ pub fn App.choose_host(edit self, choice: Size) {
     // In exceptions.csv, a blank means that there's no host.
     @notice = :warning("A branch needs a name to be a host.")
   } else if host != closure.host {
-    @revise(@cursor.row, @cursor.row, :host(@cursor.day, host))
+    @revise(@cursor.row, @cursor.row, :alter(@cursor.day, @cursor.day, :host(host)))
   }
 }
 

@@ -10,14 +10,17 @@ pub type Step = layer(Exception) | spread(Day, Direction)
 
 pub data Plan { weekly: [Hours; 7], steps: List<Step> = [] }
 
-// `remove` takes away the newest exception that touches these days, if there is one. `host`
-// changes the newest on its day, if that's a closure. It isn't a step, so it can't pass to another.
-// Nor can `replace`, which puts another exception in the place of the newest on its day.
 pub type Action =
   | add(Step)
-  | remove(first: Day, last: Day)
-  | host(day: Day, name: Text?)
-  | replace(day: Day, layer: Exception)
+  // This is done to the newest exception that touches these days, if there is one.
+  | alter(first: Day, last: Day, how: Alteration)
+
+// An alteration isn't kept as a step. It changes the exception where it stands, so it goes when
+// that's removed. A + or - is a step of its own, and may then pass to another closure.
+pub type Alteration =
+  | remove
+  | host(name: Text?)  // Only a closure takes a host.
+  | replace(Exception)
 
 pub fn Step.touches(self, first: Day, last: Day) -> Bool {
   self is :layer(layer) and layer.first <= last and first <= layer.last
@@ -33,25 +36,23 @@ pub fn Step.with_host(self, host: Text?) -> Step {
 
 // The position of the step that `action` changes where it stands.
 pub spec fn amended(steps: [Step], action: Action) -> Int? {
-  match action {
-    :host(day, _) | :replace(day, _) => steps.find_last_where(step => step.touches(day, day))
-    :add(_) | :remove(_, _) => none
-  }
+  :alter(first, last, :host(_) | :replace(_)) = action else return none
+  steps.find_last_where(step => step.touches(first, last))
 }
 
 // The position of the step that `action` takes away.
 pub spec fn target(steps: [Step], action: Action) -> Int? {
-  :remove(first, last) = action else return none
+  :alter(first, last, :remove) = action else return none
   steps.find_last_where(step => step.touches(first, last))
 }
 
 pub spec fn after_one(steps: [Step], action: Action) -> [Step] {
   if action is :add(step) { return steps + [step] }
-  if action is :host(_, name) and amended(steps, action) is some(top) {
+  if action is :alter(_, _, :host(name)) and amended(steps, action) is some(top) {
     return steps[..top] + [steps[top].with_host(name)] + steps[top + 1..]
   }
 
-  if action is :replace(_, layer) and amended(steps, action) is some(top) {
+  if action is :alter(_, _, :replace(layer)) and amended(steps, action) is some(top) {
     return steps[..top] + [:layer(layer)] + steps[top + 1..]
   }
 
@@ -65,19 +66,12 @@ pub fn Plan.after(self, action: Action) -> Plan {
   var steps = @steps
   match action {
     :add(step) => steps.push(step)
-    :remove(first, last) => {
-      if steps.find_last_where(step => step.touches(first, last)) is some(at) {
-        _ = steps.remove(at)
-      }
-    }
-    :host(day, name) => {
-      if steps.find_last_where(step => step.touches(day, day)) is some(at) {
-        steps[at] = steps[at].with_host(name)
-      }
-    }
-    :replace(day, layer) => {
-      if steps.find_last_where(step => step.touches(day, day)) is some(at) {
-        steps[at] = :layer(layer)
+    :alter(first, last, how) => {
+      top = steps.find_last_where(step => step.touches(first, last)) else return self
+      match how {
+        :remove => _ = steps.remove(top)
+        :host(name) => steps[top] = steps[top].with_host(name)
+        :replace(layer) => steps[top] = :layer(layer)
       }
     }
   }

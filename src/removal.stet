@@ -29,12 +29,22 @@ pub proof fn removal_restores(start: Branches, top: Size, bottom: Size, closure:
   require are_in_step(start)
 
   claim if after(start, top, bottom, :add(:layer(closure))) returns closed
-      and after(closed, top, bottom, :remove(closure.first, closure.last)) returns restored {
+      and after(
+        closed,
+        top,
+        bottom,
+        :alter(closure.first, closure.last, :remove),
+      ) returns restored {
     have_same_dates(restored, start)
   }
 
   if after(start, top, bottom, :add(:layer(closure))) returns closed
-      and after(closed, top, bottom, :remove(closure.first, closure.last)) returns restored {
+      and after(
+        closed,
+        top,
+        bottom,
+        :alter(closure.first, closure.last, :remove),
+      ) returns restored {
     plans_decide(restored, start)
   }
 }
@@ -52,14 +62,14 @@ pub proof fn removal_from_below(
   claim if after(start, row, row, :add(:layer(closure))) returns closed
       and after(closed, row, row, :add(:layer(later))) returns both
       and after(start, row, row, :add(:layer(later))) returns never_closed
-      and after(both, row, row, :remove(day, day)) returns restored {
+      and after(both, row, row, :alter(day, day, :remove)) returns restored {
     have_same_dates(restored, never_closed)
   }
 
   if after(start, row, row, :add(:layer(closure))) returns closed
       and after(closed, row, row, :add(:layer(later))) returns both
       and after(start, row, row, :add(:layer(later))) returns never_closed
-      and after(both, row, row, :remove(day, day)) returns restored {
+      and after(both, row, row, :alter(day, day, :remove)) returns restored {
     plans_decide(restored, never_closed)
   }
 }
@@ -125,7 +135,7 @@ spec fn is_replaced(steps: [Step], at: Int, actions: [Action]) -> Bool {
   last = actions.last() else return false
   earlier = actions[..actions.size - 1]
   is_replaced(steps, at, earlier)
-    or (last is :replace(_, _)
+    or (last is :alter(_, _, :replace(_))
       and plan.amended(after_all(steps, earlier), last) == place_after(steps, at, earlier))
 }
 
@@ -158,7 +168,7 @@ proof fn one_ignores(steps: [Step], at: Int, action: Action) {
 
   claim if next_place(steps, at, action) is some(now) {
     0 <= now < plan.after_one(steps, action).size
-      and ((action is :replace(_, _) and plan.amended(steps, action) == at)
+      and ((action is :alter(_, _, :replace(_)) and plan.amended(steps, action) == at)
         or plan.after_one(steps, action)[now].with_host(none) == steps[at].with_host(none))
       and plan.after_one(steps, action).without(now)
         == if plan.amended(steps, action) == at {

@@ -16,14 +16,14 @@ pub spec fn opens_past_day(was: Branch, now: Calendar, today: Day) -> Bool {
 // removed without opening a past day.
 pub fn plan_for(branch: Branch, first: Day, last: Day, today: Day) -> Plan? {
   claim (result is not none)
-    == opens_past_day(branch, branch.plan.after(:remove(first, last)).calendar(), today)
+    == opens_past_day(branch, branch.plan.after(:alter(first, last, :remove)).calendar(), today)
   claim if result is some(now) {
     every day in days.earliest..today {
       now.calendar().hours_on(day) == branch.calendar.hours_on(day)
     }
   }
 
-  without = branch.plan.after(:remove(first, last)).calendar()
+  without = branch.plan.after(:alter(first, last, :remove)).calendar()
   opened = branch.lists.announced.filter((day, told) => {
     day < today and told is :closed and not branch.calendar.is_open(day) and without.is_open(day)
   })
@@ -52,7 +52,7 @@ fn cut_short(was: Plan, own_day: Day, end: Day) -> Plan {
   some(:layer(closure)) = was.steps.last_where(step => step.touches(own_day, own_day))
     else panic("removing it opens that day")
   shorter = Exception { ..closure, last: min(closure.last, end) }
-  var ended = was.after(:replace(own_day, shorter))
+  var ended = was.after(:alter(own_day, own_day, :replace(shorter)))
 
   var wanted = was.calendar()
   top = wanted.top_exception(own_day, own_day) else panic("the calendar has the plan's closures")
@@ -60,7 +60,7 @@ fn cut_short(was: Plan, own_day: Day, end: Day) -> Plan {
   reopening = wanted.next_open(own_day) else return ended
   spread = wanted.spread_at(reopening)
   if ended.calendar().spread_at(reopening) < spread {
-    ended = was.after(:replace(own_day, Exception { ..shorter, spread }))
+    ended = was.after(:alter(own_day, own_day, :replace(Exception { ..shorter, spread })))
   }
 
   // The presses that still reach it may have taken it either way from there.
