@@ -5,8 +5,8 @@ import ./county { County, Scope }
 import ./days { Day }
 import ./drafts
 import ./hours { Hours }
-import ./plan { Action, Plan }
-import ./reopening
+import ./plan { Plan }
+import ./reopening { Removal }
 import ./sources { Sources }
 
 // A place in the grid. `row` is a position in the list of branches.
@@ -171,7 +171,7 @@ pub fn App.select_all_branches(edit self) {
 pub fn App.set_hours(edit self, new_hours: Hours) {
   Selection { top, bottom, first, last } = @selection()
   added = Exception { first, last, hours: new_hours }
-  @revise(top, bottom, :add(:layer(added)))
+  @revise(county.plans_after(@branches, top, bottom, :add(:layer(added))))
 }
 
 // Takes one layer off each selected branch, or ends it yesterday if the branch is reopening early.
@@ -188,41 +188,22 @@ pub fn App.remove_exception(edit self) {
   }
 
   Selection { top, bottom, first, last } = @selection()
-  if @branches[top..=bottom].all(branch => branch.calendar.top_exception(first, last) is none) {
+  removals = List.filled_by(@branches.size, row => {
+    if not top <= row <= bottom { return Removal.nothing }
+    reopening.removal(@branches[row].value, first, last, @cursor.day, @today)
+  })
+
+  if removals.all(removal => removal is :nothing) {
     @notice = :warning("There's no exception here to remove.")
     return
   }
 
-  var plans = county.plans_after(@branches, top, bottom, :alter(first, last, :remove))
-  var ended = List<Text>(), already_over = List<Text>()
-  for row, branch in @branches {
-    if @cursor.day < @today or not top <= row <= bottom { continue }
-    plans[row] = reopening.plan_for(branch.value, first, last, @today) else continue
-    if plans[row] == branch.plan { already_over.push(branch.name) } else { ended.push(branch.name) }
+  @notice = reopening.notice(@branches, removals, @today).map(text => Notice.done(text))
+  if removals.all(removal => removal.plan() is none) {
+    @clear_selection()
+  } else {
+    @revise(List.filled_by(@branches.size, row => removals[row].plan() else @branches[row].plan))
   }
-
-  @notice = reopening_notice(ended, already_over, @today)
-  if plans == @branches.map(branch => branch.plan) { @anchor = none } else { @adopt(plans) }
-}
-
-// Both lists have the names of branches whose closures weren't removed.
-fn reopening_notice(ended: [Text], already_over: [Text], today: Day) -> Notice? {
-  var sentences = List<Text>()
-  if not ended.is_empty() {
-    sentences.push(
-      "The closure at {name_or_count(ended)} now ends yesterday, {days.short(today - 1)}."
-    )
-  }
-
-  if not already_over.is_empty() {
-    sentences.push("The closure at {name_or_count(already_over)} had already ended by yesterday.")
-  }
-
-  if sentences.is_empty() { none } else { :done("{sentences.join(" ")} Past days stay closed.") }
-}
-
-fn name_or_count(names: [Text]) -> Text {
-  if names is [only] { only } else { "{names.size} branches" }
 }
 
 // Returns the top exception under the cursor, if it's a closure.
@@ -260,41 +241,32 @@ pub fn App.choose_host(edit self, choice: Size) {
     // In exceptions.csv, a blank means that there's no host.
     @notice = :warning("A branch needs a name to be a host.")
   } else if host != closure.host {
-    @revise(@cursor.row, @cursor.row, :alter(@cursor.day, @cursor.day, :host(host)))
+    Cell { row, day } = @cursor
+    @revise(county.plans_after(@branches, row, row, :alter(day, day, :host(host))))
   }
 }
 
 // Spreads the returns of the closure at the cursor over more open days, or fewer.
 pub fn App.change_spread(edit self, direction: Direction) {
   Cell { row, day } = @cursor
-  request = Action.add(:spread(day, direction))
+  plans = county.plans_after(@branches, row, row, :add(:spread(day, direction)))
   calendar = @current().calendar
   reopening = calendar.reopening_from(day) else {
     @notice = :warning("Move to a closure, or its reopening day, to spread its returns.")
-    @note_idle(request)
+    @revise(plans, is_idle: true)
     return
   }
 
   if direction is :narrow and calendar.spread_at(reopening) == 1 {
-    @note_idle(request)
+    @revise(plans, is_idle: true)
     return
   }
 
-  @revise(row, row, request)
+  @revise(plans)
   since = calendar.closed_since(reopening)
   if not @current().lists.checkouts.any(checkout => since <= checkout.due < reopening) {
     @notice = :warning("No due dates are left to spread here. Exported ones stay where they are.")
   }
-}
-
-// A + or - that does nothing isn't a step to undo. It still goes in the plan, since it may have
-// done something but for an exception that's later removed.
-fn App.note_idle(edit self, request: Action) {
-  @branches = county.after(@branches, @cursor.row, @cursor.row, request) catch _ {
-    panic("the calendar hasn't changed")
-  }
-
-  @saving = :edited
 }
 
 pub fn App.undo(edit self) {
@@ -331,21 +303,12 @@ pub fn App.record_export(edit self, scope: Scope) {
   @history.clear()
 }
 
-// Changes the branches from `top` to `bottom` as one step that can be undone, or changes none.
-fn App.revise(edit self, top: Size, bottom: Size, action: Action) {
-  claim (@notice is some(:warning(_)) and identical(@branches, old @branches))
-    or every row, was in old @branches {
-      @branches[row].has_steps(
-        was.value,
-        if top <= row <= bottom { plan.after_one(was.plan.steps, action) } else { was.plan.steps },
-      )
-    }
-
-  @adopt(county.plans_after(@branches, top, bottom, action))
-}
-
-// The same, with a plan for each branch.
-fn App.adopt(edit self, plans: [Plan]) {
+// Every edit reaches the county here. It gives each branch its plan as one step that can be undone,
+// or else changes none of them.
+//
+// An idle edit is a + or - that does nothing, so it isn't a step and leaves the selection. It still
+// goes in the plan, since it may have done something but for an exception that's later removed.
+fn App.revise(edit self, plans: [Plan], is_idle: Bool = false) {
   claim (@notice is some(:warning(_)) and identical(@branches, old @branches))
     or county.have_plans(@branches, old @branches, plans)
 
@@ -354,7 +317,9 @@ fn App.adopt(edit self, plans: [Plan]) {
     return
   }
 
-  @history.push(Frozen.of(replace(edit @branches, revised)))
+  before = replace(edit @branches, revised)
   @saving = :edited
+  if is_idle { return }
+  @history.push(Frozen.of(before))
   @anchor = none
 }

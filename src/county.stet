@@ -95,22 +95,18 @@ pub spec fn have_plans(now: Branches, before: Branches, plans: [Plan]) -> Bool {
   }
 }
 
-// Changes the plans from `top` to `bottom`.
-pub fn after(branches: Branches, top: Size, bottom: Size, action: Action) -> Branches {
-  claim if succeeds { are_in_step(result) and result.size == branches.size }
-  claim if succeeds {
-    every row, was in branches {
-      result[row].has_steps(
-        was.value,
-        if top <= row <= bottom { plan.after_one(was.plan.steps, action) } else { was.plan.steps },
-      )
-    }
+// Returns a plan for each branch, with the action taken at those from `top` to `bottom`.
+pub fn plans_after(branches: Branches, top: Size, bottom: Size, action: Action) -> List<Plan> {
+  claim result.size == branches.size and every row, was in branches {
+    result[row].weekly == was.plan.weekly
+      and result[row].steps
+        == if top <= row <= bottom {
+          plan.after_one(was.plan.steps, action)
+        } else {
+          was.plan.steps
+        }
   }
 
-  with_plans(branches, plans_after(branches, top, bottom, action))
-}
-
-pub fn plans_after(branches: Branches, top: Size, bottom: Size, action: Action) -> List<Plan> {
   List.filled_by(branches.size, row => {
     if top <= row <= bottom { branches[row].plan.after(action) } else { branches[row].plan }
   })

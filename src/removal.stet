@@ -24,6 +24,21 @@ pub proof fn plans_decide(these: Branches, those: Branches) {
   }
 }
 
+// What `App.revise` makes of an action at the branches from `top` to `bottom`.
+fn after(branches: Branches, top: Size, bottom: Size, action: Action) -> Branches {
+  claim if succeeds { are_in_step(result) and result.size == branches.size }
+  claim if succeeds {
+    every row, was in branches {
+      result[row].has_steps(
+        was.value,
+        if top <= row <= bottom { plan.after_one(was.plan.steps, action) } else { was.plan.steps },
+      )
+    }
+  }
+
+  with_plans(branches, plans_after(branches, top, bottom, action))
+}
+
 // Removing a closure restores exactly the places and dates that it displaced.
 pub proof fn removal_restores(start: Branches, top: Size, bottom: Size, closure: Exception) {
   require are_in_step(start)
