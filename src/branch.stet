@@ -1,5 +1,5 @@
 // One branch of the county library: its calendar, its lists, and the dates that follow from them.
-part corrections
+part dispute_proofs
 
 import ./calendar { Calendar }
 import ./changes { Change }

@@ -112,7 +112,8 @@ fn find_windows(calendar: Calendar, checkouts: [Checkout], reopenings: [Day]) ->
   windows
 }
 
-spec fn is_settled(
+// The same as `is_even`, of the windows that were found.
+spec fn is_even_in_windows(
   checkouts: [Checkout],
   windows: Windows,
   by_van: Map<Day, Int>,
@@ -134,7 +135,7 @@ fn even_out(checkouts: [Checkout], windows: Windows, by_van: Map<Day, Int>, edit
   proved require dues.size == checkouts.size
 
   claim stay_in_windows(checkouts, windows, old dues, dues)
-  claim is_settled(checkouts, windows, by_van, dues)
+  claim is_even_in_windows(checkouts, windows, by_van, dues)
   claim every limit: Int {
     if every day: Day { returns_on(day, by_van, old dues) <= limit } {
       every day: Day { returns_on(day, by_van, dues) <= limit }
@@ -157,7 +158,7 @@ fn move_to_quietest(
   proved require dues.size == checkouts.size
 
   claim stay_in_windows(checkouts, windows, old dues, dues)
-  claim result or is_settled(checkouts, windows, by_van, dues)
+  claim result or is_even_in_windows(checkouts, windows, by_van, dues)
   claim every limit: Int {
     if every day: Day { returns_on(day, by_van, old dues) <= limit } {
       every day: Day { returns_on(day, by_van, dues) <= limit }

@@ -16,7 +16,7 @@ pub spec fn leaves_others_pending(now: Branches, before: Branches, scope: Scope)
 }
 
 // Whether the book has been sent here, with a deadline that needs no change.
-spec fn is_settled(calendar: Calendar, held: Pickup) -> Bool {
+spec fn needs_no_change(calendar: Calendar, held: Pickup) -> Bool {
   held.received is not none
     and held.listing is not :disputed(_)
     and held.arrival is :on_shelf(day)
@@ -47,38 +47,44 @@ proof fn export_spares_others(
       every held: Pickup {
         if from != row
             and ends_up(sender.value, scope.has(from), told[from].pickups, was.name, held) {
-          is_settled(was.calendar, held)
+          needs_no_change(was.calendar, held)
         }
       }
     } by {
-      arrives_settled(before, from, row, told[from], held)
+      arrives_needing_no_change(before, from, row, told[from], held)
     }
 
-    settled_books_change_nothing(now[row].value, was.value)
+    arrivals_change_nothing(now[row].value, was.value)
   }
 }
 
-proof fn arrives_settled(branches: Branches, from: Int, to: Int, told: Records, held: Pickup) {
+proof fn arrives_needing_no_change(
+  branches: Branches,
+  from: Int,
+  to: Int,
+  told: Records,
+  held: Pickup,
+) {
   require are_in_step(branches) and has_unique_names(branches)
   require 0 <= from < branches.size and 0 <= to < branches.size and from != to
   require told.only_postpones(branches[from].lists.value)
   require moves.are_told(told, branches[from].dates) and told.has_no_disputes()
   require ends_up(branches[from].value, true, told.pickups, branches[to].name, held)
 
-  claim is_settled(branches[to].calendar, held)
+  claim needs_no_change(branches[to].calendar, held)
 
   prove every host in branches[from].hosts {
     if host.name == branches[to].name { host.calendar == branches[to].calendar }
   }
 }
 
-proof fn settled_books_change_nothing(now: Branch, was: Branch) {
+proof fn arrivals_change_nothing(now: Branch, was: Branch) {
   require now.calendar == was.calendar and now.hosts == was.hosts
   require now.lists.checkouts == was.lists.checkouts and now.lists.vans == was.lists.vans
   require identical(now.lists.announced, was.lists.announced)
   require every pickup in was.lists.pickups { now.lists.pickups.has(pickup) }
   require every held in now.lists.pickups {
-    was.lists.pickups.has(held) or is_settled(was.calendar, held)
+    was.lists.pickups.has(held) or needs_no_change(was.calendar, held)
   }
 
   claim have_same_changes(now, was)
@@ -94,7 +100,7 @@ proof fn settled_books_change_nothing(now: Branch, was: Branch) {
   }
 
   prove every at, held in now.lists.pickups {
-    if is_settled(was.calendar, held) {
+    if needs_no_change(was.calendar, held) {
       now.dates.places[at] is :stays and now.dates.deadlines[at] == held.deadline
     }
   }
