@@ -6,6 +6,7 @@ import ./days { Day }
 import ./drafts
 import ./hours { Hours }
 import ./plan { Plan }
+import ./records
 import ./reopening { Removal }
 import ./sources { Sources }
 
@@ -63,7 +64,7 @@ pub type App {
   claim every past in @history { county.has_unique_names(past.value) }
 
   // Nothing loses, repeats or reorders reserved books, anywhere in the county.
-  claim county.are_in_order(@branches)
+  claim records.are_in_order(county.lists_of(@branches))
   claim every method { county.have_same_books(@branches, old @branches) }
 
   // Nothing, even undo, takes back a date or a transfer that people have been told of.

@@ -20,7 +20,7 @@ pub type County {
 }
   claim are_in_step(@branches)
   claim has_unique_names(@branches)
-  claim are_in_order(@branches)
+  claim records.are_in_order(lists_of(@branches))
 
 pub spec fn has_unique_names(branches: Branches) -> Bool {
   every a, one in branches {
@@ -49,7 +49,7 @@ pub data Loaded { name: Text, plan: Plan, lists: Frozen<Records> }
 pub fn County.new(loaded: [Loaded], last_export: Int, take seen: Sources) -> County {
   require loaded.size > 0
   proved require loaded.all_distinct(one => one.name)
-  proved require are_numbered(loaded.map(one => one.lists.value))
+  proved require records.are_in_order(loaded.map(one => one.lists.value))
 
   neighbors = loaded.map(one => Neighbor { name: one.name, calendar: one.plan.calendar() })
   branches = List.filled_by(loaded.size, row => {

@@ -3,6 +3,7 @@ import ./county { County, Loaded }
 import ./export_count
 import ./lists { ListedBranches }
 import ./plan_file
+import ./records
 import ./replay
 import ./sheet { BadRow, Problem }
 import ./sources { Sources }
@@ -30,9 +31,9 @@ pub fn load(folder: Path) -> County {
 }
 
 fn read_exceptions(folder: Path, edit seen: Sources, edit branches: ListedBranches) {
-  proved require lists.are_in_order(branches)
+  proved require records.are_in_order(lists.records_of(branches))
 
-  claim lists.are_in_order(branches)
+  claim records.are_in_order(lists.records_of(branches))
 
   has_exported_hours = branches.any((_, branch) => not branch.lists.announced.is_empty())
   plan_file.read(folder, edit seen, has_exported_hours, (name, step) => {

@@ -49,13 +49,8 @@ pub fn ListedBranch.has_left(self) -> Bool { @plan.weekly.all(day => day is :clo
 // By their names, in the order of hours.csv.
 pub type ListedBranches = Map<Text, ListedBranch>
 
-// Whether each branch has its books in the order of pickups.csv, and no book is at two branches.
-pub spec fn are_in_order(branches: ListedBranches) -> Bool {
-  every name, one in branches {
-    one.lists.are_pickups_in_order() and every other_name, other in branches {
-      name == other_name or records.are_apart(one.lists.pickups, other.lists.pickups)
-    }
-  }
+pub spec fn records_of(branches: ListedBranches) -> [Records] {
+  branches.map((_, branch) => branch.lists)
 }
 
 // Whether the branches have no pickups but the first `count` that are listed.
@@ -122,11 +117,11 @@ pub fn read_pickups(
 ) {
   proved require are_read_up_to(branches, 0)
 
-  claim if succeeds { are_in_order(branches) }
+  claim if succeeds { records.are_in_order(records_of(branches)) }
 
   var position = 0, listings = Map<Text, Int>()
   sheet.each_row<PickupRow>(folder, File { name: "pickups.csv" }, edit seen, row => {
-    invariant are_in_order(branches) and are_read_up_to(branches, position)
+    invariant records.are_in_order(records_of(branches)) and are_read_up_to(branches, position)
 
     edit branch = open_branch(edit branches, row.branch)
     register(edit branch.pickup_ids, row.id)
@@ -149,7 +144,7 @@ pub fn read_pickups(
   })
 
   for _, edit branch in branches {
-    invariant are_in_order(branches)
+    invariant records.are_in_order(records_of(branches))
 
     mark_shared_ids(edit branch.lists.pickups, listings)
   }
@@ -164,9 +159,10 @@ fn mark_shared_ids(edit pickups: List<Pickup>, listings: Map<Text, Int>) {
 }
 
 fn give_to_host(pickup: Pickup, listed_at: Str, sent: Sent, edit branches: ListedBranches) {
-  proved require are_in_order(branches) and are_read_up_to(branches, pickup.position)
+  proved require records.are_in_order(records_of(branches))
+    and are_read_up_to(branches, pickup.position)
 
-  claim are_in_order(branches) and are_read_up_to(branches, pickup.position + 1)
+  claim records.are_in_order(records_of(branches)) and are_read_up_to(branches, pickup.position + 1)
 
   edit host = branches[sent.to]
   if host.has_left() {

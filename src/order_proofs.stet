@@ -3,14 +3,7 @@
 // A book is known by its position in pickups.csv, since its id may be shared with another branch's.
 part of county
 
-// Whether each branch has its books in the order of pickups.csv, and no book is at two branches.
-pub spec fn are_in_order(branches: Branches) -> Bool {
-  every a, one in branches {
-    one.lists.are_pickups_in_order() and every b, other in branches {
-      a == b or records.are_apart(one.lists.pickups, other.lists.pickups)
-    }
-  }
-}
+pub spec fn lists_of(branches: Branches) -> [Records] { branches.map(branch => branch.lists.value) }
 
 spec fn has_book(branches: Branches, position: Size) -> Bool {
   any branch in branches {
@@ -28,13 +21,6 @@ spec fn has_no_repeats(shelves: Shelves) -> Bool {
   }
 }
 
-spec fn are_numbered(told: [Records]) -> Bool {
-  every a, one in told {
-    one.are_pickups_in_order()
-      and every b, other in told { a == b or records.are_apart(one.pickups, other.pickups) }
-  }
-}
-
 proof fn export_keeps_order(
   before: Branches,
   scope: Scope,
@@ -42,10 +28,10 @@ proof fn export_keeps_order(
   shelves: Shelves,
   now: Branches,
 ) {
-  require is_export(before, scope, told, shelves, now) and are_numbered(told)
+  require is_export(before, scope, told, shelves, now) and records.are_in_order(told)
   require every branch in now { branch.lists.are_pickups_in_order() }
 
-  claim are_in_order(now)
+  claim records.are_in_order(lists_of(now))
 
   prove every a, one in now {
     every b, other in now {
@@ -72,7 +58,7 @@ proof fn is_on_one_shelf(
   other_name: Text,
   same: Pickup,
 ) {
-  require are_shelved(shelves, branches, scope, told, branches.size) and are_numbered(told)
+  require are_shelved(shelves, branches, scope, told, branches.size) and records.are_in_order(told)
   require is_on_shelf(shelves, name, held) and is_on_shelf(shelves, other_name, same)
   require held.position == same.position
 

@@ -109,6 +109,14 @@ pub spec fn are_apart(these: [Pickup], those: [Pickup]) -> Bool {
   }
 }
 
+// Whether each branch has its books in the order of pickups.csv, and no book is at two branches.
+pub spec fn are_in_order(county: [Records]) -> Bool {
+  every a, one in county {
+    one.are_pickups_in_order()
+      and every b, other in county { a == b or are_apart(one.pickups, other.pickups) }
+  }
+}
+
 pub spec fn Records.has_unique_ids(self) -> Bool {
   (every a, one in @checkouts {
     every b, other in @checkouts { a == b or one.id != other.id }

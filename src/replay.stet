@@ -2,6 +2,7 @@
 import ./changes { Change }
 import ./exports
 import ./lists { ListedBranches }
+import ./records
 import ./sources { Sources }
 import ./transfers { Transfers }
 import ./van_moves
@@ -13,9 +14,9 @@ pub fn apply_exports(
   sent_books: Transfers,
   edit branches: ListedBranches,
 ) {
-  proved require lists.are_in_order(branches)
+  proved require records.are_in_order(lists.records_of(branches))
 
-  claim lists.are_in_order(branches)
+  claim records.are_in_order(lists.records_of(branches))
 
   var van_rows = Map<Text, List<Change>>()
   for number in 1..=last_export {

@@ -26,11 +26,11 @@ pub fn has_transfers(branches: Branches, scope: Scope = :all) -> Bool {
 pub fn after_export(branches: Branches, scope: Scope) -> Branches {
   proved require are_in_step(branches)
   proved require has_unique_names(branches)
-  proved require are_in_order(branches)
+  proved require records.are_in_order(lists_of(branches))
 
   claim takes_nothing_back(result, branches) and are_told(result, branches, scope)
   claim leaves_others_pending(result, branches, scope)
-  claim are_in_order(result) and have_same_books(result, branches)
+  claim records.are_in_order(lists_of(result)) and have_same_books(result, branches)
   claim are_in_step(result)
   claim every row, was in branches {
     result[row].name == was.name
@@ -70,7 +70,7 @@ type Shelves = Map<Text, List<Pickup>>
 
 fn shelve(branches: Branches, scope: Scope, told: [Records]) -> Shelves {
   require told.size == branches.size
-  proved require are_numbered(told)
+  proved require records.are_in_order(told)
 
   claim are_shelved(result, branches, scope, told, branches.size)
   claim has_no_repeats(result)

@@ -218,7 +218,9 @@ spec fn holder_row(branches: Branches, row: Int, at: Int) -> Int {
 // Whatever the plans become after an export, no date is earlier than the one that was exported, and
 // a book that was sent stays with its host.
 pub proof fn exported_dates_hold(branches: Branches, scope: Scope, later: Branches) {
-  require are_in_step(branches) and has_unique_names(branches) and are_in_order(branches)
+  require are_in_step(branches)
+    and has_unique_names(branches)
+    and records.are_in_order(lists_of(branches))
   require every branch in branches { branch.lists.has_unique_ids() }
 
   claim if after_export(branches, scope) returns exported and are_edited_from(later, exported) {
