@@ -1,4 +1,7 @@
 // Why a closure that's removed before an export leaves no trace.
+//
+// `removal_leaves_no_trace` is the rule. The two lemmas at the end prove what it takes as given, in
+// the commonest cases.
 part of county
 
 // Whether every book has the same place and dates, at every branch.
@@ -24,74 +27,10 @@ pub proof fn plans_decide(these: Branches, those: Branches) {
   }
 }
 
-// What `App.revise` makes of an action at the branches from `top` to `bottom`.
-fn after(branches: Branches, top: Size, bottom: Size, action: Action) -> Branches {
-  claim if succeeds { are_in_step(result) and result.size == branches.size }
-  claim if succeeds {
-    every row, was in branches {
-      result[row].has_steps(
-        was.value,
-        if top <= row <= bottom { plan.after_one(was.plan.steps, action) } else { was.plan.steps },
-      )
-    }
-  }
-
-  with_plans(branches, plans_after(branches, top, bottom, action))
-}
-
-// Removing a closure restores exactly the places and dates that it displaced.
-pub proof fn removal_restores(start: Branches, top: Size, bottom: Size, closure: Exception) {
-  require are_in_step(start)
-
-  claim if after(start, top, bottom, :add(:layer(closure))) returns closed
-      and after(
-        closed,
-        top,
-        bottom,
-        :alter(closure.first, closure.last, :remove),
-      ) returns restored {
-    have_same_dates(restored, start)
-  }
-
-  if after(start, top, bottom, :add(:layer(closure))) returns closed
-      and after(
-        closed,
-        top,
-        bottom,
-        :alter(closure.first, closure.last, :remove),
-      ) returns restored {
-    plans_decide(restored, start)
-  }
-}
-
-// That's so even if another exception has been layered over the closure since.
-pub proof fn removal_from_below(
-  start: Branches,
-  row: Size,
-  closure: Exception,
-  later: Exception,
-  day: Day,
-) {
-  require closure.covers(day) and not later.covers(day)
-
-  claim if after(start, row, row, :add(:layer(closure))) returns closed
-      and after(closed, row, row, :add(:layer(later))) returns both
-      and after(start, row, row, :add(:layer(later))) returns never_closed
-      and after(both, row, row, :alter(day, day, :remove)) returns restored {
-    have_same_dates(restored, never_closed)
-  }
-
-  if after(start, row, row, :add(:layer(closure))) returns closed
-      and after(closed, row, row, :add(:layer(later))) returns both
-      and after(start, row, row, :add(:layer(later))) returns never_closed
-      and after(both, row, row, :alter(day, day, :remove)) returns restored {
-    plans_decide(restored, never_closed)
-  }
-}
-
-// And it's so whatever was added, spread, hosted or removed in between. At `row`, `restored` is
-// what `start` becomes by adding the closure, then `between`, and then removing it. `never_closed`
-// only has `between`, less any changes to the closure itself. Other branches are edited alike.
+// Removing a closure restores exactly the places and dates that it displaced, whatever was added,
+// spread, hosted or removed in between. At `row`, `restored` is what `start` becomes by adding the
+// closure, then `between`, and then removing it. `never_closed` only has `between`, less any
+// changes to the closure itself. Other branches are edited alike.
 pub proof fn removal_leaves_no_trace(
   start: Branches,
   row: Size,
@@ -191,5 +130,68 @@ proof fn one_ignores(steps: [Step], at: Int, action: Action) {
         } else {
           plan.after_one(steps.without(at), action)
         }
+  }
+}
+
+// What `App.revise` makes of an action at the branches from `top` to `bottom`.
+fn after(branches: Branches, top: Size, bottom: Size, action: Action) -> Branches {
+  claim if succeeds { are_in_step(result) and result.size == branches.size }
+  claim if succeeds {
+    every row, was in branches {
+      result[row].has_steps(
+        was.value,
+        if top <= row <= bottom { plan.after_one(was.plan.steps, action) } else { was.plan.steps },
+      )
+    }
+  }
+
+  with_plans(branches, plans_after(branches, top, bottom, action))
+}
+
+// `removal_leaves_no_trace` is about one branch, and takes as given that the others are edited
+// alike. This adds that a closure of several branches at once comes off them all.
+pub proof fn removal_restores(start: Branches, top: Size, bottom: Size, closure: Exception) {
+  require are_in_step(start)
+
+  spec removal = Action.alter(closure.first, closure.last, :remove)
+  claim if after(start, top, bottom, :add(:layer(closure))) returns closed
+      and after(closed, top, bottom, removal) returns restored {
+    have_same_dates(restored, start)
+  }
+
+  if after(start, top, bottom, :add(:layer(closure))) returns closed
+      and after(closed, top, bottom, removal) returns restored {
+    plans_decide(restored, start)
+  }
+}
+
+// `removal_leaves_no_trace` also takes as given that x finds the closure. This adds that it does,
+// from any of its days that a later exception leaves uncovered.
+pub proof fn removal_from_below(
+  start: Branches,
+  row: Size,
+  closure: Exception,
+  later: Exception,
+  day: Day,
+) {
+  require closure.covers(day) and not later.covers(day)
+
+  claim if after(start, row, row, :add(:layer(closure))) returns closed
+      and after(closed, row, row, :add(:layer(later))) returns both
+      and after(start, row, row, :add(:layer(later))) returns never_closed
+      and after(both, row, row, :alter(day, day, :remove)) returns restored {
+    have_same_dates(restored, never_closed)
+  }
+
+  if after(start, row, row, :add(:layer(closure))) returns closed
+      and after(closed, row, row, :add(:layer(later))) returns both
+      and after(start, row, row, :add(:layer(later))) returns never_closed
+      and after(both, row, row, :alter(day, day, :remove)) returns restored {
+    // The closure is the step after those that the branch started with.
+    prove if row < start.size {
+      plan.target(both[row].plan.steps, :alter(day, day, :remove)) == start[row].plan.steps.size
+    }
+
+    plans_decide(restored, never_closed)
   }
 }
