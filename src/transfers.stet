@@ -8,13 +8,22 @@ import ./sources { Sources }
 // A transfer in the export that has this `number`.
 pub data Sent { from: Text, to: Text, day: Day, number: Int }
 
-// Each key is a branch's name and a book's id.
+// The outer key is a branch's name, and the inner one a book's id. A tuple for a key would copy
+// both for every row that's looked up.
+type ByBook = Map<Text, Map<Text, Sent>>
+
+fn look_up(books: ByBook, branch: Str, id: Str) -> read Sent? { (try books.get(branch)).get(id) }
+
+fn put(edit books: ByBook, branch: Str, id: Str, sent: Sent) {
+  books.get_or_insert(branch, Map())[id] = sent
+}
+
 pub type Transfers {
   // If several books with one id have come to a branch or left it, the newest counts.
-  at_either_branch: Map<(Text, Text), Sent>,
+  at_either_branch: ByBook,
   // These two only have the books that pickups.csv still lists.
-  arrivals: Map<(Text, Text), Sent> = Map(),
-  departures: Map<(Text, Text), Sent> = Map(),
+  arrivals: ByBook = Map(),
+  departures: ByBook = Map(),
 }
 
 pub fn read(
@@ -23,14 +32,14 @@ pub fn read(
   last_export: Int,
   is_branch: fn(Str) -> Bool,
 ) -> Transfers {
-  var found = Map<(Text, Text), Sent>()
+  var found: ByBook = Map()
   for number in 1..=last_export {
     if not exports.may_have_transfers(folder, number) { continue }
     exports.read(folder, edit seen, number, is_branch, (from, change) => {
       :transfer(transfer) = change else return
       sent = Sent { from, to: transfer.to, day: transfer.now, number }
-      found[(sent.from, transfer.id)] = sent
-      found[(sent.to, transfer.id)] = sent
+      put(edit found, sent.from, transfer.id, sent)
+      put(edit found, sent.to, transfer.id, sent)
     })
   }
 
@@ -39,29 +48,29 @@ pub fn read(
 
 // Returns the transfer of the book that pickups.csv has under this branch, if it was sent.
 pub fn Transfers.find(self, listed_at: Str, id: Str) -> Sent? {
-  @at_either_branch.get((listed_at, id))
+  look_up(@at_either_branch, listed_at, id)
 }
 
 // Records that pickups.csv lists this sent book, and fails if it has done so before.
 pub fn Transfers.record_listing(edit self, id: Str, sent: Sent) {
-  if @arrivals.has((sent.to, id)) {
+  if look_up(@arrivals, sent.to, id) is not none {
     fail BadRow { reason: "{id} is listed twice, since {sent.from} sent it to {sent.to}" }
   }
 
-  @arrivals[(sent.to, id)] = sent
-  @departures[(sent.from, id)] = sent
+  put(edit @arrivals, sent.to, id, sent)
+  put(edit @departures, sent.from, id, sent)
 }
 
 // Export `number` has a row for the pickup `id` at `branch`. Returns the branch that has that book
 // now, or none if it's no longer listed.
 pub fn Transfers.holder(self, branch: Str, id: Str, number: Int) -> Str? {
-  arrival = @arrivals.get((branch, id))
+  arrival = look_up(@arrivals, branch, id)
 
   // The book had been sent to this branch by then, and a book is only sent once.
   if arrival is some(sent) and sent.number <= number { return branch }
 
   // The book was this branch's own, and that export or another has sent it to a host.
-  if @departures.get((branch, id)) is some(sent) { return sent.to }
+  if look_up(@departures, branch, id) is some(sent) { return sent.to }
 
   // The listed book only came later, so the row is about an earlier one that had its id.
   if arrival is not none { return none }
