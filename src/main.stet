@@ -10,6 +10,7 @@ import time
 import zone
 import extra/term_ui as ui
 import ./app { App }
+import ./exports
 import ./folder
 import ./plan_file
 import ./sample
@@ -18,6 +19,9 @@ import ./view
 
 // Only --sample may create the folder. If it has gone, a new one would hide what's saved in it.
 claim never uses io.make_folders except [sample.write]
+
+// `saving.export` checks for changed files first, so nothing may go around it.
+claim never uses exports.write except [saving.export]
 
 // Previews how library closures move due dates and pickup deadlines.
 data Options {
