@@ -5,14 +5,14 @@ import ./pile
 
 with Fs, Disk, FileInfo, FileControl = office.bare_county()
 
-fn write_lists(c1: Int = 13, c2: Int = 14, p1: Int = 13) {
+fn list_dates(c1: Int = 13, c2: Int = 14, p1: Int = 13) {
   list_checkouts(["C1,Eastside,#{c1}", "C2,Eastside,#{c2}"])
   list_pickups(["P1,Eastside,#11,,#{p1},3"])
 }
 
 // Closes the 13th to the 16th and exports, which moves C1, C2 and P1 to the 18th.
 fn Desk.after_export() -> Desk {
-  write_lists()
+  list_dates()
   var desk = Desk.new(11)
   _ = desk.press("{right.repeat(2)}{close_days(4)}ey")
   desk
@@ -53,7 +53,7 @@ test "a newer list with an earlier date doesn't take back the one that was expor
 
 test "exported dates that a newer list has earlier are exported again, once" {
   var desk = Desk.after_export()
-  write_lists(c1: 15, c2: 16, p1: 14)
+  list_dates(c1: 15, c2: 16, p1: 14)
   warning = desk.restart()
   expect desk.listed_changes() == [
     "Pickup P1 Thu 14 Jan 2027 Mon 18 Jan 2027",
@@ -76,7 +76,7 @@ test "exported dates that a newer list has earlier are exported again, once" {
 
 test "a disputed date's change starts from the list, and ends where the preview puts it" {
   var desk = Desk.after_export()
-  write_lists(c1: 12)
+  list_dates(c1: 12)
   _ = desk.restart()
   correction = "Due date C1 Tue 12 Jan 2027 Mon 18 Jan 2027"
   expect desk.listed_changes() == [correction]
@@ -95,7 +95,7 @@ test "a disputed date's change starts from the list, and ends where the preview 
 
 test "a disputed date isn't spread, and is still corrected once its closure is removed" {
   var desk = Desk.after_export()
-  write_lists(c1: 15)
+  list_dates(c1: 15)
   _ = desk.restart()
   correction = "Due date C1 Fri 15 Jan 2027 Mon 18 Jan 2027"
   _ = desk.press("++")
@@ -111,10 +111,10 @@ test "a disputed date isn't spread, and is still corrected once its closure is r
 test "a listed date that any export starts from isn't disputed, and another is counted once" {
   var desk = Desk.after_export()
   _ = desk.press("{right.repeat(2)}cey")  // This closes the 18th.
-  write_lists(c1: each(13, 18, 19, 25))
+  list_dates(c1: each(13, 18, 19, 25))
   expect desk.restart() is none and desk.listed_changes().is_empty()
 
-  write_lists(c1: 15)
+  list_dates(c1: 15)
   expect desk.restart() is some(warning) and warning.starts_with("The lists bring 1 exported date ")
   expect desk.listed_changes() == ["Due date C1 Fri 15 Jan 2027 Tue 19 Jan 2027"]
 }
